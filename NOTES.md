@@ -1,0 +1,31 @@
+# Notes
+
+## Open questions
+- **Who gets the points of a job that nobody has done yet?** Nobody. Shares go by the points earned so far, so the grower starts with the whole crop, by the land's points.
+- **What if one side sits on the other's work until after a cutting?** The brief counts work by the day it's confirmed, so that work misses the cutting. The cutting lists the work that was kept waiting, and can be disputed. Should silence count as a yes after some weeks?
+- **Who settles it if both sides claim a job, and neither gives way?** Nobody here. The job earns nothing until one side confirms the other's claim, or they amend the agreement to split it in two.
+- **What if a side's only person leaves, or dies?** Nobody else can let someone in for that side, so each side should have two people. Should an admin be able to?
+
+## Rules that must always hold
+A partnership has two sides, the grower and the mill, and each has one or more people. Either side writes *entries* in their shared logbook: proposed terms, a job that it did, or a cutting. The other side confirms or disputes each.
+
+| Who | May see | May do |
+|-|-|-|
+| A visitor | The welcome screen | Join, sign in, reset a password |
+| Anyone signed in | Their partnerships, and invitations to their address | Start a partnership, accept or decline an invitation |
+| Someone on either side | All of that partnership | Write entries, withdraw their side's, answer the other side's, invite and remove their own side's people |
+| Staff and admins | The list of accounts, but nobody else's partnership | Invite and disable accounts |
+
+1. Nobody confirms their own work, or anything else that their side recorded.
+2. A job's points are awarded only once, even when both sides claim it.
+3. Each cutting is divided using the work that was confirmed by its date.
+4. The grower never gets less than the agreed minimum share, even by rounding.
+5. The two parts of a cutting add up to exactly what was measured.
+6. Nothing counts until both sides have agreed to it, and a job earns just its agreed points.
+7. The land's points and the minimum share never change once they're agreed.
+8. The logbook is never rewritten. No entry is edited or removed, an answer is final, and nobody signs in another's name or on another date.
+9. No job or cutting is dated in the future.
+10. Nobody ever changes sides, and one side can't put someone on the other once that has a person of its own.
+11. Only a partnership's own people can see or change it.
+
+## Other rules
