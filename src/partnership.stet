@@ -1,0 +1,19 @@
+// A partnership, and the people who act for its two sides.
+import ../share/side { Side }
+
+// A form shows the message that follows each `where`.
+pub type Name = Text
+  where not it.is_blank() and it.char_count() <= 80, "Enter a name of up to 80 characters."
+
+pub type Area = Decimal(2)
+pub type Hectares = Area where 0 < it <= 1_000_000, "Enter the planted area in hectares."
+
+// One stand of trees, which a grower and a mill raise together.
+pub data Partnership { profile: Profile, started_at: Moment }
+
+// How the partners describe their stand and themselves. None of this affects a share.
+pub data Profile { name: Name, place: Name, hectares: Hectares, grower: Name, mill: Name }
+
+// A person's place in a partnership. It's kept when they're removed, so that they can never come
+// back on the other side.
+pub data Seat { side: Side, is_active: Bool = true }

@@ -1,0 +1,49 @@
+import test_tabs { css, open_tab }
+import server/scenarios { anonymous }
+import ./account { join_by_form, joined }
+import ./main { play }
+
+with scenarios
+
+pub fn boa_vista() -> Profile {
+  Profile {
+    name: "Sítio Boa Vista",
+    place: "Itamarandiba, MG",
+    hectares: 42.5,
+    grower: "Ana Ribeiro",
+    mill: "Celulose Rio Claro",
+  }
+}
+
+test "a newcomer starts a partnership, which nobody else is shown" with test_tabs {
+  play(() => {
+    tab = open_tab("/")
+    join_by_form(tab, "Ana")
+    expect tab.has_text(css(".empty"), "You aren't in a partnership yet.")
+    tab.click("Start a partnership")
+    tab.type("Farm or stand", "Sítio Boa Vista")
+    tab.type("Town and state", "Itamarandiba, MG")
+    tab.type("Hectares", "0")
+    tab.type("Grower's name", "Ana Ribeiro")
+    tab.type("Mill's name", "Celulose Rio Claro")
+    tab.click("Grower")
+    tab.click("Start")
+    expect tab.is_visible("Enter the planted area in hectares.")
+    tab.type("Hectares", "42.5")
+    tab.click("Start")
+    expect tab.is_visible("Sítio Boa Vista") and tab.is_visible("Itamarandiba, MG · 42.5 ha")
+
+    expect joined("Zeca").send(Server.partnerships.mine()).is_empty()
+    expect anonymous().send(Server.partnerships.mine()) fails e and e.kind is :signed_out
+  })
+}
+
+test "signing out clears every tab" with test_tabs {
+  play(() => {
+    ana = joined("Ana")
+    _ = ana.send(Server.partnerships.start(:grower, boa_vista()))
+    tab = ana.open_tab("/")
+    ana.open_tab("/").click("Sign out")
+    expect tab.is_visible("Sign in") and not tab.is_visible("Sítio Boa Vista")
+  })
+}
