@@ -29,3 +29,5 @@ A partnership has two sides, the grower and the mill, and each has one or more p
 11. Only a partnership's own people can see or change it.
 
 ## Other rules
+- An invitation lapses when its sender is removed. One to the other side also lapses as soon as anyone joins that side.
+- A side's last person can't leave. At the mill anyone can remove a colleague, but on the grower's side nobody can remove someone who was there before them.

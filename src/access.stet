@@ -1,9 +1,9 @@
 // Who may see and do what. Queries and mutations get their rows from these functions, and don't
 // test the user themselves.
-import calls
+import calls { CallError }
 import server/private_rows { Reader }
 import ../share/side { Side }
-import ./partnership { Partnership }
+import ./partnership { Invitation, Partnership, Profile, Seat }
 import ./state { State }
 
 // Someone who acts for one side of a partnership. Only this module can make one, and it takes one
@@ -35,4 +35,66 @@ pub fn partnership_ids(db: State, user_id: Str) -> List<Text> {
 pub fn Partner.partnership(self, db: State) -> Partnership {
   stored = db.partnerships.get(@partnership_id) else panic("a seat's partnership exists")
   stored.read(@reader) else panic("a partnership owns its own row")
+}
+
+// ## People
+
+// By user id.
+pub fn Partner.active_seats(self, db: State) -> List<(Text, Seat)> {
+  seats = db.seats.all().under(@partnership_id).map(row => (row.key().1, row.value()))
+  seats.filter(((_, seat)) => seat.is_active)
+}
+
+// By email address.
+pub fn Partner.invitations(self, db: State) -> List<(Text, Invitation)> {
+  db.invitations.all().under(@partnership_id).map(row => (row.key().1, row.value()))
+}
+
+pub fn Partner.may_invite(self, db: State, side: Side) -> Bool {
+  db.may_invite(@partnership_id, @user_id, side)
+}
+
+pub fn Partner.check_may_invite(self, db: State, side: Side) {
+  if not @may_invite(db, side) {
+    fail calls.forbidden("The other side chooses its own people.")
+  }
+}
+
+pub fn Partner.removal_refusal(self, db: State, seat: Seat) -> CallError? {
+  if seat.side != @side {
+    return calls.forbidden("The other side chooses its own people.")
+  }
+
+  // A mill's staff come and go, but a farmer mustn't be locked out by someone whom they let in.
+  own_seat = db.seats.get((@partnership_id, @user_id)) else panic("a partner has a seat")
+  if @side is :grower and seat.joined_at < own_seat.joined_at {
+    return calls.forbidden("You can't remove someone who was on the grower's side before you.")
+  }
+
+  if db.people_on(@partnership_id, @side) > 1 { return none }
+  calls.forbidden("Your side needs at least one person. Invite someone else first.")
+}
+
+pub fn Partner.seat_to_remove(self, db: State, user_id: Str) -> Seat {
+  seat = db.seats.get((@partnership_id, user_id)) else fail calls.not_found()
+  if @removal_refusal(db, seat) is some(refusal) { fail refusal }
+  seat
+}
+
+pub fn open_invitation(db: State, partnership_id: Str, address: Str) -> Invitation {
+  db.open_invitation(partnership_id, address)
+    else fail calls.not_found("That invitation is no longer open.")
+}
+
+// Someone who is invited sees the partnership's profile, and nothing else of it.
+pub fn profile_for_invitee(db: State, partnership_id: Str, address: Str) -> Profile? {
+  claim if result is not none { db.invitations.row((partnership_id, address)) is not none }
+
+  _ = try db.open_invitation(partnership_id, address)
+  stored = try db.partnerships.get(partnership_id)
+  stored.read(private_rows.read_as(partnership_id))?.profile
+}
+
+pub fn ids_inviting(db: State, address: Str) -> List<Text> {
+  db.invitations.all_with_key(it => it.address, address).keys().map(key => key.0)
 }

@@ -1,9 +1,12 @@
+import calls { Seen }
 import server/access_test { Customer }
-import server/scenarios { anonymous }
+import server/scenarios { TestClient, anonymous }
 import server/two_worlds
 import ./account { joined, signed_in }
 import ./main { play }
+import ./partnerships { boa_vista }
 import ./people { invited }
+import ./team { brought_in, email_of, own_id }
 
 // This fails if a user can see or change what's another's, or use what's only for staff. It finds
 // each export by itself.
@@ -43,11 +46,40 @@ fn set_up_users(name: Str) -> Customer {
   expect signed_out.post("/_calls/sign_out", "").status() == 204
   ((clerk, _), (leaver, leaver_id)) =
     (invited("clerk-{name}", :staff), invited("left-{name}", :staff))
+  (id, mill) = set_up_partnership(user, name)
+
+  // The test changes the user's password, which would end the session of a call that they'd
+  // prepared.
+  spouse = brought_in(user, id, :grower, "spouse-{name}")
+  foreman = brought_in(user, id, :grower, "foreman-{name}")
+  dismissal = spouse.new_call(Server.team.remove(id, own_id(foreman, id)))
   Customer {
-    people: [user],
-    staff: [copy admin, copy clerk],  // They may see every user's data.
+    people: [user, mill],
+    staff: [copy admin, copy clerk],
     staff_only: ["/_calls/people/*"],
     refused: [(signed_out, "/_calls/account/my_name"), (clerk, only_for_admins)],
-    leavers: [(leaver, admin.new_call(Server.people.set_disabled(leaver_id, true)))],
+    leavers: [
+      (foreman, dismissal),
+      (leaver, admin.new_call(Server.people.set_disabled(leaver_id, true))),
+    ],
   }
+}
+
+// Returns its id, and the mill's person.
+fn set_up_partnership(grower: TestClient, name: Str) -> (Text, TestClient) {
+  starting = Server.partnerships.start(:grower, Profile { ..boa_vista(), name: "Sítio {name}" })
+  id = grower.send(starting)
+  mill = brought_in(grower, id, :mill, "mill-{name}")
+  helper = brought_in(grower, id, :grower, "helper-{name}")
+  grower.send(Server.team.remove(id, own_id(helper, id)))
+
+  // In a second one, an invitation is declined, another is canceled, and a third stays open.
+  second_id = grower.send(starting)
+  inviting = Server.team.invite(second_id, :mill, email_of("mill-{name}"))
+  grower.send(inviting)
+  mill.send(Server.team.decline(second_id))
+  grower.send(inviting)
+  grower.send(Server.team.cancel_invitation(second_id, "mill-{name}@example.com"))
+  grower.send(inviting)
+  (id, mill)
 }

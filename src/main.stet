@@ -17,8 +17,8 @@ import ./people
 import ./routes
 import ./state { database }
 
-// Only someone who is in a partnership can look inside its rows.
-claim never uses private_rows.read_as except [access.partner]
+// Only someone who is in a partnership can look inside its rows. An invitee gets its profile.
+claim never uses private_rows.read_as except [access.partner, access.profile_for_invitee]
 
 fn main() {
   system.private_file_modes()  // so that this machine's other users can't read what it saves

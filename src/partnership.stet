@@ -16,4 +16,6 @@ pub data Profile { name: Name, place: Name, hectares: Hectares, grower: Name, mi
 
 // A person's place in a partnership. It's kept when they're removed, so that they can never come
 // back on the other side.
-pub data Seat { side: Side, is_active: Bool = true }
+pub data Seat { side: Side, joined_at: Moment, is_active: Bool = true }
+
+pub data Invitation { side: Side, invited_by: Text }

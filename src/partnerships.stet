@@ -26,6 +26,6 @@ fn summarize(db: State, partner: Partner) -> Summary {
 export mutation start(edit db: State, edit tx: Tx, side: Side, profile: Profile) -> Text {
   id = tx.new_id()
   db.partnerships.insert(id, Private(id, Partnership { profile, started_at: tx.now }))
-  db.seats.insert((id, tx.user_id), Seat { side })
+  db.seats.insert((id, tx.user_id), Seat { side, joined_at: tx.now })
   id
 }

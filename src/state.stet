@@ -5,7 +5,7 @@ import server/private_rows { Private }
 import server/saved_state
 import server/store
 import ../share/side { Side }
-import ./partnership { Partnership, Seat }
+import ./partnership { Invitation, Partnership, Seat }
 import ./roles { Role }
 
 // A form shows the message that follows each `where`.
@@ -21,22 +21,58 @@ pub type State {
 
   // By partnership and user id.
   pub seats: store.Table<(Text, Text), Seat, store.InMemory, SeatIndexes> = store.Table(),
+
+  // By partnership and email address, in lower case.
+  pub invitations: store.Table<(Text, Text), Invitation, store.InMemory, InvitationIndexes> =
+    store.Table(),
 }
 
 pub State is store.Tables
 
-pub data SeatIndexes { user: store.Index<Text> }
+pub data SeatIndexes { user: store.Index<Text>, side: store.Index<(Text, Text)> }
 
 pub SeatIndexes is store.Indexes<(Text, Text), Seat> {
   fn add_keys(edit self, key: (Text, Text), seat: Seat) {
-    if seat.is_active { @user.add(key.1) }
+    if not seat.is_active { return }
+    @user.add(key.1)
+    @side.add((key.0, seat.side.name))
   }
+}
+
+pub data InvitationIndexes { address: store.Index<Text> }
+
+pub InvitationIndexes is store.Indexes<(Text, Text), Invitation> {
+  fn add_keys(edit self, key: (Text, Text), _invitation: Invitation) { @address.add(key.1) }
 }
 
 // The side that someone acts for, or none if they aren't in the partnership.
 pub fn State.side_of(self, partnership_id: Str, user_id: Str) -> Side? {
   seat = try @seats.get((partnership_id, user_id))
   if seat.is_active { seat.side } else { none }
+}
+
+// Each side chooses its own people, apart from its first, whom the other side has to bring in.
+pub fn State.may_invite(self, partnership_id: Str, user_id: Str, side: Side) -> Bool {
+  own_side = @side_of(partnership_id, user_id) else return false
+  side == own_side or @people_on(partnership_id, side) == 0
+}
+
+pub fn State.open_invitation(self, partnership_id: Str, address: Str) -> Invitation? {
+  invitation = try @invitations.get((partnership_id, address))
+  if @may_invite(partnership_id, invitation.invited_by, invitation.side) {
+    invitation
+  } else {
+    none
+  }
+}
+
+// Everyone has shown that their address is theirs, by a code or a link that was mailed to it.
+pub fn address_of(accounts: members.Members, user_id: Str) -> Text {
+  (accounts.get(user_id)?.name else "").lower_ascii()
+}
+
+pub fn State.people_on(self, partnership_id: Str, side: Side) -> Int {
+  @seats.count_by(it => it.side, (partnership_id, side.name))
 }
 
 pub const database = saved_state.Database<State>.new()
@@ -60,7 +96,7 @@ pub State is saved_state.Stored {
   // This runs after every change, whichever mutation, job or sign-up made it. If a rule is broken,
   // nothing is saved.
   fn rules(before: State, after: State, edit tx: saved_state.Tx) {
-    State { names, partnerships, seats } = after
+    State { names, partnerships, seats, invitations } = after
 
     only_own_name = names.all_changes(before.names, (member_id, _, _) => member_id == tx.user_id)
     tx.guard_rule(
@@ -74,6 +110,27 @@ pub State is saved_state.Stored {
 
     kept_sides = tx.keeps_rule("nobody changes sides", keeps_sides)
     proved require kept_sides
+
+    proper_invitations = invitations.all_changes(before.invitations, (key, _, changed) => {
+      invitation = changed else return true
+      invitation.invited_by == tx.user_id and before.may_invite(key.0, tx.user_id, invitation.side)
+    })
+
+    kept_invitations = tx.keeps_rule("each side invites its own people", proper_invitations)
+    proved require kept_invitations
+
+    address = address_of(tx.members, tx.user_id)
+    proper_seats = seats.all_changes(before.seats, ((id, user_id), _, changed) => {
+      seat = changed else return false
+      if not seat.is_active { return before.side_of(id, tx.user_id) == seat.side }
+      is_founder = not before.partnerships.has(id)
+      user_id == tx.user_id
+        and (is_founder or before.open_invitation(id, address)?.side == seat.side)
+    })
+
+    kept_seats =
+      tx.keeps_rule("people join by invitation, and only their side removes them", proper_seats)
+    proved require kept_seats
 
     only_own_partnership = partnerships.all_changes(before.partnerships, (id, _, _) => {
       after.side_of(id, tx.user_id) is not none

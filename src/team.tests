@@ -1,0 +1,120 @@
+import tasks
+import server/scenarios { TestClient }
+import ./account { joined }
+import ./main { play }
+import ./partnerships { boa_vista }
+
+with scenarios
+
+// Ana is the grower, and Bruno is from the mill.
+pub data Farm { id: Text, ana: TestClient, bruno: TestClient }
+
+pub fn new_farm() -> Farm {
+  ana = joined("Ana")
+  id = ana.send(Server.partnerships.start(:grower, boa_vista()))
+  bruno = brought_in(ana, id, :mill, "Bruno")
+  Farm { id, ana, bruno }
+}
+
+pub fn brought_in(host: TestClient, id: Str, side: Side, name: Str) -> TestClient {
+  guest = joined(name)
+  host.send(Server.team.invite(id, side, email_of(name)))
+  guest.send(Server.team.accept(id, Seen.of(side)))
+  guest
+}
+
+pub fn email_of(name: Str) -> Email {
+  Email.read("{name}@example.com") else panic("that's an address")
+}
+
+pub fn own_id(person: TestClient, id: Str) -> Text {
+  team = person.send(Server.team.list(id))
+  team.people.first_where(it => it.is_you)?.id else panic("they're listed")
+}
+
+test "an invitation works once, for its own address and side" {
+  play(() => {
+    (ana, bruno, zeca) = (joined("Ana"), joined("Bruno"), joined("Zeca"))
+    id = ana.send(Server.partnerships.start(:grower, boa_vista()))
+    ana.send(Server.team.invite(id, :mill, email_of("BRUNO")))
+    accepting = Server.team.accept(id, Seen.of(Side.mill))
+    expect zeca.send(Server.team.my_invitations()).is_empty()
+    expect zeca.send(accepting) fails e and e.kind is :not_found
+    expect bruno.send(Server.team.list(id)) fails e and e.kind is :not_found
+    expect bruno.send(Server.team.accept(id, Seen.of(Side.grower))) fails e
+      and e.code == "changed_elsewhere"
+    bruno.send(accepting)
+    expect bruno.send(Server.partnerships.mine())[0].side is :mill
+    expect bruno.send(accepting) fails e and e.message == "That invitation is no longer open."
+  })
+}
+
+test "once a side has someone, the other can't choose or remove its people" {
+  play(() => {
+    Farm { id, ana, bruno } = new_farm()
+    carla = brought_in(bruno, id, :mill, "Carla")
+    bruno.send(Server.team.invite(id, :mill, email_of("davi")))
+    for call in [
+      Server.team.invite(id, :mill, email_of("zeca")),
+      Server.team.cancel_invitation(id, "davi@example.com"),
+      Server.team.remove(id, own_id(carla, id)),
+    ] {
+      expect ana.send(call) fails e and e.message == "The other side chooses its own people."
+    }
+  })
+}
+
+test "of two people whom the grower invited to be the mill, only one gets in" {
+  play(() => {
+    (ana, guests) = (joined("Ana"), [joined("Bruno"), joined("Zeca")])
+    id = ana.send(Server.partnerships.start(:grower, boa_vista()))
+    for name in ["bruno", "zeca"] { ana.send(Server.team.invite(id, :mill, email_of(name))) }
+    accepting = Server.team.accept(id, Seen.of(Side.mill))
+    replies = simulate(only: [], () => tasks.map_index(2, i => guests[i].post_call(accepting)))
+    expect replies.count(reply => reply.status() == 200) == 1
+    team = ana.send(Server.team.list(id))
+    expect team.people.size == 2 and team.invitees.is_empty()
+  })
+}
+
+test "nobody can act for both sides, even after being removed from one" {
+  play(() => {
+    Farm { id, ana, bruno } = new_farm()
+    carla = brought_in(bruno, id, :mill, "Carla")
+    bruno.send(Server.team.remove(id, own_id(carla, id)))
+    expect ana.send(Server.team.invite(id, :grower, email_of(each("bruno", "Carla")))) fails e
+      and e.message == "Nobody can act for both sides."
+  })
+}
+
+test "someone who is removed loses the partnership, and their invitations lapse" {
+  play(() => {
+    Farm { id, bruno, .. } = new_farm()
+    carla = brought_in(bruno, id, :mill, "Carla")
+    carla.send(Server.team.invite(id, :mill, email_of("zeca")))
+    bruno.send(Server.team.remove(id, own_id(carla, id)))
+    expect carla.send(Server.partnerships.mine()).is_empty()
+    expect carla.send(Server.team.list(id)) fails e and e.kind is :not_found
+    expect bruno.send(Server.team.list(id)).invitees.is_empty()
+  })
+}
+
+test "two colleagues who leave at once don't leave their side empty" {
+  play(() => {
+    Farm { id, ana, bruno } = new_farm()
+    colleagues = [brought_in(bruno, id, :mill, "Carla"), bruno]
+    leaving = colleagues.map(person => Server.team.remove(id, own_id(person, id)))
+    _ = simulate(only: [], () => tasks.map_index(2, i => colleagues[i].post_call(leaving[i])))
+    expect ana.send(Server.team.list(id)).people.count(person => person.side is :mill) == 1
+  })
+}
+
+test "the mill can remove its first person, but a helper can't remove the farmer" {
+  play(() => {
+    Farm { id, ana, bruno } = new_farm()
+    brought_in(bruno, id, :mill, "Carla").send(Server.team.remove(id, own_id(bruno, id)))
+    expect brought_in(ana, id, :grower, "Davi")
+        .send(Server.team.remove(id, own_id(ana, id))) fails e
+      and e.message == "You can't remove someone who was on the grower's side before you."
+  })
+}
