@@ -10,6 +10,20 @@
 /* The frame */
 .account { display: flex; align-items: center; gap: 0.5rem; color: inherit; text-decoration: none }
 .brand { font-family: var(--font-heading) }
+.eyebrow {
+  display: flex;
+  flex-wrap: wrap;
+  gap: 0 1rem;
+  margin-bottom: -1.25rem;
+  color: var(--muted-foreground);
+  font-size: 0.875rem;
+}
+.halves {
+  display: grid;
+  gap: 1.5rem;
+  grid-template-columns: repeat(auto-fit, minmax(min(22rem, 100%), 1fr));
+  align-items: start;
+}
 
 /* Forms */
 .medium { max-width: 42rem }
@@ -25,6 +39,9 @@
   list-style: none;
 }
 .cards > li { position: relative; margin: 0; overflow-wrap: anywhere }
+.cards > li:has(.covers-card):hover { border-color: var(--primary) }
+.covers-card { color: inherit; text-decoration: none }
+.covers-card::after { content: ""; position: absolute; inset: 0 }
 
 /* Signing in */
 .sign-in { width: 100%; max-width: 24rem; margin-inline: auto }
@@ -34,3 +51,20 @@
 .sign-in-again > .row { order: -1 }
 .sign-in-again::backdrop { background: var(--background) }
 fieldset[name=code] { display: contents }
+
+/* The two sides. The grower is leaf green, and the mill is the red earth of the road to it. */
+.grower { --side: light-dark(#2f6b4f, #79c49c) }
+.mill { --side: light-dark(#c8782a, #e0994d) }
+.side-tag { white-space: nowrap }
+.side-tag::before {
+  content: "";
+  display: inline-block;
+  width: 0.6em;
+  height: 0.6em;
+  margin-inline-end: 0.45em;
+  border-radius: 2px;
+  background: var(--side);
+  print-color-adjust: exact;
+}
+.side-card { border-top: 4px solid var(--side) }
+.person { min-width: 0; overflow-wrap: anywhere }

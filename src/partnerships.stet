@@ -14,6 +14,10 @@ export query mine(user: User, db: State) -> List<Summary> {
   access.partnership_ids(db, user.id).map(id => summarize(db, access.partner(db, user.id, id)))
 }
 
+export query one(user: User, db: State, id: Text) -> Summary {
+  summarize(db, access.partner(db, user.id, id))
+}
+
 fn summarize(db: State, partner: Partner) -> Summary {
   Summary {
     id: partner.partnership_id,

@@ -31,6 +31,8 @@ test "a newcomer starts a partnership, which nobody else is shown" with test_tab
     expect tab.is_visible("Enter the planted area in hectares.")
     tab.type("Hectares", "42.5")
     tab.click("Start")
+    expect tab.is_visible("You act for the grower")
+    tab.visit("/")
     expect tab.is_visible("Sítio Boa Vista") and tab.is_visible("Itamarandiba, MG · 42.5 ha")
 
     expect joined("Zeca").send(Server.partnerships.mine()).is_empty()

@@ -1,5 +1,6 @@
 import tasks
-import server/scenarios { TestClient }
+import test_tabs { css }
+import server/scenarios { TestClient, becomes_true }
 import ./account { joined }
 import ./main { play }
 import ./partnerships { boa_vista }
@@ -116,5 +117,41 @@ test "the mill can remove its first person, but a helper can't remove the farmer
     expect brought_in(ana, id, :grower, "Davi")
         .send(Server.team.remove(id, own_id(ana, id))) fails e
       and e.message == "You can't remove someone who was on the grower's side before you."
+  })
+}
+
+// ## Through the page
+
+test "the grower invites the mill, and sees it arrive" with test_tabs {
+  play(() => {
+    ana = joined("Ana")
+    id = ana.send(Server.partnerships.start(:grower, boa_vista()))
+    tab = ana.open_tab("/partnerships/{id}/people")
+    for address in ["brunno@example.com", "bruno@example.com"] {
+      tab.type("Invite to the mill's side", address)
+      tab.click(css(".mill form button"))
+    }
+
+    tab.click("Cancel the invitation to brunno@example.com")
+    expect tab.count(css(".mill .person")) == 1
+
+    office = joined("Bruno").open_tab("/")
+    expect office.is_visible("Ana has invited you to act for the mill, Celulose Rio Claro.")
+    office.click("Accept")
+    office.click("Sítio Boa Vista")
+    expect office.is_visible("You act for the mill")
+    expect becomes_true(15s, () => tab.texts(css(".mill .person")) == ["Bruno"])
+    expect tab.texts(css(".grower .person")) == ["Ana"]
+    expect not tab.is_visible("Invite to the mill's side") and not tab.is_visible("Remove Bruno")
+  })
+}
+
+test "someone who leaves is taken to their own list" with test_tabs {
+  play(() => {
+    Farm { id, bruno, .. } = new_farm()
+    tab = brought_in(bruno, id, :mill, "Carla").open_tab("/partnerships/{id}/people")
+    tab.click("Leave this partnership")
+    tab.click(css("dialog .danger"))
+    expect tab.address() == "/" and not tab.is_visible("Sítio Boa Vista")
   })
 }

@@ -3,13 +3,14 @@
 import calls { CallError }
 import messages { translate }
 import site
-import ./layout { Layout }
 import ./account_screen
 import ./home_screen
+import ./layout { Layout }
 import ./people_screen
 import ./reset_screens
 import ./sign_in { SignInForm }
 import ./start_screen
+import ./team_screen
 
 // The page's settings, which an ordinary app leaves as they are.
 const config = site.Config {}

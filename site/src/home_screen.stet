@@ -1,12 +1,22 @@
 // The first screen lists the partnerships that someone is in.
+import calls
 import icons { Icon }
 import messages { translate }
 import ../../src/partnerships { Summary }
+import ../../src/team { Offer }
 import ./layout { Shell }
 import ./words
 
+table Say                                    | text: Literal? {
+  invited_as_grower(host: Text, party: Text) | `{host} has invited you to act for the grower, {party}.`
+  invited_as_mill(host: Text, party: Text)   | `{host} has invited you to act for the mill, {party}.`
+}
+
+Say is translated
+
 view HomeScreen() at "/" in Shell {
   live mine = await Server.partnerships.mine()
+  live offers = await Server.team.my_invitations()
 
   <title>{translate("Your partnerships")}</title>
   <header>
@@ -15,7 +25,8 @@ view HomeScreen() at "/" in Shell {
       <Icon name={icons.plus}/>{translate("Start a partnership")}
     </a>
   </header>
-  if @mine.is_empty() {
+  for offer in @offers { <OfferCard offer={offer}/> }
+  if @mine.is_empty() and @offers.is_empty() {
     <div class="empty">
       <Icon name={icons.sprout}/>
       <p>
@@ -35,9 +46,28 @@ view PartnershipCard(summary: Summary) {
 
   <li class="card stack">
     <hgroup>
-      <h2>{@profile.name}</h2>
+      <h2><a class="covers-card" href="/partnerships/{summary.id}/people">{@profile.name}</a></h2>
       <p>{words.place_and_area(@profile)}</p>
     </hgroup>
     <p>"{@profile.grower} & {@profile.mill}"</p>
   </li>
+}
+
+view OfferCard(offer: Offer) {
+  live decision = calls.deciding_on(offer.side)
+  live message = match offer.side {
+    :grower => say(:invited_as_grower(offer.invited_by, offer.profile.grower))
+    :mill => say(:invited_as_mill(offer.invited_by, offer.profile.mill))
+  }
+
+  <div class="card stack side-card {offer.side.name}">
+    <hgroup><h2>{offer.profile.name}</h2><p>{words.place_and_area(offer.profile)}</p></hgroup>
+    <p>{@message}</p>
+    <div class="row">
+      <button class="primary" on.click={await Server.team.accept(offer.id, @decision.seen)}>
+        {translate("Accept")}
+      </button>
+      <button on.click={await Server.team.decline(offer.id)}>{translate("Decline")}</button>
+    </div>
+  </div>
 }

@@ -25,16 +25,21 @@ pub view Layout(children: view()) {
 pub view Shell(children: view()) in Layout {
   live name = await Server.account.my_name()
 
+  <Frame user_name={@name}>children()</Frame>
+}
+
+pub view Frame(user_name: Str, menu: view(), children: view()) {
   // Shows what the other side does as they do it.
   task live { await Server.follow_changes() }
 
   <div class="shell">
     <header>
       <Brand/>
+      menu()
       <div class="row end">
         <a class="account" href="/account" aria-label={translate("Your account")}>
-          <Avatar name={@name}/>
-          <span class="wide-only">{@name}</span>
+          <Avatar name={user_name}/>
+          <span class="wide-only">{user_name}</span>
         </a>
         <button class="ghost small" on.click={Server.sign_out("/")}>{translate("Sign out")}</button>
       </div>

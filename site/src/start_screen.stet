@@ -25,8 +25,8 @@ view StartScreen() at "/start" in Shell {
     edits={edit @draft}
     key={1}
     on.submit={
-      _ = await Server.partnerships.start(form)
-      router.push("/")
+      id = await Server.partnerships.start(form)
+      router.push("/partnerships/{id}/people")
     }
   >
     <ProfileFields profile={edit @draft}/>
