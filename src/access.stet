@@ -1,8 +1,10 @@
 // Who may see and do what. Queries and mutations get their rows from these functions, and don't
 // test the user themselves.
 import calls { CallError }
-import server/private_rows { Reader }
+import server/private_rows { Private, Reader }
 import ../share/side { Side }
+import ./entry { Entry, Status }
+import ./logbook { Logbook }
 import ./partnership { Invitation, Partnership, Profile, Seat }
 import ./state { State }
 
@@ -33,8 +35,60 @@ pub fn partnership_ids(db: State, user_id: Str) -> List<Text> {
 }
 
 pub fn Partner.partnership(self, db: State) -> Partnership {
-  stored = db.partnerships.get(@partnership_id) else panic("a seat's partnership exists")
-  stored.read(@reader) else panic("a partnership owns its own row")
+  @open(db.partnerships.get(@partnership_id) else panic("a seat's partnership exists"))
+}
+
+fn Partner.open<T: Copy + Owned>(self, stored: Private<T>) -> T {
+  stored.read(@reader) else panic("a partnership owns the rows that are under its id")
+}
+
+// ## The logbook
+
+pub fn Partner.logbook(self, db: State) -> Logbook {
+  Logbook { entries: db.entries.all().under(@partnership_id).values().map(stored => @open(stored)) }
+}
+
+pub fn Partner.entry(self, db: State, number: Int) -> Entry {
+  @open(
+    db.entries.get((@partnership_id, number)) else fail calls.not_found("There's no such entry.")
+  )
+}
+
+// To answer is to confirm or to dispute.
+pub type EntryAction = answer | withdraw
+
+// Returns the entry if this partner may do `action` to it. Otherwise the page shows why they may
+// not.
+pub fn Partner.entry_to(self, action: EntryAction, db: State, number: Int) -> Entry {
+  saved = @entry(db, number)
+  if @entry_refusal(saved, action) is some(refusal) { fail refusal }
+  saved
+}
+
+// The screens ask this too, so they offer only what the server would allow.
+pub fn Partner.entry_refusal(self, saved: Entry, action: EntryAction) -> CallError? {
+  spec is_theirs = saved.recorded.side != @side and saved.recorded.user_id != @user_id
+  claim if action is :answer { (result is none) == (saved.status is :waiting and is_theirs) }
+
+  if status_refusal(saved.status) is some(refusal) { return refusal }
+  is_own_side = saved.recorded.side == @side
+  match action {
+    :answer if is_own_side or saved.recorded.user_id == @user_id =>
+      calls.forbidden("Your side recorded this, so only the other side can answer it.")
+    :withdraw if not is_own_side =>
+      calls.forbidden("Only the side that recorded this can withdraw it.")
+    else => none
+  }
+}
+
+fn status_refusal(status: Status) -> CallError? {
+  match status {
+    :waiting => none
+    :confirmed => calls.invalid("That has already been confirmed.")
+    :disputed => calls.invalid("That has already been disputed.")
+    :withdrawn => calls.invalid("That has been withdrawn.")
+    :superseded => calls.invalid("Another entry has taken that one's place.")
+  }
 }
 
 // ## People

@@ -18,7 +18,12 @@ import ./routes
 import ./state { database }
 
 // Only someone who is in a partnership can look inside its rows. An invitee gets its profile.
-claim never uses private_rows.read_as except [access.partner, access.profile_for_invitee]
+// The rules read every row, but show nothing.
+claim never uses private_rows.read_as except [
+  access.partner,
+  access.profile_for_invitee,
+  state.State.rules,
+]
 
 fn main() {
   system.private_file_modes()  // so that this machine's other users can't read what it saves

@@ -1,10 +1,15 @@
 // What the server saves, and the rules that it follows. Rows are held in memory, and each change is
 // synced to a log on disk before the reply is sent.
+part entry_rules
+
 import server/members
 import server/private_rows { Private }
 import server/saved_state
 import server/store
+import ../share/calendar
 import ../share/side { Side }
+import ./entry { Entry }
+import ./logbook { Logbook }
 import ./partnership { Invitation, Partnership, Seat }
 import ./roles { Role }
 
@@ -25,6 +30,9 @@ pub type State {
   // By partnership and email address, in lower case.
   pub invitations: store.Table<(Text, Text), Invitation, store.InMemory, InvitationIndexes> =
     store.Table(),
+
+  // The logbooks, by partnership and the entry's number.
+  pub entries: store.Table<(Text, Int), Private<Entry>> = store.Table(),
 }
 
 pub State is store.Tables
@@ -96,7 +104,7 @@ pub State is saved_state.Stored {
   // This runs after every change, whichever mutation, job or sign-up made it. If a rule is broken,
   // nothing is saved.
   fn rules(before: State, after: State, edit tx: saved_state.Tx) {
-    State { names, partnerships, seats, invitations } = after
+    State { names, partnerships, seats, invitations, entries } = after
 
     only_own_name = names.all_changes(before.names, (member_id, _, _) => member_id == tx.user_id)
     tx.guard_rule(
@@ -139,5 +147,27 @@ pub State is saved_state.Stored {
     kept_own_partnership =
       tx.keeps_rule("only its own people change a partnership", only_own_partnership)
     proved require kept_own_partnership
+
+    is_history_kept = entries.all_changes(before.entries, (key, old_row, new_row) => {
+      keeps_history(before, key, old_row, new_row)
+    })
+
+    kept_history = tx.keeps_rule("the logbook is never rewritten", is_history_kept)
+    proved require kept_history
+
+    own_signatures = all_signed(before, after, (id, saved) => {
+      is_signed_by(saved, tx.user_id, before.side_of(id, tx.user_id), tx.now)
+    })
+
+    kept_signatures = tx.keeps_rule("people sign in their own name, on the day", own_signatures)
+    proved require kept_signatures
+
+    right_sides = all_signed(before, after, (_, saved) => is_closed_by_right_side(saved))
+    kept_answers = tx.keeps_rule("only the other side answers an entry", right_sides)
+    proved require kept_answers
+
+    as_agreed = all_signed(before, after, (id, saved) => fits_agreement(before.logbook(id), saved))
+    kept_agreement = tx.keeps_rule("what's confirmed fits the agreement", as_agreed)
+    proved require kept_agreement
   }
 }

@@ -1,15 +1,42 @@
 // These tests break each rule on purpose. The mutations never do, so nothing else would notice if
 // a rule were weakened or removed.
+import ./agreement { sample_terms }
+import ./entry { Signature, Status, Subject }
 import ./partnership { Name, Profile }
 import ./partnerships { boa_vista }
+import ./terms { Terms }
 
-// Ana is the grower in the partnership "p", and Bruno and Carla are from the mill.
+// Ana is the grower in the partnership "p", and Bruno and Carla are from the mill. They've agreed
+// on the terms in entry 1, and entry 2 is an amendment of Bruno's that's waiting.
 fn sample_state() -> State {
   var sample = State {}
   sample.partnerships.insert("p", partnership_named("Boa Vista"))
   sample.seats.insert(("p", "ana"), seat_on(:grower))
   for id in ["bruno", "carla"] { sample.seats.insert(("p", id), seat_on(:mill)) }
+  put(edit sample, 1, closed_by("bruno", :confirmed, written_by("ana", :terms(sample_terms()))))
+  put(edit sample, 2, amendment())
   sample
+}
+
+fn amendment() -> Entry {
+  written_by("bruno", :terms(Terms { ..sample_terms(), jobs: sample_terms().jobs[..2] }))
+}
+
+fn signature_of(user_id: Str) -> Signature {
+  side: Side = if user_id == "ana" { :grower } else { :mill }
+  Signature { user_id, side, at: Moment.epoch(), day: calendar.day_of(Moment.epoch()) }
+}
+
+fn written_by(user_id: Str, subject: Subject) -> Entry {
+  Entry { subject, recorded: signature_of(user_id) }
+}
+
+fn closed_by(user_id: Str, status: Status, waiting: Entry) -> Entry {
+  Entry { ..waiting, status, closed: signature_of(user_id) }
+}
+
+fn put(edit db: State, number: Int, saved: Entry) {
+  db.entries.put(("p", number), Private("p", saved))
 }
 
 fn seat_on(side: Side) -> Seat { Seat { side, joined_at: Moment.epoch() } }
@@ -20,7 +47,17 @@ fn partnership_named(name: Name) -> Private<Partnership> {
 
 // Returns the name of the rule that this edit breaks, or "" if it's allowed.
 fn broken_by(user_id: Str, role: Int = 0, make_edit: fn(edit State)) -> Text {
-  before = sample_state()
+  broken_from(sample_state(), user_id, role, make_edit)
+}
+
+// The same, for Ana's confirming an entry of Bruno's.
+fn broken_by_confirming(take before: State, subject: Subject) -> Text {
+  (number, waiting) = (before.entries.size() + 1, written_by("bruno", subject))
+  put(edit before, number, waiting)
+  broken_from(before, "ana", 0, db => put(edit db, number, closed_by("ana", :confirmed, waiting)))
+}
+
+fn broken_from(before: State, user_id: Str, role: Int, make_edit: fn(edit State)) -> Text {
   var after = copy before, tx = saved_state.fake_tx(user_id, Moment.epoch(), role)
   make_edit(edit after)
   saved_state.run_rules(before, after, edit tx)
@@ -66,4 +103,44 @@ test "people join by invitation, and only their side removes them" {
   removed = Seat { ..seat_on(:mill), is_active: false }
   expect broken_by("bruno", db => db.seats.put(("p", "carla"), removed)) == ""
   expect broken_by("ana", db => db.seats.put(("p", "carla"), removed)) == rule
+}
+
+test "the logbook is never rewritten" {
+  rule = "the logbook is never rewritten"
+  expect broken_by("bruno", db => put(edit db, 3, amendment())) == ""
+  expect broken_by("bruno", db => put(edit db, 4, amendment())) == rule
+  expect broken_by("bruno", db => db.entries.remove(("p", 2))) == rule
+  expect broken_by("bruno", db => put(edit db, 2, written_by("bruno", :terms(sample_terms()))))
+    == rule
+  expect broken_by("ana", db => put(edit db, 3, closed_by("ana", :confirmed, amendment()))) == rule
+
+  second_thoughts = closed_by("bruno", :disputed, written_by("ana", :terms(sample_terms())))
+  expect broken_by("bruno", db => put(edit db, 1, second_thoughts)) == rule
+}
+
+test "people sign in their own name, for their own side, on the day" {
+  own = signature_of("bruno")
+  recorded = each(
+    signature_of("carla"),
+    Signature { ..own, side: :grower },
+    Signature { ..own, day: own.day.with_day(1) },
+  )
+  expect broken_by("bruno", db => put(edit db, 3, Entry { ..amendment(), recorded }))
+    == "people sign in their own name, on the day"
+}
+
+test "only the other side answers an entry, and only its own side withdraws it" {
+  rule = "only the other side answers an entry"
+  (answer, colleague) = (each(Status.confirmed, Status.disputed), each("bruno", "carla"))
+  expect broken_by("ana", db => put(edit db, 2, closed_by("ana", answer, amendment()))) == ""
+  expect broken_by(colleague, db => put(edit db, 2, closed_by(colleague, answer, amendment())))
+    == rule
+  expect broken_by("ana", db => put(edit db, 2, closed_by("ana", :withdrawn, amendment()))) == rule
+}
+
+test "an amendment can't lower the minimum, or the land's points" {
+  lowered =
+    each(Terms { ..sample_terms(), minimum_share: 29 }, Terms { ..sample_terms(), land_points: 19 })
+  expect broken_by_confirming(sample_state(), :terms(lowered))
+    == "what's confirmed fits the agreement"
 }

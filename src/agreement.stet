@@ -1,0 +1,55 @@
+// Proposing the terms, and amending them later.
+import calls { Edit }
+import server/backend { Tx, User }
+import ./access
+import ./logbook { Logbook }
+import ./shown { ShownEntry }
+import ./signing
+import ./state { State }
+import ./terms { Terms }
+
+// `proposal` is the latest one, unless that's the one in force. A new one starts from `draft`.
+pub data Agreement { in_force: ShownEntry?, proposal: ShownEntry?, draft: Terms? }
+
+export query current(user: User, db: State, id: Text) -> Agreement {
+  partner = access.partner(db, user.id, id)
+  book = partner.logbook(db)
+  versions = shown.entries_where(db, partner, book, it => it.subject is :terms(_))
+  Agreement {
+    in_force: versions.last_where(it => it.status is :confirmed),
+    proposal: if versions.last()?.status != :confirmed { versions.last() } else { none },
+    draft: starting_point(book),
+  }
+}
+
+// That's the proposal that's waiting, or else the terms in force, or else the last that fell
+// through.
+fn starting_point(book: Logbook) -> Terms? {
+  latest = try book.entries.last_where(it => it.subject is :terms(_))
+  if latest.status is :waiting { return latest.terms() }
+  book.agreed_terms() else latest.terms()
+}
+
+// This takes the place of any proposal that's waiting, whichever side made it.
+export mutation propose(edit db: State, edit tx: Tx, id: Text, change: Edit<Terms?>) -> Terms? {
+  partner = access.partner(db, tx.user_id, id)
+  book = partner.logbook(db)
+  proposed = change.over(starting_point(book)) else fail calls.invalid("Fill in the terms.")
+  if proposed.repeats_a_job() {
+    fail calls.invalid("Two jobs in the same year have the same name.")
+  }
+
+  if book.agreed_terms() == proposed { fail calls.invalid("Those terms are already in force.") }
+  check_amendment(book, proposed)
+
+  signing.supersede(edit db, tx, partner, it => it.subject is :terms(_))
+  _ = signing.record(edit db, edit tx, partner, :terms(proposed))
+  proposed
+}
+
+pub fn check_amendment(book: Logbook, proposed: Terms) {
+  agreed = book.agreed_terms() else return
+  if not proposed.has_same_basis(agreed) {
+    fail calls.invalid("The land's points and the minimum share can't change once they're agreed.")
+  }
+}

@@ -1,0 +1,47 @@
+// An entry as a screen shows it, with people's names in place of their ids.
+import time { Date }
+import ../share/side { Side }
+import ./access { Partner }
+import ./account
+import ./entry { Entry, Signature, Status, Subject }
+import ./logbook { Logbook }
+import ./state { State }
+
+pub data Signer { name: Text, side: Side, day: Date }
+
+pub data ShownEntry {
+  key number: Int,
+  subject: Subject,
+  status: Status,
+  recorded: Signer,
+  closed: Signer?,
+  reason: Text,
+  may_answer: Bool,
+  may_withdraw: Bool,
+}
+
+pub fn entries_where(
+  db: State,
+  partner: Partner,
+  book: Logbook,
+  is_wanted: fn(Entry) -> Bool,
+) -> List<ShownEntry> {
+  book.numbers_where(is_wanted).map(number => show(db, partner, number, book.entry(number)))
+}
+
+fn show(db: State, partner: Partner, number: Int, saved: Entry) -> ShownEntry {
+  ShownEntry {
+    number,
+    subject: saved.subject,
+    status: saved.status,
+    recorded: signer(db, saved.recorded),
+    closed: saved.closed.map(signature => signer(db, signature)),
+    reason: saved.reason,
+    may_answer: partner.entry_refusal(saved, :answer) is none,
+    may_withdraw: partner.entry_refusal(saved, :withdraw) is none,
+  }
+}
+
+fn signer(db: State, signature: Signature) -> Signer {
+  Signer { name: account.name_of(db, signature.user_id), side: signature.side, day: signature.day }
+}

@@ -1,0 +1,54 @@
+// The only two ways in which a logbook changes: an entry is written, or its wait is ended.
+import calls
+import server/backend { Tx }
+import server/private_rows { Private }
+import ../share/calendar
+import ./access { Partner }
+import ./entry { Entry, Note, Signature, Status, Subject }
+import ./state { State }
+
+// Each screen reads the whole logbook. The limit is for each side, so neither can use up the
+// other's.
+const max_entries_per_side = 2_000
+
+// Returns the new entry's number.
+pub fn record(edit db: State, edit tx: Tx, partner: Partner, subject: Subject) -> Int {
+  entries = partner.logbook(db).entries
+  if entries.count(it => it.recorded.side == partner.side) >= max_entries_per_side {
+    fail calls.invalid("Your side has filled its part of this logbook.")
+  }
+
+  id = partner.partnership_id
+  number = db.entries.count_under(id) + 1
+  db.entries.insert((id, number), Private(id, Entry {
+    subject,
+    recorded: signature(partner, tx.now),
+  }))
+
+  number
+}
+
+pub fn close(
+  edit db: State,
+  tx: Tx,
+  partner: Partner,
+  number: Int,
+  status: Status,
+  reason: Note = "",
+) {
+  id = partner.partnership_id
+  closed = Entry { ..partner.entry(db, number), status, closed: signature(partner, tx.now), reason }
+  db.entries.put((id, number), Private(id, closed))
+}
+
+// Closes the entry that's waiting, if there's one that `is_replaced` picks.
+pub fn supersede(edit db: State, tx: Tx, partner: Partner, is_replaced: fn(Entry) -> Bool) {
+  waiting = partner.logbook(db).numbers_where(it => it.status is :waiting and is_replaced(it))
+  if waiting.first() is some(number) and partner.entry(db, number).status is :waiting {
+    close(edit db, tx, partner, number, :superseded)
+  }
+}
+
+fn signature(partner: Partner, at: Moment) -> Signature {
+  Signature { user_id: partner.user_id, side: partner.side, at, day: calendar.day_of(at) }
+}
