@@ -68,3 +68,15 @@ fieldset[name=code] { display: contents }
 }
 .side-card { border-top: 4px solid var(--side) }
 .person { min-width: 0; overflow-wrap: anywhere }
+
+/* Entries */
+.signatures { color: var(--muted-foreground); font-size: 0.875rem; overflow-wrap: anywhere }
+.signatures p { margin: 0 }
+.change { padding: 0.1em 0.45em; border-radius: 4px; font-size: 0.8125rem }
+@media print { .no-print { display: none } }
+
+/* The proposal's rows of jobs */
+.job-fields { display: grid; grid-template-columns: minmax(0, 1fr) 4.25rem 3.75rem auto; gap: 0.4rem }
+.job-fields > small { color: var(--muted-foreground) }
+.job-fields > div { display: grid; grid-column: 1 / -1; grid-template-columns: subgrid }
+.job-fields input { width: 100% }

@@ -1,3 +1,4 @@
+import test_tabs { BrowserTab, css }
 import server/scenarios
 import ./answers
 import ./main { play }
@@ -76,5 +77,67 @@ test "a job can't be listed twice" {
     again = each(Job { ..weeding, id: 9, title: "WEEDING " }, Job { ..weeding, year: 2028 })
     expect ana.send(proposing(id, none, Terms { ..sample_terms(), jobs: [weeding, again] })) fails e
       and e.kind is :invalid
+  })
+}
+
+// ## Through the page
+
+pub fn confirm_on(tab: BrowserTab, title: Str) {
+  tab.click("Confirm: {title}")
+  tab.click("Yes, confirm")
+}
+
+test "the two sides haggle over the typical terms, and agree" with test_tabs {
+  play(() => {
+    Farm { id, ana, bruno } = new_farm()
+    office = bruno.open_tab("/partnerships/{id}/agreement")
+    office.click("Propose terms")
+    office.type("Grower's minimum share (%)", "20")
+    office.type("Points for job 1", "0")
+    office.click("Send the proposal")
+    expect office.is_visible("Enter from 1 to 10,000 points.")
+    office.type("Points for job 1", "19")
+    office.click("Send the proposal")
+    expect office.is_visible("Waiting for the other side")
+      and not office.is_visible("Confirm: Proposed terms")
+
+    tab = ana.open_tab("/partnerships/{id}/agreement")
+    expect tab.texts(css(".proposal dd")) == ["25 points", "85 points", "20%", "22.7%"]
+    tab.click("Dispute: Proposed terms")
+    tab.type("What's wrong with it?", "The minimum is too low.")
+    tab.click("Send the dispute")
+    expect tab.is_visible("Disputed by Ana on Mar 1, 2027")
+      and tab.is_visible("“The minimum is too low.”")
+    tab.click("Propose changes")
+    tab.type("Grower's minimum share (%)", "35")
+    tab.click("Send the proposal")
+
+    office.reload()
+    confirm_on(office, "Proposed terms")
+    expect office.texts(css(".in-force dd")) == ["25 points", "85 points", "35%", "35%"]
+    expect office.count(css(".proposal")) == 0
+  })
+}
+
+test "an amendment shows each job that it adds, changes or drops" with test_tabs {
+  play(() => {
+    Farm { id, ana, .. } = signed_farm()
+    tab = ana.open_tab("/partnerships/{id}/agreement/propose")
+    tab.type("Points for job 2", "18")
+    tab.click("Remove job 3")
+    tab.click("Add a job")
+    tab.type("Job 4", "Replanting")
+    tab.type("Points for job 4", "7")
+    tab.click("Send the proposal")
+    expect tab.texts(css(".proposal tbody tr > :first-child")) == [
+      "Planting",
+      "Weeding Was Weeding (2027), 15 points",
+      "Replanting New",
+      "Firebreaks Dropped",
+      "Felling",
+    ]
+    expect tab.texts(css(".in-force tbody tr > :last-child")) == ["40", "15", "5", "35"]
+    tab.click("Withdraw: Proposed terms")
+    expect tab.is_visible("Withdrawn by Ana on Mar 1, 2027")
   })
 }

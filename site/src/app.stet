@@ -4,9 +4,11 @@ import calls { CallError }
 import messages { translate }
 import site
 import ./account_screen
+import ./agreement_screen
 import ./home_screen
 import ./layout { Layout }
 import ./people_screen
+import ./proposal_screen
 import ./reset_screens
 import ./sign_in { SignInForm }
 import ./start_screen

@@ -17,6 +17,9 @@ pub view PartnershipLayout(id: Text, children: view()) at "/partnerships/{id}" i
   <Frame user_name={@name}>
     view menu() {
       <nav aria-label={@summary.profile.name}>
+        <SectionLink id={id} section="agreement">
+          <Icon name={icons.handshake}/>{translate("Agreement")}
+        </SectionLink>
         <SectionLink id={id} section="people">
           <Icon name={icons.users}/>{translate("People")}
         </SectionLink>

@@ -2,7 +2,16 @@
 import locale
 import messages { translate }
 import ../../share/side { Side }
+import ../../share/standing { Standing }
+import ../../src/entry { Status, Subject }
 import ../../src/partnership { Profile }
+import ../../src/terms { Job }
+
+table Say            | text: Literal? {
+  points(count: Int) | `{count, plural, one {# point} other {# points}}`
+}
+
+Say is translated
 
 pub fn side_name(side: Side) -> Text {
   match side {
@@ -13,4 +22,30 @@ pub fn side_name(side: Side) -> Text {
 
 pub fn place_and_area(profile: Profile) -> Text {
   "{profile.place} · {locale.number(profile.hectares)} ha"
+}
+
+pub fn status_name(status: Status) -> Text {
+  match status {
+    :waiting => translate("Waiting")
+    :confirmed => translate("Confirmed")
+    :disputed => translate("Disputed")
+    :withdrawn => translate("Withdrawn")
+    :superseded => translate("Superseded")
+  }
+}
+
+pub fn job_name(job: Job) -> Text { "{job.title} ({job.year})" }
+
+pub fn entry_title(subject: Subject) -> Text {
+  match subject {
+    :terms(_) => translate("Proposed terms")
+  }
+}
+
+pub fn points(count: Int) -> Text { say(:points(count)) }
+
+// The mill's is what's left of the grower's, so that the two always add up to 100%.
+pub fn share(held: Standing, side: Side) -> Text {
+  thousandths = if side is :grower { held.grower_part(1000) } else { 1000 - held.grower_part(1000) }
+  locale.percent(F64(thousandths) / 1000.0, max_decimals: 1)
 }

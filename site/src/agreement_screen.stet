@@ -1,0 +1,146 @@
+// The terms that are in force, and any proposal to change them.
+import fields
+import icons { Icon }
+import messages { translate }
+import extra/data_table
+import ../../share/standing { Standing }
+import ../../src/agreement
+import ../../src/shown { ShownEntry }
+import ../../src/terms { Job, Terms }
+import ./entry_views { EntryButtons, Signatures, StatusBadge }
+import ./partnership_layout { PartnershipLayout }
+import ./words
+
+table Say                      | text: Literal? {
+  was(job: Text, points: Text) | `Was {job}, {points}`
+}
+
+Say is translated
+
+view AgreementScreen(id: Text) at "/partnerships/{id}/agreement" in PartnershipLayout {
+  live current = await Server.agreement.current(id)
+  live agreed = terms_in(@current.in_force)
+
+  <title>{translate("Agreement")}</title>
+  <header>
+    <hgroup>
+      <h1>{translate("Agreement")}</h1>
+      <p>
+        {translate(
+          "The land earns points for the grower. Each job earns points for the side that does it."
+        )}
+      </p>
+    </hgroup>
+    if @current.draft is not none {
+      <a class="button no-print" href="/partnerships/{id}/agreement/propose">
+        <Icon name={icons.pencil}/>{translate("Propose changes")}
+      </a>
+    }
+  </header>
+  if @current.draft is none {
+    <div class="empty">
+      <Icon name={icons.handshake}/>
+      <p>
+        {translate(
+          "No terms have been proposed yet. You can start from a typical seven-year rotation."
+        )}
+      </p>
+      <a class="button primary" href="/partnerships/{id}/agreement/propose">
+        {translate("Propose terms")}
+      </a>
+    </div>
+  }
+  if @current.proposal is some(proposal) {
+    <TermsCard
+      key={proposal.number}
+      id={id}
+      heading={translate("Latest proposal")}
+      entry={proposal}
+      earlier={@agreed}
+      class="proposal"
+    />
+  }
+  if @current.in_force is some(in_force) {
+    <TermsCard id={id} heading={translate("Terms in force")} entry={in_force} class="in-force"/>
+  }
+}
+
+fn terms_in(entry: ShownEntry?) -> Terms? {
+  :terms(terms) = (try entry).subject else return none
+  terms
+}
+
+// It marks whatever differs from `earlier`.
+view TermsCard(id: Text, heading: Str, entry: ShownEntry, earlier: Terms? = none, ...article) {
+  terms = terms_in(entry) else return
+  <article class="card stack" ...>
+    <div class="row"><h2>{heading}</h2><StatusBadge status={entry.status}/></div>
+    <TermsFigures terms={terms}/>
+    <JobTable label={heading} rows={compare(terms.jobs, earlier?.jobs else terms.jobs)}/>
+    <Signatures entry={entry}/>
+    <EntryButtons id={id} entry={entry}/>
+  </article>
+}
+
+pub view TermsFigures(terms: Terms) {
+  live job_points = terms.jobs.sum(job => Int(job.points))
+  live worst = Standing {
+    land: terms.land_points,
+    grower_work: 0,
+    mill_work: @job_points,
+    minimum_share: terms.minimum_share,
+  }
+
+  <dl class="stats">
+    <div><dt>{translate("The land")}</dt><dd>{words.points(terms.land_points)}</dd></div>
+    <div><dt>{translate("All the jobs")}</dt><dd>{words.points(@job_points)}</dd></div>
+    <div><dt>{translate("Grower's minimum")}</dt><dd>"{terms.minimum_share}%"</dd></div>
+    <div>
+      <dt>{translate("Grower's share if the mill does it all")}</dt>
+      <dd>{words.share(@worst, :grower)}</dd>
+    </div>
+  </dl>
+}
+
+data JobRow { job: Job, change: Text, is_dropped: Bool = false }
+
+JobRow is fields.Fields
+
+fn compare(jobs: [Job], earlier: [Job]) -> List<JobRow> {
+  kept = jobs.map(job => JobRow { job, change: describe_change(job, earlier) })
+  dropped = earlier.filter(job => jobs.all(other => other.id != job.id))
+  rows = kept + dropped.map(job => JobRow { job, change: translate("Dropped"), is_dropped: true })
+  rows.sorted_by(row => row.job.year)
+}
+
+fn describe_change(job: Job, earlier: [Job]) -> Text {
+  before = earlier.first_where(other => other.id == job.id) else return translate("New")
+  if before == job {
+    ""
+  } else {
+    say(:was(words.job_name(before), words.points(before.points)))
+  }
+}
+
+view JobTable(label: Str, rows: List<JobRow>) {
+  live columns = [
+    data_table.column("job.title", translate("Job"), cell_class: "wrap"),
+    data_table.column("job.year", translate("Year")),
+    data_table.column("job.points", translate("Points")),
+  ]
+  live table = data_table.table(rows, row => "{row.job.id}", @columns)
+
+  <data_table.Table table={@table} label={label} cards={false}>
+    view cell(row, field) {
+      match field {
+        "job.title" => {
+          if row.is_dropped { <del>{row.job.title}</del> } else { {row.job.title} }
+          if not row.change.is_empty() { " " <mark class="change">{row.change}</mark> }
+        }
+        "job.year" => "{row.job.year}"
+        else => "{row.job.points}"
+      }
+    }
+  </data_table.Table>
+  if @table.page_count > 1 { <data_table.Footer table={@table} label={label}/> }
+}

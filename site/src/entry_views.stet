@@ -1,0 +1,114 @@
+// The parts that every kind of entry shares: its status, who signed it, and the buttons that answer
+// it.
+import icons { Icon }
+import messages { translate }
+import time { Date }
+import widgets/dialog
+import widgets/toasts
+import ../../src/answers
+import ../../src/entry { Status }
+import ../../src/shown { ShownEntry, Signer }
+import ./words
+
+table Say                          | text: Literal? {
+  recorded(name: Text, day: Date)  | `Recorded by {name} on {day, date, medium}`
+  confirmed(name: Text, day: Date) | `Confirmed by {name} on {day, date, medium}`
+  disputed(name: Text, day: Date)  | `Disputed by {name} on {day, date, medium}`
+  withdrawn(name: Text, day: Date) | `Withdrawn by {name} on {day, date, medium}`
+  superseded(day: Date)            | `Superseded on {day, date, medium}`
+  confirm(title: Text)             | `Confirm: {title}`
+  dispute(title: Text)             | `Dispute: {title}`
+  withdraw(title: Text)            | `Withdraw: {title}`
+}
+
+Say is translated
+
+table tone(status: Status) -> Literal {
+  :waiting                  => "warning"
+  :confirmed                => "success"
+  :disputed                 => "danger"
+  :withdrawn or :superseded => ""
+}
+
+pub view StatusBadge(status: Status) {
+  <span class="badge {tone(status)}">{words.status_name(status)}</span>
+}
+
+pub view Signatures(entry: ShownEntry) {
+  <div class="signatures">
+    <p>{say(:recorded(entry.recorded.name, entry.recorded.day))}</p>
+    if entry.closed is some(signer) { <p>{closing_line(entry.status, signer)}</p> }
+    if not entry.reason.is_empty() { <p class="danger">"“{entry.reason}”"</p> }
+  </div>
+}
+
+fn closing_line(status: Status, signer: Signer) -> Text {
+  match status {
+    :confirmed => say(:confirmed(signer.name, signer.day))
+    :disputed => say(:disputed(signer.name, signer.day))
+    :withdrawn => say(:withdrawn(signer.name, signer.day))
+    :superseded => say(:superseded(signer.day))
+    :waiting => ""
+  }
+}
+
+pub view EntryButtons(id: Text, entry: ShownEntry) {
+  live title = words.entry_title(entry.subject)
+  var is_disputing = false
+
+  fn confirm() {
+    detail = translate("You're signing for your whole side, and this can't be undone.")
+    if await dialog.confirm(
+      say(:confirm(@title)),
+      detail: detail,
+      accept: translate("Yes, confirm"),
+    ) {
+      await Server.answers.confirm(id, entry.number)
+      toasts.show(translate("Confirmed, and written in the logbook."), kind: :success)
+    }
+  }
+
+  if entry.may_answer {
+    <div class="row no-print">
+      <button class="primary" aria-label={say(:confirm(@title))} on.click={await confirm()}>
+        <Icon name={icons.check}/>{translate("Confirm")}
+      </button>
+      <button aria-label={say(:dispute(@title))} on.click={@is_disputing = true}>
+        {translate("Dispute")}
+      </button>
+    </div>
+    if @is_disputing {
+      <DisputeDialog id={id} number={entry.number} title={@title} on.close={@is_disputing = false}/>
+    }
+  } else if entry.may_withdraw {
+    <div class="row no-print">
+      <span class="status warning">{translate("Waiting for the other side")}</span>
+      <button
+        class="ghost small end"
+        aria-label={say(:withdraw(@title))}
+        on.click={await Server.answers.withdraw(id, entry.number)}
+      >
+        {translate("Withdraw")}
+      </button>
+    </div>
+  }
+}
+
+view DisputeDialog(id: Text, number: Int, title: Text, on.close) {
+  <dialog.AlertDialog aria-labelledby="dispute-title" on.close={on.close()}>
+    <form on.submit={await Server.answers.dispute(id, number, form)}>
+      <h2 id="dispute-title">{say(:dispute(title))}</h2>
+      <label>
+        {translate("What's wrong with it?")}
+        <textarea name="reason" rows="3" required autofocus></textarea>
+      </label>
+      <p class="muted">
+        {translate("The other side will see your reason, and can record it again.")}
+      </p>
+      <footer>
+        <button type="button" on.click={on.close()}>{translate("Cancel")}</button>
+        <button class="danger">{translate("Send the dispute")}</button>
+      </footer>
+    </form>
+  </dialog.AlertDialog>
+}
