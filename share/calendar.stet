@@ -5,3 +5,6 @@ import time { Date }
 const behind_utc = 3h
 
 pub fn day_of(moment: Moment) -> Date { time.date(moment - behind_utc) }
+
+// An earlier year than this is a slip of the finger.
+pub const earliest_year = 2000

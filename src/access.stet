@@ -44,9 +44,7 @@ fn Partner.open<T: Copy + Owned>(self, stored: Private<T>) -> T {
 
 // ## The logbook
 
-pub fn Partner.logbook(self, db: State) -> Logbook {
-  Logbook { entries: db.entries.all().under(@partnership_id).values().map(stored => @open(stored)) }
-}
+pub fn Partner.logbook(self, db: State) -> Logbook { db.logbook(@reader) }
 
 pub fn Partner.entry(self, db: State, number: Int) -> Entry {
   @open(
@@ -78,6 +76,18 @@ pub fn Partner.entry_refusal(self, saved: Entry, action: EntryAction) -> CallErr
     :withdraw if not is_own_side =>
       calls.forbidden("Only the side that recorded this can withdraw it.")
     else => none
+  }
+}
+
+// Both sides may claim a job, until it's awarded.
+pub fn Partner.claim_refusal(self, book: Logbook, job_id: Int) -> CallError? {
+  claims = book.entries.filter(it => it.is_claim_to(job_id) and it.stands())
+  if claims.any(it => it.status is :confirmed) {
+    calls.invalid("That job's points have already been awarded.")
+  } else if claims.any(it => it.recorded.side == @side) {
+    calls.invalid("Your side has already recorded that job.")
+  } else {
+    none
   }
 }
 

@@ -52,4 +52,9 @@ pub fn check_amendment(book: Logbook, proposed: Terms) {
   if not proposed.has_same_basis(agreed) {
     fail calls.invalid("The land's points and the minimum share can't change once they're agreed.")
   }
+
+  if book.job_disturbed_by(proposed) is some(job) {
+    fail calls.invalid(`Work has been recorded for {job}, so that job can't be changed or dropped.`)
+      .with_value("job", "{job.title} ({job.year})")
+  }
 }

@@ -1,10 +1,12 @@
 // What can be done to an entry that's waiting. An entry is never edited, so its number is enough to
 // say what the person saw.
+import calls
 import server/backend { Tx }
-import ./access
+import ./access { Partner }
 import ./agreement
 import ./signing
 import ./state { State }
+import ./terms { Job }
 
 pub type Reason = Text
   where not it.is_blank() and it.char_count() <= 500, "Say why, in up to 500 characters."
@@ -13,9 +15,28 @@ export mutation confirm(edit db: State, edit tx: Tx, id: Text, number: Int) {
   partner = access.partner(db, tx.user_id, id)
   match partner.entry_to(:answer, db, number).subject {
     :terms(terms) => agreement.check_amendment(partner.logbook(db), terms)
+    :work(work) => award_job(edit db, tx, partner, work.job, number)
   }
 
   signing.close(edit db, tx, partner, number, :confirmed)
+}
+
+fn award_job(edit db: State, tx: Tx, partner: Partner, job: Job, number: Int) {
+  if not partner.logbook(db).has_agreed(job) {
+    fail calls.invalid("That job isn't in the agreement.")
+  }
+
+  key = (partner.partnership_id, job.id)
+  if db.awards.has(key) {
+    fail calls.invalid("That job's points have already been awarded.")
+  }
+
+  db.awards.insert(key, number)
+
+  // To confirm the other side's claim to a job is to give up one's own.
+  signing.supersede(edit db, tx, partner, it => {
+    it.is_claim_to(job.id) and it.recorded.side == partner.side
+  })
 }
 
 export mutation dispute(edit db: State, edit tx: Tx, id: Text, number: Int, reason: Reason) {

@@ -2,11 +2,14 @@
 // only once the other has confirmed it.
 import time { Date }
 import ../share/side { Side }
-import ./terms { Terms }
+import ./terms { Job, Terms }
 
 pub type Note = Text where it.char_count() <= 500, "Keep this to 500 characters."
 
-pub type Subject = terms(Terms)
+// A side's claim to have done a job. It keeps the job as it was agreed at the time.
+pub data Work { job: Job, done_on: Date, note: Note }
+
+pub type Subject = terms(Terms) | work(Work)
 
 // An entry is superseded when another takes its place, as a counterproposal does.
 pub type Status = waiting | confirmed | disputed | withdrawn | superseded
@@ -24,7 +27,31 @@ pub data Entry {
 } where (status is :waiting) == (closed is none)
 
 pub fn Entry.terms(self) -> Terms? {
-  match @subject {
-    :terms(terms) => terms
-  }
+  if @subject is :terms(terms) { terms } else { none }
+}
+
+pub fn Entry.is_claim_to(self, job_id: Int) -> Bool {
+  @subject is :work(work) and work.job.id == job_id
+}
+
+// Whether it counts, or still may.
+pub fn Entry.stands(self) -> Bool { @status is :waiting | :confirmed }
+
+// The points that this entry had earned for `side` by the end of `day`.
+pub fn Entry.points_for(self, side: Side, day: Date) -> Int {
+  claim result
+    == if @subject is :work(done)
+        and @status is :confirmed
+        and @recorded.side == side
+        and @closed is some(answer)
+        and answer.day <= day {
+          Int(done.job.points)
+        } else {
+          0
+        }
+
+  :work(work) = @subject else return 0
+  confirmation = @closed else return 0
+  if @status is not :confirmed or confirmation.day > day or @recorded.side != side { return 0 }
+  work.job.points
 }

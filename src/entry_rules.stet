@@ -8,15 +8,11 @@ fn opened(stored: Private<Entry>) -> Entry {
   stored.read(private_rows.read_as(stored.owner)) else panic("its owner can read it")
 }
 
-fn State.logbook(self, partnership_id: Str) -> Logbook {
-  Logbook { entries: @entries.all().under(partnership_id).values().map(opened) }
-}
-
-// Tests each entry that a change has written or closed, along with its partnership's id.
-fn all_signed(before: State, after: State, rule: fn(Text, Entry) -> Bool) -> Bool {
+// Tests each entry that a change has written or closed.
+fn all_signed(before: State, after: State, rule: fn(EntryKey, Entry) -> Bool) -> Bool {
   after.entries.all_changes(before.entries, (key, _, changed) => {
     stored = changed else return true
-    rule(key.0, opened(stored))
+    rule(key, opened(stored))
   })
 }
 
@@ -59,10 +55,27 @@ fn is_closed_by_right_side(saved: Entry) -> Bool {
   }
 }
 
-fn fits_agreement(book: Logbook, saved: Entry) -> Bool {
+fn State.agrees_with(self, partnership_id: Str, saved: Entry) -> Bool {
   if saved.status is not :confirmed { return true }
-  match (saved.subject, book.agreed_terms()) {
-    (:terms(_), none) => true
-    (:terms(amended), some(agreed)) => amended.has_same_basis(agreed)
+  book = @logbook(private_rows.read_as(partnership_id))
+  match saved.subject {
+    :terms(terms) => {
+      agreed = book.agreed_terms() else return true
+      terms.has_same_basis(agreed) and book.job_disturbed_by(terms) is none
+    }
+    :work(work) => book.has_agreed(work.job)
   }
+}
+
+fn is_dated_ahead(saved: Entry) -> Bool {
+  match saved.subject {
+    :terms(_) => false
+    :work(work) => work.done_on > saved.recorded.day
+  }
+}
+
+// Confirmed work has to be the one entry that `awards` names for its job.
+fn State.is_only_award(self, key: EntryKey, saved: Entry) -> Bool {
+  :work(work) = saved.subject else return true
+  saved.status is not :confirmed or @awards.get((key.0, work.job.id)) == key.1
 }

@@ -1,7 +1,10 @@
-// All that a partnership's two sides have recorded. The agreement is read from this, and isn't
-// saved anywhere else.
+// All that a partnership's two sides have recorded. The agreement and the shares are read from
+// this, and aren't saved anywhere else.
+import time { Date }
+import ../share/side { Side }
+import ../share/standing { Standing }
 import ./entry { Entry }
-import ./terms { Terms }
+import ./terms { Job, Terms }
 
 // The entries are in the order that they were written, and are numbered from 1.
 pub data Logbook { entries: List<Entry> }
@@ -20,4 +23,61 @@ pub fn Logbook.numbers_where(self, is_wanted: fn(Entry) -> Bool) -> List<Int> {
 // Only one proposal waits at a time, so the last one written is also the last one confirmed.
 pub fn Logbook.agreed_terms(self) -> Terms? {
   @entries.last_where(entry => entry.subject is :terms(_) and entry.status is :confirmed)?.terms()
+}
+
+pub fn Logbook.has_agreed(self, job: Job) -> Bool {
+  @agreed_terms() is some(agreed) and agreed.jobs.has(job)
+}
+
+// Returns a job that's claimed or awarded, if there's one that these terms would change or drop.
+pub fn Logbook.job_disturbed_by(self, amended: Terms) -> Job? {
+  for entry in @entries {
+    if entry.stands() and entry.subject is :work(work) and not amended.jobs.has(work.job) {
+      return work.job
+    }
+  }
+
+  none
+}
+
+// How things stood at the end of `day`. It's none until terms have been agreed.
+pub fn Logbook.standing_on(self, day: Date) -> Standing? {
+  claim (result is none) == (@agreed_terms() is none)
+  claim if result is some(held) and @agreed_terms() is some(terms) {
+    held.land == terms.land_points
+      and held.minimum_share == terms.minimum_share
+      and held.grower_work == @entries.sum(entry => entry.points_for(:grower, day))
+      and held.mill_work == @entries.sum(entry => entry.points_for(:mill, day))
+  }
+
+  agreed = try @agreed_terms()
+  Standing {
+    land: agreed.land_points,
+    grower_work: @points_for(:grower, day),
+    mill_work: @points_for(:mill, day),
+    minimum_share: agreed.minimum_share,
+  }
+}
+
+fn Logbook.points_for(self, side: Side, day: Date) -> Int {
+  @entries.sum(entry => entry.points_for(side, day))
+}
+
+// Writing an entry moves no points, and answering one moves none on any earlier day. So nothing
+// that happens after a cutting's date changes the points that it's divided by.
+pub proof fn past_points_are_final(
+  book: Logbook,
+  index: Size,
+  later: Entry,
+  side: Side,
+  day: Date,
+) {
+  require if later.closed is some(answer) { answer.day > day }
+  claim (book.entries + [later]).sum(entry => entry.points_for(side, day))
+    == book.points_for(side, day)
+  claim if index < book.entries.size and book.entries[index].status is :waiting {
+    (book.entries[..index] + [later] + book.entries[index + 1..]).sum(
+      entry => entry.points_for(side, day)
+    ) == book.points_for(side, day)
+  }
 }

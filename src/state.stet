@@ -3,7 +3,7 @@
 part entry_rules
 
 import server/members
-import server/private_rows { Private }
+import server/private_rows { Private, Reader }
 import server/saved_state
 import server/store
 import ../share/calendar
@@ -33,6 +33,9 @@ pub type State {
 
   // The logbooks, by partnership and the entry's number.
   pub entries: store.Table<(Text, Int), Private<Entry>> = store.Table(),
+
+  // The number of the entry that won each job's points, by partnership and job id.
+  pub awards: store.Table<(Text, Int), Int> = store.Table(),
 }
 
 pub State is store.Tables
@@ -51,6 +54,13 @@ pub data InvitationIndexes { address: store.Index<Text> }
 
 pub InvitationIndexes is store.Indexes<(Text, Text), Invitation> {
   fn add_keys(edit self, key: (Text, Text), _invitation: Invitation) { @address.add(key.1) }
+}
+
+pub fn State.logbook(self, reader: Reader) -> Logbook {
+  rows = @entries.all().under(reader.owner).values()
+  Logbook {
+    entries: rows.map(row => row.read(reader) else panic("a partnership owns its entries")),
+  }
 }
 
 // The side that someone acts for, or none if they aren't in the partnership.
@@ -104,7 +114,7 @@ pub State is saved_state.Stored {
   // This runs after every change, whichever mutation, job or sign-up made it. If a rule is broken,
   // nothing is saved.
   fn rules(before: State, after: State, edit tx: saved_state.Tx) {
-    State { names, partnerships, seats, invitations, entries } = after
+    State { names, partnerships, seats, invitations, entries, awards } = after
 
     only_own_name = names.all_changes(before.names, (member_id, _, _) => member_id == tx.user_id)
     tx.guard_rule(
@@ -155,8 +165,8 @@ pub State is saved_state.Stored {
     kept_history = tx.keeps_rule("the logbook is never rewritten", is_history_kept)
     proved require kept_history
 
-    own_signatures = all_signed(before, after, (id, saved) => {
-      is_signed_by(saved, tx.user_id, before.side_of(id, tx.user_id), tx.now)
+    own_signatures = all_signed(before, after, (key, saved) => {
+      is_signed_by(saved, tx.user_id, before.side_of(key.0, tx.user_id), tx.now)
     })
 
     kept_signatures = tx.keeps_rule("people sign in their own name, on the day", own_signatures)
@@ -166,7 +176,20 @@ pub State is saved_state.Stored {
     kept_answers = tx.keeps_rule("only the other side answers an entry", right_sides)
     proved require kept_answers
 
-    as_agreed = all_signed(before, after, (id, saved) => fits_agreement(before.logbook(id), saved))
+    awarded_once = awards.all_old_rows(before.awards, _ => false)
+      and all_signed(before, after, (key, saved) => after.is_only_award(key, saved))
+    kept_awards = tx.keeps_rule("a job's points are awarded only once", awarded_once)
+    proved require kept_awards
+
+    in_the_past = all_signed(
+      before,
+      after,
+      (_, saved) => saved.status is not :waiting or not is_dated_ahead(saved),
+    )
+    kept_dates = tx.keeps_rule("nothing is dated in the future", in_the_past)
+    proved require kept_dates
+
+    as_agreed = all_signed(before, after, (key, saved) => before.agrees_with(key.0, saved))
     kept_agreement = tx.keeps_rule("what's confirmed fits the agreement", as_agreed)
     proved require kept_agreement
   }

@@ -1,10 +1,10 @@
 // These tests break each rule on purpose. The mutations never do, so nothing else would notice if
 // a rule were weakened or removed.
-import ./agreement { sample_terms }
-import ./entry { Signature, Status, Subject }
+import ./agreement { felling, planting, sample_terms }
+import ./entry { Signature, Status, Subject, Work }
 import ./partnership { Name, Profile }
 import ./partnerships { boa_vista }
-import ./terms { Terms }
+import ./terms { Job, Terms }
 
 // Ana is the grower in the partnership "p", and Bruno and Carla are from the mill. They've agreed
 // on the terms in entry 1, and entry 2 is an amendment of Bruno's that's waiting.
@@ -54,7 +54,10 @@ fn broken_by(user_id: Str, role: Int = 0, make_edit: fn(edit State)) -> Text {
 fn broken_by_confirming(take before: State, subject: Subject) -> Text {
   (number, waiting) = (before.entries.size() + 1, written_by("bruno", subject))
   put(edit before, number, waiting)
-  broken_from(before, "ana", 0, db => put(edit db, number, closed_by("ana", :confirmed, waiting)))
+  broken_from(before, "ana", 0, db => {
+    put(edit db, number, closed_by("ana", :confirmed, waiting))
+    if subject is :work(work) { db.awards.put(("p", work.job.id), number) }
+  })
 }
 
 fn broken_from(before: State, user_id: Str, role: Int, make_edit: fn(edit State)) -> Text {
@@ -143,4 +146,43 @@ test "an amendment can't lower the minimum, or the land's points" {
     each(Terms { ..sample_terms(), minimum_share: 29 }, Terms { ..sample_terms(), land_points: 19 })
   expect broken_by_confirming(sample_state(), :terms(lowered))
     == "what's confirmed fits the agreement"
+}
+
+fn work_on(job: Job) -> Subject {
+  :work(Work { job, done_on: signature_of("ana").day, note: "" })
+}
+
+// Entry 3 has awarded the felling to Ana.
+fn state_with_award() -> State {
+  var sample = sample_state()
+  put(edit sample, 3, closed_by("bruno", :confirmed, written_by("ana", work_on(felling))))
+  sample.awards.insert(("p", felling.id), 3)
+  sample
+}
+
+test "a job's points are awarded only once" {
+  expect broken_by_confirming(state_with_award(), work_on(planting)) == ""
+  expect broken_by_confirming(state_with_award(), work_on(felling))
+    == "a job's points are awarded only once"
+}
+
+test "work can't be confirmed behind the back of the table of awards" {
+  var before = state_with_award()
+  rival = written_by("bruno", work_on(felling))
+  put(edit before, 4, rival)
+  expect broken_from(before, "ana", 0, db => put(edit db, 4, closed_by("ana", :confirmed, rival)))
+    == "a job's points are awarded only once"
+}
+
+test "a job earns just its agreed points, and an amendment can't take them back" {
+  rule = "what's confirmed fits the agreement"
+  expect broken_by_confirming(sample_state(), work_on(Job { ..planting, points: 41 })) == rule
+  expect broken_by_confirming(state_with_award(), amendment().subject) == rule
+}
+
+test "nothing is dated in the future" {
+  tomorrow = calendar.day_of(Moment.epoch() + 24h)
+  subject: Subject = :work(Work { job: planting, done_on: tomorrow, note: "" })
+  expect broken_by("ana", db => put(edit db, 3, written_by("ana", subject)))
+    == "nothing is dated in the future"
 }

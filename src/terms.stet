@@ -1,11 +1,12 @@
 // What the two sides agree on: the points for the land and for each job, and the grower's minimum.
 import unicode
+import ../share/calendar { earliest_year }
 import ../share/standing { Percent, Points }
 
 pub type JobTitle = Text
   where not it.is_blank() and it.char_count() <= 80, "Name the job, in up to 80 characters."
 
-pub type Year = Int where 2000 <= it <= 2200, "Enter a year, such as 2027."
+pub type Year = Int where earliest_year <= it <= 2200, "Enter a year, such as 2027."
 
 // A job is done once. Work that comes round again, as weeding does, is a job for each time.
 // The id stays with it when the terms are amended. The year is only a plan.

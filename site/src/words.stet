@@ -39,6 +39,7 @@ pub fn job_name(job: Job) -> Text { "{job.title} ({job.year})" }
 pub fn entry_title(subject: Subject) -> Text {
   match subject {
     :terms(_) => translate("Proposed terms")
+    :work(work) => job_name(work.job)
   }
 }
 

@@ -1,0 +1,137 @@
+import tasks
+import server/scenarios { kill, move_clock, start }
+import ./account { signed_in }
+import ./agreement { planting, proposing, sample_terms, signed_farm, weeding }
+import ./answers
+import ./main { play }
+import ./team { Farm, brought_in, new_farm }
+import ./terms { Terms }
+
+with scenarios
+
+pub fn day(text: Str) -> Date { Date.parse(text) else panic("that's a date") }
+
+pub fn claiming(id: Str, job: Job, done_on: Str = "2027-02-20") -> calls.ExportCall<()> {
+  Server.jobs.record(id, Seen.of(job), day(done_on), "")
+}
+
+fn listed(farm: Farm, job: Job) -> ListedJob {
+  all_jobs = farm.ana.send(Server.jobs.list(farm.id))
+  all_jobs.first_where(it => it.job.id == job.id) else panic("it's in the agreement")
+}
+
+// One side records the job, and the other confirms it.
+pub fn award(farm: Farm, side: Side, job: Job) {
+  (worker, witness) = if side is :grower { (farm.ana, farm.bruno) } else { (farm.bruno, farm.ana) }
+  worker.send(claiming(farm.id, job))
+  number = listed(farm, job).claims.last()?.number else panic("it has just been claimed")
+  witness.send(Server.answers.confirm(farm.id, number))
+}
+
+test "neither the worker nor a colleague can confirm work, and a stranger can't find it" {
+  play(() => {
+    farm = signed_farm()
+    carla = brought_in(farm.bruno, farm.id, :mill, "Carla")
+    farm.bruno.send(claiming(farm.id, planting))
+    confirming = Server.answers.confirm(farm.id, 2)
+    expect farm.bruno.send(confirming) fails e and e.kind is :forbidden
+    expect carla.send(confirming) fails e and e.kind is :forbidden
+    expect signed_in("admin").send(confirming) fails e and e.kind is :not_found
+    expect carla.send(claiming(farm.id, planting)) fails e
+      and e.message == "Your side has already recorded that job."
+    expect listed(farm, planting).progress is :claimed(:mill)
+    farm.ana.send(confirming)
+    expect listed(farm, planting).progress is :awarded(:mill)
+  })
+}
+
+test "an award is final" {
+  play(() => {
+    farm = signed_farm()
+    award(farm, :mill, planting)
+    for person in [farm.ana, farm.bruno] {
+      expect person.send(claiming(farm.id, planting)) fails e
+        and e.message == "That job's points have already been awarded."
+      for call in [Server.answers.withdraw(farm.id, 2), Server.answers.dispute(farm.id, 2, "No")] {
+        expect person.send(call) fails e and e.message == "That has already been confirmed."
+      }
+    }
+  })
+}
+
+test "if both sides claim a job and confirm each other at once, only one is awarded it" {
+  play(() => {
+    farm = signed_farm()
+    people = [farm.ana, farm.bruno]
+    for person in people { person.send(claiming(farm.id, weeding)) }
+    expect listed(farm, weeding).progress is :contested
+
+    replies = simulate(only: [], () => {
+      tasks.map_index(2, i => people[i].post_call(Server.answers.confirm(farm.id, 3 - i)))
+    })
+
+    expect replies.count(reply => reply.status() == 200) == 1
+    expect listed(farm, weeding).claims.map(it => it.status.name).sorted()
+      == ["confirmed", "superseded"]
+  })
+}
+
+test "a confirmation is saved once, even if the server crashes or its disk fails" {
+  play(() => {
+    farm = signed_farm()
+    for person in [farm.ana, farm.bruno] { person.send(claiming(farm.id, weeding)) }
+    same_call = farm.bruno.with_header("idempotency-key", "k1")
+    _ = simulate(() => same_call.post_call(Server.answers.confirm(farm.id, 2)))
+    same_call.send(Server.answers.confirm(farm.id, 2))
+    kill()
+    start([])
+    expect listed(farm, weeding).claims.map(it => it.status) == [:confirmed, :superseded]
+  })
+}
+
+test "work that's disputed can be recorded again" {
+  play(() => {
+    farm = signed_farm()
+    farm.ana.send(claiming(farm.id, weeding))
+    farm.bruno.send(Server.answers.dispute(farm.id, 2, "The lower field isn't done."))
+    expect listed(farm, weeding).progress is :open
+    award(farm, :grower, weeding)
+  })
+}
+
+test "only an agreed job can be claimed, and only for its agreed points" {
+  play(() => {
+    Farm { id, ana, bruno } = new_farm()
+    _ = ana.send(proposing(id, none, sample_terms()))
+    expect ana.send(claiming(id, weeding)) fails e
+      and e.message == "That job isn't in the agreement."
+    bruno.send(Server.answers.confirm(id, 1))
+    expect ana.send(claiming(id, Job { ..weeding, points: 900 })) fails e
+      and e.code == "changed_elsewhere"
+  })
+}
+
+test "work can't be dated tomorrow, even when it's already tomorrow in UTC" {
+  play(() => {
+    Farm { id, ana, .. } = signed_farm()
+    move_clock(17h)
+    expect ana.send(claiming(id, weeding, "2027-03-02")) fails e
+      and e.message == "That day hasn't come yet."
+    expect ana.send(claiming(id, weeding, "0027-03-01")) fails e and e.message == "Check the year."
+    move_clock(1h)
+    ana.send(claiming(id, weeding, "2027-03-02"))
+  })
+}
+
+test "an amendment can't change a job that's been claimed, even after it was proposed" {
+  play(() => {
+    Farm { id, ana, bruno } = signed_farm()
+    cheaper = Terms { ..sample_terms(), jobs: [planting, Job { ..weeding, points: 1 }] }
+    _ = bruno.send(proposing(id, sample_terms(), cheaper))
+    ana.send(claiming(id, weeding))
+    refusal = "Work has been recorded for Weeding (2027), so that job can't be changed or dropped."
+    expect ana.send(Server.answers.confirm(id, 2)) fails e and e.message == refusal
+    expect bruno.send(proposing(id, cheaper, Terms { ..cheaper, jobs: [planting] })) fails e
+      and e.message == refusal
+  })
+}
