@@ -1,7 +1,10 @@
 import tasks
-import server/scenarios { kill, move_clock, start }
+import test_tabs { css }
+import server/scenarios { becomes_true, kill, move_clock, start, wait }
 import ./account { signed_in }
-import ./agreement { planting, proposing, sample_terms, signed_farm, weeding }
+import ./agreement {
+  confirm_on, felling, firebreaks, planting, proposing, sample_terms, signed_farm, weeding,
+}
 import ./answers
 import ./main { play }
 import ./team { Farm, brought_in, new_farm }
@@ -133,5 +136,75 @@ test "an amendment can't change a job that's been claimed, even after it was pro
     expect ana.send(Server.answers.confirm(id, 2)) fails e and e.message == refusal
     expect bruno.send(proposing(id, cheaper, Terms { ..cheaper, jobs: [planting] })) fails e
       and e.message == refusal
+  })
+}
+
+// ## Through the page
+
+test "the grower records a job, and the mill sees what it's worth and confirms it" with test_tabs {
+  play(() => {
+    farm = signed_farm()
+    award(farm, :mill, planting)
+    address = "/partnerships/{farm.id}/jobs"
+    (tab, office) = (farm.ana.open_tab(address), farm.bruno.open_tab(address))
+    tab.click("We did this: Weeding (2027)")
+    expect tab.value("Finished on") == "2027-03-01"
+    tab.type("Finished on", "2027-03-09")
+    tab.type("Note (optional)", "By hoe, both fields")
+    tab.click("Record the job")
+    expect tab.is_visible("That day hasn't come yet.")
+    tab.type("Finished on", "2027-02-09")
+    tab.click("Record the job")
+    expect not tab.is_visible("Confirm: Weeding (2027)")
+      and not tab.is_visible("We did this: Weeding (2027)")
+
+    expect becomes_true(15s, () => office.is_visible("“By hoe, both fields”"))
+    expect office.is_visible("Done by the grower on Feb 9, 2027 · 15 points")
+    expect office.is_visible("If confirmed, the grower's share goes from 33.3% to 46.7%.")
+    confirm_on(office, "Weeding (2027)")
+    expect office.texts(css("tbody tr:nth-child(2) > *"))[..5]
+      == ["Weeding", "2027", "15", "Done by the grower", "Mar 1, 2027"]
+  })
+}
+
+test "the list shows how far each job has got" with test_tabs {
+  play(() => {
+    Farm { id, ana, bruno } = signed_farm()
+    ana.send(claiming(id, firebreaks))
+    bruno.send(Server.answers.dispute(id, 2, "Overgrown"))
+    for job in [planting, weeding] { bruno.send(claiming(id, job)) }
+    for job in [weeding, felling] { ana.send(claiming(id, job)) }
+    tab = ana.open_tab("/partnerships/{id}/jobs")
+    expect tab.texts(css("tbody tr > :nth-child(4)"))
+      == ["Claimed by the mill", "Claimed by both", "To do", "Claimed by the grower"]
+    expect tab.is_visible("Last claim disputed: “Overgrown”")
+    expect tab.has_text(css(".mill .alert"), "Confirming this gives up your side's claim.")
+    confirm_on(tab, "Weeding (2027)")
+    expect tab.texts(css(".cards h3")) == ["Planting (2027)", "Felling (2033)"]
+  })
+}
+
+test "a job is recorded once, whatever the network does" with test_tabs {
+  play(() => {
+    farm = signed_farm()
+    tab = farm.ana.open_tab("/partnerships/{farm.id}/jobs")
+    tab.click("We did this: Weeding (2027)")
+    tab.set_network(each(:lost_request(1), :lost_reply(1), :repeat(5s)))
+    tab.click("Record the job")
+    wait(45s)
+    expect listed(farm, weeding).claims.size == 1 and not tab.is_visible("Record the job")
+  })
+}
+
+test "someone who confirms work that has just been withdrawn is told so" with test_tabs {
+  play(() => {
+    farm = signed_farm()
+    farm.ana.send(claiming(farm.id, weeding))
+    office = farm.bruno.open_tab("/partnerships/{farm.id}/jobs")
+    office.set_network(:late_request(2s))
+    confirm_on(office, "Weeding (2027)")
+    farm.ana.send(Server.answers.withdraw(farm.id, 2))
+    expect becomes_true(10s, () => office.is_visible("That has been withdrawn."))
+    expect listed(farm, weeding).progress is :open
   })
 }

@@ -1,28 +1,31 @@
 // Starting a partnership, and listing one's own.
 import calls
-import server/backend { Tx, User }
+import server/backend { Now, Tx, User }
 import server/private_rows { Private }
+import ../share/calendar
 import ../share/side { Side }
+import ../share/standing { Standing }
 import ./access { Partner }
 import ./partnership { Partnership, Profile, Seat }
 import ./state { State }
 
-// `side` is the user's own.
-pub data Summary { key id: Text, profile: Profile, side: Side }
+// `side` is the user's own. `standing` is today's, or none until terms have been agreed.
+pub data Summary { key id: Text, profile: Profile, side: Side, standing: Standing? }
 
-export query mine(user: User, db: State) -> List<Summary> {
-  access.partnership_ids(db, user.id).map(id => summarize(db, access.partner(db, user.id, id)))
+export query mine(user: User, db: State, now: Now) -> List<Summary> {
+  access.partnership_ids(db, user.id).map(id => summarize(db, access.partner(db, user.id, id), now))
 }
 
-export query one(user: User, db: State, id: Text) -> Summary {
-  summarize(db, access.partner(db, user.id, id))
+export query one(user: User, db: State, now: Now, id: Text) -> Summary {
+  summarize(db, access.partner(db, user.id, id), now)
 }
 
-fn summarize(db: State, partner: Partner) -> Summary {
+fn summarize(db: State, partner: Partner, now: Moment) -> Summary {
   Summary {
     id: partner.partnership_id,
     profile: partner.partnership(db).profile,
     side: partner.side,
+    standing: partner.logbook(db).standing_on(calendar.day_of(now)),
   }
 }
 

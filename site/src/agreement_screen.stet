@@ -66,8 +66,7 @@ view AgreementScreen(id: Text) at "/partnerships/{id}/agreement" in PartnershipL
 }
 
 fn terms_in(entry: ShownEntry?) -> Terms? {
-  :terms(terms) = (try entry).subject else return none
-  terms
+  if entry is some(shown) and shown.subject is :terms(terms) { terms } else { none }
 }
 
 // It marks whatever differs from `earlier`.

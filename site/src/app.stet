@@ -6,6 +6,7 @@ import site
 import ./account_screen
 import ./agreement_screen
 import ./home_screen
+import ./jobs_screen
 import ./layout { Layout }
 import ./people_screen
 import ./proposal_screen

@@ -17,6 +17,9 @@ pub view PartnershipLayout(id: Text, children: view()) at "/partnerships/{id}" i
   <Frame user_name={@name}>
     view menu() {
       <nav aria-label={@summary.profile.name}>
+        <SectionLink id={id} section="jobs">
+          <Icon name={icons.shovel}/>{translate("Jobs")}
+        </SectionLink>
         <SectionLink id={id} section="agreement">
           <Icon name={icons.handshake}/>{translate("Agreement")}
         </SectionLink>
@@ -39,4 +42,13 @@ view SectionLink(id: Str, section: Str, children: view()) {
   <a href="/partnerships/{id}/{section}" aria-current={if @is_current { "page" }}>
     children()
   </a>
+}
+
+// Takes the place of whatever needs agreed terms.
+pub view NoAgreement(id: Str) {
+  <div class="empty">
+    <Icon name={icons.handshake}/>
+    <p>{translate("First, both sides have to agree on the terms.")}</p>
+    <a class="button" href="/partnerships/{id}/agreement">{translate("Go to the agreement")}</a>
+  </div>
 }
