@@ -16,6 +16,7 @@ export mutation confirm(edit db: State, edit tx: Tx, id: Text, number: Int) {
   match partner.entry_to(:answer, db, number).subject {
     :terms(terms) => agreement.check_amendment(partner.logbook(db), terms)
     :work(work) => award_job(edit db, tx, partner, work.job, number)
+    :cutting(_) => {}
   }
 
   signing.close(edit db, tx, partner, number, :confirmed)

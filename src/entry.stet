@@ -2,6 +2,7 @@
 // only once the other has confirmed it.
 import time { Date }
 import ../share/side { Side }
+import ../share/standing { CubicMeters }
 import ./terms { Job, Terms }
 
 pub type Note = Text where it.char_count() <= 500, "Keep this to 500 characters."
@@ -9,7 +10,12 @@ pub type Note = Text where it.char_count() <= 500, "Keep this to 500 characters.
 // A side's claim to have done a job. It keeps the job as it was agreed at the time.
 pub data Work { job: Job, done_on: Date, note: Note }
 
-pub type Subject = terms(Terms) | work(Work)
+pub type Volume = CubicMeters
+  where 0 < it <= 10_000_000, "Enter the measured volume in cubic meters."
+
+pub data Cutting { cut_on: Date, volume: Volume, note: Note }
+
+pub type Subject = terms(Terms) | work(Work) | cutting(Cutting)
 
 // An entry is superseded when another takes its place, as a counterproposal does.
 pub type Status = waiting | confirmed | disputed | withdrawn | superseded
@@ -29,6 +35,8 @@ pub data Entry {
 pub fn Entry.terms(self) -> Terms? {
   if @subject is :terms(terms) { terms } else { none }
 }
+
+pub fn Entry.is_agreement(self) -> Bool { @subject is :terms(_) and @status is :confirmed }
 
 pub fn Entry.is_claim_to(self, job_id: Int) -> Bool {
   @subject is :work(work) and work.job.id == job_id
@@ -55,3 +63,5 @@ pub fn Entry.points_for(self, side: Side, day: Date) -> Int {
   if @status is not :confirmed or confirmation.day > day or @recorded.side != side { return 0 }
   work.job.points
 }
+
+pub fn Entry.counts_on(self, day: Date) -> Bool { @points_for(@recorded.side, day) > 0 }

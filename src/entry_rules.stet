@@ -64,6 +64,7 @@ fn State.agrees_with(self, partnership_id: Str, saved: Entry) -> Bool {
       terms.has_same_basis(agreed) and book.job_disturbed_by(terms) is none
     }
     :work(work) => book.has_agreed(work.job)
+    :cutting(_) => true
   }
 }
 
@@ -71,6 +72,7 @@ fn is_dated_ahead(saved: Entry) -> Bool {
   match saved.subject {
     :terms(_) => false
     :work(work) => work.done_on > saved.recorded.day
+    :cutting(cutting) => cutting.cut_on > saved.recorded.day
   }
 }
 

@@ -22,7 +22,12 @@ pub fn Logbook.numbers_where(self, is_wanted: fn(Entry) -> Bool) -> List<Int> {
 
 // Only one proposal waits at a time, so the last one written is also the last one confirmed.
 pub fn Logbook.agreed_terms(self) -> Terms? {
-  @entries.last_where(entry => entry.subject is :terms(_) and entry.status is :confirmed)?.terms()
+  @entries.last_where(entry => entry.is_agreement())?.terms()
+}
+
+// The day that terms were first agreed.
+pub fn Logbook.agreed_on(self) -> Date? {
+  @entries.first_where(entry => entry.is_agreement())?.closed?.day
 }
 
 pub fn Logbook.has_agreed(self, job: Job) -> Bool {

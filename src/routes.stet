@@ -5,6 +5,7 @@ import ./account
 import ./account_mail
 import ./agreement
 import ./answers
+import ./cuttings
 import ./jobs
 import ./partnerships
 import ./people
@@ -24,6 +25,7 @@ pub fn add(edit router: backend.Router) {
   account.add_routes(edit router)
   agreement.add_routes(edit router)
   answers.add_routes(edit router)
+  cuttings.add_routes(edit router)
   jobs.add_routes(edit router)
   partnerships.add_routes(edit router)
   people.add_routes(edit router)

@@ -29,7 +29,7 @@ pub fn entries_where(
   book.numbers_where(is_wanted).map(number => show(db, partner, number, book.entry(number)))
 }
 
-fn show(db: State, partner: Partner, number: Int, saved: Entry) -> ShownEntry {
+pub fn show(db: State, partner: Partner, number: Int, saved: Entry) -> ShownEntry {
   ShownEntry {
     number,
     subject: saved.subject,

@@ -2,13 +2,14 @@
 import locale
 import messages { translate }
 import ../../share/side { Side }
-import ../../share/standing { Standing }
+import ../../share/standing { CubicMeters, Standing }
 import ../../src/entry { Status, Subject }
 import ../../src/partnership { Profile }
 import ../../src/terms { Job }
 
-table Say            | text: Literal? {
-  points(count: Int) | `{count, plural, one {# point} other {# points}}`
+table Say               | text: Literal? {
+  points(count: Int)    | `{count, plural, one {# point} other {# points}}`
+  cutting(volume: Text) | `Cutting of {volume}`
 }
 
 Say is translated
@@ -40,6 +41,7 @@ pub fn entry_title(subject: Subject) -> Text {
   match subject {
     :terms(_) => translate("Proposed terms")
     :work(work) => job_name(work.job)
+    :cutting(cutting) => say(:cutting(volume(cutting.volume)))
   }
 }
 
@@ -50,3 +52,5 @@ pub fn share(held: Standing, side: Side) -> Text {
   thousandths = if side is :grower { held.grower_part(1000) } else { 1000 - held.grower_part(1000) }
   locale.percent(F64(thousandths) / 1000.0, max_decimals: 1)
 }
+
+pub fn volume(amount: CubicMeters) -> Text { "{locale.number(amount, decimals: 2)} m³" }

@@ -1,0 +1,131 @@
+// Recording a measured cutting, and dividing it.
+import calls
+import time { Date }
+import server/backend { Now, Tx, User }
+import ../share/calendar
+import ../share/standing { CubicMeters, Division, Standing }
+import ./access
+import ./entry { Cutting, Entry }
+import ./logbook { Logbook }
+import ./shown { ShownEntry }
+import ./signing
+import ./state { State }
+
+// `standing` is as of the cutting's date. While that `is_today`, more work can still count.
+// `jobs_left_out` had been done by then, but not confirmed.
+pub data DividedCutting {
+  entry: ShownEntry,
+  cutting: Cutting,
+  standing: Standing,
+  division: Division,
+  is_today: Bool,
+  jobs_left_out: Int,
+}
+
+// The latest cutting is first. The totals are those of the confirmed ones.
+pub data Harvest {
+  cuttings: List<DividedCutting>,
+  grower_total: CubicMeters,
+  mill_total: CubicMeters,
+}
+
+export query harvest(user: User, db: State, now: Now, id: Text) -> Harvest {
+  partner = access.partner(db, user.id, id)
+  book = partner.logbook(db)
+  entries = shown.entries_where(
+    db,
+    partner,
+    book,
+    it => it.subject is :cutting(_) and it.status is not :withdrawn,
+  )
+  cuttings = entries.filter_map(it => divided(book, it, now))
+  confirmed = cuttings.filter(it => it.entry.status is :confirmed)
+  Harvest {
+    cuttings: cuttings.sorted_by(it => it.cutting.cut_on).reversed(),
+    grower_total: confirmed.sum(it => it.division.grower),
+    mill_total: confirmed.sum(it => it.division.mill),
+  }
+}
+
+// One cutting, with the work behind its division.
+pub data Statement {
+  divided: DividedCutting,
+  counted: List<ShownEntry>,
+  left_out: List<ShownEntry>,
+}
+
+export query statement(user: User, db: State, now: Now, id: Text, number: Int) -> Statement {
+  partner = access.partner(db, user.id, id)
+  book = partner.logbook(db)
+  found = divided(book, shown.show(db, partner, number, partner.entry(db, number)), now)
+    else fail calls.not_found("There's no such cutting.")
+  day = found.cutting.cut_on
+  Statement {
+    divided: found,
+    counted: shown.entries_where(db, partner, book, it => it.counts_on(day)),
+    left_out: shown.entries_where(db, partner, book, it => is_left_out(it, day)),
+  }
+}
+
+fn divided(book: Logbook, listed: ShownEntry, now: Moment) -> DividedCutting? {
+  claim if result is some(found) {
+    listed.subject == :cutting(found.cutting)
+      and book.standing_on(found.cutting.cut_on) == found.standing
+      and found.division == found.standing.divide(found.cutting.volume)
+  }
+
+  // Whatever work has been done, the grower gets at least the minimum that the two sides agreed.
+  claim if result is some(found) and book.agreed_terms() is some(agreed) {
+    found.division.grower.units * 100 >= found.cutting.volume.units * agreed.minimum_share
+  }
+
+  :cutting(cutting) = listed.subject else return none
+  held = book.standing_on(cutting.cut_on) else panic("terms are agreed before any cutting")
+  DividedCutting {
+    entry: listed,
+    cutting,
+    standing: held,
+    division: held.divide(cutting.volume),
+    is_today: cutting.cut_on >= calendar.day_of(now),
+    jobs_left_out: book.entries.count(it => is_left_out(it, cutting.cut_on)),
+  }
+}
+
+fn is_left_out(saved: Entry, day: Date) -> Bool {
+  saved.subject is :work(work)
+    and work.done_on <= day
+    and saved.stands()
+    and not saved.counts_on(day)
+}
+
+export mutation record(edit db: State, edit tx: Tx, id: Text, cutting: Cutting) {
+  partner = access.partner(db, tx.user_id, id)
+  book = partner.logbook(db)
+  agreed_on =
+    book.agreed_on() else fail calls.invalid("First, both sides have to agree on the terms.")
+  if cutting.cut_on < agreed_on {
+    fail calls.invalid("That's before the terms were agreed.", field: "cut_on")
+  }
+
+  if cutting.cut_on > calendar.day_of(tx.now) {
+    fail calls.invalid("That day hasn't come yet.", field: "cut_on")
+  }
+
+  if book.entries.any(it => is_repeated_by(it, cutting)) {
+    fail calls.invalid(
+      "A cutting with that date and volume is already recorded. If this is another, add a note that tells them apart."
+    )
+  }
+
+  _ = signing.record(edit db, edit tx, partner, :cutting(cutting))
+}
+
+// Both sides are there when timber is measured, so both may well record it.
+fn is_repeated_by(saved: Entry, cutting: Cutting) -> Bool {
+  :cutting(earlier) = saved.subject else return false
+  is_told_apart = not cutting.note.is_blank() and cutting.note != earlier.note
+  saved.stands()
+    and earlier.cut_on == cutting.cut_on
+    and earlier.volume == cutting.volume
+    and not is_told_apart
+}
