@@ -41,3 +41,4 @@ A partnership has two sides, the grower and the mill, and each has one or more p
 - A cutting is dated from the day that terms were first agreed, up to today. Work that's confirmed later on its own day still counts, so a division is final at midnight. Only confirmed cuttings are in the totals.
 - Volumes are in hundredths of a cubic meter. A part by points is rounded to the nearest, with a tie going to the grower, and the minimum is rounded up. The minimum applies to each cutting.
 - A second cutting with the same date and volume needs a note that tells it from the first.
+- A volume is typed with a comma or a point before its decimals, and with no mark between thousands.

@@ -55,7 +55,6 @@ fieldset[name=code] { display: contents }
 /* The two sides. The grower is leaf green, and the mill is the red earth of the road to it. */
 .grower { --side: light-dark(#2f6b4f, #79c49c) }
 .mill { --side: light-dark(#c8782a, #e0994d) }
-.side-tag { white-space: nowrap }
 .side-tag::before {
   content: "";
   display: inline-block;
@@ -80,3 +79,18 @@ fieldset[name=code] { display: contents }
 .job-fields > small { color: var(--muted-foreground) }
 .job-fields > div { display: grid; grid-column: 1 / -1; grid-template-columns: subgrid }
 .job-fields input { width: 100% }
+
+/* Divisions */
+.division { display: grid; gap: 0.5rem }
+.two-sides { display: flex; flex-wrap: wrap; justify-content: space-between; gap: 0 1rem; margin: 0 }
+.two-sides > .mill { margin-inline-start: auto; text-align: end }
+.two-sides dt { color: var(--muted-foreground); font-size: 0.875rem }
+.two-sides dd { margin: 0; font-size: 1.375rem; font-weight: 600; white-space: nowrap }
+.share-bar {
+  height: 0.625rem;
+  overflow: hidden;
+  border-radius: 1rem;
+  background: var(--side);
+  print-color-adjust: exact;
+}
+.share-bar > div { height: 100%; background: var(--side); box-shadow: 2px 0 var(--card) }

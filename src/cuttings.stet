@@ -98,6 +98,12 @@ fn is_left_out(saved: Entry, day: Date) -> Bool {
     and not saved.counts_on(day)
 }
 
+// For showing how a cutting would be divided, before it's recorded.
+export query standing_on(user: User, db: State, id: Text, day: Date) -> Standing {
+  access.partner(db, user.id, id).logbook(db).standing_on(day)
+    else fail calls.invalid("First, both sides have to agree on the terms.")
+}
+
 export mutation record(edit db: State, edit tx: Tx, id: Text, cutting: Cutting) {
   partner = access.partner(db, tx.user_id, id)
   book = partner.logbook(db)

@@ -1,5 +1,6 @@
+import test_tabs { css }
 import server/scenarios { move_clock }
-import ./agreement { felling, planting, signed_farm, weeding }
+import ./agreement { confirm_on, felling, firebreaks, planting, signed_farm, weeding }
 import ./answers
 import ./entry { Volume }
 import ./jobs { award, claiming, day }
@@ -69,5 +70,85 @@ test "a side can't confirm its own measurement, and the same timber isn't record
     expect ana.send(measuring(id, "2027-03-01", 54, each("", "Truck 1"))) fails e
       and e.message.contains("already recorded")
     ana.send(measuring(id, "2027-03-01", 54, "Truck 2"))
+  })
+}
+
+// ## Through the page
+
+// The grower has 20 points of 95 on March 1, and 35 of 110 from March 3. The firebreaks are
+// waiting.
+pub fn grown_farm() -> Farm {
+  farm = signed_farm()
+  for job in [planting, felling] { award(farm, :mill, job) }
+  farm.ana.send(claiming(farm.id, firebreaks))
+  move_clock(48h)
+  award(farm, :grower, weeding)
+  farm
+}
+
+test "the form shows the division for the day that's chosen, and explains mistakes" with test_tabs {
+  play(() => {
+    farm = grown_farm()
+    office = farm.bruno.open_tab("/partnerships/{farm.id}/cuttings")
+    expect office.is_visible("Nothing has been cut yet.")
+    office.click("Record a cutting")
+    office.type("Measured volume (m³)", "1.100")
+    office.click("Record the cutting")
+    expect office.has_text(css("dialog"), "with no mark between the thousands")
+    office.type("Measured volume (m³)", "1100,00")
+    office.type("Cut on", "2027-03-03")
+    expect office.texts(css("dialog dd")) == ["350.00 m³", "750.00 m³"]
+    office.type("Cut on", "2027-02-02")
+    office.click("Record the cutting")
+    expect office.has_text(css("dialog"), "That's before the terms were agreed.")
+    office.type("Cut on", "2027-03-02")
+    expect office.texts(css("dialog dd")) == ["330.00 m³", "770.00 m³"]
+    office.click("Record the cutting")
+
+    tab = farm.ana.open_tab("/partnerships/{farm.id}/cuttings")
+    expect tab.is_visible("2 jobs were done but not confirmed by this date, so they don't count.")
+    confirm_on(tab, "Cutting of 1,100.00 m³")
+    expect tab.texts(css(".totals dd")) == ["1,100.00 m³", "330.00 m³", "770.00 m³"]
+  })
+}
+
+test "the totals add up only the confirmed cuttings" with test_tabs {
+  play(() => {
+    Farm { id, ana, bruno } = grown_farm()
+    bruno.send(measuring(id, "2027-03-03", 220))
+    bruno.send(measuring(id, "2027-03-01", 100, "Ticket 7"))
+    for volume in [CubicMeters.units(1100), 22, 33] {
+      bruno.send(measuring(id, "2027-03-03", volume))
+    }
+
+    for number in [6, 7] { ana.send(Server.answers.confirm(id, number)) }
+    ana.send(Server.answers.dispute(id, 9, "Wrong ticket"))
+    bruno.send(Server.answers.withdraw(id, 10))
+
+    tab = ana.open_tab("/partnerships/{id}/cuttings")
+    expect tab.texts(css(".totals dd")) == ["320.00 m³", "100.00 m³", "220.00 m³"]
+    expect tab.texts(css("tbody tr > :nth-child(4)")) == ["—", "3.50 m³", "70.00 m³", "30.00 m³"]
+    expect tab.texts(css("tbody tr:last-child > *"))
+      == ["Mar 1, 2027", "Ticket 7", "100.00 m³", "30.00 m³", "70.00 m³", "Confirmed"]
+    expect tab.has_text(css(".cards"), "this division is final at midnight")
+  })
+}
+
+test "a statement lists the work that counted, the work that didn't, and the top-up"
+    with test_tabs {
+  play(() => {
+    Farm { id, ana, bruno } = grown_farm()
+    bruno.send(measuring(id, "2027-03-02", 950))
+    tab = ana.open_tab("/partnerships/{id}/cuttings")
+    tab.click("Cutting of 950.00 m³")
+    expect tab.texts(css(".division dt")) == ["Grower · 30%", "Mill · 70%"]
+    expect tab.texts(css(".division dd")) == ["285.00 m³", "665.00 m³"]
+    expect tab.is_visible("The 30% minimum adds 85.00 m³ to what the grower's points would give.")
+    expect tab.has_text(css("main"), "The grower held 20 of the 95 points")
+    expect tab.texts(css(".side-card.grower .number")) == ["20", "20 points"]
+    expect tab.texts(css(".side-card.mill .number")) == ["40", "35", "75 points"]
+    expect tab.texts(css(".left-out small")) == ["Waiting", "Confirmed by Bruno on Mar 3, 2027"]
+    tab.visit("/partnerships/{id}/cuttings/2")
+    expect tab.is_visible("There's no such cutting.")
   })
 }

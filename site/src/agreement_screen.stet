@@ -65,7 +65,7 @@ view AgreementScreen(id: Text) at "/partnerships/{id}/agreement" in PartnershipL
   }
 }
 
-fn terms_in(entry: ShownEntry?) -> Terms? {
+fn terms_in(entry: read ShownEntry?) -> Terms? {
   if entry is some(shown) and shown.subject is :terms(terms) { terms } else { none }
 }
 

@@ -5,6 +5,7 @@ import messages { translate }
 import site
 import ./account_screen
 import ./agreement_screen
+import ./cuttings_screen
 import ./home_screen
 import ./jobs_screen
 import ./layout { Layout }
@@ -13,6 +14,7 @@ import ./proposal_screen
 import ./reset_screens
 import ./sign_in { SignInForm }
 import ./start_screen
+import ./statement_screen
 import ./team_screen
 
 // The page's settings, which an ordinary app leaves as they are.

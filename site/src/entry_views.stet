@@ -37,18 +37,19 @@ pub view StatusBadge(status: Status) {
 pub view Signatures(entry: ShownEntry) {
   <div class="signatures">
     <p>{say(:recorded(entry.recorded.name, entry.recorded.day))}</p>
-    if entry.closed is some(signer) { <p>{closing_line(entry.status, signer)}</p> }
+    if entry.closed is not none { <p>{outcome(entry)}</p> }
     if not entry.reason.is_empty() { <p class="danger">"“{entry.reason}”"</p> }
   </div>
 }
 
-fn closing_line(status: Status, signer: Signer) -> Text {
-  match status {
+pub fn outcome(entry: ShownEntry) -> Text {
+  signer = entry.closed else return words.status_name(:waiting)
+  match entry.status {
     :confirmed => say(:confirmed(signer.name, signer.day))
     :disputed => say(:disputed(signer.name, signer.day))
     :withdrawn => say(:withdrawn(signer.name, signer.day))
     :superseded => say(:superseded(signer.day))
-    :waiting => ""
+    :waiting => panic("an entry that's closed isn't waiting")
   }
 }
 

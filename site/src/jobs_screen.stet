@@ -11,6 +11,7 @@ import ../../share/calendar
 import ../../share/side { Side }
 import ../../src/jobs { ListedJob, Progress }
 import ../../src/partnerships
+import ../../src/shown { ShownEntry }
 import ../../src/terms { Job }
 import ./claim_card { ClaimCard }
 import ./layout { Field }
@@ -78,7 +79,7 @@ data JobRow {
 JobRow is fields.Fields
 
 fn row_for(listed: ListedJob) -> JobRow {
-  award = listed.claims.first_where(it => it.status is :confirmed)
+  award: read ShownEntry? = listed.claims.first_where(it => it.status is :confirmed)
   JobRow {
     job: listed.job,
     status: describe(listed.progress),

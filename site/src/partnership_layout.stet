@@ -20,6 +20,9 @@ pub view PartnershipLayout(id: Text, children: view()) at "/partnerships/{id}" i
         <SectionLink id={id} section="jobs">
           <Icon name={icons.shovel}/>{translate("Jobs")}
         </SectionLink>
+        <SectionLink id={id} section="cuttings">
+          <Icon name={icons.axe}/>{translate("Cuttings")}
+        </SectionLink>
         <SectionLink id={id} section="agreement">
           <Icon name={icons.handshake}/>{translate("Agreement")}
         </SectionLink>

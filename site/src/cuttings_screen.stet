@@ -1,0 +1,147 @@
+// Each cutting, and what the two sides have had from them all.
+import fields
+import icons { Icon }
+import locale
+import messages { translate }
+import time { Date }
+import extra/data_table
+import ../../share/standing { CubicMeters }
+import ../../src/cuttings { DividedCutting, Harvest }
+import ../../src/entry { Status }
+import ../../src/partnerships
+import ./cutting_dialog { CuttingDialog }
+import ./division_views { DivisionCautions, DivisionFigures }
+import ./entry_views { EntryButtons, Signatures, StatusBadge }
+import ./partnership_layout { NoAgreement, PartnershipLayout }
+import ./words
+
+view CuttingsScreen(id: Text) at "/partnerships/{id}/cuttings" in PartnershipLayout {
+  live summary = await Server.partnerships.one(id)
+  live harvest = await Server.cuttings.harvest(id)
+  live waiting = @harvest.cuttings.filter(divided => divided.entry.status is :waiting)
+  var is_recording = false
+
+  <title>{translate("Cuttings")}</title>
+  <header>
+    <hgroup>
+      <h1>{translate("Cuttings")}</h1>
+      <p>{translate("Each is divided by the work that was confirmed by its date.")}</p>
+    </hgroup>
+    if @summary.standing is not none {
+      <button class="primary" on.click={@is_recording = true}>
+        <Icon name={icons.plus}/>{translate("Record a cutting")}
+      </button>
+    }
+  </header>
+  if @summary.standing is none {
+    <NoAgreement id={id}/>
+  } else {
+    <HarvestTotals harvest={@harvest}/>
+    if not @waiting.is_empty() {
+      <ul class="cards">
+        for divided in @waiting key divided.entry.number {
+          <CuttingCard id={id} divided={divided}/>
+        }
+      </ul>
+    }
+    <CuttingTable id={id} rows={@harvest.cuttings.map(row_for)}/>
+  }
+  if @is_recording {
+    <CuttingDialog id={id} on.close={@is_recording = false}/>
+  }
+}
+
+pub view HarvestTotals(harvest: Harvest) {
+  <dl class="stats totals">
+    <div>
+      <dt>{translate("Cut and confirmed")}</dt>
+      <dd>{words.volume(harvest.grower_total + harvest.mill_total)}</dd>
+    </div>
+    <div>
+      <dt class="side-tag grower">{translate("To the grower")}</dt>
+      <dd>{words.volume(harvest.grower_total)}</dd>
+    </div>
+    <div>
+      <dt class="side-tag mill">{translate("To the mill")}</dt>
+      <dd>{words.volume(harvest.mill_total)}</dd>
+    </div>
+  </dl>
+}
+
+pub view CuttingCard(id: Text, divided: DividedCutting) {
+  live entry = divided.entry
+
+  <li class="card stack side-card {@entry.recorded.side.name}">
+    <hgroup>
+      <h3>
+        <a href="/partnerships/{id}/cuttings/{@entry.number}">
+          {words.entry_title(@entry.subject)}
+        </a>
+      </h3>
+      <p>{locale.date(divided.cutting.cut_on)}</p>
+    </hgroup>
+    if not divided.cutting.note.is_blank() { <p>"“{divided.cutting.note}”"</p> }
+    <DivisionFigures standing={divided.standing} division={divided.division}/>
+    <DivisionCautions divided={divided}/>
+    <Signatures entry={@entry}/>
+    <EntryButtons id={id} entry={@entry}/>
+  </li>
+}
+
+data CuttingRow {
+  number: Int,
+  cut_on: Date,
+  note: Text,
+  volume: CubicMeters,
+  grower: CubicMeters,
+  mill: CubicMeters,
+  status: Status,
+}
+
+CuttingRow is fields.Fields
+
+fn row_for(divided: DividedCutting) -> CuttingRow {
+  DividedCutting { entry, cutting, division, .. } = divided
+  CuttingRow {
+    number: entry.number,
+    cut_on: cutting.cut_on,
+    note: cutting.note,
+    volume: cutting.volume,
+    grower: division.grower,
+    mill: division.mill,
+    status: entry.status,
+  }
+}
+
+view CuttingTable(id: Text, rows: List<CuttingRow>) {
+  live columns = [
+    data_table.column("cut_on", translate("Date")),
+    data_table.column("note", translate("Note"), cell_class: "wrap"),
+    data_table.column("volume", translate("Measured")),
+    data_table.column("grower", translate("Grower")),
+    data_table.column("mill", translate("Mill")),
+    data_table.column("status", translate("Status")),
+  ]
+  live table = data_table.table(rows, row => "{row.number}", @columns)
+
+  <data_table.Table
+    table={@table}
+    label={translate("Cuttings")}
+    empty={translate("Nothing has been cut yet.")}
+  >
+    view cell(row, field) {
+      match field {
+        "cut_on" => <a class="row-link" href="/partnerships/{id}/cuttings/{row.number}">
+          {locale.date(row.cut_on)}
+        </a>
+        "note" => "{row.note}"
+        "volume" => "{words.volume(row.volume)}"
+        "grower" | "mill" if row.status is :disputed => "—"
+        "grower" => "{words.volume(row.grower)}"
+        "mill" => "{words.volume(row.mill)}"
+        else => <StatusBadge status={row.status}/>
+      }
+    }
+  </data_table.Table>
+  if @table.page_count > 1 { <data_table.Footer table={@table}/> }
+}

@@ -1,0 +1,54 @@
+// How a cutting, or a whole crop, is split between the two sides.
+import messages { translate }
+import ../../share/standing { Division, Standing }
+import ../../src/cuttings { DividedCutting }
+import ./words
+
+table Say                            | text: Literal? {
+  top_up(minimum: Int, volume: Text) | `The {minimum}% minimum adds {volume} to what the grower's points would give.`
+  left_out(count: Int)               | `{count, plural, one {# job was done but not confirmed by this date, so it doesn't count.} other {# jobs were done but not confirmed by this date, so they don't count.}}`
+}
+
+Say is translated
+
+// The figures are always written beside this, so a screen reader can skip it.
+pub view ShareBar(standing: Standing) {
+  <div class="share-bar mill" aria-hidden="true">
+    <div class="grower" style.width="{F64(standing.grower_part(1000)) / 10.0}%"></div>
+  </div>
+}
+
+pub view DivisionFigures(standing: Standing, division: Division) {
+  <div class="division">
+    <dl class="two-sides">
+      <div class="grower">
+        <dt class="side-tag">"{words.side_name(:grower)} · {words.share(standing, :grower)}"</dt>
+        <dd>{words.volume(division.grower)}</dd>
+      </div>
+      <div class="mill">
+        <dt class="side-tag">"{words.side_name(:mill)} · {words.share(standing, :mill)}"</dt>
+        <dd>{words.volume(division.mill)}</dd>
+      </div>
+    </dl>
+    <ShareBar standing={standing}/>
+    if standing.is_below_minimum() {
+      <small class="muted">
+        {say(:top_up(standing.minimum_share, words.volume(division.top_up)))}
+      </small>
+    }
+  </div>
+}
+
+// What someone should know before they rely on a division.
+pub view DivisionCautions(divided: DividedCutting) {
+  if divided.jobs_left_out > 0 {
+    <p class="alert warning">{say(:left_out(divided.jobs_left_out))}</p>
+  }
+  if divided.is_today {
+    <p class="alert">
+      {translate(
+        "Work that's confirmed today still counts, so this division is final at midnight in Brasília."
+      )}
+    </p>
+  }
+}

@@ -1,0 +1,19 @@
+import ../../share/standing { CubicMeters }
+import ../../src/entry { Volume }
+
+// Either a comma or a point can come before the decimals. Thousands can't be marked, since 1.200 is
+// a thousand times more to a Brazilian than to an American.
+pub fn read_volume(typed: Str) -> Volume? {
+  text = typed.trim().replace(",", ".")
+  (whole, after_mark) = text.cut('.')
+  decimals = after_mark else "0"
+  if whole.parse_digits(10) is none or decimals.parse_digits(10) is none or decimals.size > 2 {
+    return none
+  }
+
+  Volume.of(try CubicMeters.read(text))
+}
+
+expect read_volume(each("1200,5", " 1200.50 ")) == 1200.5
+expect read_volume("7") == 7
+expect read_volume(each("1.200", "1,200", "1.200,50", "1e3", "-4", "0", "", "10000001")) is none
