@@ -10,6 +10,19 @@
 /* The frame */
 .account { display: flex; align-items: center; gap: 0.5rem; color: inherit; text-decoration: none }
 .brand { font-family: var(--font-heading) }
+.shell nav > a { position: relative }
+.nav-count {
+  position: absolute;
+  top: 0;
+  right: -0.15rem;
+  min-width: 1.1rem;
+  border-radius: 1rem;
+  background: var(--primary);
+  color: var(--primary-foreground);
+  font-size: 0.6875rem;
+  line-height: 1.1rem;
+  text-align: center;
+}
 .eyebrow {
   display: flex;
   flex-wrap: wrap;
@@ -94,3 +107,14 @@ fieldset[name=code] { display: contents }
   print-color-adjust: exact;
 }
 .share-bar > div { height: 100%; background: var(--side); box-shadow: 2px 0 var(--card) }
+
+/* The overview */
+.waiting { display: flex; flex-wrap: wrap; gap: 0.25rem 2rem }
+.step-icon { width: 2rem; height: 2rem; color: var(--primary-text) }
+.ownership > p { max-width: none; text-align: center }
+.owner { flex: 1; min-width: 0; overflow-wrap: anywhere }
+.two-sides .owner dd {
+  color: var(--side);
+  font: 600 clamp(2.25rem, 7vw, 3.5rem) / 1.15 var(--font-heading);
+}
+.two-sides .owner .basis { color: var(--muted-foreground); font: 0.875rem var(--font-sans) }

@@ -6,11 +6,22 @@ import ../share/calendar
 import ../share/side { Side }
 import ../share/standing { Standing }
 import ./access { Partner }
+import ./logbook { Logbook }
 import ./partnership { Partnership, Profile, Seat }
 import ./state { State }
 
 // `side` is the user's own. `standing` is today's, or none until terms have been agreed.
-pub data Summary { key id: Text, profile: Profile, side: Side, standing: Standing? }
+pub data Summary {
+  key id: Text,
+  profile: Profile,
+  side: Side,
+  standing: Standing?,
+  has_both_sides: Bool,
+  to_answer: ToAnswer,
+}
+
+// How many entries of each kind are waiting for the user's side to answer them.
+pub data ToAnswer { proposals: Int, jobs: Int, cuttings: Int }
 
 export query mine(user: User, db: State, now: Now) -> List<Summary> {
   access.partnership_ids(db, user.id).map(id => summarize(db, access.partner(db, user.id, id), now))
@@ -21,11 +32,23 @@ export query one(user: User, db: State, now: Now, id: Text) -> Summary {
 }
 
 fn summarize(db: State, partner: Partner, now: Moment) -> Summary {
+  book = partner.logbook(db)
   Summary {
     id: partner.partnership_id,
     profile: partner.partnership(db).profile,
     side: partner.side,
-    standing: partner.logbook(db).standing_on(calendar.day_of(now)),
+    standing: book.standing_on(calendar.day_of(now)),
+    has_both_sides: db.people_on(partner.partnership_id, partner.side.other()) > 0,
+    to_answer: count_to_answer(partner, book),
+  }
+}
+
+fn count_to_answer(partner: Partner, book: Logbook) -> ToAnswer {
+  waiting = book.entries.filter(it => partner.entry_refusal(it, :answer) is none)
+  ToAnswer {
+    proposals: waiting.count(it => it.subject is :terms(_)),
+    jobs: waiting.count(it => it.subject is :work(_)),
+    cuttings: waiting.count(it => it.subject is :cutting(_)),
   }
 }
 

@@ -7,6 +7,7 @@ import ./agreement
 import ./answers
 import ./cuttings
 import ./jobs
+import ./overview
 import ./partnerships
 import ./people
 import ./reset
@@ -27,6 +28,7 @@ pub fn add(edit router: backend.Router) {
   answers.add_routes(edit router)
   cuttings.add_routes(edit router)
   jobs.add_routes(edit router)
+  overview.add_routes(edit router)
   partnerships.add_routes(edit router)
   people.add_routes(edit router)
   reset.add_routes(edit router)

@@ -4,6 +4,7 @@ import icons { Icon }
 import messages { translate }
 import ../../src/partnerships { Summary }
 import ../../src/team { Offer }
+import ./division_views { ShareBar }
 import ./layout { Shell }
 import ./words
 
@@ -43,13 +44,31 @@ view HomeScreen() at "/" in Shell {
 
 view PartnershipCard(summary: Summary) {
   live profile = summary.profile
+  live to_answer = summary.to_answer.proposals + summary.to_answer.jobs + summary.to_answer.cuttings
 
   <li class="card stack">
     <hgroup>
-      <h2><a class="covers-card" href="/partnerships/{summary.id}/people">{@profile.name}</a></h2>
+      <h2><a class="covers-card" href="/partnerships/{summary.id}">{@profile.name}</a></h2>
       <p>{words.place_and_area(@profile)}</p>
     </hgroup>
-    <p>"{@profile.grower} & {@profile.mill}"</p>
+    if summary.standing is some(held) {
+      <div class="division">
+        <dl class="two-sides">
+          <div class="grower">
+            <dt class="side-tag">{@profile.grower}</dt><dd>{words.share(held, :grower)}</dd>
+          </div>
+          <div class="mill">
+            <dt class="side-tag">{@profile.mill}</dt><dd>{words.share(held, :mill)}</dd>
+          </div>
+        </dl>
+        <ShareBar standing={held}/>
+      </div>
+    } else {
+      <p class="muted">{translate("No terms have been agreed yet.")}</p>
+    }
+    if @to_answer > 0 {
+      <p><span class="badge warning">{words.to_answer(@to_answer)}</span></p>
+    }
   </li>
 }
 

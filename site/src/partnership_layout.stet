@@ -3,8 +3,9 @@ import icons { Icon }
 import messages { translate }
 import router
 import ../../src/account
-import ../../src/partnerships
+import ../../src/partnerships { Summary }
 import ./layout { Frame, Layout }
+import ./words
 
 pub view PartnershipLayout(id: Text, children: view()) at "/partnerships/{id}" in Layout {
   live name = await Server.account.my_name()
@@ -15,22 +16,7 @@ pub view PartnershipLayout(id: Text, children: view()) at "/partnerships/{id}" i
   }
 
   <Frame user_name={@name}>
-    view menu() {
-      <nav aria-label={@summary.profile.name}>
-        <SectionLink id={id} section="jobs">
-          <Icon name={icons.shovel}/>{translate("Jobs")}
-        </SectionLink>
-        <SectionLink id={id} section="cuttings">
-          <Icon name={icons.axe}/>{translate("Cuttings")}
-        </SectionLink>
-        <SectionLink id={id} section="agreement">
-          <Icon name={icons.handshake}/>{translate("Agreement")}
-        </SectionLink>
-        <SectionLink id={id} section="people">
-          <Icon name={icons.users}/>{translate("People")}
-        </SectionLink>
-      </nav>
-    }
+    view menu() { <Sections summary={@summary}/> }
     <p class="eyebrow">
       <strong>{@summary.profile.name}</strong>
       <span class="side-tag {@summary.side.name}">{@role}</span>
@@ -39,11 +25,37 @@ pub view PartnershipLayout(id: Text, children: view()) at "/partnerships/{id}" i
   </Frame>
 }
 
-view SectionLink(id: Str, section: Str, children: view()) {
-  live is_current = (router.segments().get(2) else "") == section
+view Sections(summary: Summary) {
+  live id = summary.id
+  live waiting = summary.to_answer
+
+  <nav aria-label={summary.profile.name}>
+    <a href="/partnerships/{@id}" aria-current={if router.segments().size == 2 { "page" }}>
+      <Icon name={icons.chart_area}/>{translate("Crop")}
+    </a>
+    <SectionLink id={@id} section="jobs" to_answer={@waiting.jobs}>
+      <Icon name={icons.shovel}/>{translate("Jobs")}
+    </SectionLink>
+    <SectionLink id={@id} section="cuttings" to_answer={@waiting.cuttings}>
+      <Icon name={icons.axe}/>{translate("Cuttings")}
+    </SectionLink>
+    <SectionLink id={@id} section="agreement" to_answer={@waiting.proposals}>
+      <Icon name={icons.handshake}/>{translate("Agreement")}
+    </SectionLink>
+    <SectionLink id={@id} section="people">
+      <Icon name={icons.users}/>{translate("People")}
+    </SectionLink>
+  </nav>
+}
+
+view SectionLink(id: Str, section: Str, to_answer: Int = 0, children: view()) {
+  live is_current = router.segments().get(2) == section
 
   <a href="/partnerships/{id}/{section}" aria-current={if @is_current { "page" }}>
     children()
+    if to_answer > 0 {
+      <span class="nav-count" role="img" aria-label={words.to_answer(to_answer)}>{to_answer}</span>
+    }
   </a>
 }
 

@@ -26,7 +26,7 @@ view StartScreen() at "/start" in Shell {
     key={1}
     on.submit={
       id = await Server.partnerships.start(form)
-      router.push("/partnerships/{id}/people")
+      router.push("/partnerships/{id}")
     }
   >
     <ProfileFields profile={edit @draft}/>

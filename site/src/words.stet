@@ -9,6 +9,7 @@ import ../../src/terms { Job }
 
 table Say               | text: Literal? {
   points(count: Int)    | `{count, plural, one {# point} other {# points}}`
+  to_answer(count: Int) | `{count, number} to answer`
   cutting(volume: Text) | `Cutting of {volume}`
 }
 
@@ -45,6 +46,7 @@ pub fn entry_title(subject: Subject) -> Text {
   }
 }
 
+pub fn to_answer(count: Int) -> Text { say(:to_answer(count)) }
 pub fn points(count: Int) -> Text { say(:points(count)) }
 
 // The mill's is what's left of the grower's, so that the two always add up to 100%.
