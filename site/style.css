@@ -8,13 +8,11 @@
 }
 
 /* The frame */
+main.flow { display: flex; flex-direction: column; gap: 1.5rem }
+main.flow > * { margin-block: 0 }
 .account { display: flex; align-items: center; gap: 0.5rem; color: inherit; text-decoration: none }
 .brand { font-family: var(--font-heading) }
-.shell nav > a { position: relative }
 .nav-count {
-  position: absolute;
-  top: 0;
-  right: -0.15rem;
   min-width: 1.1rem;
   border-radius: 1rem;
   background: var(--primary);
@@ -23,11 +21,15 @@
   line-height: 1.1rem;
   text-align: center;
 }
-.eyebrow {
+@media (max-width: 48rem) {
+  .shell nav > a { position: relative }
+  .nav-count { position: absolute; top: 0.1rem; left: calc(50% + 0.4rem) }
+}
+main.flow > .eyebrow {
   display: flex;
   flex-wrap: wrap;
   gap: 0 1rem;
-  margin-bottom: -1.25rem;
+  margin-bottom: -1rem;
   color: var(--muted-foreground);
   font-size: 0.875rem;
 }
@@ -47,10 +49,11 @@
 .cards {
   display: grid;
   gap: 1rem;
-  grid-template-columns: repeat(auto-fill, minmax(min(20rem, 100%), 1fr));
+  grid-template-columns: repeat(auto-fill, minmax(min(26rem, 100%), 1fr));
   padding: 0;
   list-style: none;
 }
+.card > .alert { max-width: none }
 .cards > li { position: relative; margin: 0; overflow-wrap: anywhere }
 .cards > li:has(.covers-card):hover { border-color: var(--primary) }
 .covers-card { color: inherit; text-decoration: none }
@@ -99,6 +102,10 @@ fieldset[name=code] { display: contents }
 .two-sides > .mill { margin-inline-start: auto; text-align: end }
 .two-sides dt { color: var(--muted-foreground); font-size: 0.875rem }
 .two-sides dd { margin: 0; font-size: 1.375rem; font-weight: 600; white-space: nowrap }
+@media (max-width: 40rem) {
+  .totals > :first-child { grid-column: 1 / -1 }
+  .totals > :not(:first-child) dd { font-size: 1.375rem }
+}
 .share-bar {
   height: 0.625rem;
   overflow: hidden;
@@ -112,9 +119,11 @@ fieldset[name=code] { display: contents }
 .waiting { display: flex; flex-wrap: wrap; gap: 0.25rem 2rem }
 .step-icon { width: 2rem; height: 2rem; color: var(--primary-text) }
 .ownership > p { max-width: none; text-align: center }
-.owner { flex: 1; min-width: 0; overflow-wrap: anywhere }
+.ownership .two-sides { display: grid; grid-template-columns: 1fr 1fr }
+.owner { display: grid; grid-row: span 3; grid-template-rows: subgrid; overflow-wrap: anywhere }
 .two-sides .owner dd {
   color: var(--side);
+  white-space: normal;
   font: 600 clamp(2.25rem, 7vw, 3.5rem) / 1.15 var(--font-heading);
 }
 .two-sides .owner .basis { color: var(--muted-foreground); font: 0.875rem var(--font-sans) }

@@ -162,7 +162,7 @@ test "the grower records a job, and the mill sees what it's worth and confirms i
     expect office.is_visible("Done by the grower on Feb 9, 2027 · 15 points")
     expect office.is_visible("If confirmed, the grower's share goes from 33.3% to 46.7%.")
     confirm_on(office, "Weeding (2027)")
-    expect office.texts(css("tbody tr:nth-child(2) > *"))[..5]
+    expect office.texts(css("tbody tr:last-child > *"))[..5]
       == ["Weeding", "2027", "15", "Done by the grower", "Mar 1, 2027"]
   })
 }

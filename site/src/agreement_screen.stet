@@ -50,19 +50,21 @@ view AgreementScreen(id: Text) at "/partnerships/{id}/agreement" in PartnershipL
       </a>
     </div>
   }
-  if @current.proposal is some(proposal) {
-    <TermsCard
-      key={proposal.number}
-      id={id}
-      heading={translate("Latest proposal")}
-      entry={proposal}
-      earlier={@agreed}
-      class="proposal"
-    />
-  }
-  if @current.in_force is some(in_force) {
-    <TermsCard id={id} heading={translate("Terms in force")} entry={in_force} class="in-force"/>
-  }
+  <div class="halves">
+    if @current.proposal is some(proposal) {
+      <TermsCard
+        key={proposal.number}
+        id={id}
+        heading={translate("Latest proposal")}
+        entry={proposal}
+        earlier={@agreed}
+        class="proposal"
+      />
+    }
+    if @current.in_force is some(in_force) {
+      <TermsCard id={id} heading={translate("Terms in force")} entry={in_force} class="in-force"/>
+    }
+  </div>
 }
 
 fn terms_in(entry: read ShownEntry?) -> Terms? {
@@ -95,7 +97,7 @@ pub view TermsFigures(terms: Terms) {
     <div><dt>{translate("All the jobs")}</dt><dd>{words.points(@job_points)}</dd></div>
     <div><dt>{translate("Grower's minimum")}</dt><dd>"{terms.minimum_share}%"</dd></div>
     <div>
-      <dt>{translate("Grower's share if the mill does it all")}</dt>
+      <dt>{translate("With no work, the grower gets")}</dt>
       <dd>{words.share(@worst, :grower)}</dd>
     </div>
   </dl>

@@ -57,7 +57,11 @@ view JobsScreen(id: Text) at "/partnerships/{id}/jobs" in PartnershipLayout {
         }
       </ul>
     }
-    <JobTable rows={@all_jobs.map(row_for)} on.record={@recording_id = value}/>
+    // The jobs that are still to do come first.
+    <JobTable
+      rows={@all_jobs.map(row_for).sorted_by(row => row.winner is not none)}
+      on.record={@recording_id = value}
+    />
   } else {
     <NoAgreement id={id}/>
   }

@@ -94,19 +94,14 @@ view ShiftTable(shifts: List<Shift>) {
   live rows =
     List.filled_by(shifts.size, position => ShiftRow { position, day: shifts[position].day })
   live columns = [
-    data_table.column("day", translate("Date")),
-    data_table.column(
-      "awards",
-      translate("What was confirmed"),
-      cell_class: "wrap",
-      has_data: false,
-    ),
+    data_table.column("day", translate("Date"), cell_class: "wrap"),
+    data_table.column("awards", translate("Confirmed"), cell_class: "wrap", has_data: false),
     data_table.column("grower", translate("Grower"), numeric: true, has_data: false),
     data_table.column("mill", translate("Mill"), numeric: true, has_data: false),
   ]
   live table = data_table.table(@rows, row => "{row.day}", @columns, default_sort: "-day")
 
-  <data_table.Table table={@table} label={translate("How ownership has shifted")}>
+  <data_table.Table table={@table} label={translate("How ownership has shifted")} cards={false}>
     view cell(row, field) {
       shift = shifts.get(row.position) else return
       match field {

@@ -40,7 +40,7 @@ view ProposalScreen(id: Text) at "/partnerships/{id}/agreement/propose" in Partn
     <p>{translate("Nothing changes until the other side confirms them.")}</p>
   </hgroup>
   <form
-    class="card"
+    class="card medium"
     edits={edit @draft}
     key={id}
     on.submit={

@@ -2,7 +2,7 @@
   display: grid;
   grid-template-columns: auto minmax(0, 1fr);
   gap: 0.4rem 0.5rem;
-  margin: 0;
+  margin: 0.5rem 0 1.5rem;
   color: var(--muted-foreground);
   font-size: 0.75rem;
 }
