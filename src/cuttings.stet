@@ -87,8 +87,18 @@ fn divided(book: Logbook, listed: ShownEntry, now: Moment) -> DividedCutting? {
     standing: held,
     division: held.divide(cutting.volume),
     is_today: cutting.cut_on >= calendar.day_of(now),
-    jobs_left_out: book.entries.count(it => is_left_out(it, cutting.cut_on)),
+    jobs_left_out: count_left_out(book, cutting.cut_on),
   }
+}
+
+// A job that both sides claim is still one job.
+fn count_left_out(book: Logbook, day: Date) -> Int {
+  var job_ids = Set<Int>()
+  for saved in book.entries {
+    if saved.subject is :work(work) and is_left_out(saved, day) { _ = job_ids.add(work.job.id) }
+  }
+
+  job_ids.size
 }
 
 fn is_left_out(saved: Entry, day: Date) -> Bool {

@@ -73,6 +73,17 @@ test "a side can't confirm its own measurement, and the same timber isn't record
   })
 }
 
+test "a job that both sides claim is left out once, and one done afterward isn't missed" {
+  play(() => {
+    Farm { id, ana, bruno } = signed_farm()
+    move_clock(24h)
+    for person in [ana, bruno] { person.send(claiming(id, weeding, "2027-03-01")) }
+    ana.send(claiming(id, planting, "2027-03-02"))
+    ana.send(measuring(id, "2027-03-01", 10))
+    expect ana.send(Server.cuttings.harvest(id)).cuttings[0].jobs_left_out == 1
+  })
+}
+
 // ## Through the page
 
 // The grower has 20 points of 95 on March 1, and 35 of 110 from March 3. The firebreaks are
