@@ -1,5 +1,5 @@
-import test_tabs { BrowserTab, css }
-import server/scenarios
+import test_tabs { BrowserTab, css, role }
+import server/scenarios { becomes_true }
 import ./answers
 import ./main { play }
 import ./team { Farm, brought_in, new_farm }
@@ -139,5 +139,20 @@ test "an amendment shows each job that it adds, changes or drops" with test_tabs
     expect tab.texts(css(".in-force tbody tr > :last-child")) == ["40", "15", "5", "35"]
     tab.click("Withdraw: Proposed terms")
     expect tab.is_visible("Withdrawn by Ana on Mar 1, 2027")
+  })
+}
+
+test "a proposal that's swapped while it's being read can't be confirmed unnoticed" with test_tabs {
+  play(() => {
+    Farm { id, ana, bruno } = new_farm()
+    _ = bruno.send(proposing(id, none, sample_terms()))
+    tab = ana.open_tab("/partnerships/{id}/agreement")
+    tab.click("Confirm: Proposed terms")
+    _ = bruno.send(proposing(id, sample_terms(), Terms { ..sample_terms(), minimum_share: 5 }))
+    expect becomes_true(15s, () => tab.is_visible("I've read the new one"))
+    expect not tab.is_visible("Yes, confirm")
+    expect not tab.is_visible(role(:button, "Confirm: Proposed terms"))
+    tab.click("I've read the new one")
+    expect tab.is_visible("Confirm: Proposed terms")
   })
 }

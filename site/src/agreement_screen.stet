@@ -52,17 +52,10 @@ view AgreementScreen(id: Text) at "/partnerships/{id}/agreement" in PartnershipL
   }
   <div class="halves">
     if @current.proposal is some(proposal) {
-      <TermsCard
-        key={proposal.number}
-        id={id}
-        heading={translate("Latest proposal")}
-        entry={proposal}
-        earlier={@agreed}
-        class="proposal"
-      />
+      <Proposal key={id} id={id} proposal={proposal} agreed={@agreed}/>
     }
     if @current.in_force is some(in_force) {
-      <TermsCard id={id} heading={translate("Terms in force")} entry={in_force} class="in-force"/>
+      <TermsCard heading={translate("Terms in force")} entry={in_force} class="in-force"/>
     }
   </div>
 }
@@ -71,15 +64,46 @@ fn terms_in(entry: read ShownEntry?) -> Terms? {
   if entry is some(shown) and shown.subject is :terms(terms) { terms } else { none }
 }
 
+// The screen follows changes, so the other side could swap its proposal under the reader's finger.
+view Proposal(id: Text, proposal: ShownEntry, agreed: Terms?) {
+  var number_read = proposal.number
+
+  <TermsCard
+    heading={translate("Latest proposal")}
+    entry={proposal}
+    earlier={agreed}
+    class="proposal"
+  >
+    if proposal.may_answer and proposal.number != @number_read {
+      <p class="alert warning" role="alert">
+        {translate("This is a new proposal, which arrived while you were reading.")}
+      </p>
+      <div>
+        <button on.click={@number_read = proposal.number}>
+          {translate("I've read the new one")}
+        </button>
+      </div>
+    } else {
+      <EntryButtons key={proposal.number} id={id} entry={proposal}/>
+    }
+  </TermsCard>
+}
+
 // It marks whatever differs from `earlier`.
-view TermsCard(id: Text, heading: Str, entry: ShownEntry, earlier: Terms? = none, ...article) {
+view TermsCard(
+  heading: Str,
+  entry: ShownEntry,
+  earlier: Terms? = none,
+  children: view(),
+  ...article,
+) {
   terms = terms_in(entry) else return
   <article class="card stack" ...>
     <div class="row"><h2>{heading}</h2><StatusBadge status={entry.status}/></div>
     <TermsFigures terms={terms}/>
     <JobTable label={heading} rows={compare(terms.jobs, earlier?.jobs else terms.jobs)}/>
     <Signatures entry={entry}/>
-    <EntryButtons id={id} entry={entry}/>
+    children()
   </article>
 }
 
