@@ -6,6 +6,7 @@ import ./account_mail
 import ./agreement
 import ./answers
 import ./cuttings
+import ./entries
 import ./jobs
 import ./overview
 import ./partnerships
@@ -27,6 +28,7 @@ pub fn add(edit router: backend.Router) {
   agreement.add_routes(edit router)
   answers.add_routes(edit router)
   cuttings.add_routes(edit router)
+  entries.add_routes(edit router)
   jobs.add_routes(edit router)
   overview.add_routes(edit router)
   partnerships.add_routes(edit router)

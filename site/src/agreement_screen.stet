@@ -90,7 +90,7 @@ view Proposal(id: Text, proposal: ShownEntry, agreed: Terms?) {
 }
 
 // It marks whatever differs from `earlier`.
-view TermsCard(
+pub view TermsCard(
   heading: Str,
   entry: ShownEntry,
   earlier: Terms? = none,

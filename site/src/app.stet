@@ -9,6 +9,7 @@ import ./cuttings_screen
 import ./home_screen
 import ./jobs_screen
 import ./layout { Layout }
+import ./logbook_screen
 import ./overview_screen
 import ./people_screen
 import ./proposal_screen

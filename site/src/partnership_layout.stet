@@ -42,6 +42,9 @@ view Sections(summary: Summary) {
     <SectionLink id={@id} section="agreement" to_answer={@waiting.proposals}>
       <Icon name={icons.handshake}/>{translate("Agreement")}
     </SectionLink>
+    <SectionLink id={@id} section="logbook">
+      <Icon name={icons.book_open}/>{translate("Logbook")}
+    </SectionLink>
     <SectionLink id={@id} section="people">
       <Icon name={icons.users}/>{translate("People")}
     </SectionLink>

@@ -5,12 +5,13 @@ import ../../share/side { Side }
 import ../../share/standing { CubicMeters, Standing }
 import ../../src/entry { Status, Subject }
 import ../../src/partnership { Profile }
-import ../../src/terms { Job }
+import ../../src/terms { Job, Terms }
 
-table Say               | text: Literal? {
-  points(count: Int)    | `{count, plural, one {# point} other {# points}}`
-  to_answer(count: Int) | `{count, number} to answer`
-  cutting(volume: Text) | `Cutting of {volume}`
+table Say                         | text: Literal? {
+  points(count: Int)              | `{count, plural, one {# point} other {# points}}`
+  basis(land: Text, minimum: Int) | `{land} for the land, and a minimum of {minimum}%`
+  to_answer(count: Int)           | `{count, number} to answer`
+  cutting(volume: Text)           | `Cutting of {volume}`
 }
 
 Say is translated
@@ -37,6 +38,8 @@ pub fn status_name(status: Status) -> Text {
 }
 
 pub fn job_name(job: Job) -> Text { "{job.title} ({job.year})" }
+
+pub fn basis(terms: Terms) -> Text { say(:basis(points(terms.land_points), terms.minimum_share)) }
 
 pub fn entry_title(subject: Subject) -> Text {
   match subject {
