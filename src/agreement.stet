@@ -43,7 +43,7 @@ export mutation propose(edit db: State, edit tx: Tx, id: Text, change: Edit<Term
   check_amendment(book, proposed)
 
   signing.supersede(edit db, tx, partner, it => it.subject is :terms(_))
-  _ = signing.record(edit db, edit tx, partner, :terms(proposed))
+  signing.record(edit db, edit tx, partner, :terms(proposed))
   proposed
 }
 

@@ -4,6 +4,7 @@ import calls
 import server/backend { Tx }
 import ./access { Partner }
 import ./agreement
+import ./notices
 import ./signing
 import ./state { State }
 import ./terms { Job }
@@ -44,6 +45,7 @@ export mutation dispute(edit db: State, edit tx: Tx, id: Text, number: Int, reas
   partner = access.partner(db, tx.user_id, id)
   _ = partner.entry_to(:answer, db, number)
   signing.close(edit db, tx, partner, number, :disputed, reason: reason)
+  notices.tell_other_side(db, edit tx, partner, :disputed)
 }
 
 export mutation withdraw(edit db: State, edit tx: Tx, id: Text, number: Int) {

@@ -133,7 +133,7 @@ export mutation record(edit db: State, edit tx: Tx, id: Text, cutting: Cutting) 
     )
   }
 
-  _ = signing.record(edit db, edit tx, partner, :cutting(cutting))
+  signing.record(edit db, edit tx, partner, :cutting(cutting))
 }
 
 // Both sides are there when timber is measured, so both may well record it.

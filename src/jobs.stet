@@ -64,5 +64,5 @@ export mutation record(
     fail calls.invalid("Check the year.", field: "done_on")
   }
 
-  _ = signing.record(edit db, edit tx, partner, :work(Work { job, done_on, note }))
+  signing.record(edit db, edit tx, partner, :work(Work { job, done_on, note }))
 }

@@ -1,4 +1,5 @@
 // A partnership, and the people who act for its two sides.
+import time { Date }
 import ../share/side { Side }
 
 // A form shows the message that follows each `where`.
@@ -19,3 +20,4 @@ pub data Profile { name: Name, place: Name, hectares: Hectares, grower: Name, mi
 pub data Seat { side: Side, joined_at: Moment, is_active: Bool = true }
 
 pub data Invitation { side: Side, invited_by: Text }
+pub data DailyCount { day: Date, count: Int }

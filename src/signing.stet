@@ -5,14 +5,14 @@ import server/private_rows { Private }
 import ../share/calendar
 import ./access { Partner }
 import ./entry { Entry, Note, Signature, Status, Subject }
+import ./notices
 import ./state { State }
 
 // Each screen reads the whole logbook. The limit is for each side, so neither can use up the
 // other's.
 const max_entries_per_side = 2_000
 
-// Returns the new entry's number.
-pub fn record(edit db: State, edit tx: Tx, partner: Partner, subject: Subject) -> Int {
+pub fn record(edit db: State, edit tx: Tx, partner: Partner, subject: Subject) {
   entries = partner.logbook(db).entries
   if entries.count(it => it.recorded.side == partner.side) >= max_entries_per_side {
     fail calls.invalid("Your side has filled its part of this logbook.")
@@ -25,7 +25,7 @@ pub fn record(edit db: State, edit tx: Tx, partner: Partner, subject: Subject) -
     recorded: signature(partner, tx.now),
   }))
 
-  number
+  notices.tell_other_side(db, edit tx, partner, :recorded)
 }
 
 pub fn close(

@@ -10,7 +10,7 @@ import ../share/calendar
 import ../share/side { Side }
 import ./entry { Entry }
 import ./logbook { Logbook }
-import ./partnership { Invitation, Partnership, Seat }
+import ./partnership { DailyCount, Invitation, Partnership, Seat }
 import ./roles { Role }
 
 // A form shows the message that follows each `where`.
@@ -30,6 +30,9 @@ pub type State {
   // By partnership and email address, in lower case.
   pub invitations: store.Table<(Text, Text), Invitation, store.InMemory, InvitationIndexes> =
     store.Table(),
+
+  // By user id, on the last day that they sent any.
+  pub invitations_sent: store.Table<Text, DailyCount> = store.Table(),
 
   // The logbooks, by partnership and the entry's number.
   pub entries: store.Table<(Text, Int), Private<Entry>> = store.Table(),
@@ -114,7 +117,7 @@ pub State is saved_state.Stored {
   // This runs after every change, whichever mutation, job or sign-up made it. If a rule is broken,
   // nothing is saved.
   fn rules(before: State, after: State, edit tx: saved_state.Tx) {
-    State { names, partnerships, seats, invitations, entries, awards } = after
+    State { names, partnerships, seats, invitations, invitations_sent: _, entries, awards } = after
 
     only_own_name = names.all_changes(before.names, (member_id, _, _) => member_id == tx.user_id)
     tx.guard_rule(

@@ -5,6 +5,7 @@ import server/backend { Tx, User }
 import ../share/side { Side }
 import ./access
 import ./account
+import ./notices
 import ./partnership { Invitation, Profile, Seat }
 import ./state { database, State }
 
@@ -50,6 +51,7 @@ export mutation invite(edit db: State, edit tx: Tx, id: Text, side: Side, email:
   }
 
   db.invitations.insert((id, address), Invitation { side, invited_by: tx.user_id })
+  notices.tell_invitee(edit db, edit tx, partner, address)
 }
 
 export mutation cancel_invitation(user: User, edit db: State, id: Text, address: Text) {

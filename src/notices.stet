@@ -1,0 +1,106 @@
+// Mail that brings people to the app. Months pass between jobs, so nobody would think to look, and
+// work that isn't confirmed in time misses a cutting.
+import calls
+import error
+import json { Json }
+import smtp
+import server/backend { Tx }
+import server/jobs
+import server/mail
+import ../share/calendar
+import ./access { Partner }
+import ./account
+import ./mail_settings { Mailer }
+import ./partnership { DailyCount }
+import ./state { database, State }
+
+// The server doesn't know the reader's language, so each mail is in both.
+pub table Occasion | portuguese: Str                             | english: Str {
+  invited          | "convidou você para uma parceria florestal" | "has invited you to a timber partnership"
+  recorded         | "fez um registro que aguarda sua resposta"  | "has recorded something for you to answer"
+  disputed         | "contestou um registro do seu lado"         | "has disputed one of your side's entries"
+}
+
+data Notice { partnership_id: Text, address: Text, sender_name: Text, occasion: Occasion }
+
+Notice is Json { is_saved = true }
+
+data Notices {}
+
+Notices is jobs.Queue {
+  name = "notices"
+  Value = Notice
+}
+
+// An invitation can go to any address, so this keeps the server from being used for spam.
+const max_daily_invitations = 50
+
+pub fn tell_invitee(edit db: State, edit tx: Tx, partner: Partner, address: Str) {
+  today = calendar.day_of(tx.now)
+  sent = if db.invitations_sent.get(partner.user_id) is some(last) and last.day == today {
+    last.count
+  } else {
+    0
+  }
+
+  if sent >= max_daily_invitations {
+    fail calls.invalid("You've sent a lot of invitations today. Try again tomorrow.")
+  }
+
+  db.invitations_sent.put(partner.user_id, DailyCount { day: today, count: sent + 1 })
+  queue(db, edit tx, partner, address, :invited)
+}
+
+pub fn tell_other_side(db: State, edit tx: Tx, partner: Partner, occasion: Occasion) {
+  for (user_id, seat) in partner.active_seats(db) {
+    if seat.side == partner.side { continue }
+    address = state.address_of(tx.members, user_id)
+    queue(db, edit tx, partner, address, occasion)
+  }
+}
+
+fn queue(db: State, edit tx: Tx, sender: Partner, address: Str, occasion: Occasion) {
+  sender_name = account.name_of(db, sender.user_id)
+  notice = Notice { partnership_id: sender.partnership_id, address, sender_name, occasion }
+  Notices {}.add(edit tx, sender.user_id, notice)
+}
+
+// Sends the notices until the server stops. account_mail logs what's wrong with the settings.
+pub fn send_all() {
+  (mailer, site_url) = (mail_settings.mailer(), mail_settings.site_url()) catch _ { return }
+  Notices {}.run_calls(database, :one_peer, job => {
+    if is_still_wanted(job.value) { send(mailer, site_url, job.value, job.idempotency_key) }
+  })
+}
+
+// Its reader may have been removed, or their invitation canceled, while the relay was down.
+fn is_still_wanted(notice: Notice) -> Bool {
+  db = database.state()
+  if notice.occasion is :invited {
+    return db.open_invitation(notice.partnership_id, notice.address) is not none
+  }
+
+  member = database.members().by_name(notice.address) else return false
+  not member.disabled and db.side_of(notice.partnership_id, member.id) is not none
+}
+
+fn send(mailer: Mailer, site_url: Href, notice: Notice, key: Str) {
+  address = smtp.Address.parse(notice.address) else fail jobs.give_up(error.other("bad address"))
+  Notice { sender_name, occasion, .. } = notice
+  message = smtp.Mail {
+    sender: smtp.Mailbox { name: "", address: mailer.sender },
+    to: [smtp.Mailbox { name: "", address }],
+    subject: "A Parte do Produtor / The Grower's Share",
+    text: "{sender_name} {occasion.portuguese}.\n{sender_name} {occasion.english}.\n\n{link(site_url, notice)}\n",
+  }
+
+  with mail.Transport = mailer.relay { jobs.require_sent(mail.try_send(key, message)) }
+}
+
+fn link(site_url: Href, notice: Notice) -> Href {
+  match notice.occasion {
+    :invited => "{site_url}/"
+    :recorded => "{site_url}/partnerships/{notice.partnership_id}"
+    :disputed => "{site_url}/partnerships/{notice.partnership_id}/logbook"
+  }
+}
