@@ -38,6 +38,14 @@ pub fn Partner.partnership(self, db: State) -> Partnership {
   @open(db.partnerships.get(@partnership_id) else panic("a seat's partnership exists"))
 }
 
+// A party's name is on its statements, so once it has arrived, only it can change that.
+pub fn Partner.check_may_describe(self, db: State, saved: Profile, changed: Profile) {
+  other = @side.other()
+  if changed.party(other) != saved.party(other) and db.people_on(@partnership_id, other) > 0 {
+    fail calls.forbidden("Only the other side can change its own name.")
+  }
+}
+
 fn Partner.open<T: Copy + Owned>(self, stored: Private<T>) -> T {
   stored.read(@reader) else panic("a partnership owns the rows that are under its id")
 }

@@ -15,6 +15,10 @@ pub data Partnership { profile: Profile, started_at: Moment }
 // How the partners describe their stand and themselves. None of this affects a share.
 pub data Profile { name: Name, place: Name, hectares: Hectares, grower: Name, mill: Name }
 
+pub fn Profile.party(self, side: Side) -> Text {
+  if side is :grower { @grower } else { @mill }
+}
+
 // A person's place in a partnership. It's kept when they're removed, so that they can never come
 // back on the other side.
 pub data Seat { side: Side, joined_at: Moment, is_active: Bool = true }

@@ -1,5 +1,5 @@
 // Starting a partnership, and listing one's own.
-import calls
+import calls { Edit }
 import server/backend { Now, Tx, User }
 import server/private_rows { Private }
 import ../share/calendar
@@ -58,4 +58,13 @@ export mutation start(edit db: State, edit tx: Tx, side: Side, profile: Profile)
   db.partnerships.insert(id, Private(id, Partnership { profile, started_at: tx.now }))
   db.seats.insert((id, tx.user_id), Seat { side, joined_at: tx.now })
   id
+}
+
+export mutation describe(edit db: State, edit tx: Tx, id: Text, change: Edit<Profile>) -> Profile {
+  partner = access.partner(db, tx.user_id, id)
+  saved = partner.partnership(db)
+  profile = change.over(saved.profile)
+  partner.check_may_describe(db, saved.profile, profile)
+  db.partnerships.put(id, Private(id, Partnership { ..saved, profile }))
+  profile
 }

@@ -2,6 +2,7 @@ import test_tabs { css, open_tab }
 import server/scenarios { anonymous }
 import ./account { join_by_form, joined }
 import ./main { play }
+import ./team { Farm, new_farm }
 
 with scenarios
 
@@ -47,5 +48,21 @@ test "signing out clears every tab" with test_tabs {
     tab = ana.open_tab("/")
     ana.open_tab("/").click("Sign out")
     expect tab.is_visible("Sign in") and not tab.is_visible("Sítio Boa Vista")
+  })
+}
+
+test "either side can correct the details, but not the other's name" with test_tabs {
+  play(() => {
+    Farm { id, ana, bruno } = new_farm()
+    office = bruno.open_tab("/partnerships/{id}")
+    office.click("Edit details")
+    office.type("Grower's name", "Someone else")
+    office.click("Save")
+    expect office.is_visible("Only the other side can change its own name.")
+    office.type("Grower's name", "Ana Ribeiro")
+    office.type("Mill's name", "Rio Claro S.A.")
+    office.click("Save")
+    expect ana.send(Server.partnerships.one(id)).profile
+      == Profile { ..boa_vista(), mill: "Rio Claro S.A." }
   })
 }

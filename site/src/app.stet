@@ -12,6 +12,7 @@ import ./layout { Layout }
 import ./logbook_screen
 import ./overview_screen
 import ./people_screen
+import ./profile_screen
 import ./proposal_screen
 import ./reset_screens
 import ./sign_in { SignInForm }

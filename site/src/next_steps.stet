@@ -2,7 +2,7 @@
 import icons { Icon }
 import messages { translate }
 import ../../src/partnerships { Summary }
-import ./words
+import ./partnership_layout { PlaceLine }
 
 table Say              | text: Literal? {
   jobs(count: Int)     | `{count, plural, one {# job is} other {# jobs are}} waiting for your answer`
@@ -34,7 +34,7 @@ pub view WaitingNotices(summary: Summary) {
 // Takes the overview's place until terms have been agreed.
 pub view FirstSteps(summary: Summary) {
   <hgroup>
-    <h1>{translate("Before the first job")}</h1><p>{words.place_and_area(summary.profile)}</p>
+    <h1>{translate("Before the first job")}</h1><PlaceLine summary={summary}/>
   </hgroup>
   <WaitingNotices summary={summary}/>
   <ol class="cards">

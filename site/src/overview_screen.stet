@@ -11,7 +11,7 @@ import ../../src/overview { Shift }
 import ../../src/partnerships { Summary }
 import ./cuttings_screen { HarvestTotals }
 import ./next_steps { FirstSteps, WaitingNotices }
-import ./partnership_layout { PartnershipLayout }
+import ./partnership_layout { PartnershipLayout, PlaceLine }
 import ./share_chart { ShareChart }
 import ./stand_picture { StandPicture }
 import ./words
@@ -33,7 +33,7 @@ view OverviewScreen(id: Text) at "/partnerships/{id}" in PartnershipLayout {
   <title>{@summary.profile.name}</title>
   if @summary.standing is some(held) and not @history.shifts.is_empty() {
     <hgroup>
-      <h1>{translate("The standing crop")}</h1><p>{words.place_and_area(@summary.profile)}</p>
+      <h1>{translate("The standing crop")}</h1><PlaceLine summary={@summary}/>
     </hgroup>
     <WaitingNotices summary={@summary}/>
     <Ownership summary={@summary} held={held}/>

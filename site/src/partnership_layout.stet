@@ -70,3 +70,10 @@ pub view NoAgreement(id: Str) {
     <a class="button" href="/partnerships/{id}/agreement">{translate("Go to the agreement")}</a>
   </div>
 }
+
+pub view PlaceLine(summary: Summary) {
+  <p>
+    "{words.place_and_area(summary.profile)} · "
+    <a href="/partnerships/{summary.id}/details">{translate("Edit details")}</a>
+  </p>
+}
