@@ -1,4 +1,5 @@
 // A user's own account.
+import messages { translate }
 import ../../src/account
 import ./layout { Field, Shell }
 
@@ -6,12 +7,12 @@ view AccountScreen() at "/account" in Shell {
   live is_staff = await Server.account.is_staff()
   var is_changed = false
 
-  <title>"Your account"</title>
+  <title>{translate("Your account")}</title>
   <nav class="row">
-    <a href="/">"Back"</a>
-    if @is_staff { <a href="/people">"People"</a> }
+    <a href="/">{translate("Back")}</a>
+    if @is_staff { <a href="/people">{translate("People")}</a> }
   </nav>
-  <h1>"Your account"</h1>
+  <h1>{translate("Your account")}</h1>
   <form
     class="card medium"
     on.submit={
@@ -22,22 +23,22 @@ view AccountScreen() at "/account" in Shell {
     }
   >
     <Field
-      label="Current password"
+      label={translate("Current password")}
       name="old_password"
       type="password"
       required
       autocomplete="current-password"
     />
     <Field
-      label="New password"
+      label={translate("New password")}
       name="new_password"
       type="password"
       required
       autocomplete="new-password"
     />
-    <button class="primary">"Change password"</button>
+    <button class="primary">{translate("Change password")}</button>
     <p role="status">
-      if @is_changed { "Your password has been changed." }
+      if @is_changed { {translate("Your password has been changed.")} }
     </p>
   </form>
 }

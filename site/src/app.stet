@@ -15,10 +15,10 @@ import ./people_screen
 import ./profile_screen
 import ./proposal_screen
 import ./reset_screens
-import ./sign_in { SignInForm }
 import ./start_screen
 import ./statement_screen
 import ./team_screen
+import ./welcome { Welcome }
 
 // The page's settings, which an ordinary app leaves as they are.
 const config = site.Config {}
@@ -28,9 +28,11 @@ const config = site.Config {}
 view ErrorPage(error: CallError) at else in Layout {
   // If a session has just ended, the layout is already offering a sign-in.
   if error.kind is :signed_out and not Server.session_ended {
-    <SignInForm/>
+    <Welcome/>
   } else {
-    <h1>{error.message}</h1>
-    <a href="/">{translate("Go to your partnerships")}</a>
+    <div class="empty">
+      <h1>{error.message}</h1>
+      <a href="/">{translate("Go to your partnerships")}</a>
+    </div>
   }
 }
