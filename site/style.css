@@ -11,6 +11,7 @@
 main.flow { display: flex; flex-direction: column; gap: 1.5rem }
 main.flow > * { margin-block: 0 }
 .account { display: flex; align-items: center; gap: 0.5rem; color: inherit; text-decoration: none }
+.language { display: inline-flex; align-items: center; gap: 0.4rem; font-size: 0.875rem }
 .brand { font-family: var(--font-heading) }
 .nav-count {
   min-width: 1.1rem;

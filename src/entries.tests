@@ -42,3 +42,22 @@ test "the logbook can be downloaded as a spreadsheet" {
       == "6,Cutting of 1,250.50 m³,2027-03-02,,1250.50,Ticket 7,Mill,Bruno,2027-03-03,Disputed,Ana,2027-03-03,It was 1305"
   })
 }
+
+test "in Portuguese, the words, figures, refusals and spreadsheet are all Brazilian" {
+  play(() => {
+    farm = farm_with_dispute()
+    tab = farm.ana.open_tab("/partnerships/{farm.id}/logbook")
+    tab.click("Português")
+    expect tab.is_visible("Corte de 1.250,50 m³")
+    tab.click("Baixar uma cópia")
+    expect tab.downloads()[0].body
+      .utf8_lossy()
+      .replace(`"`, "")
+      .contains(";1250,50;Ticket 7;Fábrica;")
+
+    tab.visit("/partnerships/{farm.id}/agreement/propose")
+    tab.click("Remover o serviço 1")
+    tab.click("Enviar a proposta")
+    expect tab.has_text(css("form"), "Já há trabalho registrado em Planting (2027)")
+  })
+}

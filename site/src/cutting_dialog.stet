@@ -28,6 +28,7 @@ pub view CuttingDialog(id: Text, on.close) {
   }
 
   <dialog.AlertDialog aria-labelledby="cutting-title" on.close={on.close()}>
+    // allow(unchecked-edit): It only suggests today's date, and replaces nothing.
     <form on.submit={await record(form)}>
       <h2 id="cutting-title">{translate("New cutting")}</h2>
       <div class="pair">

@@ -1,6 +1,7 @@
 // The frame around the screens.
 import avatar { Avatar }
 import icons { Icon }
+import locale
 import messages { translate }
 import widgets/dialog
 import widgets/toasts
@@ -44,7 +45,10 @@ pub view Frame(user_name: Str, menu: view(), children: view()) {
         <button class="ghost small" on.click={Server.sign_out("/")}>{translate("Sign out")}</button>
       </div>
     </header>
-    <main class="flow">children()</main>
+    <main class="flow">
+      children()
+      <footer class="no-print"><LanguageLink/></footer>
+    </main>
   </div>
 }
 
@@ -56,7 +60,18 @@ pub view VisitorLayout(children: view()) in Layout {
   </div>
 }
 
-pub view Brand() {
+// Each language is named in itself, for someone who can't read the other.
+pub view LanguageLink() {
+  if locale.language() == "pt-BR" {
+    <a class="language" href="?lang=en" lang="en"><Icon name={icons.languages}/>"English"</a>
+  } else {
+    <a class="language" href="?lang=pt-BR" lang="pt-BR">
+      <Icon name={icons.languages}/>"Português"
+    </a>
+  }
+}
+
+view Brand() {
   <a class="brand" href="/"><Icon name={icons.trees}/>{translate("The Grower's Share")}</a>
 }
 

@@ -59,7 +59,8 @@ view PersonRow(id: Text, person: Person) {
   }
 
   fn remove() {
-    detail = translate("Their entries stay in the logbook. Coming back takes a new invitation.")
+    detail =
+      translate("What has been signed stays in the logbook. Coming back takes a new invitation.")
     if not await dialog.confirm("{@label}?", detail: detail, accept: @verb, is_destructive: true) {
       return
     }

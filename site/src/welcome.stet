@@ -1,5 +1,6 @@
 // What a visitor sees at any address.
 import messages { translate }
+import ./layout { LanguageLink }
 import ./sign_in { SignInForm }
 import ./stand_picture { StandPicture }
 
@@ -20,6 +21,7 @@ pub view Welcome() {
             )}
           </li>
         </ol>
+        <LanguageLink/>
       </div>
       <SignInForm/>
     </div>
