@@ -11,6 +11,9 @@
 main.flow { display: flex; flex-direction: column; gap: 1.5rem }
 main.flow > * { margin-block: 0 }
 .account { display: flex; align-items: center; gap: 0.5rem; color: inherit; text-decoration: none }
+.account-name { max-width: 7rem; overflow: hidden; text-overflow: ellipsis; white-space: nowrap }
+@media (max-width: 84rem) { .shell:has(> header > nav) .account-name { display: none } }
+@media (48rem < width < 76rem) { .shell > header > nav svg { display: none } }
 .language { display: inline-flex; align-items: center; gap: 0.4rem; font-size: 0.875rem }
 .brand { font-family: var(--font-heading) }
 .nav-count {
@@ -44,7 +47,6 @@ main.flow > .eyebrow {
 /* Forms */
 .medium { max-width: 42rem }
 .pair { display: grid; gap: 1rem; grid-template-columns: repeat(auto-fit, minmax(11rem, 1fr)) }
-.hint { display: block; margin-top: 0.35rem; color: var(--muted-foreground) }
 
 /* Cards */
 .cards {
@@ -83,7 +85,7 @@ fieldset[name=code] { display: contents }
   print-color-adjust: exact;
 }
 .side-card { border-top: 4px solid var(--side) }
-.person { min-width: 0; overflow-wrap: anywhere }
+.person { align-self: center; min-width: 0; overflow-wrap: anywhere }
 
 /* Entries */
 .signatures { color: var(--muted-foreground); font-size: 0.875rem; overflow-wrap: anywhere }
@@ -118,6 +120,8 @@ fieldset[name=code] { display: contents }
 
 /* The overview */
 .waiting { display: flex; flex-wrap: wrap; gap: 0.25rem 2rem }
+/* A phone has no room for the mill's column, which is just the rest of the grower's. */
+@media (max-width: 30rem) { .shifts tr > :last-child { display: none } }
 .step-icon { width: 2rem; height: 2rem; color: var(--primary-text) }
 .ownership > p { max-width: none; text-align: center }
 .ownership .two-sides { display: grid; grid-template-columns: 1fr 1fr }

@@ -23,7 +23,7 @@ test "the logbook lists every entry, newest first, and leads to the terms" {
     expect tab.texts(css("tbody .side-tag"))
       == ["Mill", "Grower", "Grower", "Mill", "Mill", "Grower"]
     expect tab.texts(css("tbody tr:first-child small"))
-      == ["Mar 2, 2027 · Ticket 7", "Bruno", "Disputed by Ana on Mar 3, 2027", "“It was 1305”"]
+      == ["Mar 2, 2027 · Ticket 7", "Bruno", "Ana, Mar 3, 2027", "“It was 1305”"]
     tab.click("Proposed terms")
     expect tab.texts(css(".stats dd")) == ["20 points", "95 points", "30%", "30%"]
   })

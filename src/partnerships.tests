@@ -1,8 +1,9 @@
 import test_tabs { css, open_tab }
 import server/scenarios { anonymous }
 import ./account { join_by_form, joined }
+import ./agreement { proposing, sample_terms }
 import ./main { play }
-import ./team { Farm, new_farm }
+import ./team { Farm, brought_in, new_farm }
 
 with scenarios
 
@@ -64,5 +65,15 @@ test "either side can correct the details, but not the other's name" with test_t
     office.click("Save")
     expect ana.send(Server.partnerships.one(id)).profile
       == Profile { ..boa_vista(), mill: "Rio Claro S.A." }
+  })
+}
+
+test "a partnership that's waiting for an answer is listed first" with test_tabs {
+  play(() => {
+    bruno = joined("Bruno")
+    _ = bruno.send(Server.partnerships.start(:mill, Profile { ..boa_vista(), name: "Quiet" }))
+    id = bruno.send(Server.partnerships.start(:mill, boa_vista()))
+    _ = brought_in(bruno, id, :grower, "Ana").send(proposing(id, none, sample_terms()))
+    expect bruno.open_tab("/").texts(css(".cards h2")) == ["Sítio Boa Vista", "Quiet"]
   })
 }

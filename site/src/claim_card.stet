@@ -36,7 +36,7 @@ pub view ClaimCard(
       <p>"{@done} · {words.points(work.job.points)}"</p>
     </hgroup>
     if not work.note.is_blank() { <p>"“{work.note}”"</p> }
-    <p class="effect">{effect(standing, standing.with_award(@side, work.job.points))}</p>
+    <p>{effect(standing, standing.with_award(@side, work.job.points))}</p>
     if is_contested and entry.may_answer {
       <p class="alert warning">
         {translate(

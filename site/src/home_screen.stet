@@ -6,6 +6,7 @@ import ../../src/partnerships { Summary }
 import ../../src/team { Offer }
 import ./division_views { ShareBar }
 import ./layout { Shell }
+import ./next_steps { total_to_answer }
 import ./words
 
 table Say                                    | text: Literal? {
@@ -38,13 +39,16 @@ view HomeScreen() at "/" in Shell {
     </div>
   }
   <ul class="cards">
-    for summary in @mine { <PartnershipCard summary={summary}/> }
+    // A mill has many growers, so those who are waiting for it come first.
+    for summary in @mine.sorted_by(it => total_to_answer(it) == 0) {
+      <PartnershipCard summary={summary}/>
+    }
   </ul>
 }
 
 view PartnershipCard(summary: Summary) {
   live profile = summary.profile
-  live to_answer = summary.to_answer.proposals + summary.to_answer.jobs + summary.to_answer.cuttings
+  live to_answer = total_to_answer(summary)
 
   <li class="card stack">
     <hgroup>

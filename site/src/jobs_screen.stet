@@ -123,7 +123,7 @@ view JobTable(rows: List<JobRow>, on.record: Int) {
         "job.title" => {
           {row.job.title}
           if not row.objection.is_empty() {
-            <small class="hint">{say(:disputed(row.objection))}</small>
+            <small>{say(:disputed(row.objection))}</small>
           }
         }
         "job.year" => "{row.job.year}"

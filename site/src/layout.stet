@@ -40,7 +40,7 @@ pub view Frame(user_name: Str, menu: view(), children: view()) {
       <div class="row end">
         <a class="account" href="/account" aria-label={translate("Your account")}>
           <Avatar name={user_name}/>
-          <span class="wide-only">{user_name}</span>
+          <span class="account-name wide-only">{user_name}</span>
         </a>
         <button class="ghost small" on.click={Server.sign_out("/")}>{translate("Sign out")}</button>
       </div>
@@ -77,9 +77,4 @@ view Brand() {
 
 // An input and its label. If what's typed is refused, Stet puts the reason after the label, inside
 // the div.
-pub view Field(label: Str, hint: Str = "", ...input) {
-  <div>
-    <label>{label} <input .../></label>
-    if not hint.is_empty() { <small class="hint">{hint}</small> }
-  </div>
-}
+pub view Field(label: Str, ...input) {<div><label>{label} <input .../></label></div>}

@@ -10,7 +10,7 @@ import ../../src/entries
 import ../../src/entry { Subject }
 import ../../src/shown { ShownEntry }
 import ./agreement_screen { TermsCard }
-import ./entry_views { StatusBadge, outcome }
+import ./entry_views { StatusBadge }
 import ./logbook_sheet { logbook_sheet }
 import ./partnership_layout { PartnershipLayout }
 import ./words
@@ -103,7 +103,9 @@ view EntryTable(id: Text, book: List<ShownEntry>) {
         }
         else => {
           <StatusBadge status={entry.status}/>
-          if entry.closed is not none { <small>{outcome(entry)}</small> }
+          if entry.closed is some(signer) {
+            <small>"{signer.name}, {locale.date(signer.day)}"</small>
+          }
           if not row.reason.is_empty() { <small>"“{row.reason}”"</small> }
         }
       }

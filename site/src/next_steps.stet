@@ -11,10 +11,14 @@ table Say              | text: Literal? {
 
 Say is translated
 
+pub fn total_to_answer(summary: Summary) -> Int {
+  summary.to_answer.proposals + summary.to_answer.jobs + summary.to_answer.cuttings
+}
+
 pub view WaitingNotices(summary: Summary) {
   live waiting = summary.to_answer
 
-  if @waiting.jobs + @waiting.cuttings + @waiting.proposals > 0 {
+  if total_to_answer(summary) > 0 {
     <div class="alert warning waiting">
       if @waiting.jobs > 0 {
         <a href="/partnerships/{summary.id}/jobs">{say(:jobs(@waiting.jobs))}</a>

@@ -101,7 +101,12 @@ view ShiftTable(shifts: List<Shift>) {
   ]
   live table = data_table.table(@rows, row => "{row.day}", @columns, default_sort: "-day")
 
-  <data_table.Table table={@table} label={translate("How ownership has shifted")} cards={false}>
+  <data_table.Table
+    table={@table}
+    label={translate("How ownership has shifted")}
+    class="shifts"
+    cards={false}
+  >
     view cell(row, field) {
       shift = shifts.get(row.position) else return
       match field {

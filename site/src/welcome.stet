@@ -25,6 +25,6 @@ pub view Welcome() {
       </div>
       <SignInForm/>
     </div>
-    <StandPicture growers_trees={46}/>
+    <StandPicture growers_trees={44}/>
   </main>
 }
