@@ -30,7 +30,7 @@ A partnership has two sides, the grower and the mill, and each has one or more p
 
 ## Other rules
 - An invitation lapses when its sender is removed. One to the other side also lapses as soon as anyone joins that side.
-- A side's last person can't leave. At the mill anyone can remove a colleague, but on the grower's side nobody can remove someone who was there before them.
+- A side's last person can't leave once the other side has come. At the mill anyone can remove a colleague, but on the grower's side nobody can remove someone who was there before them.
 - Every date is Brasília's (UTC−3), wherever the reader is.
 - A new proposal replaces the one that's waiting, whichever side made it. Terms list up to 200 jobs, and no two in one year have the same name.
 - A job is done once, and goes wholly to one side. Its year is only a plan, so it can be recorded early or late.

@@ -143,6 +143,8 @@ pub fn Partner.removal_refusal(self, db: State, seat: Seat) -> CallError? {
     return calls.forbidden("You can't remove someone who was on the grower's side before you.")
   }
 
+  // Until the other side has come, a partnership that was started by mistake can be abandoned.
+  if db.people_on(@partnership_id, @side.other()) == 0 { return none }
   if db.people_on(@partnership_id, @side) > 1 { return none }
   calls.forbidden("Your side needs at least one person. Invite someone else first.")
 }

@@ -124,6 +124,17 @@ test "the mill can remove its first person, but a helper can't remove the farmer
   })
 }
 
+test "a partnership can be abandoned before the other side comes, which ends its invitations" {
+  play(() => {
+    (ana, bruno) = (joined("Ana"), joined("Bruno"))
+    id = ana.send(Server.partnerships.start(:mill, boa_vista()))
+    ana.send(Server.team.invite(id, :grower, email_of("bruno")))
+    ana.send(Server.team.remove(id, own_id(ana, id)))
+    expect ana.send(Server.partnerships.mine()).is_empty()
+    expect bruno.send(Server.team.my_invitations()).is_empty()
+  })
+}
+
 // ## Through the page
 
 test "the grower invites the mill, and sees it arrive" with test_tabs {
