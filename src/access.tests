@@ -3,10 +3,15 @@ import server/access_test { Customer }
 import server/scenarios { TestClient, anonymous }
 import server/two_worlds
 import ./account { joined, signed_in }
+import ./agreement { proposing, sample_terms, signed_farm, weeding }
+import ./answers
+import ./cuttings { measuring }
+import ./jobs { claiming }
 import ./main { play }
 import ./partnerships { boa_vista }
 import ./people { invited }
-import ./team { brought_in, email_of, own_id }
+import ./team { Farm, brought_in, email_of, own_id }
+import ./terms { Job, Terms }
 
 // This fails if a user can see or change what's another's, or use what's only for staff. It finds
 // each export by itself.
@@ -33,6 +38,25 @@ test "only staff can tell what a member's email address is" with scenarios {
   })
 }
 
+test "a stranger, an admin and someone who is only invited learn nothing of a logbook"
+    with scenarios {
+  set_time_limit(5m)
+  two_worlds.run(
+    play,
+    worlds => {
+      Farm { id, bruno, .. } = signed_farm()
+      (carla, zeca) = (joined("Carla"), joined("Zeca"))
+      bruno.send(Server.team.invite(id, :mill, email_of("carla")))
+      _ = worlds.secretly(
+        owner: bruno,
+        outsiders: [carla, zeca, signed_in("admin"), anonymous()],
+        () => bruno.post_call(measuring(id, "2027-03-01", 812.5, "Upper field")),
+      )
+    },
+    except: ["POST /_calls/team/accept"],
+  )
+}
+
 // List what a lower role may use after `except`, so that a route that's added later is refused too.
 const only_for_admins = """
   /_calls/people/* except /_calls/people/list /_calls/people/invite /_calls/people/withdraw
@@ -53,6 +77,8 @@ fn set_up_users(name: Str) -> Customer {
   spouse = brought_in(user, id, :grower, "spouse-{name}")
   foreman = brought_in(user, id, :grower, "foreman-{name}")
   dismissal = spouse.new_call(Server.team.remove(id, own_id(foreman, id)))
+  set_up_logbook(user, mill, id, name)
+  set_up_invitations(user, mill, name)
   Customer {
     people: [user, mill],
     staff: [copy admin, copy clerk],
@@ -67,19 +93,42 @@ fn set_up_users(name: Str) -> Customer {
 
 // Returns its id, and the mill's person.
 fn set_up_partnership(grower: TestClient, name: Str) -> (Text, TestClient) {
-  starting = Server.partnerships.start(:grower, Profile { ..boa_vista(), name: "Sítio {name}" })
-  id = grower.send(starting)
+  id = grower.send(Server.partnerships.start(:grower, Profile {
+    ..boa_vista(),
+    name: "Sítio {name}",
+  }))
+
   mill = brought_in(grower, id, :mill, "mill-{name}")
   helper = brought_in(grower, id, :grower, "helper-{name}")
   grower.send(Server.team.remove(id, own_id(helper, id)))
-
-  // In a second one, an invitation is declined, another is canceled, and a third stays open.
-  second_id = grower.send(starting)
-  inviting = Server.team.invite(second_id, :mill, email_of("mill-{name}"))
-  grower.send(inviting)
-  mill.send(Server.team.decline(second_id))
-  grower.send(inviting)
-  grower.send(Server.team.cancel_invitation(second_id, "mill-{name}@example.com"))
-  grower.send(inviting)
   (id, mill)
+}
+
+fn set_up_logbook(grower: TestClient, mill: TestClient, id: Str, name: Str) {
+  job = Job { ..weeding, title: "Weeding {name}" }
+  _ = grower.send(proposing(id, none, Terms { ..sample_terms(), jobs: [job] }))
+  mill.send(Server.answers.confirm(id, 1))
+  grower.send(claiming(id, job))
+  mill.send(Server.answers.confirm(id, 2))
+  for load in 1..=3 {
+    mill.send(measuring(id, "2027-03-01", 50, "Load {load} of {name}"))
+  }
+
+  grower.send(Server.answers.dispute(id, 3, "Not by {name}"))
+  mill.send(Server.answers.withdraw(id, 4))
+}
+
+// The mill invites the grower to more partnerships. One invitation stays open.
+fn set_up_invitations(grower: TestClient, mill: TestClient, name: Str) {
+  starting = Server.partnerships.start(:mill, Profile { ..boa_vista(), name: "Fazenda {name}" })
+  mill.send(Server.team.invite(mill.send(starting), :grower, email_of(name)))
+
+  id = mill.send(starting)
+  inviting = Server.team.invite(id, :grower, email_of(name))
+  mill.send(inviting)
+  grower.send(Server.team.decline(id))
+  mill.send(inviting)
+  mill.send(Server.team.cancel_invitation(id, "{name}@example.com"))
+  mill.send(inviting)
+  grower.send(Server.team.accept(id, Seen.of(Side.grower)))
 }
