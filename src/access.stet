@@ -22,6 +22,7 @@ pub fn partner(db: State, user_id: Str, partnership_id: Str) -> Partner {
   claim succeeds == (db.seats.row((partnership_id, user_id))?.is_active == true)
   claim if succeeds {
     result.reader.owner == partnership_id
+      and result.partnership_id == partnership_id
       and db.seats.row((partnership_id, user_id))?.side == result.side
   }
 

@@ -2,8 +2,11 @@
 // say what the person saw.
 import calls
 import server/backend { Tx }
+import server/private_rows
 import ./access { Partner }
 import ./agreement
+import ./entry { Subject }
+import ./logbook { Logbook }
 import ./notices
 import ./signing
 import ./state { State }
@@ -14,20 +17,28 @@ pub type Reason = Text
 
 export mutation confirm(edit db: State, edit tx: Tx, id: Text, number: Int) {
   partner = access.partner(db, tx.user_id, id)
-  match partner.entry_to(:answer, db, number).subject {
-    :terms(terms) => agreement.check_amendment(partner.logbook(db), terms)
-    :work(work) => award_job(edit db, tx, partner, work.job, number)
-    :cutting(_) => {}
-  }
+  subject = partner.entry_to(:answer, db, number).subject
+  check_admitted(partner.logbook(db), subject)
+
+  // For the proof of `State.rules`: it reads the same logbook as was just checked.
+  prove identical(partner.logbook(db), db.logbook(private_rows.read_as(id)))
+  prove db.logbook(private_rows.read_as(id)).admits(subject)
 
   signing.close(edit db, tx, partner, number, :confirmed)
+  if subject is :work(work) { award_job(edit db, tx, partner, work.job, number) }
+}
+
+// More may have been recorded or agreed while the entry waited.
+fn check_admitted(book: Logbook, subject: Subject) {
+  claim succeeds == book.admits(subject)
+
+  if subject is :terms(terms) { agreement.check_amendment(book, terms) }
+  if subject is :work(work) and not book.has_agreed(work.job) {
+    fail calls.invalid("That job isn't in the agreement.")
+  }
 }
 
 fn award_job(edit db: State, tx: Tx, partner: Partner, job: Job, number: Int) {
-  if not partner.logbook(db).has_agreed(job) {
-    fail calls.invalid("That job isn't in the agreement.")
-  }
-
   key = (partner.partnership_id, job.id)
   if db.awards.has(key) {
     fail calls.invalid("That job's points have already been awarded.")

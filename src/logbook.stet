@@ -3,7 +3,7 @@
 import time { Date }
 import ../share/side { Side }
 import ../share/standing { Standing }
-import ./entry { Entry }
+import ./entry { Entry, Subject }
 import ./terms { Job, Terms }
 
 // The entries are in the order that they were written, and are numbered from 1.
@@ -28,6 +28,18 @@ pub fn Logbook.agreed_terms(self) -> Terms? {
 // The day that terms were first agreed.
 pub fn Logbook.agreed_on(self) -> Date? {
   @entries.first_where(entry => entry.is_agreement())?.closed?.day
+}
+
+// Whether the terms in force allow this to be confirmed.
+pub fn Logbook.admits(self, subject: Subject) -> Bool {
+  match subject {
+    :terms(terms) => {
+      agreed = @agreed_terms() else return true
+      terms.has_same_basis(agreed) and @job_disturbed_by(terms) is none
+    }
+    :work(work) => @has_agreed(work.job)
+    :cutting(_) => true
+  }
 }
 
 pub fn Logbook.has_agreed(self, job: Job) -> Bool {

@@ -1,6 +1,7 @@
 // What the server saves, and the rules that it follows. Rows are held in memory, and each change is
 // synced to a log on disk before the reply is sent.
 part entry_rules
+part seat_rules
 
 import server/members
 import server/private_rows { Private, Reader }
@@ -60,7 +61,10 @@ pub InvitationIndexes is store.Indexes<(Text, Text), Invitation> {
 }
 
 pub fn State.logbook(self, reader: Reader) -> Logbook {
-  rows = @entries.all().under(reader.owner).values()
+  open_all(@entries.all().under(reader.owner).values(), reader)
+}
+
+fn open_all(rows: [Private<Entry>], reader: Reader) -> Logbook {
   Logbook {
     entries: rows.map(row => row.read(reader) else panic("a partnership owns its entries")),
   }
@@ -103,8 +107,7 @@ pub const store_options: saved_state.Options = saved_state.Options {
   members: members.Options {
     token_transport: :cookie,
     names: :confirmed_emails,
-    // So that an admin who leaves can be removed by another. Any admin can then demote or disable
-    // the rest, so say that in your README.
+    // So that an admin who leaves can be removed by another.
     top_role: Role.admin.rank(),
   },
 }
@@ -117,83 +120,65 @@ pub State is saved_state.Stored {
   // This runs after every change, whichever mutation, job or sign-up made it. If a rule is broken,
   // nothing is saved.
   fn rules(before: State, after: State, edit tx: saved_state.Tx) {
-    State { names, partnerships, seats, invitations, invitations_sent: _, entries, awards } = after
+    // A new table won't compile until it's listed here, as a reminder to give it a rule.
+    State {
+      names,
+      partnerships: _,
+      seats: _,
+      invitations: _,
+      invitations_sent: _,
+      entries: _,
+      awards: _,
+    } = after
 
-    only_own_name = names.all_changes(before.names, (member_id, _, _) => member_id == tx.user_id)
+    (user_id, address, now) = (tx.user_id, address_of(tx.members, tx.user_id), tx.now)
+
+    only_own_name = names.all_changes(before.names, (member_id, _, _) => member_id == user_id)
     tx.guard_rule(
       "only staff can set someone else's name",
       only_own_name or tx.role >= Role.staff.rank(),
     )
 
-    keeps_sides = seats.all_changes(before.seats, (_, old_seat, new_seat) => {
-      old_seat is none or old_seat?.side == new_seat?.side
-    })
-
-    kept_sides = tx.keeps_rule("nobody changes sides", keeps_sides)
+    kept_sides = tx.keeps_rule("nobody changes sides", keeps_sides(before, after))
     proved require kept_sides
 
-    proper_invitations = invitations.all_changes(before.invitations, (key, _, changed) => {
-      invitation = changed else return true
-      invitation.invited_by == tx.user_id and before.may_invite(key.0, tx.user_id, invitation.side)
-    })
-
-    kept_invitations = tx.keeps_rule("each side invites its own people", proper_invitations)
+    kept_invitations =
+      tx.keeps_rule("each side invites its own people", invites_properly(before, after, user_id))
     proved require kept_invitations
 
-    address = address_of(tx.members, tx.user_id)
-    proper_seats = seats.all_changes(before.seats, ((id, user_id), _, changed) => {
-      seat = changed else return false
-      if not seat.is_active { return before.side_of(id, tx.user_id) == seat.side }
-      is_founder = not before.partnerships.has(id)
-      user_id == tx.user_id
-        and (is_founder or before.open_invitation(id, address)?.side == seat.side)
-    })
-
-    kept_seats =
-      tx.keeps_rule("people join by invitation, and only their side removes them", proper_seats)
+    kept_seats = tx.keeps_rule(
+      "people join by invitation, and only their side removes them",
+      seats_properly(before, after, user_id, address),
+    )
     proved require kept_seats
 
-    only_own_partnership = partnerships.all_changes(before.partnerships, (id, _, _) => {
-      after.side_of(id, tx.user_id) is not none
-    })
+    kept_profiles = tx.keeps_rule(
+      "only its own people change a partnership",
+      describes_own(before, after, user_id),
+    )
+    proved require kept_profiles
 
-    kept_own_partnership =
-      tx.keeps_rule("only its own people change a partnership", only_own_partnership)
-    proved require kept_own_partnership
-
-    is_history_kept = entries.all_changes(before.entries, (key, old_row, new_row) => {
-      keeps_history(before, key, old_row, new_row)
-    })
-
-    kept_history = tx.keeps_rule("the logbook is never rewritten", is_history_kept)
+    kept_history = tx.keeps_rule("the logbook is never rewritten", keeps_history(before, after))
     proved require kept_history
 
-    own_signatures = all_signed(before, after, (key, saved) => {
-      is_signed_by(saved, tx.user_id, before.side_of(key.0, tx.user_id), tx.now)
-    })
-
-    kept_signatures = tx.keeps_rule("people sign in their own name, on the day", own_signatures)
+    kept_signatures = tx.keeps_rule(
+      "people sign in their own name, on the day",
+      signs_honestly(before, after, user_id, now),
+    )
     proved require kept_signatures
 
-    right_sides = all_signed(before, after, (_, saved) => is_closed_by_right_side(saved))
-    kept_answers = tx.keeps_rule("only the other side answers an entry", right_sides)
+    kept_answers =
+      tx.keeps_rule("only the other side answers an entry", answers_across(before, after))
     proved require kept_answers
 
-    awarded_once = awards.all_old_rows(before.awards, _ => false)
-      and all_signed(before, after, (key, saved) => after.is_only_award(key, saved))
-    kept_awards = tx.keeps_rule("a job's points are awarded only once", awarded_once)
+    kept_awards = tx.keeps_rule("a job's points are awarded only once", awards_once(before, after))
     proved require kept_awards
 
-    in_the_past = all_signed(
-      before,
-      after,
-      (_, saved) => saved.status is not :waiting or not is_dated_ahead(saved),
-    )
-    kept_dates = tx.keeps_rule("nothing is dated in the future", in_the_past)
+    kept_dates = tx.keeps_rule("nothing is dated in the future", dates_nothing_ahead(before, after))
     proved require kept_dates
 
-    as_agreed = all_signed(before, after, (key, saved) => before.agrees_with(key.0, saved))
-    kept_agreement = tx.keeps_rule("what's confirmed fits the agreement", as_agreed)
+    kept_agreement =
+      tx.keeps_rule("what's confirmed fits the agreement", follows_agreement(before, after))
     proved require kept_agreement
   }
 }

@@ -110,6 +110,11 @@ export mutation decline(edit db: State, edit tx: Tx, id: Text) {
 // spare one for the other side, and use it later to confirm their own work.
 fn drop_lapsed_invitations(edit db: State, id: Str) {
   for (key, invitation) in db.invitations.all().under(id).to_list() {
+    invariant every other: (Text, Text) {
+      db.invitations.row(other) is none
+        or db.invitations.row(other) == (old db).invitations.row(other)
+    }
+
     if not db.may_invite(id, invitation.invited_by, invitation.side) { db.invitations.remove(key) }
   }
 }

@@ -1,0 +1,31 @@
+// The rules about who is in a partnership. `State.rules` applies them to every change.
+part of state
+
+fn keeps_sides(before: State, after: State) -> Bool {
+  after.seats.all_changes(before.seats, (_, old_seat, new_seat) => {
+    old_seat is none or old_seat?.side == new_seat?.side
+  })
+}
+
+fn invites_properly(before: State, after: State, user_id: Str) -> Bool {
+  after.invitations.all_changes(before.invitations, ((id, _), _, changed) => {
+    invitation = changed else return true
+    invitation.invited_by == user_id and before.may_invite(id, user_id, invitation.side)
+  })
+}
+
+// `address` is the user's own.
+fn seats_properly(before: State, after: State, user_id: Str, address: Str) -> Bool {
+  after.seats.all_changes(before.seats, ((id, holder_id), _, changed) => {
+    seat = changed else return false
+    if not seat.is_active { return before.side_of(id, user_id) == seat.side }
+    is_founder = not before.partnerships.has(id)
+    holder_id == user_id and (is_founder or before.open_invitation(id, address)?.side == seat.side)
+  })
+}
+
+fn describes_own(before: State, after: State, user_id: Str) -> Bool {
+  after.partnerships.all_changes(before.partnerships, (id, _, _) => {
+    after.side_of(id, user_id) is not none
+  })
+}
