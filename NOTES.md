@@ -42,4 +42,4 @@ A partnership has two sides, the grower and the mill, and each has one or more p
 - Volumes are in hundredths of a cubic meter. A part by points is rounded to the nearest, with a tie going to the grower, and the minimum is rounded up. The minimum applies to each cutting.
 - A second cutting with the same date and volume needs a note that tells it from the first.
 - A volume is typed with a comma or a point before its decimals, and with no mark between thousands.
-- An invitee gets a mail, and so do the other side's people at each new entry or dispute. A mail names the person and gives a link, but no figures. Each person can send 50 invitations a day.
+- An invitee gets a mail, and so do the other side's people at a dispute or a new entry, unless one from the same day is still waiting. A mail names the person and gives a link, but no figures. Each person can send 50 invitations a day.

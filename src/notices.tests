@@ -47,3 +47,18 @@ test "an invitation is mailed, but nobody sends more than 50 in a day" {
     bruno.send(one_more)
   })
 }
+
+test "entries that pile up on one day bring one mail" {
+  play(() => {
+    Farm { id, bruno, .. } = signed_farm()
+    wait(5s)
+    since = checkpoint()
+    for load in 1..=4 {
+      if load == 4 { move_clock(24h) }
+      bruno.send(measuring(id, "2027-03-01", 54, "Truck {load}"))
+    }
+
+    wait(5s)
+    expect since.outgoing_calls("MAIL ana@example.com").size == 2
+  })
+}

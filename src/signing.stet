@@ -13,19 +13,19 @@ import ./state { State }
 const max_entries_per_side = 2_000
 
 pub fn record(edit db: State, edit tx: Tx, partner: Partner, subject: Subject) {
-  entries = partner.logbook(db).entries
-  if entries.count(it => it.recorded.side == partner.side) >= max_entries_per_side {
+  own_entries = partner.logbook(db).entries.filter(it => it.recorded.side == partner.side)
+  if own_entries.size >= max_entries_per_side {
     fail calls.invalid("Your side has filled its part of this logbook.")
   }
 
   id = partner.partnership_id
   number = db.entries.count_under(id) + 1
-  db.entries.insert((id, number), Private(id, Entry {
-    subject,
-    recorded: signature(partner, tx.now),
-  }))
+  recorded = signature(partner, tx.now)
+  db.entries.insert((id, number), Private(id, Entry { subject, recorded }))
 
-  notices.tell_other_side(db, edit tx, partner, :recorded)
+  // A day of truckloads needs only one mail.
+  is_already_told = own_entries.any(it => it.status is :waiting and it.recorded.day == recorded.day)
+  if not is_already_told { notices.tell_other_side(db, edit tx, partner, :recorded) }
 }
 
 pub fn close(
