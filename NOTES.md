@@ -34,7 +34,7 @@ A partnership has two sides, the grower and the mill, and each has one or more p
 - Every date is Brasília's (UTC−3), wherever the reader is.
 - A new proposal replaces the one that's waiting, whichever side made it. Terms list up to 200 jobs, and no two in one year have the same name.
 - A job is done once, and goes wholly to one side. Its year is only a plan, so it can be recorded early or late.
-- A dispute needs a reason. What was disputed or withdrawn can be recorded again, up to 2,000 entries for each side.
+- A dispute needs a reason. What was disputed or withdrawn can be recorded again, up to 2,000 entries for each side, of which 100 can be proposals.
 - Confirming the other side's claim to a job gives up your own side's claim to it.
 - An amendment can add jobs, and change or drop any that isn't claimed or awarded. That's tested again when it's confirmed.
 - Work from before the agreement can be recorded, back to the year 2000. It counts from the day that it's confirmed.

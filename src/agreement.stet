@@ -30,10 +30,19 @@ fn starting_point(book: Logbook) -> Terms? {
   book.agreed_terms() else latest.terms()
 }
 
+// Each proposal holds a whole list of jobs, so these are limited more tightly than other entries.
+const max_proposals_per_side = 100
+
 // This takes the place of any proposal that's waiting, whichever side made it.
 export mutation propose(edit db: State, edit tx: Tx, id: Text, change: Edit<Terms?>) -> Terms? {
   partner = access.partner(db, tx.user_id, id)
   book = partner.logbook(db)
+  own_proposals =
+    book.entries.count(it => it.subject is :terms(_) and it.recorded.side == partner.side)
+  if own_proposals >= max_proposals_per_side {
+    fail calls.invalid("Your side can't make any more proposals.")
+  }
+
   proposed = change.over(starting_point(book)) else fail calls.invalid("Fill in the terms.")
   if proposed.repeats_a_job() {
     fail calls.invalid("Two jobs in the same year have the same name.")

@@ -420,6 +420,7 @@
   "text: You've already been invited. To choose a password, open the link in your invitation. If that's lost or has expired, ask to be invited again.": "Você já recebeu um convite. Para escolher uma senha, abra o link dele. Se ele se perdeu ou venceu, peça outro.",
   "text: You've sent a lot of invitations today. Try again tomorrow.": "Você já enviou muitos convites hoje. Tente de novo amanhã.",
   "text: Your account has been created. Please sign in.": "Sua conta foi criada. Agora é só entrar.",
+  "text: Your side can't make any more proposals.": "O seu lado não pode fazer mais propostas.",
   "text: Your side has already recorded that job.": "O seu lado já registrou esse serviço.",
   "text: Your side has filled its part of this logbook.": "O seu lado já preencheu toda a sua parte deste caderno.",
   "text: Your side needs at least one person. Invite someone else first.": "O seu lado precisa de pelo menos uma pessoa. Convide alguém antes.",

@@ -1,0 +1,143 @@
+#!/usr/bin/env python3
+"""Starts the built server with no data, fills one logbook to its limits, and
+checks that every screen's query still answers, with the right totals."""
+import http.client
+import json
+import os
+import re
+import socket
+import subprocess
+import tempfile
+import time
+import uuid
+from pathlib import Path
+
+MAX_ENTRIES, MAX_PROPOSALS, MAX_JOBS = 2000, 100, 200
+
+
+class Refused(Exception):
+    pass
+
+
+def wait_for(find):
+    for _ in range(300):
+        if found := find():
+            return found
+        time.sleep(0.1)
+    raise TimeoutError
+
+
+def refusal_of(send):
+    try:
+        send()
+    except Refused as refusal:
+        return str(refusal)
+    return "It was accepted."
+
+
+class Person:
+    def __init__(self, name, port, log):
+        self.port, self.cookie, self.email = port, "", f"{name}@example.com"
+        account = {"name": name, "email": self.email, "password": "a-long-password"}
+        start = len(log.read_text())
+        self.call("account/join", **account)
+        code = wait_for(lambda: re.search(r"(?<![\w-])\w{4}-\w{4}-\w{4}(?![\w-])", log.read_text()[start:]))
+        self.call("account/join", **account, code=code[0])
+
+    def call(self, export, /, **arguments):
+        connection = http.client.HTTPConnection("127.0.0.1", self.port, timeout=60)
+        connection.request("POST", f"/_calls/{export}", json.dumps(arguments), {
+            "content-type": "application/json",
+            "cookie": self.cookie,
+            "idempotency-key": str(uuid.uuid4()),
+            "origin": f"http://127.0.0.1:{self.port}",
+        })
+        reply = connection.getresponse()
+        body = reply.read().decode()
+        connection.close()
+        if reply.status != 200:
+            raise Refused(f"{export}: {reply.status} {body}")
+        self.cookie = reply.getheader("set-cookie", self.cookie).split(";")[0]
+        return json.loads(body)
+
+
+def start_partnership(ana, bruno):
+    profile = {"name": "Boa Vista", "place": "MG", "hectares": 40, "grower": "Ana", "mill": "Rio Claro"}
+    farm = ana.call("partnerships/start", side="grower", profile=profile)
+    ana.call("team/invite", id=farm, side="mill", email=bruno.email)
+    bruno.call("team/accept", id=farm, side="mill")
+    return farm
+
+
+def agree_after_most_proposals(ana, bruno, farm):
+    jobs = [{"id": n, "title": f"Job {n}", "year": 2027, "points": 1} for n in range(MAX_JOBS)]
+    terms = {"land_points": 200, "minimum_share": 30, "jobs": jobs}
+
+    def propose(person, began_from):
+        person.call("agreement/propose", id=farm, change={"was": began_from, "now": terms})
+
+    propose(ana, None)
+    for person in [ana] * (MAX_PROPOSALS - 1) + [bruno] * MAX_PROPOSALS:
+        propose(person, terms)
+    assert "any more proposals" in refusal_of(lambda: propose(ana, terms))
+    ana.call("answers/confirm", id=farm, number=2 * MAX_PROPOSALS)
+    return jobs
+
+
+def fill_logbook(ana, bruno):
+    farm = start_partnership(ana, bruno)
+    jobs = agree_after_most_proposals(ana, bruno, farm)
+    for index, job in enumerate(jobs):
+        worker, witness = (ana, bruno) if index % 2 else (bruno, ana)
+        worker.call("jobs/record", id=farm, seen=job, done_on="2020-01-01", note="")
+        witness.call("answers/confirm", id=farm, number=2 * MAX_PROPOSALS + index + 1)
+
+    today = ana.call("overview/history", id=farm)["today"]
+
+    def cut(person):
+        cutting = {"cut_on": today, "volume": 10_000_000, "note": str(uuid.uuid4())}
+        person.call("cuttings/record", id=farm, cutting=cutting)
+
+    for person in [ana, bruno]:
+        for _ in range(MAX_ENTRIES - MAX_PROPOSALS - MAX_JOBS // 2):
+            cut(person)
+        assert "has filled its part" in refusal_of(lambda: cut(person))
+    return farm
+
+
+def check_screens(ana, farm):
+    ana.call("answers/confirm", id=farm, number=2 * MAX_ENTRIES)
+    for query in ["partnerships/one", "agreement/current", "jobs/list", "overview/history",
+                  "cuttings/harvest", "entries/list"]:
+        began = time.monotonic()
+        ana.call(query, id=farm)
+        print(f"{query} took {time.monotonic() - began:.2f} s")
+
+    # The grower has the land and half of the jobs, which is 300 points of 400.
+    harvest = ana.call("cuttings/harvest", id=farm)
+    assert (harvest["grower_total"], harvest["mill_total"]) == (7_500_000, 2_500_000)
+
+
+def is_listening(port):
+    with socket.socket() as probe:
+        return probe.connect_ex(("127.0.0.1", port)) == 0
+
+
+def main():
+    with socket.create_server(("127.0.0.1", 0)) as spare:
+        port = spare.getsockname()[1]
+    with tempfile.TemporaryDirectory() as folder:
+        log = Path(folder, "log")
+        settings = {"PORT": str(port), "DATA": f"{folder}/data", "SMTP": "log"}
+        server = subprocess.Popen([os.environ["PROGRAM"]], env=settings, stdout=log.open("w"),
+                                  stderr=subprocess.STDOUT)
+        try:
+            wait_for(lambda: is_listening(port))
+            ana, bruno = Person("ana", port, log), Person("bruno", port, log)
+            check_screens(ana, fill_logbook(ana, bruno))
+        finally:
+            server.kill()
+            server.wait()
+
+
+main()
