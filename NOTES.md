@@ -5,6 +5,8 @@
 - **What if one side sits on the other's work until after a cutting?** The brief counts work by the day it's confirmed, so that work misses the cutting. The cutting lists the work that was kept waiting, and can be disputed. Should silence count as a yes after some weeks?
 - **Who settles it if both sides claim a job, and neither gives way?** Nobody here. The job earns nothing until one side confirms the other's claim, or they amend the agreement to split it in two.
 - **What if a side's only person leaves, or dies?** Nobody else can let someone in for that side, so each side should have two people. Should an admin be able to?
+- **How does anyone know that an account really is the grower's, or the mill's?** Only by its confirmed email address. A founder could invite a second address of their own as the other side, so each side should check who is listed for it.
+- **Can a confirmed mistake be corrected?** No, not even if both sides want to. The page asks before each confirmation.
 
 ## Rules that must always hold
 A partnership has two sides, the grower and the mill, and each has one or more people. Either side writes *entries* in their shared logbook: proposed terms, a job that it did, or a cutting. The other side confirms or disputes each.
@@ -43,3 +45,4 @@ A partnership has two sides, the grower and the mill, and each has one or more p
 - A second cutting with the same date and volume needs a note that tells it from the first.
 - A volume is typed with a comma or a point before its decimals, and with no mark between thousands.
 - An invitee gets a mail, and so do the other side's people at a dispute or a new entry, unless one from the same day is still waiting. A mail names the person and gives a link, but no figures. Each person can send 50 invitations a day.
+- Either side can correct a partnership's details, but not the other side's name once that side has come. An invitee sees those details, and nothing else.
