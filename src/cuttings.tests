@@ -84,6 +84,16 @@ test "a job that both sides claim is left out once, and one done afterward isn't
   })
 }
 
+test "work that was disputed isn't said to have missed a cutting" {
+  play(() => {
+    Farm { id, ana, bruno } = signed_farm()
+    ana.send(claiming(id, weeding))
+    bruno.send(Server.answers.dispute(id, 2, "It wasn't done."))
+    ana.send(measuring(id, "2027-03-01", 10))
+    expect ana.send(Server.cuttings.statement(id, 3)).left_out.is_empty()
+  })
+}
+
 // ## Through the page
 
 // The grower has 20 points of 95 on March 1, and 35 of 110 from March 3. The firebreaks are
@@ -154,6 +164,8 @@ test "a statement lists the work that counted, the work that didn't, and the top
     tab.click("Cutting of 950.00 m³")
     expect tab.texts(css(".division dt")) == ["Grower · 30%", "Mill · 70%"]
     expect tab.texts(css(".division dd")) == ["285.00 m³", "665.00 m³"]
+    expect (tab.attribute(css(".share-bar > .grower"), "style") else "").contains("width: 30")
+    expect not tab.has_text(css("main"), "final at midnight")
     expect tab.is_visible("The 30% minimum adds 85.00 m³ to what the grower's points would give.")
     expect tab.has_text(css("main"), "The grower held 20 of the 95 points")
     expect tab.texts(css(".side-card.grower .number")) == ["20", "20 points"]

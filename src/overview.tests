@@ -3,10 +3,11 @@ import server/scenarios { becomes_true, move_clock }
 import ./account { signed_in }
 import ./agreement { felling, planting, proposing, sample_terms, signed_farm }
 import ./answers
-import ./cuttings { grown_farm, measuring }
+import ./cuttings { growers_parts, grown_farm, measuring }
 import ./jobs { award }
 import ./main { play }
 import ./team { Farm, new_farm }
+import ./terms { Job, Terms }
 
 with scenarios, test_tabs
 
@@ -22,6 +23,7 @@ test "the figures, the trees, the chart and its table all leave out unconfirmed 
     // March 3 begins two fifths of the way through five days.
     expect tab.attribute(css(".edge"), "d") == "M0 700 H400 V682 H1000"
     expect tab.texts(css(".minimum")) == ["Minimum 30%"]
+    expect (tab.attribute(css(".minimum"), "style") else "").contains("bottom: 30%")
     expect tab.texts(css("tbody tr:first-child > *"))
       == ["Mar 3, 2027", "Weeding (2027) Grower +15", "31.8%", "68.2%"]
     expect tab.texts(css("tbody tr > :nth-child(3)")) == ["31.8%", "30%"]
@@ -68,5 +70,25 @@ test "until terms are agreed, it shows the first steps" {
       and tab.is_visible("Proposed terms are waiting for your answer")
     tab.click(each("Jobs", "Cuttings"))
     expect tab.is_visible("First, both sides have to agree on the terms.")
+  })
+}
+
+test "an amendment's job earns its points, and the history still starts at the first agreement" {
+  play(() => {
+    farm = signed_farm()
+    move_clock(24h)
+    replanting = Job { id: 9, title: "Replanting", year: 2027, points: 5 }
+    _ = farm.bruno.send(proposing(farm.id, sample_terms(), Terms {
+      ..sample_terms(),
+      jobs: [replanting],
+    }))
+
+    farm.ana.send(Server.answers.confirm(farm.id, 2))
+    award(farm, :mill, replanting)
+    tab = farm.ana.open_tab("/partnerships/{farm.id}")
+    expect tab.attribute(css(".edge"), "d") == "M0 0 H500 V200 H1000"
+
+    for cut_on in ["2027-03-01", "2027-03-02"] { farm.ana.send(measuring(farm.id, cut_on, 10)) }
+    expect growers_parts(farm) == [10, 8]
   })
 }
