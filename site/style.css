@@ -14,6 +14,7 @@ main.flow > * { margin-block: 0 }
 .account-name { max-width: 7rem; overflow: hidden; text-overflow: ellipsis; white-space: nowrap }
 @media (max-width: 84rem) { .shell:has(> header > nav) .account-name { display: none } }
 @media (48rem < width < 76rem) { .shell > header > nav svg { display: none } }
+@media (48rem < width < 64rem) { .shell:has(> header > nav) .brand span { display: none } }
 .language { display: inline-flex; align-items: center; gap: 0.4rem; font-size: 0.875rem }
 .brand { font-family: var(--font-heading) }
 .nav-count {

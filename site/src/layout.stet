@@ -37,7 +37,7 @@ pub view Frame(user_name: Str, menu: view(), children: view()) {
     <header>
       <Brand/>
       menu()
-      <div class="row end">
+      <div class="row end no-print">
         <a class="account" href="/account" aria-label={translate("Your account")}>
           <Avatar name={user_name}/>
           <span class="account-name wide-only">{user_name}</span>
@@ -72,7 +72,9 @@ pub view LanguageLink() {
 }
 
 view Brand() {
-  <a class="brand" href="/"><Icon name={icons.trees}/>{translate("The Grower's Share")}</a>
+  <a class="brand" href="/" aria-label={translate("The Grower's Share")}>
+    <Icon name={icons.trees}/><span>{translate("The Grower's Share")}</span>
+  </a>
 }
 
 // An input and its label. If what's typed is refused, Stet puts the reason after the label, inside
