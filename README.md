@@ -19,13 +19,13 @@ These hold for every mutation, including any that's added later. `State.rules` i
 And these hold for the division of each cutting:
 - It goes by the land's points and the work that was confirmed by its date, to the nearest hundredth of a cubic meter, unless the minimum gives the grower more. Nothing that's confirmed on a later day changes those points.
 - The grower gets at least the agreed minimum, neither part is negative, and the two add up to what was measured.
-- More points never give a side less timber.
+- Being awarded a job never gives a side less timber.
 
-The compiler also checks that a logbook is read only through a seat in its partnership.
+The compiler also checks that a logbook is read only through a seat in its partnership, or by `State.rules`.
 
 ## What's only tested
 - That what should be allowed works, and that a refusal says why. Generated histories are compared with a plain model.
-- Finding the terms that are in force, and today's date in Brasília. The proofs rely on both, and on the server's clock being right.
+- Finding the terms that are in force, the jobs that an amendment would disturb, and today's date in Brasília. The proofs rely on those, and on the server's clock being right.
 - That each query asks for the right person, so that strangers, admins and invitees learn nothing of a logbook.
 - Totals, the history of shares, who may be removed, mail, and the page's figures, lists and drawings.
 - Races, stale screens, lost replies, crashes, and a logbook that's filled to its limits.
