@@ -73,6 +73,21 @@ test "a side can't confirm its own measurement, and the same timber isn't record
   })
 }
 
+test "a cutting that was disputed or withdrawn can be recorded again, but not once it's confirmed" {
+  play(() => {
+    Farm { id, ana, bruno } = signed_farm()
+    recording = measuring(id, "2027-03-01", 54, "Truck 1")
+    bruno.send(recording)
+    ana.send(Server.answers.dispute(id, 2, "I wasn't there."))
+    bruno.send(recording)
+    bruno.send(Server.answers.withdraw(id, 3))
+    bruno.send(recording)
+    ana.send(Server.answers.confirm(id, 4))
+    expect bruno.send(recording) fails e and e.message.contains("already recorded")
+    expect ana.send(Server.cuttings.harvest(id)).grower_total == 54
+  })
+}
+
 test "a job that both sides claim is left out once, and one done afterward isn't missed" {
   play(() => {
     Farm { id, ana, bruno } = signed_farm()

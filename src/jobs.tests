@@ -139,6 +139,23 @@ test "an amendment can't change a job that's been claimed, even after it was pro
   })
 }
 
+test "a claim that came to nothing doesn't stop its job from being amended" {
+  play(() => {
+    Farm { id, ana, bruno } = signed_farm()
+    ana.send(claiming(id, weeding))
+    if each(true, false) {
+      ana.send(Server.answers.withdraw(id, 2))
+    } else {
+      bruno.send(Server.answers.dispute(id, 2, "It wasn't done."))
+    }
+
+    amended = Terms { ..sample_terms(), jobs: [planting, Job { ..weeding, points: 1 }] }
+    _ = bruno.send(proposing(id, sample_terms(), amended))
+    ana.send(Server.answers.confirm(id, 3))
+    expect ana.send(Server.jobs.list(id)).map(it => it.job) == amended.jobs
+  })
+}
+
 // ## Through the page
 
 test "the grower records a job, and the mill sees what it's worth and confirms it" with test_tabs {

@@ -1,7 +1,8 @@
 // These tests break each rule on purpose. The mutations never do, so nothing else would notice if
 // a rule were weakened or removed.
+import time { Date }
 import ./agreement { felling, planting, sample_terms }
-import ./entry { Signature, Status, Subject, Work }
+import ./entry { Cutting, Signature, Status, Subject, Work }
 import ./partnership { Name, Profile }
 import ./partnerships { boa_vista }
 import ./terms { Job, Terms }
@@ -119,17 +120,39 @@ test "the logbook is never rewritten" {
 
   second_thoughts = closed_by("bruno", :disputed, written_by("ana", :terms(sample_terms())))
   expect broken_by("bruno", db => put(edit db, 1, second_thoughts)) == rule
+
+  taken_over = Entry { ..amendment(), recorded: signature_of("carla") }
+  expect broken_by("carla", db => put(edit db, 2, taken_over)) == rule
+  expect broken_by("bruno", db => db.entries.put(("p", 3), Private("q", amendment()))) == rule
 }
 
 test "people sign in their own name, for their own side, on the day" {
-  own = signature_of("bruno")
-  recorded = each(
+  (rule, own) = ("people sign in their own name, on the day", signature_of("bruno"))
+  forged = each(
     signature_of("carla"),
     Signature { ..own, side: :grower },
+    Signature { ..own, at: own.at - 1ms },
+    Signature { ..own, at: own.at + 1ms },
     Signature { ..own, day: own.day.with_day(1) },
+    Signature { ..own, day: tomorrow() },
   )
-  expect broken_by("bruno", db => put(edit db, 3, Entry { ..amendment(), recorded }))
-    == "people sign in their own name, on the day"
+  expect broken_by("bruno", db => put(edit db, 3, Entry { ..amendment(), recorded: forged }))
+    == rule
+
+  withdrawn = Entry { ..amendment(), status: :withdrawn, closed: forged }
+  expect broken_by("bruno", db => put(edit db, 2, withdrawn)) == rule
+}
+
+test "a stranger signs nothing, and nor does someone who was removed" {
+  var before = sample_state()
+  before.seats.put(("p", "carla"), Seat { ..seat_on(:mill), is_active: false })
+  outsider = each("zeca", "carla")
+  expect broken_from(
+    before,
+    outsider,
+    0,
+    db => put(edit db, 3, written_by(outsider, work_on(planting))),
+  ) == "people sign in their own name, on the day"
 }
 
 test "only the other side answers an entry, and only its own side withdraws it" {
@@ -139,6 +162,16 @@ test "only the other side answers an entry, and only its own side withdraws it" 
   expect broken_by(colleague, db => put(edit db, 2, closed_by(colleague, answer, amendment())))
     == rule
   expect broken_by("ana", db => put(edit db, 2, closed_by("ana", :withdrawn, amendment()))) == rule
+}
+
+// No mutation lets anyone change sides. If one ever did, this would still stand in the way.
+test "nobody answers what they wrote for the other side" {
+  var before = sample_state()
+  own = Entry { ..amendment(), recorded: Signature { ..signature_of("ana"), side: :mill } }
+  put(edit before, 2, own)
+  answered = closed_by("ana", each(Status.confirmed, Status.disputed), own)
+  expect broken_from(before, "ana", 0, db => put(edit db, 2, answered))
+    == "only the other side answers an entry"
 }
 
 test "an amendment can't lower the minimum, or the land's points" {
@@ -180,9 +213,19 @@ test "a job earns just its agreed points, and an amendment can't take them back"
   expect broken_by_confirming(state_with_award(), amendment().subject) == rule
 }
 
+fn today() -> Date { signature_of("ana").day }
+fn tomorrow() -> Date { calendar.day_of(Moment.epoch() + 24h) }
+fn cutting_on(cut_on: Date) -> Subject { :cutting(Cutting { cut_on, volume: 10, note: "" }) }
+
+// The name of the rule that Ana breaks by writing this, or "".
+fn broken_by_writing(subject: Subject) -> Text {
+  broken_by("ana", db => put(edit db, 3, written_by("ana", subject)))
+}
+
 test "nothing is dated in the future" {
-  tomorrow = calendar.day_of(Moment.epoch() + 24h)
-  subject: Subject = :work(Work { job: planting, done_on: tomorrow, note: "" })
-  expect broken_by("ana", db => put(edit db, 3, written_by("ana", subject)))
-    == "nothing is dated in the future"
+  rule = "nothing is dated in the future"
+  expect broken_by_writing(work_on(planting)) == ""
+  expect broken_by_writing(:work(Work { job: planting, done_on: tomorrow(), note: "" })) == rule
+  expect broken_by_writing(cutting_on(today())) == ""
+  expect broken_by_writing(cutting_on(tomorrow())) == rule
 }
