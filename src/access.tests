@@ -6,7 +6,7 @@ import ./account { joined, signed_in }
 import ./agreement { proposing, sample_terms, signed_farm, weeding }
 import ./answers
 import ./cuttings { measuring }
-import ./jobs { claiming }
+import ./jobs { claiming, day }
 import ./main { play }
 import ./partnerships { boa_vista }
 import ./people { invited }
@@ -35,10 +35,20 @@ test "only staff can tell what a member's email address is" with scenarios {
       () => admin.post_call(Server.people.invite("Ann", "ann@example.com", :member)),
       () => admin.post_call(Server.people.invite("Ann", "amy@example.com", :member)),
     )
+
+    // Bo invites both addresses, and then uses a logbook of his own.
+    id = bo.send(Server.partnerships.start(:grower, boa_vista()))
+    for name in ["ann", "amy"] { bo.send(Server.team.invite(id, :grower, email_of(name))) }
+    mill = brought_in(bo, id, :mill, "Cy")
+    _ = bo.send(proposing(id, none, sample_terms()))
+    mill.send(Server.answers.confirm(id, 1))
+    bo.send(claiming(id, weeding))
+    mill.send(claiming(id, weeding))
+    bo.send(Server.answers.dispute(id, 3, "We did that."))
   })
 }
 
-test "a stranger, an admin and someone who is only invited learn nothing of a logbook"
+test "a stranger, an admin, an invitee and someone who was removed learn nothing of a logbook"
     with scenarios {
   set_time_limit(5m)
   two_worlds.run(
@@ -47,11 +57,19 @@ test "a stranger, an admin and someone who is only invited learn nothing of a lo
       Farm { id, bruno, .. } = signed_farm()
       (carla, zeca) = (joined("Carla"), joined("Zeca"))
       bruno.send(Server.team.invite(id, :mill, email_of("carla")))
-      _ = worlds.secretly(
-        owner: bruno,
-        outsiders: [carla, zeca, signed_in("admin"), anonymous()],
-        () => bruno.post_call(measuring(id, "2027-03-01", 812.5, "Upper field")),
-      )
+      davi = brought_in(bruno, id, :mill, "Davi")
+      bruno.send(Server.team.remove(id, own_id(davi, id)))
+      outsiders = [carla, zeca, davi, signed_in("admin"), anonymous()]
+      measurement = measuring(id, "2027-03-01", 812.5, "Upper field")
+      _ = worlds.secretly(owner: bruno, outsiders: outsiders, () => bruno.post_call(measurement))
+
+      // A partner would be told that it's already recorded, and how it's divided.
+      for outsider in outsiders {
+        _ = outsider.post_call(measurement)
+        _ = outsider.post_call(Server.cuttings.standing_on(id, day("2027-03-01")))
+      }
+
+      _ = invited("eva")  // This shows the test how to set a password.
     },
     except: ["POST /_calls/team/accept"],
   )
@@ -70,13 +88,21 @@ fn set_up_users(name: Str) -> Customer {
   expect signed_out.post("/_calls/sign_out", "").status() == 204
   ((clerk, _), (leaver, leaver_id)) =
     (invited("clerk-{name}", :staff), invited("left-{name}", :staff))
-  (id, mill) = set_up_partnership(user, name)
+  id = user.send(Server.partnerships.start(:grower, Profile {
+    ..boa_vista(),
+    name: "Sítio {name}",
+  }))
 
   // The test changes the user's password, which would end the session of a call that they'd
   // prepared.
   spouse = brought_in(user, id, :grower, "spouse-{name}")
   foreman = brought_in(user, id, :grower, "foreman-{name}")
   dismissal = spouse.new_call(Server.team.remove(id, own_id(foreman, id)))
+
+  // An invitation works once, so the foreman is only made to try those that come after this.
+  mill = brought_in(user, id, :mill, "mill-{name}")
+  helper = brought_in(user, id, :grower, "helper-{name}")
+  user.send(Server.team.remove(id, own_id(helper, id)))
   set_up_logbook(user, mill, id, name)
   set_up_invitations(user, mill, name)
   Customer {
@@ -89,19 +115,6 @@ fn set_up_users(name: Str) -> Customer {
       (leaver, admin.new_call(Server.people.set_disabled(leaver_id, true))),
     ],
   }
-}
-
-// Returns its id, and the mill's person.
-fn set_up_partnership(grower: TestClient, name: Str) -> (Text, TestClient) {
-  id = grower.send(Server.partnerships.start(:grower, Profile {
-    ..boa_vista(),
-    name: "Sítio {name}",
-  }))
-
-  mill = brought_in(grower, id, :mill, "mill-{name}")
-  helper = brought_in(grower, id, :grower, "helper-{name}")
-  grower.send(Server.team.remove(id, own_id(helper, id)))
-  (id, mill)
 }
 
 fn set_up_logbook(grower: TestClient, mill: TestClient, id: Str, name: Str) {
