@@ -1,81 +1,224 @@
-// Plays generated histories on the real server, and compares each division with a plain model's.
-import server/scenarios { move_clock }
-import ../share/standing { CubicMeters }
-import ./agreement { sample_terms, signed_farm }
+// Plays generated histories on the real server, and compares it with the model in model.tests:
+// what each accepts, and then everything that it shows.
+import calls { Seen }
+import server/scenarios { Reply, TestClient, move_clock }
+import ../share/standing { CubicMeters, Division, Percent, Points }
+import ./agreement { proposing }
 import ./answers
-import ./cuttings { growers_parts, measuring }
-import ./jobs { claiming, day }
+import ./cuttings
+import ./entries
+import ./entry { Cutting, Volume, Work }
+import ./jobs { Progress }
 import ./main { play }
-import ./team { Farm, person_on }
+import ./model { Model, Verdict, date_of }
+import ./overview { Award }
+import ./partnerships { ToAnswer }
+import ./team { Farm, brought_in, new_farm }
 
 with scenarios
 
-type JobIndex = Int where 0 <= it <= 3
-type Step = claim_job(Side, JobIndex) | answer(Side, JobIndex, Bool) | cut | next_day
-
-// The model keeps running totals, and notes them down each evening.
-data Model {
-  waiting: Map<(Side, Int), Int> = Map(),
-  awarded: Set<Int> = Set(),
-  entry_count: Int = 1,
-  points_by_day: List<(Int, Int)> = [(20, 0)],
-  cutting_days: List<Int> = [],
+table Person | side: Side {
+  ana        | :grower
+  davi       | :grower
+  bruno      | :mill
+  carla      | :mill
 }
 
-fn Model.follow(edit self, farm: Farm, step: Step) {
-  today = @points_by_day.size - 1
+// There are few of each thing, so that two steps often name the same one.
+type JobId = Int where 1 <= it <= 4
+type Pick = Int where 0 <= it <= 2
+type DaysAgo = Int where -1 <= it <= 3
+type Amendment = set_job(JobId, Points) | drop_job(JobId) | set_land(Points) | set_minimum(Percent)
+
+table Ticket | note: Str {
+  missing    | ""
+  first      | "Truck 1"
+  second     | "Truck 2"
+}
+
+type Deed = propose(Amendment) | work(JobId, DaysAgo) | cut(DaysAgo, Volume, Ticket) | recut(Ticket)
+
+// A session lasts for 30 days, so a history has to fit in that.
+type Hours = Int where 12 <= it <= 21
+type Haggling = List<Step> where it.size <= 3
+type Steps = List<Step> where 15 <= it.size <= 30
+
+// `settle` writes an entry, and has the other side confirm it. `close` picks one of the latest.
+type Step = write(Person, Deed) | settle(Person, Deed) | close(Person, Pick, Verdict) | wait(Hours)
+
+type Scene { id: Text, people: List<TestClient>, draft: Terms, model: Model = Model {} }
+
+fn job_worth(id: JobId, points: Points) -> Job { Job { id, title: "Job {id}", year: 2027, points } }
+
+fn Scene.follow(edit self, step: Step) {
   match step {
-    :claim_job(side, job) => {
-      is_allowed = not @awarded.has(job) and not @waiting.has((side, job))
-      reply = person_on(farm, side).post_call(claiming(farm.id, sample_terms().jobs[job]))
-      expect reply.status() == if is_allowed { 200 } else { 400 }
-      if not is_allowed { return }
-      @entry_count += 1
-      @waiting[(side, job)] = @entry_count
+    :write(person, deed) => { _ = @write(person, @subject_of(deed)) }
+    :settle(person, deed) => if @write(person, @subject_of(deed)) {
+      @close(Person.all[(Int(person) + 2) % 4], @model.lines.size, :confirm)
     }
-    :answer(side, job, is_yes) => @answer_claim(farm, side, job, is_yes)
-    :cut => {
-      cut_on = day("2027-03-01").plus_days(today / 2) else panic("that's a date")
-      farm.bruno.send(measuring(farm.id, "{cut_on}", 100, "Load {@entry_count}"))
-      @entry_count += 1
-      @cutting_days.push(today / 2)
-    }
-    :next_day => {
-      move_clock(24h)
-      @points_by_day.push(@points_by_day[today])
+    :close(person, pick, verdict) => @close(person, max(1, @model.lines.size - pick), verdict)
+    :wait(hours) => {
+      move_clock(1h * hours)
+      @model.pass(hours)
     }
   }
 }
 
-fn Model.answer_claim(edit self, farm: Farm, side: Side, job: Int, is_yes: Bool) {
-  @follow(farm, :claim_job(side, job))
-  number = @waiting.swap_remove((side, job)) else return
-  witness = person_on(farm, side.other())
-  if not is_yes {
-    return witness.send(Server.answers.dispute(farm.id, number, "No"))
+fn Scene.subject_of(self, deed: Deed) -> Subject {
+  terms = @model.terms else @draft
+  match deed {
+    :propose(amendment) => :terms(amended(terms, amendment))
+    :work(id, days_ago) => {
+      job = terms.jobs.first_where(it => it.id == id) else job_worth(id, 1)
+      :work(Work { job, done_on: date_of(@model.today() - days_ago), note: "" })
+    }
+    :cut(days_ago, volume, ticket) =>
+      :cutting(Cutting { cut_on: date_of(@model.today() - days_ago), volume, note: ticket.note })
+    :recut(ticket) => match @model.lines.last_where(it => it.subject is :cutting(_))?.subject {
+      some(:cutting(latest)) => :cutting(Cutting { ..latest, note: ticket.note })
+      else => @subject_of(:cut(0, 100.01, ticket))
+    }
   }
-
-  witness.send(Server.answers.confirm(farm.id, number))
-  _ = @waiting.swap_remove((side.other(), job))
-  _ = @awarded.add(job)
-  edit totals = @points_by_day[@points_by_day.size - 1]
-  points = sample_terms().jobs[job].points
-  if side is :grower { totals.0 += points } else { totals.1 += points }
 }
 
-// A session lasts for 30 days.
-type Steps = List<Step> where it.size <= 28
+fn amended(terms: Terms, amendment: Amendment) -> Terms {
+  match amendment {
+    :set_job(id, points) => Terms {
+      ..terms,
+      jobs: terms.jobs.filter(it => it.id != id) + [job_worth(id, points)],
+    }
+    :drop_job(_) if terms.jobs.size == 1 => terms
+    :drop_job(id) => Terms { ..terms, jobs: terms.jobs.filter(it => it.id != id) }
+    :set_land(land_points) => Terms { ..terms, land_points }
+    :set_minimum(minimum_share) => Terms { ..terms, minimum_share }
+  }
+}
 
-test "any history gives the divisions that running totals do" (steps: Steps) {
+fn Scene.write(edit self, person: Person, subject: Subject) -> Bool {
+  client = copy @people[Int(person)]
+  reply = match subject {
+    :terms(terms) =>
+      client.post_call(proposing(@id, client.send(Server.agreement.current(@id)).draft, terms))
+    :work(work) => client.post_call(Server.jobs.record(@id, Seen.of(work.job), work.done_on, ""))
+    :cutting(cutting) => client.post_call(Server.cuttings.record(@id, cutting))
+  }
+
+  is_allowed = @model.write(person.side, subject)
+  expect_outcome(reply, is_allowed)
+  is_allowed
+}
+
+fn Scene.close(edit self, person: Person, number: Int, verdict: Verdict) {
+  reply = @people[Int(person)].post_call(match verdict {
+    :confirm => Server.answers.confirm(@id, number)
+    :dispute => Server.answers.dispute(@id, number, "No")
+    :withdraw => Server.answers.withdraw(@id, number)
+  })
+
+  expect_outcome(reply, @model.close(person.side, number, verdict))
+}
+
+// A 500 would mean that only a stored rule stood in the way, and the person wasn't told why.
+fn expect_outcome(reply: Reply, is_allowed: Bool) {
+  expect if is_allowed { reply.status() == 200 } else { reply.status() is 400 | 403 }
+}
+
+fn Scene.compare_logbook(self, person: Person) {
+  client = @people[Int(person)]
+  listed = client.send(Server.entries.list(@id))
+  expect listed.map(it => (it.recorded.side, it.subject, it.status))
+    == @model.lines.map(it => (it.side, it.subject, it.status))
+  expect client.send(Server.agreement.current(@id)).in_force?.subject
+    == @model.terms.map(terms => Subject.terms(terms))
+  expect client.send(Server.jobs.list(@id)).map(it => (it.job, it.progress))
+    == (@model.terms?.jobs else []).map(job => (job, @progress_of(job)))
+
+  summary = client.send(Server.partnerships.one(@id))
+  theirs = @model.lines.filter(it => it.status is :waiting and it.side != person.side)
+  expect summary.standing == @model.standing_on(date_of(@model.today()))
+  expect summary.to_answer == ToAnswer {
+    proposals: theirs.count(it => it.subject is :terms(_)),
+    jobs: theirs.count(it => it.subject is :work(_)),
+    cuttings: theirs.count(it => it.subject is :cutting(_)),
+  }
+}
+
+fn Scene.progress_of(self, job: Job) -> Progress {
+  match @model.live_claims(job.id) {
+    [] => :open
+    [only] => if only.status is :waiting { :claimed(only.side) } else { :awarded(only.side) }
+    else => :contested
+  }
+}
+
+fn Scene.compare_harvest(self, person: Person) {
+  harvest = @people[Int(person)].send(Server.cuttings.harvest(@id))
+  var expected = List<(Int, Division)>(), grower: CubicMeters = 0, mill: CubicMeters = 0
+  for index, line in @model.lines {
+    :cutting(cutting) = line.subject else continue
+    division = @model.divide(cutting)
+    statement = @people[Int(person)].send(Server.cuttings.statement(@id, index + 1))
+    expect statement.divided.division == division
+    if line.status is not :withdrawn { expected.push((index + 1, division)) }
+    if line.status is :confirmed {
+      grower += division.grower
+      mill += division.mill
+    }
+  }
+
+  expect harvest.cuttings.map(it => (it.entry.number, it.division)).sorted_by(it => it.0)
+    == expected
+  expect (harvest.grower_total, harvest.mill_total) == (grower, mill)
+}
+
+fn Scene.compare_history(self, person: Person) {
+  shifts = @people[Int(person)].send(Server.overview.history(@id)).shifts
+  var expected = List<(Date, Standing?, List<Award>)>()
+  for number, evening in @model.evenings {
+    if evening.awards.is_empty() and (@model.terms is none or number != @model.agreed_day) {
+      continue
+    }
+
+    date = date_of(number)
+    expected.push((date, @model.standing_on(date), evening.awards.sorted_by(it => it.job.id)))
+  }
+
+  expect shifts.map(it => (it.day, some(it.standing), it.awards.sorted_by(award => award.job.id)))
+    == expected
+}
+
+data Opening { land: Points, minimum: Percent, job_points: (Points, Points, Points) }
+
+// The grower has proposed the first terms.
+fn new_scene(opening: Opening) -> Scene {
+  Farm { id, ana, bruno } = new_farm()
+  (davi, carla) = (brought_in(ana, id, :grower, "Davi"), brought_in(bruno, id, :mill, "Carla"))
+  (first, second, third) = opening.job_points
+  draft = Terms {
+    land_points: opening.land,
+    minimum_share: opening.minimum,
+    jobs: [job_worth(1, first), job_worth(2, second), job_worth(3, third)],
+  }
+
+  var scene = Scene { id, people: [ana, davi, bruno, carla], draft }
+  expect scene.write(:ana, :terms(draft))
+  scene
+}
+
+test "any history gives what running totals do" (
+  opening: Opening,
+  haggling: Haggling,
+  steps: Steps,
+  reader: Person,
+) {
   set_time_limit(120s)
   play(() => {
-    farm = signed_farm()
-    var model = Model {}
-    for step in steps { model.follow(farm, step) }
-    expect growers_parts(farm) == model.cutting_days.map(index => {
-      (grower, mill) = model.points_by_day[index]
-      hundredths = (10_000.0 * F64(grower) / F64(grower + mill)).round()
-      CubicMeters.units(hundredths.to_int_clamped(3_000, 10_000))
-    })
+    var scene = new_scene(opening)
+    for step in haggling { scene.follow(step) }
+    scene.follow(:close(:carla, 0, :confirm))
+    for step in steps { scene.follow(step) }
+    scene.compare_logbook(reader)
+    scene.compare_harvest(reader)
+    scene.compare_history(reader)
   })
 }

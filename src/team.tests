@@ -10,10 +10,6 @@ with scenarios
 // Ana is the grower, and Bruno is from the mill.
 pub data Farm { id: Text, ana: TestClient, bruno: TestClient }
 
-pub fn person_on(farm: Farm, side: Side) -> TestClient {
-  if side is :grower { farm.ana } else { farm.bruno }
-}
-
 pub fn new_farm() -> Farm {
   ana = joined("Ana")
   id = ana.send(Server.partnerships.start(:grower, boa_vista()))

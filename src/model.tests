@@ -1,0 +1,139 @@
+// A plain model of one partnership, written from NOTES.md. It keeps running totals and notes them
+// down each evening, where the server works everything out from the logbook. It shares the
+// server's types, but none of its functions.
+import ../share/side { Side }
+import ../share/standing { CubicMeters, Division, Standing }
+import ./entry { Cutting, Status, Subject }
+import ./jobs { day }
+import ./overview { Award }
+import ./terms { Job, Terms }
+import time { Date }
+
+pub type Verdict = confirm | dispute | withdraw
+
+pub data Line { side: Side, subject: Subject, status: Status = :waiting }
+pub data Evening { grower_work: Size = 0, mill_work: Size = 0, awards: List<Award> = [] }
+
+// Days are numbered from 0, and a scene starts at 06:00 in Brasília.
+pub data Model {
+  hour: Int = 6,
+  lines: List<Line> = [],
+  terms: Terms? = none,
+  agreed_day: Int = 0,
+  evenings: List<Evening> = [Evening {}],
+}
+
+pub fn date_of(day_number: Int) -> Date {
+  day("2027-03-01").plus_days(day_number) else panic("that's a date")
+}
+
+pub fn Model.today(self) -> Int { @hour / 24 }
+
+pub fn Model.pass(edit self, hours: Int) {
+  @hour += hours
+  while @evenings.size <= @today() {
+    @evenings.push(Evening { ..@evenings[@evenings.size - 1], awards: [] })
+  }
+}
+
+// Returns whether it's allowed.
+pub fn Model.write(edit self, side: Side, subject: Subject) -> Bool {
+  is_allowed = match subject {
+    :terms(terms) => @terms != terms and @may_amend_to(terms)
+    :work(work) => (@terms?.jobs else []).has(work.job)
+      and work.done_on <= date_of(@today())
+      and @live_claims(work.job.id).all(it => it.status is :waiting and it.side != side)
+    :cutting(cutting) => @terms is not none
+      and date_of(@agreed_day) <= cutting.cut_on <= date_of(@today())
+      and not @has_cutting_like(cutting)
+  }
+
+  if not is_allowed { return false }
+  if subject is :terms(_) { @supersede(it => it is :terms(_)) }
+  @lines.push(Line { side, subject })
+  true
+}
+
+// Returns whether it's allowed.
+pub fn Model.close(edit self, side: Side, number: Int, verdict: Verdict) -> Bool {
+  line = copy @lines[number - 1]
+  if line.status is not :waiting or (line.side == side) != (verdict is :withdraw) { return false }
+  if verdict is :confirm and line.subject is :terms(terms) and not @may_amend_to(terms) {
+    return false
+  }
+
+  @lines[number - 1].status = match verdict {
+    :confirm => :confirmed
+    :dispute => :disputed
+    :withdraw => :withdrawn
+  }
+
+  if verdict is :confirm { @take_effect(line) }
+  true
+}
+
+fn Model.take_effect(edit self, line: Line) {
+  today = @today()
+  match line.subject {
+    :terms(terms) => {
+      if @terms is none { @agreed_day = today }
+      @terms = terms
+    }
+    :work(work) => {
+      @supersede(it => it is :work(rival) and rival.job.id == work.job.id)
+      edit totals = @evenings[today]
+      totals.awards.push(Award { day: date_of(today), side: line.side, job: work.job })
+      match line.side {
+        :grower => totals.grower_work += work.job.points
+        :mill => totals.mill_work += work.job.points
+      }
+    }
+    :cutting(_) => {}
+  }
+}
+
+fn Model.supersede(edit self, is_replaced: fn(Subject) -> Bool) {
+  for edit line in @lines {
+    if line.status is :waiting and is_replaced(line.subject) { line.status = :superseded }
+  }
+}
+
+fn Model.may_amend_to(self, amended: Terms) -> Bool {
+  terms = @terms else return true
+  Terms { ..amended, jobs: terms.jobs } == terms
+    and terms.jobs.all(job => amended.jobs.has(job) or @live_claims(job.id).is_empty())
+}
+
+fn Model.live_lines(self) -> List<Line> { @lines.filter(it => it.status is :waiting | :confirmed) }
+
+pub fn Model.live_claims(self, job_id: Int) -> List<Line> {
+  @live_lines().filter(it => it.subject is :work(work) and work.job.id == job_id)
+}
+
+fn Model.has_cutting_like(self, cutting: Cutting) -> Bool {
+  @live_lines().any(it => {
+    :cutting(earlier) = it.subject else return false
+    earlier == cutting or Cutting { ..earlier, note: "" } == cutting
+  })
+}
+
+pub fn Model.standing_on(self, date: Date) -> Standing? {
+  Terms { land_points, minimum_share, .. } = try @terms
+  Evening { grower_work, mill_work, .. } = @evenings[date.day_number() - date_of(0).day_number()]
+  Standing { land: land_points, grower_work, mill_work, minimum_share }
+}
+
+pub fn Model.divide(self, cutting: Cutting) -> Division {
+  held = @standing_on(cutting.cut_on) else panic("there are terms")
+  (whole, points) = (cutting.volume.units, held.land + held.grower_work)
+  total = points + held.mill_work
+  rounds_up = 2 * (whole * points % total) >= total
+  earned = whole * points / total + if rounds_up { 1 } else { 0 }
+  most_for_mill = whole * (100 - held.minimum_share) / 100
+  mill = min(whole - earned, most_for_mill)
+  Division {
+    grower: CubicMeters.units(whole - mill),
+    mill: CubicMeters.units(mill),
+    top_up: CubicMeters.units(whole - mill - earned),
+  }
+}
