@@ -5,3 +5,5 @@ pub table Side.other(self) -> Side {
   :grower => :mill
   :mill   => :grower
 }
+
+claim every side: Side { side.other() != side }

@@ -22,16 +22,48 @@ pub fn Logbook.numbers_where(self, is_wanted: fn(Entry) -> Bool) -> List<Int> {
 
 // Only one proposal waits at a time, so the last one written is also the last one confirmed.
 pub fn Logbook.agreed_terms(self) -> Terms? {
+  claim (result is none) == every entry in @entries { not confirms_terms(entry) }
+  claim if result is some(terms) {
+    any at in 0..@entries.size {
+      confirms_terms(@entries[at])
+        and @entries[at].subject == :terms(terms)
+        and every later in at + 1..@entries.size { not confirms_terms(@entries[later]) }
+    }
+  }
+
   @entries.last_where(entry => entry.is_agreement())?.terms()
 }
 
 // The day that terms were first agreed.
 pub fn Logbook.agreed_on(self) -> Date? {
+  claim (result is none) == every entry in @entries { not confirms_terms(entry) }
+  claim if result is some(day) {
+    any at in 0..@entries.size {
+      confirms_terms(@entries[at])
+        and @entries[at].closed?.day == day
+        and every earlier in 0..at { not confirms_terms(@entries[earlier]) }
+    }
+  }
+
   @entries.first_where(entry => entry.is_agreement())?.closed?.day
 }
 
-// Whether the terms in force allow this to be confirmed.
+// Whether the terms in force allow this to be confirmed. The mutations and `State.rules` both ask
+// this, so only its claims would notice a slip in it.
 pub fn Logbook.admits(self, subject: Subject) -> Bool {
+  claim if subject is :terms(terms) {
+    result
+      == if @agreed_terms() is some(agreed) {
+        terms.land_points == agreed.land_points
+          and terms.minimum_share == agreed.minimum_share
+          and @claimed_jobs_are_in(terms)
+      }
+  }
+
+  claim if subject is :work(work) {
+    result == (@agreed_terms() is some(agreed) and agreed.jobs.has(work.job))
+  }
+
   match subject {
     :terms(terms) => {
       agreed = @agreed_terms() else return true
@@ -48,6 +80,11 @@ pub fn Logbook.has_agreed(self, job: Job) -> Bool {
 
 // Returns a job that's claimed or awarded, if there's one that these terms would change or drop.
 pub fn Logbook.job_disturbed_by(self, amended: Terms) -> Job? {
+  claim (result is none) == @claimed_jobs_are_in(amended)
+  claim if result is some(job) {
+    not amended.jobs.has(job) and any entry in @entries { job_claimed_by(entry) == job }
+  }
+
   for entry in @entries {
     if entry.stands() and entry.subject is :work(work) and not amended.jobs.has(work.job) {
       return work.job
@@ -55,6 +92,22 @@ pub fn Logbook.job_disturbed_by(self, amended: Terms) -> Job? {
   }
 
   none
+}
+
+// These say again what Entry's methods do, so that one slip can't change the code and its claims.
+pub spec fn confirms_terms(entry: Entry) -> Bool {
+  entry.status is :confirmed and entry.subject is :terms(_)
+}
+
+pub spec fn job_claimed_by(entry: Entry) -> Job? {
+  if entry.status is :disputed | :withdrawn | :superseded { return none }
+  if entry.subject is :work(work) { work.job } else { none }
+}
+
+pub spec fn Logbook.claimed_jobs_are_in(self, terms: Terms) -> Bool {
+  every entry in @entries {
+    if job_claimed_by(entry) is some(job) { terms.jobs.has(job) }
+  }
 }
 
 // How things stood at the end of `day`. It's none until terms have been agreed.

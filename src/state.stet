@@ -72,17 +72,38 @@ fn open_all(rows: [Private<Entry>], reader: Reader) -> Logbook {
 
 // The side that someone acts for, or none if they aren't in the partnership.
 pub fn State.side_of(self, partnership_id: Str, user_id: Str) -> Side? {
+  claim every side: Side {
+    (result == side) == is_seated(@seats.row((partnership_id, user_id)), side)
+  }
+
   seat = try @seats.get((partnership_id, user_id))
   if seat.is_active { seat.side } else { none }
 }
 
+pub spec fn is_seated(seat: Seat?, side: Side) -> Bool {
+  seat?.is_active == true and seat?.side == side
+}
+
+pub spec fn State.has_anyone(self, partnership_id: Str, side: Side) -> Bool {
+  any user_id: Text { is_seated(@seats.row((partnership_id, user_id)), side) }
+}
+
 // Each side chooses its own people, apart from its first, whom the other side has to bring in.
 pub fn State.may_invite(self, partnership_id: Str, user_id: Str, side: Side) -> Bool {
+  spec seat = @seats.row((partnership_id, user_id))
+  claim result
+    == (is_seated(seat, side)
+      or (seat?.is_active == true and not @has_anyone(partnership_id, side)))
+
   own_side = @side_of(partnership_id, user_id) else return false
   side == own_side or @people_on(partnership_id, side) == 0
 }
 
 pub fn State.open_invitation(self, partnership_id: Str, address: Str) -> Invitation? {
+  spec saved = @invitations.row((partnership_id, address))
+  spec is_open = saved is some(sent) and @may_invite(partnership_id, sent.invited_by, sent.side)
+  claim if is_open { result == saved } else { result is none }
+
   invitation = try @invitations.get((partnership_id, address))
   if @may_invite(partnership_id, invitation.invited_by, invitation.side) {
     invitation
@@ -97,6 +118,8 @@ pub fn address_of(accounts: members.Members, user_id: Str) -> Text {
 }
 
 pub fn State.people_on(self, partnership_id: Str, side: Side) -> Int {
+  claim (result > 0) == @has_anyone(partnership_id, side)
+
   @seats.count_by(it => it.side, (partnership_id, side.name))
 }
 
