@@ -15,7 +15,7 @@ pub check Partner {
   pub readonly user_id: Text,
   pub readonly side: Side,
   reader: Reader,
-}
+} where reader.owner == partnership_id
 
 // A stranger gets the same answer whether or not the partnership exists.
 pub fn partner(db: State, user_id: Str, partnership_id: Str) -> Partner {

@@ -65,6 +65,52 @@ fn follows_agreement(before: State, after: State) -> Bool {
   })
 }
 
+// `Logbook.agreed_terms` relies on this. An older proposal that was confirmed after a newer one
+// would never come into force. By `keeps_history`, a change adds at most one entry to a logbook.
+fn leaves_one_proposal(before: State, after: State) -> Bool {
+  all_signed(before, after, (id, _, saved) => {
+    not is_open_proposal(saved) or closes_proposals(before, after, id)
+  })
+}
+
+fn closes_proposals(before: State, after: State, id: Str) -> Bool {
+  claim result == every number: Int {
+    if before.entry_at(id, number) is some(saved) and is_open_proposal(saved) {
+      after.status_of(id, number) != :waiting
+    }
+  }
+
+  for index, saved in before.logbook(private_rows.read_as(id)).entries {
+    if is_open_proposal(saved) and after.status_of(id, index + 1) == :waiting { return false }
+  }
+
+  true
+}
+
+fn State.status_of(self, id: Str, number: Int) -> Status? {
+  opened(try @entries.get((id, number))).status
+}
+
+fn is_open_proposal(saved: Entry) -> Bool {
+  saved.subject is :terms(_) and saved.status is :waiting
+}
+
+fn lists_jobs_once(before: State, after: State) -> Bool {
+  all_signed(before, after, (_, _, saved) => {
+    :terms(terms) = saved.subject else return true
+    saved.status is not :waiting or not terms.repeats_a_job()
+  })
+}
+
+// Otherwise there would be no land's points or minimum to divide it by.
+fn cuts_under_terms(before: State, after: State) -> Bool {
+  all_signed(before, after, (id, _, saved) => {
+    :cutting(cutting) = saved.subject else return true
+    if saved.status is not :waiting { return true }
+    before.logbook(private_rows.read_as(id)).agreed_on() is some(day) and day <= cutting.cut_on
+  })
+}
+
 // Tests each entry that a change has written or closed, with its partnership's id and its number.
 fn all_signed(before: State, after: State, rule: fn(Text, Int, Entry) -> Bool) -> Bool {
   after.entries.all_changes(before.entries, ((id, number), _, changed) => {

@@ -12,6 +12,18 @@ pub data Logbook { entries: List<Entry> }
 pub fn Logbook.entry(self, number: Int) -> Entry { @entries[number - 1] }
 
 pub fn Logbook.numbers_where(self, is_wanted: fn(Entry) -> Bool) -> List<Int> {
+  claim every number in result {
+    1 <= number <= @entries.size and is_wanted(@entries[number - 1])
+  }
+
+  claim every at in 0..@entries.size {
+    if is_wanted(@entries[at]) { result.has(at + 1) }
+  }
+
+  claim every at in 0..result.size {
+    every earlier in 0..at { result[earlier] < result[at] }
+  }
+
   var numbers = List<Int>()
   for index, entry in @entries {
     if is_wanted(entry) { numbers.push(index + 1) }

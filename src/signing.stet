@@ -44,6 +44,7 @@ pub fn close(
 // Closes the entry that's waiting, if there's one that `is_replaced` picks.
 pub fn supersede(edit db: State, tx: Tx, partner: Partner, is_replaced: fn(Entry) -> Bool) {
   waiting = partner.logbook(db).numbers_where(it => it.status is :waiting and is_replaced(it))
+  if waiting.size > 1 { panic("one proposal waits at a time, and one claim of a side's to a job") }
   if waiting.first() is some(number) and partner.entry(db, number).status is :waiting {
     close(edit db, tx, partner, number, :superseded)
   }

@@ -9,7 +9,7 @@ import server/saved_state
 import server/store
 import ../share/calendar
 import ../share/side { Side }
-import ./entry { Entry }
+import ./entry { Entry, Status }
 import ./logbook { Logbook }
 import ./partnership { DailyCount, Invitation, Partnership, Seat }
 import ./roles { Role }
@@ -61,13 +61,35 @@ pub InvitationIndexes is store.Indexes<(Text, Text), Invitation> {
 }
 
 pub fn State.logbook(self, reader: Reader) -> Logbook {
-  open_all(@entries.all().under(reader.owner).values(), reader)
+  claim @has_logbook(reader.owner, result)
+
+  rows = @entries.all().under(reader.owner).to_list()
+  var entries = List<Entry>()
+  for index, (key, row) in rows {
+    invariant entries.size == index
+    invariant every done in 0..index {
+      rows[done].0.1 == done + 1 and @entry_at(reader.owner, done + 1) == entries[done]
+    }
+
+    if key.1 != index + 1 { panic("entries are numbered from 1, with no gaps") }
+    entries.push(row.read(reader) else panic("a partnership owns its entries"))
+  }
+
+  Logbook { entries }
 }
 
-fn open_all(rows: [Private<Entry>], reader: Reader) -> Logbook {
-  Logbook {
-    entries: rows.map(row => row.read(reader) else panic("a partnership owns its entries")),
-  }
+// Whether `book` has just the entries that are saved for this partnership, each at its number.
+pub spec fn State.has_logbook(self, id: Str, book: Logbook) -> Bool {
+  opaque
+  (every at in 0..book.entries.size { @entry_at(id, at + 1) == book.entries[at] })
+    and every number: Int {
+      @entries.row((id, number)) is none or 1 <= number <= book.entries.size
+    }
+}
+
+pub spec fn State.entry_at(self, id: Str, number: Int) -> Entry? {
+  stored = try @entries.row((id, number))
+  stored.read(private_rows.read_as(id))
 }
 
 // The side that someone acts for, or none if they aren't in the partnership.
@@ -203,5 +225,16 @@ pub State is saved_state.Stored {
     kept_agreement =
       tx.keeps_rule("what's confirmed fits the agreement", follows_agreement(before, after))
     proved require kept_agreement
+
+    kept_one_proposal =
+      tx.keeps_rule("only one proposal waits at a time", leaves_one_proposal(before, after))
+    proved require kept_one_proposal
+
+    kept_jobs_distinct = tx.keeps_rule("no job is listed twice", lists_jobs_once(before, after))
+    proved require kept_jobs_distinct
+
+    kept_terms_first =
+      tx.keeps_rule("terms are agreed before any cutting", cuts_under_terms(before, after))
+    proved require kept_terms_first
   }
 }

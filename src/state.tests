@@ -2,7 +2,7 @@
 // a rule were weakened or removed.
 import time { Date }
 import ./agreement { felling, planting, sample_terms }
-import ./entry { Cutting, Signature, Status, Subject, Work }
+import ./entry { Cutting, Signature, Subject, Work }
 import ./partnership { Name, Profile }
 import ./partnerships { boa_vista }
 import ./terms { Job, Terms }
@@ -111,8 +111,9 @@ test "people join by invitation, and only their side removes them" {
 
 test "the logbook is never rewritten" {
   rule = "the logbook is never rewritten"
-  expect broken_by("bruno", db => put(edit db, 3, amendment())) == ""
-  expect broken_by("bruno", db => put(edit db, 4, amendment())) == rule
+  planted = written_by("bruno", work_on(planting))
+  expect broken_by("bruno", db => put(edit db, 3, planted)) == ""
+  expect broken_by("bruno", db => put(edit db, 4, planted)) == rule
   expect broken_by("bruno", db => db.entries.remove(("p", 2))) == rule
   expect broken_by("bruno", db => put(edit db, 2, written_by("bruno", :terms(sample_terms()))))
     == rule
@@ -228,4 +229,42 @@ test "nothing is dated in the future" {
   expect broken_by_writing(:work(Work { job: planting, done_on: tomorrow(), note: "" })) == rule
   expect broken_by_writing(cutting_on(today())) == ""
   expect broken_by_writing(cutting_on(tomorrow())) == rule
+}
+
+// The same, for a proposal that takes the place of Bruno's.
+fn broken_by_countering(proposed: Terms) -> Text {
+  broken_by("ana", db => {
+    put(edit db, 2, closed_by("ana", :superseded, amendment()))
+    put(edit db, 3, written_by("ana", :terms(proposed)))
+  })
+}
+
+test "only one proposal waits at a time" {
+  proposed = Terms { ..sample_terms(), jobs: [planting] }
+  expect broken_by_countering(proposed) == ""
+  expect broken_by_writing(:terms(proposed)) == "only one proposal waits at a time"
+}
+
+test "no job is listed twice, though its name may come round in another year" {
+  again =
+    each(Job { ..planting, title: "Replanting" }, Job { ..planting, id: 9, title: " PLANTING" })
+  expect broken_by_countering(Terms { ..sample_terms(), jobs: [planting, felling, again] })
+    == "no job is listed twice"
+
+  next_year = Job { ..planting, id: 9, year: 2028 }
+  expect broken_by_countering(Terms { ..sample_terms(), jobs: [planting, next_year] }) == ""
+}
+
+test "terms are agreed before any cutting" {
+  rule = "terms are agreed before any cutting"
+  expect broken_by_writing(cutting_on(calendar.day_of(Moment.epoch() - 24h))) == rule
+
+  // Neither confirmed work nor another partnership's terms will do.
+  var before = sample_state()
+  proposal = written_by("ana", :terms(sample_terms()))
+  put(edit before, 1, closed_by("bruno", :disputed, proposal))
+  put(edit before, 3, closed_by("bruno", :confirmed, written_by("ana", work_on(felling))))
+  before.entries.put(("q", 1), Private("q", closed_by("bruno", :confirmed, proposal)))
+  cutting = written_by("ana", cutting_on(today()))
+  expect broken_from(before, "ana", 0, db => put(edit db, 4, cutting)) == rule
 }
