@@ -33,7 +33,9 @@ fn answers_across(before: State, after: State) -> Bool {
       :confirmed | :disputed =>
         closed.side != saved.recorded.side and closed.user_id != saved.recorded.user_id
       :withdrawn => closed.side == saved.recorded.side
-      :waiting | :superseded => true
+      // Either side can replace a proposal, but only a dispute rejects the other's job or cutting.
+      :superseded => saved.subject is :terms(_) or closed.side == saved.recorded.side
+      :waiting => true
     }
   })
 }

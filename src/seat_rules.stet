@@ -24,8 +24,26 @@ fn seats_properly(before: State, after: State, user_id: Str, address: Str) -> Bo
   })
 }
 
-fn describes_own(before: State, after: State, user_id: Str) -> Bool {
-  after.partnerships.all_changes(before.partnerships, (id, _, _) => {
-    after.side_of(id, user_id) is not none
+// If a side were emptied, the other could then invite whom it liked to it.
+fn keeps_both_sides(before: State, after: State) -> Bool {
+  after.seats.all_changes(before.seats, ((id, _), _, changed) => {
+    seat = changed else return false
+    seat.is_active
+      or after.people_on(id, seat.side) > 0
+      or before.people_on(id, seat.side.other()) == 0
+  })
+}
+
+// A partnership is never removed, or `seats_properly` would let anyone in as its founder. An
+// invitee may accept or decline, which removes invitations.
+fn describes_own(before: State, after: State, user_id: Str, address: Str) -> Bool {
+  by_partners = after.partnerships.all_changes(before.partnerships, (id, _, changed) => {
+    changed is not none and after.side_of(id, user_id) is not none
+  })
+
+  by_partners and after.invitations.all_changes(before.invitations, ((id, invitee), _, _) => {
+    invitee == address
+      or before.side_of(id, user_id) is not none
+      or after.side_of(id, user_id) is not none
   })
 }

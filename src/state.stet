@@ -197,9 +197,13 @@ pub State is saved_state.Stored {
     )
     proved require kept_seats
 
+    kept_both_sides =
+      tx.keeps_rule("a side isn't emptied once the other has come", keeps_both_sides(before, after))
+    proved require kept_both_sides
+
     kept_profiles = tx.keeps_rule(
       "only its own people change a partnership",
-      describes_own(before, after, user_id),
+      describes_own(before, after, user_id, address),
     )
     proved require kept_profiles
 

@@ -84,8 +84,25 @@ test "nobody changes sides, or loses the seat that remembers theirs" {
 test "only its own people change a partnership" {
   renamed = partnership_named("Mine now")
   expect broken_by("ana", db => db.partnerships.put("p", renamed)) == ""
-  expect broken_by("zeca", db => db.partnerships.put("p", renamed))
-    == "only its own people change a partnership"
+  rule = "only its own people change a partnership"
+  expect broken_by("zeca", db => db.partnerships.put("p", renamed)) == rule
+  expect broken_by("ana", db => db.partnerships.remove("p")) == rule
+
+  var before = sample_state()
+  key = ("p", "davi@example.com")
+  before.invitations.put(key, Invitation { side: :grower, invited_by: "ana" })
+  expect broken_from(before, "ana", 0, db => db.invitations.remove(key)) == ""
+  expect broken_from(before, "zeca", 0, db => db.invitations.remove(key)) == rule
+}
+
+test "a side isn't emptied once the other has come" {
+  leaving = Seat { ..seat_on(:grower), is_active: false }
+  expect broken_by("ana", db => db.seats.put(("p", "ana"), leaving))
+    == "a side isn't emptied once the other has come"
+
+  var alone = sample_state()
+  for id in ["bruno", "carla"] { alone.seats.remove(("p", id)) }
+  expect broken_from(alone, "ana", 0, db => db.seats.put(("p", "ana"), leaving)) == ""
 }
 
 test "each side invites its own people" {
@@ -104,7 +121,21 @@ test "people join by invitation, and only their side removes them" {
   rule = "people join by invitation, and only their side removes them"
   expect broken_by(each("zeca", "bruno"), db => db.seats.put(("p", "zeca"), seat_on(:mill))) == rule
 
+  // A founder seats only themselves.
+  expect broken_by("zeca", db => db.seats.put(("q", "zeca"), seat_on(:mill))) == ""
+  expect broken_by("zeca", db => db.seats.put(("q", "ana"), seat_on(:mill))) == rule
+
+  // An invitation is for one side, and lapses with its sender. A fake user's address is "".
+  var invited = sample_state()
+  invited.invitations.put(("p", ""), Invitation { side: :mill, invited_by: "carla" })
+  expect broken_from(invited, "zeca", 0, db => db.seats.put(("p", "zeca"), seat_on(:mill))) == ""
+  expect broken_from(invited, "zeca", 0, db => db.seats.put(("p", "zeca"), seat_on(:grower)))
+    == rule
+
   removed = Seat { ..seat_on(:mill), is_active: false }
+  invited.seats.put(("p", "carla"), removed)
+  expect broken_from(invited, "zeca", 0, db => db.seats.put(("p", "zeca"), seat_on(:mill))) == rule
+
   expect broken_by("bruno", db => db.seats.put(("p", "carla"), removed)) == ""
   expect broken_by("ana", db => db.seats.put(("p", "carla"), removed)) == rule
 }
@@ -267,4 +298,16 @@ test "terms are agreed before any cutting" {
   before.entries.put(("q", 1), Private("q", closed_by("bruno", :confirmed, proposal)))
   cutting = written_by("ana", cutting_on(today()))
   expect broken_from(before, "ana", 0, db => put(edit db, 4, cutting)) == rule
+}
+
+test "a side can't set aside the other's job or cutting without disputing it" {
+  var before = sample_state()
+  waiting = written_by("ana", each(work_on(planting), cutting_on(today())))
+  put(edit before, 3, waiting)
+  expect broken_from(
+    before,
+    "bruno",
+    0,
+    db => put(edit db, 3, closed_by("bruno", :superseded, waiting)),
+  ) == "only the other side answers an entry"
 }
