@@ -41,6 +41,7 @@ A partnership has two sides, the grower and the mill, and each has one or more p
 - An amendment can add jobs, and change or drop any that isn't claimed or awarded. That's tested again when it's confirmed.
 - Work from before the agreement can be recorded, back to the year 2000. It counts from the day that it's confirmed.
 - A cutting is dated from the day that terms were first agreed, up to today. Work that's confirmed later on its own day still counts, so a division is final at midnight. Only confirmed cuttings are in the totals.
+- If the server's clock is set back, work can't be confirmed while it would count toward a waiting or confirmed cutting whose day the logbook shows to be over.
 - Volumes are in hundredths of a cubic meter. A part by points is rounded to the nearest, with a tie going to the grower, and the minimum is rounded up. The minimum applies to each cutting.
 - A second cutting with the same date and volume needs a note that tells it from the first.
 - A volume is typed with a comma or a point before its decimals, and with no mark between thousands.

@@ -3,6 +3,7 @@
 import calls
 import server/backend { Tx }
 import server/private_rows
+import ../share/calendar
 import ./access { Partner }
 import ./agreement
 import ./entry { Subject }
@@ -18,10 +19,14 @@ pub type Reason = Text
 export mutation confirm(edit db: State, edit tx: Tx, id: Text, number: Int) {
   partner = access.partner(db, tx.user_id, id)
   subject = partner.entry_to(:answer, db, number).subject
-  check_admitted(partner.logbook(db), subject)
+  book = partner.logbook(db)
+  check_admitted(book, subject)
+  if subject is :work(_) and book.is_too_late_for(calendar.day_of(tx.now)) {
+    fail calls.invalid("The server's date is behind the logbook's, so this would change a division that's final. Try again later.")
+  }
 
   // For the proof of `State.rules`: it reads the same logbook as was just checked.
-  prove identical(partner.logbook(db), db.logbook(private_rows.read_as(id)))
+  prove identical(book, db.logbook(private_rows.read_as(id)))
   prove db.logbook(private_rows.read_as(id)).admits(subject)
 
   signing.close(edit db, tx, partner, number, :confirmed)

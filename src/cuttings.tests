@@ -37,6 +37,37 @@ test "a cutting counts work that's confirmed until midnight in Brasília, and no
   })
 }
 
+test "a clock that's set back doesn't reopen a division that was final" {
+  play(() => {
+    farm = signed_farm()
+    award(farm, :mill, planting)
+    farm.ana.send(claiming(farm.id, weeding))
+    move_clock(24h)
+    farm.bruno.send(measuring(farm.id, "2027-03-01", 150))
+
+    move_clock(-24h)
+    confirming = Server.answers.confirm(farm.id, 3)
+    expect farm.bruno.send(confirming) fails e and e.message.contains("The server's date")
+    expect growers_parts(farm) == [50]
+
+    move_clock(24h)
+    farm.bruno.send(confirming)
+    expect growers_parts(farm) == [50]
+  })
+}
+
+test "a clock that ran fast for a while doesn't hold up work that changes no final division" {
+  play(() => {
+    farm = signed_farm()
+    farm.bruno.send(measuring(farm.id, "2027-03-01", 150))
+    move_clock(24h * 20)
+    farm.ana.send(Server.answers.confirm(farm.id, 2))
+    move_clock(-24h * 19)
+    award(farm, :mill, planting)
+    expect growers_parts(farm) == [150]
+  })
+}
+
 test "a cutting that's recorded late is divided as of its own date" {
   play(() => {
     farm = signed_farm()

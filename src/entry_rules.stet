@@ -67,6 +67,15 @@ fn follows_agreement(before: State, after: State) -> Bool {
   })
 }
 
+// `signs_honestly` dates a confirmation by the server's clock. This is for when that goes back.
+fn spares_final_divisions(before: State, after: State) -> Bool {
+  all_signed(before, after, (id, _, saved) => {
+    if saved.subject is not :work(_) or saved.status is not :confirmed { return true }
+    answer = saved.closed else return true
+    not before.logbook(private_rows.read_as(id)).is_too_late_for(answer.day)
+  })
+}
+
 // `Logbook.agreed_terms` relies on this. An older proposal that was confirmed after a newer one
 // would never come into force. By `keeps_history`, a change adds at most one entry to a logbook.
 fn leaves_one_proposal(before: State, after: State) -> Bool {

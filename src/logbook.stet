@@ -106,6 +106,27 @@ pub fn Logbook.job_disturbed_by(self, amended: Terms) -> Job? {
   none
 }
 
+// Whether work that was confirmed on `day` would count toward a cutting whose own day is over, as
+// a later signature shows. Only a clock that has been set back can bring that about.
+pub fn Logbook.is_too_late_for(self, day: Date) -> Bool {
+  claim result == any entry in @entries {
+    day_cut_by(entry) is some(cut_on) and day <= cut_on and @is_signed_after(cut_on)
+  }
+
+  latest = @last_signed_on() else return false
+  @entries.any(
+    it => it.stands() and it.subject is :cutting(cutting) and day <= cutting.cut_on < latest
+  )
+}
+
+fn Logbook.last_signed_on(self) -> Date? {
+  claim every day: Date {
+    @is_signed_after(day) == (result is some(latest) and day < latest)
+  }
+
+  @entries.map(entry => max(entry.recorded.day, entry.closed?.day else entry.recorded.day)).max()
+}
+
 // These say again what Entry's methods do, so that one slip can't change the code and its claims.
 pub spec fn confirms_terms(entry: Entry) -> Bool {
   entry.status is :confirmed and entry.subject is :terms(_)
@@ -114,6 +135,17 @@ pub spec fn confirms_terms(entry: Entry) -> Bool {
 pub spec fn job_claimed_by(entry: Entry) -> Job? {
   if entry.status is :disputed | :withdrawn | :superseded { return none }
   if entry.subject is :work(work) { work.job } else { none }
+}
+
+pub spec fn day_cut_by(entry: Entry) -> Date? {
+  if entry.status is :disputed | :withdrawn | :superseded { return none }
+  if entry.subject is :cutting(cutting) { cutting.cut_on } else { none }
+}
+
+pub spec fn Logbook.is_signed_after(self, day: Date) -> Bool {
+  any entry in @entries {
+    entry.recorded.day > day or (entry.closed is some(answer) and answer.day > day)
+  }
 }
 
 pub spec fn Logbook.claimed_jobs_are_in(self, terms: Terms) -> Bool {

@@ -240,5 +240,9 @@ pub State is saved_state.Stored {
     kept_terms_first =
       tx.keeps_rule("terms are agreed before any cutting", cuts_under_terms(before, after))
     proved require kept_terms_first
+
+    kept_divisions =
+      tx.keeps_rule("a division is final at midnight", spares_final_divisions(before, after))
+    proved require kept_divisions
   }
 }

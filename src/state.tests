@@ -311,3 +311,18 @@ test "a side can't set aside the other's job or cutting without disputing it" {
     db => put(edit db, 3, closed_by("bruno", :superseded, waiting)),
   ) == "only the other side answers an entry"
 }
+
+test "a division is final at midnight, even if the clock goes back" {
+  cutting = written_by("ana", cutting_on(today()))
+  next_day = Signature { ..signature_of("bruno"), day: tomorrow() }
+  rule = "a division is final at midnight"
+  (saved, broken) = each(
+    (cutting, ""),
+    (Entry { ..cutting, recorded: next_day }, rule),
+    (Entry { ..cutting, status: :confirmed, closed: next_day }, rule),
+    (Entry { ..cutting, status: :disputed, closed: next_day }, ""),
+  )
+  var before = sample_state()
+  put(edit before, 3, saved)
+  expect broken_by_confirming(before, work_on(planting)) == broken
+}

@@ -400,6 +400,7 @@
   "text: The password is too long. It can be at most {count} bytes.": "A senha é longa demais. Pode ter no máximo {count} bytes.",
   "text: The password is too long. It can have at most {count} characters.": "A senha é longa demais. Pode ter no máximo {count} caracteres.",
   "text: The password is too short. It needs at least {count} characters.": "A senha é curta demais. Precisa de pelo menos {count} caracteres.",
+  "text: The server's date is behind the logbook's, so this would change a division that's final. Try again later.": "A data do servidor está atrasada em relação aos registros, e isto mudaria uma divisão que já é definitiva. Tente de novo mais tarde.",
   "text: There have been too many attempts. Try again later.": "Houve tentativas demais. Tente mais tarde.",
   "text: There's no such cutting.": "Esse corte não existe.",
   "text: There's no such entry.": "Esse registro não existe.",
