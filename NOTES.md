@@ -43,7 +43,7 @@ A partnership has two sides, the grower and the mill, and each has one or more p
 - A cutting is dated from the day that terms were first agreed, up to today. Work that's confirmed later on its own day still counts, so a division is final at midnight. Only confirmed cuttings are in the totals.
 - If the server's clock is set back, work can't be confirmed while it would count toward a waiting or confirmed cutting whose day the logbook shows to be over.
 - Volumes are in hundredths of a cubic meter. A part by points is rounded to the nearest, with a tie going to the grower, and the minimum is rounded up. The minimum applies to each cutting.
-- A second cutting with the same date and volume needs a note that tells it from the first.
+- A second cutting with the same date and volume needs a note that tells it from the first, by more than capitals or spaces at its ends. One that was disputed or withdrawn doesn't count.
 - A volume is typed with a comma or a point before its decimals, and with no mark between thousands.
 - An invitee gets a mail, and so do the other side's people at a dispute or a new entry, unless one from the same day is still waiting. A mail names the person and gives a link, but no figures. Each person can send 50 invitations a day.
 - Either side can correct a partnership's details, but not the other side's name once that side has come. An invitee sees those details, and nothing else.

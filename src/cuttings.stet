@@ -1,6 +1,7 @@
 // Recording a measured cutting, and dividing it.
 import calls
 import time { Date }
+import unicode
 import server/backend { Now, Tx, User }
 import ../share/calendar
 import ../share/standing { CubicMeters, Division, Standing }
@@ -136,12 +137,13 @@ export mutation record(edit db: State, edit tx: Tx, id: Text, cutting: Cutting) 
   signing.record(edit db, edit tx, partner, :cutting(cutting))
 }
 
-// Both sides are there when timber is measured, so both may well record it.
+// Both sides are there when timber is measured, so both may well record it. A phone adds capitals
+// and spaces by itself, so those don't tell two notes apart.
 fn is_repeated_by(saved: Entry, cutting: Cutting) -> Bool {
   :cutting(earlier) = saved.subject else return false
-  is_told_apart = not cutting.note.is_blank() and cutting.note != earlier.note
   saved.stands()
     and earlier.cut_on == cutting.cut_on
     and earlier.volume == cutting.volume
-    and not is_told_apart
+    and (cutting.note.is_blank()
+      or unicode.name_key(cutting.note) == unicode.name_key(earlier.note))
 }

@@ -98,8 +98,9 @@ test "a side can't confirm its own measurement, and the same timber isn't record
     Farm { id, ana, bruno } = signed_farm()
     bruno.send(measuring(id, "2027-03-01", 54, "Truck 1"))
     expect bruno.send(Server.answers.confirm(id, 2)) fails e and e.kind is :forbidden
-    expect ana.send(measuring(id, "2027-03-01", 54, each("", "Truck 1"))) fails e
-      and e.message.contains("already recorded")
+    expect ana.send(
+      measuring(id, "2027-03-01", 54, each("", " ", "Truck 1", "Truck 1 ", "TRUCK 1"))
+    ) fails e and e.message.contains("already recorded")
     ana.send(measuring(id, "2027-03-01", 54, "Truck 2"))
   })
 }
