@@ -55,6 +55,16 @@ fn Partner.open<T: Copy + Owned>(self, stored: Private<T>) -> T {
 
 pub fn Partner.logbook(self, db: State) -> Logbook { db.logbook(@reader) }
 
+// This is quicker than counting them in `logbook`, which copies each one.
+pub fn Partner.count_entries(self, db: State, is_wanted: fn(Entry) -> Bool) -> Int {
+  var count = 0
+  for row in db.entries.all().under(@partnership_id) {
+    if row.read(stored => stored.read(@reader) is some(saved) and is_wanted(saved)) { count += 1 }
+  }
+
+  count
+}
+
 pub fn Partner.entry(self, db: State, number: Int) -> Entry {
   @open(
     db.entries.get((@partnership_id, number)) else fail calls.not_found("There's no such entry.")

@@ -13,19 +13,21 @@ import ./state { State }
 const max_entries_per_side = 2_000
 
 pub fn record(edit db: State, edit tx: Tx, partner: Partner, subject: Subject) {
-  own_entries = partner.logbook(db).entries.filter(it => it.recorded.side == partner.side)
-  if own_entries.size >= max_entries_per_side {
+  if partner.count_entries(db, it => it.recorded.side == partner.side) >= max_entries_per_side {
     fail calls.invalid("Your side has filled its part of this logbook.")
   }
 
   id = partner.partnership_id
   number = db.entries.count_under(id) + 1
   recorded = signature(partner, tx.now)
-  db.entries.insert((id, number), Private(id, Entry { subject, recorded }))
 
   // A day of truckloads needs only one mail.
-  is_already_told = own_entries.any(it => it.status is :waiting and it.recorded.day == recorded.day)
-  if not is_already_told { notices.tell_other_side(db, edit tx, partner, :recorded) }
+  waiting_today = partner.count_entries(db, it => {
+    it.status is :waiting and it.recorded.side == partner.side and it.recorded.day == recorded.day
+  })
+
+  db.entries.insert((id, number), Private(id, Entry { subject, recorded }))
+  if waiting_today == 0 { notices.tell_other_side(db, edit tx, partner, :recorded) }
 }
 
 pub fn close(

@@ -63,16 +63,17 @@ pub InvitationIndexes is store.Indexes<(Text, Text), Invitation> {
 pub fn State.logbook(self, reader: Reader) -> Logbook {
   claim @has_logbook(reader.owner, result)
 
-  rows = @entries.all().under(reader.owner).to_list()
   var entries = List<Entry>()
-  for index, (key, row) in rows {
-    invariant entries.size == index
-    invariant every done in 0..index {
-      rows[done].0.1 == done + 1 and @entry_at(reader.owner, done + 1) == entries[done]
+  for row in @entries.all().under(reader.owner) {
+    invariant every at in 0..entries.size { @entry_at(reader.owner, at + 1) == entries[at] }
+    invariant every number: Int {
+      @entries.row((reader.owner, number)) is none
+        or 1 <= number <= entries.size
+        or _rest.rows_left().has((reader.owner, number))
     }
 
-    if key.1 != index + 1 { panic("entries are numbered from 1, with no gaps") }
-    entries.push(row.read(reader) else panic("a partnership owns its entries"))
+    if row.key().1 != entries.size + 1 { panic("entries are numbered from 1, with no gaps") }
+    entries.push(row.read(stored => copy (stored.read(reader) else panic("a partnership owns its entries"))))
   }
 
   Logbook { entries }
