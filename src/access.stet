@@ -23,6 +23,7 @@ pub fn partner(db: State, user_id: Str, partnership_id: Str) -> Partner {
   claim if succeeds {
     result.reader.owner == partnership_id
       and result.partnership_id == partnership_id
+      and result.user_id == user_id
       and db.seats.row((partnership_id, user_id))?.side == result.side
   }
 

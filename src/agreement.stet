@@ -4,8 +4,8 @@ import server/backend { Tx, User }
 import ./access
 import ./logbook { Logbook }
 import ./shown { ShownEntry }
-import ./signing
-import ./state { State }
+import ./signing { signature }
+import ./state { State, is_lawful_by, signing_is_lawful }
 import ./terms { Terms }
 
 // `proposal` is the latest one, unless that's the one in force. A new one starts from `draft`.
@@ -35,6 +35,8 @@ const max_proposals_per_side = 100
 
 // This takes the place of any proposal that's waiting, whichever side made it.
 export mutation propose(edit db: State, edit tx: Tx, id: Text, change: Edit<Terms?>) -> Terms? {
+  claim if succeeds { is_lawful_by(old db, db, tx.user_id, tx.now) }
+
   partner = access.partner(db, tx.user_id, id)
   book = partner.logbook(db)
   own_proposals =
@@ -53,6 +55,7 @@ export mutation propose(edit db: State, edit tx: Tx, id: Text, change: Edit<Term
 
   signing.supersede(edit db, tx, partner, it => it.subject is :terms(_))
   signing.record(edit db, edit tx, partner, :terms(proposed))
+  proof signing_is_lawful(old db, db, id, (old db).next_number(id), signature(partner, tx.now))
   proposed
 }
 

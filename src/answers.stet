@@ -2,35 +2,35 @@
 // say what the person saw.
 import calls
 import server/backend { Tx }
-import server/private_rows
 import ../share/calendar
 import ./access { Partner }
 import ./agreement
 import ./entry { Subject }
 import ./logbook { Logbook }
 import ./notices
-import ./signing
-import ./state { State }
+import ./signing { signature }
+import ./state { State, is_lawful_by, signing_is_lawful }
 import ./terms { Job }
 
 pub type Reason = Text
   where not it.is_blank() and it.char_count() <= 500, "Say why, in up to 500 characters."
 
 export mutation confirm(edit db: State, edit tx: Tx, id: Text, number: Int) {
+  claim if succeeds { is_lawful_by(old db, db, tx.user_id, tx.now) }
+
   partner = access.partner(db, tx.user_id, id)
   subject = partner.entry_to(:answer, db, number).subject
   book = partner.logbook(db)
   check_admitted(book, subject)
   if subject is :work(_) and book.is_too_late_for(calendar.day_of(tx.now)) {
-    fail calls.invalid("The server's date is behind the logbook's, so this would change a division that's final. Try again later.")
+    fail calls.invalid(
+      "The server's date is behind the logbook's, so this would change a division that's final. Try again later."
+    )
   }
-
-  // For the proof of `State.rules`: it reads the same logbook as was just checked.
-  prove identical(book, db.logbook(private_rows.read_as(id)))
-  prove db.logbook(private_rows.read_as(id)).admits(subject)
 
   signing.close(edit db, tx, partner, number, :confirmed)
   if subject is :work(work) { award_job(edit db, tx, partner, work.job, number) }
+  proof signing_is_lawful(old db, db, id, number, signature(partner, tx.now))
 }
 
 // More may have been recorded or agreed while the entry waited.
@@ -58,14 +58,20 @@ fn award_job(edit db: State, tx: Tx, partner: Partner, job: Job, number: Int) {
 }
 
 export mutation dispute(edit db: State, edit tx: Tx, id: Text, number: Int, reason: Reason) {
+  claim if succeeds { is_lawful_by(old db, db, tx.user_id, tx.now) }
+
   partner = access.partner(db, tx.user_id, id)
   _ = partner.entry_to(:answer, db, number)
   signing.close(edit db, tx, partner, number, :disputed, reason: reason)
+  proof signing_is_lawful(old db, db, id, number, signature(partner, tx.now))
   notices.tell_other_side(db, edit tx, partner, :disputed)
 }
 
 export mutation withdraw(edit db: State, edit tx: Tx, id: Text, number: Int) {
+  claim if succeeds { is_lawful_by(old db, db, tx.user_id, tx.now) }
+
   partner = access.partner(db, tx.user_id, id)
   _ = partner.entry_to(:withdraw, db, number)
   signing.close(edit db, tx, partner, number, :withdrawn)
+  proof signing_is_lawful(old db, db, id, number, signature(partner, tx.now))
 }

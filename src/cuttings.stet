@@ -9,8 +9,8 @@ import ./access
 import ./entry { Cutting, Entry }
 import ./logbook { Logbook }
 import ./shown { ShownEntry }
-import ./signing
-import ./state { State }
+import ./signing { signature }
+import ./state { State, is_lawful_by, signing_is_lawful }
 
 // `standing` is as of the cutting's date. While that `is_today`, more work can still count.
 // `jobs_left_out` had been done by then, but not confirmed.
@@ -116,6 +116,8 @@ export query standing_on(user: User, db: State, id: Text, day: Date) -> Standing
 }
 
 export mutation record(edit db: State, edit tx: Tx, id: Text, cutting: Cutting) {
+  claim if succeeds { is_lawful_by(old db, db, tx.user_id, tx.now) }
+
   partner = access.partner(db, tx.user_id, id)
   book = partner.logbook(db)
   agreed_on =
@@ -135,6 +137,7 @@ export mutation record(edit db: State, edit tx: Tx, id: Text, cutting: Cutting) 
   }
 
   signing.record(edit db, edit tx, partner, :cutting(cutting))
+  proof signing_is_lawful(old db, db, id, (old db).next_number(id), signature(partner, tx.now))
 }
 
 // Both sides are there when timber is measured, so both may well record it. A phone adds capitals

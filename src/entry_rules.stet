@@ -3,6 +3,8 @@ part of state
 
 // A new entry goes at the end and waits. All that can then happen to it is to be closed, once.
 fn keeps_history(before: State, after: State) -> Bool {
+  claim if is_lawful(before, after) { result }
+
   after.entries.all_changes(before.entries, ((id, number), old_row, new_row) => {
     stored = new_row else return false
     if stored.owner != id { return false }
@@ -17,6 +19,8 @@ fn keeps_history(before: State, after: State) -> Bool {
 }
 
 fn signs_honestly(before: State, after: State, user_id: Str, now: Moment) -> Bool {
+  claim if is_lawful_by(before, after, user_id, now) { result }
+
   all_signed(before, after, (id, _, saved) => {
     latest = saved.closed else saved.recorded
     latest.user_id == user_id
@@ -27,6 +31,8 @@ fn signs_honestly(before: State, after: State, user_id: Str, now: Moment) -> Boo
 }
 
 fn answers_across(before: State, after: State) -> Bool {
+  claim if is_lawful(before, after) { result }
+
   all_signed(before, after, (_, _, saved) => {
     closed = saved.closed else return true
     match saved.status {
@@ -42,6 +48,8 @@ fn answers_across(before: State, after: State) -> Bool {
 
 // Confirmed work has to be the entry that `awards` names for its job, and that never changes.
 fn awards_once(before: State, after: State) -> Bool {
+  claim if is_lawful(before, after) { result }
+
   is_named = all_signed(before, after, (id, number, saved) => {
     :work(work) = saved.subject else return true
     saved.status is not :confirmed or after.awards.get((id, work.job.id)) == number
@@ -51,6 +59,8 @@ fn awards_once(before: State, after: State) -> Bool {
 }
 
 fn dates_nothing_ahead(before: State, after: State) -> Bool {
+  claim if is_lawful(before, after) { result }
+
   all_signed(before, after, (_, _, saved) => {
     if saved.status is not :waiting { return true }  // It was tested when it was written.
     match saved.subject {
@@ -62,6 +72,8 @@ fn dates_nothing_ahead(before: State, after: State) -> Bool {
 }
 
 fn follows_agreement(before: State, after: State) -> Bool {
+  claim if is_lawful(before, after) { result }
+
   all_signed(before, after, (id, _, saved) => {
     saved.status is not :confirmed or before.logbook(private_rows.read_as(id)).admits(saved.subject)
   })
@@ -69,6 +81,8 @@ fn follows_agreement(before: State, after: State) -> Bool {
 
 // `signs_honestly` dates a confirmation by the server's clock. This is for when that goes back.
 fn spares_final_divisions(before: State, after: State) -> Bool {
+  claim if is_lawful(before, after) { result }
+
   all_signed(before, after, (id, _, saved) => {
     if saved.subject is not :work(_) or saved.status is not :confirmed { return true }
     answer = saved.closed else return true
@@ -79,17 +93,15 @@ fn spares_final_divisions(before: State, after: State) -> Bool {
 // `Logbook.agreed_terms` relies on this. An older proposal that was confirmed after a newer one
 // would never come into force. By `keeps_history`, a change adds at most one entry to a logbook.
 fn leaves_one_proposal(before: State, after: State) -> Bool {
+  claim if is_lawful(before, after) { result }
+
   all_signed(before, after, (id, _, saved) => {
     not is_open_proposal(saved) or closes_proposals(before, after, id)
   })
 }
 
 fn closes_proposals(before: State, after: State, id: Str) -> Bool {
-  claim result == every number: Int {
-    if before.entry_at(id, number) is some(saved) and is_open_proposal(saved) {
-      after.status_of(id, number) != :waiting
-    }
-  }
+  claim if ends_proposals(before, after, id) { result }
 
   for index, saved in before.logbook(private_rows.read_as(id)).entries {
     if is_open_proposal(saved) and after.status_of(id, index + 1) == :waiting { return false }
@@ -107,6 +119,8 @@ fn is_open_proposal(saved: Entry) -> Bool {
 }
 
 fn lists_jobs_once(before: State, after: State) -> Bool {
+  claim if is_lawful(before, after) { result }
+
   all_signed(before, after, (_, _, saved) => {
     :terms(terms) = saved.subject else return true
     saved.status is not :waiting or not terms.repeats_a_job()
@@ -115,6 +129,8 @@ fn lists_jobs_once(before: State, after: State) -> Bool {
 
 // Otherwise there would be no land's points or minimum to divide it by.
 fn cuts_under_terms(before: State, after: State) -> Bool {
+  claim if is_lawful(before, after) { result }
+
   all_signed(before, after, (id, _, saved) => {
     :cutting(cutting) = saved.subject else return true
     if saved.status is not :waiting { return true }

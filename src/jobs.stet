@@ -7,8 +7,8 @@ import ../share/side { Side }
 import ./access
 import ./entry { Note, Work }
 import ./shown { ShownEntry }
-import ./signing
-import ./state { State }
+import ./signing { signature }
+import ./state { State, is_lawful_by, signing_is_lawful }
 import ./terms { Job }
 
 // A job is contested while both sides' claims are waiting.
@@ -49,6 +49,8 @@ export mutation record(
   done_on: Date,
   note: Note,
 ) {
+  claim if succeeds { is_lawful_by(old db, db, tx.user_id, tx.now) }
+
   partner = access.partner(db, tx.user_id, id)
   book = partner.logbook(db)
   jobs = book.agreed_terms()?.jobs else []
@@ -65,4 +67,5 @@ export mutation record(
   }
 
   signing.record(edit db, edit tx, partner, :work(Work { job, done_on, note }))
+  proof signing_is_lawful(old db, db, id, (old db).next_number(id), signature(partner, tx.now))
 }

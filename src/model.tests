@@ -1,13 +1,13 @@
 // A plain model of one partnership, written from NOTES.md. It keeps running totals and notes them
 // down each evening, where the server works everything out from the logbook. It shares the
 // server's types, but none of its functions.
+import time { Date }
 import ../share/side { Side }
 import ../share/standing { CubicMeters, Division, Standing }
 import ./entry { Cutting, Status, Subject }
 import ./jobs { day }
 import ./overview { Award }
 import ./terms { Job, Terms }
-import time { Date }
 
 pub type Verdict = confirm | dispute | withdraw
 

@@ -1,15 +1,17 @@
 // What the server saves, and the rules that it follows. Rows are held in memory, and each change is
 // synced to a log on disk before the reply is sent.
 part entry_rules
+part lawful
 part seat_rules
 
+import time { Date }
 import server/members
 import server/private_rows { Private, Reader }
 import server/saved_state
 import server/store
 import ../share/calendar
 import ../share/side { Side }
-import ./entry { Entry, Status }
+import ./entry { Entry, Signature, Status, Subject }
 import ./logbook { Logbook }
 import ./partnership { DailyCount, Invitation, Partnership, Seat }
 import ./roles { Role }
@@ -73,7 +75,9 @@ pub fn State.logbook(self, reader: Reader) -> Logbook {
     }
 
     if row.key().1 != entries.size + 1 { panic("entries are numbered from 1, with no gaps") }
-    entries.push(row.read(stored => copy (stored.read(reader) else panic("a partnership owns its entries"))))
+    entries.push(
+      row.read(stored => copy (stored.read(reader) else panic("a partnership owns its entries")))
+    )
   }
 
   Logbook { entries }

@@ -1,8 +1,7 @@
 // These tests break each rule on purpose. The mutations never do, so nothing else would notice if
 // a rule were weakened or removed.
-import time { Date }
 import ./agreement { felling, planting, sample_terms }
-import ./entry { Cutting, Signature, Subject, Work }
+import ./entry { Cutting, Work }
 import ./partnership { Name, Profile }
 import ./partnerships { boa_vista }
 import ./terms { Job, Terms }

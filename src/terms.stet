@@ -17,16 +17,21 @@ pub data Terms { land_points: Points, minimum_share: Percent, jobs: List<Job> }
 
 // A job that was listed twice could be awarded twice.
 pub fn Terms.repeats_a_job(self) -> Bool {
-  claim result == any later in 0..@jobs.size {
-    any earlier in 0..later { is_same_job(@jobs[earlier], @jobs[later]) }
-  }
+  claim result == @lists_a_job_twice()
 
   ids = Set.of(@jobs.map(job => job.id))
   names = Set.of(@jobs.map(job => (job.year, unicode.name_key(job.title))))
   ids.size < @jobs.size or names.size < @jobs.size
 }
 
-pub spec fn is_same_job(a: Job, b: Job) -> Bool {
+pub spec fn Terms.lists_a_job_twice(self) -> Bool {
+  opaque
+  any later in 0..@jobs.size {
+    any earlier in 0..later { is_same_job(@jobs[earlier], @jobs[later]) }
+  }
+}
+
+spec fn is_same_job(a: Job, b: Job) -> Bool {
   a.id == b.id or (a.year == b.year and unicode.name_key(a.title) == unicode.name_key(b.title))
 }
 
