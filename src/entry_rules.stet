@@ -119,7 +119,7 @@ fn is_open_proposal(saved: Entry) -> Bool {
 }
 
 fn lists_jobs_once(before: State, after: State) -> Bool {
-  claim if is_lawful(before, after) { result }
+  claim if is_lawful(before, after) and proposes_no_job_twice(before, after) { result }
 
   all_signed(before, after, (_, _, saved) => {
     :terms(terms) = saved.subject else return true

@@ -5,7 +5,9 @@ part of state
 
 pub spec fn is_lawful_by(before: State, after: State, user_id: Str, now: Moment) -> Bool {
   opaque
-  is_lawful(before, after) and is_signed_by(before, after, user_id, now)
+  is_lawful(before, after)
+    and is_signed_by(before, after, user_id, now)
+    and proposes_no_job_twice(before, after)
 }
 
 pub spec fn is_lawful(before: State, after: State) -> Bool {
@@ -43,7 +45,7 @@ pub spec fn is_untouched(before: State, after: State, id: Str, number: Int) -> B
 
 spec fn may_write(before: State, after: State, id: Str, saved: Entry) -> Bool {
   saved.status is :waiting and match saved.subject {
-    :terms(terms) => not terms.lists_a_job_twice() and ends_proposals(before, after, id)
+    :terms(_) => ends_proposals(before, after, id)
     :work(work) => work.done_on <= saved.recorded.day
     :cutting(cutting) =>
       cutting.cut_on <= saved.recorded.day and before.had_terms_on(id, cutting.cut_on)
@@ -107,6 +109,19 @@ pub spec fn State.signs_as(self, id: Str, user_id: Str, now: Moment, signed: Sig
     and signed.day == calendar.day_of(now)
 }
 
+// This isn't part of `is_lawful`, since `State.rules` can't require what rests on `unicode`'s code.
+spec fn proposes_no_job_twice(before: State, after: State) -> Bool {
+  every id: Text {
+    every number: Int {
+      is_untouched(before, after, id, number) or not repeats_a_job(after.entry_at(id, number))
+    }
+  }
+}
+
+spec fn repeats_a_job(saved: Entry?) -> Bool {
+  saved?.status == :waiting and saved?.subject is some(:terms(terms)) and terms.lists_a_job_twice()
+}
+
 // ## For proving that a mutation is lawful
 
 // Whether `saved` was put at that number, and no other entry, seat or award changed.
@@ -143,7 +158,7 @@ pub proof fn signing_is_lawful(
   require before.signs_as(id, signed.user_id, signed.at, signed)
   require after.entry_at(id, number) is some(saved) and (saved.closed else saved.recorded) == signed
   require is_lawful_at(before, after, id, number)
-  require keeps_awards(before, after)
+  require keeps_awards(before, after) and not repeats_a_job(after.entry_at(id, number))
   require every key: (Text, Int) {
     is_untouched(before, after, key.0, key.1)
       or (key.0 == id and (key.1 == number or sets_aside(before, after, id, key.1, signed)))

@@ -176,22 +176,3 @@ pub fn Logbook.standing_on(self, day: Date) -> Standing? {
 fn Logbook.points_for(self, side: Side, day: Date) -> Int {
   @entries.sum(entry => entry.points_for(side, day))
 }
-
-// Writing an entry moves no points, and answering one moves none on any earlier day. So nothing
-// that happens after a cutting's date changes the points that it's divided by.
-pub proof fn past_points_are_final(
-  book: Logbook,
-  index: Size,
-  later: Entry,
-  side: Side,
-  day: Date,
-) {
-  require if later.closed is some(answer) { answer.day > day }
-  claim (book.entries + [later]).sum(entry => entry.points_for(side, day))
-    == book.points_for(side, day)
-  claim if index < book.entries.size and book.entries[index].status is :waiting {
-    (book.entries[..index] + [later] + book.entries[index + 1..]).sum(
-      entry => entry.points_for(side, day)
-    ) == book.points_for(side, day)
-  }
-}

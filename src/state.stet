@@ -1,6 +1,7 @@
 // What the server saves, and the rules that it follows. Rows are held in memory, and each change is
 // synced to a log on disk before the reply is sent.
 part entry_rules
+part finality
 part lawful
 part seat_rules
 
@@ -249,5 +250,10 @@ pub State is saved_state.Stored {
     kept_divisions =
       tx.keeps_rule("a division is final at midnight", spares_final_divisions(before, after))
     proved require kept_divisions
+
+    // `divisions_are_final` rests on this. Only the tests that break rules on purpose skip it.
+    if not tx.skips_proof {
+      proved require is_lawful(before, after) and is_signed_by(before, after, user_id, now)
+    }
   }
 }

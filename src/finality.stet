@@ -1,0 +1,90 @@
+// Proves that no change can alter how a cutting is divided, once its day is over.
+part of state
+
+// `earlier` and `later` are one partnership's logbook, as it's saved before and after a change.
+// The end of `State.rules` has the first `require` proved of every change.
+pub proof fn divisions_are_final(
+  before: State,
+  after: State,
+  user_id: Str,
+  now: Moment,
+  id: Str,
+  earlier: Logbook,
+  later: Logbook,
+  day: Date,
+) {
+  require is_lawful(before, after) and is_signed_by(before, after, user_id, now)
+  require before.has_logbook(id, earlier) and after.has_logbook(id, later)
+  require is_over(day, earlier, now)
+  claim if earlier.standing_on(day) is some(held) { later.standing_on(day) == held }
+
+  logbook_grows(before, after, user_id, now, id, earlier, later)
+  prove every side: Side { same_points(earlier.entries, later.entries, side, day) }
+  sums_agree(earlier.entries, later.entries, :grower, day)
+  sums_agree(earlier.entries, later.entries, :mill, day)
+  basis_is_kept(earlier, later, calendar.day_of(now))
+}
+
+// By the clock, or else, for a cutting's day, by a later signature.
+spec fn is_over(day: Date, book: Logbook, now: Moment) -> Bool {
+  day < calendar.day_of(now)
+    or (book.is_signed_after(day)
+      and any entry in book.entries { logbook.day_cut_by(entry) == day })
+}
+
+// What was confirmed stays as it was, and anything else that's confirmed was fit to be on `today`.
+spec fn grows_into(earlier: Logbook, later: Logbook, today: Date) -> Bool {
+  earlier.entries.size <= later.entries.size and every at, saved in later.entries {
+    if at < earlier.entries.size and earlier.entries[at].status is :confirmed {
+      saved == earlier.entries[at]
+    } else if saved.status is :confirmed {
+      saved.closed?.day == today
+        and earlier.admits(saved.subject)
+        and not (saved.subject is :work(_) and earlier.is_too_late_for(today))
+    }
+  }
+}
+
+proof fn logbook_grows(
+  before: State,
+  after: State,
+  user_id: Str,
+  now: Moment,
+  id: Str,
+  earlier: Logbook,
+  later: Logbook,
+) {
+  require is_lawful(before, after) and is_signed_by(before, after, user_id, now)
+  require before.has_logbook(id, earlier) and after.has_logbook(id, later)
+  claim grows_into(earlier, later, calendar.day_of(now))
+
+  prove every number: Int { is_lawful_at(before, after, id, number) }
+  prove is_lawful_at(before, after, id, earlier.entries.size)
+  prove earlier.entries.size <= later.entries.size
+}
+
+spec fn same_points(earlier: [Entry], later: [Entry], side: Side, day: Date) -> Bool {
+  earlier.size <= later.size and every at, saved in later {
+    saved.points_for(side, day)
+      == if at < earlier.size { earlier[at].points_for(side, day) } else { 0 }
+  }
+}
+
+proof fn sums_agree(earlier: [Entry], later: [Entry], side: Side, day: Date) {
+  require same_points(earlier, later, side, day)
+  claim later.sum(entry => entry.points_for(side, day))
+    == earlier.sum(entry => entry.points_for(side, day))
+
+  if later.size > 0 {
+    sums_agree(earlier[..min(earlier.size, later.size - 1)], later[..later.size - 1], side, day)
+  }
+}
+
+proof fn basis_is_kept(earlier: Logbook, later: Logbook, today: Date) {
+  require grows_into(earlier, later, today)
+  claim if earlier.agreed_terms() is some(agreed) {
+    later.agreed_terms() is some(terms)
+      and terms.land_points == agreed.land_points
+      and terms.minimum_share == agreed.minimum_share
+  }
+}
