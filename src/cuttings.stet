@@ -31,6 +31,10 @@ pub data Harvest {
 }
 
 export query harvest(user: User, db: State, now: Now, id: Text) -> Harvest {
+  claim if succeeds {
+    every listed in result.cuttings { is_as_saved(db, id, listed) }
+  }
+
   partner = access.partner(db, user.id, id)
   book = partner.logbook(db)
   entries = shown.entries_where(
@@ -40,9 +44,21 @@ export query harvest(user: User, db: State, now: Now, id: Text) -> Harvest {
     it => it.subject is :cutting(_) and it.status is not :withdrawn,
   )
   cuttings = entries.filter_map(it => divided(book, it, now))
+  prove every listed in cuttings { is_as_saved(db, id, listed) }
+  with_totals(cuttings.sorted_by(it => it.cutting.cut_on).reversed())
+}
+
+fn with_totals(take cuttings: List<DividedCutting>) -> Harvest {
+  claim identical(result.cuttings, old cuttings)
+
+  // Each side's total is its parts of the confirmed cuttings.
+  spec counted = result.cuttings.filter(it => it.entry.status is :confirmed)
+  claim result.grower_total.units == counted.sum(it => it.division.grower.units)
+  claim result.mill_total.units == counted.sum(it => it.division.mill.units)
+
   confirmed = cuttings.filter(it => it.entry.status is :confirmed)
   Harvest {
-    cuttings: cuttings.sorted_by(it => it.cutting.cut_on).reversed(),
+    cuttings,
     grower_total: confirmed.sum(it => it.division.grower),
     mill_total: confirmed.sum(it => it.division.mill),
   }
@@ -56,6 +72,10 @@ pub data Statement {
 }
 
 export query statement(user: User, db: State, now: Now, id: Text, number: Int) -> Statement {
+  claim if succeeds {
+    result.divided.entry.number == number and is_as_saved(db, id, result.divided)
+  }
+
   partner = access.partner(db, user.id, id)
   book = partner.logbook(db)
   found = divided(book, shown.show(db, partner, number, partner.entry(db, number)), now)
@@ -68,9 +88,21 @@ export query statement(user: User, db: State, now: Now, id: Text, number: Int) -
   }
 }
 
+// Whether it's a saved cutting, divided by how the saved logbook stood on its date.
+spec fn is_as_saved(db: State, id: Str, listed: DividedCutting) -> Bool {
+  saved = db.entry_at(id, listed.entry.number) else return false
+  saved.subject == :cutting(listed.cutting)
+    and saved.status == listed.entry.status
+    and listed.division == listed.standing.divide(listed.cutting.volume)
+    and any book: Logbook {
+      db.has_logbook(id, book) and book.standing_on(listed.cutting.cut_on) == listed.standing
+    }
+}
+
 fn divided(book: Logbook, listed: ShownEntry, now: Moment) -> DividedCutting? {
   claim if result is some(found) {
-    listed.subject == :cutting(found.cutting)
+    found.entry == listed
+      and listed.subject == :cutting(found.cutting)
       and book.standing_on(found.cutting.cut_on) == found.standing
       and found.division == found.standing.divide(found.cutting.volume)
   }

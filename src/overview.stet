@@ -24,6 +24,9 @@ export query history(user: User, db: State, now: Now, id: Text) -> History {
 }
 
 fn shifts_in(book: Logbook) -> List<Shift> {
+  claim every shift in result { book.standing_on(shift.day) == shift.standing }
+  claim every at in 1..result.size { result[at - 1].day <= result[at].day }
+
   agreed_on = book.agreed_on() else return []
   awards = book.entries.filter_map(award_in)
   var days = Set.of(awards.map(award => award.day))

@@ -26,6 +26,12 @@ pub fn entries_where(
   book: Logbook,
   is_wanted: fn(Entry) -> Bool,
 ) -> List<ShownEntry> {
+  claim every listed in result {
+    book.entries.get(listed.number - 1) is some(saved)
+      and listed.subject == saved.subject
+      and listed.status == saved.status
+  }
+
   book.numbers_where(is_wanted).map(number => show(db, partner, number, book.entry(number)))
 }
 
