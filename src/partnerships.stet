@@ -24,6 +24,10 @@ pub data Summary {
 pub data ToAnswer { proposals: Int, jobs: Int, cuttings: Int }
 
 export query mine(user: User, db: State, now: Now) -> List<Summary> {
+  claim if succeeds {
+    every listed in result { db.seats.row((listed.id, user.id))?.is_active == true }
+  }
+
   access.partnership_ids(db, user.id).map(id => summarize(db, access.partner(db, user.id, id), now))
 }
 
