@@ -1,6 +1,8 @@
+import tasks
 import test_tabs { BrowserTab, css, role }
 import server/scenarios { becomes_true }
 import ./answers
+import ./entries
 import ./main { play }
 import ./team { Farm, brought_in, new_farm }
 import ./terms { Job }
@@ -56,6 +58,22 @@ test "a proposal that has been replaced can't be confirmed, or overwritten unsee
       ..sample_terms(),
       minimum_share: 40,
     })) fails e and e.code == "changed_elsewhere"
+  })
+}
+
+test "if both sides propose terms at once, only one proposal waits" {
+  play(() => {
+    Farm { id, ana, bruno } = new_farm()
+    people = [ana, bruno]
+    offers = [sample_terms(), Terms { ..sample_terms(), minimum_share: 5 }]
+    replies = simulate(only: [], () => {
+      tasks.map_index(2, i => people[i].post_call(proposing(id, none, offers[i])))
+    })
+
+    expect replies.count(reply => reply.status() == 200) == 1
+    first = if replies[0].status() == 200 { 0 } else { 1 }
+    expect ana.send(Server.entries.list(id)).map(it => (it.subject, it.status))
+      == [(:terms(offers[first]), :waiting)]
   })
 }
 

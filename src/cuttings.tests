@@ -1,3 +1,4 @@
+import tasks
 import test_tabs { css }
 import server/scenarios { move_clock }
 import ./agreement { confirm_on, felling, firebreaks, planting, signed_farm, weeding }
@@ -102,6 +103,16 @@ test "a side can't confirm its own measurement, and the same timber isn't record
       measuring(id, "2027-03-01", 54, each("", " ", "Truck 1", "Truck 1 ", "TRUCK 1"))
     ) fails e and e.message.contains("already recorded")
     ana.send(measuring(id, "2027-03-01", 54, "Truck 2"))
+  })
+}
+
+test "if both sides record the same cutting at once, it's there only once" {
+  play(() => {
+    Farm { id, ana, bruno } = signed_farm()
+    (people, recording) = ([ana, bruno], measuring(id, "2027-03-01", 54))
+    replies = simulate(only: [], () => tasks.map_index(2, i => people[i].post_call(recording)))
+    expect replies.map(reply => reply.status()).sorted() == [200, 400]
+    expect ana.send(Server.cuttings.harvest(id)).cuttings.size == 1
   })
 }
 

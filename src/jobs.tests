@@ -139,6 +139,19 @@ test "an amendment can't change a job that's been claimed, even after it was pro
   })
 }
 
+test "a job is either claimed or dropped, if both are tried at once" {
+  play(() => {
+    Farm { id, ana, bruno } = signed_farm()
+    _ = ana.send(proposing(id, sample_terms(), Terms { ..sample_terms(), jobs: [planting] }))
+    (people, requests) = ([ana, bruno], [claiming(id, weeding), Server.answers.confirm(id, 2)])
+    replies = simulate(only: [], () => tasks.map_index(2, i => people[i].post_call(requests[i])))
+    expect replies.map(reply => reply.status()).sorted() == [200, 400]
+    found = ana.send(Server.jobs.list(id)).first_where(it => it.job == weeding)
+    expect found?.progress
+      == if replies[0].status() == 200 { some(Progress.claimed(:grower)) } else { none }
+  })
+}
+
 test "a claim that came to nothing doesn't stop its job from being amended" {
   play(() => {
     Farm { id, ana, bruno } = signed_farm()
