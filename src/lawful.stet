@@ -70,7 +70,9 @@ spec fn may_close(before: State, after: State, id: Str, number: Int, saved: Entr
 pub spec fn ends_proposals(before: State, after: State, id: Str) -> Bool {
   opaque
   every number: Int {
-    if before.entry_at(id, number) is some(saved) and is_open_proposal(saved) {
+    if before.entry_at(id, number) is some(saved)
+        and saved.subject is :terms(_)
+        and saved.status is :waiting {
       after.entry_at(id, number) is some(ended) and ended.status is not :waiting
     }
   }
