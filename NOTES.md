@@ -20,14 +20,14 @@ A partnership has two sides, the grower and the mill, and each has one or more p
 
 1. Nobody confirms their own work, or anything else that their side recorded.
 2. A job's points are awarded only once, even when both sides claim it.
-3. Each cutting is divided using the work that was confirmed by its date.
+3. Each cutting is divided using the work that was confirmed by its date, so its division is final at midnight.
 4. The grower never gets less than the agreed minimum share, even by rounding.
 5. The two parts of a cutting add up to exactly what was measured.
-6. Nothing counts until both sides have agreed to it, and a job earns just its agreed points.
+6. Nothing counts until both sides have agreed to it, and a job earns just its agreed points. Only one proposal waits at a time, and it lists no job twice.
 7. The land's points and the minimum share never change once they're agreed.
 8. The logbook is never rewritten. No entry is edited or removed, an answer is final, and nobody signs in another's name or on another date.
-9. No job or cutting is dated in the future.
-10. Nobody ever changes sides, and one side can't put someone on the other once that has a person of its own.
+9. No job or cutting is dated in the future, and no cutting before the terms were agreed.
+10. Nobody ever changes sides, and one side can't put someone on the other once that has a person of its own. Neither side is emptied once both have come.
 11. Only a partnership's own people can see or change it.
 
 ## Other rules
@@ -40,7 +40,7 @@ A partnership has two sides, the grower and the mill, and each has one or more p
 - Confirming the other side's claim to a job gives up your own side's claim to it.
 - An amendment can add jobs, and change or drop any that isn't claimed or awarded. That's tested again when it's confirmed.
 - Work from before the agreement can be recorded, back to the year 2000. It counts from the day that it's confirmed.
-- A cutting is dated from the day that terms were first agreed, up to today. Work that's confirmed later on its own day still counts, so a division is final at midnight. Only confirmed cuttings are in the totals.
+- A cutting is dated from the day that terms were first agreed, up to today. Work that's confirmed later on its own day still counts. Only confirmed cuttings are in the totals.
 - If the server's clock is set back, work can't be confirmed while it would count toward a waiting or confirmed cutting whose day the logbook shows to be over.
 - Volumes are in hundredths of a cubic meter. A part by points is rounded to the nearest, with a tie going to the grower, and the minimum is rounded up. The minimum applies to each cutting.
 - A second cutting with the same date and volume needs a note that tells it from the first, by more than capitals or spaces at its ends. One that was disputed or withdrawn doesn't count.

@@ -10,30 +10,45 @@ To try it, create an account with the code that's printed, start a partnership, 
 
 ## What's proved
 These hold for every mutation, including any that's added later. `State.rules` in src/state.stet also checks them on every save.
-- An entry is confirmed or disputed only from another account, on the other side.
-- A job's points are awarded only once.
-- Confirmed work is for a job in the agreement, at its agreed points. An amendment can't change that job, the land's points or the minimum.
-- No entry is edited or removed, and an answer is final. Each is signed with the caller's own account and side, and the server's date. No job or cutting is dated later than that.
-- Nobody changes sides. People join only by founding or by invitation, and a side that has someone chooses its own people.
+- An entry is confirmed or disputed only from another account, on the other side. Only the side that recorded a job or a cutting can take it back.
+- A job's points are awarded only once, and no proposal lists a job twice.
+- Confirmed work is for a job in the terms that are in force, at its agreed points. An amendment can't change a job that's claimed or awarded, the land's points or the minimum.
+- The terms in force are the latest proposal that was confirmed, and only one proposal waits at a time.
+- No entry is edited or removed, and an answer is final. Each is signed with the caller's own account and side, and the server's time and its date in Brasília.
+- No job or cutting is dated later than that, and no cutting is dated before terms were agreed.
+- Nobody changes sides. People join only by founding or by invitation, a side that has someone chooses its own people, and neither side is emptied once both have come.
+- A partnership is never removed, and only its own people change its details or invite to it.
 
-And these hold for the division of each cutting:
-- It goes by the land's points and the work that was confirmed by its date, to the nearest hundredth of a cubic meter, unless the minimum gives the grower more. Nothing that's confirmed on a later day changes those points.
+These hold for each division in the list of cuttings, and on a statement:
+- It's of a saved cutting, and goes by the land's points and the work in the saved logbook that was confirmed by its date. That's to the nearest hundredth of a cubic meter, unless the minimum gives the grower more.
 - The grower gets at least the agreed minimum, neither part is negative, and the two add up to what was measured.
-- Being awarded a job never gives a side less timber.
+- It's final at midnight: no mutation changes it once its day is over. If the server's clock is set back, that still holds for a waiting or confirmed cutting, provided that anything in the logbook was signed on a later day (src/finality.stet).
+- More points never give a side less timber.
+- Each side's total is the sum of its parts of the confirmed cuttings that are listed.
 
-The compiler also checks that a logbook is read only through a seat in its partnership, or by `State.rules`.
+Someone with no seat in a partnership gets the same refusal from every query and mutation that takes its id, whatever it holds and whether or not it exists. That includes an admin, an invitee and someone who was removed. The proof covers the exports that src/privacy.stet lists, which today are all but accepting and declining an invitation. The compiler also checks that a logbook is read only through a seat in its partnership, or by `State.rules`.
+
+### Where the proofs stop
+- They trust Stet's store, its sign-in and `unicode.name_key`, and that the server's clock is right, apart from the case above.
+- They're about changes, so rows from a backup or from another build aren't tested again at a start.
+- They say nothing of a call that panics, which saves nothing. Two things are checked on every call in that way: a logbook's entries have no gaps in their numbers, and there's at most one entry to supersede.
+- They end at the server's reply, and don't cover how long it takes, or the page.
+
+## What's only checked at run time
+- That only staff can set someone else's name.
 
 ## What's only tested
-- That what should be allowed works, and that a refusal says why. Generated histories are compared with a plain model.
-- Finding the terms that are in force, the jobs that an amendment would disturb, and today's date in Brasília. The proofs rely on those, and on the server's clock being right.
-- That each query asks for the right person, so that strangers, admins and invitees learn nothing of a logbook.
-- Totals, the history of shares, who may be removed, mail, and the page's figures, lists and drawings.
-- Races, stale screens, lost replies, crashes, and a logbook that's filled to its limits.
+- That what should be allowed works, and that a refusal says why. Generated histories of proposals, jobs, cuttings and answers, with two people on each side, are compared with the plain model in src/model.tests.
+- That the lists leave nothing out, the history of shares has the right days and awards, and the same timber isn't recorded twice.
+- That an invitation goes by the caller's own address, that an invitee sees only the details, and that one partnership's people and invitations don't show in another's replies.
+- That each check in `State.rules` refuses a change that breaks it.
+- Who on the grower's side may remove whom, accounts and their roles, mail, and the page's figures, lists and drawings.
+- Races, stale screens, lost replies, crashes, and a logbook that's filled to its limits. Only some orders of each race and some of the possible faults are tried.
 
 The app tells accounts apart, and not people, so each side should check who is listed for it. No native speaker has read the Portuguese.
 
 ## Finding your way
-Start at share/standing.stet for the arithmetic, src/entry.stet and src/logbook.stet for the data, and src/access.stet for who may do what. The screens are in site/src/. After changing their words, run `stet build`, which lists what's missing from site/catalogs/pt-BR.json. After changing a saved type, run `stet accept`.
+Start at share/standing.stet for the arithmetic, src/entry.stet and src/logbook.stet for the data, src/access.stet for who may do what, and src/lawful.stet for all that a change may do to a logbook. The screens are in site/src/. After changing their words, run `stet build`, which lists what's missing from site/catalogs/pt-BR.json. After changing a saved type, run `stet accept`.
 
 The page uses Stet's look, data tables, dialogs, toasts, avatars and icons. It leaves out widgets/tabs, since each section has an address of its own, and the data table's grid, since a proposal's rows are one form that's sent as a whole. Stet has no part for charts, so that's drawn here.
 
