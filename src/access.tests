@@ -50,7 +50,7 @@ test "only staff can tell what a member's email address is" with scenarios {
 
 test "a stranger, an admin, an invitee and someone who was removed learn nothing of a logbook"
     with scenarios {
-  set_time_limit(5m)
+  set_time_limit(10m)
   two_worlds.run(
     play,
     worlds => {

@@ -36,6 +36,8 @@ export query one(user: User, db: State, now: Now, id: Text) -> Summary {
 }
 
 fn summarize(db: State, partner: Partner, now: Moment) -> Summary {
+  claim result.id == partner.partnership_id
+
   book = partner.logbook(db)
   Summary {
     id: partner.partnership_id,
