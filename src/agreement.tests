@@ -174,3 +174,16 @@ test "a proposal that's swapped while it's being read can't be confirmed unnotic
     expect tab.is_visible("Confirm: Proposed terms")
   })
 }
+
+test "a minimum that's swapped under an open form isn't sent as the grower's own" with test_tabs {
+  play(() => {
+    Farm { id, ana, bruno } = new_farm()
+    _ = bruno.send(proposing(id, none, sample_terms()))
+    tab = ana.open_tab("/partnerships/{id}/agreement/propose")
+    _ = bruno.send(proposing(id, sample_terms(), Terms { ..sample_terms(), minimum_share: 3 }))
+    expect becomes_true(15s, () => tab.value("Grower's minimum share (%)") == "3")
+    tab.type("Points for job 2", "18")
+    tab.press_in("Points for job 2", "enter")
+    expect ana.send(Server.entries.list(id)).map(it => it.recorded.side) == [:mill, :mill]
+  })
+}
