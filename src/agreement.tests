@@ -1,6 +1,6 @@
 import tasks
 import test_tabs { BrowserTab, css, role }
-import server/scenarios { becomes_true }
+import server/scenarios { becomes_true, wait }
 import ./answers
 import ./entries
 import ./main { play }
@@ -185,5 +185,48 @@ test "a minimum that's swapped under an open form isn't sent as the grower's own
     tab.type("Points for job 2", "18")
     tab.press_in("Points for job 2", "enter")
     expect ana.send(Server.entries.list(id)).map(it => it.recorded.side) == [:mill, :mill]
+  })
+}
+
+// What the form starts from, and what the mill then does while the grower has it open.
+type Opening = no_terms | mills_proposal | terms_in_force
+type Swap = minimum | land | points | extra_job | dropped_job
+type Typing = before_the_swap | after_the_swap
+
+fn swapped(terms: Terms, swap: Swap) -> Terms {
+  match swap {
+    :minimum => Terms { ..terms, minimum_share: 3 }
+    :land => Terms { ..terms, land_points: 2 }
+    :points => Terms { ..terms, jobs: terms.jobs[..3] + [Job { ..felling, points: 900 }] }
+    :extra_job => Terms { ..terms, jobs: terms.jobs + [Job { ..felling, id: 9, title: "Advice" }] }
+    :dropped_job => Terms { ..terms, jobs: terms.jobs[..2] + [felling] }
+  }
+}
+
+test "one press never signs terms that changed while the form was open" (
+  opening: Opening,
+  swap: Swap,
+  is_withdrawn: Bool,
+  typing: Typing,
+) with test_tabs {
+  set_time_limit(120s)
+  play(() => {
+    Farm { id, ana, bruno } = new_farm()
+    if opening is not :no_terms { _ = bruno.send(proposing(id, none, sample_terms())) }
+    if opening is :terms_in_force { ana.send(Server.answers.confirm(id, 1)) }
+    tab = ana.open_tab("/partnerships/{id}/agreement/propose")
+    if typing is :before_the_swap { tab.type("Points for job 2", "18") }
+
+    shown = ana.send(Server.agreement.current(id)).draft
+    reply = bruno.post_call(proposing(id, shown, swapped(sample_terms(), swap)))
+    if is_withdrawn and reply.status() == 200 {
+      bruno.send(Server.answers.withdraw(id, if opening is :no_terms { 1 } else { 2 }))
+    }
+
+    wait(5s)
+    if typing is :after_the_swap { tab.type("Points for job 2", "18") }
+    is_as_shown = ana.send(Server.agreement.current(id)).draft == shown
+    tab.press_in("Points for job 2", "enter")
+    expect ana.send(Server.entries.list(id)).any(it => it.recorded.side is :grower) == is_as_shown
   })
 }
