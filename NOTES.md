@@ -35,6 +35,7 @@ A partnership has two sides, the grower and the mill, and each has one or more p
 - A side's last person can't leave once the other side has come. At the mill anyone can remove a colleague, but on the grower's side nobody can remove someone who was there before them.
 - Every date is Brasília's (UTC−3), wherever the reader is.
 - A new proposal replaces the one that's waiting, whichever side made it. Terms list up to 200 jobs, and no two in one year have the same name.
+- If the terms change while someone is reading a proposal or writing one, they have to say that they've read them again before they can confirm or send.
 - A job is done once, and goes wholly to one side. Its year is only a plan, so it can be recorded early or late.
 - A dispute needs a reason. What was disputed or withdrawn can be recorded again, up to 2,000 entries for each side, of which 100 can be proposals.
 - Confirming the other side's claim to a job gives up your own side's claim to it.

@@ -185,6 +185,11 @@ test "a minimum that's swapped under an open form isn't sent as the grower's own
     tab.type("Points for job 2", "18")
     tab.press_in("Points for job 2", "enter")
     expect ana.send(Server.entries.list(id)).map(it => it.recorded.side) == [:mill, :mill]
+
+    tab.click("I've read them again")
+    tab.click("Send the proposal")
+    expect tab.texts(css(".proposal dd"))[..3] == ["20 points", "98 points", "3%"]
+      and tab.is_visible("Recorded by Ana on Mar 1, 2027")
   })
 }
 

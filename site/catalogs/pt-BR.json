@@ -286,6 +286,8 @@
   "text: Once these two are agreed, they can't be changed.": "Depois de acordados, estes dois não podem mais mudar.",
   "text: Each job is awarded once, to one side. List work that's repeated or shared as separate jobs.": "Cada serviço pontua uma só vez, para um só lado. Liste trabalho repetido ou dividido como serviços separados.",
   "text: Add a job": "Adicionar serviço",
+  "text: These terms changed while you had them open. Read them again before you send them.": "Estes termos mudaram enquanto estavam abertos. Releia-os antes de enviar.",
+  "text: I've read them again": "Já reli",
   "text: Send the proposal": "Enviar a proposta",
   "text: Forgot your password?": "Esqueceu a senha?",
   "text: Email": "E-mail",

@@ -28,6 +28,10 @@ view ProposalScreen(id: Text) at "/partnerships/{id}/agreement/propose" in Partn
   var draft = Draft.of(@current.draft)
     .preset((edit new) => if @current.draft is none { new.set(typical_terms(@this_year)) })
 
+  // The form takes on someone else's proposal as it arrives, and sending it signs all of that.
+  var terms_read = @current.draft
+  live has_unread_changes = @current.draft != @terms_read
+
   fn add_job() {
     edit job = @draft.jobs.add()
     job.id.set(Random.below(1 << 50))
@@ -45,6 +49,7 @@ view ProposalScreen(id: Text) at "/partnerships/{id}/agreement/propose" in Partn
     key={id}
     on.submit={
       await Server.agreement.propose(id, form)
+      @terms_read = @current.draft
       router.push("/partnerships/{id}/agreement")
     }
   >
@@ -92,6 +97,16 @@ view ProposalScreen(id: Text) at "/partnerships/{id}/agreement/propose" in Partn
     </div>
     if @draft.value() is some(terms) { <TermsFigures terms={terms}/> }
     <drafts.Autosave name="proposal"/>
+    if @has_unread_changes {
+      <p class="alert warning" role="alert">
+        {translate("These terms changed while you had them open. Read them again before you send them.")}
+      </p>
+      <div>
+        <button type="button" on.click={@terms_read = @current.draft}>
+          {translate("I've read them again")}
+        </button>
+      </div>
+    }
     <footer>
       <button
         type="button"
@@ -102,7 +117,7 @@ view ProposalScreen(id: Text) at "/partnerships/{id}/agreement/propose" in Partn
       >
         {translate("Cancel")}
       </button>
-      <button class="primary">{translate("Send the proposal")}</button>
+      <button class="primary" disabled={@has_unread_changes}>{translate("Send the proposal")}</button>
     </footer>
   </form>
 }
