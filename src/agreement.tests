@@ -235,3 +235,22 @@ test "one press never signs terms that changed while the form was open" (
     expect ana.send(Server.entries.list(id)).any(it => it.recorded.side is :grower) == is_as_shown
   })
 }
+
+test "a form that's open when the terms are agreed can still be sent, as an amendment"
+    with test_tabs {
+  play(() => {
+    Farm { id, ana, bruno } = new_farm()
+    _ = ana.send(proposing(id, none, sample_terms()))
+    tab = ana.open_tab("/partnerships/{id}/agreement/propose")
+    (field, agreed) = each(("Grower's minimum share (%)", "30"), ("Points for the land", "20"))
+    tab.type(field, each("35", ""))
+    tab.type("Points for job 2", "18")
+    bruno.send(Server.answers.confirm(id, 1))
+    wait(5s)
+    expect tab.value(field) == agreed
+
+    tab.click("I've read them again")
+    tab.click("Send the proposal")
+    expect tab.texts(css(".proposal dd"))[..3] == ["20 points", "98 points", "30%"]
+  })
+}
