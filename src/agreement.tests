@@ -254,3 +254,18 @@ test "a form that's open when the terms are agreed can still be sent, as an amen
     expect tab.texts(css(".proposal dd"))[..3] == ["20 points", "98 points", "30%"]
   })
 }
+
+test "an amendment that's half written is still there after a reload" with test_tabs {
+  play(() => {
+    Farm { id, ana, .. } = signed_farm()
+    tab = ana.open_tab("/partnerships/{id}/agreement/propose")
+    untouched = tab.screen()
+    tab.reload()
+    expect tab.screen() == untouched
+    tab.type("Points for job 2", "18")
+    tab.reload()
+    expect tab.value("Points for job 2") == "18"
+    tab.click("Send the proposal")
+    expect tab.is_visible("Was Weeding (2027), 15 points")
+  })
+}

@@ -29,8 +29,18 @@ view ProposalScreen(id: Text) at "/partnerships/{id}/agreement/propose" in Partn
     .preset((edit new) => if @current.draft is none { new.set(typical_terms(@this_year)) })
 
   // The form takes on someone else's proposal as it arrives, and sending it signs all of that.
-  var terms_read = @current.draft
-  live has_unread_changes = @current.draft != @terms_read
+  live latest = (@current.draft, @is_signed)
+  var last_read = @latest
+  live has_unread_changes = @latest != @last_read
+
+  // Agreeing locks two fields, which would otherwise be stuck with whatever had been typed in them.
+  task restore_basis {
+    run while @is_signed
+
+    agreed = @current.draft else panic("the terms in force are there to start from")
+    @draft.land_points.set(agreed.land_points)
+    @draft.minimum_share.set(agreed.minimum_share)
+  }
 
   fn add_job() {
     edit job = @draft.jobs.add()
@@ -49,7 +59,7 @@ view ProposalScreen(id: Text) at "/partnerships/{id}/agreement/propose" in Partn
     key={id}
     on.submit={
       await Server.agreement.propose(id, form)
-      @terms_read = @current.draft
+      @last_read = @latest
       router.push("/partnerships/{id}/agreement")
     }
   >
@@ -102,7 +112,7 @@ view ProposalScreen(id: Text) at "/partnerships/{id}/agreement/propose" in Partn
         {translate("These terms changed while you had them open. Read them again before you send them.")}
       </p>
       <div>
-        <button type="button" on.click={@terms_read = @current.draft}>
+        <button type="button" on.click={@last_read = @latest}>
           {translate("I've read them again")}
         </button>
       </div>
