@@ -1,6 +1,6 @@
 import tasks
 import test_tabs { css }
-import server/scenarios { move_clock }
+import server/scenarios { move_clock, wait }
 import ./agreement { confirm_on, felling, firebreaks, planting, signed_farm, weeding }
 import ./answers
 import ./entry { Volume }
@@ -231,5 +231,19 @@ test "a statement lists the work that counted, the work that didn't, and the top
     expect tab.texts(css(".left-out small")) == ["Waiting", "Confirmed by Bruno on Mar 3, 2027"]
     tab.visit("/partnerships/{id}/cuttings/2")
     expect tab.is_visible("There's no such cutting.")
+  })
+}
+
+test "someone who confirms a cutting that was swapped as they read it is shown its real date"
+    with test_tabs {
+  play(() => {
+    Farm { id, ana, bruno } = grown_farm()
+    bruno.send(measuring(id, "2027-03-03", 1100))
+    tab = ana.open_tab("/partnerships/{id}/cuttings")
+    bruno.send(Server.answers.withdraw(id, 6))
+    bruno.send(measuring(id, "2027-03-01", 1100))
+    wait(5s)
+    tab.click("Confirm: Cutting of 1,100.00 m³")
+    expect tab.has_text(css("dialog"), "Mar 1, 2027")
   })
 }
