@@ -1,9 +1,14 @@
+import calls { Seen }
 import test_tabs { css }
-import server/scenarios
+import server/scenarios { move_clock }
+import ./agreement { planting, proposing, sample_terms, signed_farm, weeding }
 import ./answers
 import ./cuttings { grown_farm, measuring }
+import ./entry { Cutting, Subject, Work }
+import ./jobs { day }
 import ./main { play }
-import ./team { Farm }
+import ./team { Farm, new_farm }
+import ./terms { Terms }
 
 with scenarios, test_tabs
 
@@ -59,5 +64,61 @@ test "in Portuguese, the words, figures, refusals and spreadsheet are all Brazil
     tab.click("Remover o serviço 1")
     tab.click("Enviar a proposta")
     expect tab.has_text(css("form"), "Já há trabalho registrado em Planting (2027)")
+  })
+}
+
+// Each is named for the screen where its entries are answered.
+type Section = agreement | jobs | cuttings
+
+// Each entry after the first differs from it in one way.
+fn similar_entries(section: Section) -> List<Subject> {
+  work = Work { job: planting, done_on: day("2027-02-20"), note: "By hand" }
+  cutting = Cutting { cut_on: day("2027-03-02"), volume: 54, note: "Truck 1" }
+  match section {
+    :agreement => [
+      :terms(sample_terms()),
+      :terms(Terms { ..sample_terms(), land_points: 2 }),
+      :terms(Terms { ..sample_terms(), minimum_share: 3 }),
+    ]
+    :jobs => [
+      :work(work),
+      :work(Work { ..work, job: weeding }),
+      :work(Work { ..work, done_on: day("2027-02-21") }),
+      :work(Work { ..work, note: "By tractor" }),
+    ]
+    :cuttings => [
+      :cutting(cutting),
+      :cutting(Cutting { ..cutting, cut_on: day("2027-03-01") }),
+      :cutting(Cutting { ..cutting, volume: 45 }),
+      :cutting(Cutting { ..cutting, note: "Truck 2" }),
+    ]
+  }
+}
+
+// What the grower is asked before she confirms this entry of the mill's, which is then withdrawn.
+fn question_about(farm: Farm, section: Section, subject: Subject) -> Text {
+  Farm { id, ana, bruno } = farm
+  match subject {
+    :terms(terms) =>
+      _ = bruno.send(proposing(id, ana.send(Server.agreement.current(id)).draft, terms))
+    :work(work) => bruno.send(Server.jobs.record(id, Seen.of(work.job), work.done_on, work.note))
+    :cutting(cutting) => bruno.send(Server.cuttings.record(id, cutting))
+  }
+
+  tab = ana.open_tab("/partnerships/{id}/{section.name}")
+  tab.click(css(".card button.primary"))
+  question = tab.texts(css("dialog")).join("")
+  tab.close()
+  bruno.send(Server.answers.withdraw(id, bruno.send(Server.entries.list(id)).size))
+  question
+}
+
+test "the question before a confirmation tells any kind of entry from one that's like it" {
+  play(() => {
+    section = each(Section.agreement, Section.jobs, Section.cuttings)
+    farm = if section is :agreement { new_farm() } else { signed_farm() }
+    move_clock(24h)
+    questions = similar_entries(section).map(subject => question_about(farm, section, subject))
+    expect Set.of(questions).size == questions.size
   })
 }
