@@ -57,11 +57,12 @@ pub view EntryButtons(id: Text, entry: ShownEntry) {
   live title = words.entry_title(entry.subject)
   var is_disputing = false
 
+  // The other side may have put a similar entry in the place of the one that was read.
   fn confirm() {
-    detail = translate("You're signing for your whole side, and this can't be undone.")
+    caution = translate("You're signing for your whole side, and this can't be undone.")
     if await dialog.confirm(
       say(:confirm(@title)),
-      detail: detail,
+      detail: "{words.entry_detail(entry.subject)} — {caution}",
       accept: translate("Yes, confirm"),
     ) {
       await Server.answers.confirm(id, entry.number)

@@ -7,7 +7,6 @@ import messages { translate }
 import time { Date }
 import extra/data_table
 import ../../src/entries
-import ../../src/entry { Subject }
 import ../../src/shown { ShownEntry }
 import ./agreement_screen { TermsCard }
 import ./entry_views { StatusBadge }
@@ -50,7 +49,7 @@ EntryRow is fields.Fields
 fn row_for(entry: ShownEntry) -> EntryRow {
   EntryRow {
     title: words.entry_title(entry.subject),
-    detail: detail_of(entry.subject),
+    detail: words.entry_detail(entry.subject),
     number: entry.number,
     recorded_on: entry.recorded.day,
     name: entry.recorded.name,
@@ -58,16 +57,6 @@ fn row_for(entry: ShownEntry) -> EntryRow {
     status: words.status_name(entry.status),
     reason: entry.reason,
   }
-}
-
-fn detail_of(subject: Subject) -> Text {
-  parts: List<Text> = match subject {
-    :terms(terms) => [words.basis(terms)]
-    :work(work) => [locale.date(work.done_on), words.points(work.job.points), work.note]
-    :cutting(cutting) => [locale.date(cutting.cut_on), cutting.note]
-  }
-
-  parts.filter(part => not part.is_blank()).join(" · ")
 }
 
 view EntryTable(id: Text, book: List<ShownEntry>) {

@@ -49,6 +49,17 @@ pub fn entry_title(subject: Subject) -> Text {
   }
 }
 
+// What tells an entry from another with the same title.
+pub fn entry_detail(subject: Subject) -> Text {
+  parts: List<Text> = match subject {
+    :terms(terms) => [basis(terms)]
+    :work(work) => [locale.date(work.done_on), points(work.job.points), work.note]
+    :cutting(cutting) => [locale.date(cutting.cut_on), cutting.note]
+  }
+
+  parts.filter(part => not part.is_blank()).join(" · ")
+}
+
 pub fn to_answer(count: Int) -> Text { say(:to_answer(count)) }
 pub fn points(count: Int) -> Text { say(:points(count)) }
 
