@@ -1,6 +1,6 @@
 import tasks
 import test_tabs { css }
-import server/scenarios { TestClient, becomes_true }
+import server/scenarios { TestClient, becomes_true, move_clock }
 import ./account { joined }
 import ./main { play }
 import ./partnerships { boa_vista }
@@ -117,6 +117,22 @@ test "the mill can remove its first person, but a helper can't remove the farmer
     expect brought_in(ana, id, :grower, "Davi")
         .send(Server.team.remove(id, own_id(ana, id))) fails e
       and e.message == "You can't remove someone who was on the grower's side before you."
+  })
+}
+
+// Through a step back of under a minute, the store's time stands still, so they join in a tie.
+test "a helper can't remove the farmer, even if the clock was set back as they joined" {
+  play(() => {
+    (ana, davi) = (joined("Ana"), joined("Davi"))
+    is_tie = each(false, true)
+    if is_tie { move_clock(-50s) }
+    id = ana.send(Server.partnerships.start(:grower, boa_vista()))
+    ana.send(Server.team.invite(id, :grower, email_of("davi")))
+    if not is_tie { move_clock(-10m) }
+    davi.send(Server.team.accept(id, Seen.of(Side.grower)))
+    expect davi.send(Server.team.remove(id, own_id(ana, id))) fails e
+      and e.message == "You can't remove someone who was on the grower's side before you."
+    ana.send(Server.team.remove(id, own_id(davi, id)))
   })
 }
 
