@@ -109,7 +109,9 @@ view ProposalScreen(id: Text) at "/partnerships/{id}/agreement/propose" in Partn
     <drafts.Autosave name="proposal"/>
     if @has_unread_changes {
       <p class="alert warning" role="alert">
-        {translate("These terms changed while you had them open. Read them again before you send them.")}
+        {translate(
+          "These terms changed while you had them open. Read them again before you send them."
+        )}
       </p>
       <div>
         <button type="button" on.click={@last_read = @latest}>
@@ -127,7 +129,9 @@ view ProposalScreen(id: Text) at "/partnerships/{id}/agreement/propose" in Partn
       >
         {translate("Cancel")}
       </button>
-      <button class="primary" disabled={@has_unread_changes}>{translate("Send the proposal")}</button>
+      <button class="primary" disabled={@has_unread_changes}>
+        {translate("Send the proposal")}
+      </button>
     </footer>
   </form>
 }
