@@ -24,6 +24,24 @@ fn seats_properly(before: State, after: State, user_id: Str, address: Str) -> Bo
   })
 }
 
+// So `joined_at` gives the order in which people came, whatever the clock has done.
+fn joins_last(before: State, after: State) -> Bool {
+  after.seats.all_changes(before.seats, ((id, _), _, changed) => {
+    seat = changed else return true
+    latest = before.last_joined_at(id) else return true
+    not seat.is_active or latest < seat.joined_at
+  })
+}
+
+// A farmer mustn't be locked out by someone whom they let in.
+fn spares_earlier_growers(before: State, after: State, user_id: Str) -> Bool {
+  after.seats.all_changes(before.seats, ((id, _), old_seat, new_seat) => {
+    seat = old_seat else return true
+    if seat.side is not :grower or new_seat?.is_active == true { return true }
+    before.seats.get((id, user_id)) is some(own_seat) and own_seat.joined_at <= seat.joined_at
+  })
+}
+
 // If a side were emptied, the other could then invite whom it liked to it.
 fn keeps_both_sides(before: State, after: State) -> Bool {
   after.seats.all_changes(before.seats, ((id, _), _, changed) => {

@@ -151,6 +151,30 @@ pub fn State.people_on(self, partnership_id: Str, side: Side) -> Int {
   @seats.count_by(it => it.side, (partnership_id, side.name))
 }
 
+// This counts those who have been removed too.
+pub fn State.last_joined_at(self, partnership_id: Str) -> Moment? {
+  claim every user_id: Text {
+    if @seats.row((partnership_id, user_id)) is some(seat) {
+      result is some(latest) and seat.joined_at <= latest
+    }
+  }
+
+  var last: Moment? = none
+  for row in @seats.all().under(partnership_id) {
+    invariant every user_id: Text {
+      if @seats.row((partnership_id, user_id)) is some(seat) {
+        (last is some(latest) and seat.joined_at <= latest)
+          or _rest.rows_left().has((partnership_id, user_id))
+      }
+    }
+
+    joined_at = row.value().joined_at
+    last = max(joined_at, last else joined_at)
+  }
+
+  last
+}
+
 pub const database = saved_state.Database<State>.new()
 
 // Users sign in with an email address that they've shown is theirs. Their session is in a cookie.
@@ -202,6 +226,15 @@ pub State is saved_state.Stored {
       seats_properly(before, after, user_id, address),
     )
     proved require kept_seats
+
+    kept_order = tx.keeps_rule("whoever joins comes after the rest", joins_last(before, after))
+    proved require kept_order
+
+    kept_growers = tx.keeps_rule(
+      "nobody removes someone who was on the grower's side before them",
+      spares_earlier_growers(before, after, user_id),
+    )
+    proved require kept_growers
 
     kept_both_sides =
       tx.keeps_rule("a side isn't emptied once the other has come", keeps_both_sides(before, after))

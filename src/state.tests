@@ -41,6 +41,9 @@ fn put(edit db: State, number: Int, saved: Entry) {
 
 fn seat_on(side: Side) -> Seat { Seat { side, joined_at: Moment.epoch() } }
 
+// Those in the sample all joined before this.
+fn new_seat_on(side: Side) -> Seat { Seat { side, joined_at: Moment.epoch() + 1ms } }
+
 fn partnership_named(name: Name) -> Private<Partnership> {
   Private("p", Partnership { profile: Profile { ..boa_vista(), name }, started_at: Moment.epoch() })
 }
@@ -127,7 +130,8 @@ test "people join by invitation, and only their side removes them" {
   // An invitation is for one side, and lapses with its sender. A fake user's address is "".
   var invited = sample_state()
   invited.invitations.put(("p", ""), Invitation { side: :mill, invited_by: "carla" })
-  expect broken_from(invited, "zeca", 0, db => db.seats.put(("p", "zeca"), seat_on(:mill))) == ""
+  expect broken_from(invited, "zeca", 0, db => db.seats.put(("p", "zeca"), new_seat_on(:mill)))
+    == ""
   expect broken_from(invited, "zeca", 0, db => db.seats.put(("p", "zeca"), seat_on(:grower)))
     == rule
 
@@ -137,6 +141,28 @@ test "people join by invitation, and only their side removes them" {
 
   expect broken_by("bruno", db => db.seats.put(("p", "carla"), removed)) == ""
   expect broken_by("ana", db => db.seats.put(("p", "carla"), removed)) == rule
+}
+
+test "whoever joins comes after the rest" {
+  var invited = sample_state()
+  invited.invitations.put(("p", ""), Invitation { side: :grower, invited_by: "ana" })
+  seat = Seat { side: :grower, joined_at: Moment.epoch() - each(0s, 1h) }
+  expect broken_from(invited, "davi", 0, db => db.seats.put(("p", "davi"), seat))
+    == "whoever joins comes after the rest"
+}
+
+test "on the grower's side, nobody removes someone who was there before them" {
+  var before = sample_state()
+  before.seats.put(("p", "davi"), new_seat_on(:grower))
+  (remover, removed, broken) = each(
+    ("ana", "ana", ""),
+    ("ana", "davi", ""),
+    ("davi", "davi", ""),
+    ("davi", "ana", "nobody removes someone who was on the grower's side before them"),
+  )
+  expect broken_from(before, remover, 0, db => {
+    _ = db.seats.update(("p", removed), seat => { seat.is_active = false })
+  }) == broken
 }
 
 test "the logbook is never rewritten" {
