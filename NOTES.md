@@ -28,11 +28,12 @@ A partnership has two sides, the grower and the mill, and each has one or more p
 8. The logbook is never rewritten. No entry is edited or removed, an answer is final, and nobody signs in another's name or on another date.
 9. No job or cutting is dated in the future, and no cutting before the terms were agreed.
 10. Nobody ever changes sides, and one side can't put someone on the other once that has a person of its own. Neither side is emptied once both have come.
-11. Only a partnership's own people can see or change it.
+11. On the grower's side, nobody can remove someone who was there before them.
+12. Only a partnership's own people can see or change it.
 
 ## Other rules
 - An invitation lapses when its sender is removed. One to the other side also lapses as soon as anyone joins that side.
-- A side's last person can't leave once the other side has come. At the mill anyone can remove a colleague, but on the grower's side nobody can remove someone who was there before them.
+- A side's last person can't leave once the other side has come. At the mill anyone can remove a colleague.
 - Every date is Brasília's (UTC−3), wherever the reader is.
 - A new proposal replaces the one that's waiting, whichever side made it. Terms list up to 200 jobs, and no two in one year have the same name.
 - If the terms change while someone is reading a proposal or writing one, they have to say that they've read them again before they can confirm or send.

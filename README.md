@@ -17,6 +17,7 @@ These hold for every mutation, including any that's added later. `State.rules` i
 - No entry is edited or removed, and an answer is final. Each is signed with the caller's own account and side, and the server's time and its date in Brasília.
 - No job or cutting is dated later than that, and no cutting is dated before terms were agreed.
 - Nobody changes sides. People join only by founding or by invitation, a side that has someone chooses its own people, and neither side is emptied once both have come.
+- Whoever joins comes after those who are there, whatever the clock does, and nobody removes someone who was on the grower's side before them.
 - A partnership is never removed, and only its own people change its details or invite to it.
 
 These hold for each division in the list of cuttings, and on a statement:
@@ -42,7 +43,7 @@ Someone with no seat in a partnership gets the same refusal from every query and
 - That the lists leave nothing out, the history of shares has the right days and awards, and the same timber isn't recorded twice.
 - That an invitation goes by the caller's own address, that an invitee sees only the details, and that one partnership's people and invitations don't show in another's replies.
 - That each check in `State.rules` refuses a change that breaks it.
-- Who on the grower's side may remove whom, accounts and their roles, mail, and the page's figures, lists and drawings.
+- Accounts and their roles, mail, and the page's figures, lists and drawings.
 - Races, stale screens, lost replies, crashes, and a logbook that's filled to its limits. Only some orders of each race and some of the possible faults are tried.
 
 The app tells accounts apart, and not people, so each side should check who is listed for it. No native speaker has read the Portuguese.

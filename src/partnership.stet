@@ -20,7 +20,7 @@ pub fn Profile.party(self, side: Side) -> Text {
 }
 
 // A person's place in a partnership. It's kept when they're removed, so that they can never come
-// back on the other side.
+// back on the other side. `joined_at` is always later than in the partnership's earlier seats.
 pub data Seat { side: Side, joined_at: Moment, is_active: Bool = true }
 
 pub data Invitation { side: Side, invited_by: Text }

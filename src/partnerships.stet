@@ -7,7 +7,7 @@ import ../share/side { Side }
 import ../share/standing { Standing }
 import ./access { Partner }
 import ./logbook { Logbook }
-import ./partnership { Partnership, Profile, Seat }
+import ./partnership { Partnership, Profile }
 import ./state { State }
 
 // `side` is the user's own. `standing` is today's, or none until terms have been agreed.
@@ -62,7 +62,7 @@ fn count_to_answer(partner: Partner, book: Logbook) -> ToAnswer {
 export mutation start(edit db: State, edit tx: Tx, side: Side, profile: Profile) -> Text {
   id = tx.new_id()
   db.partnerships.insert(id, Private(id, Partnership { profile, started_at: tx.now }))
-  db.seats.insert((id, tx.user_id), Seat { side, joined_at: tx.now })
+  db.seats.insert((id, tx.user_id), db.new_seat(id, side, tx.now))
   id
 }
 

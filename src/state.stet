@@ -151,8 +151,14 @@ pub fn State.people_on(self, partnership_id: Str, side: Side) -> Int {
   @seats.count_by(it => it.side, (partnership_id, side.name))
 }
 
+// Whoever takes it comes after the rest, even if the clock has stood still or been set back.
+pub fn State.new_seat(self, partnership_id: Str, side: Side, now: Moment) -> Seat {
+  latest = @last_joined_at(partnership_id) else return Seat { side, joined_at: now }
+  Seat { side, joined_at: max(now, Moment.from_ms(latest.ms() + 1)) }
+}
+
 // This counts those who have been removed too.
-pub fn State.last_joined_at(self, partnership_id: Str) -> Moment? {
+fn State.last_joined_at(self, partnership_id: Str) -> Moment? {
   claim every user_id: Text {
     if @seats.row((partnership_id, user_id)) is some(seat) {
       result is some(latest) and seat.joined_at <= latest

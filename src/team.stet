@@ -95,7 +95,7 @@ export mutation accept(edit db: State, edit tx: Tx, id: Text, side: Seen<Side>) 
     fail calls.forbidden("Nobody can act for both sides.")
   }
 
-  db.seats.put((id, tx.user_id), Seat { side: invitation.side, joined_at: tx.now })
+  db.seats.put((id, tx.user_id), db.new_seat(id, invitation.side, tx.now))
   db.invitations.remove((id, address))
   drop_lapsed_invitations(edit db, id)
 }
