@@ -1,9 +1,18 @@
-import server/scenarios { Reply, TestClient }
+import calls { Seen }
+import server/scenarios { Reply, TestClient, move_clock }
+import ../share/standing { CubicMeters }
 import ./account { joined }
-import ./agreement { proposing, sample_terms }
+import ./agreement { proposing, sample_terms, signed_farm, weeding }
+import ./answers
+import ./cuttings { measuring }
+import ./entry { Volume }
+import ./jobs { claiming, day }
 import ./main { play }
+import ./partnership { Profile }
 import ./partnerships { boa_vista }
+import ./team { Farm }
 import ./terms { Job, Terms }
+import ./entries
 
 with scenarios
 
@@ -33,5 +42,77 @@ test "someone who has just joined can't save proposals without end" {
     zeca = joined("Zeca")
     expect propose_largest_terms(zeca, 40) == 40
     expect propose_largest_terms(zeca, 40) < 40
+  })
+}
+
+// Each way of saving text, with how many bytes of it one call can save.
+table Way     | bytes: Int {
+  partnership | 1_280
+  job         | 2_000
+  cutting     | 2_000
+  dispute     | 2_000
+}
+
+// Bruno saves as much as one call can. `round` makes it differ from the calls before.
+fn save_most(farm: Farm, way: Way, round: Int) -> Reply {
+  Farm { id, ana, bruno } = farm
+  (name, note, next) = (long_text(80), long_text(500), ana.send(Server.entries.list(id)).size + 1)
+  volume = Volume.of(CubicMeters.units(round + 1)) else panic("that's a volume")
+  match way {
+    :partnership => {
+      profile = Profile { name, place: name, hectares: 1, grower: name, mill: name }
+      bruno.post_call(Server.partnerships.start(:mill, profile))
+    }
+    :job => {
+      reply = bruno.post_call(Server.jobs.record(id, Seen.of(weeding), day("2027-03-01"), note))
+      if reply.status() == 200 { bruno.send(Server.answers.withdraw(id, next)) }
+      reply
+    }
+    :cutting => bruno.post_call(measuring(id, "2027-03-01", volume, note))
+    :dispute => {
+      ana.send(measuring(id, "2027-03-01", volume))
+      bruno.post_call(Server.answers.dispute(id, next, note))
+    }
+  }
+}
+
+test "nobody saves over 4 MB in a day by any means, and being stopped costs them nothing else" {
+  set_time_limit(120s)
+  play(() => {
+    (farm, way) = (signed_farm(), each(Way.partnership, Way.job, Way.cutting, Way.dispute))
+    Farm { id, ana, bruno } = farm
+    bruno.send(measuring(id, "2027-03-01", 999))
+    var saved = 64_000 * propose_largest_terms(bruno, 60), round = 0
+    while save_most(farm, way, round).status() == 200 {
+      saved += way.bytes
+      round += 1
+      expect saved <= 4_000_000
+    }
+
+    expect saved > 3_000_000
+
+    // Others can still write, he can still confirm and withdraw, and tomorrow he starts afresh.
+    ana.send(claiming(id, weeding))
+    bruno.send(Server.answers.confirm(id, ana.send(Server.entries.list(id)).size))
+    bruno.send(Server.answers.withdraw(id, 2))
+    move_clock(24h)
+    expect propose_largest_terms(bruno, 2) == 2
+  })
+}
+
+// Nobody can invite more than 50 people in a day.
+test "a mill's clerk can propose 200 jobs to each of 50 growers, three times, in one day" {
+  set_time_limit(120s)
+  play(() => {
+    bruno = joined("Bruno")
+    title = "Manutenção de aceiros e combate a formigas, talhão"
+    jobs = List.filled_by(200, id => Job { id, title: "{title} {id}", year: 2027, points: 1 })
+    terms = Terms { ..sample_terms(), jobs }
+    for _ in 0..50 {
+      id = bruno.send(Server.partnerships.start(:mill, boa_vista()))
+      for began_from in [none, some(terms), some(terms)] {
+        _ = bruno.send(proposing(id, began_from, terms))
+      }
+    }
   })
 }
