@@ -48,4 +48,5 @@ A partnership has two sides, the grower and the mill, and each has one or more p
 - A second cutting with the same date and volume needs a note that tells it from the first, by more than capitals or spaces at its ends. One that was disputed or withdrawn doesn't count.
 - A volume is typed with a comma or a point before its decimals, and with no mark between thousands.
 - An invitee gets a mail, and so do the other side's people at a dispute or a new entry, unless one from the same day is still waiting. A mail names the person and gives a link, but no figures. Each person can send 50 invitations a day.
+- Each person can add about 4 MB to partnerships and logbooks in a day, which is some 12,000 truckloads. Past that they can still confirm and withdraw, but have to wait until tomorrow to write or dispute.
 - Either side can correct a partnership's details, but not the other side's name once that side has come. An invitee sees those details, and nothing else.

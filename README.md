@@ -37,6 +37,7 @@ Someone with no seat in a partnership gets the same refusal from every query and
 
 ## What's only checked at run time
 - That only staff can set someone else's name.
+- That nobody adds more than a day's allowance to the partnerships and logbooks.
 
 ## What's only tested
 - That what should be allowed works, and that a refusal says why. Generated histories of proposals, jobs, cuttings and answers, with two people on each side, are compared with the plain model in src/model.tests.

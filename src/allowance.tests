@@ -42,6 +42,9 @@ test "someone who has just joined can't save proposals without end" {
     zeca = joined("Zeca")
     expect propose_largest_terms(zeca, 40) == 40
     expect propose_largest_terms(zeca, 40) < 40
+    id = zeca.send(Server.partnerships.start(:mill, boa_vista()))
+    expect zeca.send(proposing(id, none, largest_terms())) fails e
+      and e.message == "You've saved a lot today. Try again tomorrow."
   })
 }
 

@@ -146,6 +146,6 @@ fn all_signed(before: State, after: State, rule: fn(Text, Int, Entry) -> Bool) -
   })
 }
 
-fn opened(stored: Private<Entry>) -> Entry {
+fn opened<T: Copy + Owned>(stored: Private<T>) -> T {
   stored.read(private_rows.read_as(stored.owner)) else panic("its owner can read it")
 }

@@ -11,7 +11,7 @@ import ../share/calendar
 import ./access { Partner }
 import ./account
 import ./mail_settings { Mailer }
-import ./partnership { DailyCount }
+import ./partnership { DailyCount, count_on }
 import ./state { database, State }
 
 // The server doesn't know the reader's language, so each mail is in both.
@@ -37,12 +37,7 @@ const max_daily_invitations = 50
 
 pub fn tell_invitee(edit db: State, edit tx: Tx, partner: Partner, address: Str) {
   today = calendar.day_of(tx.now)
-  sent = if db.invitations_sent.get(partner.user_id) is some(last) and last.day == today {
-    last.count
-  } else {
-    0
-  }
-
+  sent = count_on(db.invitations_sent.get(partner.user_id), today)
   if sent >= max_daily_invitations {
     fail calls.invalid("You've sent a lot of invitations today. Try again tomorrow.")
   }

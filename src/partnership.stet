@@ -25,3 +25,7 @@ pub data Seat { side: Side, joined_at: Moment, is_active: Bool = true }
 
 pub data Invitation { side: Side, invited_by: Text }
 pub data DailyCount { day: Date, count: Int }
+
+pub fn count_on(last: DailyCount?, day: Date) -> Int {
+  if last is some(saved) and saved.day == day { saved.count } else { 0 }
+}

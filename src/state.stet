@@ -1,5 +1,6 @@
 // What the server saves, and the rules that it follows. Rows are held in memory, and each change is
 // synced to a log on disk before the reply is sent.
+part allowance
 part entry_rules
 part finality
 part lawful
@@ -14,7 +15,7 @@ import ../share/calendar
 import ../share/side { Side }
 import ./entry { Entry, Signature, Status, Subject }
 import ./logbook { Logbook }
-import ./partnership { DailyCount, Invitation, Partnership, Seat }
+import ./partnership { DailyCount, Invitation, Partnership, Profile, Seat, count_on }
 import ./roles { Role }
 
 // A form shows the message that follows each `where`.
@@ -37,6 +38,9 @@ pub type State {
 
   // By user id, on the last day that they sent any.
   pub invitations_sent: store.Table<Text, DailyCount> = store.Table(),
+
+  // By user id, on the last day that they added any.
+  pub bytes_added: store.Table<Text, DailyCount> = store.Table(),
 
   // The logbooks, by partnership and the entry's number.
   pub entries: store.Table<(Text, Int), Private<Entry>> = store.Table(),
@@ -198,6 +202,11 @@ pub State is saved_state.Stored {
   keeps_jobs = true
   staff_role = Role.staff.rank()  // The lowest rank for an export that takes `Staff`.
 
+  // This runs just before the rules, so a mutation that's added later is counted too.
+  fn add_to_change(before: State, edit after: State, edit tx: saved_state.Tx) {
+    count_added_bytes(before, edit after, tx.user_id, tx.now)
+  }
+
   // This runs after every change, whichever mutation, job or sign-up made it. If a rule is broken,
   // nothing is saved.
   fn rules(before: State, after: State, edit tx: saved_state.Tx) {
@@ -208,6 +217,7 @@ pub State is saved_state.Stored {
       seats: _,
       invitations: _,
       invitations_sent: _,
+      bytes_added: _,
       entries: _,
       awards: _,
     } = after
@@ -218,6 +228,12 @@ pub State is saved_state.Stored {
     tx.guard_rule(
       "only staff can set someone else's name",
       only_own_name or tx.role >= Role.staff.rank(),
+    )
+
+    tx.guard_rule(
+      "each person adds only so much in a day",
+      is_within_allowance(before, after),
+      message: "You've saved a lot today. Try again tomorrow.",
     )
 
     kept_sides = tx.keeps_rule("nobody changes sides", keeps_sides(before, after))

@@ -421,6 +421,7 @@
   "text: You need an invitation to join.": "É preciso um convite para se cadastrar.",
   "text: You sign in with your organization's account, so you can't add another way to sign in.": "Você entra com a conta da sua organização e não pode adicionar outra forma de entrar.",
   "text: You've already been invited. To choose a password, open the link in your invitation. If that's lost or has expired, ask to be invited again.": "Você já recebeu um convite. Para escolher uma senha, abra o link dele. Se ele se perdeu ou venceu, peça outro.",
+  "text: You've saved a lot today. Try again tomorrow.": "Você já salvou muita coisa hoje. Tente de novo amanhã.",
   "text: You've sent a lot of invitations today. Try again tomorrow.": "Você já enviou muitos convites hoje. Tente de novo amanhã.",
   "text: Your account has been created. Please sign in.": "Sua conta foi criada. Agora é só entrar.",
   "text: Your side can't make any more proposals.": "O seu lado não pode fazer mais propostas.",
