@@ -35,6 +35,8 @@ export query harvest(user: User, db: State, now: Now, id: Text) -> Harvest {
     every listed in result.cuttings { is_as_saved(db, id, listed) }
   }
 
+  claim if succeeds { adds_up(result) }
+
   partner = access.partner(db, user.id, id)
   book = partner.logbook(db)
   entries = shown.entries_where(
@@ -48,13 +50,16 @@ export query harvest(user: User, db: State, now: Now, id: Text) -> Harvest {
   with_totals(cuttings.sorted_by(it => it.cutting.cut_on).reversed())
 }
 
+// Each side's total is its parts of the confirmed cuttings.
+spec fn adds_up(listed: Harvest) -> Bool {
+  counted = listed.cuttings.filter(it => it.entry.status is :confirmed)
+  listed.grower_total.units == counted.sum(it => it.division.grower.units)
+    and listed.mill_total.units == counted.sum(it => it.division.mill.units)
+}
+
 fn with_totals(take cuttings: List<DividedCutting>) -> Harvest {
   claim identical(result.cuttings, old cuttings)
-
-  // Each side's total is its parts of the confirmed cuttings.
-  spec counted = result.cuttings.filter(it => it.entry.status is :confirmed)
-  claim result.grower_total.units == counted.sum(it => it.division.grower.units)
-  claim result.mill_total.units == counted.sum(it => it.division.mill.units)
+  claim adds_up(result)
 
   confirmed = cuttings.filter(it => it.entry.status is :confirmed)
   Harvest {
