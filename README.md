@@ -27,10 +27,10 @@ These hold for each division in the list of cuttings, and on a statement:
 - More points never give a side less timber.
 - Each side's total is the sum of its parts of the confirmed cuttings that are listed.
 
-Someone with no seat in a partnership gets the same refusal from every query and mutation that takes its id, whatever it holds and whether or not it exists. That includes an admin, an invitee and someone who was removed. The proof covers the exports that src/privacy.stet lists, which today are all but accepting and declining an invitation. The compiler also checks that a logbook is read only through a seat in its partnership, or by `State.rules`.
+Someone with no seat in a partnership gets the same refusal from every query and mutation that takes its id, whatever it holds and whether or not it exists. That includes an admin, an invitee and someone who was removed. The proof covers the exports that src/privacy.stet lists, which today are all but accepting and declining an invitation. The compiler also checks that a partnership's private rows are opened only through a seat in it, by the function that shows an invitee its details, or by the store's own rules and daily allowance.
 
 ### Where the proofs stop
-- They trust Stet's store, its sign-in and `unicode.name_key`, and that the server's clock is right, apart from the case above.
+- They trust Stet's store, its sign-in and `unicode.name_key`, and that the server's clock is right, apart from the cases above.
 - They're about changes, so rows from a backup or from another build aren't tested again at a start.
 - They say nothing of a call that panics, which saves nothing. Two things are checked on every call in that way: a logbook's entries have no gaps in their numbers, and there's at most one entry to supersede.
 - They end at the server's reply, and don't cover how long it takes, or the page.
@@ -41,13 +41,15 @@ Someone with no seat in a partnership gets the same refusal from every query and
 
 ## What's only tested
 - That what should be allowed works, and that a refusal says why. Generated histories of proposals, jobs, cuttings and answers, with two people on each side, are compared with the plain model in src/model.tests.
-- That the lists leave nothing out, the history of shares has the right days and awards, and the same timber isn't recorded twice.
+- That the lists have each entry once, the history of shares has the right days and awards, and a statement lists the right work.
+- That a cutting isn't recorded again with the same date, volume and note. With another note it is, so only its reader can tell that it's the same timber.
+- That a side can't cancel the other's invitations or change its name.
 - That an invitation goes by the caller's own address, that an invitee sees only the details, and that one partnership's people and invitations don't show in another's replies.
 - That each check in `State.rules` refuses a change that breaks it.
-- Accounts and their roles, mail, and the page's figures, lists and drawings.
+- Accounts and their roles, mail, the page's figures, lists and drawings, and its warnings when terms change as they're being read.
 - Races, stale screens, lost replies, crashes, and a logbook that's filled to its limits. Only some orders of each race and some of the possible faults are tried.
 
-The app tells accounts apart, and not people, so each side should check who is listed for it. No native speaker has read the Portuguese.
+The app tells accounts apart, and not people, so a founder with two addresses can sign for both sides. NOTES.md has that among its open questions. No native speaker has read the Portuguese.
 
 ## Finding your way
 Start at share/standing.stet for the arithmetic, src/entry.stet and src/logbook.stet for the data, src/access.stet for who may do what, and src/lawful.stet for all that a change may do to a logbook. The screens are in site/src/. After changing their words, run `stet build`, which lists what's missing from site/catalogs/pt-BR.json. After changing a saved type, run `stet accept`.
