@@ -1,16 +1,10 @@
 # Notes
 
 ## Open questions
-The first four are harms that today's rules permit, so settle them before a release.
 - **How does anyone know that an account really is the grower's, or the mill's?** They can't. A founder can invite a second address of their own as the other side, and confirm their own work and terms with it. If a mill does that and then brings in the real farmer, she can't remove that account, and it can remove her. The list of people shows only names that they chose themselves. Should it show addresses, and should a side's first person be vouched for by someone else?
-- **What if one side sits on the other's work until after a cutting?** The brief counts work by the day it's confirmed, so that work misses the cutting. The cutting lists it, and can be disputed, but work drops off that list once it's disputed, however late. Should silence count as a yes after some weeks, or should the list keep whatever was waiting on the cutting's day?
-- **Should a division stay final if the server's clock goes back to its day?** It does only if something in that logbook has been signed on a later day. Otherwise work can be confirmed into it. And work that's confirmed while the clock runs fast counts only from that wrong day. The alternative is to refuse all confirmations while the clock is behind anything that the server has seen.
-- **Should anyone be able to join?** Today they can, and nothing that they save can be removed. Each account has a daily allowance, but about 60 accounts could still fill a server of 512 MB in a day, and then nobody could record work. The alternative is to join by invitation only (share/joining.stet).
-- **What if a side's only person leaves, or dies?** Nobody else can let someone in for that side, so each side should have two people. A disabled account still counts as one of them, and its invitations stay open. Should an admin be able to let someone in, and should disabling an account end its seats?
-- **Should a side be able to walk away?** Its last person can't leave, or stop the mail, and the other side can send up to 2,000 mails by recording and withdrawing.
-- **Are 2,000 entries for each side enough?** A large stand would need more, if one side recorded every truckload: at 54 m³ each, that's about 100,000 m³.
-- **Who gets the points of a job that nobody has done yet?** Nobody. Shares go by the points earned so far, so the grower starts with the whole crop, by the land's points.
-- **Who settles it if both sides claim a job, and neither gives way?** Nobody here. The job earns nothing until one side confirms the other's claim, or both claims are ended and they amend the agreement to split it in two.
+- **What if one side sits on the other's work until after a cutting?** The brief counts work by the day it's confirmed, so that work misses the cutting. The cutting lists it, and can be disputed, but work drops off that list once it's disputed, however late. Should the list keep whatever was waiting on the cutting's day?
+- **Should a disabled account still act for its side?** It counts as one of that side's people, and its invitations stay open.
+- **Should mail be limited?** One side can send the other up to 2,000 mails by recording and withdrawing.
 - **Can a confirmed mistake be corrected?** No, not even if both sides want to. The page asks before each confirmation, and says what's being signed.
 
 ## Rules that must always hold
@@ -39,12 +33,12 @@ A partnership has two sides, the grower and the mill, and each has one or more p
 ## Other rules
 - An invitation lapses when its sender is removed. One to the other side also lapses as soon as anyone joins that side.
 - An address has one invitation to a partnership at a time. If the other side has invited it, that has to be declined first.
-- A side's last person can't leave once the other side has come. At the mill anyone can remove a colleague.
+- At the mill anyone can remove a colleague.
 - Every date is Brasília's (UTC−3), wherever the reader is.
 - A new proposal replaces the one that's waiting, whichever side made it. Terms list up to 200 jobs, and no two in one year have the same name.
 - If the terms change while someone is reading a proposal or writing one, they have to say that they've read them again before they can confirm or send.
 - A job is done once, and goes wholly to one side. Its year is only a plan, so it can be recorded early or late.
-- A dispute needs a reason. What was disputed or withdrawn can be recorded again, up to 2,000 entries for each side, of which 100 can be proposals.
+- A dispute needs a reason. What was disputed or withdrawn can be recorded again.
 - Confirming the other side's claim to a job gives up your own side's claim to it.
 - An amendment can add jobs, and change or drop any that isn't claimed or awarded. That's tested again when it's confirmed.
 - Work from before the agreement can be recorded, back to the year 2000. It counts from the day that it's confirmed.

@@ -8,6 +8,13 @@ A web app for a eucalyptus grower and a mill, in English and Brazilian Portugues
 
 To try it, create an account with the code that's printed, start a partnership, and invite a second address to the other side. Then join with that one in a private window.
 
+## Limits to know before you rely on it
+- **Silence is never a yes.** Work counts from the day that the other side confirms it, so work that's left waiting misses a cutting.
+- **There's no arbiter.** If both sides claim a job, it earns nothing until one confirms the other's claim, or both claims are ended and they amend the agreement to split it in two.
+- **A job that nobody has done earns nothing.** Shares go by the points earned so far, so the grower starts with the whole crop, by the land's points.
+- **Give each side two people.** Once both sides have come, a side's last person can't leave. If they're lost, nobody can let someone in for that side, not even an admin.
+- **Each side can write 2,000 entries,** of which 100 can be proposals. Those that were disputed or withdrawn count too. With an entry for each truckload of 54 m³, that's about 100,000 m³.
+
 ## What's proved
 These hold for every mutation, including any that's added later. `State.rules` in src/state.stet also checks them on every save.
 - An entry is confirmed or disputed only from another account, on the other side. Only the side that recorded a job or a cutting can take it back.
@@ -56,10 +63,14 @@ Start at share/standing.stet for the arithmetic, src/entry.stet and src/logbook.
 
 The page uses Stet's look, data tables, dialogs, toasts, avatars and icons. It leaves out widgets/tabs, since each section has an address of its own, and the data table's grid, since a proposal's rows are one form that's sent as a whole. Stet has no part for charts, so that's drawn here.
 
-Anyone can join, with a code that's mailed to them, unless share/joining.stet says otherwise. The app needs no admin. If you add some, they can invite and disable accounts, and demote or disable each other.
+The app needs no admin. If you add some, they can invite and disable accounts, and demote or disable each other.
 
 ## Putting it online
 Stet's pages are experimental, and `stet doc KNOWN.pages` lists their known bugs.
+
+**Keep the server's clock right.** Work that's confirmed while it runs fast counts only from that wrong day. If it goes back to a cutting's day, and nothing in that logbook was signed on a later one, work can be confirmed into a division that was final.
+
+**Anyone can join,** with a code that's mailed to them, and nothing that they save can be removed. Each account has a daily allowance, but about 60 accounts could fill a server of 512 MB in a day, and then nobody could record work. If you fear that, set `anyone_may_join` to false in share/joining.stet, and have an admin invite each account.
 
 For a hosting service, run `stet release --verify --target x86_64-linux-gnu` and then `stet deploy docker`, which adds a Dockerfile and out/backup. Ship everything in out/, and give it these settings. `stet doc DEPLOY BACKUPS` has the rest.
 - HOST=0.0.0.0 serves other machines, and PORT is 8080 by default. HOSTS lists the names that people call it by, separated by commas, such as notes.example.com or a router's nas.lan or nas.fritz.box. The server refuses any other, apart from an address or a local name such as localhost.
