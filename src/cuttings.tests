@@ -1,9 +1,10 @@
 import tasks
 import test_tabs { css }
 import server/scenarios { move_clock, wait }
+import ../share/side { Side }
 import ./agreement { confirm_on, felling, firebreaks, planting, signed_farm, weeding }
 import ./answers
-import ./entry { Volume }
+import ./entry { Status, Volume }
 import ./jobs { award, claiming, day }
 import ./main { play }
 import ./partnerships { boa_vista }
@@ -149,6 +150,63 @@ test "work that was disputed isn't said to have missed a cutting" {
     bruno.send(Server.answers.dispute(id, 2, "It wasn't done."))
     ana.send(measuring(id, "2027-03-01", 10))
     expect ana.send(Server.cuttings.statement(id, 3)).left_out.is_empty()
+  })
+}
+
+// The mill's planting and a cutting of 150 m³ are confirmed on March 1. The cutting is entry 3.
+fn cut_farm() -> Farm {
+  farm = signed_farm()
+  award(farm, :mill, planting)
+  farm.bruno.send(measuring(farm.id, "2027-03-01", 150))
+  farm.ana.send(Server.answers.confirm(farm.id, 3))
+  farm
+}
+
+// The entries that the statement lists as left out, and its count of jobs.
+fn left_out(farm: Farm) -> (List<(Int, Side, Status)>, Int) {
+  Statement { divided, left_out: listed, .. } = farm.ana.send(Server.cuttings.statement(farm.id, 3))
+  expect divided.division.grower == 50 and divided.division.mill == 100
+  expect farm.bruno.send(Server.cuttings.harvest(farm.id)).cuttings == [divided]
+  (listed.map(it => (it.number, it.recorded.side, it.status)), divided.jobs_left_out)
+}
+
+test "work that was waiting when a cutting's day ended stays listed after a late dispute" {
+  play(() => {
+    farm = cut_farm()
+    farm.ana.send(claiming(farm.id, weeding, "2027-03-01"))
+    move_clock(72h)
+    farm.bruno.send(Server.answers.dispute(farm.id, 4, "Not done"))
+    expect left_out(farm) == ([(4, :grower, :disputed)], 1)
+
+    move_clock(24h)
+    farm.ana.send(claiming(farm.id, weeding, "2027-02-20"))
+    expect left_out(farm) == ([(4, :grower, :disputed), (5, :grower, :waiting)], 1)
+  })
+}
+
+test "work that wasn't waiting at midnight in Brasília is listed only while it stands" {
+  play(() => {
+    farm = cut_farm()
+    farm.ana.send(claiming(farm.id, weeding, "2027-03-01"))
+    move_clock(17h + 50m)
+    farm.bruno.send(Server.answers.dispute(farm.id, 4, "Not done"))
+    expect left_out(farm) == ([], 0)
+
+    move_clock(20m)
+    farm.ana.send(claiming(farm.id, firebreaks, "2027-02-20"))
+    expect left_out(farm) == ([(5, :grower, :waiting)], 1)
+    farm.ana.send(Server.answers.withdraw(farm.id, 5))
+    expect left_out(farm) == ([], 0)
+  })
+}
+
+test "both sides' claims to a job stay listed when one is confirmed late" {
+  play(() => {
+    farm = cut_farm()
+    for person in [farm.ana, farm.bruno] { person.send(claiming(farm.id, weeding, "2027-03-01")) }
+    move_clock(72h)
+    farm.bruno.send(Server.answers.confirm(farm.id, 4))
+    expect left_out(farm) == ([(4, :grower, :confirmed), (5, :mill, :superseded)], 1)
   })
 }
 
