@@ -10,7 +10,7 @@ import ./entry { Cutting, Entry }
 import ./logbook { Logbook }
 import ./shown { ShownEntry }
 import ./signing { signature }
-import ./state { State, is_lawful_by, signing_is_lawful }
+import ./state { State, is_lawful_by, signing_is_lawful, was_stalled }
 
 // `standing` is as of the cutting's date. While that `is_today`, more work can still count.
 // `jobs_left_out` had been done by then, but not confirmed.
@@ -79,6 +79,15 @@ pub data Statement {
 export query statement(user: User, db: State, now: Now, id: Text, number: Int) -> Statement {
   claim if succeeds {
     result.divided.entry.number == number and is_as_saved(db, id, result.divided)
+  }
+
+  // By `stalled_work_stays_so`, no later change can then take it off the list.
+  claim if succeeds {
+    every at: Int {
+      if db.entry_at(id, at) is some(saved) and was_stalled(saved, result.divided.cutting.cut_on) {
+        result.left_out.any(it => it.number == at) and result.divided.jobs_left_out > 0
+      }
+    }
   }
 
   partner = access.partner(db, user.id, id)

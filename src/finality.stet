@@ -1,4 +1,5 @@
-// Proves that no change can alter how a cutting is divided, once its day is over.
+// Proves that once a cutting's day is over, no change can alter how it's divided, or hide the work
+// that was waiting then.
 part of state
 
 // `earlier` and `later` are one partnership's logbook, as it's saved before and after a change.
@@ -87,4 +88,29 @@ proof fn basis_is_kept(earlier: Logbook, later: Logbook, today: Date) {
       and terms.land_points == agreed.land_points
       and terms.minimum_share == agreed.minimum_share
   }
+}
+
+// Whether it's work that was still waiting when `day` ended.
+pub spec fn was_stalled(saved: Entry, day: Date) -> Bool {
+  :work(_) = saved.subject else return false
+  saved.recorded.day <= day and if saved.closed is some(answer) { day < answer.day }
+}
+
+// As in `divisions_are_final`, the first `require` is proved of every change.
+pub proof fn stalled_work_stays_so(
+  before: State,
+  after: State,
+  user_id: Str,
+  now: Moment,
+  id: Str,
+  number: Int,
+  day: Date,
+) {
+  require is_lawful(before, after) and is_signed_by(before, after, user_id, now)
+  require day < calendar.day_of(now)
+  claim if before.entry_at(id, number) is some(earlier) and was_stalled(earlier, day) {
+    after.entry_at(id, number) is some(later) and was_stalled(later, day)
+  }
+
+  prove is_lawful_at(before, after, id, number)
 }

@@ -41,6 +41,7 @@ type Deed = propose(Amendment) | work(JobId, DaysAgo) | cut(DaysAgo, Volume, Tic
 // A session lasts for 30 days, so a history has to fit in that.
 type Hours = Int where 12 <= it <= 21
 type Haggling = List<Step> where it.size <= 3
+type Answers = List<(Person, Pick, Verdict)> where 3 <= it.size <= 6
 type Steps = List<Step> where 15 <= it.size <= 30
 
 // `settle` writes an entry, and has the other side confirm it. `close` picks one of the latest.
@@ -159,6 +160,9 @@ fn Scene.compare_harvest(self, person: Person) {
     division = @model.divide(cutting)
     statement = @people[Int(person)].send(Server.cuttings.statement(@id, index + 1))
     expect statement.divided.division == division
+    missed = @model.left_out_on(cutting.cut_on)
+    expect statement.left_out.map(it => it.number) == missed.map(it => it.0)
+    expect statement.divided.jobs_left_out == Set.of(missed.map(it => it.1)).size
     if line.status is not :withdrawn { expected.push((index + 1, division)) }
     if line.status is :confirmed {
       grower += division.grower
@@ -220,5 +224,27 @@ test "any history gives what running totals do" (
     scene.compare_logbook(reader)
     scene.compare_harvest(reader)
     scene.compare_history(reader)
+  })
+}
+
+// Few of those histories answer work on a later day than a cutting, so all of these do.
+test "whatever becomes of work that was waiting at midnight, it stays on that day's cutting" (
+  opening: Opening,
+  workers: (Person, Person),
+  job_ids: (JobId, JobId),
+  replies: Answers,
+  steps: Haggling,
+) {
+  set_time_limit(120s)
+  play(() => {
+    var scene = new_scene(opening)
+    scene.follow(:close(:carla, 0, :confirm))
+    scene.follow(:settle(:bruno, :cut(0, 150, :missing)))
+    scene.follow(:write(workers.0, :work(job_ids.0, 0)))
+    scene.follow(:write(workers.1, :work(job_ids.1, 1)))
+    scene.follow(:wait(21))
+    for (person, pick, verdict) in replies { scene.follow(:close(person, pick, verdict)) }
+    for step in steps { scene.follow(step) }
+    scene.compare_harvest(:ana)
   })
 }

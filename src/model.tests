@@ -12,7 +12,14 @@ import ./terms { Job, Terms }
 pub type Verdict = confirm | dispute | withdraw
 
 pub data Line { side: Side, subject: Subject, status: Status = :waiting }
-pub data Evening { grower_work: Size = 0, mill_work: Size = 0, awards: List<Award> = [] }
+
+// `stalled` has the numbers of the lines that were still waiting at midnight.
+pub data Evening {
+  grower_work: Size = 0,
+  mill_work: Size = 0,
+  awards: List<Award> = [],
+  stalled: List<Int> = [],
+}
 
 // Days are numbered from 0, and a scene starts at 06:00 in Brasília.
 pub data Model {
@@ -32,7 +39,11 @@ pub fn Model.today(self) -> Int { @hour / 24 }
 pub fn Model.pass(edit self, hours: Int) {
   @hour += hours
   while @evenings.size <= @today() {
-    @evenings.push(Evening { ..@evenings[@evenings.size - 1], awards: [] })
+    last = @evenings.size - 1
+    @evenings.push(Evening { ..@evenings[last], awards: [] })
+    for index, line in @lines {
+      if line.status is :waiting { @evenings[last].stalled.push(index + 1) }
+    }
   }
 }
 
@@ -136,4 +147,21 @@ pub fn Model.divide(self, cutting: Cutting) -> Division {
     mill: CubicMeters.units(mill),
     top_up: CubicMeters.units(whole - mill - earned),
   }
+}
+
+// The work that missed a cutting on this date, as each line's number and its job's id.
+pub fn Model.left_out_on(self, date: Date) -> List<(Int, Int)> {
+  day_number = date.day_number() - date_of(0).day_number()
+  awarded = @evenings[..day_number + 1].flat_map(it => it.awards.map(award => award.job.id))
+  var missed = List<(Int, Int)>()
+  for index, line in @lines {
+    :work(work) = line.subject else continue
+    is_unpaid =
+      line.status is :waiting or (line.status is :confirmed and not awarded.has(work.job.id))
+    if @evenings[day_number].stalled.has(index + 1) or (work.done_on <= date and is_unpaid) {
+      missed.push((index + 1, work.job.id))
+    }
+  }
+
+  missed
 }

@@ -32,6 +32,10 @@ pub fn entries_where(
       and listed.status == saved.status
   }
 
+  claim every at, saved in book.entries {
+    if is_wanted(saved) { result.any(it => it.number == at + 1) }
+  }
+
   book.numbers_where(is_wanted).map(number => show(db, partner, number, book.entry(number)))
 }
 
