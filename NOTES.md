@@ -2,7 +2,6 @@
 
 ## Open questions
 - **How does anyone know that an account really is the grower's, or the mill's?** They can't. A founder can invite a second address of their own as the other side, and confirm their own work and terms with it. If a mill does that and then brings in the real farmer, she can't remove that account, and it can remove her. The list of people shows only names that they chose themselves. Should it show addresses, and should a side's first person be vouched for by someone else?
-- **What if one side sits on the other's work until after a cutting?** The brief counts work by the day it's confirmed, so that work misses the cutting. The cutting lists it, and can be disputed, but work drops off that list once it's disputed, however late. Should the list keep whatever was waiting on the cutting's day?
 - **Should a disabled account still act for its side?** It counts as one of that side's people, and its invitations stay open.
 - **Should mail be limited?** One side can send the other up to 2,000 mails by recording and withdrawing.
 - **Can a confirmed mistake be corrected?** No, not even if both sides want to. The page asks before each confirmation, and says what's being signed.
@@ -29,6 +28,7 @@ A partnership has two sides, the grower and the mill, and each has one or more p
 10. Nobody ever changes sides, and one side can't put someone on the other once that has a person of its own. Neither side is emptied once both have come.
 11. On the grower's side, nobody can remove someone who was there before them.
 12. Only a partnership's own people can see or change it.
+13. Nothing that either side does later takes work off the list of a cutting at the end of whose day it was waiting.
 
 ## Other rules
 - An invitation lapses when its sender is removed. One to the other side also lapses as soon as anyone joins that side.
@@ -43,6 +43,7 @@ A partnership has two sides, the grower and the mill, and each has one or more p
 - An amendment can add jobs, and change or drop any that isn't claimed or awarded. That's tested again when it's confirmed.
 - Work from before the agreement can be recorded, back to the year 2000. It counts from the day that it's confirmed.
 - A cutting is dated from the day that terms were first agreed, up to today. Work that's confirmed later on its own day still counts. Only confirmed cuttings are in the totals.
+- A statement lists as left out all work that was waiting when its day ended, with its side, what became of it and any reason. Other work that was done by that day and didn't count is listed only while it's waiting or confirmed. A job is counted once, however many of its entries are listed.
 - If the server's clock is set back, work can't be confirmed while it would count toward a waiting or confirmed cutting whose day the logbook shows to be over.
 - Volumes are in hundredths of a cubic meter. A part by points is rounded to the nearest, with a tie going to the grower, and the minimum is rounded up. The minimum applies to each cutting.
 - A second cutting with the same date and volume needs a note that tells it from the first, by more than capitals or spaces at its ends. One that was disputed or withdrawn doesn't count.

@@ -31,6 +31,7 @@ These hold for each division in the list of cuttings, and on a statement:
 - It's of a saved cutting, and goes by the land's points and the work in the saved logbook that was confirmed by its date. That's to the nearest hundredth of a cubic meter, unless the minimum gives the grower more.
 - The grower gets at least the agreed minimum, neither part is negative, and the two add up to what was measured.
 - It's final at midnight: no mutation changes it once its day is over. If the server's clock is set back, that still holds for a waiting or confirmed cutting, provided that anything in the logbook was signed on a later day (src/finality.stet).
+- A statement lists all work that was waiting when its day ended, and no mutation on a later day, by the server's clock, takes that off the list or the count down to 0. The exact count is only tested.
 - More points never give a side less timber.
 - Each side's total is the sum of its parts of the confirmed cuttings that are listed.
 
@@ -48,7 +49,7 @@ Someone with no seat in a partnership gets the same refusal from every query and
 
 ## What's only tested
 - That what should be allowed works, and that a refusal says why. Generated histories of proposals, jobs, cuttings and answers, with two people on each side, are compared with the plain model in src/model.tests.
-- That the lists have each entry once, the history of shares has the right days and awards, and a statement lists the right work.
+- That the lists have each entry once, the history of shares has the right days and awards, and a statement lists the right work otherwise, and counts each job once.
 - That a cutting isn't recorded again with the same date, volume and note. With another note it is, so only its reader can tell that it's the same timber.
 - That a side can't cancel the other's invitations or change its name.
 - That an invitation goes by the caller's own address, that an invitee sees only the details, and that one partnership's people and invitations don't show in another's replies.
@@ -68,7 +69,7 @@ The app needs no admin. If you add some, they can invite and disable accounts, a
 ## Putting it online
 Stet's pages are experimental, and `stet doc KNOWN.pages` lists their known bugs.
 
-**Keep the server's clock right.** Work that's confirmed while it runs fast counts only from that wrong day. If it goes back to a cutting's day, and nothing in that logbook was signed on a later one, work can be confirmed into a division that was final.
+**Keep the server's clock right.** Work that's confirmed while it runs fast counts only from that wrong day. If it goes back to a cutting's day, and nothing in that logbook was signed on a later one, work can be confirmed into a division that was final. While it's back on that day, work can also be disputed or withdrawn off the cutting's list.
 
 **Anyone can join,** with a code that's mailed to them, and nothing that they save can be removed. Each account has a daily allowance, but about 60 accounts could fill a server of 512 MB in a day, and then nobody could record work. If you fear that, set `anyone_may_join` to false in share/joining.stet, and have an admin invite each account.
 

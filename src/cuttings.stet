@@ -13,7 +13,7 @@ import ./signing { signature }
 import ./state { State, is_lawful_by, signing_is_lawful, was_stalled }
 
 // `standing` is as of the cutting's date. While that `is_today`, more work can still count.
-// `jobs_left_out` had been done by then, but not confirmed.
+// `jobs_left_out` were said to be done by then, but hadn't been confirmed.
 pub data DividedCutting {
   entry: ShownEntry,
   cutting: Cutting,
@@ -119,6 +119,7 @@ fn divided(book: Logbook, listed: ShownEntry, now: Moment) -> DividedCutting? {
       and listed.subject == :cutting(found.cutting)
       and book.standing_on(found.cutting.cut_on) == found.standing
       and found.division == found.standing.divide(found.cutting.volume)
+      and found.jobs_left_out == count_left_out(book, found.cutting.cut_on)
   }
 
   // Whatever work has been done, the grower gets at least the minimum that the two sides agreed.
@@ -140,6 +141,8 @@ fn divided(book: Logbook, listed: ShownEntry, now: Moment) -> DividedCutting? {
 
 // A job that both sides claim is still one job.
 fn count_left_out(book: Logbook, day: Date) -> Int {
+  claim if book.entries.any(it => is_left_out(it, day)) { result > 0 }
+
   var job_ids = Set<Int>()
   for saved in book.entries {
     if saved.subject is :work(work) and is_left_out(saved, day) { _ = job_ids.add(work.job.id) }
@@ -148,11 +151,10 @@ fn count_left_out(book: Logbook, day: Date) -> Int {
   job_ids.size
 }
 
+// Work that was waiting when the day ended is left out for good, or a late dispute could hide that.
 fn is_left_out(saved: Entry, day: Date) -> Bool {
-  saved.subject is :work(work)
-    and work.done_on <= day
-    and saved.stands()
-    and not saved.counts_on(day)
+  :work(work) = saved.subject else return false
+  saved.waited_past(day) or (work.done_on <= day and saved.stands() and not saved.counts_on(day))
 }
 
 // For showing how a cutting would be divided, before it's recorded.

@@ -292,6 +292,33 @@ test "a statement lists the work that counted, the work that didn't, and the top
   })
 }
 
+test "each line of the work that was left out says whose it was, and what became of it"
+    with test_tabs {
+  play(() => {
+    Farm { id, ana, bruno } = cut_farm()
+    for job in [weeding, firebreaks, felling] { ana.send(claiming(id, job, "2027-03-01")) }
+    bruno.send(claiming(id, firebreaks, "2027-03-01"))
+    move_clock(72h)
+    bruno.send(Server.answers.dispute(id, 4, "Not done"))
+    bruno.send(Server.answers.confirm(id, 5))
+    ana.send(Server.answers.withdraw(id, 6))
+
+    tab = ana.open_tab("/partnerships/{id}/cuttings/3")
+    expect tab.texts(css(".left-out .side-tag")) == [
+      "Grower · Weeding (2027)",
+      "Grower · Firebreaks (2028)",
+      "Grower · Felling (2033)",
+      "Mill · Firebreaks (2028)",
+    ]
+    expect tab.texts(css(".left-out small")) == [
+      "Disputed by Bruno on Mar 4, 2027", "“Not done”", "Confirmed by Bruno on Mar 4, 2027",
+      "Withdrawn by Ana on Mar 4, 2027", "Superseded on Mar 4, 2027",
+    ]
+    expect tab.is_visible("3 jobs were done but not confirmed by this date, so they don't count.")
+    expect tab.texts(css(".division dd")) == ["50.00 m³", "100.00 m³"]
+  })
+}
+
 test "someone who confirms a cutting that was swapped as they read it is shown its real date"
     with test_tabs {
   play(() => {

@@ -45,6 +45,11 @@ pub fn Entry.is_claim_to(self, job_id: Int) -> Bool {
 // Whether it counts, or still may.
 pub fn Entry.stands(self) -> Bool { @status is :waiting | :confirmed }
 
+// Whether it was still waiting when `day` ended.
+pub fn Entry.waited_past(self, day: Date) -> Bool {
+  @recorded.day <= day and (@closed.map(answer => answer.day > day) else true)
+}
+
 // The points that this entry had earned for `side` by the end of `day`.
 pub fn Entry.points_for(self, side: Side, day: Date) -> Int {
   claim result

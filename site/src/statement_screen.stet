@@ -61,7 +61,7 @@ view StatementScreen(
     <section class="left-out">
       <h2>{translate("Done, but not confirmed by this date")}</h2>
       <ul class="list">
-        for entry in @statement.left_out { <WorkLine entry={entry}/> }
+        for entry in @statement.left_out { <WorkLine entry={entry} names_side/> }
       </ul>
     </section>
   }
@@ -87,13 +87,17 @@ view SideWork(side: Side, party: Str, statement: Statement) {
   </div>
 }
 
-view WorkLine(entry: ShownEntry) {
+view WorkLine(entry: ShownEntry, names_side: Bool = false) {
   :work(work) = entry.subject else return
 
   <li>
     <div>
-      <span class="side-tag {entry.recorded.side.name}">{words.job_name(work.job)}</span>
+      <span class="side-tag {entry.recorded.side.name}">
+        if names_side { "{words.side_name(entry.recorded.side)} · " }
+        {words.job_name(work.job)}
+      </span>
       <small>{entry_views.outcome(entry)}</small>
+      if not entry.reason.is_empty() { <small>"“{entry.reason}”"</small> }
     </div>
     <span class="number">{work.job.points}</span>
   </li>
