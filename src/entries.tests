@@ -1,13 +1,16 @@
 import calls { Seen }
 import test_tabs { css }
 import server/scenarios { move_clock }
+import ../share/side { Side }
+import ./account { joined, joined_as }
 import ./agreement { planting, proposing, sample_terms, signed_farm, weeding }
 import ./answers
 import ./cuttings { grown_farm, measuring }
 import ./entry { Cutting, Subject, Work }
 import ./jobs { day }
 import ./main { play }
-import ./team { Farm, new_farm }
+import ./partnerships { boa_vista }
+import ./team { Farm, email_of, new_farm, own_id }
 import ./terms { Terms }
 
 with scenarios, test_tabs
@@ -64,6 +67,43 @@ test "in Portuguese, the words, figures, refusals and spreadsheet are all Brazil
     tab.click("Remover o serviço 1")
     tab.click("Enviar a proposta")
     expect tab.has_text(css("form"), "Já há trabalho registrado em Planting (2027)")
+  })
+}
+
+// Bruno has seated an account of his own as the grower, under Ana's name. It has confirmed his
+// terms, brought her in and left.
+fn farm_with_impostor() -> Farm {
+  (ana, bruno, other) = (joined("Ana"), joined("Bruno"), joined_as("other", "Ana"))
+  id = bruno.send(Server.partnerships.start(:mill, boa_vista()))
+  bruno.send(Server.team.invite(id, :grower, email_of("other")))
+  other.send(Server.team.accept(id, Seen.of(Side.grower)))
+  _ = bruno.send(proposing(id, none, sample_terms()))
+  other.send(Server.answers.confirm(id, 1))
+  other.send(Server.team.invite(id, :grower, email_of("ana")))
+  ana.send(Server.team.accept(id, Seen.of(Side.grower)))
+  other.send(Server.team.remove(id, own_id(other, id)))
+  Farm { id, ana, bruno }
+}
+
+test "a farmer sees the address that signed in her name, even after it has left" {
+  play(() => {
+    Farm { id, ana, .. } = farm_with_impostor()
+    tab = ana.open_tab("/partnerships/{id}/people")
+    expect tab.texts(css(".address")) == ["ana@example.com", "bruno@example.com"]
+
+    tab.visit("/partnerships/{id}/logbook")
+    expect tab.texts(css("tbody .address")) == ["bruno@example.com", "other@example.com"]
+    tab.click("Download a copy")
+    expect tab.downloads()[0].body
+      .utf8_lossy()
+      .replace(`"`, "")
+      .lines()[1]
+      .ends_with(
+        ",Mill,Bruno,bruno@example.com,2027-03-01,Confirmed,Ana,other@example.com,2027-03-01,"
+      )
+
+    tab.click("Proposed terms")
+    expect tab.texts(css(".signatures .address")) == ["bruno@example.com", "other@example.com"]
   })
 }
 
