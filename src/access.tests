@@ -1,8 +1,8 @@
 import calls { Seen }
 import server/access_test { Customer }
-import server/scenarios { TestClient, anonymous }
+import server/scenarios { Reply, TestClient, anonymous }
 import server/two_worlds
-import ./account { joined, signed_in }
+import ./account { joined, joined_as, signed_in }
 import ./agreement { proposing, sample_terms, signed_farm, weeding }
 import ./answers
 import ./cuttings { measuring }
@@ -73,6 +73,42 @@ test "a stranger, an admin, an invitee and someone who was removed learn nothing
     },
     except: ["POST /_calls/team/accept"],
   )
+}
+
+test "nobody outside a partnership can tell which of two namesakes' addresses is in it"
+    with scenarios {
+  set_time_limit(10m)
+  two_worlds.run(
+    play,
+    worlds => {
+      Farm { id, ana, bruno } = signed_farm()
+      (invitee, stranger) = (joined("Eva"), joined("Zeca"))
+      removed = brought_in(bruno, id, :mill, "Davi")
+      bruno.send(Server.team.remove(id, own_id(removed, id)))
+      outsiders = [invitee, stranger, removed, signed_in("admin"), anonymous()]
+      (carla, carol) = (joined_as("carla", "Carla"), joined_as("carol", "Carla"))
+      _ = worlds.secretly_either(
+        owner: ana,
+        outsiders: outsiders,
+        () => join_sign_and_invite(bruno, id, carla, "carla"),
+        () => join_sign_and_invite(bruno, id, carol, "carol"),
+      )
+
+      for outsider in outsiders {
+        _ = outsider.post_call(Server.cuttings.standing_on(id, day("2027-03-01")))
+      }
+
+      _ = invited("flor")  // This shows the test how to set a password.
+    },
+    except: ["POST /_calls/team/accept"],
+  )
+}
+
+fn join_sign_and_invite(host: TestClient, id: Str, guest: TestClient, mailbox: Str) -> Reply {
+  host.send(Server.team.invite(id, :mill, email_of(mailbox)))
+  guest.send(Server.team.accept(id, Seen.of(Side.mill)))
+  guest.send(measuring(id, "2027-03-01", 54))
+  guest.post_call(Server.team.invite(id, :mill, email_of("eva")))
 }
 
 // List what a lower role may use after `except`, so that a route that's added later is refused too.

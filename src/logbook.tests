@@ -1,6 +1,7 @@
 // Plays generated histories on the real server, and compares it with the model in model.tests:
 // what each accepts, and then everything that it shows.
 import calls { Seen }
+import test_tabs { css }
 import server/scenarios { Reply, TestClient, move_clock }
 import ../share/standing { CubicMeters, Division, Percent, Points }
 import ./agreement { proposing }
@@ -13,7 +14,8 @@ import ./main { play }
 import ./model { Model, Verdict, date_of }
 import ./overview { Award }
 import ./partnerships { ToAnswer }
-import ./team { Farm, brought_in, new_farm }
+import ./shown { Signer }
+import ./team { Farm, brought_in, new_farm, own_id }
 
 with scenarios
 
@@ -246,5 +248,52 @@ test "whatever becomes of work that was waiting at midnight, it stays on that da
     for (person, pick, verdict) in replies { scene.follow(:close(person, pick, verdict)) }
     for step in steps { scene.follow(step) }
     scene.compare_harvest(:ana)
+  })
+}
+
+// These are few enough for one page of the logbook.
+type FewSteps = List<Step> where 4 <= it.size <= 8
+
+fn addresses_of(signers: [Signer?]) -> List<Text> {
+  signers.filter_map(signer => signer.map(it => "{it.name.lower_ascii()}@example.com"))
+}
+
+test "any signature in the logbook, its download or a statement has its signer's address" (
+  opening: Opening,
+  steps: FewSteps,
+) with test_tabs {
+  set_time_limit(120s)
+  play(() => {
+    var scene = new_scene(opening)
+    scene.follow(:close(:carla, 0, :confirm))
+    scene.follow(:settle(:bruno, :work(1, 0)))
+    scene.follow(:settle(:davi, :cut(0, 150, :missing)))
+    scene.follow(:write(:davi, :work(2, 0)))
+    scene.follow(:wait(21))
+    for step in steps { scene.follow(step) }
+    (id, ana) = (scene.id, scene.people[Int(Person.ana)])
+    for person in [Person.davi, Person.carla] {
+      leaver = scene.people[Int(person)]
+      leaver.send(Server.team.remove(id, own_id(leaver, id)))
+    }
+
+    listed = ana.send(Server.entries.list(id))
+    signed = listed.map(it => addresses_of([it.recorded, it.closed]))
+    tab = ana.open_tab("/partnerships/{id}/logbook")
+    expect tab.texts(css("tbody .address")) == signed.reversed().flat_map(it => it)
+    tab.click("Download a copy")
+    sheet = tab.downloads()[0].body.utf8_lossy().replace(`"`, "")
+    expect sheet.lines()[1..].map(row => row.split(',').list().filter(it => it.has('@')).join(" "))
+      == signed.map(it => it.join(" "))
+
+    // A statement doesn't say who replaced an entry.
+    statement = ana.send(Server.cuttings.statement(id, 3))
+    cutting = statement.divided.entry
+    work = statement.counted.sorted_by(it => it.recorded.side is :mill) + statement.left_out
+    answered = work.filter(it => it.status is not :superseded)
+    tab.visit("/partnerships/{id}/cuttings/3")
+    expect tab.texts(css(".address"))
+      == addresses_of([cutting.recorded, cutting.closed])
+        + addresses_of(answered.map(it => it.closed))
   })
 }
