@@ -1,7 +1,6 @@
 # Notes
 
 ## Open questions
-- **How does anyone know that an account really is the grower's, or the mill's?** They can't. A founder can invite a second address of their own as the other side, and confirm their own work and terms with it. If a mill does that and then brings in the real farmer, she can't remove that account, and it can remove her. The list of people shows only names that they chose themselves. Should it show addresses, and should a side's first person be vouched for by someone else?
 - **Should a disabled account still act for its side?** It counts as one of that side's people, and its invitations stay open.
 - **Should mail be limited?** One side can send the other up to 2,000 mails by recording and withdrawing.
 - **Can a confirmed mistake be corrected?** No, not even if both sides want to. The page asks before each confirmation, and says what's being signed.
@@ -13,7 +12,7 @@ A partnership has two sides, the grower and the mill, and each has one or more p
 |-|-|-|
 | A visitor | The welcome screen | Join, sign in, reset a password |
 | Anyone signed in | Their partnerships, and invitations to their address | Start a partnership, accept or decline an invitation |
-| Someone on either side | All of that partnership | Write entries, withdraw their side's, answer the other side's, invite and remove their own side's people |
+| Someone on either side | All of that partnership, with its people's email addresses | Write entries, withdraw their side's, answer the other side's, invite and remove their own side's people |
 | Staff and admins | The list of accounts, but nobody else's partnership | Invite and disable accounts |
 
 1. Nobody confirms their own work, or anything else that their side recorded.
@@ -29,6 +28,7 @@ A partnership has two sides, the grower and the mill, and each has one or more p
 11. On the grower's side, nobody can remove someone who was there before them.
 12. Only a partnership's own people can see or change it.
 13. Nothing that either side does later takes work off the list of a cutting at the end of whose day it was waiting.
+14. Nobody outside a partnership learns its people's addresses from it.
 
 ## Other rules
 - An invitation lapses when its sender is removed. One to the other side also lapses as soon as anyone joins that side.

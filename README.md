@@ -9,6 +9,8 @@ A web app for a eucalyptus grower and a mill, in English and Brazilian Portugues
 To try it, create an account with the code that's printed, start a partnership, and invite a second address to the other side. Then join with that one in a private window.
 
 ## Limits to know before you rely on it
+- **The app can't know who owns an address, so nobody vouches for anyone.** A founder with two addresses can sign for both sides, under any names. So each person's email address is in the list of people, and with each signature on a statement, in the logbook and in its download, even after they have left. Check those against addresses that you know. Only that partnership's own people see them there.
+- **If you're a farmer, and find a stranger on the grower's side ahead of you, leave and start the partnership yourself.** You can't remove someone who was there before you, and they can remove you. If they've gone and you can't leave, sign nothing more there, and start your own all the same.
 - **Silence is never a yes.** Work counts from the day that the other side confirms it, so work that's left waiting misses a cutting.
 - **There's no arbiter.** If both sides claim a job, it earns nothing until one confirms the other's claim, or both claims are ended and they amend the agreement to split it in two.
 - **A job that nobody has done earns nothing.** Shares go by the points earned so far, so the grower starts with the whole crop, by the land's points.
@@ -35,7 +37,7 @@ These hold for each division in the list of cuttings, and on a statement:
 - More points never give a side less timber.
 - Each side's total is the sum of its parts of the confirmed cuttings that are listed.
 
-Someone with no seat in a partnership gets the same refusal from every query and mutation that takes its id, whatever it holds and whether or not it exists. That includes an admin, an invitee and someone who was removed. The proof covers the exports that src/privacy.stet lists, which today are all but accepting and declining an invitation. The compiler also checks that a partnership's private rows are opened only through a seat in it, by the function that shows an invitee its details, or by the store's own rules and daily allowance.
+Someone with no seat in a partnership gets the same refusal from every query and mutation that takes its id, whatever it holds and whether or not it exists. That includes an admin, an invitee and someone who was removed. The proof covers the exports that src/privacy.stet lists, which today are all but accepting and declining an invitation. The two that give people's addresses read the accounts too, so for each of those it covers the function beneath, and the query is proved to answer only as that does for its caller. The compiler also checks that a partnership's private rows are opened only through a seat in it, by the function that shows an invitee its details, or by the store's own rules and daily allowance.
 
 ### Where the proofs stop
 - They trust Stet's store, its sign-in and `unicode.name_key`, and that the server's clock is right, apart from the cases above.
@@ -53,11 +55,12 @@ Someone with no seat in a partnership gets the same refusal from every query and
 - That a cutting isn't recorded again with the same date, volume and note. With another note it is, so only its reader can tell that it's the same timber.
 - That a side can't cancel the other's invitations or change its name.
 - That an invitation goes by the caller's own address, that an invitee sees only the details, and that one partnership's people and invitations don't show in another's replies.
+- That each signature is shown with its signer's address, and that no other reply tells an outsider which addresses are in a partnership.
 - That each check in `State.rules` refuses a change that breaks it.
 - Accounts and their roles, mail, the page's figures, lists and drawings, and its warnings when terms change as they're being read.
 - Races, stale screens, lost replies, crashes, and a logbook that's filled to its limits. Only some orders of each race and some of the possible faults are tried.
 
-The app tells accounts apart, and not people, so a founder with two addresses can sign for both sides. NOTES.md has that among its open questions. No native speaker has read the Portuguese.
+No native speaker has read the Portuguese.
 
 ## Finding your way
 Start at share/standing.stet for the arithmetic, src/entry.stet and src/logbook.stet for the data, src/access.stet for who may do what, and src/lawful.stet for all that a change may do to a logbook. The screens are in site/src/. After changing their words, run `stet build`, which lists what's missing from site/catalogs/pt-BR.json. After changing a saved type, run `stet accept`.

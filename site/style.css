@@ -91,6 +91,7 @@ fieldset[name=code] { display: contents }
 /* Entries */
 .signatures { color: var(--muted-foreground); font-size: 0.875rem; overflow-wrap: anywhere }
 .signatures p { margin: 0 }
+.address { color: var(--foreground); font: 0.8125rem / 1.5 var(--font-mono); overflow-wrap: anywhere }
 .change { padding: 0.1em 0.45em; border-radius: 4px; font-size: 0.8125rem }
 @media print { .no-print { display: none } }
 

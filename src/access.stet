@@ -1,6 +1,7 @@
 // Who may see and do what. Queries and mutations get their rows from these functions, and don't
 // test the user themselves.
 import calls { CallError }
+import server/members { Members }
 import server/private_rows { Private, Reader }
 import ../share/side { Side }
 import ./entry { Entry, Status }
@@ -127,6 +128,12 @@ fn status_refusal(status: Status) -> CallError? {
 pub fn Partner.active_seats(self, db: State) -> List<(Text, Seat)> {
   seats = db.seats.all().under(@partnership_id).map(row => (row.key().1, row.value()))
   seats.filter(((_, seat)) => seat.is_active)
+}
+
+// By user id. A seat is kept when its holder leaves, so this has everyone who has ever signed.
+pub fn Partner.addresses(self, db: State, accounts: Members) -> Map<Text, Text> {
+  keys = db.seats.all().under(@partnership_id).keys()
+  Map.of(keys, key => (key.1, state.address_of(accounts, key.1)))
 }
 
 // By email address.

@@ -45,9 +45,10 @@ test "the logbook can be downloaded as a spreadsheet" {
     unquoted = tab.downloads()[0].body.utf8_lossy().replace(`"`, "")
     lines = unquoted.lines()
     expect lines.size == 7 and lines[1].contains("Firebreaks (2028): 5. Felling (2033): 35.")
-    expect lines[4] == "4,Firebreaks (2028),2027-02-20,5,,,Grower,Ana,2027-03-01,Waiting,,,"
+    expect lines[4]
+      == "4,Firebreaks (2028),2027-02-20,5,,,Grower,Ana,ana@example.com,2027-03-01,Waiting,,,,"
     expect lines[6]
-      == "6,Cutting of 1,250.50 m³,2027-03-02,,1250.50,Ticket 7,Mill,Bruno,2027-03-03,Disputed,Ana,2027-03-03,It was 1305"
+      == "6,Cutting of 1,250.50 m³,2027-03-02,,1250.50,Ticket 7,Mill,Bruno,bruno@example.com,2027-03-03,Disputed,Ana,ana@example.com,2027-03-03,It was 1305"
   })
 }
 
@@ -104,6 +105,17 @@ test "a farmer sees the address that signed in her name, even after it has left"
 
     tab.click("Proposed terms")
     expect tab.texts(css(".signatures .address")) == ["bruno@example.com", "other@example.com"]
+  })
+}
+
+test "someone who is only invited sees no address" {
+  play(() => {
+    (Farm { id, ana, .. }, davi) = (farm_with_impostor(), joined("Davi"))
+    ana.send(Server.team.invite(id, :grower, email_of("davi")))
+    tab = davi.open_tab("/")
+    expect tab.is_visible("Accept") and not tab.screen().contains("@example.com")
+    expect davi.send(Server.team.list(id)) fails e and e.kind is :not_found
+    expect davi.send(Server.team.addresses(id)) fails e and e.kind is :not_found
   })
 }
 

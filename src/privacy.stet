@@ -4,6 +4,7 @@ import email { Email }
 import error
 import time { Date }
 import server/backend { Now, Tx, User }
+import server/members { Members }
 import ../share/side { Side }
 import ./agreement
 import ./answers { Reason }
@@ -21,6 +22,7 @@ import ./terms { Job, Terms }
 // Every export that takes a partnership's id, with its other arguments. Add a case for each new
 // one. `team.accept` and `team.decline` are left out, since they're for an invitee.
 pub type Query =
+  | addresses
   | agreement
   | entries
   | entry(Int)
@@ -48,6 +50,7 @@ pub type Mutation =
 // admin, an invitee and someone who has been removed.
 pub fn queries_refuse_outsiders(
   db: State,
+  accounts: Members,
   user: User,
   now: Now,
   id: Text,
@@ -56,7 +59,7 @@ pub fn queries_refuse_outsiders(
   claim result
 
   if has_seat(db, user.id, id) { return proof_only(true) }
-  says_nothing(() => ask(db, user, now, id, query))
+  says_nothing(() => ask(db, accounts, user, now, id, query))
 }
 
 pub fn mutations_refuse_outsiders(
@@ -87,8 +90,9 @@ fn says_nothing(call: fn() fails CallError | error.Error) -> ProofOnly<Bool> {
   proof_only(false)
 }
 
-fn ask(db: State, user: User, now: Now, id: Text, query: Query) {
+fn ask(db: State, accounts: Members, user: User, now: Now, id: Text, query: Query) {
   match query {
+    :addresses => _ = team.addresses_in(user, db, accounts, id)
     :agreement => _ = agreement.current(user, db, id)
     :entries => _ = entries.list(user, db, id)
     :entry(number) => _ = entries.one(user, db, id, number)
@@ -98,7 +102,7 @@ fn ask(db: State, user: User, now: Now, id: Text, query: Query) {
     :standing_on(day) => _ = cuttings.standing_on(user, db, id, day)
     :statement(number) => _ = cuttings.statement(user, db, now, id, number)
     :summary => _ = partnerships.one(user, db, now, id)
-    :team => _ = team.list(user, db, id)
+    :team => _ = team.team_of(user, db, accounts, id)
   }
 }
 

@@ -1,4 +1,4 @@
-// An entry as a screen shows it, with people's names in place of their ids.
+// An entry as a screen shows it, with people's names. `team.addresses` has their addresses.
 import time { Date }
 import ../share/side { Side }
 import ./access { Partner }
@@ -7,7 +7,7 @@ import ./entry { Entry, Signature, Status, Subject }
 import ./logbook { Logbook }
 import ./state { State }
 
-pub data Signer { name: Text, side: Side, day: Date }
+pub data Signer { user_id: Text, name: Text, side: Side, day: Date }
 
 pub data ShownEntry {
   key number: Int,
@@ -53,5 +53,6 @@ pub fn show(db: State, partner: Partner, number: Int, saved: Entry) -> ShownEntr
 }
 
 fn signer(db: State, signature: Signature) -> Signer {
-  Signer { name: account.name_of(db, signature.user_id), side: signature.side, day: signature.day }
+  Signature { user_id, side, day, .. } = signature
+  Signer { user_id, name: account.name_of(db, user_id), side, day }
 }

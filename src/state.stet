@@ -23,7 +23,7 @@ pub type UserName = Text
   where not it.is_blank() and it.char_count() <= 100, "Enter a name of up to 100 characters."
 
 pub type State {
-  // By user id. Show these to others, and not email addresses.
+  // By user id. People choose these themselves. Only their partners see their email addresses.
   pub names: store.Table<Text, UserName> = store.Table(),
 
   // By id, which is also the owner of each of the partnership's private rows.

@@ -2,6 +2,7 @@
 import calls { Seen }
 import email { Email }
 import server/backend { Tx, User }
+import server/members { Members }
 import ../share/side { Side }
 import ./access
 import ./account
@@ -9,15 +10,45 @@ import ./notices
 import ./partnership { Invitation, Profile, Seat }
 import ./state { database, State }
 
-pub data Person { key id: Text, name: Text, side: Side, is_you: Bool, may_remove: Bool }
+pub data Person {
+  key id: Text,
+  name: Text,
+  address: Text,
+  side: Side,
+  is_you: Bool,
+  may_remove: Bool,
+}
+
 pub data Invitee { key address: Text, side: Side, may_cancel: Bool }
 pub data Team { people: List<Person>, invitees: List<Invitee>, may_invite_to: List<Side> }
 
-export query list(user: User, db: State, id: Text) -> Team {
+// A query that reads the accounts can't take `db`, so src/privacy.stet can't call it. That calls
+// the function beneath instead, and these claims say that the query only passes on its answer.
+export query list(user: User, id: Text) -> Team {
+  claim if succeeds { team_of(user: user, id: id) returned result }
+  claim if fails { team_of(user: user, id: id) failed }
+
+  team_of(user, database.state(), database.members(), id)
+}
+
+// By user id, for each signature. It has those who have left too.
+export query addresses(user: User, id: Text) -> Map<Text, Text> {
+  claim if succeeds { addresses_in(user: user, id: id) returned result }
+  claim if fails { addresses_in(user: user, id: id) failed }
+
+  addresses_in(user, database.state(), database.members(), id)
+}
+
+pub fn addresses_in(user: User, db: State, accounts: Members, id: Str) -> Map<Text, Text> {
+  access.partner(db, user.id, id).addresses(db, accounts)
+}
+
+pub fn team_of(user: User, db: State, accounts: Members, id: Str) -> Team {
   partner = access.partner(db, user.id, id)
   people = partner.active_seats(db).map(((user_id, seat)) => Person {
     id: user_id,
     name: account.name_of(db, user_id),
+    address: state.address_of(accounts, user_id),
     side: seat.side,
     is_you: user_id == user.id,
     may_remove: partner.removal_refusal(db, seat) is none,

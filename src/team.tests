@@ -167,8 +167,8 @@ test "the grower invites the mill, and sees it arrive" with test_tabs {
     office.click("Accept")
     office.click("Sítio Boa Vista")
     expect office.is_visible("You act for the mill")
-    expect becomes_true(15s, () => tab.texts(css(".mill .person")) == ["Bruno"])
-    expect tab.texts(css(".grower .person")) == ["Ana"]
+    expect becomes_true(15s, () => tab.texts(css(".mill .person")) == ["Bruno bruno@example.com"])
+    expect tab.texts(css(".grower .person")) == ["Ana ana@example.com"]
     expect not tab.is_visible("Invite to the mill's side") and not tab.is_visible("Remove Bruno")
   })
 }

@@ -245,8 +245,10 @@
   "text: No.": "Nº",
   "text: Recorded on": "Registrado em",
   "text: Recorded by": "Registrado por",
+  "text: Recorded by (email)": "Registrado por (e-mail)",
   "text: Side": "Lado",
   "text: Closed by": "Encerrado por",
+  "text: Closed by (email)": "Encerrado por (e-mail)",
   "text: Closed on": "Encerrado em",
   "text: Reason": "Motivo",
   "text: Before the first job": "Antes do primeiro serviço",

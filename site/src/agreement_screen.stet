@@ -94,6 +94,7 @@ pub view TermsCard(
   heading: Str,
   entry: ShownEntry,
   earlier: Terms? = none,
+  addresses: Map<Text, Text> = Map(),
   children: view(),
   ...article,
 ) {
@@ -102,7 +103,7 @@ pub view TermsCard(
     <div class="row"><h2>{heading}</h2><StatusBadge status={entry.status}/></div>
     <TermsFigures terms={terms}/>
     <JobTable label={heading} rows={compare(terms.jobs, earlier?.jobs else terms.jobs)}/>
-    <Signatures entry={entry}/>
+    <Signatures entry={entry} addresses={addresses}/>
     children()
   </article>
 }

@@ -34,12 +34,26 @@ pub view StatusBadge(status: Status) {
   <span class="badge {tone(status)}">{words.status_name(status)}</span>
 }
 
-pub view Signatures(entry: ShownEntry) {
+// `addresses` are by user id. Without them, it shows only names.
+pub view Signatures(entry: ShownEntry, addresses: Map<Text, Text> = Map()) {
   <div class="signatures">
     <p>{say(:recorded(entry.recorded.name, entry.recorded.day))}</p>
+    <Address signer={entry.recorded} addresses={addresses}/>
     if entry.closed is not none { <p>{outcome(entry)}</p> }
+    <Address signer={named_in_outcome(entry)} addresses={addresses}/>
     if not entry.reason.is_empty() { <p class="danger">"“{entry.reason}”"</p> }
   </div>
+}
+
+// It has a line and a style of its own, so that a name can't pass for it.
+pub view Address(signer: Signer?, addresses: Map<Text, Text>) {
+  if signer is some(who) and addresses.get(who.user_id) is some(address) {
+    <div class="address">{address}</div>
+  }
+}
+
+pub fn named_in_outcome(entry: ShownEntry) -> Signer? {
+  if entry.status is :superseded { none } else { entry.closed }
 }
 
 pub fn outcome(entry: ShownEntry) -> Text {

@@ -8,14 +8,16 @@ import time { Date }
 import extra/data_table
 import ../../src/entries
 import ../../src/shown { ShownEntry }
+import ../../src/team
 import ./agreement_screen { TermsCard }
-import ./entry_views { StatusBadge }
+import ./entry_views { Address, StatusBadge }
 import ./logbook_sheet { logbook_sheet }
 import ./partnership_layout { PartnershipLayout }
 import ./words
 
 view LogbookScreen(id: Text) at "/partnerships/{id}/logbook" in PartnershipLayout {
   live book = await Server.entries.list(id)
+  live addresses = await Server.team.addresses(id)
 
   <title>{translate("Logbook")}</title>
   <header>
@@ -25,11 +27,11 @@ view LogbookScreen(id: Text) at "/partnerships/{id}/logbook" in PartnershipLayou
         {translate("All that either side has recorded. Nothing here is ever edited or removed.")}
       </p>
     </hgroup>
-    <button on.click={Files.download(File([logbook_sheet(@book)], "logbook.csv"))}>
+    <button on.click={Files.download(File([logbook_sheet(@book, @addresses)], "logbook.csv"))}>
       <Icon name={icons.download}/>{translate("Download a copy")}
     </button>
   </header>
-  <EntryTable id={id} book={@book}/>
+  <EntryTable id={id} book={@book} addresses={@addresses}/>
 }
 
 // The table sorts and searches these fields.
@@ -59,7 +61,7 @@ fn row_for(entry: ShownEntry) -> EntryRow {
   }
 }
 
-view EntryTable(id: Text, book: List<ShownEntry>) {
+view EntryTable(id: Text, book: List<ShownEntry>, addresses: Map<Text, Text>) {
   live columns = [
     data_table.column("title", translate("Entry"), cell_class: "wrap", also_shows: ["detail"]),
     data_table.column("number", translate("No."), cell_class: "wide-only"),
@@ -89,11 +91,13 @@ view EntryTable(id: Text, book: List<ShownEntry>) {
           <span class="side-tag {entry.recorded.side.name}">{row.side}</span> <small>
             {row.name}
           </small>
+          <Address signer={entry.recorded} addresses={addresses}/>
         }
         else => {
           <StatusBadge status={entry.status}/>
           if entry.closed is some(signer) {
             <small>"{signer.name}, {locale.date(signer.day)}"</small>
+            <Address signer={signer} addresses={addresses}/>
           }
           if not row.reason.is_empty() { <small>"“{row.reason}”"</small> }
         }
@@ -117,9 +121,14 @@ view EarlierTermsScreen(
   number: Int,
 ) at "/partnerships/{id}/logbook/{number}" in PartnershipLayout {
   live proposal = await Server.entries.one(id, number)
+  live addresses = await Server.team.addresses(id)
   live title = words.entry_title(@proposal.subject)
 
   <title>{@title}</title>
   <h1>{@title}</h1>
-  <TermsCard heading={locale.date(@proposal.recorded.day, :long)} entry={@proposal}/>
+  <TermsCard
+    heading={locale.date(@proposal.recorded.day, :long)}
+    entry={@proposal}
+    addresses={@addresses}
+  />
 }

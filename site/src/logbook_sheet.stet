@@ -7,18 +7,33 @@ import ../../src/shown { ShownEntry }
 import ../../src/terms { Terms }
 import ./words
 
-pub fn logbook_sheet(entries: [ShownEntry]) -> Text {
+pub fn logbook_sheet(entries: [ShownEntry], addresses: Map<Text, Text>) -> Text {
   // Where a comma comes before the decimals, as in Brazil, a spreadsheet expects semicolons.
   var sheet = csv.Writer.for_people(if locale.decimal_mark() == "," { ';' } else { ',' })
   sheet.write_row([
-    translate("No."), translate("Entry"), translate("Date"), translate("Points"), "m³",
-    translate("Note"), translate("Side"), translate("Recorded by"), translate("Recorded on"),
-    translate("Status"), translate("Closed by"), translate("Closed on"), translate("Reason"),
+    translate("No."),
+    translate("Entry"),
+    translate("Date"),
+    translate("Points"),
+    "m³",
+    translate("Note"),
+    translate("Side"),
+    translate("Recorded by"),
+    translate("Recorded by (email)"),
+    translate("Recorded on"),
+    translate("Status"),
+    translate("Closed by"),
+    translate("Closed by (email)"),
+    translate("Closed on"),
+    translate("Reason"),
   ])
   for entry in entries {
     sheet.write_cell("{entry.number}")
     sheet.write_cell(words.entry_title(entry.subject))
-    for cell in subject_cells(entry.subject) + signature_cells(entry) { sheet.write_cell(cell) }
+    for cell in subject_cells(entry.subject) + signature_cells(entry, addresses) {
+      sheet.write_cell(cell)
+    }
+
     sheet.end_row()
   }
 
@@ -44,13 +59,15 @@ fn spell_out(terms: Terms) -> Text {
   "{words.basis(terms)}. {jobs.join(". ")}."
 }
 
-fn signature_cells(entry: ShownEntry) -> List<Text> {
+fn signature_cells(entry: ShownEntry, addresses: Map<Text, Text>) -> List<Text> {
   [
     words.side_name(entry.recorded.side),
     entry.recorded.name,
+    addresses.get(entry.recorded.user_id) else "",
     "{entry.recorded.day}",
     words.status_name(entry.status),
     entry.closed?.name else "",
+    addresses.get(entry.closed?.user_id else "") else "",
     entry.closed.map(signer => "{signer.day}") else "",
     entry.reason,
   ]

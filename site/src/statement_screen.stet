@@ -7,8 +7,9 @@ import ../../share/side { Side }
 import ../../src/cuttings { Statement }
 import ../../src/partnerships
 import ../../src/shown { ShownEntry }
+import ../../src/team
 import ./division_views { DivisionCautions, DivisionFigures }
-import ./entry_views { EntryButtons, Signatures, StatusBadge }
+import ./entry_views { Address, EntryButtons, Signatures, StatusBadge }
 import ./partnership_layout { PartnershipLayout }
 import ./words
 
@@ -24,6 +25,7 @@ view StatementScreen(
 ) at "/partnerships/{id}/cuttings/{number}" in PartnershipLayout {
   live summary = await Server.partnerships.one(id)
   live statement = await Server.cuttings.statement(id, number)
+  live addresses = await Server.team.addresses(id)
   live divided = @statement.divided
   live title = words.entry_title(@divided.entry.subject)
 
@@ -43,7 +45,7 @@ view StatementScreen(
       <DivisionFigures standing={@divided.standing} division={@divided.division}/>
       <DivisionCautions divided={@divided}/>
     }
-    <Signatures entry={@divided.entry}/>
+    <Signatures entry={@divided.entry} addresses={@addresses}/>
     <EntryButtons id={id} entry={@divided.entry}/>
   </div>
   <section>
@@ -53,21 +55,33 @@ view StatementScreen(
       <p>{say(:basis(held.grower_points(), held.total_points(), held.minimum_share))}</p>
     </hgroup>
     <div class="halves">
-      <SideWork side={:grower} party={@summary.profile.grower} statement={@statement}/>
-      <SideWork side={:mill} party={@summary.profile.mill} statement={@statement}/>
+      <SideWork
+        side={:grower}
+        party={@summary.profile.grower}
+        statement={@statement}
+        addresses={@addresses}
+      />
+      <SideWork
+        side={:mill}
+        party={@summary.profile.mill}
+        statement={@statement}
+        addresses={@addresses}
+      />
     </div>
   </section>
   if not @statement.left_out.is_empty() {
     <section class="left-out">
       <h2>{translate("Done, but not confirmed by this date")}</h2>
       <ul class="list">
-        for entry in @statement.left_out { <WorkLine entry={entry} names_side/> }
+        for entry in @statement.left_out {
+          <WorkLine entry={entry} addresses={@addresses} names_side/>
+        }
       </ul>
     </section>
   }
 }
 
-view SideWork(side: Side, party: Str, statement: Statement) {
+view SideWork(side: Side, party: Str, statement: Statement, addresses: Map<Text, Text>) {
   live held = statement.divided.standing
 
   <div class="card stack side-card {side.name}">
@@ -76,7 +90,9 @@ view SideWork(side: Side, party: Str, statement: Statement) {
       if side is :grower {
         <li><div>{translate("The land")}</div><span class="number">{@held.land}</span></li>
       }
-      for entry in statement.counted if entry.recorded.side == side { <WorkLine entry={entry}/> }
+      for entry in statement.counted if entry.recorded.side == side {
+        <WorkLine entry={entry} addresses={addresses}/>
+      }
       <li>
         <div><strong>{translate("Total")}</strong></div>
         <strong class="number">
@@ -87,7 +103,7 @@ view SideWork(side: Side, party: Str, statement: Statement) {
   </div>
 }
 
-view WorkLine(entry: ShownEntry, names_side: Bool = false) {
+view WorkLine(entry: ShownEntry, addresses: Map<Text, Text>, names_side: Bool = false) {
   :work(work) = entry.subject else return
 
   <li>
@@ -97,6 +113,7 @@ view WorkLine(entry: ShownEntry, names_side: Bool = false) {
         {words.job_name(work.job)}
       </span>
       <small>{entry_views.outcome(entry)}</small>
+      <Address signer={entry_views.named_in_outcome(entry)} addresses={addresses}/>
       if not entry.reason.is_empty() { <small>"“{entry.reason}”"</small> }
     </div>
     <span class="number">{work.job.points}</span>
