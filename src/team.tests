@@ -1,9 +1,10 @@
 import tasks
 import test_tabs { css }
 import server/scenarios { TestClient, becomes_true, move_clock }
-import ./account { joined }
+import ./account { joined, signed_in }
 import ./main { play }
 import ./partnerships { boa_vista }
+import ./people
 
 with scenarios
 
@@ -144,6 +145,62 @@ test "a partnership can be abandoned before the other side comes, which ends its
     ana.send(Server.team.remove(id, own_id(ana, id)))
     expect ana.send(Server.partnerships.mine()).is_empty()
     expect bruno.send(Server.team.my_invitations()).is_empty()
+  })
+}
+
+// ## Disabled accounts
+
+fn set_disabled(user_id: Str, is_disabled: Bool) {
+  signed_in("admin").send(Server.people.set_disabled(user_id, is_disabled))
+}
+
+test "a disabled account's invitation isn't offered or accepted until it's enabled again" {
+  play(() => {
+    (Farm { id, ana, bruno }, zeca) = (new_farm(), joined("Zeca"))
+    carla = brought_in(bruno, id, :mill, "Carla")
+    carla_id = own_id(carla, id)
+    carla.send(Server.team.invite(id, :mill, email_of("zeca")))
+    set_disabled(carla_id, true)
+    accepting = Server.team.accept(id, Seen.of(Side.mill))
+    expect zeca.send(Server.team.my_invitations()).is_empty()
+    expect zeca.send(accepting) fails e and e.message == "That invitation is no longer open."
+
+    _ = brought_in(ana, id, :grower, "Davi")  // This clears out the invitations that have lapsed.
+    set_disabled(carla_id, false)
+    expect zeca.send(Server.team.my_invitations()).map(it => it.id) == [id]
+    zeca.send(accepting)
+  })
+}
+
+test "a disabled colleague is marked, and can be removed but not left alone" with test_tabs {
+  play(() => {
+    Farm { id, ana, bruno } = new_farm()
+    carla_id = own_id(brought_in(bruno, id, :mill, "Carla"), id)
+    set_disabled(carla_id, true)
+    expect bruno.send(Server.team.remove(id, own_id(bruno, id))) fails e
+      and e.message == "Your side needs at least one person. Invite someone else first."
+    for person in [ana, bruno] {
+      tab = person.open_tab("/partnerships/{id}/people")
+      expect tab.texts(css(".mill .person"))
+        == ["Bruno bruno@example.com", "Carla Disabled carla@example.com"]
+      expect not tab.is_visible("Leave this partnership")
+    }
+
+    bruno.send(Server.team.remove(id, carla_id))
+    expect ana.send(Server.team.list(id)).people.map(it => it.name) == ["Ana", "Bruno"]
+  })
+}
+
+test "a side whose people are all disabled still chooses its own" {
+  play(() => {
+    Farm { id, ana, bruno } = new_farm()
+    for person in [brought_in(bruno, id, :mill, "Carla"), bruno] {
+      set_disabled(own_id(person, id), true)
+    }
+
+    expect ana.send(Server.team.list(id)).may_invite_to == [:grower]
+    expect ana.send(Server.team.invite(id, :mill, email_of("zeca"))) fails e
+      and e.message == "The other side chooses its own people."
   })
 }
 
