@@ -52,6 +52,30 @@ fn keeps_both_sides(before: State, after: State) -> Bool {
   })
 }
 
+// By `seats_properly`, anyone but a founder joins by the invitation to their own `address`.
+fn joins_by_able_host(
+  before: State,
+  after: State,
+  accounts: members.Members,
+  address: Str,
+) -> Bool {
+  after.seats.all_changes(before.seats, ((id, _), _, changed) => {
+    if changed?.is_active != true or not before.partnerships.has(id) { return true }
+    invitation = before.invitations.get((id, address)) else return false
+    accounts.get(invitation.invited_by)?.disabled != true
+  })
+}
+
+// Nobody could sign for such a side, or let anyone in to it.
+fn leaves_a_stand_in(before: State, after: State, accounts: members.Members) -> Bool {
+  after.seats.all_changes(before.seats, ((id, holder_id), _, changed) => {
+    seat = changed else return false
+    seat.is_active
+      or after.has_stand_in(accounts, id, seat.side, holder_id)
+      or before.people_on(id, seat.side.other()) == 0
+  })
+}
+
 // A partnership is never removed, or `seats_properly` would let anyone in as its founder. An
 // invitee may accept or decline, which removes invitations.
 fn describes_own(before: State, after: State, user_id: Str, address: Str) -> Bool {

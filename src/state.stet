@@ -149,6 +149,31 @@ pub fn address_of(accounts: members.Members, user_id: Str) -> Text {
   (accounts.get(user_id)?.name else "").lower_ascii()
 }
 
+pub fn is_disabled(accounts: members.Members, user_id: Str) -> Bool {
+  accounts.get(user_id)?.disabled == true
+}
+
+// Whether the side has someone besides this person, whose account isn't disabled.
+pub fn State.has_stand_in(
+  self,
+  accounts: members.Members,
+  partnership_id: Str,
+  side: Side,
+  user_id: Str,
+) -> Bool {
+  claim result == any other_id: Text {
+    other_id != user_id
+      and is_seated(@seats.row((partnership_id, other_id)), side)
+      and accounts.get(other_id)?.disabled != true
+  }
+
+  @seats
+    .all_with_key(it => it.side, (partnership_id, side.name))
+    .keys()
+    .any(key => key.1 != user_id and not is_disabled(accounts, key.1))
+}
+
+// This counts those who are disabled, since they keep their seats.
 pub fn State.people_on(self, partnership_id: Str, side: Side) -> Int {
   claim (result > 0) == @has_anyone(partnership_id, side)
 
@@ -261,6 +286,14 @@ pub State is saved_state.Stored {
     kept_both_sides =
       tx.keeps_rule("a side isn't emptied once the other has come", keeps_both_sides(before, after))
     proved require kept_both_sides
+
+    has_able_host = joins_by_able_host(before, after, tx.members, address)
+    kept_hosts = tx.keeps_rule("nobody gets in by a disabled account's invitation", has_able_host)
+    proved require kept_hosts
+
+    has_stand_ins = leaves_a_stand_in(before, after, tx.members)
+    kept_stand_ins = tx.keeps_rule("a side isn't left to disabled accounts", has_stand_ins)
+    proved require kept_stand_ins
 
     kept_profiles = tx.keeps_rule(
       "only its own people change a partnership",

@@ -64,7 +64,11 @@ fn broken_by_confirming(take before: State, subject: Subject) -> Text {
 }
 
 fn broken_from(before: State, user_id: Str, role: Int, make_edit: fn(edit State)) -> Text {
-  var after = copy before, tx = saved_state.fake_tx(user_id, Moment.epoch(), role)
+  broken_in(saved_state.fake_tx(user_id, Moment.epoch(), role), before, make_edit)
+}
+
+fn broken_in(take tx: saved_state.Tx, before: State, make_edit: fn(edit State)) -> Text {
+  var after = copy before
   make_edit(edit after)
   saved_state.run_rules(before, after, edit tx)
   if tx.broken_rule is some(rule) { "{rule.text()}" } else { "" }
@@ -141,6 +145,35 @@ test "people join by invitation, and only their side removes them" {
 
   expect broken_by("bruno", db => db.seats.put(("p", "carla"), removed)) == ""
   expect broken_by("ana", db => db.seats.put(("p", "carla"), removed)) == rule
+}
+
+// Seats another person at the mill, with a real account, and returns their id.
+fn add_colleague(edit db: State, edit tx: saved_state.Tx, is_shut_out: Bool) -> Text {
+  id = members.add_account(edit tx, "eva@example.com", members.no_password(), database).id
+  if is_shut_out {
+    members.disable(edit tx, id, members.allowed_by_app(), database)
+  }
+
+  db.seats.insert(("p", id), seat_on(:mill))
+  id
+}
+
+test "nobody gets in by a disabled account's invitation" {
+  (is_shut_out, broken) =
+    each((false, ""), (true, "nobody gets in by a disabled account's invitation"))
+  var before = sample_state(), tx = saved_state.fake_tx("zeca", Moment.epoch())
+  invited_by = add_colleague(edit before, edit tx, is_shut_out)
+  before.invitations.put(("p", ""), Invitation { side: :mill, invited_by })
+  expect broken_in(tx, before, db => db.seats.put(("p", "zeca"), new_seat_on(:mill))) == broken
+}
+
+test "a side isn't left to disabled accounts" {
+  (is_shut_out, broken) = each((false, ""), (true, "a side isn't left to disabled accounts"))
+  var before = sample_state(), tx = saved_state.fake_tx("bruno", Moment.epoch())
+  before.seats.remove(("p", "carla"))
+  _ = add_colleague(edit before, edit tx, is_shut_out)
+  leaving = Seat { ..seat_on(:mill), is_active: false }
+  expect broken_in(tx, before, db => db.seats.put(("p", "bruno"), leaving)) == broken
 }
 
 test "whoever joins comes after the rest" {
