@@ -1,7 +1,6 @@
 # Notes
 
 ## Open questions
-- **Should a disabled account still act for its side?** It counts as one of that side's people, and its invitations stay open.
 - **Should mail be limited?** One side can send the other up to 2,000 mails by recording and withdrawing.
 - **Can a confirmed mistake be corrected?** No, not even if both sides want to. The page asks before each confirmation, and says what's being signed.
 
@@ -29,11 +28,14 @@ A partnership has two sides, the grower and the mill, and each has one or more p
 12. Only a partnership's own people can see or change it.
 13. Nothing that either side does later takes work off the list of a cutting at the end of whose day it was waiting.
 14. Nobody outside a partnership learns its people's addresses from it.
+15. Nobody gets in by a disabled account's invitation.
 
 ## Other rules
 - An invitation lapses when its sender is removed. One to the other side also lapses as soon as anyone joins that side.
-- An address has one invitation to a partnership at a time. If the other side has invited it, that has to be declined first.
+- An address has one invitation to a partnership at a time. If the other side has invited it, that has to be canceled or declined first.
 - At the mill anyone can remove a colleague.
+- While an account is disabled, its invitations aren't offered, mailed or accepted. They stay listed, can be canceled or declined, and work again once it's enabled.
+- A disabled account is marked in the list of people, and doesn't count as the person whom a side must keep. It keeps its seat, so the other side still can't invite anyone to that side.
 - Every date is Brasília's (UTC−3), wherever the reader is.
 - A new proposal replaces the one that's waiting, whichever side made it. Terms list up to 200 jobs, and no two in one year have the same name.
 - If the terms change while someone is reading a proposal or writing one, they have to say that they've read them again before they can confirm or send.

@@ -10,11 +10,11 @@ To try it, create an account with the code that's printed, start a partnership, 
 
 ## Limits to know before you rely on it
 - **The app can't know who owns an address, so nobody vouches for anyone.** A founder with two addresses can sign for both sides, under any names. So each person's email address is in the list of people, and with each signature on a statement, in the logbook and in its download, even after they have left. Check those against addresses that you know. Only that partnership's own people see them there.
-- **If you're a farmer, and find a stranger on the grower's side ahead of you, leave and start the partnership yourself.** You can't remove someone who was there before you, and they can remove you. If they've gone and you can't leave, sign nothing more there, and start your own all the same.
+- **If you're a farmer, and find a stranger on the grower's side ahead of you, leave and start the partnership yourself.** You can't remove someone who was there before you, and they can remove you. If they've gone or been disabled, and you can't leave, sign nothing more there, and start your own all the same.
 - **Silence is never a yes.** Work counts from the day that the other side confirms it, so work that's left waiting misses a cutting.
 - **There's no arbiter.** If both sides claim a job, it earns nothing until one confirms the other's claim, or both claims are ended and they amend the agreement to split it in two.
 - **A job that nobody has done earns nothing.** Shares go by the points earned so far, so the grower starts with the whole crop, by the land's points.
-- **Give each side two people.** Once both sides have come, a side's last person can't leave. If they're lost, nobody can let someone in for that side, not even an admin.
+- **Give each side two people.** Once both sides have come, a side's last person can't leave, and a disabled account doesn't count as another. If they're lost or disabled, nobody can let someone in for that side, not even an admin.
 - **Each side can write 2,000 entries,** of which 100 can be proposals. Those that were disputed or withdrawn count too. With an entry for each truckload of 54 m³, that's about 100,000 m³.
 
 ## What's proved
@@ -26,6 +26,7 @@ These hold for every mutation, including any that's added later. `State.rules` i
 - No entry is edited or removed, and an answer is final. Each is signed with the caller's own account and side, and the server's time and its date in Brasília.
 - No job or cutting is dated later than that, and no cutting is dated before terms were agreed.
 - Nobody changes sides. People join only by founding or by invitation, a side that has someone chooses its own people, and neither side is emptied once both have come.
+- Nobody gets in by a disabled account's invitation. Once both sides have come, nobody leaves or is removed unless their side keeps someone whose account isn't disabled.
 - Whoever joins comes after those who are there, whatever the clock does, and nobody removes someone who was on the grower's side before them.
 - A partnership is never removed, and only its own people change its details or invite to it.
 

@@ -151,7 +151,7 @@ pub fn Partner.check_may_invite(self, db: State, side: Side) {
   }
 }
 
-pub fn Partner.removal_refusal(self, db: State, seat: Seat) -> CallError? {
+pub fn Partner.removal_refusal(self, db: State, accounts: Members, user_id: Str, seat: Seat) -> CallError? {
   if seat.side != @side {
     return calls.forbidden("The other side chooses its own people.")
   }
@@ -164,26 +164,32 @@ pub fn Partner.removal_refusal(self, db: State, seat: Seat) -> CallError? {
 
   // Until the other side has come, a partnership that was started by mistake can be abandoned.
   if db.people_on(@partnership_id, @side.other()) == 0 { return none }
-  if db.people_on(@partnership_id, @side) > 1 { return none }
+  if db.has_stand_in(accounts, @partnership_id, @side, user_id) { return none }
   calls.forbidden("Your side needs at least one person. Invite someone else first.")
 }
 
-pub fn Partner.seat_to_remove(self, db: State, user_id: Str) -> Seat {
+pub fn Partner.seat_to_remove(self, db: State, accounts: Members, user_id: Str) -> Seat {
   seat = db.seats.get((@partnership_id, user_id)) else fail calls.not_found()
-  if @removal_refusal(db, seat) is some(refusal) { fail refusal }
+  if @removal_refusal(db, accounts, user_id, seat) is some(refusal) { fail refusal }
   seat
 }
 
-pub fn open_invitation(db: State, partnership_id: Str, address: Str) -> Invitation {
-  db.open_invitation(partnership_id, address)
-    else fail calls.not_found("That invitation is no longer open.")
+// While its sender is disabled, an invitation stays saved, but isn't offered.
+pub fn offered_invitation(db: State, accounts: Members, partnership_id: Str, address: Str) -> Invitation? {
+  invitation = try db.open_invitation(partnership_id, address)
+  if state.is_disabled(accounts, invitation.invited_by) { none } else { invitation }
 }
 
-// Someone who is invited sees the partnership's profile, and nothing else of it.
-pub fn profile_for_invitee(db: State, partnership_id: Str, address: Str) -> Profile? {
-  claim if result is not none { db.invitations.row((partnership_id, address)) is not none }
+pub fn no_longer_open() -> CallError { calls.not_found("That invitation is no longer open.") }
 
-  _ = try db.open_invitation(partnership_id, address)
+// Someone who is invited sees the partnership's profile, and nothing else of it.
+pub fn profile_for_invitee(db: State, accounts: Members, partnership_id: Str, address: Str) -> Profile? {
+  claim if result is not none {
+    db.invitations.row((partnership_id, address)) is some(sent)
+      and accounts.get(sent.invited_by)?.disabled != true
+  }
+
+  _ = try offered_invitation(db, accounts, partnership_id, address)
   stored = try db.partnerships.get(partnership_id)
   stored.read(private_rows.read_as(partnership_id))?.profile
 }

@@ -68,14 +68,16 @@ pub fn send_all() {
   })
 }
 
-// Its reader may have been removed, or their invitation canceled, while the relay was down.
+// Its reader may have been removed, or their invitation canceled or its sender disabled, while
+// the relay was down.
 fn is_still_wanted(notice: Notice) -> Bool {
-  db = database.state()
+  (db, accounts) = (database.state(), database.members())
   if notice.occasion is :invited {
-    return db.open_invitation(notice.partnership_id, notice.address) is not none
+    return access.offered_invitation(db, accounts, notice.partnership_id, notice.address)
+      is not none
   }
 
-  member = database.members().by_name(notice.address) else return false
+  member = accounts.by_name(notice.address) else return false
   not member.disabled and db.side_of(notice.partnership_id, member.id) is not none
 }
 

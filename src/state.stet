@@ -167,10 +167,11 @@ pub fn State.has_stand_in(
       and accounts.get(other_id)?.disabled != true
   }
 
-  @seats
-    .all_with_key(it => it.side, (partnership_id, side.name))
-    .keys()
-    .any(key => key.1 != user_id and not is_disabled(accounts, key.1))
+  for row in @seats.all_with_key(it => it.side, (partnership_id, side.name)) {
+    if row.key().1 != user_id and not is_disabled(accounts, row.key().1) { return true }
+  }
+
+  false
 }
 
 // This counts those who are disabled, since they keep their seats.

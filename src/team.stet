@@ -16,6 +16,7 @@ pub data Person {
   address: Text,
   side: Side,
   is_you: Bool,
+  is_disabled: Bool,
   may_remove: Bool,
 }
 
@@ -51,7 +52,8 @@ pub fn team_of(user: User, db: State, accounts: Members, id: Str) -> Team {
     address: state.address_of(accounts, user_id),
     side: seat.side,
     is_you: user_id == user.id,
-    may_remove: partner.removal_refusal(db, seat) is none,
+    is_disabled: state.is_disabled(accounts, user_id),
+    may_remove: partner.removal_refusal(db, accounts, user_id, seat) is none,
   })
 
   invitees = partner.invitations(db).map(((address, invitation)) => Invitee {
@@ -87,15 +89,14 @@ export mutation invite(edit db: State, edit tx: Tx, id: Text, side: Side, email:
 
 export mutation cancel_invitation(user: User, edit db: State, id: Text, address: Text) {
   partner = access.partner(db, user.id, id)
-  invitation = db.invitations.get((id, address))
-    else fail calls.not_found("That invitation is no longer open.")
+  invitation = db.invitations.get((id, address)) else fail access.no_longer_open()
   partner.check_may_invite(db, invitation.side)
   db.invitations.remove((id, address))
 }
 
 // Their entries and answers stay in the logbook.
 export mutation remove(edit db: State, edit tx: Tx, id: Text, user_id: Text) {
-  seat = access.partner(db, tx.user_id, id).seat_to_remove(db, user_id)
+  seat = access.partner(db, tx.user_id, id).seat_to_remove(db, tx.members, user_id)
   db.seats.put((id, user_id), Seat { ..seat, is_active: false })
   drop_lapsed_invitations(edit db, id)
 }
@@ -106,21 +107,22 @@ export mutation remove(edit db: State, edit tx: Tx, id: Text, user_id: Text) {
 pub data Offer { key id: Text, profile: Profile, side: Side, invited_by: Text }
 
 export query my_invitations(user: User) -> List<Offer> {
-  db = database.state()
-  address = state.address_of(database.members(), user.id)
-  access.ids_inviting(db, address).filter_map(id => offer(db, id, address))
+  (db, accounts) = (database.state(), database.members())
+  address = state.address_of(accounts, user.id)
+  access.ids_inviting(db, address).filter_map(id => offer(db, accounts, id, address))
 }
 
-fn offer(db: State, id: Str, address: Str) -> Offer? {
-  Invitation { side, invited_by } = try db.open_invitation(id, address)
-  profile = try access.profile_for_invitee(db, id, address)
+fn offer(db: State, accounts: Members, id: Str, address: Str) -> Offer? {
+  Invitation { side, invited_by } = try access.offered_invitation(db, accounts, id, address)
+  profile = try access.profile_for_invitee(db, accounts, id, address)
   Offer { id, profile, side, invited_by: account.name_of(db, invited_by) }
 }
 
 // A side is for good, so this takes the one that they were shown.
 export mutation accept(edit db: State, edit tx: Tx, id: Text, side: Seen<Side>) {
   address = state.address_of(tx.members, tx.user_id)
-  invitation = access.open_invitation(db, id, address)
+  invitation =
+    access.offered_invitation(db, tx.members, id, address) else fail access.no_longer_open()
   side.check_unchanged(invitation.side)
   if db.seats.get((id, tx.user_id)) is some(seat) and seat.side != invitation.side {
     fail calls.forbidden("Nobody can act for both sides.")
@@ -133,7 +135,7 @@ export mutation accept(edit db: State, edit tx: Tx, id: Text, side: Seen<Side>) 
 
 export mutation decline(edit db: State, edit tx: Tx, id: Text) {
   address = state.address_of(tx.members, tx.user_id)
-  _ = access.open_invitation(db, id, address)
+  if db.open_invitation(id, address) is none { fail access.no_longer_open() }
   db.invitations.remove((id, address))
 }
 

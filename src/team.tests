@@ -172,6 +172,29 @@ test "a disabled account's invitation isn't offered or accepted until it's enabl
   })
 }
 
+test "an invitation can still be declined while its sender is disabled" {
+  play(() => {
+    (Farm { id, ana, bruno }, zeca) = (new_farm(), joined("Zeca"))
+    bruno.send(Server.team.invite(id, :mill, email_of("zeca")))
+    set_disabled(own_id(bruno, id), true)
+    zeca.send(Server.team.decline(id))
+    expect ana.send(Server.team.list(id)).invitees.is_empty()
+  })
+}
+
+test "two colleagues who leave at once don't leave their side to a third who is disabled" {
+  play(() => {
+    Farm { id, ana, bruno } = new_farm()
+    set_disabled(own_id(brought_in(bruno, id, :mill, "Davi"), id), true)
+    colleagues = [brought_in(bruno, id, :mill, "Carla"), bruno]
+    leaving = colleagues.map(person => Server.team.remove(id, own_id(person, id)))
+    replies = simulate(only: [], () => tasks.map_index(2, i => colleagues[i].post_call(leaving[i])))
+    expect replies.map(reply => reply.status()).sorted() == [200, 403]
+    mill = ana.send(Server.team.list(id)).people.filter(it => it.side is :mill)
+    expect mill.map(it => it.is_disabled).sorted() == [false, true]
+  })
+}
+
 test "a disabled colleague is marked, and can be removed but not left alone" with test_tabs {
   play(() => {
     Farm { id, ana, bruno } = new_farm()

@@ -276,6 +276,7 @@
   "text: Invite": "Convidar",
   "text: Invited": "Convite enviado",
   "text: Enable": "Ativar",
+  "text: Disabled": "Conta desativada",
   "text: Disable": "Desativar",
   "text: Delete": "Excluir",
   "text: member": "membro",

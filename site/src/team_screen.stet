@@ -71,7 +71,11 @@ view PersonRow(id: Text, person: Person) {
 
   <li>
     <Avatar name={person.name}/>
-    <div class="person">{person.name}<div class="address">{person.address}</div></div>
+    <div class="person">
+      {person.name}
+      if person.is_disabled { " " <span class="badge">{translate("Disabled")}</span> }
+      <div class="address">{person.address}</div>
+    </div>
     if person.may_remove {
       <button class="ghost small" aria-label={@label} on.click={await remove()}>{@verb}</button>
     }
