@@ -62,3 +62,31 @@ test "entries that pile up on one day bring one mail" {
     expect since.outgoing_calls("MAIL ana@example.com").size == 2
   })
 }
+
+// For each mail to them, in order, whether it says that no more will come that day.
+fn last_warnings(name: Str, since: Checkpoint) -> List<Bool> {
+  wait(5s)
+  mails = since.outgoing_calls("MAIL {name}@example.com")
+  List.filled_by(mails.size, at => last_as_reply(mails[..at + 1]).body.contains("No more"))
+}
+
+test "30 loads that are withdrawn or confirmed as they come bring five mails that day" {
+  play(() => {
+    (Farm { id, ana, bruno }, is_withdrawn) = (signed_farm(), each(true, false))
+    wait(5s)
+    since = checkpoint()
+    for load in 1..=30 {
+      bruno.send(measuring(id, "2027-03-01", 54, "Truck {load}"))
+      if is_withdrawn {
+        bruno.send(Server.answers.withdraw(id, load + 1))
+      } else {
+        ana.send(Server.answers.confirm(id, load + 1))
+      }
+    }
+
+    expect last_warnings("ana", since) == [false, false, false, false, true]
+    move_clock(24h)
+    bruno.send(measuring(id, "2027-03-02", 54))
+    expect last_warnings("ana", since) == [false, false, false, false, true, false]
+  })
+}
