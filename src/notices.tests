@@ -1,9 +1,15 @@
+import calls { Seen }
+import tasks
 import server/scenarios { Checkpoint, checkpoint, last_as_reply, move_clock, wait }
-import ./agreement { signed_farm }
+import ../share/side { Side }
+import ./agreement { proposing, sample_terms, signed_farm }
 import ./answers
 import ./cuttings { measuring }
 import ./main { play }
+import ./model { Verdict }
+import ./partnerships { boa_vista }
 import ./team { Farm, brought_in, email_of, new_farm, own_id }
+import ./entries
 
 with scenarios
 
@@ -66,8 +72,7 @@ test "entries that pile up on one day bring one mail" {
 // For each mail to them, in order, whether it says that no more will come that day.
 fn last_warnings(name: Str, since: Checkpoint) -> List<Bool> {
   wait(5s)
-  mails = since.outgoing_calls("MAIL {name}@example.com")
-  List.filled_by(mails.size, at => last_as_reply(mails[..at + 1]).body.contains("No more"))
+  since.outgoing_calls("MAIL {name}@example.com").map(it => it.contains("No more"))
 }
 
 test "30 loads that are withdrawn or confirmed as they come bring five mails that day" {
@@ -88,5 +93,84 @@ test "30 loads that are withdrawn or confirmed as they come bring five mails tha
     move_clock(24h)
     bruno.send(measuring(id, "2027-03-02", 54))
     expect last_warnings("ana", since) == [false, false, false, false, true, false]
+  })
+}
+
+// Ana and Bruno's second partnership, with terms agreed.
+fn another_farm(farm: Farm) -> Farm {
+  id = farm.ana.send(Server.partnerships.start(:grower, boa_vista()))
+  farm.ana.send(Server.team.invite(id, :mill, email_of("bruno")))
+  farm.bruno.send(Server.team.accept(id, Seen.of(Side.mill)))
+  _ = farm.ana.send(proposing(id, none, sample_terms()))
+  farm.bruno.send(Server.answers.confirm(id, 1))
+  Farm { ..farm, id }
+}
+
+// A side records a load, and its wait is ended at once.
+data Load { is_at_second_farm: Bool, side: Side, verdict: Verdict }
+type Loads = List<Load> where 10 <= it.size <= 16
+
+fn haul(farm: Farm, load: Load) {
+  Farm { id, ana, bruno } = farm
+  (writer, reader) = if load.side is :grower { (ana, bruno) } else { (bruno, ana) }
+  number = writer.send(Server.entries.list(id)).size + 1
+  writer.send(measuring(id, "2027-03-01", 54, "Truck {number}"))
+  match load.verdict {
+    :confirm => reader.send(Server.answers.confirm(id, number))
+    :dispute => reader.send(Server.answers.dispute(id, number, "No"))
+    :withdraw => writer.send(Server.answers.withdraw(id, number))
+  }
+}
+
+test "each partnership sends each person a day's first five mails, and the fifth says so" (
+  days: (Loads, Loads),
+) {
+  set_time_limit(120s)
+  play(() => {
+    first = signed_farm()
+    second = another_farm(first)
+    _ = brought_in(first.bruno, first.id, :mill, "Carla")
+    move_clock(18h + 10m)  // to just after midnight in Brasília
+    for loads in [days.0, days.1] {
+      wait(5s)
+      since = checkpoint()
+      for index, load in loads {
+        if index == 8 { move_clock(23h) }  // which passes midnight in UTC
+        haul(if load.is_at_second_farm { second } else { first }, load)
+      }
+
+      wait(5s)
+      for (name, side, is_second) in [
+        ("ana", Side.grower, false), ("bruno", Side.mill, false), ("carla", Side.mill, false),
+        ("ana", Side.grower, true), ("bruno", Side.mill, true),
+      ] {
+        there = loads.filter(it => it.is_at_second_farm == is_second)
+        news = there.count(it => it.side != side or it.verdict is :dispute)
+        id = if is_second { second.id } else { first.id }
+        mails = since.outgoing_calls("MAIL {name}@example.com").filter(it => it.contains(id))
+        expect mails.map(it => it.contains("No more"))
+          == List.filled_by(min(news, 5), at => at == 4)
+      }
+
+      move_clock(1h)
+    }
+  })
+}
+
+test "colleagues who dispute at once bring five mails between them" {
+  play(() => {
+    Farm { id, ana, bruno } = signed_farm()
+    colleagues = [brought_in(bruno, id, :mill, "Carla"), bruno]
+    for load in 1..=6 { ana.send(measuring(id, "2027-03-01", 54, "Truck {load}")) }
+    since = checkpoint()
+    replies = simulate(
+      only: [],
+      () => tasks.map_index(
+        6,
+        i => colleagues[i % 2].post_call(Server.answers.dispute(id, i + 2, "No")),
+      ),
+    )
+    expect replies.all(reply => reply.status() == 200)
+    expect last_warnings("ana", since).sorted() == [false, false, false, false, true]
   })
 }
