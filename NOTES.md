@@ -1,7 +1,6 @@
 # Notes
 
 ## Open questions
-- **Should mail be limited?** One side can send the other up to 2,000 mails by recording and withdrawing.
 - **Can a confirmed mistake be corrected?** No, not even if both sides want to. The page asks before each confirmation, and says what's being signed.
 
 ## Rules that must always hold
@@ -51,5 +50,6 @@ A partnership has two sides, the grower and the mill, and each has one or more p
 - A second cutting with the same date and volume needs a note that tells it from the first, by more than capitals or spaces at its ends. One that was disputed or withdrawn doesn't count.
 - A volume is typed with a comma or a point before its decimals, and with no mark between thousands.
 - An invitee gets a mail, and so do the other side's people at a dispute or a new entry, unless one from the same day is still waiting. A mail names the person and gives a link, but no figures. Each person can send 50 invitations a day.
+- One partnership sends each person at most five mails about entries and disputes in a day, and the fifth says that no more will come that day. A mail counts toward the day of its entry or dispute, even if the relay holds it up until a later one.
 - Each person can add about 4 MB to partnerships and logbooks in a day, which is some 12,000 truckloads. Past that they can still confirm and withdraw, but have to wait until tomorrow to write or dispute.
 - Either side can correct a partnership's details, but not the other side's name once that side has come. An invitee sees those details, and nothing else.

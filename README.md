@@ -58,7 +58,7 @@ Someone with no seat in a partnership gets the same refusal from every query and
 - That an invitation goes by the caller's own address, that an invitee sees only the details, and that one partnership's people and invitations don't show in another's replies.
 - That each signature is shown with its signer's address, and that no other reply tells an outsider which addresses are in a partnership.
 - That each check in `State.rules` refuses a change that breaks it.
-- Accounts and their roles, mail, the page's figures, lists and drawings, and its warnings when terms change as they're being read.
+- Accounts and their roles, mail and its daily limit, the page's figures, lists and drawings, and its warnings when terms change as they're being read.
 - Races, stale screens, lost replies, crashes, and a logbook that's filled to its limits. Only some orders of each race and some of the possible faults are tried.
 
 No native speaker has read the Portuguese.

@@ -15,6 +15,7 @@ fn count_added_bytes(before: State, edit after: State, user_id: Str, now: Moment
       before.partnerships,
       stored => profile_bytes(opened(stored).profile),
     )
+    + after.notices_sent.total_change(before.notices_sent, _ => row_bytes)
   if added <= 0 { return }
 
   today = calendar.day_of(now)

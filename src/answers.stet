@@ -63,8 +63,8 @@ export mutation dispute(edit db: State, edit tx: Tx, id: Text, number: Int, reas
   partner = access.partner(db, tx.user_id, id)
   _ = partner.entry_to(:answer, db, number)
   signing.close(edit db, tx, partner, number, :disputed, reason: reason)
+  notices.tell_other_side(edit db, edit tx, partner, :disputed)
   proof signing_is_lawful(old db, db, id, number, signature(partner, tx.now))
-  notices.tell_other_side(db, edit tx, partner, :disputed)
 }
 
 export mutation withdraw(edit db: State, edit tx: Tx, id: Text, number: Int) {

@@ -4,6 +4,7 @@ import calls
 import error
 import json { Json }
 import smtp
+import time { Date }
 import server/backend { Tx }
 import server/jobs
 import server/mail
@@ -21,7 +22,14 @@ pub table Occasion | portuguese: Str                             | english: Str 
   disputed         | "contestou um registro do seu lado"         | "has disputed one of your side's entries"
 }
 
-data Notice { partnership_id: Text, address: Text, sender_name: Text, occasion: Occasion }
+// `last_on` is its day, if it's the last that the partnership may send them on that day.
+data Notice {
+  partnership_id: Text,
+  address: Text,
+  sender_name: Text,
+  occasion: Occasion,
+  last_on: Date? = none,
+}
 
 Notice is Json { is_saved = true }
 
@@ -46,17 +54,34 @@ pub fn tell_invitee(edit db: State, edit tx: Tx, partner: Partner, address: Str)
   queue(db, edit tx, partner, address, :invited)
 }
 
-pub fn tell_other_side(db: State, edit tx: Tx, partner: Partner, occasion: Occasion) {
+// From one partnership to one person, about entries and disputes.
+const max_daily_notices = 5
+
+pub fn tell_other_side(edit db: State, edit tx: Tx, partner: Partner, occasion: Occasion) {
+  today = calendar.day_of(tx.now)
   for (user_id, seat) in partner.active_seats(db) {
-    if seat.side == partner.side { continue }
+    if seat.side == partner.side or state.is_disabled(tx.members, user_id) { continue }
+    key = (partner.partnership_id, user_id)
+    count = count_on(db.notices_sent.get(key), today) + 1
+    if count > max_daily_notices { continue }
+
+    db.notices_sent.put(key, DailyCount { day: today, count })
     address = state.address_of(tx.members, user_id)
-    queue(db, edit tx, partner, address, occasion)
+    last_on = if count == max_daily_notices { some(today) } else { none }
+    queue(db, edit tx, partner, address, occasion, last_on)
   }
 }
 
-fn queue(db: State, edit tx: Tx, sender: Partner, address: Str, occasion: Occasion) {
+fn queue(
+  db: State,
+  edit tx: Tx,
+  sender: Partner,
+  address: Str,
+  occasion: Occasion,
+  last_on: Date? = none,
+) {
   sender_name = account.name_of(db, sender.user_id)
-  notice = Notice { partnership_id: sender.partnership_id, address, sender_name, occasion }
+  notice = Notice { partnership_id: sender.partnership_id, address, sender_name, occasion, last_on }
   Notices {}.add(edit tx, sender.user_id, notice)
 }
 
@@ -84,14 +109,23 @@ fn is_still_wanted(notice: Notice) -> Bool {
 fn send(mailer: Mailer, site_url: Href, notice: Notice, key: Str) {
   address = smtp.Address.parse(notice.address) else fail jobs.give_up(error.other("bad address"))
   Notice { sender_name, occasion, .. } = notice
+  warning = notice.last_on.map(no_more_on) else ""
   message = smtp.Mail {
     sender: smtp.Mailbox { name: "", address: mailer.sender },
     to: [smtp.Mailbox { name: "", address }],
     subject: "A Parte do Produtor / The Grower's Share",
-    text: "{sender_name} {occasion.portuguese}.\n{sender_name} {occasion.english}.\n\n{link(site_url, notice)}\n",
+    text: "{sender_name} {occasion.portuguese}.\n{sender_name} {occasion.english}.\n\n{link(site_url, notice)}\n{warning}",
   }
 
   with mail.Transport = mailer.relay { jobs.require_sent(mail.try_send(key, message)) }
+}
+
+// It gives the date, since a mail can be held up, or read later.
+fn no_more_on(day: Date) -> Text {
+  portuguese =
+    "Hoje ({day}) esta parceria não enviará mais e-mails sobre registros ou contestações."
+  english = "No more mail about this partnership's entries or disputes will come today ({day})."
+  "\n{portuguese}\n{english}\n"
 }
 
 fn link(site_url: Href, notice: Notice) -> Href {

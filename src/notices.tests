@@ -90,6 +90,8 @@ test "30 loads that are withdrawn or confirmed as they come bring five mails tha
     }
 
     expect last_warnings("ana", since) == [false, false, false, false, true]
+    expect mail_to("ana", since).contains("or disputes will come today (2027-03-01).")
+    expect mail_to("ana", since).contains("Hoje (2027-03-01) esta parceria não enviará mais")
     move_clock(24h)
     bruno.send(measuring(id, "2027-03-02", 54))
     expect last_warnings("ana", since) == [false, false, false, false, true, false]

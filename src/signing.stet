@@ -40,7 +40,7 @@ pub fn record(edit db: State, edit tx: Tx, partner: Partner, subject: Subject) {
   })
 
   db.entries.insert((id, number), Private(id, Entry { subject, recorded }))
-  if waiting_today == 0 { notices.tell_other_side(db, edit tx, partner, :recorded) }
+  if waiting_today == 0 { notices.tell_other_side(edit db, edit tx, partner, :recorded) }
 }
 
 pub fn close(

@@ -39,6 +39,9 @@ pub type State {
   // By user id, on the last day that they sent any.
   pub invitations_sent: store.Table<Text, DailyCount> = store.Table(),
 
+  // Mail about entries and disputes, by partnership and reader's id, on the last day that they got any.
+  pub notices_sent: store.Table<(Text, Text), DailyCount> = store.Table(),
+
   // By user id, on the last day that they added any.
   pub bytes_added: store.Table<Text, DailyCount> = store.Table(),
 
@@ -243,6 +246,7 @@ pub State is saved_state.Stored {
       seats: _,
       invitations: _,
       invitations_sent: _,
+      notices_sent: _,
       bytes_added: _,
       entries: _,
       awards: _,
