@@ -1,6 +1,6 @@
 import calls { Seen }
 import tasks
-import server/scenarios { Checkpoint, checkpoint, last_as_reply, move_clock, wait }
+import server/scenarios { Checkpoint, checkpoint, last_as_reply, move_clock, set_peer, wait }
 import ../share/side { Side }
 import ./agreement { proposing, sample_terms, signed_farm }
 import ./answers
@@ -8,7 +8,7 @@ import ./cuttings { measuring }
 import ./main { play }
 import ./model { Verdict }
 import ./partnerships { boa_vista }
-import ./team { Farm, brought_in, email_of, new_farm, own_id }
+import ./team { Farm, brought_in, email_of, new_farm, own_id, set_disabled }
 import ./entries
 
 with scenarios
@@ -51,6 +51,19 @@ test "an invitation is mailed, but nobody sends more than 50 in a day" {
     expect bruno.send(one_more) fails e and e.message.contains("Try again tomorrow.")
     move_clock(24h)
     bruno.send(one_more)
+  })
+}
+
+test "an invitation that was held up isn't mailed if its sender has been disabled" {
+  play(() => {
+    (Farm { id, bruno, .. }, is_disabled) = (new_farm(), each(false, true))
+    set_peer("smtp", :down)
+    bruno.send(Server.team.invite(id, :mill, email_of("zeca")))
+    if is_disabled { set_disabled(own_id(bruno, id), true) }
+    since = checkpoint()
+    set_peer("smtp", :ok)
+    wait(1m)
+    expect mail_to("zeca", since).is_empty() == is_disabled
   })
 }
 

@@ -150,7 +150,7 @@ test "a partnership can be abandoned before the other side comes, which ends its
 
 // ## Disabled accounts
 
-fn set_disabled(user_id: Str, is_disabled: Bool) {
+pub fn set_disabled(user_id: Str, is_disabled: Bool) {
   signed_in("admin").send(Server.people.set_disabled(user_id, is_disabled))
 }
 
