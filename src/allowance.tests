@@ -1,7 +1,7 @@
 import calls { Seen }
 import server/scenarios { Reply, TestClient, move_clock }
 import ../share/standing { CubicMeters }
-import ./account { joined }
+import ./account { joined, joined_as }
 import ./agreement { proposing, sample_terms, signed_farm, weeding }
 import ./answers
 import ./cuttings { measuring }
@@ -117,5 +117,14 @@ test "a mill's clerk can propose 200 jobs to each of 50 growers, three times, in
         _ = bruno.send(proposing(id, began_from, terms))
       }
     }
+  })
+}
+
+test "counting what a stranger adds tells him nothing of a partnership that he's named after" {
+  play(() => {
+    Farm { id, .. } = signed_farm()
+    zeca = joined_as("zeca", id)
+    _ = zeca.send(Server.partnerships.start(:mill, Profile { ..boa_vista(), grower: "Eva" }))
+    expect zeca.send(Server.account.my_name()) == id
   })
 }
