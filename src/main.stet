@@ -19,11 +19,10 @@ import ./routes
 import ./state { database }
 
 // Only someone who is in a partnership can look inside its rows. An invitee gets its profile.
-// The rules and the daily allowance read every row, but show nothing.
+// The rules read every row, but show nothing.
 claim never uses private_rows.read_as except [
   access.partner,
   access.profile_for_invitee,
-  state.State.add_to_change,
   state.State.rules,
 ]
 
