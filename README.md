@@ -38,7 +38,7 @@ These hold for each division in the list of cuttings, and on a statement:
 - More points never give a side less timber.
 - Each side's total is the sum of its parts of the confirmed cuttings that are listed.
 
-Someone with no seat in a partnership gets the same refusal from every query and mutation that takes its id, whatever it holds and whether or not it exists. That includes an admin, an invitee and someone who was removed. The proof covers the exports that src/privacy.stet lists, which today are all but accepting and declining an invitation. The two that give people's addresses read the accounts too, so for each of those it covers the function beneath, and the query is proved to answer only as that does for its caller. The compiler also checks that a partnership's private rows are opened only through a seat in it, by the function that shows an invitee its details, or by the store's own rules and daily allowance.
+Someone with no seat in a partnership gets the same refusal from every query and mutation that takes its id, whatever it holds and whether or not it exists. That includes an admin, an invitee and someone who was removed. The proof covers the exports that src/privacy.stet lists, which today are all but accepting and declining an invitation. The two that give people's addresses read the accounts too, so for each of those it covers the function beneath, and the query is proved to answer only as that does for its caller. The compiler also checks that a partnership's private rows are opened only through a seat in it, by the function that shows an invitee its details, or by `State.rules`, which can't edit the app's tables.
 
 ### Where the proofs stop
 - They trust Stet's store, its sign-in and `unicode.name_key`, and that the server's clock is right, apart from the cases above.
@@ -48,7 +48,7 @@ Someone with no seat in a partnership gets the same refusal from every query and
 
 ## What's only checked at run time
 - That only staff can set someone else's name.
-- That nobody adds more than a day's allowance to the partnerships and logbooks.
+- That all that someone adds to the partnerships and logbooks is counted, and stays within a day's allowance.
 
 ## What's only tested
 - That what should be allowed works, and that a refusal says why. Generated histories of proposals, jobs, cuttings and answers, with two people on each side, are compared with the plain model in src/model.tests.

@@ -65,6 +65,7 @@ pub fn tell_other_side(edit db: State, edit tx: Tx, partner: Partner, occasion: 
     count = count_on(db.notices_sent.get(key), today) + 1
     if count > max_daily_notices { continue }
 
+    if not db.notices_sent.has(key) { db.count_added(tx, state.row_bytes) }
     db.notices_sent.put(key, DailyCount { day: today, count })
     address = state.address_of(tx.members, user_id)
     last_on = if count == max_daily_notices { some(today) } else { none }

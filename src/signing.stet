@@ -39,7 +39,9 @@ pub fn record(edit db: State, edit tx: Tx, partner: Partner, subject: Subject) {
     it.status is :waiting and it.recorded.side == partner.side and it.recorded.day == recorded.day
   })
 
-  db.entries.insert((id, number), Private(id, Entry { subject, recorded }))
+  written = Entry { subject, recorded }
+  db.count_added(tx, state.entry_bytes(written))
+  db.entries.insert((id, number), Private(id, written))
   if waiting_today == 0 { notices.tell_other_side(edit db, edit tx, partner, :recorded) }
 }
 
@@ -64,6 +66,7 @@ pub fn close(
 
   id = partner.partnership_id
   closed = Entry { ..partner.entry(db, number), status, closed: signature(partner, tx.now), reason }
+  db.count_added(tx, reason.size)
   db.entries.put((id, number), Private(id, closed))
 }
 

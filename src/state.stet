@@ -39,7 +39,8 @@ pub type State {
   // By user id, on the last day that they sent any.
   pub invitations_sent: store.Table<Text, DailyCount> = store.Table(),
 
-  // Mail about entries and disputes, by partnership and reader's id, on the last day that they got any.
+  // Mail about entries and disputes, by partnership and reader's id, on the last day that they got
+  // any.
   pub notices_sent: store.Table<(Text, Text), DailyCount> = store.Table(),
 
   // By user id, on the last day that they added any.
@@ -231,11 +232,6 @@ pub State is saved_state.Stored {
   keeps_jobs = true
   staff_role = Role.staff.rank()  // The lowest rank for an export that takes `Staff`.
 
-  // This runs just before the rules, so a mutation that's added later is counted too.
-  fn add_to_change(before: State, edit after: State, edit tx: saved_state.Tx) {
-    count_added_bytes(before, edit after, tx.user_id, tx.now)
-  }
-
   // This runs after every change, whichever mutation, job or sign-up made it. If a rule is broken,
   // nothing is saved.
   fn rules(before: State, after: State, edit tx: saved_state.Tx) {
@@ -260,6 +256,7 @@ pub State is saved_state.Stored {
       only_own_name or tx.role >= Role.staff.rank(),
     )
 
+    tx.guard_rule("what's added is counted", counts_what_it_adds(before, after, user_id, now))
     tx.guard_rule(
       "each person adds only so much in a day",
       is_within_allowance(before, after),

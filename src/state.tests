@@ -70,6 +70,7 @@ fn broken_from(before: State, user_id: Str, role: Int, make_edit: fn(edit State)
 fn broken_in(take tx: saved_state.Tx, before: State, make_edit: fn(edit State)) -> Text {
   var after = copy before
   make_edit(edit after)
+  after.count_added(tx, bytes_added_by(before, after))
   saved_state.run_rules(before, after, edit tx)
   if tx.broken_rule is some(rule) { "{rule.text()}" } else { "" }
 }
@@ -79,6 +80,24 @@ test "only staff can set someone else's name" {
   expect broken_by("bruno", Role.staff.rank(), db => db.names.put("ana", "Ana")) == ""
   expect broken_by("bruno", db => db.names.put("ana", "Ana"))
     == "only staff can set someone else's name"
+}
+
+test "what's added is counted exactly, and only so much is allowed" {
+  (earlier, counted, broken) = each(
+    (0, 348, ""),
+    (0, 0, "what's added is counted"),
+    (0, 347, "what's added is counted"),
+    (0, 349, "what's added is counted"),
+    (3_999_652, 348, ""),
+    (3_999_653, 348, "You've saved a lot today. Try again tomorrow."),
+  )
+  var before = sample_state(), tx = saved_state.fake_tx("bruno", Moment.epoch())
+  before.count_added(tx, earlier)
+  var after = copy before
+  put(edit after, 3, written_by("bruno", work_on(planting)))
+  after.count_added(tx, counted)
+  saved_state.run_rules(before, after, edit tx)
+  expect (tx.broken_rule.map(rule => "{rule.text()}") else "") == broken
 }
 
 test "nobody changes sides, or loses the seat that remembers theirs" {
