@@ -108,7 +108,7 @@ def fill_logbook(ana, bruno):
 def check_screens(ana, farm):
     ana.call("answers/confirm", id=farm, number=2 * MAX_ENTRIES)
     for query in ["partnerships/one", "agreement/current", "jobs/list", "overview/history",
-                  "cuttings/harvest", "entries/list"]:
+                  "cuttings/harvest", "entries/list", "team/list", "team/addresses"]:
         began = time.monotonic()
         ana.call(query, id=farm)
         print(f"{query} took {time.monotonic() - began:.2f} s")
@@ -116,6 +116,8 @@ def check_screens(ana, farm):
     # The grower has the land and half of the jobs, which is 300 points of 400.
     harvest = ana.call("cuttings/harvest", id=farm)
     assert (harvest["grower_total"], harvest["mill_total"]) == (7_500_000, 2_500_000)
+    statement = ana.call("cuttings/statement", id=farm, number=2 * MAX_ENTRIES)
+    assert (len(statement["counted"]), statement["left_out"]) == (MAX_JOBS, [])
 
 
 def is_listening(port):
