@@ -92,6 +92,8 @@ fieldset[name=code] { display: contents }
 .signatures { color: var(--muted-foreground); font-size: 0.875rem; overflow-wrap: anywhere }
 .signatures p { margin: 0 }
 .address { color: var(--foreground); font: 0.8125rem / 1.5 var(--font-mono); overflow-wrap: anywhere }
+/* A list would cut these short, but a statement is a record. */
+.work-line small { white-space: normal; overflow-wrap: anywhere }
 .change { padding: 0.1em 0.45em; border-radius: 4px; font-size: 0.8125rem }
 @media print { .no-print { display: none } }
 

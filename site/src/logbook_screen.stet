@@ -66,7 +66,13 @@ view EntryTable(id: Text, book: List<ShownEntry>, addresses: Map<Text, Text>) {
     data_table.column("title", translate("Entry"), cell_class: "wrap", also_shows: ["detail"]),
     data_table.column("number", translate("No."), cell_class: "wide-only"),
     data_table.column("recorded_on", translate("Recorded on")),
-    data_table.column("side", translate("Recorded by"), filter: true, also_shows: ["name"]),
+    data_table.column(
+      "side",
+      translate("Recorded by"),
+      filter: true,
+      cell_class: "wrap",
+      also_shows: ["name"],
+    ),
     data_table.column("status", translate("Status"), filter: true, cell_class: "wrap", also_shows: [
       "reason",
     ]),

@@ -106,7 +106,7 @@ view SideWork(side: Side, party: Str, statement: Statement, addresses: Map<Text,
 view WorkLine(entry: ShownEntry, addresses: Map<Text, Text>, names_side: Bool = false) {
   :work(work) = entry.subject else return
 
-  <li>
+  <li class="work-line">
     <div>
       <span class="side-tag {entry.recorded.side.name}">
         if names_side { "{words.side_name(entry.recorded.side)} · " }
