@@ -151,7 +151,13 @@ pub fn Partner.check_may_invite(self, db: State, side: Side) {
   }
 }
 
-pub fn Partner.removal_refusal(self, db: State, accounts: Members, user_id: Str, seat: Seat) -> CallError? {
+pub fn Partner.removal_refusal(
+  self,
+  db: State,
+  accounts: Members,
+  user_id: Str,
+  seat: Seat,
+) -> CallError? {
   if seat.side != @side {
     return calls.forbidden("The other side chooses its own people.")
   }
@@ -175,7 +181,12 @@ pub fn Partner.seat_to_remove(self, db: State, accounts: Members, user_id: Str) 
 }
 
 // While its sender is disabled, an invitation stays saved, but isn't offered.
-pub fn offered_invitation(db: State, accounts: Members, partnership_id: Str, address: Str) -> Invitation? {
+pub fn offered_invitation(
+  db: State,
+  accounts: Members,
+  partnership_id: Str,
+  address: Str,
+) -> Invitation? {
   invitation = try db.open_invitation(partnership_id, address)
   if state.is_disabled(accounts, invitation.invited_by) { none } else { invitation }
 }
@@ -183,7 +194,12 @@ pub fn offered_invitation(db: State, accounts: Members, partnership_id: Str, add
 pub fn no_longer_open() -> CallError { calls.not_found("That invitation is no longer open.") }
 
 // Someone who is invited sees the partnership's profile, and nothing else of it.
-pub fn profile_for_invitee(db: State, accounts: Members, partnership_id: Str, address: Str) -> Profile? {
+pub fn profile_for_invitee(
+  db: State,
+  accounts: Members,
+  partnership_id: Str,
+  address: Str,
+) -> Profile? {
   claim if result is not none {
     db.invitations.row((partnership_id, address)) is some(sent)
       and accounts.get(sent.invited_by)?.disabled != true

@@ -42,7 +42,9 @@ pub fn record(edit db: State, edit tx: Tx, partner: Partner, subject: Subject) {
   written = Entry { subject, recorded }
   db.count_added(tx, state.entry_bytes(written))
   db.entries.insert((id, number), Private(id, written))
-  if waiting_today == 0 { notices.tell_other_side(edit db, edit tx, partner, :recorded) }
+  if waiting_today == 0 {
+    notices.tell_other_side(edit db, edit tx, partner, :recorded)
+  }
 }
 
 pub fn close(
