@@ -9,7 +9,7 @@ A web app for a eucalyptus grower and a mill, in English and Brazilian Portugues
 To try it, create an account with the code that's printed, start a partnership, and invite a second address to the other side. Then join with that one in a private window.
 
 ## Limits to know before you rely on it
-- **The app can't know who owns an address, so nobody vouches for anyone.** A founder with two addresses can sign for both sides, under any names. So each person's email address is in the list of people, and with each signature on a statement, in the logbook and in its download, even after they have left. Check those against addresses that you know. Only that partnership's own people see them there.
+- **The app can't know who owns an address, so nobody vouches for anyone.** A founder with two addresses can sign for both sides, under any names. So each person's email address is in the list of people, and with each signature on a statement, in the logbook and in its download, even after they have left. Check those against addresses that you know. Only that partnership's own people see them there. Staff see every account's address, but not which partnerships it's in.
 - **If you're a farmer, and find a stranger on the grower's side ahead of you, leave and start the partnership yourself.** You can't remove someone who was there before you, and they can remove you. If they've gone or been disabled, and you can't leave, sign nothing more there, and start your own all the same.
 - **Silence is never a yes.** Work counts from the day that the other side confirms it, so work that's left waiting misses a cutting.
 - **There's no arbiter.** If both sides claim a job, it earns nothing until one confirms the other's claim, or both claims are ended and they amend the agreement to split it in two.
@@ -38,7 +38,7 @@ These hold for each division in the list of cuttings, and on a statement:
 - More points never give a side less timber.
 - Each side's total is the sum of its parts of the confirmed cuttings that are listed.
 
-Someone with no seat in a partnership gets the same refusal from every query and mutation that takes its id, whatever it holds and whether or not it exists. That includes an admin, an invitee and someone who was removed. The proof covers the exports that src/privacy.stet lists, which today are all but accepting and declining an invitation. The two that give people's addresses read the accounts too, so for each of those it covers the function beneath, and the query is proved to answer only as that does for its caller. The compiler also checks that a partnership's private rows are opened only through a seat in it, by the function that shows an invitee its details, or by `State.rules`, which can't edit the app's tables.
+Someone with no seat in a partnership gets the same refusal from every query and mutation that takes its id, whatever it holds and whether or not it exists. That includes an admin, an invitee and someone who was removed. The proof covers the exports that src/privacy.stet lists, which today are all but accepting and declining an invitation. The two that give people's addresses read the accounts too, so for each of those it covers the function beneath, and the query is proved to return only what that does for its caller, and to refuse only when that does. The compiler also checks that a partnership's private rows are opened only through a seat in it, by the function that shows an invitee its details, or by `State.rules`, which can't edit the app's tables.
 
 ### Where the proofs stop
 - They trust Stet's store, its sign-in and `unicode.name_key`, and that the server's clock is right, apart from the cases above.
@@ -52,7 +52,7 @@ Someone with no seat in a partnership gets the same refusal from every query and
 
 ## What's only tested
 - That what should be allowed works, and that a refusal says why. Generated histories of proposals, jobs, cuttings and answers, with two people on each side, are compared with the plain model in src/model.tests.
-- That the lists have each entry once, the history of shares has the right days and awards, and a statement lists the right work otherwise, and counts each job once.
+- That the lists have each entry once, the history of shares has the right days and awards, and a statement lists just the right work and counts each job once.
 - That a cutting isn't recorded again with the same date, volume and note. With another note it is, so only its reader can tell that it's the same timber.
 - That a side can't cancel the other's invitations or change its name.
 - That an invitation goes by the caller's own address, that an invitee sees only the details, and that one partnership's people and invitations don't show in another's replies.
