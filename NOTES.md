@@ -1,10 +1,10 @@
 # Notes
 
 ## Open questions
-- **Can a confirmed mistake be corrected?** No, not even if both sides want to. The page asks before each confirmation, and says what's being signed.
+None.
 
 ## Rules that must always hold
-A partnership has two sides, the grower and the mill, and each has one or more people. Either side writes *entries* in their shared logbook: proposed terms, a job that it did, or a cutting. The other side confirms or disputes each.
+A partnership has two sides, the grower and the mill, and each has one or more people. Either side writes *entries* in their shared logbook: proposed terms, a job that it did, a cutting, a correction of a cutting, or a settlement of the grower's timber. The other side confirms or disputes each.
 
 | Who | May see | May do |
 |-|-|-|
@@ -15,9 +15,9 @@ A partnership has two sides, the grower and the mill, and each has one or more p
 
 1. Nobody confirms their own work, or anything else that their side recorded.
 2. A job's points are awarded only once, even when both sides claim it.
-3. Each cutting is divided using the work that was confirmed by its date, so its division is final at midnight.
+3. Each cutting is divided using the work that was confirmed by its date, so after midnight only a confirmed correction changes its division.
 4. The grower never gets less than the agreed minimum share, even by rounding.
-5. The two parts of a cutting add up to exactly what was measured.
+5. The two parts of a cutting add up to exactly what was measured, or what that was corrected to.
 6. Nothing counts until both sides have agreed to it, and a job earns just its agreed points. Only one proposal waits at a time, and it lists no job twice.
 7. The land's points and the minimum share never change once they're agreed.
 8. The logbook is never rewritten. No entry is edited or removed, an answer is final, and nobody signs in another's name or on another date.
@@ -28,6 +28,9 @@ A partnership has two sides, the grower and the mill, and each has one or more p
 13. Nothing that either side does later takes work off the list of a cutting at the end of whose day it was waiting.
 14. Nobody outside a partnership learns its people's addresses from it.
 15. Nobody gets in by a disabled account's invitation.
+16. No timber is settled twice: as a settlement is confirmed, each cutting on its lines has been settled for exactly the grower's part.
+17. A settlement's lines and amount never change once it's recorded.
+18. Neither side alone can change a confirmed cutting's volume, or what's outstanding.
 
 ## Other rules
 - An invitation lapses when its sender is removed. One to the other side also lapses as soon as anyone joins that side.
@@ -44,12 +47,30 @@ A partnership has two sides, the grower and the mill, and each has one or more p
 - An amendment can add jobs, and change or drop any that isn't claimed or awarded. That's tested again when it's confirmed.
 - Work from before the agreement can be recorded, back to the year 2000. It counts from the day that it's confirmed.
 - A cutting is dated from the day that terms were first agreed, up to today. Work that's confirmed later on its own day still counts. Only confirmed cuttings are in the totals.
-- A statement lists as left out all work that was waiting when its day ended, with its side, what became of it and any reason. Other work that was done by that day and didn't count is listed only while it's waiting or confirmed. A job is counted once, however many of its entries are listed.
+- A statement lists as left out, and calls "claimed", all work that was waiting when its day ended, with its side, what became of it and any reason. Other work that's said to have been done by that day and didn't count is listed only while it's waiting or confirmed. A job is counted once, however many of its entries are listed.
 - If the server's clock is set back, work can't be confirmed while it would count toward a waiting or confirmed cutting whose day the logbook shows to be over.
 - Volumes are in hundredths of a cubic meter. A part by points is rounded to the nearest, with a tie going to the grower, and the minimum is rounded up. The minimum applies to each cutting.
-- A second cutting with the same date and volume needs a note that tells it from the first, by more than capitals or spaces at its ends. One that was disputed or withdrawn doesn't count.
-- A volume is typed with a comma or a point before its decimals, and with no mark between thousands.
+- A second cutting with the same date and volume needs a note that tells it from the first, by more than capitals or spaces at its ends. A corrected one counts at its new volume, and one that was disputed, withdrawn or struck out doesn't count.
+- A volume or a price is typed with a comma or a point before its decimals, and with no mark between thousands.
 - An invitee gets a mail, and so do the other side's people at a dispute or a new entry, unless one from the same day is still waiting. A mail names the person and gives a link, but no figures. Each person can send 50 invitations a day.
 - One partnership sends each person at most five mails about entries and disputes in a day, and the fifth says that no more will come that day. A mail counts toward the day of its entry or dispute, even if the relay holds it up until a later one.
-- Each person can add about 4 MB to partnerships and logbooks in a day, which is some 12,000 truckloads. Past that they can still confirm and withdraw, but have to wait until tomorrow to write or dispute.
+- Each person can add about 4 MB to partnerships and logbooks in a day, which is some 12,000 truckloads, or 250,000 lines of settlements. Past that they can still confirm and withdraw, but have to wait until tomorrow to write or dispute.
 - Either side can correct a partnership's details, but not the other side's name once that side has come. An invitee sees those details, and nothing else.
+
+### Corrections
+- A correction gives a confirmed cutting a volume other than the one that it has now, or strikes it out, and needs a reason. Only one waits for each cutting.
+- Once it's confirmed, the cutting counts at the new volume everywhere, and is still divided by the work that was confirmed by its own date, with the minimum. It may be corrected again.
+- A correction isn't tested as a repeat, so it may leave two cuttings with the same date, volume and note.
+- A struck-out cutting counts for nothing, can't be corrected, and may be recorded again. That's how a wrong date is mended.
+- A cutting's statement shows its number, its first volume and each correction, whatever became of that. It keeps its list of left-out work, even when it's struck out.
+
+### Settlements
+- A settlement has a last day, which is before today, and an optional note. It has a price from R$ 0.01 to R$ 10,000.00 per m³, or is taken as timber, with no money. Confirming it says that it was paid or handed over.
+- It has a line for each confirmed cutting up to its last day whose grower's part differs from what confirmed settlements have covered, and the line is that difference. With no lines it's refused, but lines that add up to zero are allowed.
+- Its amount is the lines' total times its own price, rounded once to the centavo, with a tie in the grower's favor. A negative total is worded as what the grower gives back.
+- If the lines have changed since the form showed them, it's refused, and the form shows the new ones.
+- Only one waits at a time, and another is refused. What's confirmed after it was recorded falls to a later one.
+- Once a correction to a cutting on its lines is confirmed, a waiting settlement can only be disputed or withdrawn, and says why. That's so even if the grower's part comes out the same.
+- The grower's total, what's settled, what's outstanding and the net reais paid count only confirmed entries.
+- The list of cuttings marks those that are corrected, struck out or fully settled. One that gives the grower nothing isn't marked as settled.
+- The logbook and its download give a settlement's last day, total, price and amount, and its lines are on its statement. The download also gives each confirmed cutting's two parts as they now stand.
