@@ -243,7 +243,9 @@ test "the form shows the division for the day that's chosen, and explains mistak
     office.click("Record the cutting")
 
     tab = farm.ana.open_tab("/partnerships/{farm.id}/cuttings")
-    expect tab.is_visible("2 jobs were done but not confirmed by this date, so they don't count.")
+    expect tab.is_visible(
+      "2 jobs were claimed but not confirmed by this date, so they don't count."
+    )
     confirm_on(tab, "Cutting of 1,100.00 m³")
     expect tab.texts(css(".totals dd")) == ["1,100.00 m³", "330.00 m³", "770.00 m³"]
   })
@@ -314,7 +316,10 @@ test "each line of the work that was left out says whose it was, and what became
       "Disputed by Bruno on Mar 4, 2027", "“Not done”", "Confirmed by Bruno on Mar 4, 2027",
       "Withdrawn by Ana on Mar 4, 2027", "Superseded on Mar 4, 2027",
     ]
-    expect tab.is_visible("3 jobs were done but not confirmed by this date, so they don't count.")
+    expect tab.texts(css(".left-out h2")) == ["Claimed, but not confirmed by this date"]
+    expect tab.is_visible(
+      "3 jobs were claimed but not confirmed by this date, so they don't count."
+    )
     expect tab.texts(css(".division dd")) == ["50.00 m³", "100.00 m³"]
   })
 }

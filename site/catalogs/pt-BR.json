@@ -37,7 +37,7 @@
   "site/src/claim_card.Say.moves_share: If confirmed, the grower's share goes from {now} to {later}.": "Se confirmado, a parte do produtor vai de {now} para {later}.",
   "site/src/claim_card.Say.keeps_share: If confirmed, the grower's share stays at {now}.": "Se confirmado, a parte do produtor continua em {now}.",
   "site/src/division_views.Say.top_up: The {minimum}% minimum adds {volume} to what the grower's points would give.": "O mínimo de {minimum}% acrescenta {volume} ao que os pontos dariam ao produtor.",
-  "site/src/division_views.Say.left_out: {count, plural, one {# job was done but not confirmed by this date, so it doesn't count.} other {# jobs were done but not confirmed by this date, so they don't count.}}": "{count, plural, one {# serviço foi feito, mas não confirmado até esta data, e por isso não conta.} other {# serviços foram feitos, mas não confirmados até esta data, e por isso não contam.}}",
+  "site/src/division_views.Say.left_out: {count, plural, one {# job was claimed but not confirmed by this date, so it doesn't count.} other {# jobs were claimed but not confirmed by this date, so they don't count.}}": "{count, plural, one {# serviço foi declarado, mas não confirmado até esta data, e por isso não conta.} other {# serviços foram declarados, mas não confirmados até esta data, e por isso não contam.}}",
   "site/src/entry_views.Say.recorded: Recorded by {name} on {day, date, medium}": "Registrado por {name} em {day, date, medium}",
   "site/src/entry_views.Say.confirmed: Confirmed by {name} on {day, date, medium}": "Confirmado por {name} em {day, date, medium}",
   "site/src/entry_views.Say.disputed: Disputed by {name} on {day, date, medium}": "Contestado por {name} em {day, date, medium}",
@@ -325,7 +325,7 @@
   "text: Total": "Total",
   "text: Print": "Imprimir",
   "text: The work that counted": "Os serviços que contaram",
-  "text: Done, but not confirmed by this date": "Feitos, mas não confirmados até esta data",
+  "text: Claimed, but not confirmed by this date": "Declarados, mas não confirmados até esta data",
   "text: What has been signed stays in the logbook. Coming back takes a new invitation.": "O que foi assinado continua no caderno. Para voltar, é preciso um novo convite.",
   "text: Invite to the grower's side": "Convidar para o lado do produtor",
   "text: Invite to the mill's side": "Convidar para o lado da fábrica",

@@ -6,7 +6,7 @@ import ./words
 
 table Say                            | text: Literal? {
   top_up(minimum: Int, volume: Text) | `The {minimum}% minimum adds {volume} to what the grower's points would give.`
-  left_out(count: Int)               | `{count, plural, one {# job was done but not confirmed by this date, so it doesn't count.} other {# jobs were done but not confirmed by this date, so they don't count.}}`
+  left_out(count: Int)               | `{count, plural, one {# job was claimed but not confirmed by this date, so it doesn't count.} other {# jobs were claimed but not confirmed by this date, so they don't count.}}`
 }
 
 Say is translated

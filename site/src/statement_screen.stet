@@ -71,7 +71,7 @@ view StatementScreen(
   </section>
   if not @statement.left_out.is_empty() {
     <section class="left-out">
-      <h2>{translate("Done, but not confirmed by this date")}</h2>
+      <h2>{translate("Claimed, but not confirmed by this date")}</h2>
       <ul class="list">
         for entry in @statement.left_out {
           <WorkLine entry={entry} addresses={@addresses} names_side/>
