@@ -5,6 +5,7 @@ import server/two_worlds
 import ./account { joined, joined_as, signed_in }
 import ./agreement { proposing, sample_terms, signed_farm, weeding }
 import ./answers
+import ./corrections { correcting }
 import ./cuttings { measuring }
 import ./jobs { claiming, day }
 import ./main { play }
@@ -165,6 +166,10 @@ fn set_up_logbook(grower: TestClient, mill: TestClient, id: Str, name: Str) {
 
   grower.send(Server.answers.dispute(id, 3, "Not by {name}"))
   mill.send(Server.answers.withdraw(id, 4))
+  mill.send(measuring(id, "2027-03-01", 60, "Load 4 of {name}"))
+  grower.send(Server.answers.confirm(id, 6))
+  mill.send(correcting(id, 6, 66, "Mistyped by {name}"))
+  grower.send(Server.answers.confirm(id, 7))
 }
 
 // The mill invites the grower to more partnerships. One invitation stays open.

@@ -45,6 +45,7 @@ pub fn entry_bytes(saved: Entry) -> Int {
     :terms(terms) => terms.jobs.sum(job => job_bytes + job.title.size)
     :work(work) => job_bytes + work.job.title.size + work.note.size
     :cutting(cutting) => cutting.note.size
+    :correction(correction) => correction.reason.size
   }
 }
 

@@ -5,15 +5,12 @@ import server/backend { Tx }
 import ../share/calendar
 import ./access { Partner }
 import ./agreement
-import ./entry { Subject }
+import ./entry { Reason, Subject }
 import ./logbook { Logbook }
 import ./notices
 import ./signing { signature }
 import ./state { State, is_lawful_by, signing_is_lawful }
 import ./terms { Job }
-
-pub type Reason = Text
-  where not it.is_blank() and it.char_count() <= 500, "Say why, in up to 500 characters."
 
 export mutation confirm(edit db: State, edit tx: Tx, id: Text, number: Int) {
   claim if succeeds { is_lawful_by(old db, db, tx.user_id, tx.now) }

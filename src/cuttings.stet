@@ -12,11 +12,14 @@ import ./shown { ShownEntry }
 import ./signing { signature }
 import ./state { State, is_lawful_by, signing_is_lawful, was_stalled }
 
+// `cutting` is as it was recorded, and `volume` is what it counts as now, or 0 if it's struck out.
 // `standing` is as of the cutting's date. While that `is_today`, more work can still count.
 // `jobs_left_out` were said to be done by then, but hadn't been confirmed.
 pub data DividedCutting {
   entry: ShownEntry,
   cutting: Cutting,
+  volume: CubicMeters,
+  is_corrected: Bool,
   standing: Standing,
   division: Division,
   is_today: Bool,
@@ -102,14 +105,17 @@ export query statement(user: User, db: State, now: Now, id: Text, number: Int) -
   }
 }
 
-// Whether it's a saved cutting, divided by how the saved logbook stood on its date.
+// Whether it's a saved cutting, at its corrected volume, divided by how the saved logbook stood on
+// its date.
 spec fn is_as_saved(db: State, id: Str, listed: DividedCutting) -> Bool {
   saved = db.entry_at(id, listed.entry.number) else return false
   saved.subject == :cutting(listed.cutting)
     and saved.status == listed.entry.status
-    and listed.division == listed.standing.divide(listed.cutting.volume)
+    and listed.division == listed.standing.divide(listed.volume)
     and any book: Logbook {
-      db.has_logbook(id, book) and book.standing_on(listed.cutting.cut_on) == listed.standing
+      db.has_logbook(id, book)
+        and book.standing_on(listed.cutting.cut_on) == listed.standing
+        and listed.volume == book.volume_of(listed.entry.number, listed.cutting)
     }
 }
 
@@ -118,22 +124,26 @@ fn divided(book: Logbook, listed: ShownEntry, now: Moment) -> DividedCutting? {
     found.entry == listed
       and listed.subject == :cutting(found.cutting)
       and book.standing_on(found.cutting.cut_on) == found.standing
-      and found.division == found.standing.divide(found.cutting.volume)
+      and found.volume == book.volume_of(listed.number, found.cutting)
+      and found.division == found.standing.divide(found.volume)
       and found.jobs_left_out == count_left_out(book, found.cutting.cut_on)
   }
 
   // Whatever work has been done, the grower gets at least the minimum that the two sides agreed.
   claim if result is some(found) and book.agreed_terms() is some(agreed) {
-    found.division.grower.units * 100 >= found.cutting.volume.units * agreed.minimum_share
+    found.division.grower.units * 100 >= found.volume.units * agreed.minimum_share
   }
 
   :cutting(cutting) = listed.subject else return none
   held = book.standing_on(cutting.cut_on) else panic("terms are agreed before any cutting")
+  volume = book.volume_of(listed.number, cutting)
   DividedCutting {
     entry: listed,
     cutting,
+    volume,
+    is_corrected: book.correction_of(listed.number) is not none,
     standing: held,
-    division: held.divide(cutting.volume),
+    division: held.divide(volume),
     is_today: cutting.cut_on >= calendar.day_of(now),
     jobs_left_out: count_left_out(book, cutting.cut_on),
   }
@@ -178,7 +188,7 @@ export mutation record(edit db: State, edit tx: Tx, id: Text, cutting: Cutting) 
     fail calls.invalid("That day hasn't come yet.", field: "cut_on")
   }
 
-  if book.entries.any(it => is_repeated_by(it, cutting)) {
+  if is_repeat(book, cutting) {
     fail calls.invalid(
       "A cutting with that date and volume is already recorded. If this is another, add a note that tells them apart."
     )
@@ -190,11 +200,17 @@ export mutation record(edit db: State, edit tx: Tx, id: Text, cutting: Cutting) 
 
 // Both sides are there when timber is measured, so both may well record it. A phone adds capitals
 // and spaces by itself, so those don't tell two notes apart.
-fn is_repeated_by(saved: Entry, cutting: Cutting) -> Bool {
-  :cutting(earlier) = saved.subject else return false
-  saved.stands()
-    and earlier.cut_on == cutting.cut_on
-    and earlier.volume == cutting.volume
-    and (cutting.note.is_blank()
-      or unicode.name_key(cutting.note) == unicode.name_key(earlier.note))
+fn is_repeat(book: Logbook, cutting: Cutting) -> Bool {
+  for index, saved in book.entries {
+    :cutting(earlier) = saved.subject else continue
+    if saved.stands()
+        and earlier.cut_on == cutting.cut_on
+        and book.volume_of(index + 1, earlier) == cutting.volume
+        and (cutting.note.is_blank()
+          or unicode.name_key(cutting.note) == unicode.name_key(earlier.note)) {
+      return true
+    }
+  }
+
+  false
 }

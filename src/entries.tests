@@ -5,6 +5,7 @@ import ../share/side { Side }
 import ./account { joined, joined_as }
 import ./agreement { planting, proposing, sample_terms, signed_farm, weeding }
 import ./answers
+import ./corrections
 import ./cuttings { grown_farm, measuring }
 import ./entry { Cutting, Subject, Work }
 import ./jobs { day }
@@ -155,6 +156,7 @@ fn question_about(farm: Farm, section: Section, subject: Subject) -> Text {
       _ = bruno.send(proposing(id, ana.send(Server.agreement.current(id)).draft, terms))
     :work(work) => bruno.send(Server.jobs.record(id, Seen.of(work.job), work.done_on, work.note))
     :cutting(cutting) => bruno.send(Server.cuttings.record(id, cutting))
+    :correction(correction) => bruno.send(Server.corrections.record(id, correction))
   }
 
   tab = ana.open_tab("/partnerships/{id}/{section.name}")

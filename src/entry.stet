@@ -7,6 +7,9 @@ import ./terms { Job, Terms }
 
 pub type Note = Text where it.char_count() <= 500, "Keep this to 500 characters."
 
+pub type Reason = Text
+  where not it.is_blank() and it.char_count() <= 500, "Say why, in up to 500 characters."
+
 // A side's claim to have done a job. It keeps the job as it was agreed at the time.
 pub data Work { job: Job, done_on: Date, note: Note }
 
@@ -15,7 +18,10 @@ pub type Volume = CubicMeters
 
 pub data Cutting { cut_on: Date, volume: Volume, note: Note }
 
-pub type Subject = terms(Terms) | work(Work) | cutting(Cutting)
+// `cutting` is that entry's number. With no volume, it's struck out.
+pub data Correction { cutting: Int, volume: Volume?, reason: Reason }
+
+pub type Subject = terms(Terms) | work(Work) | cutting(Cutting) | correction(Correction)
 
 // An entry is superseded when another takes its place, as a counterproposal does.
 pub type Status = waiting | confirmed | disputed | withdrawn | superseded
@@ -34,6 +40,14 @@ pub data Entry {
 
 pub fn Entry.terms(self) -> Terms? {
   if @subject is :terms(terms) { terms } else { none }
+}
+
+pub fn Entry.correction(self) -> Correction? {
+  if @subject is :correction(correction) { correction } else { none }
+}
+
+pub fn Entry.corrects(self, number: Int) -> Bool {
+  @subject is :correction(correction) and correction.cutting == number
 }
 
 pub fn Entry.is_agreement(self) -> Bool { @subject is :terms(_) and @status is :confirmed }

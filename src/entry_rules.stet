@@ -64,7 +64,7 @@ fn dates_nothing_ahead(before: State, after: State) -> Bool {
   all_signed(before, after, (_, _, saved) => {
     if saved.status is not :waiting { return true }  // It was tested when it was written.
     match saved.subject {
-      :terms(_) => true
+      :terms(_) | :correction(_) => true
       :work(work) => work.done_on <= saved.recorded.day
       :cutting(cutting) => cutting.cut_on <= saved.recorded.day
     }

@@ -49,6 +49,7 @@ spec fn may_write(before: State, after: State, id: Str, saved: Entry) -> Bool {
     :work(work) => work.done_on <= saved.recorded.day
     :cutting(cutting) =>
       cutting.cut_on <= saved.recorded.day and before.had_terms_on(id, cutting.cut_on)
+    :correction(_) => true
   }
 }
 

@@ -1,9 +1,12 @@
 // All that a partnership's two sides have recorded. The agreement and the shares are read from
 // this, and aren't saved anywhere else.
+part timber
+
+import calls { CallError }
 import time { Date }
 import ../share/side { Side }
-import ../share/standing { Standing }
-import ./entry { Entry, Subject }
+import ../share/standing { CubicMeters, Standing }
+import ./entry { Correction, Cutting, Entry, Subject }
 import ./terms { Job, Terms }
 
 // The entries are in the order that they were written, and are numbered from 1.
@@ -82,7 +85,7 @@ pub fn Logbook.admits(self, subject: Subject) -> Bool {
       terms.has_same_basis(agreed) and @job_disturbed_by(terms) is none
     }
     :work(work) => @has_agreed(work.job)
-    :cutting(_) => true
+    :cutting(_) | :correction(_) => true
   }
 }
 

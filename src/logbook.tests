@@ -6,9 +6,10 @@ import server/scenarios { Reply, TestClient, move_clock }
 import ../share/standing { CubicMeters, Division, Percent, Points }
 import ./agreement { proposing }
 import ./answers
+import ./corrections
 import ./cuttings
 import ./entries
-import ./entry { Cutting, Volume, Work }
+import ./entry { Correction, Cutting, Volume, Work }
 import ./jobs { Progress }
 import ./main { play }
 import ./model { Model, Verdict, date_of }
@@ -104,6 +105,7 @@ fn Scene.write(edit self, person: Person, subject: Subject) -> Bool {
       client.post_call(proposing(@id, client.send(Server.agreement.current(@id)).draft, terms))
     :work(work) => client.post_call(Server.jobs.record(@id, Seen.of(work.job), work.done_on, ""))
     :cutting(cutting) => client.post_call(Server.cuttings.record(@id, cutting))
+    :correction(correction) => client.post_call(Server.corrections.record(@id, correction))
   }
 
   is_allowed = @model.write(person.side, subject)
@@ -159,9 +161,11 @@ fn Scene.compare_harvest(self, person: Person) {
   var expected = List<(Int, Division)>(), grower: CubicMeters = 0, mill: CubicMeters = 0
   for index, line in @model.lines {
     :cutting(cutting) = line.subject else continue
-    division = @model.divide(cutting)
+    division = @model.divide(line)
     statement = @people[Int(person)].send(Server.cuttings.statement(@id, index + 1))
     expect statement.divided.division == division
+    expect (statement.divided.volume, statement.divided.is_corrected)
+      == (line.volume, line.is_corrected)
     missed = @model.left_out_on(cutting.cut_on)
     expect statement.left_out.map(it => it.number) == missed.map(it => it.0)
     expect statement.divided.jobs_left_out == Set.of(missed.map(it => it.1)).size
@@ -248,6 +252,64 @@ test "whatever becomes of work that was waiting at midnight, it stays on that da
     for (person, pick, verdict) in replies { scene.follow(:close(person, pick, verdict)) }
     for step in steps { scene.follow(step) }
     scene.compare_harvest(:ana)
+  })
+}
+
+// There are few sizes, so that a load is often repeated, or corrected to what it was.
+table Load     | volume: Volume {
+  twig         | 0.01
+  truck        | 54
+  fuller_truck | 54.01
+  mistyped     | 540
+}
+
+// `correct` picks one of the latest cuttings, and strikes it out if it has no load.
+type TimberDeed = haul(DaysAgo, Load, Ticket) | correct(Pick, Load?)
+
+// `record` says whether the other side confirms it at once.
+type TimberStep = record(Person, TimberDeed, Bool) | other(Step)
+type TimberSteps = List<TimberStep> where 15 <= it.size <= 27
+
+fn Scene.follow_timber(edit self, step: TimberStep) {
+  match step {
+    :record(person, deed, is_agreed) => if @write(person, @timber_subject(deed)) and is_agreed {
+      @close(Person.all[(Int(person) + 2) % 4], @model.lines.size, :confirm)
+    }
+    :other(other) => @follow(other)
+  }
+}
+
+fn Scene.timber_subject(self, deed: TimberDeed) -> Subject {
+  match deed {
+    :haul(days_ago, load, ticket) => @subject_of(:cut(days_ago, load.volume, ticket))
+    :correct(pick, load) => {
+      numbers = List.filled_by(@model.lines.size, at => at + 1)
+      cuttings = numbers.filter(number => @model.lines[number - 1].subject is :cutting(_))
+      cutting = cuttings.reversed().get(pick) else 1
+      :correction(Correction { cutting, volume: load?.volume, reason: "Wrong" })
+    }
+  }
+}
+
+// Few of those histories have a confirmed cutting for long, so these begin with two.
+test "any history of a harvest gives what running totals do" (
+  opening: Opening,
+  steps: TimberSteps,
+  reader: Person,
+) {
+  set_time_limit(120s)
+  play(() => {
+    var scene = new_scene(opening)
+    scene.follow(:close(:carla, 0, :confirm))
+    scene.follow(:settle(:bruno, :work(1, 0)))
+    for load in [Load.truck, Load.mistyped] {
+      scene.follow_timber(:record(:bruno, :haul(0, load, :missing), true))
+      scene.follow(:wait(21))
+    }
+
+    for step in steps { scene.follow_timber(step) }
+    scene.compare_logbook(reader)
+    scene.compare_harvest(reader)
   })
 }
 

@@ -4,14 +4,21 @@
 import time { Date }
 import ../share/side { Side }
 import ../share/standing { CubicMeters, Division, Standing }
-import ./entry { Cutting, Status, Subject }
+import ./entry { Correction, Cutting, Status, Subject }
 import ./jobs { day }
 import ./overview { Award }
 import ./terms { Job, Terms }
 
 pub type Verdict = confirm | dispute | withdraw
 
-pub data Line { side: Side, subject: Subject, status: Status = :waiting }
+// A cutting's line is overwritten with its `volume` when that's corrected, and with 0 to strike it.
+pub data Line {
+  side: Side,
+  subject: Subject,
+  status: Status = :waiting,
+  volume: CubicMeters = 0,
+  is_corrected: Bool = false,
+}
 
 // `stalled` has the numbers of the lines that were still waiting at midnight.
 pub data Evening {
@@ -57,11 +64,13 @@ pub fn Model.write(edit self, side: Side, subject: Subject) -> Bool {
     :cutting(cutting) => @terms is not none
       and date_of(@agreed_day) <= cutting.cut_on <= date_of(@today())
       and not @has_cutting_like(cutting)
+    :correction(correction) => @may_correct(correction)
   }
 
   if not is_allowed { return false }
   if subject is :terms(_) { @supersede(it => it is :terms(_)) }
-  @lines.push(Line { side, subject })
+  volume: CubicMeters = if subject is :cutting(cutting) { cutting.volume } else { 0 }
+  @lines.push(Line { side, subject, volume })
   true
 }
 
@@ -100,6 +109,11 @@ fn Model.take_effect(edit self, line: Line) {
       }
     }
     :cutting(_) => {}
+    :correction(correction) => {
+      edit load = @lines[correction.cutting - 1]
+      load.volume = correction.volume else 0
+      load.is_corrected = true
+    }
   }
 }
 
@@ -115,6 +129,16 @@ fn Model.may_amend_to(self, amended: Terms) -> Bool {
     and terms.jobs.all(job => amended.jobs.has(job) or @live_claims(job.id).is_empty())
 }
 
+fn Model.may_correct(self, correction: Correction) -> Bool {
+  load = @lines.get(correction.cutting - 1) else return false
+  load.status is :confirmed
+    and load.volume > 0
+    and load.volume != (correction.volume else 0)
+    and not @lines.any(it => {
+      it.status is :waiting and it.subject is :correction(other) and other.cutting == correction.cutting
+    })
+}
+
 fn Model.live_lines(self) -> List<Line> { @lines.filter(it => it.status is :waiting | :confirmed) }
 
 pub fn Model.live_claims(self, job_id: Int) -> List<Line> {
@@ -124,7 +148,8 @@ pub fn Model.live_claims(self, job_id: Int) -> List<Line> {
 fn Model.has_cutting_like(self, cutting: Cutting) -> Bool {
   @live_lines().any(it => {
     :cutting(earlier) = it.subject else return false
-    earlier == cutting or Cutting { ..earlier, note: "" } == cutting
+    (earlier.cut_on, it.volume) == (cutting.cut_on, cutting.volume)
+      and (cutting.note == "" or cutting.note == earlier.note)
   })
 }
 
@@ -134,9 +159,10 @@ pub fn Model.standing_on(self, date: Date) -> Standing? {
   Standing { land: land_points, grower_work, mill_work, minimum_share }
 }
 
-pub fn Model.divide(self, cutting: Cutting) -> Division {
+pub fn Model.divide(self, line: Line) -> Division {
+  :cutting(cutting) = line.subject else panic("only a cutting is divided")
   held = @standing_on(cutting.cut_on) else panic("there are terms")
-  (whole, points) = (cutting.volume.units, held.land + held.grower_work)
+  (whole, points) = (line.volume.units, held.land + held.grower_work)
   total = points + held.mill_work
   rounds_up = 2 * (whole * points % total) >= total
   earned = whole * points / total + if rounds_up { 1 } else { 0 }

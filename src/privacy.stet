@@ -7,10 +7,11 @@ import server/backend { Now, Tx, User }
 import server/members { Members }
 import ../share/side { Side }
 import ./agreement
-import ./answers { Reason }
+import ./answers
+import ./corrections
 import ./cuttings
 import ./entries
-import ./entry { Cutting, Note }
+import ./entry { Correction, Cutting, Note, Reason }
 import ./jobs
 import ./overview
 import ./partnership { Profile }
@@ -41,6 +42,7 @@ pub type Mutation =
   | dispute(Int, Reason)
   | invite(Side, Email)
   | propose(Edit<Terms?>)
+  | record_correction(Correction)
   | record_cutting(Cutting)
   | record_job(Seen<Job>, Date, Note)
   | remove(Text)
@@ -114,6 +116,7 @@ fn send(edit db: State, edit tx: Tx, user: User, id: Text, mutation: Mutation) {
     :dispute(number, reason) => answers.dispute(edit db, edit tx, id, number, reason)
     :invite(side, address) => team.invite(edit db, edit tx, id, side, address)
     :propose(change) => _ = agreement.propose(edit db, edit tx, id, change)
+    :record_correction(correction) => corrections.record(edit db, edit tx, id, correction)
     :record_cutting(cutting) => cuttings.record(edit db, edit tx, id, cutting)
     :record_job(job, done_on, note) => jobs.record(edit db, edit tx, id, job, done_on, note)
     :remove(user_id) => team.remove(edit db, edit tx, id, user_id)

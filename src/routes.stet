@@ -5,6 +5,7 @@ import ./account
 import ./account_mail
 import ./agreement
 import ./answers
+import ./corrections
 import ./cuttings
 import ./entries
 import ./jobs
@@ -28,6 +29,7 @@ pub fn add(edit router: backend.Router) {
   account.add_routes(edit router)
   agreement.add_routes(edit router)
   answers.add_routes(edit router)
+  corrections.add_routes(edit router)
   cuttings.add_routes(edit router)
   entries.add_routes(edit router)
   jobs.add_routes(edit router)

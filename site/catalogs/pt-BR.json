@@ -431,5 +431,11 @@
   "text: Your side has already recorded that job.": "O seu lado já registrou esse serviço.",
   "text: Your side has filled its part of this logbook.": "O seu lado já preencheu toda a sua parte deste caderno.",
   "text: Your side needs at least one person. Invite someone else first.": "O seu lado precisa de pelo menos uma pessoa. Convide alguém antes.",
-  "text: Your side recorded this, so only the other side can answer it.": "Foi o seu lado que registrou, então só o outro lado pode responder."
+  "text: Your side recorded this, so only the other side can answer it.": "Foi o seu lado que registrou, então só o outro lado pode responder.",
+  "site/src/words.Say.correction: Correction of cutting no. {cutting} to {volume}": "Correção do corte nº {cutting} para {volume}",
+  "site/src/words.Say.striking: Striking out of cutting no. {cutting}": "Anulação do corte nº {cutting}",
+  "text: Only a confirmed cutting can be corrected.": "Só um corte confirmado pode ser corrigido.",
+  "text: That cutting has been struck out, so it can't be corrected.": "Esse corte foi anulado, então não pode ser corrigido.",
+  "text: A correction of that cutting is already waiting.": "Já há uma correção desse corte aguardando resposta.",
+  "text: That's the volume that it has now.": "Esse já é o volume atual."
 }

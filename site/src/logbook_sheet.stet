@@ -51,6 +51,7 @@ fn subject_cells(subject: Subject) -> List<Text> {
       "{cutting.volume}".replace(".", locale.decimal_mark()),
       cutting.note,
     ]
+    :correction(correction) => ["", "", "", correction.reason]
   }
 }
 

@@ -12,6 +12,8 @@ table Say                         | text: Literal? {
   basis(land: Text, minimum: Int) | `{land} for the land, and a minimum of {minimum}%`
   to_answer(count: Int)           | `{count, number} to answer`
   cutting(volume: Text)           | `Cutting of {volume}`
+  correction(cutting: Int, volume: Text) | `Correction of cutting no. {cutting} to {volume}`
+  striking(cutting: Int) | `Striking out of cutting no. {cutting}`
 }
 
 Say is translated
@@ -46,6 +48,10 @@ pub fn entry_title(subject: Subject) -> Text {
     :terms(_) => translate("Proposed terms")
     :work(work) => job_name(work.job)
     :cutting(cutting) => say(:cutting(volume(cutting.volume)))
+    :correction(correction) => match correction.volume {
+      some(corrected) => say(:correction(correction.cutting, volume(corrected)))
+      none => say(:striking(correction.cutting))
+    }
   }
 }
 
@@ -55,6 +61,7 @@ pub fn entry_detail(subject: Subject) -> Text {
     :terms(terms) => [basis(terms)]
     :work(work) => [locale.date(work.done_on), points(work.job.points), work.note]
     :cutting(cutting) => [locale.date(cutting.cut_on), cutting.note]
+    :correction(correction) => [correction.reason]
   }
 
   parts.filter(part => not part.is_blank()).join(" · ")

@@ -1,0 +1,133 @@
+import calls
+import tasks
+import server/scenarios { move_clock }
+import ../share/standing { CubicMeters, Division }
+import ./agreement { planting, signed_farm, weeding }
+import ./answers
+import ./cuttings { measuring }
+import ./entries
+import ./entry { Cutting, Reason, Volume }
+import ./jobs { award, claiming, day }
+import ./main { play }
+import ./team { Farm, brought_in }
+
+with scenarios
+
+// It's March 4. The mill's planting was confirmed on March 1, and the grower's weeding, which is
+// entry 3, waited from then until March 3. So the grower has a third of what was cut before that.
+pub fn weeded_farm() -> Farm {
+  farm = signed_farm()
+  award(farm, :mill, planting)
+  farm.ana.send(claiming(farm.id, weeding, "2027-03-01"))
+  move_clock(48h)
+  farm.bruno.send(Server.answers.confirm(farm.id, 3))
+  move_clock(24h)
+  farm
+}
+
+pub const load_a = 4
+pub const load_b = 5
+
+// Load A is 150 m³ on March 1, and load B is 540 m³ on March 2.
+pub fn harvested_farm() -> Farm {
+  farm = weeded_farm()
+  agree(farm, measuring(farm.id, "2027-03-01", 150))
+  agree(farm, measuring(farm.id, "2027-03-02", 540))
+  farm
+}
+
+// Bruno records an entry, and Ana confirms it.
+pub fn agree(farm: Farm, recording: calls.ExportCall<()>) {
+  farm.bruno.send(recording)
+  farm.ana.send(Server.answers.confirm(farm.id, latest(farm)))
+}
+
+pub fn latest(farm: Farm) -> Int { farm.ana.send(Server.entries.list(farm.id)).size }
+
+pub fn correcting(
+  id: Str,
+  cutting: Int,
+  volume: Volume?,
+  reason: Reason = "Mistyped",
+) -> calls.ExportCall<()> {
+  Server.corrections.record(id, Correction { cutting, volume, reason })
+}
+
+fn totals(farm: Farm) -> (CubicMeters, CubicMeters) {
+  harvest = farm.ana.send(Server.cuttings.harvest(farm.id))
+  (harvest.grower_total, harvest.mill_total)
+}
+
+test "a correction counts once it's confirmed, by the work that counted on the cutting's date" {
+  play(() => {
+    farm = harvested_farm()
+    Farm { id, ana, bruno } = farm
+    bruno.send(correcting(id, load_b, 54))
+    expect totals(farm) == (230, 460)
+    expect bruno.send(Server.answers.confirm(id, 6)) fails e and e.kind is :forbidden
+    expect ana.send(correcting(id, load_b, 45)) fails e
+      and e.message == "A correction of that cutting is already waiting."
+
+    ana.send(Server.answers.confirm(id, 6))
+    statement = ana.send(Server.cuttings.statement(id, load_b))
+    expect statement.divided.division == Division { grower: 18, mill: 36, top_up: 0 }
+    expect statement.left_out.map(it => it.number) == [3]
+    expect totals(farm) == (68, 136)
+    expect ana.send(Server.entries.one(id, load_b)).subject
+      == :cutting(Cutting { cut_on: day("2027-03-02"), volume: 540, note: "" })
+
+    expect bruno.send(correcting(id, load_b, 54)) fails e
+      and e.message == "That's the volume that it has now."
+    expect bruno.send(measuring(id, "2027-03-02", 54)) fails e
+      and e.message.contains("already recorded")
+    bruno.send(measuring(id, "2027-03-02", 540))
+
+    agree(farm, correcting(id, load_b, 540))
+    expect totals(farm) == (230, 460)
+  })
+}
+
+test "a struck-out cutting counts for nothing, can't be corrected, and may be recorded again" {
+  play(() => {
+    farm = harvested_farm()
+    Farm { id, ana, bruno } = farm
+    ana.send(correcting(id, load_a, none))
+    bruno.send(Server.answers.confirm(id, 6))
+    expect totals(farm) == (180, 360)
+    expect ana.send(Server.cuttings.statement(id, load_a)).left_out.map(it => it.number) == [3]
+    for volume in [some(Volume(150)), some(Volume(15)), none] {
+      expect ana.send(correcting(id, load_a, volume)) fails e and e.message.contains("struck out")
+    }
+
+    // Entry 7 is that cutting, which is waiting. The rest aren't cuttings.
+    ana.send(measuring(id, "2027-03-01", 150))
+    for number in [7, 2, 1, 6, 8, 0, Int.min_value(), Int.max_value()] {
+      expect bruno.send(correcting(id, number, 15)) fails e
+        and e.message == "Only a confirmed cutting can be corrected."
+    }
+  })
+}
+
+test "a correction that's disputed or withdrawn changes nothing, and may be recorded again" {
+  play(() => {
+    farm = harvested_farm()
+    Farm { id, ana, bruno } = farm
+    bruno.send(correcting(id, load_b, none))
+    ana.send(Server.answers.dispute(id, 6, "It was hauled."))
+    bruno.send(correcting(id, load_b, 54))
+    bruno.send(Server.answers.withdraw(id, 7))
+    bruno.send(correcting(id, load_b, 54))
+    bruno.send(correcting(id, load_a, 15))
+    expect totals(farm) == (230, 460)
+  })
+}
+
+test "of corrections to one cutting that are sent at once, only one waits" {
+  play(() => {
+    Farm { id, ana, bruno } = harvested_farm()
+    people = [ana, bruno, brought_in(bruno, id, :mill, "Carla")]
+    sent = [correcting(id, load_b, 54), correcting(id, load_b, 45), correcting(id, load_b, none)]
+    replies = simulate(only: [], () => tasks.map_index(3, i => people[i].post_call(sent[i])))
+    expect replies.map(reply => reply.status()).sorted() == [200, 400, 400]
+  })
+}
