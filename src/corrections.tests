@@ -1,8 +1,9 @@
 import calls
 import tasks
+import test_tabs { css }
 import server/scenarios { move_clock }
 import ../share/standing { CubicMeters, Division }
-import ./agreement { planting, signed_farm, weeding }
+import ./agreement { confirm_on, planting, signed_farm, weeding }
 import ./answers
 import ./cuttings { measuring }
 import ./entries
@@ -129,5 +130,94 @@ test "of corrections to one cutting that are sent at once, only one waits" {
     sent = [correcting(id, load_b, 54), correcting(id, load_b, 45), correcting(id, load_b, none)]
     replies = simulate(only: [], () => tasks.map_index(3, i => people[i].post_call(sent[i])))
     expect replies.map(reply => reply.status()).sorted() == [200, 400, 400]
+  })
+}
+
+// ## Through the page
+
+test "one side corrects a load on its statement, and the other is shown what that would change"
+    with test_tabs {
+  play(() => {
+    Farm { id, ana, bruno } = harvested_farm()
+    office = bruno.open_tab("/partnerships/{id}/cuttings/{load_b}")
+    office.click("Correct")
+    office.type("Reason", "A zero too many")
+    for (typed, refusal) in [("1.054", "with no mark"), ("540", "the volume that it has now")] {
+      office.type("Correct volume (m³)", typed)
+      office.click("Record the correction")
+      expect office.has_text(css("dialog"), refusal)
+    }
+
+    office.type("Correct volume (m³)", "54")
+    expect office.texts(css("dialog dd")) == ["18.00 m³", "36.00 m³"]
+    office.click("Record the correction")
+    expect office.is_visible("Waiting for the other side") and not office.is_visible("Correct")
+
+    tab = ana.open_tab("/")
+    expect tab.is_visible("1 to answer")
+    tab.visit("/partnerships/{id}")
+    expect tab.texts(css("nav [href$=cuttings] .nav-count")) == ["1"]
+    tab.click("1 correction is waiting for your answer")
+    expect tab.is_visible("If confirmed, the cutting goes from 540.00 m³ to 54.00 m³.")
+    expect tab.texts(css(".correction dd")) == ["18.00 m³", "36.00 m³"]
+    expect tab.texts(css(".totals dd")) == ["690.00 m³", "230.00 m³", "460.00 m³"]
+    confirm_on(tab, "Correction of cutting no. 5 to 54.00 m³")
+    expect tab.texts(css(".totals dd")) == ["204.00 m³", "68.00 m³", "136.00 m³"]
+    expect tab.texts(css("tbody tr:first-child > *"))
+      == ["Mar 2, 2027", "", "54.00 m³", "18.00 m³", "36.00 m³", "Confirmed Corrected"]
+  })
+}
+
+test "a statement has its number, its first volume, each correction and the work that was left out"
+    with test_tabs {
+  play(() => {
+    farm = harvested_farm()
+    Farm { id, ana, bruno } = farm
+    bruno.send(correcting(id, load_b, 5.4))
+    ana.send(Server.answers.dispute(id, 6, "Still wrong"))
+    agree(farm, correcting(id, load_b, 45))
+    agree(farm, correcting(id, load_a, 15))
+    agree(farm, correcting(id, load_b, 54))
+
+    tab = ana.open_tab("/partnerships/{id}/cuttings/{load_b}")
+    expect tab.texts(css("h1")) == ["Cutting of 54.00 m³"]
+    expect tab.has_text(css("main > header"), "No. 5 · March 2, 2027")
+    expect tab.is_visible("First recorded as 540.00 m³.")
+    expect tab.texts(css(".division dd")) == ["18.00 m³", "36.00 m³"]
+    expect tab.texts(css(".correction h3"))
+      == ["5.40", "45.00", "54.00"].map(volume => "Correction of cutting no. 5 to {volume} m³")
+    expect tab.has_text(css(".correction:first-child"), "Disputed by Ana on Mar 4, 2027")
+    expect tab.texts(css(".correction:last-child .address"))
+      == ["bruno@example.com", "ana@example.com"]
+    expect tab.texts(css(".left-out .side-tag")) == ["Grower · Weeding (2027)"]
+
+    tab.visit("/partnerships/{id}/logbook")
+    expect tab.is_visible("Cutting of 540.00 m³")
+    tab.click("Correction of cutting no. 4 to 15.00 m³")
+    expect tab.is_visible("First recorded as 150.00 m³.")
+  })
+}
+
+test "a struck-out cutting is marked and has no division, but keeps its left-out work"
+    with test_tabs {
+  play(() => {
+    Farm { id, ana, bruno } = harvested_farm()
+    tab = ana.open_tab("/partnerships/{id}/cuttings/{load_a}")
+    tab.click("Correct")
+    tab.click("Strike it out")
+    tab.type("Reason", "It was cut on the 2nd")
+    tab.click("Record the correction")
+
+    office = bruno.open_tab("/partnerships/{id}/cuttings")
+    expect office.is_visible("If confirmed, this cutting of 150.00 m³ counts for nothing.")
+    confirm_on(office, "Striking out of cutting no. 4")
+    expect office.texts(css("tbody tr:last-child > *"))
+      == ["Mar 1, 2027", "", "—", "—", "—", "Confirmed Struck out"]
+
+    tab.reload()
+    expect tab.is_visible("Struck out") and tab.is_visible("First recorded as 150.00 m³.")
+    expect tab.count(css(".division")) == 0 and not tab.is_visible("Correct")
+    expect tab.texts(css(".left-out .side-tag")) == ["Grower · Weeding (2027)"]
+    expect tab.is_visible("1 job was claimed but not confirmed by this date, so it doesn't count.")
   })
 }

@@ -29,6 +29,7 @@ pub data DividedCutting {
 // The latest cutting is first. The totals are those of the confirmed ones.
 pub data Harvest {
   cuttings: List<DividedCutting>,
+  waiting_corrections: List<ShownEntry>,
   grower_total: CubicMeters,
   mill_total: CubicMeters,
 }
@@ -50,7 +51,13 @@ export query harvest(user: User, db: State, now: Now, id: Text) -> Harvest {
   )
   cuttings = entries.filter_map(it => divided(book, it, now))
   prove every listed in cuttings { is_as_saved(db, id, listed) }
-  with_totals(cuttings.sorted_by(it => it.cutting.cut_on).reversed())
+  corrections = shown.entries_where(
+    db,
+    partner,
+    book,
+    it => it.subject is :correction(_) and it.status is :waiting,
+  )
+  with_totals(cuttings.sorted_by(it => it.cutting.cut_on).reversed(), corrections)
 }
 
 // Each side's total is its parts of the confirmed cuttings.
@@ -60,23 +67,28 @@ spec fn adds_up(listed: Harvest) -> Bool {
     and listed.mill_total.units == counted.sum(it => it.division.mill.units)
 }
 
-fn with_totals(take cuttings: List<DividedCutting>) -> Harvest {
+fn with_totals(
+  take cuttings: List<DividedCutting>,
+  take waiting_corrections: List<ShownEntry>,
+) -> Harvest {
   claim identical(result.cuttings, old cuttings)
   claim adds_up(result)
 
   confirmed = cuttings.filter(it => it.entry.status is :confirmed)
   Harvest {
     cuttings,
+    waiting_corrections,
     grower_total: confirmed.sum(it => it.division.grower),
     mill_total: confirmed.sum(it => it.division.mill),
   }
 }
 
-// One cutting, with the work behind its division.
+// One cutting, with the work behind its division, and each correction that was recorded for it.
 pub data Statement {
   divided: DividedCutting,
   counted: List<ShownEntry>,
   left_out: List<ShownEntry>,
+  corrections: List<ShownEntry>,
 }
 
 export query statement(user: User, db: State, now: Now, id: Text, number: Int) -> Statement {
@@ -102,6 +114,7 @@ export query statement(user: User, db: State, now: Now, id: Text, number: Int) -
     divided: found,
     counted: shown.entries_where(db, partner, book, it => it.counts_on(day)),
     left_out: shown.entries_where(db, partner, book, it => is_left_out(it, day)),
+    corrections: shown.entries_where(db, partner, book, it => it.corrects(number)),
   }
 }
 

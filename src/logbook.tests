@@ -145,6 +145,7 @@ fn Scene.compare_logbook(self, person: Person) {
     proposals: theirs.count(it => it.subject is :terms(_)),
     jobs: theirs.count(it => it.subject is :work(_)),
     cuttings: theirs.count(it => it.subject is :cutting(_)),
+    corrections: theirs.count(it => it.subject is :correction(_)),
   }
 }
 

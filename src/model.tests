@@ -135,7 +135,9 @@ fn Model.may_correct(self, correction: Correction) -> Bool {
     and load.volume > 0
     and load.volume != (correction.volume else 0)
     and not @lines.any(it => {
-      it.status is :waiting and it.subject is :correction(other) and other.cutting == correction.cutting
+      it.status is :waiting
+        and it.subject is :correction(other)
+        and other.cutting == correction.cutting
     })
 }
 

@@ -437,5 +437,19 @@
   "text: Only a confirmed cutting can be corrected.": "Só um corte confirmado pode ser corrigido.",
   "text: That cutting has been struck out, so it can't be corrected.": "Esse corte foi anulado, então não pode ser corrigido.",
   "text: A correction of that cutting is already waiting.": "Já há uma correção desse corte aguardando resposta.",
-  "text: That's the volume that it has now.": "Esse já é o volume atual."
+  "text: That's the volume that it has now.": "Esse já é o volume atual.",
+  "site/src/words.Say.number: No. {entry}": "Nº {entry}",
+  "site/src/statement_screen.Say.first_volume: First recorded as {volume}.": "Registrado inicialmente com {volume}.",
+  "site/src/next_steps.Say.corrections: {count, plural, one {# correction is} other {# corrections are}} waiting for your answer": "{count, plural, one {# correção aguarda} other {# correções aguardam}} sua resposta",
+  "site/src/correction_views.Say.correct: Correct cutting no. {cutting}": "Corrigir o corte nº {cutting}",
+  "site/src/correction_views.Say.moves: If confirmed, the cutting goes from {now} to {later}.": "Se confirmada, o corte vai de {now} para {later}.",
+  "site/src/correction_views.Say.strikes: If confirmed, this cutting of {now} counts for nothing.": "Se confirmada, este corte de {now} deixa de contar.",
+  "text: Strike it out": "Anular o corte",
+  "text: It will count for nothing. If its date was wrong, you can then record it again.": "Ele deixará de contar. Se a data estava errada, depois você pode registrá-lo de novo.",
+  "text: Correct volume (m³)": "Volume correto (m³)",
+  "text: Record the correction": "Registrar a correção",
+  "text: Struck out": "Anulado",
+  "text: Corrected": "Corrigido",
+  "text: Correct": "Corrigir",
+  "text: Corrections": "Correções"
 }

@@ -1,5 +1,4 @@
 // The form for recording a cutting, which shows its division as it's typed.
-import calls
 import messages { translate }
 import time { Date }
 import widgets/dialog
@@ -9,7 +8,7 @@ import ../../src/cuttings
 import ../../src/entry { Cutting, Note }
 import ./division_views { DivisionFigures }
 import ./layout { Field }
-import ./typed_volume { read_volume }
+import ./typed_volume { read_volume, unreadable_volume }
 
 pub view CuttingDialog(id: Text, on.close) {
   var today = calendar.day_of(Clock.now())
@@ -18,10 +17,7 @@ pub view CuttingDialog(id: Text, on.close) {
   live standing = Server.cuttings.standing_on(id, @chosen_day else @today)
 
   fn record(cut_on: Date, volume: Text, note: Note) {
-    measured = read_volume(volume) else fail calls.invalid(
-      "Write the volume like 1250 or 1250.75, with no mark between the thousands.",
-      field: "volume",
-    )
+    measured = read_volume(volume) else fail unreadable_volume()
     await Server.cuttings.record(id, Cutting { cut_on, volume: measured, note })
     toasts.show(translate("Recorded. Now the other side has to confirm it."), kind: :success)
     on.close()

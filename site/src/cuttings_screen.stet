@@ -9,8 +9,9 @@ import ../../share/standing { CubicMeters }
 import ../../src/cuttings { DividedCutting, Harvest }
 import ../../src/entry { Status }
 import ../../src/partnerships
+import ./correction_views { CorrectionCard }
 import ./cutting_dialog { CuttingDialog }
-import ./division_views { DivisionCautions, DivisionFigures }
+import ./division_views { DivisionCautions, DivisionFigures, Marks }
 import ./entry_views { EntryButtons, Signatures, StatusBadge }
 import ./partnership_layout { NoAgreement, PartnershipLayout }
 import ./words
@@ -37,8 +38,14 @@ view CuttingsScreen(id: Text) at "/partnerships/{id}/cuttings" in PartnershipLay
     <NoAgreement id={id}/>
   } else {
     <HarvestTotals harvest={@harvest}/>
-    if not @waiting.is_empty() {
+    if not @waiting.is_empty() or not @harvest.waiting_corrections.is_empty() {
       <ul class="cards">
+        for entry in @harvest.waiting_corrections {
+          :correction(correction) = entry.subject else continue
+          divided = @harvest.cuttings.first_where(it => it.entry.number == correction.cutting)
+            else panic("a correction is of a confirmed cutting")
+          <CorrectionCard id={id} entry={entry} divided={divided}/>
+        }
         for divided in @waiting key divided.entry.number {
           <CuttingCard id={id} divided={divided}/>
         }
@@ -96,6 +103,7 @@ data CuttingRow {
   grower: CubicMeters,
   mill: CubicMeters,
   status: Status,
+  marks: List<Text>,
 }
 
 CuttingRow is fields.Fields
@@ -106,10 +114,11 @@ fn row_for(divided: DividedCutting) -> CuttingRow {
     number: entry.number,
     cut_on: cutting.cut_on,
     note: cutting.note,
-    volume: cutting.volume,
+    volume: divided.volume,
     grower: division.grower,
     mill: division.mill,
     status: entry.status,
+    marks: division_views.marks(divided),
   }
 }
 
@@ -135,11 +144,14 @@ view CuttingTable(id: Text, rows: List<CuttingRow>) {
           {locale.date(row.cut_on)}
         </a>
         "note" => "{row.note}"
+        "volume" | "grower" | "mill" if row.volume == 0 => "—"
         "volume" => "{words.volume(row.volume)}"
         "grower" | "mill" if row.status is :disputed => "—"
         "grower" => "{words.volume(row.grower)}"
         "mill" => "{words.volume(row.mill)}"
-        else => <StatusBadge status={row.status}/>
+        else => {
+          <StatusBadge status={row.status}/><Marks marks={row.marks}/>
+        }
       }
     }
   </data_table.Table>

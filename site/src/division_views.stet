@@ -39,12 +39,22 @@ pub view DivisionFigures(standing: Standing, division: Division) {
   </div>
 }
 
+// What has become of a cutting since it was confirmed.
+pub fn marks(divided: DividedCutting) -> List<Text> {
+  if divided.volume == 0 { return [translate("Struck out")] }
+  if divided.is_corrected { [translate("Corrected")] } else { [] }
+}
+
+pub view Marks(marks: List<Text>) {
+  for mark in marks { " " <span class="badge">{mark}</span> }
+}
+
 // What someone should know before they rely on a division.
 pub view DivisionCautions(divided: DividedCutting) {
   if divided.jobs_left_out > 0 {
     <p class="alert warning">{say(:left_out(divided.jobs_left_out))}</p>
   }
-  if divided.is_today {
+  if divided.is_today and divided.volume > 0 {
     <p class="alert">
       {translate(
         "Work that's confirmed today still counts, so this division is final at midnight in Brasília."

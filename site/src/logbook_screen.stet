@@ -118,7 +118,9 @@ view EntryLink(id: Text, entry: ShownEntry) {
   match entry.subject {
     :terms(_) => <a href="/partnerships/{id}/logbook/{entry.number}">{@title}</a>
     :cutting(_) => <a href="/partnerships/{id}/cuttings/{entry.number}">{@title}</a>
-    :correction(correction) => <a href="/partnerships/{id}/cuttings/{correction.cutting}">{@title}</a>
+    :correction(correction) => <a href="/partnerships/{id}/cuttings/{correction.cutting}">
+      {@title}
+    </a>
     :work(_) => <span>{@title}</span>
   }
 }

@@ -1,18 +1,20 @@
 // What a partnership needs from the reader now.
 import icons { Icon }
 import messages { translate }
-import ../../src/partnerships { Summary }
+import ../../src/partnerships { Summary, ToAnswer }
 import ./partnership_layout { PlaceLine }
 
-table Say              | text: Literal? {
-  jobs(count: Int)     | `{count, plural, one {# job is} other {# jobs are}} waiting for your answer`
-  cuttings(count: Int) | `{count, plural, one {# cutting is} other {# cuttings are}} waiting for your answer`
+table Say                 | text: Literal? {
+  jobs(count: Int)        | `{count, plural, one {# job is} other {# jobs are}} waiting for your answer`
+  cuttings(count: Int)    | `{count, plural, one {# cutting is} other {# cuttings are}} waiting for your answer`
+  corrections(count: Int) | `{count, plural, one {# correction is} other {# corrections are}} waiting for your answer`
 }
 
 Say is translated
 
 pub fn total_to_answer(summary: Summary) -> Int {
-  summary.to_answer.proposals + summary.to_answer.jobs + summary.to_answer.cuttings
+  ToAnswer { proposals, jobs, cuttings, corrections } = summary.to_answer
+  proposals + jobs + cuttings + corrections
 }
 
 pub view WaitingNotices(summary: Summary) {
@@ -25,6 +27,9 @@ pub view WaitingNotices(summary: Summary) {
       }
       if @waiting.cuttings > 0 {
         <a href="/partnerships/{summary.id}/cuttings">{say(:cuttings(@waiting.cuttings))}</a>
+      }
+      if @waiting.corrections > 0 {
+        <a href="/partnerships/{summary.id}/cuttings">{say(:corrections(@waiting.corrections))}</a>
       }
       if @waiting.proposals > 0 {
         <a href="/partnerships/{summary.id}/agreement">

@@ -36,7 +36,7 @@ view Sections(summary: Summary) {
     <SectionLink id={@id} section="jobs" to_answer={@waiting.jobs}>
       <Icon name={icons.shovel}/>{translate("Jobs")}
     </SectionLink>
-    <SectionLink id={@id} section="cuttings" to_answer={@waiting.cuttings}>
+    <SectionLink id={@id} section="cuttings" to_answer={@waiting.cuttings + @waiting.corrections}>
       <Icon name={icons.axe}/>{translate("Cuttings")}
     </SectionLink>
     <SectionLink id={@id} section="agreement" to_answer={@waiting.proposals}>

@@ -8,13 +8,15 @@ import ../../src/cuttings { Statement }
 import ../../src/partnerships
 import ../../src/shown { ShownEntry }
 import ../../src/team
-import ./division_views { DivisionCautions, DivisionFigures }
+import ./correction_views { CorrectionCard, CorrectionDialog }
+import ./division_views { DivisionCautions, DivisionFigures, Marks }
 import ./entry_views { Address, EntryButtons, Signatures, StatusBadge }
 import ./partnership_layout { PartnershipLayout }
 import ./words
 
 table Say                                      | text: Literal? {
   basis(grower: Int, total: Int, minimum: Int) | `The grower held {grower, number} of the {total, number} points earned by this date, and is guaranteed at least {minimum}%.`
+  first_volume(volume: Text)                   | `First recorded as {volume}.`
 }
 
 Say is translated
@@ -27,27 +29,59 @@ view StatementScreen(
   live statement = await Server.cuttings.statement(id, number)
   live addresses = await Server.team.addresses(id)
   live divided = @statement.divided
-  live title = words.entry_title(@divided.entry.subject)
+  live is_struck_out = @divided.volume == 0
+  live title =
+    words.cutting_title(if @is_struck_out { @divided.cutting.volume } else { @divided.volume })
+  live may_correct = @divided.entry.status is :confirmed
+    and not @is_struck_out
+    and not @statement.corrections.any(it => it.status is :waiting)
+  var is_correcting = false
 
   <title>{@title}</title>
   <header>
     <hgroup>
       <h1>{@title}</h1>
-      <p>"{locale.date(@divided.cutting.cut_on, :long)} · {@summary.profile.place}"</p>
+      <p>
+        "{words.entry_number(number)} · {locale.date(@divided.cutting.cut_on, :long)} · {@summary.profile.place}"
+      </p>
     </hgroup>
-    <button class="no-print" on.click={window.print()}>
-      <Icon name={icons.printer}/>{translate("Print")}
-    </button>
+    <div class="row no-print">
+      if @may_correct {
+        <button on.click={@is_correcting = true}>
+          <Icon name={icons.pencil}/>{translate("Correct")}
+        </button>
+      }
+      <button on.click={window.print()}><Icon name={icons.printer}/>{translate("Print")}</button>
+    </div>
   </header>
   <div class="card stack">
-    <div class="row"><StatusBadge status={@divided.entry.status}/>{@divided.cutting.note}</div>
+    <div class="row">
+      <StatusBadge status={@divided.entry.status}/>
+      <Marks marks={division_views.marks(@divided)}/>
+      {@divided.cutting.note}
+    </div>
     if @divided.entry.status is :waiting | :confirmed {
-      <DivisionFigures standing={@divided.standing} division={@divided.division}/>
+      if not @is_struck_out {
+        <DivisionFigures standing={@divided.standing} division={@divided.division}/>
+      }
       <DivisionCautions divided={@divided}/>
+    }
+    if @divided.is_corrected {
+      <p>{say(:first_volume(words.volume(@divided.cutting.volume)))}</p>
     }
     <Signatures entry={@divided.entry} addresses={@addresses}/>
     <EntryButtons id={id} entry={@divided.entry}/>
   </div>
+  if not @statement.corrections.is_empty() {
+    <section>
+      <h2>{translate("Corrections")}</h2>
+      <ul class="cards">
+        for entry in @statement.corrections {
+          <CorrectionCard id={id} entry={entry} divided={@divided} addresses={@addresses}/>
+        }
+      </ul>
+    </section>
+  }
   <section>
     held = @divided.standing
     <hgroup>
@@ -78,6 +112,9 @@ view StatementScreen(
         }
       </ul>
     </section>
+  }
+  if @is_correcting {
+    <CorrectionDialog id={id} divided={@divided} on.close={@is_correcting = false}/>
   }
 }
 

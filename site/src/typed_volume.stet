@@ -1,3 +1,4 @@
+import calls { CallError }
 import ../../share/standing { CubicMeters }
 import ../../src/entry { Volume }
 
@@ -12,6 +13,13 @@ pub fn read_volume(typed: Str) -> Volume? {
   }
 
   Volume.of(try CubicMeters.read(text))
+}
+
+pub fn unreadable_volume() -> CallError {
+  calls.invalid(
+    "Write the volume like 1250 or 1250.75, with no mark between the thousands.",
+    field: "volume",
+  )
 }
 
 expect read_volume(each("1200,5", " 1200.50 ")) == 1200.5

@@ -7,13 +7,14 @@ import ../../src/entry { Status, Subject }
 import ../../src/partnership { Profile }
 import ../../src/terms { Job, Terms }
 
-table Say                         | text: Literal? {
-  points(count: Int)              | `{count, plural, one {# point} other {# points}}`
-  basis(land: Text, minimum: Int) | `{land} for the land, and a minimum of {minimum}%`
-  to_answer(count: Int)           | `{count, number} to answer`
-  cutting(volume: Text)           | `Cutting of {volume}`
+table Say                                | text: Literal? {
+  points(count: Int)                     | `{count, plural, one {# point} other {# points}}`
+  basis(land: Text, minimum: Int)        | `{land} for the land, and a minimum of {minimum}%`
+  to_answer(count: Int)                  | `{count, number} to answer`
+  cutting(volume: Text)                  | `Cutting of {volume}`
   correction(cutting: Int, volume: Text) | `Correction of cutting no. {cutting} to {volume}`
-  striking(cutting: Int) | `Striking out of cutting no. {cutting}`
+  striking(cutting: Int)                 | `Striking out of cutting no. {cutting}`
+  number(entry: Int)                     | `No. {entry}`
 }
 
 Say is translated
@@ -47,13 +48,16 @@ pub fn entry_title(subject: Subject) -> Text {
   match subject {
     :terms(_) => translate("Proposed terms")
     :work(work) => job_name(work.job)
-    :cutting(cutting) => say(:cutting(volume(cutting.volume)))
+    :cutting(cutting) => cutting_title(cutting.volume)
     :correction(correction) => match correction.volume {
       some(corrected) => say(:correction(correction.cutting, volume(corrected)))
       none => say(:striking(correction.cutting))
     }
   }
 }
+
+pub fn cutting_title(measured: CubicMeters) -> Text { say(:cutting(volume(measured))) }
+pub fn entry_number(number: Int) -> Text { say(:number(number)) }
 
 // What tells an entry from another with the same title.
 pub fn entry_detail(subject: Subject) -> Text {
