@@ -41,6 +41,7 @@ pub view CorrectionDialog(id: Text, divided: DividedCutting, on.close) {
   }
 
   <dialog.AlertDialog aria-labelledby="correction-title" on.close={on.close()}>
+    // allow(unchecked-edit): It replaces nothing until the other side has confirmed it.
     <form on.submit={await record(form)}>
       <hgroup>
         <h2 id="correction-title">{say(:correct(divided.entry.number))}</h2>
