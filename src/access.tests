@@ -1,6 +1,6 @@
 import calls { Seen }
 import server/access_test { Customer }
-import server/scenarios { Reply, TestClient, anonymous }
+import server/scenarios { Reply, TestClient, anonymous, move_clock }
 import server/two_worlds
 import ./account { joined, joined_as, signed_in }
 import ./agreement { proposing, sample_terms, signed_farm, weeding }
@@ -11,6 +11,7 @@ import ./jobs { claiming, day }
 import ./main { play }
 import ./partnerships { boa_vista }
 import ./people { invited }
+import ./settlements { as_seen, settling }
 import ./team { Farm, brought_in, email_of, own_id }
 import ./terms { Job, Terms }
 
@@ -46,6 +47,12 @@ test "only staff can tell what a member's email address is" with scenarios {
     bo.send(claiming(id, weeding))
     mill.send(claiming(id, weeding))
     bo.send(Server.answers.dispute(id, 3, "We did that."))
+    bo.send(measuring(id, "2027-03-01", 54))
+    mill.send(Server.answers.confirm(id, 4))
+    bo.send(correcting(id, 4, 45))
+    move_clock(24h)
+    bo.send(settling(Farm { id, ana: mill, bruno: bo }, "2027-03-01", none))
+    for outsider in [bo, anonymous()] { pry(outsider, id) }
   })
 }
 
@@ -67,7 +74,7 @@ test "a stranger, an admin, an invitee and someone who was removed learn nothing
       // A partner would be told that it's already recorded, and how it's divided.
       for outsider in outsiders {
         _ = outsider.post_call(measurement)
-        _ = outsider.post_call(Server.cuttings.standing_on(id, day("2027-03-01")))
+        pry(outsider, id)
       }
 
       _ = invited("eva")  // This shows the test how to set a password.
@@ -95,14 +102,20 @@ test "nobody outside a partnership can tell which of two namesakes' addresses is
         () => join_sign_and_invite(bruno, id, carol, "carol"),
       )
 
-      for outsider in outsiders {
-        _ = outsider.post_call(Server.cuttings.standing_on(id, day("2027-03-01")))
-      }
+      for outsider in outsiders { pry(outsider, id) }
 
       _ = invited("flor")  // This shows the test how to set a password.
     },
     except: ["POST /_calls/team/accept"],
   )
+}
+
+// The search doesn't find arguments for these by itself.
+fn pry(outsider: TestClient, id: Str) {
+  first_day = day("2027-03-01")
+  _ = outsider.post_call(Server.cuttings.standing_on(id, first_day))
+  _ = outsider.post_call(Server.settlements.lines_due(id, first_day))
+  _ = outsider.post_call(Server.settlements.record(id, as_seen([]), first_day, none, ""))
 }
 
 fn join_sign_and_invite(host: TestClient, id: Str, guest: TestClient, mailbox: Str) -> Reply {
@@ -156,7 +169,8 @@ fn set_up_users(name: Str) -> Customer {
 
 fn set_up_logbook(grower: TestClient, mill: TestClient, id: Str, name: Str) {
   job = Job { ..weeding, title: "Weeding {name}" }
-  _ = grower.send(proposing(id, none, Terms { ..sample_terms(), jobs: [job] }))
+  land_points = 1_000 + name.size  // So that the two customers' standings differ.
+  _ = grower.send(proposing(id, none, Terms { ..sample_terms(), land_points, jobs: [job] }))
   mill.send(Server.answers.confirm(id, 1))
   grower.send(claiming(id, job))
   mill.send(Server.answers.confirm(id, 2))
@@ -170,6 +184,10 @@ fn set_up_logbook(grower: TestClient, mill: TestClient, id: Str, name: Str) {
   grower.send(Server.answers.confirm(id, 6))
   mill.send(correcting(id, 6, 66, "Mistyped by {name}"))
   grower.send(Server.answers.confirm(id, 7))
+  move_clock(24h)
+  mill.send(settling(Farm { id, ana: grower, bruno: mill }, "2027-03-01", 120.5, "Paid to {name}"))
+  _ = grower.send(Server.settlements.statement(id, 8))
+  move_clock(-24h)  // So that both customers have the same dates.
 }
 
 // The mill invites the grower to more partnerships. One invitation stays open.

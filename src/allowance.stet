@@ -4,9 +4,10 @@ part of state
 
 const max_daily_bytes = 4_000_000
 
-// About what a row and a job take, apart from their text.
+// About what a row, a job and a settlement's line take, apart from their text.
 pub const row_bytes = 300
 const job_bytes = 40
+const line_bytes = 16
 
 // Each mutation calls this for what it saves. `add_to_change` could count for them all, but it
 // would have to open private rows, and it can write what it reads to where anyone may see it.
@@ -46,6 +47,7 @@ pub fn entry_bytes(saved: Entry) -> Int {
     :work(work) => job_bytes + work.job.title.size + work.note.size
     :cutting(cutting) => cutting.note.size
     :correction(correction) => correction.reason.size
+    :settlement(settlement) => settlement.note.size + settlement.lines.size * line_bytes
   }
 }
 

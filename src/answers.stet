@@ -38,6 +38,12 @@ fn check_admitted(book: Logbook, subject: Subject) {
   if subject is :work(work) and not book.has_agreed(work.job) {
     fail calls.invalid("That job isn't in the agreement.")
   }
+
+  if subject is :settlement(_) and not book.admits(subject) {
+    fail calls.invalid(
+      "A cutting in this settlement has been corrected since it was recorded, so it can only be disputed or withdrawn."
+    )
+  }
 }
 
 fn award_job(edit db: State, tx: Tx, partner: Partner, job: Job, number: Int) {

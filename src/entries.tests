@@ -11,6 +11,7 @@ import ./entry { Cutting, Subject, Work }
 import ./jobs { day }
 import ./main { play }
 import ./partnerships { boa_vista }
+import ./settlements { settling }
 import ./team { Farm, email_of, new_farm, own_id }
 import ./terms { Terms }
 
@@ -157,6 +158,9 @@ fn question_about(farm: Farm, section: Section, subject: Subject) -> Text {
     :work(work) => bruno.send(Server.jobs.record(id, Seen.of(work.job), work.done_on, work.note))
     :cutting(cutting) => bruno.send(Server.cuttings.record(id, cutting))
     :correction(correction) => bruno.send(Server.corrections.record(id, correction))
+    :settlement(settlement) => bruno.send(
+      settling(farm, "{settlement.last_day}", settlement.payment?.price, settlement.note)
+    )
   }
 
   tab = ana.open_tab("/partnerships/{id}/{section.name}")

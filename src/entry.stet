@@ -1,6 +1,7 @@
 // One entry in a partnership's logbook. Whatever it's about, one side records it, and it counts
 // only once the other has confirmed it.
 import time { Date }
+import ../share/money { Price, Reais }
 import ../share/side { Side }
 import ../share/standing { CubicMeters }
 import ./terms { Job, Terms }
@@ -21,7 +22,33 @@ pub data Cutting { cut_on: Date, volume: Volume, note: Note }
 // `cutting` is that entry's number. With no volume, it's struck out.
 pub data Correction { cutting: Int, volume: Volume?, reason: Reason }
 
-pub type Subject = terms(Terms) | work(Work) | cutting(Cutting) | correction(Correction)
+// What was owed to the grower for the cutting with that number. It's negative if too much had been
+// settled.
+pub data SettlementLine { cutting: Int, volume: CubicMeters }
+
+pub data Payment { price: Price, amount: Reais }
+
+// With no payment, it's taken as timber. `corrections_before` counts those that had been confirmed
+// for its lines' cuttings when it was recorded, so that a later one shows without trusting a clock.
+pub data Settlement {
+  last_day: Date,
+  payment: Payment?,
+  note: Note,
+  lines: List<SettlementLine>,
+  total: CubicMeters,
+  corrections_before: Int,
+}
+
+pub fn Settlement.covers(self, number: Int) -> CubicMeters {
+  @lines.sum(line => if line.cutting == number { line.volume } else { 0 })
+}
+
+pub type Subject =
+  | terms(Terms)
+  | work(Work)
+  | cutting(Cutting)
+  | correction(Correction)
+  | settlement(Settlement)
 
 // An entry is superseded when another takes its place, as a counterproposal does.
 pub type Status = waiting | confirmed | disputed | withdrawn | superseded
@@ -48,6 +75,23 @@ pub fn Entry.correction(self) -> Correction? {
 
 pub fn Entry.corrects(self, number: Int) -> Bool {
   @subject is :correction(correction) and correction.cutting == number
+}
+
+// How much this entry has settled of the cutting with that number.
+pub fn Entry.settles(self, number: Int) -> CubicMeters {
+  if @status is :confirmed and @subject is :settlement(settlement) {
+    settlement.covers(number)
+  } else {
+    0
+  }
+}
+
+pub fn Entry.pays(self) -> Reais {
+  if @status is :confirmed and @subject is :settlement(settlement) {
+    settlement.payment?.amount else 0
+  } else {
+    0
+  }
 }
 
 pub fn Entry.is_agreement(self) -> Bool { @subject is :terms(_) and @status is :confirmed }

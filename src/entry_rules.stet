@@ -67,6 +67,7 @@ fn dates_nothing_ahead(before: State, after: State) -> Bool {
       :terms(_) | :correction(_) => true
       :work(work) => work.done_on <= saved.recorded.day
       :cutting(cutting) => cutting.cut_on <= saved.recorded.day
+      :settlement(settlement) => settlement.last_day < saved.recorded.day
     }
   })
 }

@@ -50,6 +50,7 @@ spec fn may_write(before: State, after: State, id: Str, saved: Entry) -> Bool {
     :cutting(cutting) =>
       cutting.cut_on <= saved.recorded.day and before.had_terms_on(id, cutting.cut_on)
     :correction(_) => true
+    :settlement(settlement) => settlement.last_day < saved.recorded.day
   }
 }
 

@@ -4,9 +4,10 @@ part timber
 
 import calls { CallError }
 import time { Date }
+import ../share/money { Price, Reais }
 import ../share/side { Side }
 import ../share/standing { CubicMeters, Standing }
-import ./entry { Correction, Cutting, Entry, Subject }
+import ./entry { Correction, Cutting, Entry, Note, Payment, Settlement, SettlementLine, Subject }
 import ./terms { Job, Terms }
 
 // The entries are in the order that they were written, and are numbered from 1.
@@ -63,8 +64,8 @@ pub fn Logbook.agreed_on(self) -> Date? {
   @entries.first_where(entry => entry.is_agreement())?.closed?.day
 }
 
-// Whether the terms in force allow this to be confirmed. The mutations and `State.rules` both ask
-// this, so only its claims would notice a slip in it.
+// Whether the logbook as it stands allows this to be confirmed. The mutations and `State.rules`
+// both ask this, so only its claims would notice a slip in it.
 pub fn Logbook.admits(self, subject: Subject) -> Bool {
   claim if subject is :terms(terms) {
     result
@@ -86,6 +87,7 @@ pub fn Logbook.admits(self, subject: Subject) -> Bool {
     }
     :work(work) => @has_agreed(work.job)
     :cutting(_) | :correction(_) => true
+    :settlement(settlement) => @is_current(settlement)
   }
 }
 

@@ -106,6 +106,7 @@ fn Scene.write(edit self, person: Person, subject: Subject) -> Bool {
     :work(work) => client.post_call(Server.jobs.record(@id, Seen.of(work.job), work.done_on, ""))
     :cutting(cutting) => client.post_call(Server.cuttings.record(@id, cutting))
     :correction(correction) => client.post_call(Server.corrections.record(@id, correction))
+    :settlement(_) => panic("settlements aren't modeled yet")
   }
 
   is_allowed = @model.write(person.side, subject)

@@ -65,6 +65,7 @@ pub fn Model.write(edit self, side: Side, subject: Subject) -> Bool {
       and date_of(@agreed_day) <= cutting.cut_on <= date_of(@today())
       and not @has_cutting_like(cutting)
     :correction(correction) => @may_correct(correction)
+    :settlement(_) => panic("settlements aren't modeled yet")
   }
 
   if not is_allowed { return false }
@@ -108,7 +109,7 @@ fn Model.take_effect(edit self, line: Line) {
         :mill => totals.mill_work += work.job.points
       }
     }
-    :cutting(_) => {}
+    :cutting(_) | :settlement(_) => {}
     :correction(correction) => {
       edit load = @lines[correction.cutting - 1]
       load.volume = correction.volume else 0

@@ -5,17 +5,19 @@ import error
 import time { Date }
 import server/backend { Now, Tx, User }
 import server/members { Members }
+import ../share/money { Price }
 import ../share/side { Side }
 import ./agreement
 import ./answers
 import ./corrections
 import ./cuttings
 import ./entries
-import ./entry { Correction, Cutting, Note, Reason }
+import ./entry { Correction, Cutting, Note, Reason, SettlementLine }
 import ./jobs
 import ./overview
 import ./partnership { Profile }
 import ./partnerships
+import ./settlements
 import ./state { State }
 import ./team
 import ./terms { Job, Terms }
@@ -30,6 +32,9 @@ pub type Query =
   | harvest
   | history
   | jobs
+  | lines_due(Date)
+  | settlement(Int)
+  | settlements
   | standing_on(Date)
   | statement(Int)
   | summary
@@ -45,6 +50,7 @@ pub type Mutation =
   | record_correction(Correction)
   | record_cutting(Cutting)
   | record_job(Seen<Job>, Date, Note)
+  | record_settlement(Seen<List<SettlementLine>>, Date, Price?, Note)
   | remove(Text)
   | withdraw(Int)
 
@@ -101,6 +107,9 @@ fn ask(db: State, accounts: Members, user: User, now: Now, id: Text, query: Quer
     :harvest => _ = cuttings.harvest(user, db, now, id)
     :history => _ = overview.history(user, db, now, id)
     :jobs => _ = jobs.list(user, db, id)
+    :lines_due(last_day) => _ = settlements.lines_due(user, db, id, last_day)
+    :settlement(number) => _ = settlements.statement(user, db, id, number)
+    :settlements => _ = settlements.list(user, db, id)
     :standing_on(day) => _ = cuttings.standing_on(user, db, id, day)
     :statement(number) => _ = cuttings.statement(user, db, now, id, number)
     :summary => _ = partnerships.one(user, db, now, id)
@@ -119,6 +128,8 @@ fn send(edit db: State, edit tx: Tx, user: User, id: Text, mutation: Mutation) {
     :record_correction(correction) => corrections.record(edit db, edit tx, id, correction)
     :record_cutting(cutting) => cuttings.record(edit db, edit tx, id, cutting)
     :record_job(job, done_on, note) => jobs.record(edit db, edit tx, id, job, done_on, note)
+    :record_settlement(seen, last_day, price, note) =>
+      settlements.record(edit db, edit tx, id, seen, last_day, price, note)
     :remove(user_id) => team.remove(edit db, edit tx, id, user_id)
     :withdraw(number) => answers.withdraw(edit db, edit tx, id, number)
   }

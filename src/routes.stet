@@ -14,6 +14,7 @@ import ./overview
 import ./partnerships
 import ./people
 import ./reset
+import ./settlements
 import ./state { database }
 import ./team
 
@@ -37,6 +38,7 @@ pub fn add(edit router: backend.Router) {
   partnerships.add_routes(edit router)
   people.add_routes(edit router)
   reset.add_routes(edit router)
+  settlements.add_routes(edit router)
   team.add_routes(edit router)
   backend.add_sign_out(edit router, database)
   router.background(() => account_mail.send_codes(database))

@@ -3,7 +3,7 @@ import time { Date }
 import ../share/side { Side }
 import ./access { Partner }
 import ./account
-import ./entry { Entry, Signature, Status, Subject }
+import ./entry { Entry, Settlement, Signature, Status, Subject }
 import ./logbook { Logbook }
 import ./state { State }
 
@@ -28,7 +28,7 @@ pub fn entries_where(
 ) -> List<ShownEntry> {
   claim every listed in result {
     book.entries.get(listed.number - 1) is some(saved)
-      and listed.subject == saved.subject
+      and listed.subject == without_lines(saved.subject)
       and listed.status == saved.status
   }
 
@@ -42,7 +42,7 @@ pub fn entries_where(
 pub fn show(db: State, partner: Partner, number: Int, saved: Entry) -> ShownEntry {
   ShownEntry {
     number,
-    subject: saved.subject,
+    subject: without_lines(saved.subject),
     status: saved.status,
     recorded: signer(db, saved.recorded),
     closed: saved.closed.map(signature => signer(db, signature)),
@@ -50,6 +50,12 @@ pub fn show(db: State, partner: Partner, number: Int, saved: Entry) -> ShownEntr
     may_answer: partner.entry_refusal(saved, :answer) is none,
     may_withdraw: partner.entry_refusal(saved, :withdraw) is none,
   }
+}
+
+// A logbook can hold millions of lines, so only a settlement's own statement is sent them.
+fn without_lines(subject: Subject) -> Subject {
+  :settlement(settlement) = subject else return subject
+  :settlement(Settlement { ..settlement, lines: [] })
 }
 
 fn signer(db: State, signature: Signature) -> Signer {

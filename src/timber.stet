@@ -1,4 +1,5 @@
-// How each cutting stands now. Its own entry never changes, so this is read from later ones.
+// How each cutting stands now, and what's owed for it. Its own entry never changes, so this is read
+// from later ones.
 part of logbook
 
 pub fn Logbook.confirmed_cutting(self, number: Int) -> Cutting? {
@@ -33,4 +34,90 @@ pub fn Logbook.correction_refusal(self, correction: Correction) -> CallError? {
   } else {
     none
   }
+}
+
+// ## What's owed to the grower
+
+// It's 0 for any entry but a confirmed cutting.
+pub fn Logbook.growers_part(self, number: Int) -> CubicMeters {
+  cutting = @confirmed_cutting(number) else return 0
+  held = @standing_on(cutting.cut_on) else panic("terms are agreed before any cutting")
+  held.divide(@volume_of(number, cutting)).grower
+}
+
+// How much of that cutting the confirmed settlements have covered.
+pub fn Logbook.settled_for(self, number: Int) -> CubicMeters {
+  @entries.sum(it => it.settles(number))
+}
+
+fn Logbook.owed_for(self, number: Int) -> CubicMeters {
+  @growers_part(number) - @settled_for(number)
+}
+
+// `paid` is less what the grower has given back.
+pub data Balance {
+  grower_total: CubicMeters,
+  settled: CubicMeters,
+  outstanding: CubicMeters,
+  paid: Reais,
+}
+
+pub fn Logbook.balance(self) -> Balance {
+  cuttings = @numbers_where(it => it.status is :confirmed and it.subject is :cutting(_))
+  grower_total = cuttings.sum(number => @growers_part(number))
+  settled = cuttings.sum(number => @settled_for(number))
+  Balance {
+    grower_total,
+    settled,
+    outstanding: grower_total - settled,
+    paid: @entries.sum(it => it.pays()),
+  }
+}
+
+pub fn Logbook.lines_due(self, last_day: Date) -> List<SettlementLine> {
+  cuttings = @numbers_where(
+    it => it.status is :confirmed and it.subject is :cutting(cutting) and cutting.cut_on <= last_day
+  )
+  lines = cuttings.map(cutting => SettlementLine { cutting, volume: @owed_for(cutting) })
+  lines.filter(line => line.volume != 0)
+}
+
+pub fn Logbook.new_settlement(self, last_day: Date, price: Price?, note: Note) -> Settlement {
+  lines = @lines_due(last_day)
+  total = lines.sum(line => line.volume)
+  Settlement {
+    last_day,
+    payment: price.map(it => Payment { price: it, amount: money.amount_for(total, it) }),
+    note,
+    corrections_before: @corrections_to(lines),
+    lines,
+    total,
+  }
+}
+
+pub fn Logbook.settlement_refusal(self, settlement: Settlement, today: Date) -> CallError? {
+  if @entries.any(it => it.subject is :settlement(_) and it.status is :waiting) {
+    calls.invalid("Another settlement is already waiting.")
+  } else if settlement.last_day >= today {
+    calls.invalid("The last day has to be before today.", field: "last_day")
+  } else if settlement.lines.is_empty() {
+    calls.invalid("There's nothing to settle up to that day.", field: "last_day")
+  } else {
+    none
+  }
+}
+
+// Whether a settlement that's waiting can still be confirmed. Only a correction changes what's owed
+// for its lines, but this tests each of them too, so that no timber could ever be settled twice.
+fn Logbook.is_current(self, settlement: Settlement) -> Bool {
+  @corrections_to(settlement.lines) == settlement.corrections_before
+    and settlement.lines.all(line => settlement.covers(line.cutting) == @owed_for(line.cutting))
+}
+
+fn Logbook.corrections_to(self, lines: [SettlementLine]) -> Int {
+  @entries.count(
+    it => it.status is :confirmed
+      and it.subject is :correction(correction)
+      and lines.any(line => line.cutting == correction.cutting)
+  )
 }

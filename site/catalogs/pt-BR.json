@@ -451,5 +451,16 @@
   "text: Struck out": "Anulado",
   "text: Corrected": "Corrigido",
   "text: Correct": "Corrigir",
-  "text: Corrections": "Correções"
+  "text: Corrections": "Correções",
+  "site/src/words.Say.settlement: Settlement up to {last_day, date, medium}": "Acerto até {last_day, date, medium}",
+  "site/src/words.Say.paid: The mill pays the grower {amount} for {volume}, at {price} per m³": "A fábrica paga ao produtor {amount} por {volume}, a {price} o m³",
+  "site/src/words.Say.paid_back: The grower gives back {amount} for {volume}, at {price} per m³": "O produtor devolve {amount} por {volume}, a {price} o m³",
+  "site/src/words.Say.taken: The grower takes {volume} as timber": "O produtor recebe {volume} em madeira",
+  "site/src/words.Say.taken_back: The grower gives back {volume} as timber": "O produtor devolve {volume} em madeira",
+  "text: Another settlement is already waiting.": "Já há outro acerto aguardando resposta.",
+  "text: The last day has to be before today.": "O último dia precisa ser anterior a hoje.",
+  "text: There's nothing to settle up to that day.": "Não há nada a acertar até esse dia.",
+  "text: There's no such settlement.": "Esse acerto não existe.",
+  "text: Enter a price from R$ 0.01 to R$ 10,000.00.": "Informe um preço de R$ 0,01 a R$ 10.000,00.",
+  "text: A cutting in this settlement has been corrected since it was recorded, so it can only be disputed or withdrawn.": "Um corte deste acerto foi corrigido depois que ele foi registrado, então ele só pode ser contestado ou retirado."
 }

@@ -121,7 +121,7 @@ view EntryLink(id: Text, entry: ShownEntry) {
     :correction(correction) => <a href="/partnerships/{id}/cuttings/{correction.cutting}">
       {@title}
     </a>
-    :work(_) => <span>{@title}</span>
+    :work(_) | :settlement(_) => <span>{@title}</span>
   }
 }
 

@@ -52,6 +52,7 @@ fn subject_cells(subject: Subject) -> List<Text> {
       cutting.note,
     ]
     :correction(correction) => ["", "", "", correction.reason]
+    :settlement(settlement) => ["{settlement.last_day}", "", "", settlement.note]
   }
 }
 

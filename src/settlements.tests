@@ -1,0 +1,239 @@
+import tasks
+import server/scenarios { move_clock }
+import ../share/money { Reais }
+import ./account { joined }
+import ./agreement { felling, planting, signed_farm }
+import ./answers
+import ./corrections { agree, correcting, harvested_farm, latest, load_a, load_b, weeded_farm }
+import ./cuttings { measuring }
+import ./jobs { award, day }
+import ./main { play }
+import ./team { Farm }
+
+with scenarios
+
+pub fn as_seen(lines: [ShownLine]) -> Seen<List<SettlementLine>> {
+  Seen.of(lines.map(it => SettlementLine { cutting: it.cutting, volume: it.volume }))
+}
+
+// It sends the lines that the form would show now.
+pub fn settling(farm: Farm, last_day: Str, price: Price?, note: Note = "") -> calls.ExportCall<()> {
+  lines = farm.bruno.send(Server.settlements.lines_due(farm.id, day(last_day)))
+  Server.settlements.record(farm.id, as_seen(lines), day(last_day), price, note)
+}
+
+// Each line's volume, the total and the amount.
+fn figures(farm: Farm, number: Int) -> (List<CubicMeters>, CubicMeters, Reais?) {
+  found = farm.ana.send(Server.settlements.statement(farm.id, number))
+  :settlement(settlement) = found.listed.entry.subject else panic("it's a settlement")
+  (found.lines.map(it => it.volume), settlement.total, settlement.payment?.amount)
+}
+
+// What's settled, what's outstanding and what has been paid.
+fn balance(farm: Farm) -> (CubicMeters, CubicMeters, Reais) {
+  found = farm.ana.send(Server.settlements.list(farm.id)).balance
+  expect found.grower_total == farm.ana.send(Server.cuttings.harvest(farm.id)).grower_total
+  (found.settled, found.outstanding, found.paid)
+}
+
+test "a settlement covers the grower's parts up to a day that's over, once it's confirmed" {
+  play(() => {
+    farm = harvested_farm()
+    Farm { id, ana, bruno } = farm
+    for last_day in ["2027-03-04", "9999-12-31"] {
+      expect bruno.send(settling(farm, last_day, 120.50)) fails e
+        and e.message == "The last day has to be before today."
+    }
+
+    nothing = "There's nothing to settle up to that day."
+    expect bruno.send(settling(farm, "2027-02-28", 120.50)) fails e and e.message == nothing
+
+    bruno.send(settling(farm, "2027-03-02", 120.50))
+    expect figures(farm, 6) == ([50, 180], 230, some(27_715))
+    expect balance(farm) == (0, 230, 0)
+    expect bruno.send(Server.answers.confirm(id, 6)) fails e and e.kind is :forbidden
+    expect ana.send(settling(farm, "2027-03-01", none)) fails e
+      and e.message == "Another settlement is already waiting."
+
+    ana.send(Server.answers.confirm(id, 6))
+    expect balance(farm) == (230, 0, 27_715)
+    expect bruno.send(settling(farm, "2027-03-02", 120.50)) fails e and e.message == nothing
+    expect bruno.send(correcting(id, 6, 23)) fails e and e.message.starts_with("Only a confirmed")
+  })
+}
+
+test "a settled load that's corrected comes back as a minus, at the later settlement's price" {
+  play(() => {
+    farm = harvested_farm()
+    agree(farm, settling(farm, "2027-03-02", 120.50))
+    agree(farm, correcting(farm.id, load_b, 54))
+    agree(farm, measuring(farm.id, "2027-03-03", 90))
+    expect balance(farm) == (230, -120, 27_715)
+
+    agree(farm, settling(farm, "2027-03-03", 130))
+    expect figures(farm, 9) == ([-162, 42], -120, some(-15_600))
+    expect balance(farm) == (110, 0, 12_115)
+    expect figures(farm, 6) == ([50, 180], 230, some(27_715))
+  })
+}
+
+test "a cutting that's confirmed while a settlement waits falls to a later one" {
+  play(() => {
+    farm = harvested_farm()
+    farm.bruno.send(settling(farm, "2027-03-02", 120.50))
+    agree(farm, measuring(farm.id, "2027-03-02", 30))
+    farm.ana.send(Server.answers.confirm(farm.id, 6))
+    expect balance(farm) == (230, 10, 27_715)
+
+    agree(farm, settling(farm, "2027-03-02", none))
+    expect figures(farm, 8) == ([10], 10, none)
+    expect balance(farm) == (240, 0, 27_715)
+  })
+}
+
+fn expect_outdated(farm: Farm, number: Int) {
+  expect farm.ana.send(Server.settlements.statement(farm.id, number)).listed.is_outdated
+  expect farm.ana.send(Server.answers.confirm(farm.id, number)) fails e
+    and e.message.contains("has been corrected")
+}
+
+test "a settlement can't be confirmed once a cutting on its lines has been corrected" {
+  play(() => {
+    farm = harvested_farm()
+    farm.bruno.send(settling(farm, "2027-03-02", 120.50))
+    agree(farm, correcting(farm.id, load_b, 54))
+    expect_outdated(farm, 6)
+    expect figures(farm, 6) == ([50, 180], 230, some(27_715))
+
+    farm.bruno.send(Server.answers.withdraw(farm.id, 6))
+    agree(farm, settling(farm, "2027-03-02", 120.50))
+    expect figures(farm, 8) == ([50, 18], 68, some(8_194))
+  })
+}
+
+test "that's so even if the correction was recorded first, or leaves the grower's part as it was" {
+  play(() => {
+    farm = harvested_farm()
+    farm.bruno.send(correcting(farm.id, load_b, 540.01))
+    farm.bruno.send(settling(farm, "2027-03-02", 120.50))
+    farm.ana.send(Server.answers.confirm(farm.id, 6))
+    expect balance(farm) == (0, 230, 0)
+    expect_outdated(farm, 7)
+
+    agree(farm, correcting(farm.id, load_b, 540))
+    expect_outdated(farm, 7)
+    farm.ana.send(Server.answers.dispute(farm.id, 7, "Out of date"))
+    expect balance(farm) == (0, 230, 0)
+  })
+}
+
+test "a correction that only waits, or is of another cutting, doesn't hold up a settlement" {
+  play(() => {
+    farm = harvested_farm()
+    farm.bruno.send(settling(farm, "2027-03-01", 100))
+    farm.ana.send(correcting(farm.id, load_a, 15))
+    agree(farm, correcting(farm.id, load_b, 54))
+    farm.ana.send(Server.answers.confirm(farm.id, 6))
+    expect balance(farm) == (50, 18, 5_000)
+  })
+}
+
+test "an amount is rounded once, and a tie is in the grower's favor either way" {
+  play(() => {
+    farm = weeded_farm()
+    for cut_on in ["2027-03-01", "2027-03-02"] { agree(farm, measuring(farm.id, cut_on, 0.75)) }
+    farm.bruno.send(settling(farm, "2027-03-02", 120.10))
+    expect figures(farm, 6) == ([0.25, 0.25], 0.5, some(60.05))
+    farm.bruno.send(Server.answers.withdraw(farm.id, 6))
+
+    agree(farm, settling(farm, "2027-03-01", 120.10))
+    expect figures(farm, 7) == ([0.25], 0.25, some(30.03))
+    agree(farm, correcting(farm.id, 4, none))
+    agree(farm, settling(farm, "2027-03-01", 120.10))
+    expect figures(farm, 9) == ([-0.25], -0.25, some(-30.02))
+  })
+}
+
+test "a corrected cutting still gives the grower the minimum, and the difference is outstanding" {
+  play(() => {
+    farm = signed_farm()
+    for job in [planting, felling] { award(farm, :mill, job) }
+    agree(farm, measuring(farm.id, "2027-03-01", 100))
+    move_clock(72h)
+    agree(farm, settling(farm, "2027-03-01", none))
+    expect balance(farm) == (30, 0, 0)
+
+    agree(farm, correcting(farm.id, 4, 100.01))
+    division = farm.ana.send(Server.cuttings.statement(farm.id, 4)).divided.division
+    expect (division.grower, division.mill) == (30.01, 70)
+    expect balance(farm) == (30, 0.01, 0)
+  })
+}
+
+test "a load whose date is mended after it was settled gives lines that add up to nothing" {
+  play(() => {
+    farm = harvested_farm()
+    agree(farm, settling(farm, "2027-03-02", 120.50))
+    agree(farm, correcting(farm.id, load_a, none))
+    agree(farm, measuring(farm.id, "2027-03-02", 150))
+    agree(farm, settling(farm, "2027-03-02", 130))
+    expect figures(farm, 9) == ([-50, 50], 0, some(0))
+  })
+}
+
+// The 208th load is entry 211, and is waiting.
+fn farm_with_207_loads() -> Farm {
+  farm = weeded_farm()
+  for load in 1..=208 {
+    farm.bruno.send(measuring(farm.id, "2027-03-02", 54, "Truck {load}"))
+    if load <= 207 { farm.ana.send(Server.answers.confirm(farm.id, load + 3)) }
+  }
+
+  farm
+}
+
+test "lines that have changed since they were seen are refused, and a stranger learns nothing" {
+  set_time_limit(120s)
+  play(() => {
+    farm = farm_with_207_loads()
+    Farm { id, ana, bruno } = farm
+    as_he_saw = settling(farm, "2027-03-02", 120.50)
+    ana.send(Server.answers.confirm(id, 211))
+    expect bruno.send(as_he_saw) fails e and e.message.contains("has changed since you saw it")
+    bruno.send(settling(farm, "2027-03-02", 120.50))
+    expect figures(farm, 212) == (List.filled(208, CubicMeters(18)), 3_744, some(451_152))
+
+    zeca = joined("Zeca")
+    for asked in [id, "nowhere"] {
+      expect zeca.send(Server.settlements.statement(asked, 212)) fails e
+        and e.kind is :not_found
+        and e.message == "That partnership doesn't exist, or you aren't in it."
+    }
+  })
+}
+
+test "if both sides record a settlement at once, only one waits" {
+  play(() => {
+    farm = harvested_farm()
+    (people, recording) = ([farm.ana, farm.bruno], settling(farm, "2027-03-02", 120.50))
+    replies = simulate(only: [], () => tasks.map_index(2, i => people[i].post_call(recording)))
+    expect replies.map(reply => reply.status()).sorted() == [200, 400]
+    expect latest(farm) == 6
+  })
+}
+
+test "a settlement that's confirmed at the same time as a correction is either paid or refused" {
+  play(() => {
+    farm = harvested_farm()
+    Farm { id, ana, bruno } = farm
+    bruno.send(settling(farm, "2027-03-02", 120.50))
+    ana.send(correcting(id, load_b, 54))
+    people = [ana, bruno]
+    replies = simulate(only: [], () => {
+      tasks.map_index(2, i => people[i].post_call(Server.answers.confirm(id, 6 + i)))
+    })
+
+    outcome = (replies.map(reply => reply.status()), balance(farm))
+    expect outcome == ([200, 200], (230, -162, 27_715)) or outcome == ([400, 200], (0, 68, 0))
+  })
+}
