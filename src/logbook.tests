@@ -3,18 +3,20 @@
 import calls { Seen }
 import test_tabs { css }
 import server/scenarios { Reply, TestClient, move_clock }
+import ../share/money { Price }
 import ../share/standing { CubicMeters, Division, Percent, Points }
 import ./agreement { proposing }
 import ./answers
 import ./corrections
 import ./cuttings
 import ./entries
-import ./entry { Correction, Cutting, Volume, Work }
+import ./entry { Correction, Cutting, Settlement, Volume, Work }
 import ./jobs { Progress }
 import ./main { play }
 import ./model { Model, Verdict, date_of }
 import ./overview { Award }
 import ./partnerships { ToAnswer }
+import ./settlements
 import ./shown { Signer }
 import ./team { Farm, brought_in, new_farm, own_id }
 
@@ -47,8 +49,8 @@ type Haggling = List<Step> where it.size <= 3
 type Answers = List<(Person, Pick, Verdict)> where 3 <= it.size <= 6
 type Steps = List<Step> where 15 <= it.size <= 30
 
-// `settle` writes an entry, and has the other side confirm it. `close` picks one of the latest.
-type Step = write(Person, Deed) | settle(Person, Deed) | close(Person, Pick, Verdict) | wait(Hours)
+// `agree` writes an entry, and has the other side confirm it. `close` picks one of the latest.
+type Step = write(Person, Deed) | agree(Person, Deed) | close(Person, Pick, Verdict) | wait(Hours)
 
 type Scene { id: Text, people: List<TestClient>, draft: Terms, model: Model = Model {} }
 
@@ -57,7 +59,7 @@ fn job_worth(id: JobId, points: Points) -> Job { Job { id, title: "Job {id}", ye
 fn Scene.follow(edit self, step: Step) {
   match step {
     :write(person, deed) => { _ = @write(person, @subject_of(deed)) }
-    :settle(person, deed) => if @write(person, @subject_of(deed)) {
+    :agree(person, deed) => if @write(person, @subject_of(deed)) {
       @close(Person.all[(Int(person) + 2) % 4], @model.lines.size, :confirm)
     }
     :close(person, pick, verdict) => @close(person, max(1, @model.lines.size - pick), verdict)
@@ -106,7 +108,15 @@ fn Scene.write(edit self, person: Person, subject: Subject) -> Bool {
     :work(work) => client.post_call(Server.jobs.record(@id, Seen.of(work.job), work.done_on, ""))
     :cutting(cutting) => client.post_call(Server.cuttings.record(@id, cutting))
     :correction(correction) => client.post_call(Server.corrections.record(@id, correction))
-    :settlement(_) => panic("settlements aren't modeled yet")
+    :settlement(settlement) => client.post_call(
+      Server.settlements.record(
+        @id,
+        Seen.of(settlement.lines),
+        settlement.last_day,
+        settlement.payment?.price,
+        "",
+      )
+    )
   }
 
   is_allowed = @model.write(person.side, subject)
@@ -133,7 +143,7 @@ fn Scene.compare_logbook(self, person: Person) {
   client = @people[Int(person)]
   listed = client.send(Server.entries.list(@id))
   expect listed.map(it => (it.recorded.side, it.subject, it.status))
-    == @model.lines.map(it => (it.side, it.subject, it.status))
+    == @model.lines.map(it => (it.side, as_listed(it.subject), it.status))
   expect client.send(Server.agreement.current(@id)).in_force?.subject
     == @model.terms.map(terms => Subject.terms(terms))
   expect client.send(Server.jobs.list(@id)).map(it => (it.job, it.progress))
@@ -147,6 +157,15 @@ fn Scene.compare_logbook(self, person: Person) {
     jobs: theirs.count(it => it.subject is :work(_)),
     cuttings: theirs.count(it => it.subject is :cutting(_)),
     corrections: theirs.count(it => it.subject is :correction(_)),
+  }
+}
+
+// `compare_settlements` compares the lines.
+fn as_listed(subject: Subject) -> Subject {
+  if subject is :settlement(whole) {
+    :settlement(Settlement { ..whole, lines: [] })
+  } else {
+    subject
   }
 }
 
@@ -167,7 +186,7 @@ fn Scene.compare_harvest(self, person: Person) {
     statement = @people[Int(person)].send(Server.cuttings.statement(@id, index + 1))
     expect statement.divided.division == division
     expect (statement.divided.volume, statement.divided.is_corrected)
-      == (line.volume, line.is_corrected)
+      == (line.volume, line.corrections > 0)
     missed = @model.left_out_on(cutting.cut_on)
     expect statement.left_out.map(it => it.number) == missed.map(it => it.0)
     expect statement.divided.jobs_left_out == Set.of(missed.map(it => it.1)).size
@@ -181,6 +200,30 @@ fn Scene.compare_harvest(self, person: Person) {
   expect harvest.cuttings.map(it => (it.entry.number, it.division)).sorted_by(it => it.0)
     == expected
   expect (harvest.grower_total, harvest.mill_total) == (grower, mill)
+}
+
+fn Scene.compare_settlements(self, person: Person) {
+  client = @people[Int(person)]
+  var expected = List<(Int, Bool)>(), grower_total: CubicMeters = 0, settled: CubicMeters = 0
+  for index, line in @model.lines {
+    if line.status is :confirmed and line.subject is :cutting(_) {
+      grower_total += @model.divide(line).grower
+    }
+
+    :settlement(settlement) = line.subject else continue
+    statement = client.send(Server.settlements.statement(@id, index + 1))
+    expect statement.lines.map(it => (it.cutting, it.volume))
+      == settlement.lines.map(it => (it.cutting, it.volume))
+    if line.status is :confirmed { settled += settlement.total }
+    if line.status is not :withdrawn {
+      expected.push((index + 1, line.status is :waiting and line.is_outdated))
+    }
+  }
+
+  found = client.send(Server.settlements.list(@id))
+  expect found.listed.map(it => (it.entry.number, it.is_outdated)) == expected.reversed()
+  expect found.balance
+    == Balance { grower_total, settled, outstanding: grower_total - settled, paid: @model.paid }
 }
 
 fn Scene.compare_history(self, person: Person) {
@@ -247,7 +290,7 @@ test "whatever becomes of work that was waiting at midnight, it stays on that da
   play(() => {
     var scene = new_scene(opening)
     scene.follow(:close(:carla, 0, :confirm))
-    scene.follow(:settle(:bruno, :cut(0, 150, :missing)))
+    scene.follow(:agree(:bruno, :cut(0, 150, :missing)))
     scene.follow(:write(workers.0, :work(job_ids.0, 0)))
     scene.follow(:write(workers.1, :work(job_ids.1, 1)))
     scene.follow(:wait(21))
@@ -266,16 +309,21 @@ table Load     | volume: Volume {
 }
 
 // `correct` picks one of the latest cuttings, and strikes it out if it has no load.
-type TimberDeed = haul(DaysAgo, Load, Ticket) | correct(Pick, Load?)
+type TimberDeed = haul(DaysAgo, Load, Ticket) | correct(Pick, Load?) | settle(DaysAgo, Price?)
 
-// `record` says whether the other side confirms it at once.
-type TimberStep = record(Person, TimberDeed, Bool) | other(Step)
+// `record` says whether the other side confirms it at once, and `answer` is for the first entry
+// that's still waiting.
+type TimberStep = record(Person, TimberDeed, Bool) | answer(Verdict) | other(Step)
 type TimberSteps = List<TimberStep> where 15 <= it.size <= 27
 
 fn Scene.follow_timber(edit self, step: TimberStep) {
   match step {
     :record(person, deed, is_agreed) => if @write(person, @timber_subject(deed)) and is_agreed {
       @close(Person.all[(Int(person) + 2) % 4], @model.lines.size, :confirm)
+    }
+    :answer(verdict) => if @model.lines.find_where(it => it.status is :waiting) is some(at) {
+      is_grower = (@model.lines[at].side is :grower) == (verdict is :withdraw)
+      @close(if is_grower { :davi } else { :carla }, at + 1, verdict)
     }
     :other(other) => @follow(other)
   }
@@ -290,12 +338,17 @@ fn Scene.timber_subject(self, deed: TimberDeed) -> Subject {
       cutting = cuttings.reversed().get(pick) else 1
       :correction(Correction { cutting, volume: load?.volume, reason: "Wrong" })
     }
+    :settle(days_ago, price) =>
+      :settlement(@model.settlement(date_of(@model.today() - days_ago), price))
   }
 }
 
-// Few of those histories have a confirmed cutting for long, so these begin with two.
+// Few of those histories have a confirmed cutting for long, so these begin with two, and a
+// settlement.
 test "any history of a harvest gives what running totals do" (
   opening: Opening,
+  price: Price?,
+  is_settled: Bool,
   steps: TimberSteps,
   reader: Person,
 ) {
@@ -303,15 +356,17 @@ test "any history of a harvest gives what running totals do" (
   play(() => {
     var scene = new_scene(opening)
     scene.follow(:close(:carla, 0, :confirm))
-    scene.follow(:settle(:bruno, :work(1, 0)))
+    scene.follow(:agree(:bruno, :work(1, 0)))
     for load in [Load.truck, Load.mistyped] {
       scene.follow_timber(:record(:bruno, :haul(0, load, :missing), true))
       scene.follow(:wait(21))
     }
 
+    scene.follow_timber(:record(:bruno, :settle(1, price), is_settled))
     for step in steps { scene.follow_timber(step) }
     scene.compare_logbook(reader)
     scene.compare_harvest(reader)
+    scene.compare_settlements(reader)
   })
 }
 
@@ -330,8 +385,8 @@ test "any signature in the logbook, its download or a statement has its signer's
   play(() => {
     var scene = new_scene(opening)
     scene.follow(:close(:carla, 0, :confirm))
-    scene.follow(:settle(:bruno, :work(1, 0)))
-    scene.follow(:settle(:davi, :cut(0, 150, :missing)))
+    scene.follow(:agree(:bruno, :work(1, 0)))
+    scene.follow(:agree(:davi, :cut(0, 150, :missing)))
     scene.follow(:write(:davi, :work(2, 0)))
     scene.follow(:wait(21))
     for step in steps { scene.follow(step) }

@@ -2,9 +2,10 @@
 // down each evening, where the server works everything out from the logbook. It shares the
 // server's types, but none of its functions.
 import time { Date }
+import ../share/money { Price, Reais }
 import ../share/side { Side }
 import ../share/standing { CubicMeters, Division, Standing }
-import ./entry { Correction, Cutting, Status, Subject }
+import ./entry { Correction, Cutting, Payment, Settlement, SettlementLine, Status, Subject }
 import ./jobs { day }
 import ./overview { Award }
 import ./terms { Job, Terms }
@@ -12,12 +13,15 @@ import ./terms { Job, Terms }
 pub type Verdict = confirm | dispute | withdraw
 
 // A cutting's line is overwritten with its `volume` when that's corrected, and with 0 to strike it.
+// A settlement's is marked if a load on it is corrected while it waits.
 pub data Line {
   side: Side,
   subject: Subject,
   status: Status = :waiting,
   volume: CubicMeters = 0,
-  is_corrected: Bool = false,
+  corrections: Int = 0,
+  settled: CubicMeters = 0,
+  is_outdated: Bool = false,
 }
 
 // `stalled` has the numbers of the lines that were still waiting at midnight.
@@ -34,6 +38,7 @@ pub data Model {
   lines: List<Line> = [],
   terms: Terms? = none,
   agreed_day: Int = 0,
+  paid: Reais = 0,
   evenings: List<Evening> = [Evening {}],
 }
 
@@ -65,7 +70,9 @@ pub fn Model.write(edit self, side: Side, subject: Subject) -> Bool {
       and date_of(@agreed_day) <= cutting.cut_on <= date_of(@today())
       and not @has_cutting_like(cutting)
     :correction(correction) => @may_correct(correction)
-    :settlement(_) => panic("settlements aren't modeled yet")
+    :settlement(settlement) => settlement.last_day < date_of(@today())
+      and settlement.lines.size > 0
+      and not @lines.any(it => it.status is :waiting and it.subject is :settlement(_))
   }
 
   if not is_allowed { return false }
@@ -79,6 +86,7 @@ pub fn Model.write(edit self, side: Side, subject: Subject) -> Bool {
 pub fn Model.close(edit self, side: Side, number: Int, verdict: Verdict) -> Bool {
   line = copy @lines[number - 1]
   if line.status is not :waiting or (line.side == side) != (verdict is :withdraw) { return false }
+  if verdict is :confirm and line.is_outdated { return false }
   if verdict is :confirm and line.subject is :terms(terms) and not @may_amend_to(terms) {
     return false
   }
@@ -109,11 +117,22 @@ fn Model.take_effect(edit self, line: Line) {
         :mill => totals.mill_work += work.job.points
       }
     }
-    :cutting(_) | :settlement(_) => {}
+    :cutting(_) => {}
     :correction(correction) => {
       edit load = @lines[correction.cutting - 1]
       load.volume = correction.volume else 0
-      load.is_corrected = true
+      load.corrections += 1
+      for edit other in @lines {
+        if other.status is :waiting
+            and other.subject is :settlement(settlement)
+            and settlement.lines.any(it => it.cutting == correction.cutting) {
+          other.is_outdated = true
+        }
+      }
+    }
+    :settlement(settlement) => {
+      for paid_for in settlement.lines { @lines[paid_for.cutting - 1].settled += paid_for.volume }
+      if settlement.payment is some(payment) { @paid += payment.amount }
     }
   }
 }
@@ -176,6 +195,27 @@ pub fn Model.divide(self, line: Line) -> Division {
     mill: CubicMeters.units(mill),
     top_up: CubicMeters.units(whole - mill - earned),
   }
+}
+
+// The settlement that would be recorded now.
+pub fn Model.settlement(self, last_day: Date, price: Price?) -> Settlement {
+  var lines = List<SettlementLine>(), total: CubicMeters = 0, corrections_before = 0
+  for index, load in @lines {
+    :cutting(cutting) = load.subject else continue
+    if load.status is not :confirmed or cutting.cut_on > last_day { continue }
+    volume = @divide(load).grower - load.settled
+    if volume == 0 { continue }
+    lines.push(SettlementLine { cutting: index + 1, volume })
+    total += volume
+    corrections_before += load.corrections
+  }
+
+  payment = price.map(each_meter => {
+    amount = Reais(each_meter).mul(total, if total > 0 { :half_up } else { :half_down })
+    Payment { price: each_meter, amount: amount else panic("it fits") }
+  })
+
+  Settlement { last_day, payment, note: "", lines, total, corrections_before }
 }
 
 // The work that missed a cutting on this date, as each line's number and its job's id.
