@@ -122,6 +122,10 @@ fieldset[name=code] { display: contents }
 }
 .share-bar > div { height: 100%; background: var(--side); box-shadow: 2px 0 var(--card) }
 
+/* Settlements */
+.settlement { overflow-wrap: anywhere }
+.changes-hands { max-width: none; font-size: 1.125rem; font-weight: 600 }
+
 /* The overview */
 .waiting { display: flex; flex-wrap: wrap; gap: 0.25rem 2rem }
 /* A phone has no room for the mill's column, which is just the rest of the grower's. */

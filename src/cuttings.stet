@@ -20,6 +20,7 @@ pub data DividedCutting {
   cutting: Cutting,
   volume: CubicMeters,
   is_corrected: Bool,
+  is_settled: Bool,
   standing: Standing,
   division: Division,
   is_today: Bool,
@@ -150,13 +151,15 @@ fn divided(book: Logbook, listed: ShownEntry, now: Moment) -> DividedCutting? {
   :cutting(cutting) = listed.subject else return none
   held = book.standing_on(cutting.cut_on) else panic("terms are agreed before any cutting")
   volume = book.volume_of(listed.number, cutting)
+  division = held.divide(volume)
   DividedCutting {
     entry: listed,
     cutting,
     volume,
     is_corrected: book.correction_of(listed.number) is not none,
+    is_settled: division.grower > 0 and book.settled_for(listed.number) == division.grower,
     standing: held,
-    division: held.divide(volume),
+    division,
     is_today: cutting.cut_on >= calendar.day_of(now),
     jobs_left_out: count_left_out(book, cutting.cut_on),
   }

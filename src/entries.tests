@@ -5,9 +5,9 @@ import ../share/side { Side }
 import ./account { joined, joined_as }
 import ./agreement { planting, proposing, sample_terms, signed_farm, weeding }
 import ./answers
-import ./corrections
+import ./corrections { harvested_farm, load_a, load_b }
 import ./cuttings { grown_farm, measuring }
-import ./entry { Cutting, Subject, Work }
+import ./entry { Correction, Cutting, Payment, Settlement, Subject, Work }
 import ./jobs { day }
 import ./main { play }
 import ./partnerships { boa_vista }
@@ -122,12 +122,24 @@ test "someone who is only invited sees no address" {
 }
 
 // Each is named for the screen where its entries are answered.
-type Section = agreement | jobs | cuttings
+type Section = agreement | jobs | cuttings | settlements
 
 // Each entry after the first differs from it in one way.
 fn similar_entries(section: Section) -> List<Subject> {
   work = Work { job: planting, done_on: day("2027-02-20"), note: "By hand" }
   cutting = Cutting { cut_on: day("2027-03-02"), volume: 54, note: "Truck 1" }
+  correction = Correction { cutting: load_a, volume: 54, reason: "Mistyped" }
+
+  // The server works out the figures.
+  settlement = Settlement {
+    last_day: day("2027-03-02"),
+    payment: none,
+    note: "",
+    lines: [],
+    total: 0,
+    corrections_before: 0,
+  }
+
   match section {
     :agreement => [
       :terms(sample_terms()),
@@ -145,6 +157,18 @@ fn similar_entries(section: Section) -> List<Subject> {
       :cutting(Cutting { ..cutting, cut_on: day("2027-03-01") }),
       :cutting(Cutting { ..cutting, volume: 45 }),
       :cutting(Cutting { ..cutting, note: "Truck 2" }),
+      :correction(correction),
+      :correction(Correction { ..correction, cutting: load_b }),
+      :correction(Correction { ..correction, volume: 45 }),
+      :correction(Correction { ..correction, volume: none }),
+      :correction(Correction { ..correction, reason: "Remeasured" }),
+    ]
+    :settlements => [
+      :settlement(settlement),
+      :settlement(Settlement { ..settlement, last_day: day("2027-03-03") }),
+      :settlement(Settlement { ..settlement, payment: Payment { price: 120, amount: 0 } }),
+      :settlement(Settlement { ..settlement, payment: Payment { price: 130, amount: 0 } }),
+      :settlement(Settlement { ..settlement, note: "Pix" }),
     ]
   }
 }
@@ -173,8 +197,13 @@ fn question_about(farm: Farm, section: Section, subject: Subject) -> Text {
 
 test "the question before a confirmation tells any kind of entry from one that's like it" {
   play(() => {
-    section = each(Section.agreement, Section.jobs, Section.cuttings)
-    farm = if section is :agreement { new_farm() } else { signed_farm() }
+    section = each(Section.agreement, Section.jobs, Section.cuttings, Section.settlements)
+    farm = match section {
+      :agreement => new_farm()
+      :jobs => signed_farm()
+      :cuttings | :settlements => harvested_farm()
+    }
+
     move_clock(24h)
     questions = similar_entries(section).map(subject => question_about(farm, section, subject))
     expect Set.of(questions).size == questions.size

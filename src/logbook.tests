@@ -157,6 +157,7 @@ fn Scene.compare_logbook(self, person: Person) {
     jobs: theirs.count(it => it.subject is :work(_)),
     cuttings: theirs.count(it => it.subject is :cutting(_)),
     corrections: theirs.count(it => it.subject is :correction(_)),
+    settlements: theirs.count(it => it.subject is :settlement(_)),
   }
 }
 
@@ -187,6 +188,7 @@ fn Scene.compare_harvest(self, person: Person) {
     expect statement.divided.division == division
     expect (statement.divided.volume, statement.divided.is_corrected)
       == (line.volume, line.corrections > 0)
+    expect statement.divided.is_settled == (line.settled > 0 and line.settled == division.grower)
     missed = @model.left_out_on(cutting.cut_on)
     expect statement.left_out.map(it => it.number) == missed.map(it => it.0)
     expect statement.divided.jobs_left_out == Set.of(missed.map(it => it.1)).size

@@ -21,7 +21,7 @@ pub data Summary {
 }
 
 // How many entries of each kind are waiting for the user's side to answer them.
-pub data ToAnswer { proposals: Int, jobs: Int, cuttings: Int, corrections: Int }
+pub data ToAnswer { proposals: Int, jobs: Int, cuttings: Int, corrections: Int, settlements: Int }
 
 export query mine(user: User, db: State, now: Now) -> List<Summary> {
   claim if succeeds {
@@ -56,6 +56,7 @@ fn count_to_answer(partner: Partner, book: Logbook) -> ToAnswer {
     jobs: waiting.count(it => it.subject is :work(_)),
     cuttings: waiting.count(it => it.subject is :cutting(_)),
     corrections: waiting.count(it => it.subject is :correction(_)),
+    settlements: waiting.count(it => it.subject is :settlement(_)),
   }
 }
 

@@ -1,8 +1,9 @@
 import tasks
+import test_tabs { css }
 import server/scenarios { move_clock }
 import ../share/money { Reais }
 import ./account { joined }
-import ./agreement { felling, planting, signed_farm }
+import ./agreement { confirm_on, felling, planting, signed_farm }
 import ./answers
 import ./corrections { agree, correcting, harvested_farm, latest, load_a, load_b, weeded_farm }
 import ./cuttings { measuring }
@@ -235,5 +236,91 @@ test "a settlement that's confirmed at the same time as a correction is either p
 
     outcome = (replies.map(reply => reply.status()), balance(farm))
     expect outcome == ([200, 200], (230, -162, 27_715)) or outcome == ([400, 200], (0, 68, 0))
+  })
+}
+
+// ## Through the page
+
+test "a settlement waits under the totals, which count it once it's confirmed" with test_tabs {
+  play(() => {
+    farm = harvested_farm()
+    Farm { id, ana, bruno } = farm
+    office = bruno.open_tab("/partnerships/{id}/settlements")
+    expect office.is_visible("Nothing has been settled yet.")
+    bruno.send(settling(farm, "2027-03-02", 120.50, "Pix 77"))
+
+    tab = ana.open_tab("/")
+    expect tab.is_visible("1 to answer")
+    tab.visit("/partnerships/{id}")
+    expect tab.texts(css("nav [href$=settlements] .nav-count")) == ["1"]
+    tab.click("A settlement is waiting for your answer")
+    expect tab.texts(css(".balance dd")) == ["230.00 m³", "0.00 m³", "230.00 m³", "R$ 0.00"]
+    expect tab.is_visible("Confirming this says that it was paid or handed over.")
+    tab.click("Confirm: Settlement up to Mar 2, 2027")
+    expect tab.has_text(
+      css("dialog"),
+      "The mill pays the grower R$ 27,715.00 for 230.00 m³, at R$ 120.50 per m³ · Pix 77",
+    )
+    tab.click("Yes, confirm")
+    expect tab.texts(css(".balance dd")) == ["230.00 m³", "230.00 m³", "0.00 m³", "R$ 27,715.00"]
+  })
+}
+
+test "a statement has each line and both signatures, and says what the grower gives back"
+    with test_tabs {
+  play(() => {
+    farm = harvested_farm()
+    Farm { id, ana, .. } = farm
+    agree(farm, settling(farm, "2027-03-02", 120.50))
+    agree(farm, correcting(id, load_b, 54))
+    agree(farm, measuring(id, "2027-03-03", 90, "Truck 3"))
+    tab = ana.open_tab("/partnerships/{id}/cuttings")
+    marks = css("tbody tr > :last-child")
+    expect tab.texts(marks) == ["Confirmed", "Confirmed Corrected", "Confirmed Settled"]
+    tab.click("Settlements")
+    expect tab.is_visible("-120.00 m³") and tab.is_visible("For the grower to give back")
+
+    agree(farm, settling(farm, "2027-03-03", 130))
+    tab.reload()
+    expect tab.texts(css(".balance dd")) == ["110.00 m³", "110.00 m³", "0.00 m³", "R$ 12,115.00"]
+    given_back = "The grower gives back R$ 15,600.00 for 120.00 m³, at R$ 130.00 per m³"
+    expect tab.texts(css("tbody tr:first-child > *"))
+      == ["Mar 3, 2027", given_back, "-120.00 m³", "Confirmed"]
+    tab.click("Mar 3, 2027")
+    expect tab.is_visible(given_back)
+    expect tab.texts(css("tbody tr > *"))
+      == ["5", "Mar 2, 2027", "", "-162.00 m³", "8", "Mar 3, 2027", "Truck 3", "42.00 m³"]
+    expect tab.texts(css(".signatures p"))
+      == ["Recorded by Bruno on Mar 4, 2027", "Confirmed by Ana on Mar 4, 2027"]
+    expect tab.texts(css(".address")) == ["bruno@example.com", "ana@example.com"]
+
+    tab.click("Cuttings")
+    expect tab.texts(marks)
+      == ["Confirmed Settled", "Confirmed Corrected Settled", "Confirmed Settled"]
+    tab.click("Logbook")
+    expect tab.is_visible(given_back)
+    tab.click("Settlement up to Mar 2, 2027")
+    expect tab.texts(css("tbody tr > :last-child")) == ["50.00 m³", "180.00 m³"]
+    tab.click("Português")
+    expect tab.is_visible("A fábrica paga ao produtor R$ 27.715,00 por 230,00 m³, a R$ 120,50 o m³")
+    tab.visit("/partnerships/{id}/settlements/{load_a}")
+    expect tab.is_visible("Esse acerto não existe.")
+  })
+}
+
+test "a settlement that a correction has overtaken says why, and can only be disputed or withdrawn"
+    with test_tabs {
+  play(() => {
+    farm = harvested_farm()
+    Farm { id, ana, bruno } = farm
+    bruno.send(settling(farm, "2027-03-02", none))
+    agree(farm, correcting(id, load_b, 54))
+    (title, path) = ("Settlement up to Mar 2, 2027", each("settlements", "settlements/6"))
+    for (person, button) in [(ana, "Dispute"), (bruno, "Withdraw")] {
+      tab = person.open_tab("/partnerships/{id}/{path}")
+      expect tab.texts(css(".changes-hands")) == ["The grower takes 230.00 m³ as timber"]
+      expect tab.has_text(css(".settlement"), "has been corrected since it was recorded")
+      expect tab.is_visible("{button}: {title}") and not tab.is_visible("Confirm: {title}")
+    }
   })
 }

@@ -462,5 +462,19 @@
   "text: There's nothing to settle up to that day.": "Não há nada a acertar até esse dia.",
   "text: There's no such settlement.": "Esse acerto não existe.",
   "text: Enter a price from R$ 0.01 to R$ 10,000.00.": "Informe um preço de R$ 0,01 a R$ 10.000,00.",
-  "text: A cutting in this settlement has been corrected since it was recorded, so it can only be disputed or withdrawn.": "Um corte deste acerto foi corrigido depois que ele foi registrado, então ele só pode ser contestado ou retirado."
+  "text: A cutting in this settlement has been corrected since it was recorded, so it can only be disputed or withdrawn.": "Um corte deste acerto foi corrigido depois que ele foi registrado, então ele só pode ser contestado ou retirado.",
+  "site/src/words.Say.cuttings: {count, plural, one {# cutting} other {# cuttings}}": "{count, plural, =0 {0 cortes} one {# corte} other {# cortes}}",
+  "text: Settlements": "Acertos",
+  "text: Settlement": "Acerto",
+  "text: Settled": "Acertado",
+  "text: Outstanding": "A acertar",
+  "text: Last day": "Último dia",
+  "text: The grower's total": "Total do produtor",
+  "text: Net paid to the grower": "Líquido pago ao produtor",
+  "text: For the grower to give back": "A devolver pelo produtor",
+  "text: The grower's timber is paid for or handed over as the harvest goes.": "A madeira do produtor é paga ou entregue ao longo da colheita.",
+  "text: Nothing has been settled yet.": "Nada foi acertado ainda.",
+  "text: A settlement is waiting for your answer": "Um acerto aguarda sua resposta",
+  "text: Confirming this says that it was paid or handed over.": "Ao confirmar, declara-se que o pagamento ou a entrega foi feita.",
+  "text: Each line is the grower's part of a cutting, less what had already been settled.": "Cada linha é a parte do produtor em um corte, menos o que já tinha sido acertado."
 }

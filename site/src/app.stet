@@ -15,6 +15,7 @@ import ./people_screen
 import ./profile_screen
 import ./proposal_screen
 import ./reset_screens
+import ./settlements_screen
 import ./start_screen
 import ./statement_screen
 import ./team_screen

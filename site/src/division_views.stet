@@ -42,7 +42,10 @@ pub view DivisionFigures(standing: Standing, division: Division) {
 // What has become of a cutting since it was confirmed.
 pub fn marks(divided: DividedCutting) -> List<Text> {
   if divided.volume == 0 { return [translate("Struck out")] }
-  if divided.is_corrected { [translate("Corrected")] } else { [] }
+  var found = List<Text>()
+  if divided.is_corrected { found.push(translate("Corrected")) }
+  if divided.is_settled { found.push(translate("Settled")) }
+  found
 }
 
 pub view Marks(marks: List<Text>) {

@@ -67,7 +67,7 @@ pub fn outcome(entry: ShownEntry) -> Text {
   }
 }
 
-pub view EntryButtons(id: Text, entry: ShownEntry) {
+pub view EntryButtons(id: Text, entry: ShownEntry, may_confirm: Bool = true) {
   live title = words.entry_title(entry.subject)
   var is_disputing = false
 
@@ -86,9 +86,11 @@ pub view EntryButtons(id: Text, entry: ShownEntry) {
 
   if entry.may_answer {
     <div class="row no-print">
-      <button class="primary" aria-label={say(:confirm(@title))} on.click={await confirm()}>
-        <Icon name={icons.check}/>{translate("Confirm")}
-      </button>
+      if may_confirm {
+        <button class="primary" aria-label={say(:confirm(@title))} on.click={await confirm()}>
+          <Icon name={icons.check}/>{translate("Confirm")}
+        </button>
+      }
       <button aria-label={say(:dispute(@title))} on.click={@is_disputing = true}>
         {translate("Dispute")}
       </button>

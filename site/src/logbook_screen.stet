@@ -121,7 +121,8 @@ view EntryLink(id: Text, entry: ShownEntry) {
     :correction(correction) => <a href="/partnerships/{id}/cuttings/{correction.cutting}">
       {@title}
     </a>
-    :work(_) | :settlement(_) => <span>{@title}</span>
+    :settlement(_) => <a href="/partnerships/{id}/settlements/{entry.number}">{@title}</a>
+    :work(_) => <span>{@title}</span>
   }
 }
 

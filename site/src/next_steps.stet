@@ -13,8 +13,8 @@ table Say                 | text: Literal? {
 Say is translated
 
 pub fn total_to_answer(summary: Summary) -> Int {
-  ToAnswer { proposals, jobs, cuttings, corrections } = summary.to_answer
-  proposals + jobs + cuttings + corrections
+  ToAnswer { proposals, jobs, cuttings, corrections, settlements } = summary.to_answer
+  proposals + jobs + cuttings + corrections + settlements
 }
 
 pub view WaitingNotices(summary: Summary) {
@@ -30,6 +30,11 @@ pub view WaitingNotices(summary: Summary) {
       }
       if @waiting.corrections > 0 {
         <a href="/partnerships/{summary.id}/cuttings">{say(:corrections(@waiting.corrections))}</a>
+      }
+      if @waiting.settlements > 0 {
+        <a href="/partnerships/{summary.id}/settlements">
+          {translate("A settlement is waiting for your answer")}
+        </a>
       }
       if @waiting.proposals > 0 {
         <a href="/partnerships/{summary.id}/agreement">

@@ -39,6 +39,9 @@ view Sections(summary: Summary) {
     <SectionLink id={@id} section="cuttings" to_answer={@waiting.cuttings + @waiting.corrections}>
       <Icon name={icons.axe}/>{translate("Cuttings")}
     </SectionLink>
+    <SectionLink id={@id} section="settlements" to_answer={@waiting.settlements}>
+      <Icon name={icons.hand_coins}/>{translate("Settlements")}
+    </SectionLink>
     <SectionLink id={@id} section="agreement" to_answer={@waiting.proposals}>
       <Icon name={icons.handshake}/>{translate("Agreement")}
     </SectionLink>

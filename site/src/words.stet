@@ -22,6 +22,7 @@ table Say                                       | text: Literal? {
   paid_back(amount: Text, volume: Text, price: Text) | `The grower gives back {amount} for {volume}, at {price} per m³`
   taken(volume: Text)                           | `The grower takes {volume} as timber`
   taken_back(volume: Text)                      | `The grower gives back {volume} as timber`
+  cuttings(count: Int)                          | `{count, plural, one {# cutting} other {# cuttings}}`
 }
 
 Say is translated
@@ -91,6 +92,7 @@ pub fn what_changes_hands(total: CubicMeters, payment: Payment?) -> Text {
 }
 
 pub fn to_answer(count: Int) -> Text { say(:to_answer(count)) }
+pub fn cuttings(count: Int) -> Text { say(:cuttings(count)) }
 pub fn points(count: Int) -> Text { say(:points(count)) }
 
 // The mill's is what's left of the grower's, so that the two always add up to 100%.
