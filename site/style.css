@@ -124,6 +124,8 @@ fieldset[name=code] { display: contents }
 
 /* Settlements */
 .settlement { overflow-wrap: anywhere }
+dialog.settling { width: 40rem }
+.settling .lines { max-height: 14rem }
 .changes-hands { max-width: none; font-size: 1.125rem; font-weight: 600 }
 
 /* The overview */

@@ -1,6 +1,6 @@
 import tasks
 import test_tabs { css }
-import server/scenarios { move_clock }
+import server/scenarios { move_clock, wait }
 import ../share/money { Reais }
 import ./account { joined }
 import ./agreement { confirm_on, felling, planting, signed_farm }
@@ -322,5 +322,69 @@ test "a settlement that a correction has overtaken says why, and can only be dis
       expect tab.has_text(css(".settlement"), "has been corrected since it was recorded")
       expect tab.is_visible("{button}: {title}") and not tab.is_visible("Confirm: {title}")
     }
+  })
+}
+
+test "the form shows the lines and the amount for the day that's chosen, and explains mistakes"
+    with test_tabs {
+  play(() => {
+    farm = harvested_farm()
+    office = farm.bruno.open_tab("/partnerships/{farm.id}/settlements")
+    office.click("Record a settlement")
+    expect office.value("Last day") == "2027-03-03"
+    for (last_day, price, refusal) in [
+      ("2027-03-02", "0", "Write a price from 0.01"),
+      ("2027-03-04", "120,50", "The last day has to be before today."),
+      ("2027-02-28", "120,50", "There's nothing to settle up to that day."),
+    ] {
+      office.type("Last day", last_day)
+      office.type("Price (R$ per m³)", price)
+      office.click("Record the settlement")
+      expect office.has_text(css("dialog"), refusal) and latest(farm) == 5
+    }
+
+    office.type("Last day", "2027-03-02")
+    expect office.texts(css("dialog tbody tr > :last-child")) == ["50.00 m³", "180.00 m³"]
+    expect office.has_text(css("dialog"), "The mill pays the grower R$ 27,715.00 for 230.00 m³")
+
+    // His own change of day isn't taken for someone else's.
+    office.type("Last day", "2027-03-01")
+    is_timber = each(false, true)
+    if is_timber { office.click("Taken as timber, with no money") }
+    shown_first = office.texts(css(".changes-hands"))
+    office.click("Record the settlement")
+    expect figures(farm, 6) == ([50], 50, if is_timber { none } else { some(6_025) })
+    expect office.texts(css(".changes-hands")) == shown_first
+    expect not office.is_visible("Record a settlement")
+  })
+}
+
+test "a form whose lines have changed is refused, and shows the new ones" with test_tabs {
+  set_time_limit(120s)
+  play(() => {
+    farm = farm_with_207_loads()
+    office = farm.bruno.open_tab("/partnerships/{farm.id}/settlements")
+    office.click("Record a settlement")
+    office.type("Price (R$ per m³)", "120.50")
+    expect office.count(css("dialog tbody tr")) == 207
+    expect office.is_visible("207 cuttings · 3,726.00 m³")
+    expect office.has_text(css("dialog"), "R$ 448,983.00")
+
+    // Either the server stops him, or the page does, since it has heard of the change by then.
+    is_heard = each(false, true)
+    if not is_heard { office.set_network(:late_request(5s)) }
+    if not is_heard { office.click("Record the settlement") }
+    farm.ana.send(Server.answers.confirm(farm.id, 211))
+    office.set_network(:ok)
+    wait(10s)
+    if is_heard { office.click("Record the settlement") }
+    expect office.has_text(css("dialog"), "has changed") and latest(farm) == 211
+    expect office.is_visible("208 cuttings · 3,744.00 m³")
+    expect office.has_text(css("dialog"), "R$ 451,152.00")
+
+    office.click("Record the settlement")
+    expect figures(farm, 212) == (List.filled(208, CubicMeters(18)), 3_744, some(451_152))
+    office.click("Settlement up to Mar 3, 2027")
+    expect office.count(css("tbody tr")) == 208
   })
 }

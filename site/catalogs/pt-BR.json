@@ -476,5 +476,11 @@
   "text: Nothing has been settled yet.": "Nada foi acertado ainda.",
   "text: A settlement is waiting for your answer": "Um acerto aguarda sua resposta",
   "text: Confirming this says that it was paid or handed over.": "Ao confirmar, declara-se que o pagamento ou a entrega foi feita.",
-  "text: Each line is the grower's part of a cutting, less what had already been settled.": "Cada linha é a parte do produtor em um corte, menos o que já tinha sido acertado."
+  "text: Each line is the grower's part of a cutting, less what had already been settled.": "Cada linha é a parte do produtor em um corte, menos o que já tinha sido acertado.",
+  "text: New settlement": "Novo acerto",
+  "text: Price (R$ per m³)": "Preço (R$ por m³)",
+  "text: Taken as timber, with no money": "Em madeira, sem dinheiro",
+  "text: Record the settlement": "Registrar o acerto",
+  "text: Record a settlement": "Registrar um acerto",
+  "text: Write a price from 0.01 to 10000, with no mark between the thousands.": "Escreva um preço de 0,01 a 10000, sem separar os milhares."
 }

@@ -8,7 +8,7 @@ import ../../src/entry { Correction, Reason, Volume }
 import ../../src/shown { ShownEntry }
 import ./division_views { DivisionFigures }
 import ./entry_views { EntryButtons, Signatures }
-import ./typed_volume { read_volume, unreadable_volume }
+import ./typed_figures { read_volume, unreadable_volume }
 import ./words
 
 table Say                       | text: Literal? {

@@ -8,7 +8,7 @@ import ../../src/cuttings
 import ../../src/entry { Cutting, Note }
 import ./division_views { DivisionFigures }
 import ./layout { Field }
-import ./typed_volume { read_volume, unreadable_volume }
+import ./typed_figures { read_volume, unreadable_volume }
 
 pub view CuttingDialog(id: Text, on.close) {
   var today = calendar.day_of(Clock.now())

@@ -14,6 +14,7 @@ import ../../src/settlements { ListedSettlement }
 import ../../src/team
 import ./entry_views { StatusBadge }
 import ./partnership_layout { NoAgreement, PartnershipLayout }
+import ./settlement_dialog { SettlementDialog }
 import ./settlement_views { LineTable, SettlementSummary }
 import ./words
 
@@ -21,6 +22,7 @@ view SettlementsScreen(id: Text) at "/partnerships/{id}/settlements" in Partners
   live summary = await Server.partnerships.one(id)
   live found = await Server.settlements.list(id)
   live waiting = @found.listed.first_where(it => it.entry.status is :waiting)
+  var is_recording = false
 
   <title>{translate("Settlements")}</title>
   <header>
@@ -28,6 +30,11 @@ view SettlementsScreen(id: Text) at "/partnerships/{id}/settlements" in Partners
       <h1>{translate("Settlements")}</h1>
       <p>{translate("The grower's timber is paid for or handed over as the harvest goes.")}</p>
     </hgroup>
+    if @summary.standing is not none and @waiting is none {
+      <button class="primary" on.click={@is_recording = true}>
+        <Icon name={icons.plus}/>{translate("Record a settlement")}
+      </button>
+    }
   </header>
   if @summary.standing is none {
     <NoAgreement id={id}/>
@@ -45,6 +52,9 @@ view SettlementsScreen(id: Text) at "/partnerships/{id}/settlements" in Partners
       </div>
     }
     <SettlementTable id={id} rows={@found.listed.filter_map(row_for)}/>
+  }
+  if @is_recording {
+    <SettlementDialog id={id} on.close={@is_recording = false}/>
   }
 }
 

@@ -1,10 +1,11 @@
 import calls { CallError }
+import ../../share/money { Price, Reais }
 import ../../share/standing { CubicMeters }
 import ../../src/entry { Volume }
 
 // Either a comma or a point can come before the decimals. Thousands can't be marked, since 1.200 is
 // a thousand times more to a Brazilian than to an American.
-pub fn read_volume(typed: Str) -> Volume? {
+fn with_point(typed: Str) -> Text? {
   text = typed.trim().replace(",", ".")
   (whole, after_mark) = text.cut('.')
   decimals = after_mark else "0"
@@ -12,8 +13,11 @@ pub fn read_volume(typed: Str) -> Volume? {
     return none
   }
 
-  Volume.of(try CubicMeters.read(text))
+  text
 }
+
+pub fn read_volume(typed: Str) -> Volume? { Volume.of(try CubicMeters.read(try with_point(typed))) }
+pub fn read_price(typed: Str) -> Price? { Price.of(try Reais.read(try with_point(typed))) }
 
 pub fn unreadable_volume() -> CallError {
   calls.invalid(
@@ -25,3 +29,6 @@ pub fn unreadable_volume() -> CallError {
 expect read_volume(each("1200,5", " 1200.50 ")) == 1200.5
 expect read_volume("7") == 7
 expect read_volume(each("1.200", "1,200", "1.200,50", "1e3", "-4", "0", "", "10000001")) is none
+expect read_price(each("120,5", "120.50")) == 120.5
+expect read_price("0,01") == 0.01 and read_price("10000") == 10_000
+expect read_price(each("0", "0.001", "10.000", "10000.01", "-1", "")) is none
