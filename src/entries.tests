@@ -5,7 +5,7 @@ import ../share/side { Side }
 import ./account { joined, joined_as }
 import ./agreement { planting, proposing, sample_terms, signed_farm, weeding }
 import ./answers
-import ./corrections { harvested_farm, load_a, load_b }
+import ./corrections { agree, correcting, harvested_farm, load_a, load_b }
 import ./cuttings { grown_farm, measuring }
 import ./entry { Correction, Cutting, Payment, Settlement, Subject, Work }
 import ./jobs { day }
@@ -48,9 +48,38 @@ test "the logbook can be downloaded as a spreadsheet" {
     lines = unquoted.lines()
     expect lines.size == 7 and lines[1].contains("Firebreaks (2028): 5. Felling (2033): 35.")
     expect lines[4]
-      == "4,Firebreaks (2028),2027-02-20,5,,,Grower,Ana,ana@example.com,2027-03-01,Waiting,,,,"
+      == "4,Firebreaks (2028),2027-02-20,5,,,Grower,Ana,ana@example.com,2027-03-01,Waiting,,,,,,,,,,,"
     expect lines[6]
-      == "6,Cutting of 1,250.50 m³,2027-03-02,,1250.50,Ticket 7,Mill,Bruno,bruno@example.com,2027-03-03,Disputed,Ana,ana@example.com,2027-03-03,It was 1305"
+      == "6,Cutting of 1,250.50 m³,2027-03-02,,1250.50,Ticket 7,Mill,Bruno,bruno@example.com,2027-03-03,Disputed,Ana,ana@example.com,2027-03-03,It was 1305,,,,,,,"
+  })
+}
+
+test "the download has corrections, settlements and each confirmed cutting's parts as they are now" {
+  play(() => {
+    farm = harvested_farm()
+    agree(farm, settling(farm, "2027-03-02", 120.50, "Pix 77"))
+    agree(farm, correcting(farm.id, load_b, 54))
+    agree(farm, correcting(farm.id, load_a, none, "Wrong day"))
+    agree(farm, settling(farm, "2027-03-01", none))
+    farm.bruno.send(settling(farm, "2027-03-02", 130))
+    farm.bruno.send(measuring(farm.id, "2027-03-03", 90))
+
+    tab = farm.ana.open_tab("/partnerships/{farm.id}/logbook")
+    tab.click("Português")
+    tab.click("Baixar uma cópia")
+    sheet = tab.downloads()[0].body.utf8_lossy().replace(`"`, "")
+    rows = sheet.lines().map(row => row.split(';').list().map(cell => Text(cell)))
+    expect rows[4..].map(cells => (cells[2..6] + cells[15..]).join(";")) == [
+      "2027-03-01;;150,00;;0,00;0,00;;;;;",
+      "2027-03-02;;540,00;;18,00;36,00;;;;;",
+      "2027-03-02;;;Pix 77;;;;;230,00;120,50;27715,00",
+      ";;;Mistyped;;;5;54,00;;;",
+      ";;;Wrong day;;;4;0,00;;;",
+      "2027-03-01;;;;;;;;-50,00;;",
+      "2027-03-02;;;;;;;;-162,00;130,00;-21060,00",
+      "2027-03-03;;90,00;;;;;;;;",
+    ]
+    expect rows[0].size == 22 and rows[8][1] == "Anulação do corte nº 4"
   })
 }
 
@@ -102,7 +131,7 @@ test "a farmer sees the address that signed in her name, even after it has left"
       .replace(`"`, "")
       .lines()[1]
       .ends_with(
-        ",Mill,Bruno,bruno@example.com,2027-03-01,Confirmed,Ana,other@example.com,2027-03-01,"
+        ",Mill,Bruno,bruno@example.com,2027-03-01,Confirmed,Ana,other@example.com,2027-03-01,,,,,,,,"
       )
 
     tab.click("Proposed terms")

@@ -482,5 +482,11 @@
   "text: Taken as timber, with no money": "Em madeira, sem dinheiro",
   "text: Record the settlement": "Registrar o acerto",
   "text: Record a settlement": "Registrar um acerto",
-  "text: Write a price from 0.01 to 10000, with no mark between the thousands.": "Escreva um preço de 0,01 a 10000, sem separar os milhares."
+  "text: Write a price from 0.01 to 10000, with no mark between the thousands.": "Escreva um preço de 0,01 a 10000, sem separar os milhares.",
+  "text: Grower's part now (m³)": "Parte atual do produtor (m³)",
+  "text: Mill's part now (m³)": "Parte atual da fábrica (m³)",
+  "text: Corrects no.": "Corrige o nº",
+  "text: Corrected to (m³)": "Corrigido para (m³)",
+  "text: Settlement (m³)": "Acerto (m³)",
+  "text: Amount (R$)": "Valor (R$)"
 }

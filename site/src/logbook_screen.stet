@@ -6,6 +6,7 @@ import locale
 import messages { translate }
 import time { Date }
 import extra/data_table
+import ../../src/cuttings
 import ../../src/entries
 import ../../src/shown { ShownEntry }
 import ../../src/team
@@ -17,6 +18,7 @@ import ./words
 
 view LogbookScreen(id: Text) at "/partnerships/{id}/logbook" in PartnershipLayout {
   live book = await Server.entries.list(id)
+  live harvest = await Server.cuttings.harvest(id)
   live addresses = await Server.team.addresses(id)
 
   <title>{translate("Logbook")}</title>
@@ -27,7 +29,9 @@ view LogbookScreen(id: Text) at "/partnerships/{id}/logbook" in PartnershipLayou
         {translate("All that either side has recorded. Nothing here is ever edited or removed.")}
       </p>
     </hgroup>
-    <button on.click={Files.download(File([logbook_sheet(@book, @addresses)], "logbook.csv"))}>
+    <button
+      on.click={Files.download(File([logbook_sheet(@book, @harvest, @addresses)], "logbook.csv"))}
+    >
       <Icon name={icons.download}/>{translate("Download a copy")}
     </button>
   </header>
