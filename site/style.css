@@ -13,8 +13,9 @@ main.flow > * { margin-block: 0 }
 .account { display: flex; align-items: center; gap: 0.5rem; color: inherit; text-decoration: none }
 .account-name { max-width: 7rem; overflow: hidden; text-overflow: ellipsis; white-space: nowrap }
 @media (max-width: 84rem) { .shell:has(> header > nav) .account-name { display: none } }
-@media (48rem < width < 76rem) { .shell > header > nav svg { display: none } }
-@media (48rem < width < 64rem) { .shell:has(> header > nav) .brand span { display: none } }
+@media (48rem < width) { .shell > header > nav svg { display: none } }
+@media (48rem < width < 70rem) { .shell:has(> header > nav) .brand span { display: none } }
+@media (48rem < width < 58rem) { .shell > header > nav > a { padding-inline: 0.3rem; font-size: 0.875rem } }
 .language { display: inline-flex; align-items: center; gap: 0.4rem; font-size: 0.875rem }
 .brand { font-family: var(--font-heading) }
 .nav-count {
@@ -126,6 +127,8 @@ fieldset[name=code] { display: contents }
 .settlement { overflow-wrap: anywhere }
 dialog.settling { width: 40rem }
 .settling .lines { max-height: 14rem }
+@media (max-width: 70rem) { .balance dt + dd { font-size: 1.375rem } }
+.lines .wrap { overflow-wrap: anywhere }
 .changes-hands { max-width: none; font-size: 1.125rem; font-weight: 600 }
 
 /* The overview */

@@ -289,7 +289,7 @@ test "a statement has each line and both signatures, and says what the grower gi
     tab.click("Mar 3, 2027")
     expect tab.is_visible(given_back)
     expect tab.texts(css("tbody tr > *"))
-      == ["5", "Mar 2, 2027", "", "-162.00 m³", "8", "Mar 3, 2027", "Truck 3", "42.00 m³"]
+      == ["5", "Mar 2, 2027", "-162.00 m³", "8", "Mar 3, 2027 · Truck 3", "42.00 m³"]
     expect tab.texts(css(".signatures p"))
       == ["Recorded by Bruno on Mar 4, 2027", "Confirmed by Ana on Mar 4, 2027"]
     expect tab.texts(css(".address")) == ["bruno@example.com", "ana@example.com"]

@@ -488,5 +488,6 @@
   "text: Corrects no.": "Corrige o nº",
   "text: Corrected to (m³)": "Corrigido para (m³)",
   "text: Settlement (m³)": "Acerto (m³)",
-  "text: Amount (R$)": "Valor (R$)"
+  "text: Amount (R$)": "Valor (R$)",
+  "text: Cutting": "Corte"
 }

@@ -40,8 +40,13 @@ fn row_for(line: ShownLine) -> LineRow {
 pub view LineTable(lines: List<ShownLine>) {
   live columns = [
     data_table.column("cutting", translate("No."), sortable: false),
-    data_table.column("cut_on", translate("Date"), sortable: false),
-    data_table.column("note", translate("Note"), sortable: false, cell_class: "wrap"),
+    data_table.column(
+      "cut_on",
+      translate("Cutting"),
+      sortable: false,
+      cell_class: "wrap",
+      also_shows: ["note"],
+    ),
     data_table.column("volume", translate("Grower"), sortable: false),
   ]
   live query = data_table.Query { page_size: max(1, lines.size) }
@@ -57,8 +62,10 @@ pub view LineTable(lines: List<ShownLine>) {
     view cell(row, field) {
       match field {
         "cutting" => "{row.cutting}"
-        "cut_on" => "{locale.date(row.cut_on)}"
-        "note" => "{row.note}"
+        "cut_on" => {
+          {locale.date(row.cut_on)}
+          if not row.note.is_blank() { " · {row.note}" }
+        }
         else => "{words.volume(row.volume)}"
       }
     }
