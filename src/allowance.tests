@@ -4,12 +4,14 @@ import ../share/standing { CubicMeters }
 import ./account { joined, joined_as }
 import ./agreement { proposing, sample_terms, signed_farm, weeding }
 import ./answers
+import ./corrections { agree, correcting }
 import ./cuttings { measuring }
 import ./entry { Volume }
 import ./jobs { claiming, day }
 import ./main { play }
 import ./partnership { Profile }
 import ./partnerships { boa_vista }
+import ./settlements { settling }
 import ./team { Farm }
 import ./terms { Job, Terms }
 import ./entries
@@ -54,6 +56,8 @@ table Way     | bytes: Int {
   job         | 2_000
   cutting     | 2_000
   dispute     | 2_000
+  correction  | 2_000
+  settlement  | 2_000
 }
 
 // Bruno saves as much as one call can. `round` makes it differ from the calls before.
@@ -66,25 +70,38 @@ fn save_most(farm: Farm, way: Way, round: Int) -> Reply {
       profile = Profile { name, place: name, hectares: 1, grower: name, mill: name }
       bruno.post_call(Server.partnerships.start(:mill, profile))
     }
-    :job => {
-      reply = bruno.post_call(Server.jobs.record(id, Seen.of(weeding), day("2027-03-01"), note))
-      if reply.status() == 200 { bruno.send(Server.answers.withdraw(id, next)) }
-      reply
-    }
+    :job => withdrawn(
+      farm,
+      next,
+      bruno.post_call(Server.jobs.record(id, Seen.of(weeding), day("2027-03-01"), note)),
+    )
     :cutting => bruno.post_call(measuring(id, "2027-03-01", volume, note))
     :dispute => {
       ana.send(measuring(id, "2027-03-01", volume))
       bruno.post_call(Server.answers.dispute(id, next, note))
     }
+    :correction => withdrawn(farm, next, bruno.post_call(correcting(id, 3, 1, note)))
+    :settlement => withdrawn(farm, next, bruno.post_call(settling(farm, "2027-03-01", none, note)))
   }
+}
+
+// So that he can record it again.
+fn withdrawn(farm: Farm, number: Int, take reply: Reply) -> Reply {
+  if reply.status() == 200 { farm.bruno.send(Server.answers.withdraw(farm.id, number)) }
+  reply
 }
 
 test "nobody saves over 4 MB in a day by any means, and being stopped costs them nothing else" {
   set_time_limit(120s)
   play(() => {
-    (farm, way) = (signed_farm(), each(Way.partnership, Way.job, Way.cutting, Way.dispute))
+    (farm, way) = (
+      signed_farm(),
+      each(Way.partnership, Way.job, Way.cutting, Way.dispute, Way.correction, Way.settlement),
+    )
     Farm { id, ana, bruno } = farm
     bruno.send(measuring(id, "2027-03-01", 999))
+    agree(farm, measuring(id, "2027-03-01", 998))
+    move_clock(24h)
     var saved = 64_000 * propose_largest_terms(bruno, 60), round = 0
     while save_most(farm, way, round).status() == 200 {
       saved += way.bytes

@@ -4,10 +4,12 @@ import server/scenarios { Checkpoint, checkpoint, last_as_reply, move_clock, set
 import ../share/side { Side }
 import ./agreement { proposing, sample_terms, signed_farm }
 import ./answers
+import ./corrections { correcting, harvested_farm, load_b }
 import ./cuttings { measuring }
 import ./main { play }
 import ./model { Verdict }
 import ./partnerships { boa_vista }
+import ./settlements { settling }
 import ./team { Farm, brought_in, email_of, new_farm, own_id, set_disabled }
 import ./entries
 
@@ -35,6 +37,25 @@ test "the other side's people hear of an entry, and its own side hears of a disp
     expect mail_to("ana", since) == "" and mail_to("davi", since) == ""
     bruno.send(Server.answers.dispute(id, 2, "Too little"))
     expect mail_to("ana", since).contains("Bruno contestou um registro do seu lado.")
+  })
+}
+
+test "a correction and a settlement are mailed as a cutting is, and so is a dispute of one" {
+  play(() => {
+    farm = harvested_farm()
+    move_clock(24h)
+    wait(5s)
+    since = checkpoint()
+    farm.bruno.send(
+      if each(true, false) {
+        correcting(farm.id, load_b, 54)
+      } else {
+        settling(farm, "2027-03-02", 120.50)
+      }
+    )
+    expect mail_to("ana", since).contains("Bruno has recorded something for you to answer.")
+    farm.ana.send(Server.answers.dispute(farm.id, 6, "No"))
+    expect mail_to("bruno", since).contains("Ana has disputed one of your side's entries.")
   })
 }
 

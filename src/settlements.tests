@@ -388,3 +388,21 @@ test "a form whose lines have changed is refused, and shows the new ones" with t
     expect office.count(css("tbody tr")) == 208
   })
 }
+
+// The amount is over 2^53 ten-thousandths of a real before it's rounded.
+test "the form's amount is exact for the largest loads at the highest price" with test_tabs {
+  play(() => {
+    farm = signed_farm()
+    for load in 1..=11 {
+      agree(farm, measuring(farm.id, "2027-03-01", 9_999_999.99, "{load}"))
+    }
+
+    move_clock(24h)
+    office = farm.bruno.open_tab("/partnerships/{farm.id}/settlements")
+    office.click("Record a settlement")
+    office.type("Price (R$ per m³)", "9999.99")
+    expect office.has_text(css("dialog"), "R$ 1,099,998,898,900.00 for 109,999,999.89 m³")
+    office.click("Record the settlement")
+    expect figures(farm, 13).2 == 1_099_998_898_900
+  })
+}
