@@ -25,6 +25,12 @@ export mutation confirm(edit db: State, edit tx: Tx, id: Text, number: Int) {
     )
   }
 
+  if subject is :settlement(settlement) and not book.is_current(settlement) {
+    fail calls.invalid(
+      "A cutting in this settlement has been corrected since it was recorded, so it can only be disputed or withdrawn."
+    )
+  }
+
   signing.close(edit db, tx, partner, number, :confirmed)
   if subject is :work(work) { award_job(edit db, tx, partner, work.job, number) }
   proof signing_is_lawful(old db, db, id, number, signature(partner, tx.now))
@@ -37,12 +43,6 @@ fn check_admitted(book: Logbook, subject: Subject) {
   if subject is :terms(terms) { agreement.check_amendment(book, terms) }
   if subject is :work(work) and not book.has_agreed(work.job) {
     fail calls.invalid("That job isn't in the agreement.")
-  }
-
-  if subject is :settlement(_) and not book.admits(subject) {
-    fail calls.invalid(
-      "A cutting in this settlement has been corrected since it was recorded, so it can only be disputed or withdrawn."
-    )
   }
 }
 

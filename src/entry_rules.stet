@@ -139,6 +139,39 @@ fn cuts_under_terms(before: State, after: State) -> Bool {
   })
 }
 
+// `Logbook.correction_of` relies on this, as `agreed_terms` does on `leaves_one_proposal`.
+fn corrects_properly(before: State, after: State) -> Bool {
+  claim if is_lawful(before, after) { result }
+
+  all_signed(before, after, (id, _, saved) => {
+    :correction(correction) = saved.subject else return true
+    if saved.status is not :waiting { return true }
+    before.logbook(private_rows.read_as(id)).correction_refusal(correction) is none
+  })
+}
+
+fn lists_what_is_due(before: State, after: State) -> Bool {
+  claim if is_lawful(before, after) and settles_properly(before, after) { result }
+
+  all_signed(before, after, (id, _, saved) => {
+    :settlement(settlement) = saved.subject else return true
+    if saved.status is not :waiting { return true }
+    before.logbook(private_rows.read_as(id)).is_due(settlement, saved.recorded.day)
+  })
+}
+
+// This looks at the logbook as the change leaves it.
+fn settles_once(before: State, after: State) -> Bool {
+  claim if is_lawful(before, after) and settles_properly(before, after) { result }
+
+  proof no_timber_is_settled_twice(before, after)
+  all_signed(before, after, (id, _, saved) => {
+    :settlement(settlement) = saved.subject else return true
+    if saved.status is not :confirmed { return true }
+    after.logbook(private_rows.read_as(id)).is_square_on(settlement)
+  })
+}
+
 // Tests each entry that a change has written or closed, with its partnership's id and its number.
 fn all_signed(before: State, after: State, rule: fn(Text, Int, Entry) -> Bool) -> Bool {
   after.entries.all_changes(before.entries, ((id, number), _, changed) => {

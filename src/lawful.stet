@@ -8,6 +8,7 @@ pub spec fn is_lawful_by(before: State, after: State, user_id: Str, now: Moment)
   is_lawful(before, after)
     and is_signed_by(before, after, user_id, now)
     and proposes_no_job_twice(before, after)
+    and settles_properly(before, after)
 }
 
 pub spec fn is_lawful(before: State, after: State) -> Bool {
@@ -49,7 +50,7 @@ spec fn may_write(before: State, after: State, id: Str, saved: Entry) -> Bool {
     :work(work) => work.done_on <= saved.recorded.day
     :cutting(cutting) =>
       cutting.cut_on <= saved.recorded.day and before.had_terms_on(id, cutting.cut_on)
-    :correction(_) => true
+    :correction(correction) => before.may_correct(id, correction)
     :settlement(settlement) => settlement.last_day < saved.recorded.day
   }
 }
@@ -84,6 +85,13 @@ pub spec fn State.had_terms_on(self, id: Str, day: Date) -> Bool {
   opaque
   any book: Logbook {
     @has_logbook(id, book) and book.agreed_on() is some(first) and first <= day
+  }
+}
+
+pub spec fn State.may_correct(self, id: Str, correction: Correction) -> Bool {
+  opaque
+  any book: Logbook {
+    @has_logbook(id, book) and book.correction_refusal(correction) is none
   }
 }
 
@@ -126,6 +134,39 @@ spec fn repeats_a_job(saved: Entry?) -> Bool {
   saved?.status == :waiting and saved?.subject is some(:terms(terms)) and terms.lists_a_job_twice()
 }
 
+// Nor is this, since it can't require what rests on sums that might overflow.
+spec fn settles_properly(before: State, after: State) -> Bool {
+  every id: Text {
+    every number: Int {
+      is_untouched(before, after, id, number) or settles_properly_at(before, after, id, number)
+    }
+  }
+}
+
+spec fn settles_properly_at(before: State, after: State, id: Str, number: Int) -> Bool {
+  saved = after.entry_at(id, number) else return true
+  :settlement(settlement) = saved.subject else return true
+  match saved.status {
+    :waiting => before.may_settle(id, settlement, saved.recorded.day)
+    :confirmed => before.may_pay(id, settlement) and touches_only(before, after, id, number)
+    else => true
+  }
+}
+
+pub spec fn State.may_settle(self, id: Str, settlement: Settlement, day: Date) -> Bool {
+  opaque
+  any book: Logbook { @has_logbook(id, book) and book.is_due(settlement, day) }
+}
+
+pub spec fn State.may_pay(self, id: Str, settlement: Settlement) -> Bool {
+  opaque
+  any book: Logbook { @has_logbook(id, book) and book.is_current(settlement) }
+}
+
+spec fn touches_only(before: State, after: State, id: Str, number: Int) -> Bool {
+  every other: Int { other == number or is_untouched(before, after, id, other) }
+}
+
 // ## For proving that a mutation is lawful
 
 // Whether `saved` was put at that number, and no other entry, seat or award changed.
@@ -161,7 +202,7 @@ pub proof fn signing_is_lawful(
 ) {
   require before.signs_as(id, signed.user_id, signed.at, signed)
   require after.entry_at(id, number) is some(saved) and (saved.closed else saved.recorded) == signed
-  require is_lawful_at(before, after, id, number)
+  require is_lawful_at(before, after, id, number) and settles_properly_at(before, after, id, number)
   require keeps_awards(before, after) and not repeats_a_job(after.entry_at(id, number))
   require every key: (Text, Int) {
     is_untouched(before, after, key.0, key.1)

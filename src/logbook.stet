@@ -64,8 +64,8 @@ pub fn Logbook.agreed_on(self) -> Date? {
   @entries.first_where(entry => entry.is_agreement())?.closed?.day
 }
 
-// Whether the logbook as it stands allows this to be confirmed. The mutations and `State.rules`
-// both ask this, so only its claims would notice a slip in it.
+// Whether the terms in force allow this to be confirmed. The mutations and `State.rules` both ask
+// this, so only its claims would notice a slip in it.
 pub fn Logbook.admits(self, subject: Subject) -> Bool {
   claim if subject is :terms(terms) {
     result
@@ -86,8 +86,7 @@ pub fn Logbook.admits(self, subject: Subject) -> Bool {
       terms.has_same_basis(agreed) and @job_disturbed_by(terms) is none
     }
     :work(work) => @has_agreed(work.job)
-    :cutting(_) | :correction(_) => true
-    :settlement(settlement) => @is_current(settlement)
+    :cutting(_) | :correction(_) | :settlement(_) => true
   }
 }
 

@@ -31,7 +31,9 @@ export query list(user: User, db: State, id: Text) -> Settlements {
 }
 
 fn listed(book: Logbook, entry: ShownEntry) -> ListedSettlement {
-  is_outdated = entry.status is :waiting and not book.admits(book.entry(entry.number).subject)
+  is_outdated = entry.status is :waiting
+    and book.entry(entry.number).subject is :settlement(settlement)
+    and not book.is_current(settlement)
   ListedSettlement { entry, is_outdated }
 }
 

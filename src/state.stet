@@ -5,6 +5,7 @@ part entry_rules
 part finality
 part lawful
 part seat_rules
+part settled
 
 import time { Date }
 import server/members
@@ -13,8 +14,8 @@ import server/saved_state
 import server/store
 import ../share/calendar
 import ../share/side { Side }
-import ./entry { Entry, Signature, Status, Subject }
-import ./logbook { Logbook }
+import ./entry { Correction, Entry, Settlement, Signature, Status, Subject }
+import ./logbook { Logbook, on_lines, settled_by, settled_in }
 import ./partnership { DailyCount, Invitation, Partnership, Profile, Seat, count_on }
 import ./roles { Role }
 
@@ -322,6 +323,9 @@ pub State is saved_state.Stored {
     kept_dates = tx.keeps_rule("nothing is dated in the future", dates_nothing_ahead(before, after))
     proved require kept_dates
 
+    kept_settled = tx.keeps_rule("no timber is settled twice", settles_once(before, after))
+    proved require kept_settled
+
     kept_agreement =
       tx.keeps_rule("what's confirmed fits the agreement", follows_agreement(before, after))
     proved require kept_agreement
@@ -340,6 +344,16 @@ pub State is saved_state.Stored {
     kept_divisions =
       tx.keeps_rule("a division is final at midnight", spares_final_divisions(before, after))
     proved require kept_divisions
+
+    kept_corrections = tx.keeps_rule(
+      "a confirmed cutting has one correction at a time",
+      corrects_properly(before, after),
+    )
+    proved require kept_corrections
+
+    kept_lines =
+      tx.keeps_rule("one settlement waits, for just what's due", lists_what_is_due(before, after))
+    proved require kept_lines
 
     // `divisions_are_final` rests on this. Only the tests that break rules on purpose skip it.
     if not tx.skips_proof {

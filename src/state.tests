@@ -1,7 +1,8 @@
 // These tests break each rule on purpose. The mutations never do, so nothing else would notice if
 // a rule were weakened or removed.
+import ../share/standing { CubicMeters }
 import ./agreement { felling, planting, sample_terms }
-import ./entry { Cutting, Work }
+import ./entry { Cutting, Payment, SettlementLine, Volume, Work }
 import ./partnership { Name, Profile }
 import ./partnerships { boa_vista }
 import ./terms { Job, Terms }
@@ -402,4 +403,107 @@ test "a division is final at midnight, even if the clock goes back" {
   var before = sample_state()
   put(edit before, 3, saved)
   expect broken_by_confirming(before, work_on(planting)) == broken
+}
+
+fn yesterday() -> Date { calendar.day_of(Moment.epoch() - 24h) }
+
+// Entry 3 is a confirmed cutting of 10 m³ from yesterday, all of which is the grower's. Bruno's
+// `later` entries follow it.
+fn state_with_cutting(later: [(Subject, Status)] = []) -> State {
+  var sample = sample_state()
+  put(edit sample, 3, closed_by("ana", :confirmed, written_by("bruno", cutting_on(yesterday()))))
+  for at, (subject, status) in later {
+    waiting = written_by("bruno", subject)
+    put(
+      edit sample,
+      4 + at,
+      if status is :waiting { waiting } else { closed_by("ana", status, waiting) },
+    )
+  }
+
+  sample
+}
+
+fn broken_by_adding(before: State, subject: Subject) -> Text {
+  number = before.entries.size() + 1
+  broken_from(before, "ana", 0, db => put(edit db, number, written_by("ana", subject)))
+}
+
+fn correction_of(cutting: Int, volume: Volume?) -> Subject {
+  :correction(Correction { cutting, volume, reason: "Mistyped" })
+}
+
+test "a correction is of a confirmed cutting that isn't struck out, and only one waits" {
+  rule = "a confirmed cutting has one correction at a time"
+  expect broken_by_adding(state_with_cutting(), correction_of(3, 9)) == ""
+  expect broken_by_adding(state_with_cutting(), correction_of(1, 9)) == rule
+  expect broken_by_adding(state_with_cutting(), correction_of(3, 10)) == rule
+  earlier = each((correction_of(3, 8), Status.waiting), (correction_of(3, none), Status.confirmed))
+  expect broken_by_adding(state_with_cutting([earlier]), correction_of(3, 9)) == rule
+}
+
+fn settlement_of(volumes: [CubicMeters]) -> Settlement {
+  lines = volumes.map(volume => SettlementLine { cutting: 3, volume })
+  Settlement {
+    last_day: yesterday(),
+    payment: none,
+    note: "",
+    lines,
+    total: volumes.sum(it => it),
+    corrections_before: 0,
+  }
+}
+
+test "one settlement waits, with just the lines and the amount that are due" {
+  (rule, due) = ("one settlement waits, for just what's due", settlement_of([10]))
+  paid = Settlement { ..due, payment: Payment { price: 2, amount: 20 } }
+  expect broken_by_adding(state_with_cutting(), :settlement(paid)) == ""
+  expect broken_by_adding(state_with_cutting([(:settlement(due), :waiting)]), :settlement(due))
+    == rule
+  expect broken_by_adding(
+    state_with_cutting(),
+    :settlement(Settlement { ..due, last_day: today() }),
+  ) == "nothing is dated in the future"
+
+  wrong = each(
+    settlement_of([]),
+    settlement_of([9.99]),
+    settlement_of([10, 10]),
+    Settlement { ..due, total: 11 },
+    Settlement { ..due, corrections_before: 1 },
+    Settlement { ..due, payment: Payment { price: 2, amount: 20.01 } },
+  )
+  expect broken_by_adding(state_with_cutting(), :settlement(wrong)) == rule
+}
+
+test "no timber is settled twice" {
+  (rule, due) = ("no timber is settled twice", Subject.settlement(settlement_of([10])))
+  expect broken_by_confirming(state_with_cutting(), due) == ""
+  expect broken_by_confirming(state_with_cutting(), :settlement(settlement_of([10, 10]))) == rule
+  earlier = each(due, correction_of(3, 11), correction_of(3, none))
+  expect broken_by_confirming(state_with_cutting([(earlier, :confirmed)]), due) == rule
+}
+
+test "a settlement's lines and amount never change, not even as it's confirmed" {
+  before = state_with_cutting([(:settlement(settlement_of([9])), :waiting)])
+  changed = written_by("bruno", :settlement(settlement_of([10])))
+  saved = each(changed, closed_by("ana", :confirmed, changed))
+  expect broken_from(before, "ana", 0, db => put(edit db, 4, saved))
+    == "the logbook is never rewritten"
+}
+
+test "a side can't confirm its own correction or settlement" {
+  subject = each(correction_of(3, 9), Subject.settlement(settlement_of([10])))
+  own = closed_by("carla", :confirmed, written_by("bruno", subject))
+  expect broken_from(
+    state_with_cutting([(subject, :waiting)]),
+    "carla",
+    0,
+    db => put(edit db, 4, own),
+  ) == "only the other side answers an entry"
+}
+
+test "a settlement's note and each of its lines count toward the allowance" {
+  settlement = Settlement { ..settlement_of([1, 2, 3]), note: "Pix" }
+  expect entry_bytes(written_by("ana", :settlement(settlement))) == 300 + 3 + 3 * 16
 }

@@ -11,7 +11,25 @@ pub fn Logbook.confirmed_cutting(self, number: Int) -> Cutting? {
 // The correction that's in force. Only one waits for each cutting, so the last one written is also
 // the last one confirmed.
 pub fn Logbook.correction_of(self, number: Int) -> Correction? {
+  claim (result is none)
+    == every entry in @entries { confirmed_correction(entry)?.cutting != number }
+  claim if result is some(correction) {
+    correction.cutting == number and any at in 0..@entries.size {
+      confirmed_correction(@entries[at]) == correction and every later in at + 1..@entries.size {
+        confirmed_correction(@entries[later])?.cutting != number
+      }
+    }
+  }
+
   @entries.last_where(it => it.corrects(number) and it.status is :confirmed)?.correction()
+}
+
+pub spec fn confirmed_correction(entry: Entry) -> Correction? {
+  if entry.status is :confirmed and entry.subject is :correction(correction) {
+    correction
+  } else {
+    none
+  }
 }
 
 // What the cutting with that number counts as, which is 0 once it's struck out.
@@ -47,6 +65,8 @@ pub fn Logbook.growers_part(self, number: Int) -> CubicMeters {
 
 // How much of that cutting the confirmed settlements have covered.
 pub fn Logbook.settled_for(self, number: Int) -> CubicMeters {
+  claim result.units == settled_in(@entries, number)
+
   @entries.sum(it => it.settles(number))
 }
 
@@ -107,9 +127,30 @@ pub fn Logbook.settlement_refusal(self, settlement: Settlement, today: Date) -> 
   }
 }
 
+// Whether it may be recorded on `today`, with just those figures.
+pub fn Logbook.is_due(self, settlement: Settlement, today: Date) -> Bool {
+  Settlement { last_day, payment, note, .. } = settlement
+  @settlement_refusal(settlement, today) is none
+    and settlement == @new_settlement(last_day, payment?.price, note)
+}
+
+// Whether each cutting on its lines has been settled for exactly the grower's part.
+pub fn Logbook.is_square_on(self, settlement: Settlement) -> Bool {
+  claim result == @has_settled_exactly(settlement)
+
+  settlement.lines.all(line => @settled_for(line.cutting) == @growers_part(line.cutting))
+}
+
 // Whether a settlement that's waiting can still be confirmed. Only a correction changes what's owed
 // for its lines, but this tests each of them too, so that no timber could ever be settled twice.
-fn Logbook.is_current(self, settlement: Settlement) -> Bool {
+pub fn Logbook.is_current(self, settlement: Settlement) -> Bool {
+  claim if result {
+    every line in settlement.lines {
+      settled_in(@entries, line.cutting) + on_lines(settlement, line.cutting)
+        == @growers_part(line.cutting).units
+    }
+  }
+
   @corrections_to(settlement.lines) == settlement.corrections_before
     and settlement.lines.all(line => settlement.covers(line.cutting) == @owed_for(line.cutting))
 }
@@ -120,4 +161,26 @@ fn Logbook.corrections_to(self, lines: [SettlementLine]) -> Int {
       and it.subject is :correction(correction)
       and lines.any(line => line.cutting == correction.cutting)
   )
+}
+
+// ## For the claims, in hundredths of a cubic meter
+
+// These say again what Entry's methods do, so that one slip can't change the code and its claims.
+pub spec fn on_lines(settlement: Settlement, cutting: Int) -> Int {
+  settlement.lines.sum(line => if line.cutting == cutting { line.volume.units } else { 0 })
+}
+
+pub spec fn settled_by(entry: Entry, cutting: Int) -> Int {
+  :settlement(settlement) = entry.subject else return 0
+  if entry.status is :confirmed { on_lines(settlement, cutting) } else { 0 }
+}
+
+pub spec fn settled_in(entries: [Entry], cutting: Int) -> Int {
+  entries.sum(entry => settled_by(entry, cutting))
+}
+
+pub spec fn Logbook.has_settled_exactly(self, settlement: Settlement) -> Bool {
+  every line in settlement.lines {
+    settled_in(@entries, line.cutting) == @growers_part(line.cutting).units
+  }
 }
