@@ -1,4 +1,4 @@
-// Proves that no timber is settled twice.
+// Proves that no timber is settled twice, and that neither side alone changes what's owed.
 part of state
 
 proof fn no_timber_is_settled_twice(before: State, after: State) {
@@ -141,4 +141,111 @@ proof fn parts_are_kept(earlier: Logbook, later: Logbook, number: Int) {
     sums_agree(earlier.entries, later.entries, :mill, cutting.cut_on)
     prove later.standing_on(cutting.cut_on) == earlier.standing_on(cutting.cut_on)
   }
+}
+
+// ## Neither side alone
+
+// `earlier` and `later` are one partnership's logbook, as it's saved before and after a change.
+// The end of `State.rules` has the first `require` proved of every change.
+pub proof fn volumes_take_both_sides(
+  before: State,
+  after: State,
+  id: Str,
+  earlier: Logbook,
+  later: Logbook,
+  number: Int,
+  cutting: Cutting,
+) {
+  require is_lawful(before, after)
+  require before.has_logbook(id, earlier) and after.has_logbook(id, later)
+  require earlier.confirmed_cutting(number) == cutting
+  claim later.confirmed_cutting(number) == cutting
+  claim later.volume_of(number, cutting) == earlier.volume_of(number, cutting)
+    or any at, saved in later.entries {
+      is_agreed_anew(earlier, at, saved) and logbook.confirmed_correction(saved)?.cutting == number
+    }
+
+  only_agreement_confirms(before, after, id, earlier, later)
+}
+
+pub proof fn outstanding_takes_both_sides(
+  before: State,
+  after: State,
+  id: Str,
+  earlier: Logbook,
+  later: Logbook,
+) {
+  require is_lawful(before, after)
+  require before.has_logbook(id, earlier) and after.has_logbook(id, later)
+  require every at, saved in later.entries { not is_agreed_anew(earlier, at, saved) }
+  claim later.owed_up_to(later.entries.size) == earlier.owed_up_to(earlier.entries.size)
+
+  only_agreement_confirms(before, after, id, earlier, later)
+  prove confirm_alike(earlier.entries, later.entries)
+  prove every number: Int {
+    later.growers_part(number) == earlier.growers_part(number)
+      and settled_in(later.entries, number) == settled_in(earlier.entries, number)
+  } by {
+    parts_are_kept(earlier, later, number)
+    settled_is_kept(earlier.entries, later.entries, number)
+  }
+
+  owed_is_kept(earlier, later, later.entries.size)
+}
+
+// Whether it was waiting in `earlier`, and is now confirmed, with a signature from each side.
+spec fn is_agreed_anew(earlier: Logbook, at: Int, saved: Entry) -> Bool {
+  earlier.entries.get(at)?.status == :waiting
+    and saved.status is :confirmed
+    and saved.closed?.side == saved.recorded.side.other()
+}
+
+proof fn only_agreement_confirms(
+  before: State,
+  after: State,
+  id: Str,
+  earlier: Logbook,
+  later: Logbook,
+) {
+  require is_lawful(before, after)
+  require before.has_logbook(id, earlier) and after.has_logbook(id, later)
+  claim earlier.entries.size <= later.entries.size
+  claim every at, saved in later.entries {
+    if at < earlier.entries.size and earlier.entries[at].status is :confirmed {
+      identical(saved, earlier.entries[at])
+    } else {
+      saved.status is not :confirmed or is_agreed_anew(earlier, at, saved)
+    }
+  }
+
+  prove every number: Int { is_lawful_at(before, after, id, number) }
+  prove is_lawful_at(before, after, id, earlier.entries.size)
+  prove earlier.entries.size <= later.entries.size
+}
+
+spec fn confirm_alike(earlier: [Entry], later: [Entry]) -> Bool {
+  earlier.size <= later.size and every at, saved in later {
+    if at < earlier.size and earlier[at].status is :confirmed {
+      identical(saved, earlier[at])
+    } else {
+      saved.status is not :confirmed
+    }
+  }
+}
+
+proof fn settled_is_kept(earlier: [Entry], later: [Entry], cutting: Int) {
+  require confirm_alike(earlier, later)
+  claim settled_in(later, cutting) == settled_in(earlier, cutting)
+
+  if later.size > 0 {
+    settled_is_kept(earlier[..min(earlier.size, later.size - 1)], later[..later.size - 1], cutting)
+  }
+}
+
+proof fn owed_is_kept(earlier: Logbook, later: Logbook, count: Int) {
+  require count >= 0 and confirm_alike(earlier.entries, later.entries)
+  require every number: Int { later.owed_units(number) == earlier.owed_units(number) }
+  claim later.owed_up_to(count) == earlier.owed_up_to(min(count, earlier.entries.size))
+
+  if count > 0 { owed_is_kept(earlier, later, count - 1) }
 }

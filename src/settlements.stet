@@ -6,7 +6,7 @@ import ../share/calendar
 import ../share/money { Price }
 import ../share/standing { CubicMeters }
 import ./access
-import ./entry { Note, SettlementLine }
+import ./entry { Note, Settlement, SettlementLine }
 import ./logbook { Balance, Logbook }
 import ./shown { ShownEntry }
 import ./signing { signature }
@@ -19,6 +19,13 @@ pub data ListedSettlement { entry: ShownEntry, is_outdated: Bool }
 pub data Settlements { balance: Balance, listed: List<ListedSettlement> }
 
 export query list(user: User, db: State, id: Text) -> Settlements {
+  claim if succeeds {
+    any book: Logbook {
+      db.has_logbook(id, book)
+        and result.balance.outstanding.units == book.owed_up_to(book.entries.size)
+    }
+  }
+
   partner = access.partner(db, user.id, id)
   book = partner.logbook(db)
   entries = shown.entries_where(
@@ -43,6 +50,8 @@ pub data ShownLine { key cutting: Int, cut_on: Date, note: Text, volume: CubicMe
 pub data SettlementStatement { listed: ListedSettlement, lines: List<ShownLine> }
 
 export query statement(user: User, db: State, id: Text, number: Int) -> SettlementStatement {
+  claim if succeeds { is_as_saved(db, id, number, result) }
+
   partner = access.partner(db, user.id, id)
   saved = partner.entry(db, number)
   :settlement(settlement) = saved.subject else fail calls.not_found("There's no such settlement.")
@@ -51,6 +60,16 @@ export query statement(user: User, db: State, id: Text, number: Int) -> Settleme
     listed: listed(book, shown.show(db, partner, number, saved)),
     lines: settlement.lines.map(line => show_line(book, line)),
   }
+}
+
+// Whether it has the lines, the total and the amount that were saved.
+spec fn is_as_saved(db: State, id: Str, number: Int, found: SettlementStatement) -> Bool {
+  some(:settlement(saved)) = db.entry_at(id, number)?.subject else return false
+  found.listed.entry.subject == :settlement(Settlement { ..saved, lines: [] })
+    and found.lines.size == saved.lines.size
+    and every at, line in saved.lines {
+      found.lines[at].cutting == line.cutting and found.lines[at].volume == line.volume
+    }
 }
 
 // For showing a settlement's lines before it's recorded.

@@ -14,7 +14,7 @@ import server/saved_state
 import server/store
 import ../share/calendar
 import ../share/side { Side }
-import ./entry { Correction, Entry, Settlement, Signature, Status, Subject }
+import ./entry { Correction, Cutting, Entry, Settlement, Signature, Status, Subject }
 import ./logbook { Logbook, on_lines, settled_by, settled_in }
 import ./partnership { DailyCount, Invitation, Partnership, Profile, Seat, count_on }
 import ./roles { Role }

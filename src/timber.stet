@@ -3,6 +3,12 @@
 part of logbook
 
 pub fn Logbook.confirmed_cutting(self, number: Int) -> Cutting? {
+  claim every cutting: Cutting {
+    (result == cutting) == any at, entry in @entries {
+      at + 1 == number and entry.status is :confirmed and entry.subject == :cutting(cutting)
+    }
+  }
+
   if number < 1 or number > @entries.size { return none }
   saved = @entries[number - 1]
   if saved.status is :confirmed and saved.subject is :cutting(cutting) { cutting } else { none }
@@ -34,11 +40,30 @@ pub spec fn confirmed_correction(entry: Entry) -> Correction? {
 
 // What the cutting with that number counts as, which is 0 once it's struck out.
 pub fn Logbook.volume_of(self, number: Int, cutting: Cutting) -> CubicMeters {
+  claim match @correction_of(number) {
+    none => result == cutting.volume
+    some(correction) => if correction.volume is some(volume) {
+      result == volume
+    } else {
+      result == 0
+    }
+  }
+
   correction = @correction_of(number) else return cutting.volume
   correction.volume else 0
 }
 
 pub fn Logbook.correction_refusal(self, correction: Correction) -> CallError? {
+  claim (result is none)
+    == (@confirmed_cutting(correction.cutting) is some(measured)
+      and @volume_of(correction.cutting, measured) > 0
+      and @volume_of(correction.cutting, measured) != (correction.volume else 0)
+      and every entry in @entries {
+        if entry.status is :waiting and entry.subject is :correction(other) {
+          other.cutting != correction.cutting
+        }
+      })
+
   number = correction.cutting
   cutting = @confirmed_cutting(number)
     else return calls.invalid("Only a confirmed cutting can be corrected.")
@@ -58,6 +83,10 @@ pub fn Logbook.correction_refusal(self, correction: Correction) -> CallError? {
 
 // It's 0 for any entry but a confirmed cutting.
 pub fn Logbook.growers_part(self, number: Int) -> CubicMeters {
+  claim if @confirmed_cutting(number) is some(cut) and @standing_on(cut.cut_on) is some(then) {
+    result.units == then.grower_part(@volume_of(number, cut).units)
+  }
+
   cutting = @confirmed_cutting(number) else return 0
   held = @standing_on(cutting.cut_on) else panic("terms are agreed before any cutting")
   held.divide(@volume_of(number, cutting)).grower
@@ -83,18 +112,32 @@ pub data Balance {
 }
 
 pub fn Logbook.balance(self) -> Balance {
-  cuttings = @numbers_where(it => it.status is :confirmed and it.subject is :cutting(_))
-  grower_total = cuttings.sum(number => @growers_part(number))
-  settled = cuttings.sum(number => @settled_for(number))
-  Balance {
-    grower_total,
-    settled,
-    outstanding: grower_total - settled,
-    paid: @entries.sum(it => it.pays()),
+  claim result.outstanding.units == @owed_up_to(@entries.size)
+
+  var grower_total: CubicMeters = 0, settled: CubicMeters = 0
+  for index in 0..@entries.size {
+    invariant grower_total.units - settled.units == @owed_up_to(index)
+
+    if @confirmed_cutting(index + 1) is none { continue }
+    grower_total += @growers_part(index + 1)
+    settled += @settled_for(index + 1)
   }
+
+  paid = @entries.sum(it => it.pays())
+  Balance { grower_total, settled, outstanding: grower_total - settled, paid }
 }
 
 pub fn Logbook.lines_due(self, last_day: Date) -> List<SettlementLine> {
+  claim every line in result {
+    @is_owed_by(line.cutting, last_day) and line.volume.units == @owed_units(line.cutting)
+  }
+
+  claim every number in 1..=@entries.size {
+    if @is_owed_by(number, last_day) { result.any(line => line.cutting == number) }
+  }
+
+  claim every at in 1..result.size { result[at - 1].cutting < result[at].cutting }
+
   cuttings = @numbers_where(
     it => it.status is :confirmed and it.subject is :cutting(cutting) and cutting.cut_on <= last_day
   )
@@ -103,6 +146,13 @@ pub fn Logbook.lines_due(self, last_day: Date) -> List<SettlementLine> {
 }
 
 pub fn Logbook.new_settlement(self, last_day: Date, price: Price?, note: Note) -> Settlement {
+  claim result.last_day == last_day and result.lines == @lines_due(last_day)
+  claim result.total.units == result.lines.sum(line => line.volume.units)
+  claim result.payment?.price == price
+  claim if result.payment is some(paid) {
+    -50 < paid.amount.units * 100 - result.total.units * paid.price.units <= 50
+  }
+
   lines = @lines_due(last_day)
   total = lines.sum(line => line.volume)
   Settlement {
@@ -116,6 +166,11 @@ pub fn Logbook.new_settlement(self, last_day: Date, price: Price?, note: Note) -
 }
 
 pub fn Logbook.settlement_refusal(self, settlement: Settlement, today: Date) -> CallError? {
+  claim (result is none)
+    == (settlement.last_day < today and settlement.lines.size > 0 and every entry in @entries {
+      entry.status is not :waiting or entry.subject is not :settlement(_)
+    })
+
   if @entries.any(it => it.subject is :settlement(_) and it.status is :waiting) {
     calls.invalid("Another settlement is already waiting.")
   } else if settlement.last_day >= today {
@@ -183,4 +238,20 @@ pub spec fn Logbook.has_settled_exactly(self, settlement: Settlement) -> Bool {
   every line in settlement.lines {
     settled_in(@entries, line.cutting) == @growers_part(line.cutting).units
   }
+}
+
+pub spec fn Logbook.owed_units(self, number: Int) -> Int {
+  if @confirmed_cutting(number) is none { return 0 }
+  @growers_part(number).units - settled_in(@entries, number)
+}
+
+spec fn Logbook.is_owed_by(self, number: Int, last_day: Date) -> Bool {
+  @confirmed_cutting(number) is some(cutting)
+    and cutting.cut_on <= last_day
+    and @owed_units(number) != 0
+}
+
+// What's outstanding for the cuttings among the first `count` entries.
+pub spec fn Logbook.owed_up_to(self, count: Int) -> Int {
+  if count <= 0 { 0 } else { @owed_up_to(count - 1) + @owed_units(count) }
 }
