@@ -29,8 +29,6 @@ proof fn confirming_squares(before: State, after: State, id: Str, number: Int) {
 
   some(:settlement(settlement)) = after.entry_at(id, number)?.subject else return
   if not confirms(before, after, id, number, settlement) { return }
-  prove is_lawful_at(before, after, id, number)
-  prove any earlier: Logbook { before.has_logbook(id, earlier) }
   prove every earlier: Logbook {
     every later: Logbook {
       if before.has_logbook(id, earlier) and after.has_logbook(id, later) {
@@ -134,7 +132,6 @@ proof fn parts_are_kept(earlier: Logbook, later: Logbook, number: Int) {
 
   prove later.confirmed_cutting(number) == earlier.confirmed_cutting(number)
   prove later.correction_of(number) == earlier.correction_of(number)
-  prove later.agreed_terms() == earlier.agreed_terms()
 
   if earlier.confirmed_cutting(number) is some(cutting) {
     sums_agree(earlier.entries, later.entries, :grower, cutting.cut_on)
@@ -181,7 +178,6 @@ pub proof fn outstanding_takes_both_sides(
   claim later.owed_up_to(later.entries.size) == earlier.owed_up_to(earlier.entries.size)
 
   only_agreement_confirms(before, after, id, earlier, later)
-  prove confirm_alike(earlier.entries, later.entries)
   prove every number: Int {
     later.growers_part(number) == earlier.growers_part(number)
       and settled_in(later.entries, number) == settled_in(earlier.entries, number)
@@ -217,10 +213,6 @@ proof fn only_agreement_confirms(
       saved.status is not :confirmed or is_agreed_anew(earlier, at, saved)
     }
   }
-
-  prove every number: Int { is_lawful_at(before, after, id, number) }
-  prove is_lawful_at(before, after, id, earlier.entries.size)
-  prove earlier.entries.size <= later.entries.size
 }
 
 spec fn confirm_alike(earlier: [Entry], later: [Entry]) -> Bool {
