@@ -72,5 +72,6 @@ A partnership has two sides, the grower and the mill, and each has one or more p
 - Only one waits at a time, and another is refused. What's confirmed after it was recorded falls to a later one.
 - Once a correction to a cutting on its lines is confirmed, a waiting settlement can only be disputed or withdrawn, and says why. That's so even if the grower's part comes out the same.
 - The grower's total, what's settled, what's outstanding and the net reais paid count only confirmed entries.
+- A withdrawn settlement is left out of the list of settlements, as a withdrawn cutting is from its list. Both stay in the logbook.
 - The list of cuttings marks those that are corrected, struck out or fully settled. One that gives the grower nothing isn't marked as settled.
 - The logbook and its download give a settlement's last day, total, price and amount, and its lines are on its statement. The download also gives each confirmed cutting's two parts as they now stand.

@@ -1,6 +1,6 @@
 # The Grower's Share of Timber
 
-A web app for a eucalyptus grower and a mill, in English and Brazilian Portuguese. They agree on points for the land and for each job. Either side records a job that it did, and the other confirms or disputes it. The app shows how ownership of the standing crop has shifted, and divides each measured cutting in cubic meters, with a statement to print. Terms, jobs and cuttings are all entries in one logbook that both sides sign. NOTES.md has the rules, and the questions that are still open.
+A web app for a eucalyptus grower and a mill, in English and Brazilian Portuguese. They agree on points for the land and for each job. Either side records a job that it did, and the other confirms or disputes it. The app shows how ownership of the standing crop has shifted, and divides each measured cutting in cubic meters, with a statement to print. A wrong load can be corrected or struck out, and the grower's timber is settled in reais or in kind as the harvest goes, so the app shows what's still owed. Terms, jobs, cuttings, corrections and settlements are all entries in one logbook that both sides sign. NOTES.md has the rules.
 
     stet run --watch       # serves it at http://127.0.0.1:8081, and prints each mail
     stet test --scripts    # runs the tests, which need Node 22.15 or later, and Python 3
@@ -14,29 +14,40 @@ To try it, create an account with the code that's printed, start a partnership, 
 - **Silence is never a yes.** Work counts from the day that the other side confirms it, so work that's left waiting misses a cutting.
 - **There's no arbiter.** If both sides claim a job, it earns nothing until one confirms the other's claim, or both claims are ended and they amend the agreement to split it in two.
 - **A job that nobody has done earns nothing.** Shares go by the points earned so far, so the grower starts with the whole crop, by the land's points.
+- **Only a cutting can be corrected.** Confirmed jobs, terms and settlements can't be, even if both sides want to, so a settlement that's confirmed at a wrong price stays. The page asks before each confirmation, and says what's being signed.
+- **The app moves no money.** A confirmed settlement is the two sides' word that it was paid or handed over.
 - **Give each side two people.** Once both sides have come, a side's last person can't leave, and a disabled account doesn't count as another. If they're lost or disabled, nobody can let someone in for that side, not even an admin.
-- **Each side can write 2,000 entries,** of which 100 can be proposals. Those that were disputed or withdrawn count too. With an entry for each truckload of 54 m³, that's about 100,000 m³.
+- **Each side can write 2,000 entries,** of which 100 can be proposals. Corrections and settlements count, and so does whatever was disputed or withdrawn. With an entry for each truckload of 54 m³, that's about 100,000 m³. Once both sides have used theirs up, nothing more can be corrected or settled.
 
 ## What's proved
 These hold for every mutation, including any that's added later. `State.rules` in src/state.stet also checks them on every save.
-- An entry is confirmed or disputed only from another account, on the other side. Only the side that recorded a job or a cutting can take it back.
+- An entry is confirmed or disputed only from another account, on the other side. Only the side that recorded a job, a cutting, a correction or a settlement can take it back.
 - A job's points are awarded only once, and no proposal lists a job twice.
 - Confirmed work is for a job in the terms that are in force, at its agreed points. An amendment can't change a job that's claimed or awarded, the land's points or the minimum.
 - The terms in force are the latest proposal that was confirmed, and only one proposal waits at a time.
-- No entry is edited or removed, and an answer is final. Each is signed with the caller's own account and side, and the server's time and its date in Brasília.
+- No entry is edited or removed, so a settlement's lines and amount never change, and an answer is final. Each is signed with the caller's own account and side, and the server's time and its date in Brasília.
 - No job or cutting is dated later than that, and no cutting is dated before terms were agreed.
+- A correction is recorded only for a confirmed cutting that isn't struck out and has no other waiting, and it changes the volume.
+- A settlement is recorded only while no other waits, up to a day before today. It has one line for each confirmed cutting up to then whose grower's part differs from what's been settled, for that difference, and at least one. Its amount is their total times its price, to the nearest centavo, with a tie in the grower's favor.
+- No timber is settled twice: as a settlement is confirmed, each cutting on its lines has been settled for exactly the grower's part. That rests on a test of each line at the confirmation. That only a correction can fail that test is only tested.
 - Nobody changes sides. People join only by founding or by invitation, a side that has someone chooses its own people, and neither side is emptied once both have come.
 - Nobody gets in by a disabled account's invitation. Once both sides have come, nobody leaves or is removed unless their side keeps someone whose account isn't disabled.
 - Whoever joins comes after those who are there, whatever the clock does, and nobody removes someone who was on the grower's side before them.
 - A partnership is never removed, and only its own people change its details or invite to it.
 
 These hold for each division in the list of cuttings, and on a statement:
-- It's of a saved cutting, and goes by the land's points and the work in the saved logbook that was confirmed by its date. That's to the nearest hundredth of a cubic meter, unless the minimum gives the grower more.
-- The grower gets at least the agreed minimum, neither part is negative, and the two add up to what was measured.
-- It's final at midnight: no mutation changes it once its day is over. If the server's clock is set back, that still holds for a waiting or confirmed cutting, provided that anything in the logbook was signed on a later day (src/finality.stet).
+- It's of a saved cutting, at the volume in its latest confirmed correction if it has one, and goes by the land's points and the work in the saved logbook that was confirmed by its date. That's to the nearest hundredth of a cubic meter, unless the minimum gives the grower more.
+- The grower gets at least the agreed minimum, neither part is negative, and the two add up to that volume.
+- The points and the minimum behind it are final at midnight: no mutation changes them once its day is over, so only a correction changes it then. If the server's clock is set back, that still holds for a waiting or confirmed cutting, provided that anything in the logbook was signed on a later day (src/finality.stet).
 - A statement lists all work that was waiting when its day ended, and no mutation on a later day, by the server's clock, takes that off the list or the count down to 0. The exact count is only tested.
 - More points never give a side less timber.
 - Each side's total is the sum of its parts of the confirmed cuttings that are listed.
+
+These hold for what's owed (src/settled.stet and src/settlements.stet):
+- A confirmed cutting's volume changes only when a correction of it is confirmed, with a signature from each side.
+- What's outstanding changes only when some entry is confirmed, with a signature from each side.
+- The outstanding volume in the list of settlements is the grower's parts of the confirmed cuttings, less their lines in confirmed settlements.
+- A settlement's statement has the lines, the total and the amount that were saved.
 
 Someone with no seat in a partnership gets the same refusal from every query and mutation that takes its id, whatever it holds and whether or not it exists. That includes an admin, an invitee and someone who was removed. The proof covers the exports that src/privacy.stet lists, which today are all but accepting and declining an invitation. The two that give people's addresses read the accounts too, so for each of those it covers the function beneath, and the query is proved to return only what that does for its caller, and to refuse only when that does. The compiler also checks that a partnership's private rows are opened only through a seat in it, by the function that shows an invitee its details, or by `State.rules`, which can't edit the app's tables.
 
@@ -51,20 +62,22 @@ Someone with no seat in a partnership gets the same refusal from every query and
 - That all that someone adds to the partnerships and logbooks is counted, and stays within a day's allowance.
 
 ## What's only tested
-- That what should be allowed works, and that a refusal says why. Generated histories of proposals, jobs, cuttings and answers, with two people on each side, are compared with the plain model in src/model.tests.
+- That what should be allowed works, and that a refusal says why. Generated histories of proposals, jobs, cuttings, corrections, settlements and answers, with two people on each side, are compared with the plain model in src/model.tests.
 - That the lists have each entry once, the history of shares has the right days and awards, and a statement lists just the right work and counts each job once.
 - That a cutting isn't recorded again with the same date, volume and note. With another note it is, so only its reader can tell that it's the same timber.
+- That a settlement is refused if its lines have changed since they were shown, and can't be confirmed after a correction that leaves the grower's part as it was.
+- The grower's total, the settled volume and the net reais beside what's outstanding, the marks in the list of cuttings, and the download.
 - That a side can't cancel the other's invitations or change its name.
 - That an invitation goes by the caller's own address, that an invitee sees only the details, and that one partnership's people and invitations don't show in another's replies.
 - That each signature is shown with its signer's address, and that no other reply tells an outsider which addresses are in a partnership.
 - That each check in `State.rules` refuses a change that breaks it.
 - Accounts and their roles, mail and its daily limit, the page's figures, lists and drawings, and its warnings when terms change as they're being read.
-- Races, stale screens, lost replies, crashes, and a logbook that's filled to its limits. Only some orders of each race and some of the possible faults are tried.
+- Races, stale screens, lost replies, crashes, and a logbook that's filled to its limits. That one has no saved settlement, since its script can't move the clock, so the largest in the tests has 208 lines. Only some orders of each race and some of the possible faults are tried.
 
 No native speaker has read the Portuguese.
 
 ## Finding your way
-Start at share/standing.stet for the arithmetic, src/entry.stet and src/logbook.stet for the data, src/access.stet for who may do what, and src/lawful.stet for all that a change may do to a logbook. The screens are in site/src/. After changing their words, run `stet build`, which lists what's missing from site/catalogs/pt-BR.json. After changing a saved type, run `stet accept`.
+Start at share/standing.stet and share/money.stet for the arithmetic, src/entry.stet and src/logbook.stet for the data, src/timber.stet for corrected volumes and what's owed, src/access.stet for who may do what, and src/lawful.stet for all that a change may do to a logbook. The screens are in site/src/. After changing their words, run `stet build`, which lists what's missing from site/catalogs/pt-BR.json. After changing a saved type, run `stet accept`.
 
 The page uses Stet's look, data tables, dialogs, toasts, avatars and icons. It leaves out widgets/tabs, since each section has an address of its own, and the data table's grid, since a proposal's rows are one form that's sent as a whole. Stet has no part for charts, so that's drawn here.
 
