@@ -54,6 +54,8 @@ pub fn show(db: State, partner: Partner, number: Int, saved: Entry) -> ShownEntr
 
 // A logbook can hold millions of lines, so only a settlement's own statement is sent them.
 fn without_lines(subject: Subject) -> Subject {
+  claim subject is :settlement(_) or result == subject
+
   :settlement(settlement) = subject else return subject
   :settlement(Settlement { ..settlement, lines: [] })
 }

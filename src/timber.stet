@@ -184,6 +184,15 @@ pub fn Logbook.settlement_refusal(self, settlement: Settlement, today: Date) -> 
 
 // Whether it may be recorded on `today`, with just those figures.
 pub fn Logbook.is_due(self, settlement: Settlement, today: Date) -> Bool {
+  claim if result {
+    @settlement_refusal(settlement, today) is none
+      and settlement.lines == @lines_due(settlement.last_day)
+      and settlement.total.units == settlement.lines.sum(line => line.volume.units)
+      and if settlement.payment is some(paid) {
+        -50 < paid.amount.units * 100 - settlement.total.units * paid.price.units <= 50
+      }
+  }
+
   Settlement { last_day, payment, note, .. } = settlement
   @settlement_refusal(settlement, today) is none
     and settlement == @new_settlement(last_day, payment?.price, note)
