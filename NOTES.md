@@ -1,7 +1,7 @@
 # Notes
 
 ## Open questions
-None.
+- When both sides have cuttings waiting on one date, should they be one group? The ticket groups by date, and has one button confirm the whole group, but rule 1 forbids confirming your own side's. For now they're one group, and its button and question cover just the other side's.
 
 ## Rules that must always hold
 A partnership has two sides, the grower and the mill, and each has one or more people. Either side writes *entries* in their shared logbook: proposed terms, a job that it did, a cutting, a correction of a cutting, or a settlement of the grower's timber. The other side confirms or disputes each.
@@ -31,6 +31,9 @@ A partnership has two sides, the grower and the mill, and each has one or more p
 16. No timber is settled twice: as a settlement is confirmed, each cutting on its lines has been settled for exactly the grower's part.
 17. A settlement's lines and amount never change once it's recorded.
 18. Neither side alone can change a confirmed cutting's volume, or what's outstanding.
+19. A day's confirmation is saved whole or not at all.
+20. A day's confirmation never signs a cutting that its question didn't cover.
+21. Confirming by the day gives the same divisions and totals as confirming load by load.
 
 ## Other rules
 - An invitation lapses when its sender is removed. One to the other side also lapses as soon as anyone joins that side.
@@ -57,6 +60,14 @@ A partnership has two sides, the grower and the mill, and each has one or more p
 - Each person can add about 4 MB to partnerships and logbooks in a day, which is some 12,000 truckloads, or 250,000 lines of settlements. Past that they can still confirm and withdraw, but have to wait until tomorrow to write or dispute.
 - Either side can correct a partnership's details, but not the other side's name once that side has come. An invitee sees those details, and nothing else.
 
+### Confirming a day
+- Waiting cuttings are grouped by their date, latest first, and a group's lines are in the order that they were recorded. Each leads to its statement, and can be answered or withdrawn alone.
+- A group's totals are the sums of its lines, each of which is rounded by itself. Its cautions, and what the minimum adds, are given once.
+- A group's button confirms all of its cuttings that the other side recorded, however many. Each stays an entry of its own, with the usual signature. If the reader's side recorded them all, there's no button.
+- It asks once, with the date, the count, the three totals and the cautions of the cuttings that it covers, and says how many of the reader's own side's it leaves out.
+- The question stays as it appeared, so a cutting that's recorded after that stays waiting. If one that it covered is no longer waiting, none is confirmed, and the page names the first such cutting and what became of it.
+- Work that's confirmed while the question is open doesn't stop it, though that changes the parts of today's cuttings, as the question warns.
+
 ### Corrections
 - A correction gives a confirmed cutting a volume other than the one that it has now, or strikes it out, and needs a reason. Only one waits for each cutting.
 - Once it's confirmed, the cutting counts at the new volume everywhere, and is still divided by the work that was confirmed by its own date, with the minimum. It may be corrected again.
@@ -73,5 +84,5 @@ A partnership has two sides, the grower and the mill, and each has one or more p
 - Once a correction to a cutting on its lines is confirmed, a waiting settlement can only be disputed or withdrawn, and says why. That's so even if the grower's part comes out the same.
 - The grower's total, what's settled, what's outstanding and the net reais paid count only confirmed entries.
 - A withdrawn settlement is left out of the list of settlements, as a withdrawn cutting is from its list. Both stay in the logbook.
-- The list of cuttings marks those that are corrected, struck out or fully settled. One that gives the grower nothing isn't marked as settled.
+- The list of cuttings gives each one's number, and marks those that are corrected, struck out or fully settled. One that gives the grower nothing isn't marked as settled.
 - The logbook and its download give a settlement's last day, total, price and amount, and its lines are on its statement. The download also gives each confirmed cutting's two parts as they now stand.
