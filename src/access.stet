@@ -1,6 +1,7 @@
 // Who may see and do what. Queries and mutations get their rows from these functions, and don't
 // test the user themselves.
 import calls { CallError }
+import time { Date }
 import server/members { Members }
 import server/private_rows { Private, Reader }
 import ../share/side { Side }
@@ -98,6 +99,31 @@ pub fn Partner.entry_refusal(self, saved: Entry, action: EntryAction) -> CallErr
       calls.forbidden("Only the side that recorded this can withdraw it.")
     else => none
   }
+}
+
+// One cutting's refusal stops its whole day, so it says which that was.
+pub fn Partner.check_may_confirm_with(self, day: Date, book: Logbook, number: Int) {
+  if number < 1 or number > book.entries.size { fail calls.not_found("There's no such entry.") }
+  saved = book.entry(number)
+  if saved.subject is not :cutting(cutting) or cutting.cut_on != day {
+    fail calls.invalid("Only that day's cuttings can be confirmed with it.")
+  }
+
+  refusal = @entry_refusal(saved, :answer) else return
+  why = match saved.status {
+    :confirmed => calls.invalid(
+      `Cutting no. {number} has already been confirmed, so nothing was signed. Check the day again.`
+    )
+    :disputed => calls.invalid(
+      `Cutting no. {number} has been disputed, so nothing was signed. Check the day again.`
+    )
+    :withdrawn => calls.invalid(
+      `Cutting no. {number} has been withdrawn, so nothing was signed. Check the day again.`
+    )
+    :waiting | :superseded => fail refusal
+  }
+
+  fail why.with_value("number", "{number}")
 }
 
 // Both sides may claim a job, until it's awarded.

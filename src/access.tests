@@ -4,7 +4,7 @@ import server/scenarios { Reply, TestClient, anonymous, move_clock }
 import server/two_worlds
 import ./account { joined, joined_as, signed_in }
 import ./agreement { proposing, sample_terms, signed_farm, weeding }
-import ./answers
+import ./answers { confirming_day }
 import ./corrections { correcting }
 import ./cuttings { measuring }
 import ./jobs { claiming, day }
@@ -50,6 +50,8 @@ test "only staff can tell what a member's email address is" with scenarios {
     bo.send(measuring(id, "2027-03-01", 54))
     mill.send(Server.answers.confirm(id, 4))
     bo.send(correcting(id, 4, 45))
+    mill.send(measuring(id, "2027-03-01", 60))
+    bo.send(confirming_day(id, "2027-03-01", [6]))
     move_clock(24h)
     bo.send(settling(Farm { id, ana: mill, bruno: bo }, "2027-03-01", none))
     for outsider in [bo, anonymous()] { pry(outsider, id) }
@@ -113,6 +115,7 @@ test "nobody outside a partnership can tell which of two namesakes' addresses is
 // The search doesn't find arguments for these by itself.
 fn pry(outsider: TestClient, id: Str) {
   first_day = day("2027-03-01")
+  _ = outsider.post_call(confirming_day(id, "2027-03-01", [2]))
   _ = outsider.post_call(Server.cuttings.standing_on(id, first_day))
   _ = outsider.post_call(Server.settlements.lines_due(id, first_day))
   _ = outsider.post_call(Server.settlements.record(id, as_seen([]), first_day, none, ""))
@@ -188,6 +191,8 @@ fn set_up_logbook(grower: TestClient, mill: TestClient, id: Str, name: Str) {
   mill.send(settling(Farm { id, ana: grower, bruno: mill }, "2027-03-01", 120.5, "Paid to {name}"))
   _ = grower.send(Server.settlements.statement(id, 8))
   move_clock(-24h)  // So that both customers have the same dates.
+  mill.send(measuring(id, "2027-03-01", 70, "Load 5 of {name}"))
+  grower.send(confirming_day(id, "2027-03-01", [9]))
 }
 
 // The mill invites the grower to more partnerships. One invitation stays open.

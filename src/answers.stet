@@ -1,6 +1,7 @@
 // What can be done to an entry that's waiting. An entry is never edited, so its number is enough to
 // say what the person saw.
 import calls
+import time { Date }
 import server/backend { Tx }
 import ../share/calendar
 import ./access { Partner }
@@ -58,6 +59,14 @@ fn award_job(edit db: State, tx: Tx, partner: Partner, job: Job, number: Int) {
   signing.supersede(edit db, tx, partner, it => {
     it.is_claim_to(job.id) and it.recorded.side == partner.side
   })
+}
+
+// `numbers` are the cuttings that the question covered, so one that came after it stays waiting.
+export mutation confirm_day(edit db: State, edit tx: Tx, id: Text, day: Date, numbers: Set<Int>) {
+  partner = access.partner(db, tx.user_id, id)
+  book = partner.logbook(db)
+  for number in numbers { partner.check_may_confirm_with(day, book, number) }
+  for number in numbers { signing.close(edit db, tx, partner, number, :confirmed) }
 }
 
 export mutation dispute(edit db: State, edit tx: Tx, id: Text, number: Int, reason: Reason) {

@@ -43,6 +43,7 @@ pub type Query =
 pub type Mutation =
   | cancel_invitation(Text)
   | confirm(Int)
+  | confirm_day(Date, Set<Int>)
   | describe(Edit<Profile>)
   | dispute(Int, Reason)
   | invite(Side, Email)
@@ -121,6 +122,7 @@ fn send(edit db: State, edit tx: Tx, user: User, id: Text, mutation: Mutation) {
   match mutation {
     :cancel_invitation(address) => team.cancel_invitation(user, edit db, id, address)
     :confirm(number) => answers.confirm(edit db, edit tx, id, number)
+    :confirm_day(day, numbers) => answers.confirm_day(edit db, edit tx, id, day, numbers)
     :describe(change) => _ = partnerships.describe(edit db, edit tx, id, change)
     :dispute(number, reason) => answers.dispute(edit db, edit tx, id, number, reason)
     :invite(side, address) => team.invite(edit db, edit tx, id, side, address)

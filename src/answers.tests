@@ -1,0 +1,161 @@
+// Confirming a day's cuttings together. Single answers are tested with each kind of entry.
+import tasks
+import server/scenarios { kill, start }
+import ../share/standing { CubicMeters }
+import ./account { joined }
+import ./corrections { agree, correcting, latest, weeded_farm }
+import ./cuttings { measuring }
+import ./entries
+import ./entry { Status, Volume }
+import ./jobs { claiming, day }
+import ./agreement { felling }
+import ./main { play }
+import ./settlements { settling }
+import ./team { Farm, brought_in }
+
+with scenarios
+
+pub fn confirming_day(id: Str, cut_on: Str, numbers: [Int]) -> calls.ExportCall<()> {
+  Server.answers.confirm_day(id, day(cut_on), Set.of(numbers))
+}
+
+// Bruno records each load, with a note of its own. Returns their numbers.
+fn haul(farm: Farm, cut_on: Str, volumes: [Volume]) -> List<Int> {
+  first = latest(farm) + 1
+  for index, volume in volumes {
+    farm.bruno.send(measuring(farm.id, cut_on, volume, "Ticket {first + index}"))
+  }
+
+  List.filled_by(volumes.size, index => first + index)
+}
+
+const three_loads: List<Volume> = [54, 48.50, 51.25]
+
+// It's March 4, and the three loads of March 3 are waiting, as entries 4 to 6.
+fn hauled_farm() -> Farm {
+  farm = weeded_farm()
+  _ = haul(farm, "2027-03-03", three_loads)
+  farm
+}
+
+// These are of the entries after the terms and the two jobs.
+fn statuses(farm: Farm) -> List<Status> {
+  farm.ana.send(Server.entries.list(farm.id))[3..].map(it => it.status)
+}
+
+fn signers(farm: Farm) -> List<Text> {
+  listed = farm.ana.send(Server.entries.list(farm.id))
+  listed[3..].map(it => it.closed.map(signer => "{signer.name} {signer.day}") else "")
+}
+
+fn totals(farm: Farm) -> (CubicMeters, CubicMeters) {
+  harvest = farm.ana.send(Server.cuttings.harvest(farm.id))
+  (harvest.grower_total, harvest.mill_total)
+}
+
+test "a day's confirmation signs each cutting that it names, and no other" {
+  play(() => {
+    farm = hauled_farm()
+    _ = haul(farm, "2027-03-02", [60])
+    _ = haul(farm, "2027-03-03", [40])
+    farm.ana.send(confirming_day(farm.id, "2027-03-03", [4, 5, 6]))
+    expect statuses(farm) == [:confirmed, :confirmed, :confirmed, :waiting, :waiting]
+    expect signers(farm) == ["Ana 2027-03-04", "Ana 2027-03-04", "Ana 2027-03-04", "", ""]
+    expect totals(farm) == (71.75, 82)
+  })
+}
+
+test "if one cutting is no longer waiting, none is confirmed, and the refusal says which" {
+  play(() => {
+    farm = hauled_farm()
+    Farm { id, ana, bruno } = farm
+    davi = brought_in(ana, id, :grower, "Davi")
+    (status, number) = (each(Status.withdrawn, Status.disputed, Status.confirmed), each(4, 6))
+    match status {
+      :withdrawn => bruno.send(Server.answers.withdraw(id, number))
+      :disputed => davi.send(Server.answers.dispute(id, number, "Wrong ticket"))
+      else => davi.send(Server.answers.confirm(id, number))
+    }
+
+    before = ana.send(Server.entries.list(id))
+    expect ana.send(confirming_day(id, "2027-03-03", [4, 5, 6])) fails e
+      and e.message.starts_with("Cutting no. {number} has")
+      and e.message.contains("been {status.name}, so nothing was signed")
+    expect ana.send(Server.entries.list(id)) == before
+  })
+}
+
+test "a day's confirmation can't carry a job, a correction, another day or one's own side's cutting" {
+  play(() => {
+    farm = hauled_farm()
+    Farm { id, ana, bruno } = farm
+    agree(farm, measuring(id, "2027-03-03", 150))
+    bruno.send(claiming(id, felling, "2027-03-03"))
+    bruno.send(correcting(id, 7, 140))
+    bruno.send(settling(farm, "2027-03-03", none))
+    _ = haul(farm, "2027-03-02", [60])
+    brought_in(ana, id, :grower, "Davi").send(measuring(id, "2027-03-03", 33))
+
+    before = ana.send(Server.entries.list(id))
+    for stowaway in [1, 8, 9, 10, 11] {
+      expect ana.send(confirming_day(id, "2027-03-03", [4, stowaway])) fails e
+        and e.message == "Only that day's cuttings can be confirmed with it."
+    }
+
+    for missing in [Int.min_value(), 0, 13] {
+      expect ana.send(confirming_day(id, "2027-03-03", [4, missing])) fails e
+        and e.message == "There's no such entry."
+    }
+
+    for person in [ana, bruno] {
+      expect person.send(confirming_day(id, "2027-03-03", [4, 12])) fails e and e.kind is :forbidden
+    }
+
+    expect ana.send(Server.entries.list(id)) == before
+  })
+}
+
+test "a stranger who confirms a day gets the same refusal as for a partnership that doesn't exist" {
+  play(() => {
+    (farm, zeca) = (hauled_farm(), joined("Zeca"))
+    for asked in [farm.id, "nowhere"] {
+      expect zeca.send(confirming_day(asked, "2027-03-03", [4, 5, 6])) fails e
+        and e.kind is :not_found
+        and e.message == "That partnership doesn't exist, or you aren't in it."
+    }
+
+    expect statuses(farm) == [:waiting, :waiting, :waiting]
+  })
+}
+
+test "if two people confirm a day as a load is withdrawn, just one of the three gets their way" {
+  play(() => {
+    farm = hauled_farm()
+    Farm { id, ana, bruno } = farm
+    people = [ana, brought_in(ana, id, :grower, "Davi"), bruno]
+    whole_day = confirming_day(id, "2027-03-03", [4, 5, 6])
+    sent = [whole_day, whole_day, Server.answers.withdraw(id, 5)]
+    replies = simulate(only: [], () => tasks.map_index(3, i => people[i].post_call(sent[i])))
+    expect replies.map(reply => reply.status()).sorted() == [200, 400, 400]
+    expect signers(farm) == match replies.find_where(reply => reply.status() == 200) {
+      some(0) => List.filled(3, Text("Ana 2027-03-04"))
+      some(1) => List.filled(3, Text("Davi 2027-03-04"))
+      else => ["", "Bruno 2027-03-04", ""]
+    }
+  })
+}
+
+test "a day is saved whole or not at all, even if the server crashes or its disk fails" {
+  play(() => {
+    farm = hauled_farm()
+    same_call = farm.ana.with_header("idempotency-key", "k1")
+    whole_day = confirming_day(farm.id, "2027-03-03", [4, 5, 6])
+    _ = simulate(() => same_call.post_call(whole_day))
+    kill()
+    start([])
+    expect statuses(farm) is [:waiting, :waiting, :waiting] | [:confirmed, :confirmed, :confirmed]
+
+    same_call.send(whole_day)
+    expect totals(farm) == (71.75, 82)
+  })
+}
