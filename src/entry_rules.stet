@@ -72,11 +72,13 @@ fn dates_nothing_ahead(before: State, after: State) -> Bool {
   })
 }
 
+// `admits` claims to take any cutting, so this needn't read the logbook for each load of a day.
 fn follows_agreement(before: State, after: State) -> Bool {
   claim if is_lawful(before, after) { result }
 
   all_signed(before, after, (id, _, saved) => {
-    saved.status is not :confirmed or before.logbook(private_rows.read_as(id)).admits(saved.subject)
+    if saved.status is not :confirmed or saved.subject is :cutting(_) { return true }
+    before.logbook(private_rows.read_as(id)).admits(saved.subject)
   })
 }
 

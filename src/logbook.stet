@@ -80,6 +80,8 @@ pub fn Logbook.admits(self, subject: Subject) -> Bool {
     result == (@agreed_terms() is some(agreed) and agreed.jobs.has(work.job))
   }
 
+  claim if subject is :cutting(_) { result }
+
   match subject {
     :terms(terms) => {
       agreed = @agreed_terms() else return true

@@ -3,6 +3,7 @@
 checks that every screen's query still answers, with the right totals.
 
 No settlement is saved, since that needs a cutting from before today."""
+import contextlib
 import http.client
 import json
 import os
@@ -156,7 +157,8 @@ def is_listening(port):
         return probe.connect_ex(("127.0.0.1", port)) == 0
 
 
-def main():
+@contextlib.contextmanager
+def two_people_on_a_new_server():
     with socket.create_server(("127.0.0.1", 0)) as spare:
         port = spare.getsockname()[1]
     with tempfile.TemporaryDirectory() as folder:
@@ -166,13 +168,18 @@ def main():
                                   stderr=subprocess.STDOUT)
         try:
             wait_for(lambda: is_listening(port))
-            ana, bruno = Person("ana", port, log), Person("bruno", port, log)
-            farm = fill_logbook(ana, bruno)
-            check_screens(ana, farm)
-            check_settling(ana, farm)
+            yield Person("ana", port, log), Person("bruno", port, log)
         finally:
             server.kill()
             server.wait()
 
 
-main()
+def main():
+    with two_people_on_a_new_server() as (ana, bruno):
+        farm = fill_logbook(ana, bruno)
+        check_screens(ana, farm)
+        check_settling(ana, farm)
+
+
+if __name__ == "__main__":
+    main()
