@@ -128,6 +128,26 @@ test "a stranger who confirms a day gets the same refusal as for a partnership t
   })
 }
 
+test "a waiting correction and settlement are left as they are, and the day falls to a later one" {
+  play(() => {
+    farm = weeded_farm()
+    Farm { id, ana, bruno } = farm
+    agree(farm, measuring(id, "2027-03-01", 150))
+    loads = haul(farm, "2027-03-03", three_loads)
+    bruno.send(settling(farm, "2027-03-03", 120.50))
+    bruno.send(correcting(id, 4, 140))
+
+    ana.send(confirming_day(id, "2027-03-03", loads))
+    expect statuses(farm) == [:confirmed, :confirmed, :confirmed, :confirmed, :waiting, :waiting]
+    expect ana.send(Server.entries.one(id, 8)).subject is :settlement(settlement)
+      and settlement.total == 50
+      and settlement.payment?.amount == 6_025
+
+    ana.send(Server.answers.confirm(id, 8))
+    expect ana.send(Server.settlements.list(id)).balance.outstanding == 71.75
+  })
+}
+
 test "if two people confirm a day as a load is withdrawn, just one of the three gets their way" {
   play(() => {
     farm = hauled_farm()

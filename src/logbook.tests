@@ -372,6 +372,44 @@ test "any history of a harvest gives what running totals do" (
   })
 }
 
+type Hauls = List<(Person, Load, Ticket)> where 3 <= it.size <= 8
+type Meanwhile = List<TimberStep> where it.size <= 3
+
+// Two days' loads wait, from both sides. More happens between each question and its answer.
+test "confirming any day at once gives what confirming its loads one by one does" (
+  opening: Opening,
+  hauls: (Hauls, Hauls),
+  signings: ((Person, Meanwhile), (Person, Meanwhile)),
+  reader: Person,
+) {
+  set_time_limit(120s)
+  play(() => {
+    var scene = new_scene(opening)
+    scene.follow(:close(:carla, 0, :confirm))
+    for (job_id, worker, loads) in [(1, Person.bruno, hauls.0), (2, Person.ana, hauls.1)] {
+      scene.follow(:agree(worker, :work(job_id, 0)))
+      for (person, load, ticket) in loads {
+        scene.follow_timber(:record(person, :haul(0, load, ticket), false))
+      }
+
+      scene.follow(:wait(21))
+    }
+
+    for day_number, (person, meanwhile) in [signings.0, signings.1] {
+      date = date_of(day_number)
+      asked = scene.model.loads_to_answer(person.side, date)
+      for step in meanwhile { scene.follow_timber(step) }
+      confirming = Server.answers.confirm_day(scene.id, date, Set.of(asked))
+      reply = scene.people[Int(person)].post_call(confirming)
+      expect_outcome(reply, scene.model.confirm_day(person.side, asked))
+    }
+
+    scene.compare_logbook(reader)
+    scene.compare_harvest(reader)
+    scene.compare_settlements(reader)
+  })
+}
+
 // These are few enough for one page of the logbook.
 type FewSteps = List<Step> where 4 <= it.size <= 8
 

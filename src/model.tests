@@ -101,6 +101,28 @@ pub fn Model.close(edit self, side: Side, number: Int, verdict: Verdict) -> Bool
   true
 }
 
+// The numbers of the loads that this side is asked about, when it goes to confirm that day.
+pub fn Model.loads_to_answer(self, side: Side, date: Date) -> List<Int> {
+  List.filled_by(@lines.size, at => at + 1).filter(number => {
+    line = @lines[number - 1]
+    line.status is :waiting
+      and line.side != side
+      and line.subject is :cutting(cutting)
+      and cutting.cut_on == date
+  })
+}
+
+// It goes load by load, and forgets them all if one is refused. Returns whether it's allowed.
+pub fn Model.confirm_day(edit self, side: Side, numbers: [Int]) -> Bool {
+  var trial = copy self
+  for number in numbers {
+    if not trial.close(side, number, :confirm) { return false }
+  }
+
+  self = trial
+  true
+}
+
 fn Model.take_effect(edit self, line: Line) {
   today = @today()
   match line.subject {
