@@ -123,6 +123,52 @@ fieldset[name=code] { display: contents }
 }
 .share-bar > div { height: 100%; background: var(--side); box-shadow: 2px 0 var(--card) }
 
+/* A day's waiting cuttings */
+.day > * { margin-block: 0 }
+.day-lines .wrap { min-width: 0; overflow-wrap: anywhere }
+.day-lines td > .row { flex-wrap: nowrap; justify-content: end }
+.day-lines dialog { font-size: var(--font-size); white-space: normal; text-align: start }
+@media (60rem < width) {
+  .day-lines tr > :not(:first-child) { padding-inline: 1rem 0 }
+  .day-lines .side-tag::before { display: none }
+}
+/* The table's own cards would be as tall as the ones that these lines replaced. */
+@media (width <= 60rem) {
+  .day-lines :is(table, tbody) { display: block }
+  .day-lines thead { position: absolute; width: 1px; height: 1px; overflow: hidden; clip-path: inset(50%) }
+  .day-lines tr {
+    display: grid;
+    grid-template:
+      "number note answer"
+      "volume recorder answer"
+      "grower mill answer" / minmax(0, 1fr) minmax(0, 1fr) 5.5rem;
+    gap: 0 0.5rem;
+    height: auto;
+    padding-block: 0.375rem;
+    border-top: 1px solid var(--border);
+    font-size: 0.875rem;
+  }
+  .day-lines tr > * {
+    width: auto;
+    min-width: 0;
+    max-width: none;
+    height: auto;
+    padding: 0;
+    border: 0;
+    background: none;
+    box-shadow: none;
+    text-align: start;
+    white-space: normal;
+    overflow-wrap: anywhere;
+  }
+  .day-lines tr > :nth-child(3) { grid-area: volume; font-weight: 600 }
+  .day-lines tr > :nth-child(4) { grid-area: grower }
+  .day-lines tr > :nth-child(5) { grid-area: mill }
+  .day-lines tr > :nth-child(6) { grid-area: recorder }
+  .day-lines tr > :nth-child(7) { grid-area: answer; align-self: center }
+  .day-lines td > .row { flex-direction: column; align-items: stretch; gap: 0.25rem }
+}
+
 /* Settlements */
 .settlement { overflow-wrap: anywhere }
 dialog.settling { width: 40rem }

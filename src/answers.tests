@@ -1,14 +1,15 @@
 // Confirming a day's cuttings together. Single answers are tested with each kind of entry.
 import tasks
-import server/scenarios { kill, start }
+import test_tabs { BrowserTab, css, in_row }
+import server/scenarios { TestClient, kill, start, wait }
 import ../share/standing { CubicMeters }
 import ./account { joined }
 import ./corrections { agree, correcting, latest, weeded_farm }
 import ./cuttings { measuring }
 import ./entries
 import ./entry { Status, Volume }
-import ./jobs { claiming, day }
-import ./agreement { felling }
+import ./jobs { award, claiming, day }
+import ./agreement { confirm_on, felling, planting, signed_farm }
 import ./main { play }
 import ./settlements { settling }
 import ./team { Farm, brought_in }
@@ -177,5 +178,82 @@ test "a day is saved whole or not at all, even if the server crashes or its disk
 
     same_call.send(whole_day)
     expect totals(farm) == (71.75, 82)
+  })
+}
+
+// ## Through the page
+
+fn cuttings_screen(person: TestClient, id: Str) -> BrowserTab {
+  person.open_tab("/partnerships/{id}/cuttings")
+}
+
+// Each group's date, its count and volume, and each side's total.
+fn groups(tab: BrowserTab) -> List<Text> {
+  tab.texts(css(".day > .row h2, .day > .row .day-count, .day > .division dd"))
+}
+
+test "waiting cuttings are grouped by date, latest first, with a line for each" with test_tabs {
+  play(() => {
+    farm = hauled_farm()
+    _ = haul(farm, "2027-03-02", [60])
+    agree(farm, measuring(farm.id, "2027-03-01", 150))
+    tab = cuttings_screen(farm.ana, farm.id)
+    expect groups(tab) == [
+      "March 3, 2027", "3 cuttings · 153.75 m³", "71.75 m³", "82.00 m³",
+      "March 2, 2027", "1 cutting · 60.00 m³", "20.00 m³", "40.00 m³",
+    ]
+    expect tab.texts(css(".day tbody tr > :not(:last-child)")) == [
+      "No. 4", "Ticket 4", "54.00 m³", "25.20 m³", "28.80 m³", "Bruno",
+      "No. 5", "Ticket 5", "48.50 m³", "22.63 m³", "25.87 m³", "Bruno",
+      "No. 6", "Ticket 6", "51.25 m³", "23.92 m³", "27.33 m³", "Bruno",
+      "No. 7", "Ticket 7", "60.00 m³", "20.00 m³", "40.00 m³", "Bruno",
+    ]
+    tab.click("No. 5")
+    expect tab.texts(css("h1")) == ["Cutting of 48.50 m³"]
+  })
+}
+
+test "a line can be confirmed or withdrawn alone" with test_tabs {
+  play(() => {
+    farm = hauled_farm()
+    tab = cuttings_screen(farm.ana, farm.id)
+    confirm_on(tab, "Cutting of 54.00 m³")
+
+    office = cuttings_screen(farm.bruno, farm.id)
+    expect office.texts(css(".day .status")) == ["Waiting for the other side"]
+    expect office.texts(css(".day button")) == ["Withdraw", "Withdraw"]
+    office.click("Withdraw: Cutting of 51.25 m³")
+    expect statuses(farm) == [:confirmed, :waiting, :withdrawn]
+    expect groups(office) == ["March 3, 2027", "1 cutting · 48.50 m³", "22.63 m³", "25.87 m³"]
+  })
+}
+
+test "a dispute that's being written stays with its line, when an earlier line goes"
+    with test_tabs {
+  play(() => {
+    farm = hauled_farm()
+    tab = cuttings_screen(farm.ana, farm.id)
+    tab.click(in_row("No. 5", "Dispute: Cutting of 48.50 m³"))
+    tab.type("What's wrong with it?", "The ticket says 45.80")
+    farm.bruno.send(Server.answers.withdraw(farm.id, 4))
+    wait(5s)
+    tab.click("Send the dispute")
+    expect statuses(farm) == [:withdrawn, :disputed, :waiting]
+  })
+}
+
+// The grower has 20 points of 95.
+test "a group says once what the minimum adds to its lines, and that today's can change"
+    with test_tabs {
+  play(() => {
+    farm = signed_farm()
+    for job in [planting, felling] { award(farm, :mill, job) }
+    _ = haul(farm, "2027-03-01", [95, 190])
+    tab = cuttings_screen(farm.ana, farm.id)
+    expect groups(tab) == ["March 1, 2027", "2 cuttings · 285.00 m³", "85.50 m³", "199.50 m³"]
+    expect tab.texts(css(".day small, .day .alert")) == [
+      "The 30% minimum adds 25.50 m³ to what the grower's points would give.",
+      "Work that's confirmed today still counts, so this division is final at midnight in Brasília.",
+    ]
   })
 }

@@ -217,7 +217,7 @@ fn question_about(farm: Farm, section: Section, subject: Subject) -> Text {
   }
 
   tab = ana.open_tab("/partnerships/{id}/{section.name}")
-  tab.click(css(".card button.primary"))
+  tab.click(css(`.card button[aria-label^="Confirm:"]`))
   question = tab.texts(css("dialog")).join("")
   tab.close()
   bruno.send(Server.answers.withdraw(id, bruno.send(Server.entries.list(id)).size))

@@ -493,5 +493,6 @@
   "text: Only that day's cuttings can be confirmed with it.": "Só os cortes desse dia podem ser confirmados com ele.",
   "text: Cutting no. {number} has already been confirmed, so nothing was signed. Check the day again.": "O corte nº {number} já foi confirmado, então nada foi assinado. Confira o dia de novo.",
   "text: Cutting no. {number} has been disputed, so nothing was signed. Check the day again.": "O corte nº {number} foi contestado, então nada foi assinado. Confira o dia de novo.",
-  "text: Cutting no. {number} has been withdrawn, so nothing was signed. Check the day again.": "O corte nº {number} foi retirado, então nada foi assinado. Confira o dia de novo."
+  "text: Cutting no. {number} has been withdrawn, so nothing was signed. Check the day again.": "O corte nº {number} foi retirado, então nada foi assinado. Confira o dia de novo.",
+  "text: Actions": "Ações"
 }

@@ -11,15 +11,15 @@ import ../../src/entry { Status }
 import ../../src/partnerships
 import ./correction_views { CorrectionCard }
 import ./cutting_dialog { CuttingDialog }
-import ./division_views { DivisionCautions, DivisionFigures, Marks }
-import ./entry_views { EntryButtons, Signatures, StatusBadge }
+import ./division_views { Marks }
+import ./entry_views { StatusBadge }
 import ./partnership_layout { NoAgreement, PartnershipLayout }
+import ./waiting_days { WaitingDays }
 import ./words
 
 view CuttingsScreen(id: Text) at "/partnerships/{id}/cuttings" in PartnershipLayout {
   live summary = await Server.partnerships.one(id)
   live harvest = await Server.cuttings.harvest(id)
-  live waiting = @harvest.cuttings.filter(divided => divided.entry.status is :waiting)
   var is_recording = false
 
   <title>{translate("Cuttings")}</title>
@@ -38,7 +38,7 @@ view CuttingsScreen(id: Text) at "/partnerships/{id}/cuttings" in PartnershipLay
     <NoAgreement id={id}/>
   } else {
     <HarvestTotals harvest={@harvest}/>
-    if not @waiting.is_empty() or not @harvest.waiting_corrections.is_empty() {
+    if not @harvest.waiting_corrections.is_empty() {
       <ul class="cards">
         for entry in @harvest.waiting_corrections {
           :correction(correction) = entry.subject else continue
@@ -46,11 +46,9 @@ view CuttingsScreen(id: Text) at "/partnerships/{id}/cuttings" in PartnershipLay
             else panic("a correction is of a confirmed cutting")
           <CorrectionCard id={id} entry={entry} divided={divided}/>
         }
-        for divided in @waiting key divided.entry.number {
-          <CuttingCard id={id} divided={divided}/>
-        }
       </ul>
     }
+    <WaitingDays id={id} cuttings={@harvest.cuttings}/>
     <CuttingTable id={id} rows={@harvest.cuttings.map(row_for)}/>
   }
   if @is_recording {
@@ -73,26 +71,6 @@ pub view HarvestTotals(harvest: Harvest) {
       <dd>{words.volume(harvest.mill_total)}</dd>
     </div>
   </dl>
-}
-
-pub view CuttingCard(id: Text, divided: DividedCutting) {
-  live entry = divided.entry
-
-  <li class="card stack side-card {@entry.recorded.side.name}">
-    <hgroup>
-      <h3>
-        <a href="/partnerships/{id}/cuttings/{@entry.number}">
-          {words.entry_title(@entry.subject)}
-        </a>
-      </h3>
-      <p>{locale.date(divided.cutting.cut_on)}</p>
-    </hgroup>
-    if not divided.cutting.note.is_blank() { <p>"“{divided.cutting.note}”"</p> }
-    <DivisionFigures standing={divided.standing} division={divided.division}/>
-    <DivisionCautions divided={divided}/>
-    <Signatures entry={@entry}/>
-    <EntryButtons id={id} entry={@entry}/>
-  </li>
 }
 
 data CuttingRow {
@@ -136,6 +114,7 @@ view CuttingTable(id: Text, rows: List<CuttingRow>) {
   <data_table.Table
     table={@table}
     label={translate("Cuttings")}
+    class="cuttings"
     empty={translate("Nothing has been cut yet.")}
   >
     view cell(row, field) {

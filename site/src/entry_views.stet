@@ -67,7 +67,13 @@ pub fn outcome(entry: ShownEntry) -> Text {
   }
 }
 
-pub view EntryButtons(id: Text, entry: ShownEntry, may_confirm: Bool = true) {
+// On a line among many, they're small and plain.
+pub view EntryButtons(
+  id: Text,
+  entry: ShownEntry,
+  may_confirm: Bool = true,
+  is_in_line: Bool = false,
+) {
   live title = words.entry_title(entry.subject)
   var is_disputing = false
 
@@ -87,11 +93,20 @@ pub view EntryButtons(id: Text, entry: ShownEntry, may_confirm: Bool = true) {
   if entry.may_answer {
     <div class="row no-print">
       if may_confirm {
-        <button class="primary" aria-label={say(:confirm(@title))} on.click={await confirm()}>
-          <Icon name={icons.check}/>{translate("Confirm")}
+        <button
+          class={if is_in_line { "small" } else { "primary" }}
+          aria-label={say(:confirm(@title))}
+          on.click={await confirm()}
+        >
+          if not is_in_line { <Icon name={icons.check}/> }
+          {translate("Confirm")}
         </button>
       }
-      <button aria-label={say(:dispute(@title))} on.click={@is_disputing = true}>
+      <button
+        class.small={is_in_line}
+        aria-label={say(:dispute(@title))}
+        on.click={@is_disputing = true}
+      >
         {translate("Dispute")}
       </button>
     </div>
@@ -100,7 +115,9 @@ pub view EntryButtons(id: Text, entry: ShownEntry, may_confirm: Bool = true) {
     }
   } else if entry.may_withdraw {
     <div class="row no-print">
-      <span class="status warning">{translate("Waiting for the other side")}</span>
+      if not is_in_line {
+        <span class="status warning">{translate("Waiting for the other side")}</span>
+      }
       <button
         class="ghost small end"
         aria-label={say(:withdraw(@title))}
