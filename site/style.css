@@ -124,12 +124,12 @@ fieldset[name=code] { display: contents }
 .share-bar > div { height: 100%; background: var(--side); box-shadow: 2px 0 var(--card) }
 
 /* A day's waiting cuttings */
-.day > * { margin-block: 0 }
+.day > *, .day-question p { margin-block: 0 }
 .day-lines .wrap { min-width: 0; overflow-wrap: anywhere }
 .day-lines td > .row { flex-wrap: nowrap; justify-content: end }
 .day-lines dialog { font-size: var(--font-size); white-space: normal; text-align: start }
 @media (60rem < width) {
-  .day-lines tr > :not(:first-child) { padding-inline: 1rem 0 }
+  .day-lines tr > :not(:first-child) { padding-inline: 1.25rem 0 }
   .day-lines .side-tag::before { display: none }
 }
 /* The table's own cards would be as tall as the ones that these lines replaced. */

@@ -1,6 +1,6 @@
 // Confirming a day's cuttings together. Single answers are tested with each kind of entry.
 import tasks
-import test_tabs { BrowserTab, css, in_row }
+import test_tabs { BrowserTab, becomes_true, css, in_row }
 import server/scenarios { TestClient, kill, start, wait }
 import ../share/standing { CubicMeters }
 import ./account { joined }
@@ -255,5 +255,184 @@ test "a group says once what the minimum adds to its lines, and that today's can
       "The 30% minimum adds 25.50 m³ to what the grower's points would give.",
       "Work that's confirmed today still counts, so this division is final at midnight in Brasília.",
     ]
+  })
+}
+
+const march_3 = "Confirm the day: March 3, 2027"
+
+// Its title, its count and volume, and each side's total.
+fn question(tab: BrowserTab) -> List<Text> { tab.texts(css("dialog :is(h2, .day-count, dd)")) }
+
+fn confirmed_totals(tab: BrowserTab) -> List<Text> { tab.texts(css(".totals dd")) }
+
+test "one button and one question confirm a day, and no other" with test_tabs {
+  play(() => {
+    farm = hauled_farm()
+    _ = haul(farm, "2027-03-02", [60])
+    tab = cuttings_screen(farm.ana, farm.id)
+    tab.click(march_3)
+    expect question(tab) == [march_3, "3 cuttings · 153.75 m³", "71.75 m³", "82.00 m³"]
+    expect tab.has_text(css("dialog"), "this can't be undone") and tab.count(css(".alert")) == 1
+    if each(false, true) { tab.click("Cancel") } else { tab.press("escape") }
+    expect question(tab) == [] and statuses(farm) == [:waiting, :waiting, :waiting, :waiting]
+
+    tab.click(march_3)
+    tab.click("Yes, confirm")
+    expect signers(farm) == ["Ana 2027-03-04", "Ana 2027-03-04", "Ana 2027-03-04", ""]
+    expect groups(tab) == ["March 2, 2027", "1 cutting · 60.00 m³", "20.00 m³", "40.00 m³"]
+    expect confirmed_totals(tab) == ["153.75 m³", "71.75 m³", "82.00 m³"]
+    expect question(tab) == [] and tab.is_visible("Confirmed, and written in the logbook.")
+  })
+}
+
+test "a day's totals are the sums of its rounded lines, and its caution is given once"
+    with test_tabs {
+  play(() => {
+    farm = weeded_farm()
+    _ = haul(farm, "2027-03-02", [50, 50, 50])
+    tab = cuttings_screen(farm.ana, farm.id)
+    expect groups(tab)[1..] == ["3 cuttings · 150.00 m³", "50.01 m³", "99.99 m³"]
+    tab.click("Confirm the day: March 2, 2027")
+    expect question(tab)[1..] == ["3 cuttings · 150.00 m³", "50.01 m³", "99.99 m³"]
+    for place in [css(".day .alert"), css("dialog .alert")] {
+      expect tab.texts(place)
+        == ["1 job was claimed but not confirmed by this date, so it doesn't count."]
+    }
+
+    tab.click("Yes, confirm")
+    expect confirmed_totals(tab) == ["150.00 m³", "50.01 m³", "99.99 m³"]
+  })
+}
+
+test "a load that's disputed from its line leaves the group, and stays disputed" with test_tabs {
+  play(() => {
+    farm = hauled_farm()
+    tab = cuttings_screen(farm.ana, farm.id)
+    tab.click("Dispute: Cutting of 48.50 m³")
+    tab.type("What's wrong with it?", "The ticket says 45.80")
+    tab.click("Send the dispute")
+    expect groups(tab) == ["March 3, 2027", "2 cuttings · 105.25 m³", "49.12 m³", "56.13 m³"]
+    tab.click(march_3)
+    tab.click("Yes, confirm")
+    expect statuses(farm) == [:confirmed, :disputed, :confirmed] and groups(tab) == []
+  })
+}
+
+test "a load that's recorded while the question is open stays waiting" with test_tabs {
+  play(() => {
+    farm = hauled_farm()
+    tab = cuttings_screen(farm.ana, farm.id)
+    tab.click(march_3)
+    _ = haul(farm, "2027-03-03", [40])
+    expect becomes_true(5s, () => groups(tab)[1] == "4 cuttings · 193.75 m³")
+    expect question(tab)[1] == "3 cuttings · 153.75 m³"
+    wait(1s)
+    tab.click("Yes, confirm")
+    expect statuses(farm) == [:confirmed, :confirmed, :confirmed, :waiting]
+    expect groups(tab)[1] == "1 cutting · 40.00 m³"
+  })
+}
+
+test "if a load stops waiting while the question is open, the page says so and shows the rest"
+    with test_tabs {
+  play(() => {
+    farm = hauled_farm()
+    Farm { id, ana, bruno } = farm
+    davi = brought_in(ana, id, :grower, "Davi")
+    tab = cuttings_screen(ana, id)
+    tab.click(march_3)
+
+    // She says yes either before the page has heard of it, or after.
+    (is_heard, is_withdrawn) = (each(false, true), each(false, true))
+    if not is_heard { tab.set_network(:late_request(5s)) }
+    if not is_heard { tab.click("Yes, confirm") }
+    if is_withdrawn {
+      bruno.send(Server.answers.withdraw(id, 5))
+    } else {
+      davi.send(Server.answers.confirm(id, 5))
+    }
+
+    tab.set_network(:ok)
+    wait(10s)
+    if is_heard { tab.click("Yes, confirm") }
+    what = if is_withdrawn { "has been withdrawn" } else { "has already been confirmed" }
+    expect tab.screen().contains("Cutting no. 5 {what}, so nothing was signed.")
+    expect question(tab) == [] and groups(tab)[1] == "2 cuttings · 105.25 m³"
+    expect signers(farm) == ["", "{if is_withdrawn { "Bruno" } else { "Davi" }} 2027-03-04", ""]
+
+    tab.click(march_3)
+    tab.click("Yes, confirm")
+    expect groups(tab) == [] and not tab.screen().contains("nothing was signed")
+  })
+}
+
+test "it says why even if the whole group has gone, and in Portuguese too" with test_tabs {
+  play(() => {
+    farm = hauled_farm()
+    Farm { id, ana, .. } = farm
+    davi = brought_in(ana, id, :grower, "Davi")
+    tab = cuttings_screen(ana, id)
+    tab.click("Português")
+    tab.click("Confirmar o dia: 3 de março de 2027")
+    expect question(tab)[1..] == ["3 cortes · 153,75 m³", "71,75 m³", "82,00 m³"]
+    davi.send(confirming_day(id, "2027-03-03", [4, 5, 6]))
+    wait(5s)
+    expect groups(tab) == []
+    tab.click("Sim, confirmar")
+    expect tab.screen().contains("O corte nº 4 já foi confirmado, então nada foi assinado.")
+    expect signers(farm) == List.filled(3, Text("Davi 2027-03-04"))
+  })
+}
+
+test "a day whose reply is lost isn't asked about again, or refused as already confirmed"
+    with test_tabs {
+  play(() => {
+    farm = hauled_farm()
+    tab = cuttings_screen(farm.ana, farm.id)
+    tab.click(march_3)
+    tab.set_network(each(:lost_reply(1), :late_request(5s)))
+    tab.click("Yes, confirm")
+    expect tab.is_disabled(march_3)
+    tab.set_network(:ok)
+    expect becomes_true(30s, () => tab.is_visible("Confirmed, and written in the logbook."))
+    wait(10s)
+    expect confirmed_totals(tab) == ["153.75 m³", "71.75 m³", "82.00 m³"]
+    expect not tab.screen().contains("nothing was signed")
+  })
+}
+
+test "where both sides recorded a day's loads, each confirms just the other's" with test_tabs {
+  play(() => {
+    farm = hauled_farm()
+    Farm { id, ana, bruno } = farm
+    brought_in(ana, id, :grower, "Davi").send(measuring(id, "2027-03-03", 30))
+    tab = cuttings_screen(ana, id)
+    expect groups(tab) == ["March 3, 2027", "4 cuttings · 183.75 m³", "85.75 m³", "98.00 m³"]
+    tab.click(march_3)
+    expect question(tab) == [march_3, "3 cuttings · 153.75 m³", "71.75 m³", "82.00 m³"]
+    expect tab.has_text(css("dialog"), "This leaves out 1 cutting that your side recorded")
+    tab.click("Yes, confirm")
+    expect statuses(farm) == [:confirmed, :confirmed, :confirmed, :waiting]
+    expect not tab.is_visible(march_3)
+
+    office = cuttings_screen(bruno, id)
+    office.click(march_3)
+    office.click("Yes, confirm")
+    expect confirmed_totals(office) == ["183.75 m³", "85.75 m³", "98.00 m³"]
+  })
+}
+
+test "a day of 207 loads is confirmed in two clicks" with test_tabs {
+  set_time_limit(120s)
+  play(() => {
+    farm = weeded_farm()
+    _ = haul(farm, "2027-03-03", List.filled(207, Volume(54)))
+    tab = cuttings_screen(farm.ana, farm.id)
+    expect tab.count(css(".day tbody tr")) == 207
+    tab.click(march_3)
+    expect question(tab)[1..] == ["207 cuttings · 11,178.00 m³", "5,216.40 m³", "5,961.60 m³"]
+    tab.click("Yes, confirm")
+    expect confirmed_totals(tab) == ["11,178.00 m³", "5,216.40 m³", "5,961.60 m³"]
+    expect groups(tab) == []
   })
 }

@@ -494,5 +494,8 @@
   "text: Cutting no. {number} has already been confirmed, so nothing was signed. Check the day again.": "O corte nº {number} já foi confirmado, então nada foi assinado. Confira o dia de novo.",
   "text: Cutting no. {number} has been disputed, so nothing was signed. Check the day again.": "O corte nº {number} foi contestado, então nada foi assinado. Confira o dia de novo.",
   "text: Cutting no. {number} has been withdrawn, so nothing was signed. Check the day again.": "O corte nº {number} foi retirado, então nada foi assinado. Confira o dia de novo.",
-  "text: Actions": "Ações"
+  "text: Actions": "Ações",
+  "text: Confirm the day": "Confirmar o dia",
+  "site/src/waiting_days.Say.confirm: Confirm the day: {day, date, long}": "Confirmar o dia: {day, date, long}",
+  "site/src/waiting_days.Say.own_side: {count, plural, one {This leaves out # cutting that your side recorded, which only the other side can confirm.} other {This leaves out # cuttings that your side recorded, which only the other side can confirm.}}": "{count, plural, one {Fica de fora # corte que o seu lado registrou e que só o outro lado pode confirmar.} other {Ficam de fora # cortes que o seu lado registrou e que só o outro lado pode confirmar.}}"
 }

@@ -1,14 +1,25 @@
 // The cuttings that are waiting, in a group for each date, as people check them against tickets.
 import fields
+import icons { Icon }
 import locale
 import messages { translate }
 import time { Date }
+import widgets/dialog
+import widgets/toasts
 import extra/data_table
 import ../../share/standing { Division }
+import ../../src/answers
 import ../../src/cuttings { DividedCutting }
 import ./division_views { DivisionCautions, DivisionFigures }
 import ./entry_views { EntryButtons }
 import ./words
+
+table Say | text: Literal? {
+  confirm(day: Date) | `Confirm the day: {day, date, long}`
+  own_side(count: Int) | `{count, plural, one {This leaves out # cutting that your side recorded, which only the other side can confirm.} other {This leaves out # cuttings that your side recorded, which only the other side can confirm.}}`
+}
+
+Say is translated
 
 // Some of one date's cuttings, in the order that they were recorded. There's at least one.
 data Day { key cut_on: Date, cuttings: List<DividedCutting> }
@@ -34,13 +45,53 @@ fn Day.division(self) -> Division {
   }
 }
 
+// Nobody confirms what their own side recorded.
+fn Day.to_answer(self) -> Day { Day { ..self, cuttings: @cuttings.filter(it => it.entry.may_answer) } }
+
 pub view WaitingDays(id: Text, cuttings: List<DividedCutting>) {
+  // The day as it was when its question appeared. It's kept here since its group may change or go.
+  var asked: Day? = none
+
+  // The question closes first, so that a refusal is shown beside the day as it now is.
+  action confirm(covered: Day) {
+    skip if running
+
+    @asked = none
+    numbers = Set.of(covered.cuttings.map(it => it.entry.number))
+    await Server.answers.confirm_day(id, covered.cut_on, numbers)
+    toasts.show(translate("Confirmed, and written in the logbook."), kind: :success)
+  }
+
   for day in waiting_days(cuttings) {
-    <DayGroup id={id} day={day}/>
+    <DayGroup id={id} day={day} is_saving={confirm.running} on.ask={@asked = day}/>
+  }
+  if @asked is some(day) {
+    <DayQuestion day={day} on.confirm={confirm(value)} on.close={@asked = none}/>
   }
 }
 
-view DayGroup(id: Text, day: Day) {
+view DayQuestion(day: Day, on.confirm: Day, on.close) {
+  live covered = day.to_answer()
+  live own_side = day.cuttings.size - @covered.cuttings.size
+
+  <dialog.AlertDialog class="day-question" aria-labelledby="day-title" on.close={on.close()}>
+    <form on.submit={on.confirm(@covered)}>
+      <hgroup>
+        <h2 id="day-title">{say(:confirm(day.cut_on))}</h2>
+        <DayCount day={@covered}/>
+      </hgroup>
+      <DayDivision day={@covered}/>
+      if @own_side > 0 { <p class="alert">{say(:own_side(@own_side))}</p> }
+      <p>{translate("You're signing for your whole side, and this can't be undone.")}</p>
+      <footer>
+        <button type="button" on.click={on.close()}>{translate("Cancel")}</button>
+        <button class="primary">{translate("Yes, confirm")}</button>
+      </footer>
+    </form>
+  </dialog.AlertDialog>
+}
+
+view DayGroup(id: Text, day: Day, is_saving: Bool, on.ask) {
   live date = locale.date(day.cut_on, :long)
 
   <article class="card stack day" aria-label={@date}>
@@ -49,7 +100,12 @@ view DayGroup(id: Text, day: Day) {
         <h2>{@date}</h2>
         <DayCount day={day}/>
       </hgroup>
-      if not day.cuttings.any(it => it.entry.may_answer) {
+      if day.cuttings.any(it => it.entry.may_answer) {
+        <button class="primary end no-print" aria-label={say(:confirm(day.cut_on))} disabled={is_saving}
+          on.click={on.ask()}>
+          <Icon name={icons.check_check}/>{translate("Confirm the day")}
+        </button>
+      } else {
         <span class="status warning end">{translate("Waiting for the other side")}</span>
       }
     </div>
