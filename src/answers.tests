@@ -208,7 +208,7 @@ test "waiting cuttings are grouped by date, latest first, with a line for each" 
       "No. 6", "Ticket 6", "51.25 m³", "23.92 m³", "27.33 m³", "Bruno",
       "No. 7", "Ticket 7", "60.00 m³", "20.00 m³", "40.00 m³", "Bruno",
     ]
-    tab.click("No. 5")
+    tab.click(css(".day a", text: "No. 5"))
     expect tab.texts(css("h1")) == ["Cutting of 48.50 m³"]
   })
 }

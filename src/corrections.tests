@@ -164,7 +164,7 @@ test "one side corrects a load on its statement, and the other is shown what tha
     confirm_on(tab, "Correction of cutting no. 5 to 54.00 m³")
     expect tab.texts(css(".totals dd")) == ["204.00 m³", "68.00 m³", "136.00 m³"]
     expect tab.texts(css("tbody tr:first-child > *"))
-      == ["Mar 2, 2027", "", "54.00 m³", "18.00 m³", "36.00 m³", "Confirmed Corrected"]
+      == ["No. 5", "Mar 2, 2027", "", "54.00 m³", "18.00 m³", "36.00 m³", "Confirmed Corrected"]
   })
 }
 
@@ -212,7 +212,7 @@ test "a struck-out cutting is marked and has no division, but keeps its left-out
     expect office.is_visible("If confirmed, this cutting of 150.00 m³ counts for nothing.")
     confirm_on(office, "Striking out of cutting no. 4")
     expect office.texts(css("tbody tr:last-child > *"))
-      == ["Mar 1, 2027", "", "—", "—", "—", "Confirmed Struck out"]
+      == ["No. 4", "Mar 1, 2027", "", "—", "—", "—", "Confirmed Struck out"]
 
     tab.reload()
     expect tab.is_visible("Struck out") and tab.is_visible("First recorded as 150.00 m³.")

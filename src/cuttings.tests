@@ -266,10 +266,10 @@ test "the totals add up only the confirmed cuttings" with test_tabs {
 
     tab = ana.open_tab("/partnerships/{id}/cuttings")
     expect tab.texts(css(".totals dd")) == ["320.00 m³", "100.00 m³", "220.00 m³"]
-    expect tab.texts(css(".cuttings tbody tr > :nth-child(4)"))
+    expect tab.texts(css(".cuttings tbody tr > :nth-child(5)"))
       == ["—", "3.50 m³", "70.00 m³", "30.00 m³"]
     expect tab.texts(css(".cuttings tbody tr:last-child > *"))
-      == ["Mar 1, 2027", "Ticket 7", "100.00 m³", "30.00 m³", "70.00 m³", "Confirmed"]
+      == ["No. 7", "Mar 1, 2027", "Ticket 7", "100.00 m³", "30.00 m³", "70.00 m³", "Confirmed"]
     expect tab.has_text(css(".day"), "this division is final at midnight")
   })
 }
@@ -280,7 +280,7 @@ test "a statement lists the work that counted, the work that didn't, and the top
     Farm { id, ana, bruno } = grown_farm()
     bruno.send(measuring(id, "2027-03-02", 950))
     tab = ana.open_tab("/partnerships/{id}/cuttings")
-    tab.click("No. 6")
+    tab.click(css(".day a", text: "No. 6"))
     expect tab.texts(css(".division dt")) == ["Grower · 30%", "Mill · 70%"]
     expect tab.texts(css(".division dd")) == ["285.00 m³", "665.00 m³"]
     expect (tab.attribute(css(".share-bar > .grower"), "style") else "").contains("width: 30")

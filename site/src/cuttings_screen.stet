@@ -102,7 +102,8 @@ fn row_for(divided: DividedCutting) -> CuttingRow {
 
 view CuttingTable(id: Text, rows: List<CuttingRow>) {
   live columns = [
-    data_table.column("cut_on", translate("Date")),
+    data_table.column("number", translate("No.")),
+    data_table.column("cut_on", translate("Date"), cell_class: "card-top"),
     data_table.column("note", translate("Note"), cell_class: "wrap"),
     data_table.column("volume", translate("Measured")),
     data_table.column("grower", translate("Grower")),
@@ -119,6 +120,7 @@ view CuttingTable(id: Text, rows: List<CuttingRow>) {
   >
     view cell(row, field) {
       match field {
+        "number" => "{words.entry_number(row.number)}"
         "cut_on" => <a class="row-link" href="/partnerships/{id}/cuttings/{row.number}">
           {locale.date(row.cut_on)}
         </a>
