@@ -9,7 +9,8 @@
 
 /* The frame */
 main.flow { display: flex; flex-direction: column; gap: 1.5rem }
-main.flow > * { margin-block: 0 }
+/* A dialog is centered by its margins. */
+main.flow > :where(:not(dialog)) { margin-block: 0 }
 .account { display: flex; align-items: center; gap: 0.5rem; color: inherit; text-decoration: none }
 .account-name { max-width: 7rem; overflow: hidden; text-overflow: ellipsis; white-space: nowrap }
 @media (max-width: 84rem) { .shell:has(> header > nav) .account-name { display: none } }

@@ -436,3 +436,55 @@ test "a day of 207 loads is confirmed in two clicks" with test_tabs {
     expect groups(tab) == []
   })
 }
+
+// ## Layout, which takes Chromium
+
+test "a day's lines are short, and they and their buttons fit the window in both languages"
+    with test_tabs {
+  set_time_limit(120s)
+  play(() => {
+    farm = hauled_farm()
+    tab = cuttings_screen(farm.ana, farm.id)
+    for other_language in ["Português", "English"] {
+      for (width, tallest) in [(360, 80.0), (980, 48.0)] {
+        tab.resize(width, 740)
+        expect not tab.overflows_horizontally(css("html"))
+        expect not tab.overflows_horizontally(css(".day-lines"))
+        expect tab.bounding_box(css(".day tbody tr:first-child")).height <= tallest
+      }
+
+      tab.click(other_language)
+    }
+  })
+}
+
+test "each dialog opens in the middle of the window" with test_tabs {
+  set_time_limit(120s)
+  play(() => {
+    farm = hauled_farm()
+    agree(farm, measuring(farm.id, "2027-03-01", 150))
+    tab = cuttings_screen(farm.ana, farm.id)
+    for (path, button) in [
+      ("cuttings", march_3),
+      ("cuttings", "Record a cutting"),
+      ("cuttings", "Confirm: Cutting of 54.00 m³"),
+      ("cuttings", "Dispute: Cutting of 54.00 m³"),
+      ("cuttings/4", "Dispute: Cutting of 54.00 m³"),
+      ("cuttings/7", "Correct"),
+      ("jobs", "We did this: Felling (2033)"),
+      ("settlements", "Record a settlement"),
+    ] {
+      tab.visit("/partnerships/{farm.id}/{path}")
+      tab.click(button)
+      wait(1s)
+      for width in [360, 1280] {
+        tab.resize(width, 900)
+        box = tab.bounding_box(css("dialog"))
+        expect box.y > 0.0 and (box.y + box.height / 2.0 - 450.0).abs() < 1.0
+        expect box.x > 0.0 and (box.x + box.width / 2.0 - F64(width) / 2.0).abs() < 1.0
+      }
+
+      tab.press("escape")
+    }
+  })
+}
