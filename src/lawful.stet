@@ -212,6 +212,41 @@ pub proof fn signing_is_lawful(
   claim is_lawful_by(before, after, signed.user_id, signed.at)
 }
 
+// Whether it's a cutting that was waiting, and has been confirmed by someone who may do that.
+pub spec fn confirms_cutting(
+  before: State,
+  after: State,
+  id: Str,
+  number: Int,
+  signed: Signature,
+) -> Bool {
+  saved = before.entry_at(id, number) else return false
+  saved.status is :waiting
+    and saved.subject is :cutting(_)
+    and saved.recorded.side != signed.side
+    and saved.recorded.user_id != signed.user_id
+    and after.entry_at(id, number)
+      == Entry { ..saved, status: :confirmed, closed: signed, reason: "" }
+}
+
+// Or it confirms any number of cuttings in one logbook.
+pub proof fn confirming_cuttings_is_lawful(
+  before: State,
+  after: State,
+  id: Str,
+  book: Logbook,
+  signed: Signature,
+) {
+  require before.signs_as(id, signed.user_id, signed.at, signed)
+  require before.has_logbook(id, book) and keeps_awards(before, after)
+  require every key: (Text, Int) {
+    is_untouched(before, after, key.0, key.1)
+      or (key.0 == id and confirms_cutting(before, after, id, key.1, signed))
+  }
+
+  claim is_lawful_by(before, after, signed.user_id, signed.at)
+}
+
 pub proof fn logbook_is_unique(db: State, id: Str, one: Logbook, other: Logbook) {
   about db.has_logbook(id, one), db.has_logbook(id, other)
   claim if db.has_logbook(id, one) and db.has_logbook(id, other) { identical(one, other) }

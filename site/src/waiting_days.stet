@@ -4,9 +4,9 @@ import icons { Icon }
 import locale
 import messages { translate }
 import time { Date }
+import extra/data_table
 import widgets/dialog
 import widgets/toasts
-import extra/data_table
 import ../../share/standing { Division }
 import ../../src/answers
 import ../../src/cuttings { DividedCutting }
@@ -14,8 +14,8 @@ import ./division_views { DivisionCautions, DivisionFigures }
 import ./entry_views { EntryButtons }
 import ./words
 
-table Say | text: Literal? {
-  confirm(day: Date) | `Confirm the day: {day, date, long}`
+table Say              | text: Literal? {
+  confirm(day: Date)   | `Confirm the day: {day, date, long}`
   own_side(count: Int) | `{count, plural, one {This leaves out # cutting that your side recorded, which only the other side can confirm.} other {This leaves out # cuttings that your side recorded, which only the other side can confirm.}}`
 }
 
@@ -46,7 +46,9 @@ fn Day.division(self) -> Division {
 }
 
 // Nobody confirms what their own side recorded.
-fn Day.to_answer(self) -> Day { Day { ..self, cuttings: @cuttings.filter(it => it.entry.may_answer) } }
+fn Day.to_answer(self) -> Day {
+  Day { ..self, cuttings: @cuttings.filter(it => it.entry.may_answer) }
+}
 
 pub view WaitingDays(id: Text, cuttings: List<DividedCutting>) {
   // The day as it was when its question appeared. It's kept here since its group may change or go.
@@ -101,8 +103,12 @@ view DayGroup(id: Text, day: Day, is_saving: Bool, on.ask) {
         <DayCount day={day}/>
       </hgroup>
       if day.cuttings.any(it => it.entry.may_answer) {
-        <button class="primary end no-print" aria-label={say(:confirm(day.cut_on))} disabled={is_saving}
-          on.click={on.ask()}>
+        <button
+          class="primary end no-print"
+          aria-label={say(:confirm(day.cut_on))}
+          disabled={is_saving}
+          on.click={on.ask()}
+        >
           <Icon name={icons.check_check}/>{translate("Confirm the day")}
         </button>
       } else {
