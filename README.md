@@ -1,9 +1,9 @@
 # The Grower's Share of Timber
 
-A web app for a eucalyptus grower and a mill, in English and Brazilian Portuguese. They agree on points for the land and for each job. Either side records a job that it did, and the other confirms or disputes it. The app shows how ownership of the standing crop has shifted, and divides each measured cutting in cubic meters, with a statement to print. A wrong load can be corrected or struck out, and the grower's timber is settled in reais or in kind as the harvest goes, so the app shows what's still owed. Terms, jobs, cuttings, corrections and settlements are all entries in one logbook that both sides sign. NOTES.md has the rules.
+A web app for a eucalyptus grower and a mill, in English and Brazilian Portuguese. They agree on points for the land and for each job. Either side records a job that it did, and the other confirms or disputes it. The app shows how ownership of the standing crop has shifted, and divides each measured cutting in cubic meters, with a statement to print. A day's loads can be confirmed together. A wrong load can be corrected or struck out, and the grower's timber is settled in reais or in kind as the harvest goes, so the app shows what's still owed. Terms, jobs, cuttings, corrections and settlements are all entries in one logbook that both sides sign. NOTES.md has the rules.
 
     stet run --watch       # serves it at http://127.0.0.1:8081, and prints each mail
-    stet test --scripts    # runs the tests, which need Node 22.15 or later, and Python 3
+    stet test --scripts    # runs the tests, which need Node 22.15 or later, Python 3 and Chromium
     stet prove             # proves the claims
 
 To try it, create an account with the code that's printed, start a partnership, and invite a second address to the other side. Then join with that one in a private window.
@@ -49,6 +49,11 @@ These hold for what's owed (src/settled.stet and src/settlements.stet):
 - The outstanding volume in the list of settlements is the grower's parts of the confirmed cuttings, less their lines in confirmed settlements.
 - A settlement's statement has the lines, the total and the amount that were saved.
 
+These hold for a day's confirmation (src/answers.stet):
+- It's accepted just when the caller has a seat, and each entry that it names is a waiting cutting of that date, which the other side recorded.
+- It confirms every cutting that it names, or changes no entry at all. It never changes one that it doesn't name. That the page names just those that its question covered is only tested.
+- Each of them ends up as confirming it alone at that moment would leave it, and that too changes no other entry. So both ways leave the same logbook, from which the divisions and totals are worked out.
+
 Someone with no seat in a partnership gets the same refusal from every query and mutation that takes its id, whatever it holds and whether or not it exists. That includes an admin, an invitee and someone who was removed. The proof covers the exports that src/privacy.stet lists, which today are all but accepting and declining an invitation. The two that give people's addresses read the accounts too, so for each of those it covers the function beneath, and the query is proved to return only what that does for its caller, and to refuse only when that does. The compiler also checks that a partnership's private rows are opened only through a seat in it, by the function that shows an invitee its details, or by `State.rules`, which can't edit the app's tables.
 
 ### Where the proofs stop
@@ -62,11 +67,12 @@ Someone with no seat in a partnership gets the same refusal from every query and
 - That all that someone adds to the partnerships and logbooks is counted, and stays within a day's allowance.
 
 ## What's only tested
-- That what should be allowed works, and that a refusal says why. Generated histories of proposals, jobs, cuttings, corrections, settlements and answers, with two people on each side, are compared with the plain model in src/model.tests.
+- That what should be allowed works, and that a refusal says why. Generated histories of proposals, jobs, cuttings, corrections, settlements and answers, singly and by the day, with two people on each side, are compared with the plain model in src/model.tests.
 - That the lists have each entry once, the history of shares has the right days and awards, and a statement lists just the right work and counts each job once.
 - That a cutting isn't recorded again with the same date, volume and note. With another note it is, so only its reader can tell that it's the same timber.
 - That a settlement is refused if its lines have changed since they were shown, and can't be confirmed after a correction that leaves the grower's part as it was.
 - The grower's total, the settled volume and the net reais beside what's outstanding, the marks in the list of cuttings, and the download.
+- The groups of waiting cuttings, with their totals, cautions and question, up to 207 loads on the page and 1,900 on the server. That their lines fit a phone, and that dialogs are centered.
 - That a side can't cancel the other's invitations or change its name.
 - That an invitation goes by the caller's own address, that an invitee sees only the details, and that one partnership's people and invitations don't show in another's replies.
 - That each signature is shown with its signer's address, and that no other reply tells an outsider which addresses are in a partnership.
@@ -79,7 +85,7 @@ No native speaker has read the Portuguese.
 ## Finding your way
 Start at share/standing.stet and share/money.stet for the arithmetic, src/entry.stet and src/logbook.stet for the data, src/timber.stet for corrected volumes and what's owed, src/access.stet for who may do what, and src/lawful.stet for all that a change may do to a logbook. The screens are in site/src/. After changing their words, run `stet build`, which lists what's missing from site/catalogs/pt-BR.json. After changing a saved type, run `stet accept`.
 
-The page uses Stet's look, data tables, dialogs, toasts, avatars and icons. It leaves out widgets/tabs, since each section has an address of its own, and the data table's grid, since a proposal's rows are one form that's sent as a whole. Stet has no part for charts, so that's drawn here.
+The page uses Stet's look, data tables, dialogs, toasts, avatars and icons. It leaves out widgets/tabs, since each section has an address of its own, and the data table's grid, since a proposal's rows are one form that's sent as a whole. Each day of waiting cuttings is a data table of its own, and not a group in one, since it has a button and cautions above its lines. On a phone those lines are restyled, since the table's cards are too tall for a day of truckloads. A day's question is a dialog of its own, since `dialog.confirm` shows only text. Stet has no part for charts, so that's drawn here.
 
 The app needs no admin. If you add some, they can invite and disable accounts, and demote or disable each other.
 
