@@ -20,26 +20,33 @@ To try it, create an account with the code that's printed, start a partnership, 
 - **Each side can write 2,000 entries,** of which 100 can be proposals. Corrections and settlements count, and so does whatever was disputed or withdrawn. With an entry for each truckload of 54 m³, that's about 100,000 m³. Once both sides have used theirs up, nothing more can be corrected or settled.
 
 ## What's proved
-These hold for every mutation, including any that's added later. `State.rules` in src/state.stet also checks them on every save.
+The proofs are about what the server saves and replies. Nothing on the page is proved, so read "Where the proofs stop" too.
+
+These hold for every change that's saved, including by code that's added later. `State.rules` in src/state.stet also checks them on every save.
 - An entry is confirmed or disputed only from another account, on the other side. Only the side that recorded a job, a cutting, a correction or a settlement can take it back.
 - A job's points are awarded only once, and no proposal lists a job twice.
 - Confirmed work is for a job in the terms that are in force, at its agreed points. An amendment can't change a job that's claimed or awarded, the land's points or the minimum.
 - The terms in force are the latest proposal that was confirmed, and only one proposal waits at a time.
-- No entry is edited or removed, so a settlement's lines and amount never change, and an answer is final. Each is signed with the caller's own account and side, and the server's time and its date in Brasília.
-- No job or cutting is dated later than that, and no cutting is dated before terms were agreed.
+- No entry is edited or removed, so a settlement's lines and amount never change, and an answer is final.
+- Each entry and each answer is signed with the caller's own account and side, and dated by the server's clock, in Brasília.
+- No job or cutting is dated after the day that it's recorded, and no cutting is dated before terms were agreed.
 - A correction is recorded only for a confirmed cutting that isn't struck out and has no other waiting, and it changes the volume.
-- A settlement is recorded only while no other waits, up to a day before today. It has one line for each confirmed cutting up to then whose grower's part differs from what's been settled, for that difference, and at least one. Its amount is their total times its price, to the nearest centavo, with a tie in the grower's favor.
-- No timber is settled twice: as a settlement is confirmed, each cutting on its lines has been settled for exactly the grower's part. That rests on a test of each line at the confirmation. That only a correction can fail that test is only tested.
+- Only one settlement waits at a time. Its last day is before the day that it's recorded, and it has at least one line.
+- When it's recorded, a settlement has a line for each confirmed cutting up to its last day that isn't exactly settled. The line is the grower's part, less what's been settled already.
+- A settlement's amount is its lines' total times its price, to the nearest centavo, with a tie in the grower's favor.
+- No cutting is settled twice. Each confirmation of a settlement is checked, and refused unless it leaves each of its cuttings settled for exactly the grower's part. That only a correction brings about this refusal is only tested.
 - Nobody changes sides. People join only by founding or by invitation, a side that has someone chooses its own people, and neither side is emptied once both have come.
 - Nobody gets in by a disabled account's invitation. Once both sides have come, nobody leaves or is removed unless their side keeps someone whose account isn't disabled.
 - Whoever joins comes after those who are there, whatever the clock does, and nobody removes someone who was on the grower's side before them.
 - A partnership is never removed, and only its own people change its details or invite to it.
 
 These hold for each division in the list of cuttings, and on a statement:
-- It's of a saved cutting, at the volume in its latest confirmed correction if it has one, and goes by the land's points and the work in the saved logbook that was confirmed by its date. That's to the nearest hundredth of a cubic meter, unless the minimum gives the grower more.
+- It divides a saved cutting's volume, or the one in its latest confirmed correction.
+- It goes by the land's points and the work that was confirmed by the cutting's date, to the nearest hundredth of a cubic meter, unless the minimum gives the grower more.
 - The grower gets at least the agreed minimum, neither part is negative, and the two add up to that volume.
-- The points and the minimum behind it are final at midnight: no mutation changes them once its day is over, so only a correction changes it then. If the server's clock is set back, that still holds for a waiting or confirmed cutting, provided that anything in the logbook was signed on a later day (src/finality.stet).
-- A statement lists all work that was waiting when its day ended, and no mutation on a later day, by the server's clock, takes that off the list or the count down to 0. The exact count is only tested.
+- Once the cutting's day is over, only a correction changes its division. Until then, newly confirmed work changes it too, even if the cutting is already confirmed.
+- Setting the server's clock back doesn't reopen the division of a waiting or confirmed cutting, as long as something in its logbook was signed on a later day (src/finality.stet).
+- A statement lists all work that was waiting when the cutting's day ended, and nothing that's done on a later day takes it off. If there was any, the count of left-out jobs is above 0. The exact count is only tested.
 - More points never give a side less timber.
 - Each side's total is the sum of its parts of the confirmed cuttings that are listed.
 
@@ -50,17 +57,22 @@ These hold for what's owed (src/settled.stet and src/settlements.stet):
 - A settlement's statement has the lines, the total and the amount that were saved.
 
 These hold for a day's confirmation (src/answers.stet):
-- It's accepted just when the caller has a seat, and each entry that it names is a waiting cutting of that date, which the other side recorded.
-- It confirms every cutting that it names, or changes no entry at all. It never changes one that it doesn't name. That the page names just those that its question covered is only tested.
-- Each of them ends up as confirming it alone at that moment would leave it, and that too changes no other entry. So both ways leave the same logbook, from which the divisions and totals are worked out.
+- It's accepted just when the caller is in the partnership, and each entry that it names is a waiting cutting of that date, which the other side recorded.
+- It confirms every cutting that it names, or changes no entry at all. It never changes one that it doesn't name.
+- It leaves the same logbook as confirming those cuttings one by one at that moment would, and so the same divisions and totals.
+- Those are about the cuttings that the page sends. That they're the ones that its question covered is only tested, and so are the question's totals.
 
-Someone with no seat in a partnership gets the same refusal from every query and mutation that takes its id, whatever it holds and whether or not it exists. That includes an admin, an invitee and someone who was removed. The proof covers the exports that src/privacy.stet lists, which today are all but accepting and declining an invitation. The two that give people's addresses read the accounts too, so for each of those it covers the function beneath, and the query is proved to return only what that does for its caller, and to refuse only when that does. The compiler also checks that a partnership's private rows are opened only through a seat in it, by the function that shows an invitee its details, or by `State.rules`, which can't edit the app's tables.
+These hold for anyone outside a partnership, including an admin, an invitee and someone who was removed:
+- Whatever they ask of it or try to change in it, they get the same refusal as if it didn't exist. That's proved of the calls that src/privacy.stet lists, which today are all that take a partnership's id, apart from accepting and declining an invitation.
+- The app's code opens a partnership's details and logbook only for its own people, with two exceptions. An invitee is shown its details, and `State.rules` reads them to check each save.
 
 ### Where the proofs stop
+- **They show who signed, and not what that person had seen.** The page's warnings that terms have changed are only tested, and REVIEWS.md has a case that they miss. If you come back to a half-written proposal, read all of it again before you send it.
+- **"Once" and "twice" are about entries, and not about the real work or timber.** A job that's listed under two names can earn twice. A load that's recorded again, with a slightly different note or volume, is divided and settled again if it's confirmed.
 - They trust Stet's store, its sign-in and `unicode.name_key`, and that the server's clock is right, apart from the cases above.
 - They're about changes, so rows from a backup or from another build aren't tested again at a start.
 - They say nothing of a call that panics, which saves nothing. Two things are checked on every call in that way: a logbook's entries have no gaps in their numbers, and there's at most one entry to supersede.
-- They end at the server's reply, and don't cover how long it takes, or the page.
+- They don't cover how long a reply takes.
 
 ## What's only checked at run time
 - That only staff can set someone else's name.
@@ -69,7 +81,7 @@ Someone with no seat in a partnership gets the same refusal from every query and
 ## What's only tested
 - That what should be allowed works, and that a refusal says why. Generated histories of proposals, jobs, cuttings, corrections, settlements and answers, singly and by the day, with two people on each side, are compared with the plain model in src/model.tests.
 - That the lists have each entry once, the history of shares has the right days and awards, and a statement lists just the right work and counts each job once.
-- That a cutting isn't recorded again with the same date, volume and note. With another note it is, so only its reader can tell that it's the same timber.
+- That a cutting isn't recorded again with the same date, volume and note.
 - That a settlement is refused if its lines have changed since they were shown, and can't be confirmed after a correction that leaves the grower's part as it was.
 - The grower's total, the settled volume and the net reais beside what's outstanding, the marks in the list of cuttings, and the download.
 - The groups of waiting cuttings, with their totals, cautions and question, up to 207 loads on the page and 1,900 on the server. That their lines fit a phone, and that dialogs are centered.
