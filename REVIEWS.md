@@ -31,3 +31,47 @@ I saw each of these. None breaks a written rule, but each could cost someone.
 - **The largest harvest, in Chromium:** 3,800 waiting lines drew in 8 s, a day of 1,899 was confirmed in about 1 s, and a settlement of 3,799 lines was recorded, confirmed and shown. For past days, a scratch build with an earlier date saved just the terms and the jobs, and the committed build did the rest.
 - **An open question:** going offline, a restart, a double click, Back into another partnership, the signer being removed, and entries arriving, going or being swapped under it.
 - **The page:** midnight passing, a phone in Portuguese, odd notes, a settlement's form going offline, the download, and printing a settlement of 206 lines.
+
+## 8 January 2027, a second review, of ad7a253
+I found two more bugs. Like the one above, which is still open, each breaks this rule in NOTES.md: "If the terms change while someone is reading a proposal or writing one, they have to say that they've read them again before they can confirm or send." Neither needs a reload, or the person to leave the screen. I saw both in Chromium on the built server. I found no wrong division, total or amount.
+
+### Bug 1: terms that change and change back undo what was typed in a proposal, and the warning goes
+**Input,** with no terms agreed yet:
+1. Bruno, at the mill, proposes 20 points for the land, a minimum of 10%, and planting 40, weeding 15 and felling 35.
+2. Ana, the grower, opens "Propose changes", types a minimum of 30% and weeding 18, and stays on the form.
+3. Bruno replaces his proposal with one whose minimum is 30%. Her form warns that the terms have changed, and she presses nothing.
+4. Two seconds later, Bruno replaces that with his first terms again, at 10%.
+5. Ana presses "Send the proposal".
+
+**The right answer:** the terms changed twice while she was writing, so she can't send until she says that she has read them again. The 30% that she typed shouldn't be lost without a word.
+
+**What it did:** at step 4 her 30 turned into 10, the warning went away by itself, and the button worked again. Her 18 was still there. One press, with no question, saved a minimum of 10% as her own proposal. Bruno confirmed it, and 30% was then refused, since a minimum can never change.
+
+It needs no bad faith. With those jobs in force, Ana typed weeding 25 and felling 30. Bruno proposed weeding 25 too, and then withdrew his proposal. Her amendment was sent with weeding back at 15. A job that she had removed came back in the same way.
+
+### Bug 2: a new proposal can be confirmed unread, if a colleague confirmed the one that was being read
+**Input,** with Ana and Davi on the grower's side:
+1. Bruno proposes 20 points for the land, a minimum of 30%, and planting 40, weeding 15 and felling 35. Ana opens "Agreement" to read it, and stays there.
+2. Davi confirms it.
+3. A second later, Bruno proposes weeding 5 and felling 45.
+4. Ana presses "Confirm", and then "Yes, confirm".
+
+**The right answer:** she's told "This is a new proposal, which arrived while you were reading", and has to press "I've read the new one" first. That's what the page is meant to do when Bruno swaps a proposal that's still waiting.
+
+**What it did:** the card "Latest proposal" went, and came back with the new terms and a working "Confirm". The two rows were marked with their old points, but there was no warning. The question was word for word the one for the first proposal: "20 points for the land, and a minimum of 30%". The amendment came into force, and she can't undo it without the mill.
+
+### For the owner to decide
+I saw each of these. None breaks a written rule, but each could cost someone.
+1. **An invitation doesn't show who really sent it, and accepting can't be undone.** A stranger took the name Bruno and copied a partnership's details. Ana saw only "Bruno has invited you to act for the grower, Ana", with no address. One press joined her, with no question, and she was then refused when she tried to leave. README.md says to check addresses, but she can't until she's in. Should the invitation show its sender's?
+2. **Anyone can put a link in the app's mail.** A name may have line breaks. One with a web address on a line of its own was mailed as it was, twice, above the real link. Each account can send such an invitation to 50 addresses a day.
+3. **One side alone can change the names on a signed statement.** After Ana had confirmed a cutting, Bruno changed the farm's name, its place, its hectares and the mill's name. The old statement then gave the new farm, place and mill over her signature, and the logbook had no entry for the change. NOTES.md lets either side correct the details. Should a statement keep those that it was signed under?
+4. **A counterproposal marks nothing until terms have been agreed.** Bruno answered Ana's first proposal by moving 10 points from weeding to felling. No row was marked, the total was the same, her own version was no longer on that screen, and the question named only the land's points and the minimum.
+5. **An awarded job can be listed again under a name that looks the same.** With planting awarded, an amendment that added "Planting" and an invisible character (U+200B), in the same year, was accepted as a proposal. It's marked "New", and README.md names the gap of a job under two names.
+
+### What else I tried
+- **Mail, through a relay on this machine:** addresses with capitals, apostrophes and accents, odd names, the links, and 30 refused or deferred addresses, which didn't hold up good ones.
+- **Accounts:** joining or being invited twice under other capitals, an admin inviting an address that has an account, and a session ending under a half-written proposal before someone else signs in.
+- **Saved data:** starting on data that was written by 3fd443d, from before corrections and settlements. A second server on the same folder and a journal that was cut short were both refused.
+- **The page, in Chromium:** double clicks on Withdraw, Accept and Remove, Back between two statements with a dialog open, Brazilian numbers in the terms and the hectares, a browser in another time zone, one person's drafts in two partnerships, and both sides editing the details at once.
+- **The largest terms:** 190 proposals of 200 long jobs, with every job awarded, where each screen drew in under a second. Also job ids at the ends of their range.
+- **Seven years later, in a scene:** a new award and cutting, and a correction of a load that was settled in the first year. The shares, totals and what's outstanding were right.
