@@ -18,6 +18,11 @@ pub fn sample_terms() -> Terms {
   Terms { land_points: 20, minimum_share: 30, jobs: [planting, weeding, firebreaks, felling] }
 }
 
+// These have three jobs, which are all for 2027.
+pub fn usual_terms() -> Terms {
+  Terms { ..sample_terms(), jobs: [planting, weeding, Job { ..felling, year: 2027 }] }
+}
+
 // A farm whose entry 1 is the sample terms, which both sides have agreed to.
 pub fn signed_farm() -> Farm {
   farm = new_farm()
