@@ -6,6 +6,7 @@ import server/scenarios { TestClient, wait }
 import ../share/standing { Points }
 import ./agreement { confirm_on, planting, proposing, usual_terms, weeding }
 import ./answers
+import ./entries
 import ./main { play }
 import ./team { Farm, brought_in, new_farm }
 import ./terms { Job, Terms }
@@ -52,5 +53,84 @@ test "a proposal that arrives on an open screen has to be read first, whatever w
     tab.click("I've read the new one")
     confirm_on(tab, "Proposed terms")
     expect tab.texts(css(".in-force tbody tr > :last-child")) == ["40", "5", "45"]
+  })
+}
+
+// Davi acts for the grower, and Bruno for the mill. There are few offers, so one often comes again.
+type Party = davi | bruno
+type Offer = usual | low_minimum | more_felling | less_weeding | no_felling | extra_job
+type Move = offer(Party, Offer) | confirm | dispute | withdraw
+
+fn terms_of(offer: Offer) -> Terms {
+  usual = usual_terms()
+  match offer {
+    :usual => usual
+    :low_minimum => Terms { ..usual, minimum_share: 3 }
+    :more_felling => usual_terms_with(15, 350)
+    :less_weeding => usual_terms_with(5, 45)
+    :no_felling => Terms { ..usual, jobs: usual.jobs[..2] }
+    :extra_job => Terms { ..usual, jobs: usual.jobs + [Job { ..weeding, id: 9, title: "Advice" }] }
+  }
+}
+
+// Ana's colleague and the mill, and the side and number of the proposal that's waiting.
+data Others { id: Text, davi: TestClient, bruno: TestClient, waiting: (Party, Int)? = none }
+
+fn others_in(farm: Farm) -> Others {
+  Others { id: farm.id, davi: brought_in(farm.ana, farm.id, :grower, "Davi"), bruno: farm.bruno }
+}
+
+// Returns false if it isn't allowed.
+fn Others.make(edit self, move: Move) -> Bool {
+  if move is :offer(party, offer) {
+    person = if party is :davi { copy @davi } else { copy @bruno }
+    began_from = person.send(Server.agreement.current(@id)).draft
+    if person.post_call(proposing(@id, began_from, terms_of(offer))).status() != 200 {
+      return false
+    }
+
+    @waiting = (party, person.send(Server.entries.list(@id)).size)
+    return true
+  }
+
+  (party, number) = @waiting else return false
+  person = if (party is :davi) == (move is :withdraw) { copy @davi } else { copy @bruno }
+  person.send(match move {
+    :confirm => Server.answers.confirm(@id, number)
+    :dispute => Server.answers.dispute(@id, number, "No")
+    else => Server.answers.withdraw(@id, number)
+  })
+
+  @waiting = none
+  true
+}
+
+type ReadingStep = others(Move) | mill_offers(Offer) | reread | open_again
+type ReadingSteps = List<ReadingStep> where 4 <= it.size <= 10
+
+test "whatever the others do, Confirm is offered just for a proposal that has been read" (
+  steps: ReadingSteps,
+) {
+  set_time_limit(120s)
+  play(() => {
+    farm = new_farm()
+    var others = others_in(farm), is_unread = false
+    tab = farm.ana.open_tab("/partnerships/{farm.id}/agreement")
+    for step in steps {
+      match step {
+        :others(move) => if others.make(move) { is_unread = others.waiting?.0 == :bruno }
+        :mill_offers(offer) => if others.make(:offer(:bruno, offer)) { is_unread = true }
+        :reread => if is_unread { tab.click("I've read the new one") }
+        :open_again => {
+          tab.visit("/partnerships/{farm.id}/jobs")
+          tab.visit("/partnerships/{farm.id}/agreement")
+        }
+      }
+
+      if step is :reread | :open_again { is_unread = false }
+      wait(5s)
+      expect tab.is_visible("I've read the new one") == is_unread
+      expect offers_confirm(tab) == (others.waiting?.0 == :bruno and not is_unread)
+    }
   })
 }
