@@ -1,8 +1,5 @@
 # Notes
 
-## Open questions
-- When both sides have cuttings waiting on one date, should they be one group? The ticket groups by date, and has one button confirm the whole group, but rule 1 forbids confirming your own side's. For now they're one group, and its button and question cover just the other side's.
-
 ## Rules that must always hold
 A partnership has two sides, the grower and the mill, and each has one or more people. Either side writes *entries* in their shared logbook: proposed terms, a job that it did, a cutting, a correction of a cutting, or a settlement of the grower's timber. The other side confirms or disputes each.
 
@@ -34,6 +31,7 @@ A partnership has two sides, the grower and the mill, and each has one or more p
 19. A day's confirmation is saved whole or not at all.
 20. A day's confirmation never signs a cutting that its question didn't cover.
 21. Confirming by the day gives the same divisions and totals as confirming load by load.
+22. Nobody sends or confirms terms that changed while they were reading or writing them, until they say that they've read them again.
 
 ## Other rules
 - An invitation lapses when its sender is removed. One to the other side also lapses as soon as anyone joins that side.
@@ -43,7 +41,7 @@ A partnership has two sides, the grower and the mill, and each has one or more p
 - A disabled account is marked in the list of people, and doesn't count as the person whom a side must keep. It keeps its seat, so the other side still can't invite anyone to that side.
 - Every date is Brasília's (UTC−3), wherever the reader is.
 - A new proposal replaces the one that's waiting, whichever side made it. Terms list up to 200 jobs, and no two in one year have the same name.
-- If the terms change while someone is reading a proposal or writing one, they have to say that they've read them again before they can confirm or send.
+- A proposal from the other side that arrives while "Agreement" is open can't be answered until the reader says that they've read it, whatever was there before. One that was there when the screen opened can be answered at once.
 - A job is done once, and goes wholly to one side. Its year is only a plan, so it can be recorded early or late.
 - A dispute needs a reason. What was disputed or withdrawn can be recorded again.
 - Confirming the other side's claim to a job gives up your own side's claim to it.
@@ -61,7 +59,7 @@ A partnership has two sides, the grower and the mill, and each has one or more p
 - Either side can correct a partnership's details, but not the other side's name once that side has come. An invitee sees those details, and nothing else.
 
 ### Confirming a day
-- Waiting cuttings are grouped by their date, latest first, and a group's lines are in the order that they were recorded. Each leads to its statement, and can be answered or withdrawn alone.
+- Waiting cuttings are grouped by their date, whichever side recorded them, latest first, and a group's lines are in the order that they were recorded. Each leads to its statement, and can be answered or withdrawn alone.
 - A group's totals are the sums of its lines, each of which is rounded by itself. Its cautions, and what the minimum adds, are given once.
 - A group's button confirms all of its cuttings that the other side recorded, however many. Each stays an entry of its own, with the usual signature. If the reader's side recorded them all, there's no button.
 - It asks once, with the date, the count, the three totals and the cautions of the cuttings that it covers, and says how many of the reader's own side's it leaves out.

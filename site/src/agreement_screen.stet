@@ -21,6 +21,10 @@ view AgreementScreen(id: Text) at "/partnerships/{id}/agreement" in PartnershipL
   live current = await Server.agreement.current(id)
   live agreed = terms_in(@current.in_force)
 
+  // The screen follows changes, so a proposal can arrive under the reader's finger. This is the one
+  // that was there when it opened, or that they've since said they've read.
+  var number_read = @current.proposal?.number
+
   <title>{translate("Agreement")}</title>
   <header>
     <hgroup>
@@ -52,7 +56,7 @@ view AgreementScreen(id: Text) at "/partnerships/{id}/agreement" in PartnershipL
   }
   <div class="halves">
     if @current.proposal is some(proposal) {
-      <Proposal key={id} id={id} proposal={proposal} agreed={@agreed}/>
+      <Proposal id={id} proposal={proposal} agreed={@agreed} number_read={edit @number_read}/>
     }
     if @current.in_force is some(in_force) {
       <TermsCard heading={translate("Terms in force")} entry={in_force} class="in-force"/>
@@ -64,10 +68,7 @@ fn terms_in(entry: read ShownEntry?) -> Terms? {
   if entry is some(shown) and shown.subject is :terms(terms) { terms } else { none }
 }
 
-// The screen follows changes, so the other side could swap its proposal under the reader's finger.
-view Proposal(id: Text, proposal: ShownEntry, agreed: Terms?) {
-  var number_read = proposal.number
-
+view Proposal(id: Text, proposal: ShownEntry, agreed: Terms?, edit number_read: Int?) {
   <TermsCard
     heading={translate("Latest proposal")}
     entry={proposal}
