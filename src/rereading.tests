@@ -134,3 +134,87 @@ test "whatever the others do, Confirm is offered just for a proposal that has be
     }
   })
 }
+
+// ## Writing a proposal
+
+const minimum = "Grower's minimum share (%)"
+const warning = "These terms changed while you had them open. Read them again before you send them."
+
+fn open_form(farm: Farm) -> BrowserTab {
+  tab = farm.ana.open_tab("/partnerships/{farm.id}/agreement")
+  tab.click("Propose changes")
+  tab
+}
+
+fn sent_by_ana(farm: Farm) -> List<Terms> {
+  own = farm.ana.send(Server.entries.list(farm.id)).filter(it => it.recorded.name == "Ana")
+  own.filter_map(it => if it.subject is :terms(terms) { some(terms) } else { none })
+}
+
+fn expect_held_back(farm: Farm, tab: BrowserTab) {
+  expect tab.is_visible(warning) and tab.is_disabled("Send the proposal")
+  tab.press_in("Points for the land", "enter")
+  expect sent_by_ana(farm).is_empty()
+}
+
+test "a half-written proposal comes back with a warning if the terms changed meanwhile" {
+  play(() => {
+    (farm, is_amendment) = (new_farm(), each(false, true))
+    propose(farm.bruno, farm.id, usual_terms())
+    if is_amendment { answer(farm.ana, Server.answers.confirm(farm.id, 1)) }
+    var tab = open_form(farm)
+    tab.type("Points for job 2", "18")
+    tab.click("Jobs")
+    propose(farm.bruno, farm.id, terms_of(if is_amendment { :more_felling } else { :low_minimum }))
+
+    (field, his) = if is_amendment { ("Points for job 3", "350") } else { (minimum, "3") }
+    for way_back in ["back", "reload", "a new tab"] {
+      match way_back {
+        "back" => tab.back()
+        "reload" => tab.reload()
+        else => {
+          tab.close()
+          tab = open_form(farm)
+        }
+      }
+
+      expect (tab.value("Points for job 2"), tab.value(field)) == ("18", his)
+      expect_held_back(farm, tab)
+    }
+
+    tab.click("I've read them again")
+    tab.type(field, if is_amendment { "35" } else { "30" })
+    tab.click("Send the proposal")
+    expect sent_by_ana(farm) == [usual_terms_with(18, 35)]
+  })
+}
+
+test "a half-written proposal comes back with no warning if nothing changed" {
+  play(() => {
+    farm = new_farm()
+    propose(farm.bruno, farm.id, usual_terms())
+    tab = open_form(farm)
+    tab.type("Points for job 2", "18")
+    tab.click("Jobs")
+    tab.back()
+    expect tab.value("Points for job 2") == "18" and not tab.is_visible(warning)
+    expect tab.is_visible("You typed this earlier, and it hasn't been saved.")
+    tab.click("Send the proposal")
+    expect sent_by_ana(farm) == [usual_terms_with(18, 35)]
+  })
+}
+
+test "after Cancel, the next form starts from the latest terms with no warning" {
+  play(() => {
+    farm = new_farm()
+    propose(farm.bruno, farm.id, usual_terms())
+    tab = open_form(farm)
+    tab.type("Points for job 2", "18")
+    if each(false, true) { propose(farm.bruno, farm.id, terms_of(:more_felling)) }
+    tab.click("Cancel")
+    propose(farm.bruno, farm.id, terms_of(:low_minimum))
+    tab.click("Propose changes")
+    expect (tab.value("Points for job 2"), tab.value(minimum)) == ("15", "3")
+    expect not tab.is_visible(warning) and not tab.is_disabled("Send the proposal")
+  })
+}
