@@ -235,9 +235,9 @@ test "one press never signs terms that changed while the form was open" (
 
     wait(5s)
     if typing is :after_the_swap { tab.type("Points for job 2", "18") }
-    is_as_shown = ana.send(Server.agreement.current(id)).draft == shown
+    was_refused = reply.status() != 200
     tab.press_in("Points for job 2", "enter")
-    expect ana.send(Server.entries.list(id)).any(it => it.recorded.side is :grower) == is_as_shown
+    expect ana.send(Server.entries.list(id)).any(it => it.recorded.side is :grower) == was_refused
   })
 }
 

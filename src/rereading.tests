@@ -218,3 +218,43 @@ test "after Cancel, the next form starts from the latest terms with no warning" 
     expect not tab.is_visible(warning) and not tab.is_disabled("Send the proposal")
   })
 }
+
+test "a typed minimum and the warning both stay when the terms change and change back" {
+  play(() => {
+    farm = new_farm()
+    low = Terms { ..usual_terms(), minimum_share: 10 }
+    propose(farm.bruno, farm.id, low)
+    tab = open_form(farm)
+    tab.type(minimum, "30")
+    for terms in [usual_terms(), low] { propose(farm.bruno, farm.id, terms) }
+    for _ in 0..2 {
+      expect tab.value(minimum) == "30"
+      expect_held_back(farm, tab)
+      tab.reload()
+    }
+
+    tab.click("I've read them again")
+    tab.click("Send the proposal")
+    expect sent_by_ana(farm) == [usual_terms()]
+  })
+}
+
+test "typed points and a removed job stay so when the mill proposes the same, and withdraws it" {
+  play(() => {
+    farm = new_farm()
+    propose(farm.bruno, farm.id, usual_terms())
+    answer(farm.ana, Server.answers.confirm(farm.id, 1))
+    tab = open_form(farm)
+    tab.type("Points for job 2", "25")
+    tab.click("Remove job 3")
+    hers = Terms { ..usual_terms(), jobs: [planting, Job { ..weeding, points: 25 }] }
+    propose(farm.bruno, farm.id, hers)
+    answer(farm.bruno, Server.answers.withdraw(farm.id, 2))
+    expect tab.value("Points for job 2") == "25" and not tab.is_visible("Remove job 3")
+    expect_held_back(farm, tab)
+
+    tab.click("I've read them again")
+    tab.click("Send the proposal")
+    expect sent_by_ana(farm) == [hers]
+  })
+}
