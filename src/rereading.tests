@@ -3,7 +3,7 @@
 import calls
 import test_tabs { BrowserTab, css, role }
 import server/scenarios { TestClient, wait }
-import ../share/standing { Points }
+import ../share/standing { Percent, Points }
 import ./agreement { confirm_on, planting, proposing, usual_terms, weeding }
 import ./answers
 import ./entries
@@ -256,5 +256,125 @@ test "typed points and a removed job stay so when the mill proposes the same, an
     tab.click("I've read them again")
     tab.click("Send the proposal")
     expect sent_by_ana(farm) == [hers]
+  })
+}
+
+// What Ana should find in her form, going by NOTES.md. `points` has what she typed, by job.
+data ExpectedForm {
+  terms: Terms,
+  is_agreed: Bool,
+  minimum: Percent? = none,
+  points: Map<Text, Points> = Map(),
+  removed: List<Text> = [],
+  is_warned: Bool = false,
+}
+
+fn ExpectedForm.minimum_share(self) -> Percent {
+  if @is_agreed { @terms.minimum_share } else { @minimum else @terms.minimum_share }
+}
+
+fn ExpectedForm.jobs(self) -> List<(Text, Text)> {
+  var points = Map.of(@terms.jobs, job => ("{job.title}", job.points))
+  for title, typed in @points { points[title] = typed }
+  points.retain((title, _) => not @removed.has(title))
+  points.map((title, worth) => (title, "{worth}")).sorted()
+}
+
+fn ExpectedForm.follow(edit self, farm: Farm) {
+  current = farm.ana.send(Server.agreement.current(farm.id))
+  now = (current.draft else panic("terms have been proposed"), current.in_force is not none)
+  if now != (@terms, @is_agreed) { @is_warned = true }
+  (@terms, @is_agreed) = now
+}
+
+fn jobs_on(tab: BrowserTab) -> List<(Text, Text)> {
+  List.filled_by(
+    tab.count(css(".job-fields > div")),
+    at => (tab.value("Job {at + 1}"), tab.value("Points for job {at + 1}")),
+  )
+}
+
+// She types just what the others may come to propose.
+table Typed   | title: Str | points: Points {
+  weeding_5   | "Weeding"  | 5
+  weeding_15  | "Weeding"  | 15
+  felling_350 | "Felling"  | 350
+  advice_1    | "Advice"   | 1
+}
+
+type Change = type_minimum(Bool) | type_points(Typed) | remove(Typed)
+
+fn ExpectedForm.make(edit self, tab: BrowserTab, change: Change) {
+  match change {
+    :type_minimum(is_low) => if not @is_agreed {
+      @minimum = if is_low { 3 } else { 30 }
+      tab.type(minimum, "{@minimum_share()}")
+    }
+    :type_points(typed) => if jobs_on(tab).find_where(it => it.0 == typed.title) is some(at) {
+      tab.type("Points for job {at + 1}", "{typed.points}")
+      @points[typed.title] = typed.points
+    }
+    :remove(typed) => if jobs_on(tab).find_where(it => it.0 == typed.title) is some(at) {
+      tab.click("Remove job {at + 1}")
+      @removed.push(typed.title)
+    }
+  }
+}
+
+type Whereabouts = on_the_form | reloading | on_jobs | off_the_site
+type Moves = List<Move> where it.size <= 2
+
+// Ana makes a change, the mill makes an offer, more may follow, and she may then reread the terms.
+data Round { change: Change, whereabouts: Whereabouts, offer: Offer, moves: Moves, rereads: Bool }
+
+type Rounds = List<Round> where 3 <= it.size <= 5
+
+test "whatever the others do, a form keeps what was typed, and is only sent once it's reread" (
+  is_agreed: Bool,
+  rounds: Rounds,
+) {
+  set_time_limit(120s)
+  play(() => {
+    farm = new_farm()
+    var others = others_in(farm)
+    _ = others.make(:offer(:bruno, :usual))
+    if is_agreed { _ = others.make(:confirm) }
+    var tab = open_form(farm), expected = ExpectedForm { terms: usual_terms(), is_agreed }
+    tab.type("Points for job 1", "41")
+    expected.points["Planting"] = 41
+
+    for round in rounds {
+      expected.make(tab, round.change)
+      if round.whereabouts is :on_jobs { tab.click("Jobs") }
+      if round.whereabouts is :off_the_site { tab.close() }
+      for move in [Move.offer(:bruno, round.offer)] + round.moves {
+        _ = others.make(move)
+        expected.follow(farm)
+        wait(5s)
+      }
+
+      match round.whereabouts {
+        :on_the_form => {}
+        :reloading => tab.reload()
+        :on_jobs => tab.back()
+        :off_the_site => tab = open_form(farm)
+      }
+
+      expect tab.is_visible(warning) == expected.is_warned
+      expect jobs_on(tab).sorted() == expected.jobs()
+      expect tab.value(minimum) == "{expected.minimum_share()}"
+      if not expected.is_warned { continue }
+      expect_held_back(farm, tab)
+      if round.rereads {
+        tab.click("I've read them again")
+        expected.is_warned = false
+      }
+    }
+
+    if expected.is_warned { tab.click("I've read them again") }
+    tab.click("Send the proposal")
+    sent = sent_by_ana(farm)
+    expect sent.map(it => it.minimum_share) == [expected.minimum_share()]
+    expect sent[0].jobs.map(job => ("{job.title}", "{job.points}")).sorted() == expected.jobs()
   })
 }
