@@ -42,6 +42,9 @@ A partnership has two sides, the grower and the mill, and each has one or more p
 - Every date is Brasília's (UTC−3), wherever the reader is.
 - A new proposal replaces the one that's waiting, whichever side made it. Terms list up to 200 jobs, and no two in one year have the same name.
 - A proposal from the other side that arrives while "Agreement" is open can't be answered until the reader says that they've read it, whatever was there before. One that was there when the screen opened can be answered at once.
+- The form for a proposal shows the latest terms, with what the writer has typed, added or removed laid over them. A job that they've typed in stays even if the terms drop it. Only the land's points and the minimum go back to the terms', once those are agreed.
+- The form warns, and can't be sent, from the moment that the terms change or are first agreed until the writer says that they've read them again. That's so even if the change is undone, or came while they were away from a half-written form.
+- A half-written proposal and its warning stay on the device, through a reload or a sign-out, until it's sent or canceled. An account's tabs share one for each partnership.
 - A job is done once, and goes wholly to one side. Its year is only a plan, so it can be recorded early or late.
 - A dispute needs a reason. What was disputed or withdrawn can be recorded again.
 - Confirming the other side's claim to a job gives up your own side's claim to it.

@@ -9,7 +9,8 @@ import ./state { State, is_lawful_by, signing_is_lawful }
 import ./terms { Terms }
 
 // `proposal` is the latest one, unless that's the one in force. A new one starts from `draft`.
-pub data Agreement { in_force: ShownEntry?, proposal: ShownEntry?, draft: Terms? }
+// `revision` goes up each time that `draft` changes, even back, and when terms are first agreed.
+pub data Agreement { in_force: ShownEntry?, proposal: ShownEntry?, draft: Terms?, revision: Int }
 
 export query current(user: User, db: State, id: Text) -> Agreement {
   partner = access.partner(db, user.id, id)
@@ -19,6 +20,7 @@ export query current(user: User, db: State, id: Text) -> Agreement {
     in_force: versions.last_where(it => it.status is :confirmed),
     proposal: if versions.last()?.status != :confirmed { versions.last() } else { none },
     draft: starting_point(book),
+    revision: revision_of(book),
   }
 }
 
@@ -28,6 +30,26 @@ fn starting_point(book: Logbook) -> Terms? {
   latest = try book.entries.last_where(it => it.subject is :terms(_))
   if latest.status is :waiting { return latest.terms() }
   book.agreed_terms() else latest.terms()
+}
+
+// Only one proposal waits at a time, so each was closed before the next was written. None has the
+// terms that were then in force, so going back to those is always a change.
+fn revision_of(book: Logbook) -> Int {
+  var revision = 0, draft: Terms? = none, agreed: Terms? = none
+  for saved in book.entries {
+    terms = saved.terms() else continue
+    if draft != terms { revision += 1 }
+    draft = terms
+    if saved.status is :confirmed {
+      if agreed is none { revision += 1 }
+      agreed = terms
+    } else if saved.status is :disputed | :withdrawn and agreed is not none {
+      revision += 1
+      draft = agreed
+    }
+  }
+
+  revision
 }
 
 // Each proposal holds a whole list of jobs, so these are limited more tightly than other entries.

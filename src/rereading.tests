@@ -259,6 +259,76 @@ test "typed points and a removed job stay so when the mill proposes the same, an
   })
 }
 
+test "a warning outlasts a reload even if nothing was typed, and so does clearing it" {
+  play(() => {
+    farm = new_farm()
+    propose(farm.bruno, farm.id, usual_terms())
+    tab = open_form(farm)
+    propose(farm.bruno, farm.id, terms_of(:low_minimum))
+    tab.reload()
+    expect_held_back(farm, tab)
+
+    tab.click("I've read them again")
+    tab.click("Jobs")
+    propose(farm.bruno, farm.id, usual_terms())
+    tab.visit("/partnerships/{farm.id}/agreement/propose")
+    expect tab.value(minimum) == "30" and not tab.is_visible(warning)
+  })
+}
+
+test "an added job and one that the mill has dropped stay as they were left, valid or not" {
+  play(() => {
+    farm = new_farm()
+    propose(farm.bruno, farm.id, usual_terms())
+    tab = open_form(farm)
+    tab.type("Job 3", "Hauling")
+    tab.type("Year of job 3", "2028")
+    tab.click("Add a job")
+    tab.type("Job 4", "Roads")
+    tab.type("Points for job 4", "x")
+    propose(farm.bruno, farm.id, terms_of(:no_felling))
+    tab.reload()
+    expect jobs_on(tab)[2..] == [("Hauling", "35"), ("Roads", "x")]
+
+    tab.click("I've read them again")
+    tab.click("Send the proposal")
+    expect tab.texts(css(".field-error")) == ["Enter a whole number."]
+    tab.type("Points for job 4", "4")
+    expect tab.texts(css("form dd")) == ["20 points", "94 points", "30%", "30%"]
+    tab.click("Send the proposal")
+    expect sent_by_ana(farm)[0].jobs[2] == Job { id: 4, title: "Hauling", year: 2028, points: 35 }
+    tab.click("Propose changes")
+    expect jobs_on(tab).size == 4 and not tab.is_visible(warning)
+  })
+}
+
+// A field drops line breaks, and an awarded job that came back without one would count as changed.
+test "a job's name that isn't typed in is sent exactly as it was" {
+  play(() => {
+    farm = new_farm()
+    odd = Job { ..planting, id: Int.min_value(), title: " Plan\nting " }
+    propose(farm.bruno, farm.id, Terms { ..usual_terms(), jobs: [odd, weeding] })
+    tab = open_form(farm)
+    tab.type("Points for job 1", "41")
+    tab.reload()
+    tab.click("Send the proposal")
+    expect sent_by_ana(farm)[0].jobs == [Job { ..odd, points: 41 }, weeding]
+  })
+}
+
+test "two tabs share what's typed, and each warns of a change until it's cleared there" {
+  play(() => {
+    farm = new_farm()
+    propose(farm.bruno, farm.id, usual_terms())
+    (first, second) = (open_form(farm), open_form(farm))
+    first.type("Points for job 2", "18")
+    propose(farm.bruno, farm.id, terms_of(:low_minimum))
+    first.click("I've read them again")
+    expect second.value("Points for job 2") == "18"
+    expect_held_back(farm, second)
+  })
+}
+
 // What Ana should find in her form, going by NOTES.md. `points` has what she typed, by job.
 data ExpectedForm {
   terms: Terms,

@@ -497,5 +497,9 @@
   "text: Actions": "Ações",
   "text: Confirm the day": "Confirmar o dia",
   "site/src/waiting_days.Say.confirm: Confirm the day: {day, date, long}": "Confirmar o dia: {day, date, long}",
-  "site/src/waiting_days.Say.own_side: {count, plural, one {This leaves out # cutting that your side recorded, which only the other side can confirm.} other {This leaves out # cuttings that your side recorded, which only the other side can confirm.}}": "{count, plural, one {Fica de fora # corte que o seu lado registrou e que só o outro lado pode confirmar.} other {Ficam de fora # cortes que o seu lado registrou e que só o outro lado pode confirmar.}}"
+  "site/src/waiting_days.Say.own_side: {count, plural, one {This leaves out # cutting that your side recorded, which only the other side can confirm.} other {This leaves out # cuttings that your side recorded, which only the other side can confirm.}}": "{count, plural, one {Fica de fora # corte que o seu lado registrou e que só o outro lado pode confirmar.} other {Ficam de fora # cortes que o seu lado registrou e que só o outro lado pode confirmar.}}",
+  "text: Your changes couldn't be saved on this device.": "Não foi possível salvar suas alterações neste aparelho.",
+  "text: Something that you sent earlier may not have been saved.": "Algo que você enviou antes pode não ter sido salvo.",
+  "text: Something that you sent earlier wasn't saved.": "Algo que você enviou antes não foi salvo.",
+  "text: See it": "Ver"
 }

@@ -3,7 +3,7 @@ import fields
 import icons { Icon }
 import messages { translate }
 import extra/data_table
-import ../../share/standing { Standing }
+import ../../share/standing { Percent, Points, Standing }
 import ../../src/agreement
 import ../../src/shown { ShownEntry }
 import ../../src/terms { Job, Terms }
@@ -102,26 +102,24 @@ pub view TermsCard(
   terms = terms_in(entry) else return
   <article class="card stack" ...>
     <div class="row"><h2>{heading}</h2><StatusBadge status={entry.status}/></div>
-    <TermsFigures terms={terms}/>
+    <TermsFigures
+      land={terms.land_points}
+      minimum_share={terms.minimum_share}
+      job_points={terms.jobs.sum(job => Int(job.points))}
+    />
     <JobTable label={heading} rows={compare(terms.jobs, earlier?.jobs else terms.jobs)}/>
     <Signatures entry={entry} addresses={addresses}/>
     children()
   </article>
 }
 
-pub view TermsFigures(terms: Terms) {
-  live job_points = terms.jobs.sum(job => Int(job.points))
-  live worst = Standing {
-    land: terms.land_points,
-    grower_work: 0,
-    mill_work: @job_points,
-    minimum_share: terms.minimum_share,
-  }
+pub view TermsFigures(land: Points, minimum_share: Percent, job_points: Int) {
+  live worst = Standing { land, grower_work: 0, mill_work: job_points, minimum_share }
 
   <dl class="stats">
-    <div><dt>{translate("The land")}</dt><dd>{words.points(terms.land_points)}</dd></div>
-    <div><dt>{translate("All the jobs")}</dt><dd>{words.points(@job_points)}</dd></div>
-    <div><dt>{translate("Grower's minimum")}</dt><dd>"{terms.minimum_share}%"</dd></div>
+    <div><dt>{translate("The land")}</dt><dd>{words.points(land)}</dd></div>
+    <div><dt>{translate("All the jobs")}</dt><dd>{words.points(job_points)}</dd></div>
+    <div><dt>{translate("Grower's minimum")}</dt><dd>"{minimum_share}%"</dd></div>
     <div>
       <dt>{translate("With no work, the grower gets")}</dt>
       <dd>{words.share(@worst, :grower)}</dd>

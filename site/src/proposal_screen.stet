@@ -1,16 +1,18 @@
 // The form for proposing terms, or an amendment to them.
+import calls { Edit }
 import drafts
-import editing { Draft }
 import icons { Icon }
 import messages { translate }
 import router
+import storage
 import ../../share/calendar
 import ../../src/agreement
-import ../../src/terms { Job }
+import ../../src/terms { Terms }
 import ./agreement_screen { TermsFigures }
 import ./layout { Field }
 import ./partnership_layout { PartnershipLayout }
 import ./typical_terms { typical_terms }
+import ./unsent_proposal { JobField, JobTexts, Unsent }
 
 table Say          | text: Literal? {
   title(row: Int)  | `Job {row}`
@@ -25,27 +27,53 @@ view ProposalScreen(id: Text) at "/partnerships/{id}/agreement/propose" in Partn
   live current = await Server.agreement.current(id)
   live is_signed = @current.in_force is not none
   var this_year: Int = calendar.day_of(Clock.now()).year
-  var draft = Draft.of(@current.draft)
-    .preset((edit new) => if @current.draft is none { new.set(typical_terms(@this_year)) })
+  var revision_read = @current.revision
+
+  // What's stored may be from an earlier visit or another tab, so it has a revision of its own.
+  live stored = storage.slot<Unsent?>("proposal/{id}", none, area: :unsent)
+  live unsent = @stored.value else Unsent { revision_read: @revision_read, begun_in: @this_year }
+  var is_restored = @unsent.has_changes()
 
   // The form takes on someone else's proposal as it arrives, and sending it signs all of that.
-  live latest = (@current.draft, @is_signed)
-  var last_read = @latest
-  live has_unread_changes = @latest != @last_read
+  live texts = @unsent.over(@current.draft else typical_terms(@unsent.begun_in), @is_signed)
+  live has_unread_changes =
+    @revision_read != @current.revision or @unsent.revision_read != @current.revision
 
-  // Agreeing locks two fields, which would otherwise be stuck with whatever had been typed in them.
-  task restore_basis {
-    run while @is_signed
+  // The warning outlasts this screen, even if nothing has been typed.
+  task keep_warning {
+    restart on @current.revision
 
-    agreed = @current.draft else panic("the terms in force are there to start from")
-    @draft.land_points.set(agreed.land_points)
-    @draft.minimum_share.set(agreed.minimum_share)
+    if @has_unread_changes and @stored.value is none { @stored.set(@unsent) }
+  }
+
+  fn change(make_change: fn(edit Unsent)) {
+    var changed = @unsent
+    make_change(edit changed)
+    @stored.set(changed)
   }
 
   fn add_job() {
-    edit job = @draft.jobs.add()
-    job.id.set(Random.below(1 << 50))
-    job.year.set(@this_year)
+    (job_id, year) = (Random.below(1 << 50), @this_year)
+    change(it => it.add_job(job_id, year))
+  }
+
+  fn clear_warning() {
+    @revision_read = @current.revision
+    @stored.set(
+      if @unsent.has_changes() { Unsent { ..@unsent, revision_read: @revision_read } } else { none }
+    )
+  }
+
+  fn finish() {
+    @revision_read = @current.revision
+    @stored.set(none)
+    router.push("/partnerships/{id}/agreement")
+  }
+
+  fn send(take terms: Terms) {
+    if @has_unread_changes { return }
+    _ = await Server.agreement.propose(id, Edit.of(@current.draft, some(terms)))
+    finish()
   }
 
   <title>{translate("Propose terms")}</title>
@@ -53,28 +81,25 @@ view ProposalScreen(id: Text) at "/partnerships/{id}/agreement/propose" in Partn
     <h1>{translate("Propose terms")}</h1>
     <p>{translate("Nothing changes until the other side confirms them.")}</p>
   </hgroup>
-  <form
-    class="card medium"
-    edits={edit @draft}
-    key={id}
-    on.submit={
-      await Server.agreement.propose(id, form)
-      @last_read = @latest
-      router.push("/partnerships/{id}/agreement")
-    }
-  >
+
+  // allow(unchecked-edit): `send` makes the Edit, since a Draft can lose what was typed.
+  <form class="card medium" key={id} data-never-store="" on.submit={await send(form)}>
     <div class="pair">
       <Field
         label={translate("Points for the land")}
         type="number"
-        value={edit @draft.land_points}
+        name="land_points"
+        value={@texts.land_points}
+        on.input={change(it => it.land_points = value)}
         readonly={@is_signed}
         required
       />
       <Field
         label={translate("Grower's minimum share (%)")}
         type="number"
-        value={edit @draft.minimum_share}
+        name="minimum_share"
+        value={@texts.minimum_share}
+        on.input={change(it => it.minimum_share = value)}
         readonly={@is_signed}
         required
       />
@@ -92,11 +117,12 @@ view ProposalScreen(id: Text) at "/partnerships/{id}/agreement/propose" in Partn
       <small aria-hidden="true">{translate("Job")}</small>
       <small aria-hidden="true">{translate("Year")}</small>
       <small aria-hidden="true">{translate("Points")}</small>
-      for index, _job in @draft.jobs {
+      for index, job in @texts.jobs {
         <JobFields
-          job={edit @draft.jobs[index]}
-          row={index + 1}
-          on.remove={_ = @draft.jobs.remove(index)}
+          job={job}
+          index={index}
+          on.type={change(it => it.type_in(job, value.0, value.1))}
+          on.remove={change(it => it.removed_ids.push(job.id))}
         />
       }
     </div>
@@ -105,8 +131,14 @@ view ProposalScreen(id: Text) at "/partnerships/{id}/agreement/propose" in Partn
         <Icon name={icons.plus}/>{translate("Add a job")}
       </button>
     </div>
-    if @draft.value() is some(terms) { <TermsFigures terms={terms}/> }
-    <drafts.Autosave name="proposal"/>
+    if @texts.figures() is some((land, minimum_share, job_points)) {
+      <TermsFigures land={land} minimum_share={minimum_share} job_points={job_points}/>
+    }
+    if @is_restored and @unsent.has_changes() {
+      <p class="muted" role="status">
+        {translate("You typed this earlier, and it hasn't been saved.")}
+      </p>
+    }
     if @has_unread_changes {
       <p class="alert warning" role="alert">
         {translate(
@@ -114,36 +146,57 @@ view ProposalScreen(id: Text) at "/partnerships/{id}/agreement/propose" in Partn
         )}
       </p>
       <div>
-        <button type="button" on.click={@last_read = @latest}>
+        <button type="button" on.click={clear_warning()}>
           {translate("I've read them again")}
         </button>
       </div>
     }
     <footer>
-      <button
-        type="button"
-        on.click={
-          form.reset()
-          router.push("/partnerships/{id}/agreement")
-        }
-      >
-        {translate("Cancel")}
-      </button>
+      <button type="button" on.click={finish()}>{translate("Cancel")}</button>
       <button class="primary" disabled={@has_unread_changes}>
         {translate("Send the proposal")}
       </button>
     </footer>
   </form>
+
+  // An earlier build kept its drafts in Stet's own way, and this shows any that's left.
+  <drafts.UnsavedDrafts/>
 }
 
-view JobFields(edit job: Draft<Job>, row: Int, on.remove) {
+view JobFields(job: JobTexts, index: Int, on.type: (JobField, Text), on.remove) {
+  row = index + 1
+
   <div>
-    <div><input aria-label={say(:title(row))} value={edit @job.title} required/></div>
+    <input type="hidden" name="jobs[{index}].id" value={job.id}/>
     <div>
-      <input aria-label={say(:year(row))} inputmode="numeric" value={edit @job.year} required/>
+      <input
+        aria-label={say(:title(row))}
+        name="jobs[{index}].title"
+        value={job.title}
+        form-value={job.title}  // The field's own text has lost any line break.
+        on.input={on.type((:title, value))}
+        required
+      />
     </div>
     <div>
-      <input aria-label={say(:points(row))} inputmode="numeric" value={edit @job.points} required/>
+      <input
+        aria-label={say(:year(row))}
+        inputmode="numeric"
+        name="jobs[{index}].year"
+        value={job.year}
+        on.input={on.type((:year, value))}
+        required
+      />
+    </div>
+    <div>
+      <input
+        aria-label={say(:points(row))}
+        inputmode="numeric"
+        name="jobs[{index}].points"
+        value={job.points}
+        on.input={on.type((:points, value))}
+        required
+      />
     </div>
     <button type="button" class="ghost icon" aria-label={say(:remove(row))} on.click={on.remove()}>
       <Icon name={icons.x}/>
