@@ -448,3 +448,29 @@ test "whatever the others do, a form keeps what was typed, and is only sent once
     expect sent[0].jobs.map(job => ("{job.title}", "{job.points}")).sorted() == expected.jobs()
   })
 }
+
+// ## Going back
+
+// Back shows a screen as it was left, until its queries have been answered.
+test "terms that Back has shown for a while can't be swapped with no warning" {
+  play(() => {
+    farm = new_farm()
+    propose(farm.bruno, farm.id, usual_terms())
+    (screen, button) =
+      each(("agreement", "I've read the new one"), ("agreement/propose", "I've read them again"))
+    is_offline = each(true, false)
+    tab = farm.ana.open_tab("/partnerships/{farm.id}/{screen}")
+    wait(5s)
+    tab.click("Jobs")
+    propose(farm.bruno, farm.id, terms_of(:low_minimum))
+    if is_offline { tab.set_network(:offline) }
+    tab.back()
+    wait(3s)
+    expect tab.texts(css("main dd"))[2] == if is_offline { "30%" } else { "3%" }
+
+    tab.set_network(:ok)
+    wait(10s)
+    expect tab.texts(css("main dd"))[2] == "3%"
+    expect tab.is_visible(button) == is_offline
+  })
+}
