@@ -41,7 +41,7 @@ A partnership has two sides, the grower and the mill, and each has one or more p
 - A disabled account is marked in the list of people, and doesn't count as the person whom a side must keep. It keeps its seat, so the other side still can't invite anyone to that side.
 - Every date is Brasília's (UTC−3), wherever the reader is.
 - A new proposal replaces the one that's waiting, whichever side made it. Terms list up to 200 jobs, and no two in one year have the same name.
-- A proposal from the other side that arrives while "Agreement" is open can't be answered until the reader says that they've read it, whatever was there before. One that was there when the screen opened can be answered at once.
+- A proposal from the other side that arrives while "Agreement" is open can't be answered until the reader says that they've read it, whatever was there before. One that was there when the screen opened can be answered at once. If Back shows older terms for over a second, as on a bad connection, the latest count as arriving after that.
 - The form for a proposal shows the latest terms, with what the writer has typed, added or removed laid over them. A job that they've typed in stays even if the terms drop it. Only the land's points and the minimum go back to the terms', once those are agreed.
 - The form warns, and can't be sent, from the moment that the terms change or are first agreed until the writer says that they've read them again. That's so even if the change is undone, or came while they were away from a half-written form.
 - A half-written proposal and its warning stay on the device, through a reload or a sign-out, until it's sent or canceled. An account's tabs share one for each partnership.

@@ -8,6 +8,7 @@ import ../../src/agreement
 import ../../src/shown { ShownEntry }
 import ../../src/terms { Job, Terms }
 import ./entry_views { EntryButtons, Signatures, StatusBadge }
+import ./last_read { last_read }
 import ./partnership_layout { PartnershipLayout }
 import ./words
 
@@ -20,10 +21,7 @@ Say is translated
 view AgreementScreen(id: Text) at "/partnerships/{id}/agreement" in PartnershipLayout {
   live current = await Server.agreement.current(id)
   live agreed = terms_in(@current.in_force)
-
-  // The screen follows changes, so a proposal can arrive under the reader's finger. This is the one
-  // that was there when it opened, or that they've since said they've read.
-  var number_read = @current.proposal?.number
+  live proposal_read = last_read(@current.proposal?.number else 0)
 
   <title>{translate("Agreement")}</title>
   <header>
@@ -56,7 +54,7 @@ view AgreementScreen(id: Text) at "/partnerships/{id}/agreement" in PartnershipL
   }
   <div class="halves">
     if @current.proposal is some(proposal) {
-      <Proposal id={id} proposal={proposal} agreed={@agreed} number_read={edit @number_read}/>
+      <Proposal id={id} proposal={proposal} agreed={@agreed} proposal_read={@proposal_read}/>
     }
     if @current.in_force is some(in_force) {
       <TermsCard heading={translate("Terms in force")} entry={in_force} class="in-force"/>
@@ -68,19 +66,20 @@ fn terms_in(entry: read ShownEntry?) -> Terms? {
   if entry is some(shown) and shown.subject is :terms(terms) { terms } else { none }
 }
 
-view Proposal(id: Text, proposal: ShownEntry, agreed: Terms?, edit number_read: Int?) {
+// The screen follows changes, so the other side's proposal could arrive under the reader's finger.
+view Proposal(id: Text, proposal: ShownEntry, agreed: Terms?, proposal_read: last_read) {
   <TermsCard
     heading={translate("Latest proposal")}
     entry={proposal}
     earlier={agreed}
     class="proposal"
   >
-    if proposal.may_answer and proposal.number != @number_read {
+    if proposal.may_answer and proposal.number != proposal_read.version {
       <p class="alert warning" role="alert">
         {translate("This is a new proposal, which arrived while you were reading.")}
       </p>
       <div>
-        <button on.click={@number_read = proposal.number}>
+        <button on.click={proposal_read.catch_up()}>
           {translate("I've read the new one")}
         </button>
       </div>

@@ -9,6 +9,7 @@ import ../../share/calendar
 import ../../src/agreement
 import ../../src/terms { Terms }
 import ./agreement_screen { TermsFigures }
+import ./last_read { last_read }
 import ./layout { Field }
 import ./partnership_layout { PartnershipLayout }
 import ./typical_terms { typical_terms }
@@ -27,17 +28,17 @@ view ProposalScreen(id: Text) at "/partnerships/{id}/agreement/propose" in Partn
   live current = await Server.agreement.current(id)
   live is_signed = @current.in_force is not none
   var this_year: Int = calendar.day_of(Clock.now()).year
-  var revision_read = @current.revision
+  live revision_read = last_read(@current.revision)
 
   // What's stored may be from an earlier visit or another tab, so it has a revision of its own.
   live stored = storage.slot<Unsent?>("proposal/{id}", none, area: :unsent)
-  live unsent = @stored.value else Unsent { revision_read: @revision_read, begun_in: @this_year }
+  live unsent = @stored.value else Unsent { revision_read: @revision_read.version, begun_in: @this_year }
   var is_restored = @unsent.has_changes()
 
   // The form takes on someone else's proposal as it arrives, and sending it signs all of that.
   live texts = @unsent.over(@current.draft else typical_terms(@unsent.begun_in), @is_signed)
   live has_unread_changes =
-    @revision_read != @current.revision or @unsent.revision_read != @current.revision
+    @revision_read.version != @current.revision or @unsent.revision_read != @current.revision
 
   // The warning outlasts this screen, even if nothing has been typed.
   task keep_warning {
@@ -58,14 +59,14 @@ view ProposalScreen(id: Text) at "/partnerships/{id}/agreement/propose" in Partn
   }
 
   fn clear_warning() {
-    @revision_read = @current.revision
+    @revision_read.catch_up()
     @stored.set(
-      if @unsent.has_changes() { Unsent { ..@unsent, revision_read: @revision_read } } else { none }
+      if @unsent.has_changes() { Unsent { ..@unsent, revision_read: @revision_read.version } } else { none }
     )
   }
 
   fn finish() {
-    @revision_read = @current.revision
+    @revision_read.catch_up()
     @stored.set(none)
     router.push("/partnerships/{id}/agreement")
   }
