@@ -5,7 +5,7 @@ import ./answers
 import ./entries
 import ./main { play }
 import ./team { Farm, brought_in, new_farm }
-import ./terms { Job }
+import ./terms { Job, JobTitle, Year }
 
 with scenarios
 
@@ -103,6 +103,29 @@ test "a job can't be listed twice" {
   })
 }
 
+fn with_job(terms: Terms, title: JobTitle, year: Year = 2027) -> Terms {
+  Terms { ..terms, jobs: terms.jobs + [Job { id: 100 + terms.jobs.size, title, year, points: 40 }] }
+}
+
+test "a job can't be listed again under a name that looks the same, or under none" {
+  play(() => {
+    Farm { id, bruno, .. } = signed_farm()
+    twice = "Two jobs in the same year have the same name."
+    for (amended, why) in [
+      (with_job(sample_terms(), "Planting\u{200b}"), twice),
+      (with_job(sample_terms(), "Plan ting"), twice),
+      (with_job(sample_terms(), "Plan\u{ad}ting"), twice),
+      (with_job(with_job(sample_terms(), "First weeding"), "First  weeding"), twice),
+      (with_job(sample_terms(), "\u{ad}"), "Name the job, in up to 80 characters."),
+    ] {
+      expect bruno.send(proposing(id, sample_terms(), amended)) fails e and e.message == why
+    }
+
+    distinct = with_job(with_job(sample_terms(), "Planting 2"), "Planting", 2028)
+    _ = bruno.send(proposing(id, sample_terms(), distinct))
+  })
+}
+
 // ## Through the page
 
 pub fn confirm_on(tab: BrowserTab, title: Str) {
@@ -162,6 +185,17 @@ test "an amendment shows each job that it adds, changes or drops" with test_tabs
     expect tab.texts(css(".in-force tbody tr > :last-child")) == ["40", "15", "5", "35"]
     tab.click("Withdraw: Proposed terms")
     expect tab.is_visible("Withdrawn by Ana on Mar 1, 2027")
+  })
+}
+
+test "a job whose whole name doesn't show is refused at its field" with test_tabs {
+  play(() => {
+    Farm { id, ana, .. } = signed_farm()
+    tab = ana.open_tab("/partnerships/{id}/agreement/propose")
+    tab.type("Job 2", each("\u{200b}", "\u{ad} \u{3164}"))
+    tab.click("Send the proposal")
+    expect tab.texts(css(".job-fields .field-error")) == ["Name the job, in up to 80 characters."]
+    expect ana.send(Server.entries.list(id)).size == 1
   })
 }
 

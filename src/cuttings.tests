@@ -107,6 +107,20 @@ test "a side can't confirm its own measurement, and the same timber isn't record
   })
 }
 
+test "spaces and characters that don't show don't tell two cuttings apart" {
+  play(() => {
+    Farm { id, ana, bruno } = signed_farm()
+    move_clock(48h)
+    bruno.send(measuring(id, "2027-03-03", 54, "Ticket 7"))
+    for note in ["ticket7", "Ticket  7", "Ticket 7\u{200b}", "\u{200b}", "\u{ad}"] {
+      expect ana.send(measuring(id, "2027-03-03", 54, note)) fails e
+        and e.message.contains("already recorded")
+    }
+
+    ana.send(measuring(id, "2027-03-03", 54, "Ticket 8"))
+  })
+}
+
 test "if both sides record the same cutting at once, it's there only once" {
   play(() => {
     Farm { id, ana, bruno } = signed_farm()
