@@ -103,7 +103,7 @@ test "a job can't be listed twice" {
   })
 }
 
-fn with_job(terms: Terms, title: JobTitle, year: Year = 2027) -> Terms {
+pub fn with_job(terms: Terms, title: JobTitle, year: Year = 2027) -> Terms {
   Terms { ..terms, jobs: terms.jobs + [Job { id: 100 + terms.jobs.size, title, year, points: 40 }] }
 }
 

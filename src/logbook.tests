@@ -39,6 +39,8 @@ table Ticket | note: Str {
   missing    | ""
   first      | "Truck 1"
   second     | "Truck 2"
+  twin       | "truck1\u{200b}"
+  unseen     | "\u{ad}"
 }
 
 type Deed = propose(Amendment) | work(JobId, DaysAgo) | cut(DaysAgo, Volume, Ticket) | recut(Ticket)

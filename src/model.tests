@@ -193,8 +193,13 @@ fn Model.has_cutting_like(self, cutting: Cutting) -> Bool {
   @live_lines().any(it => {
     :cutting(earlier) = it.subject else return false
     (earlier.cut_on, it.volume) == (cutting.cut_on, cutting.volume)
-      and (cutting.note == "" or cutting.note == earlier.note)
+      and (as_read(cutting.note) == "" or as_read(cutting.note) == as_read(earlier.note))
   })
+}
+
+// All that shows in the histories' notes is ASCII.
+fn as_read(note: Str) -> Text {
+  note.bytes.filter(byte => byte is '!'..='~').utf8_lossy().lower_ascii()
 }
 
 pub fn Model.standing_on(self, date: Date) -> Standing? {
