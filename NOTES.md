@@ -32,6 +32,7 @@ A partnership has two sides, the grower and the mill, and each has one or more p
 20. A day's confirmation never signs a cutting that its question didn't cover.
 21. Confirming by the day gives the same divisions and totals as confirming load by load.
 22. Nobody sends or confirms terms that changed while they were reading or writing them, until they say that they've read them again.
+23. A job can't be listed again in its year by changing only capitals, spaces or invisible characters.
 
 ## Other rules
 - An invitation lapses when its sender is removed. One to the other side also lapses as soon as anyone joins that side.
@@ -41,6 +42,8 @@ A partnership has two sides, the grower and the mill, and each has one or more p
 - A disabled account is marked in the list of people, and doesn't count as the person whom a side must keep. It keeps its seat, so the other side still can't invite anyone to that side.
 - Every date is Brasília's (UTC−3), wherever the reader is.
 - A new proposal replaces the one that's waiting, whichever side made it. Terms list up to 200 jobs, and no two in one year have the same name.
+- Jobs' names, and cuttings' notes, are compared without regard to capitals, spaces of any kind in any place, or characters that don't show. One with nothing else in it is blank. Accents, digits and punctuation count.
+- Two such names that are already in force, or a blank one, can stay in an amendment as long as their names and years are untouched. A proposal that was saved with them can still be confirmed.
 - A proposal from the other side that arrives while "Agreement" is open can't be answered until the reader says that they've read it, whatever was there before. One that was there when the screen opened can be answered at once. If Back shows older terms for over a second, as on a bad connection, the latest count as arriving after that.
 - The form for a proposal shows the latest terms, with what the writer has typed, added or removed laid over them. A job that they've typed in stays even if the terms drop it. Only the land's points and the minimum go back to the terms', once those are agreed.
 - The form warns, and can't be sent, from the moment that the terms change or are first agreed until the writer says that they've read them again. That's so even if the change is undone, or came while they were away from a half-written form.
@@ -54,7 +57,7 @@ A partnership has two sides, the grower and the mill, and each has one or more p
 - A statement lists as left out, and calls "claimed", all work that was waiting when its day ended, with its side, what became of it and any reason. Other work that's said to have been done by that day and didn't count is listed only while it's waiting or confirmed. A job is counted once, however many of its entries are listed.
 - If the server's clock is set back, work can't be confirmed while it would count toward a waiting or confirmed cutting whose day the logbook shows to be over.
 - Volumes are in hundredths of a cubic meter. A part by points is rounded to the nearest, with a tie going to the grower, and the minimum is rounded up. The minimum applies to each cutting.
-- A second cutting with the same date and volume needs a note that tells it from the first, by more than capitals or spaces at its ends. A corrected one counts at its new volume, and one that was disputed, withdrawn or struck out doesn't count.
+- A second cutting with the same date and volume needs a note that tells it from the first. A corrected one counts at its new volume, and one that was disputed, withdrawn or struck out doesn't count.
 - A volume or a price is typed with a comma or a point before its decimals, and with no mark between thousands.
 - An invitee gets a mail, and so do the other side's people at a dispute or a new entry, unless one from the same day is still waiting. A mail names the person and gives a link, but no figures. Each person can send 50 invitations a day.
 - One partnership sends each person at most five mails about entries and disputes in a day, and the fifth says that no more will come that day. A mail counts toward the day of its entry or dispute, even if the relay holds it up until a later one.

@@ -3,10 +3,11 @@ import calls { Edit }
 import server/backend { Tx, User }
 import ./access
 import ./logbook { Logbook }
+import ./names
 import ./shown { ShownEntry }
 import ./signing { signature }
 import ./state { State, is_lawful_by, signing_is_lawful }
-import ./terms { Terms }
+import ./terms { Job, Terms }
 
 // `proposal` is the latest one, unless that's the one in force. A new one starts from `draft`.
 // `revision` goes up each time that `draft` changes, even back, and when terms are first agreed.
@@ -68,10 +69,7 @@ export mutation propose(edit db: State, edit tx: Tx, id: Text, change: Edit<Term
   }
 
   proposed = change.over(starting_point(book)) else fail calls.invalid("Fill in the terms.")
-  if proposed.repeats_a_job() {
-    fail calls.invalid("Two jobs in the same year have the same name.")
-  }
-
+  check_names(proposed, book.agreed_jobs())
   if book.agreed_terms() == proposed { fail calls.invalid("Those terms are already in force.") }
   check_amendment(book, proposed)
 
@@ -79,6 +77,19 @@ export mutation propose(edit db: State, edit tx: Tx, id: Text, change: Edit<Term
   signing.record(edit db, edit tx, partner, :terms(proposed))
   proof signing_is_lawful(old db, db, id, (old db).next_number(id), signature(partner, tx.now))
   proposed
+}
+
+// `JobTitle` can't refuse every blank name, since one may have been saved already.
+fn check_names(proposed: Terms, in_force: [Job]) {
+  for at, job in proposed.jobs {
+    if names.is_blank(job.title) and not job.is_named_so_in(in_force) {
+      fail calls.invalid("Name the job, in up to 80 characters.", field: "jobs[{at}].title")
+    }
+  }
+
+  if proposed.repeats_a_job(in_force) {
+    fail calls.invalid("Two jobs in the same year have the same name.")
+  }
 }
 
 pub fn check_amendment(book: Logbook, proposed: Terms) {

@@ -1,13 +1,13 @@
 // Recording a measured cutting, and dividing it.
 import calls
 import time { Date }
-import unicode
 import server/backend { Now, Tx, User }
 import ../share/calendar
 import ../share/standing { CubicMeters, Division, Standing }
 import ./access
 import ./entry { Cutting, Entry }
 import ./logbook { Logbook }
+import ./names
 import ./shown { ShownEntry }
 import ./signing { signature }
 import ./state { State, is_lawful_by, signing_is_lawful, was_stalled }
@@ -214,16 +214,15 @@ export mutation record(edit db: State, edit tx: Tx, id: Text, cutting: Cutting) 
   proof signing_is_lawful(old db, db, id, (old db).next_number(id), signature(partner, tx.now))
 }
 
-// Both sides are there when timber is measured, so both may well record it. A phone adds capitals
-// and spaces by itself, so those don't tell two notes apart.
+// Both sides are there when timber is measured, so both may well record it.
 fn is_repeat(book: Logbook, cutting: Cutting) -> Bool {
+  note = names.key(cutting.note)
   for index, saved in book.entries {
     :cutting(earlier) = saved.subject else continue
     if saved.stands()
         and earlier.cut_on == cutting.cut_on
         and book.volume_of(index + 1, earlier) == cutting.volume
-        and (cutting.note.is_blank()
-          or unicode.name_key(cutting.note) == unicode.name_key(earlier.note)) {
+        and (note.is_empty() or note == names.key(earlier.note)) {
       return true
     }
   }

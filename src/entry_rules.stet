@@ -124,9 +124,10 @@ fn is_open_proposal(saved: Entry) -> Bool {
 fn lists_jobs_once(before: State, after: State) -> Bool {
   claim if is_lawful(before, after) and proposes_no_job_twice(before, after) { result }
 
-  all_signed(before, after, (_, _, saved) => {
+  all_signed(before, after, (id, _, saved) => {
     :terms(terms) = saved.subject else return true
-    saved.status is not :waiting or not terms.repeats_a_job()
+    if saved.status is not :waiting { return true }
+    not terms.repeats_a_job(before.logbook(private_rows.read_as(id)).agreed_jobs())
   })
 }
 

@@ -53,8 +53,7 @@ export mutation record(
 
   partner = access.partner(db, tx.user_id, id)
   book = partner.logbook(db)
-  jobs = book.agreed_terms()?.jobs else []
-  job = jobs.first_where(it => it.id == seen.value.id)
+  job = book.agreed_jobs().first_where(it => it.id == seen.value.id)
     else fail calls.invalid("That job isn't in the agreement.")
   seen.check_unchanged(job)
   if partner.claim_refusal(book, job.id) is some(refusal) { fail refusal }

@@ -125,13 +125,23 @@ pub spec fn State.signs_as(self, id: Str, user_id: Str, now: Moment, signed: Sig
 spec fn proposes_no_job_twice(before: State, after: State) -> Bool {
   every id: Text {
     every number: Int {
-      is_untouched(before, after, id, number) or not repeats_a_job(after.entry_at(id, number))
+      is_untouched(before, after, id, number)
+        or not repeats_a_job(before, id, after.entry_at(id, number))
     }
   }
 }
 
-spec fn repeats_a_job(saved: Entry?) -> Bool {
-  saved?.status == :waiting and saved?.subject is some(:terms(terms)) and terms.lists_a_job_twice()
+spec fn repeats_a_job(before: State, id: Str, saved: Entry?) -> Bool {
+  saved?.status == :waiting
+    and saved?.subject is some(:terms(terms))
+    and not before.may_list(id, terms)
+}
+
+pub spec fn State.may_list(self, id: Str, terms: Terms) -> Bool {
+  opaque
+  any book: Logbook {
+    @has_logbook(id, book) and not terms.lists_a_job_twice(book.agreed_jobs())
+  }
 }
 
 // Nor is this, since it can't require what rests on sums that might overflow.
@@ -203,7 +213,7 @@ pub proof fn signing_is_lawful(
   require before.signs_as(id, signed.user_id, signed.at, signed)
   require after.entry_at(id, number) is some(saved) and (saved.closed else saved.recorded) == signed
   require is_lawful_at(before, after, id, number) and settles_properly_at(before, after, id, number)
-  require keeps_awards(before, after) and not repeats_a_job(after.entry_at(id, number))
+  require keeps_awards(before, after) and not repeats_a_job(before, id, after.entry_at(id, number))
   require every key: (Text, Int) {
     is_untouched(before, after, key.0, key.1)
       or (key.0 == id and (key.1 == number or sets_aside(before, after, id, key.1, signed)))

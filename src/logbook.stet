@@ -50,6 +50,8 @@ pub fn Logbook.agreed_terms(self) -> Terms? {
   @entries.last_where(entry => entry.is_agreement())?.terms()
 }
 
+pub fn Logbook.agreed_jobs(self) -> List<Job> { @agreed_terms()?.jobs else [] }
+
 // The day that terms were first agreed.
 pub fn Logbook.agreed_on(self) -> Date? {
   claim (result is none) == every entry in @entries { not confirms_terms(entry) }

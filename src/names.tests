@@ -1,4 +1,3 @@
-import unicode
 import server/scenarios
 import ./agreement { planting, proposing, sample_terms, signed_farm, with_job }
 import ./cuttings { measuring }

@@ -18,6 +18,7 @@ import ./entry { Correction, Cutting, Entry, Settlement, Signature, Status, Subj
 import ./logbook { Logbook, on_lines, settled_by, settled_in }
 import ./partnership { DailyCount, Invitation, Partnership, Profile, Seat, count_on }
 import ./roles { Role }
+import ./terms { Terms }
 
 // A form shows the message that follows each `where`.
 pub type UserName = Text

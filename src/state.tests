@@ -1,11 +1,13 @@
 // These tests break each rule on purpose. The mutations never do, so nothing else would notice if
 // a rule were weakened or removed.
+import calls { Edit }
 import ../share/standing { CubicMeters }
-import ./agreement { felling, planting, sample_terms }
+import ./agreement { felling, planting, sample_terms, with_job }
+import ./answers
 import ./entry { Cutting, Payment, SettlementLine, Volume, Work }
 import ./partnership { Name, Profile }
 import ./partnerships { boa_vista }
-import ./terms { Job, Terms }
+import ./terms { Job, JobTitle }
 
 // Ana is the grower in the partnership "p", and Bruno and Carla are from the mill. They've agreed
 // on the terms in entry 1, and entry 2 is an amendment of Bruno's that's waiting.
@@ -362,6 +364,49 @@ test "no job is listed twice, though its name may come round in another year" {
 
   next_year = Job { ..planting, id: 9, year: 2028 }
   expect broken_by_countering(Terms { ..sample_terms(), jobs: [planting, next_year] }) == ""
+}
+
+test "two look-alikes that are in force may stay as they're named, but get no third" {
+  first = Job { ..planting, id: 8, title: "First weeding" }
+  twin = Job { ..first, id: 9, title: "First  weeding" }
+  var before = sample_state()
+  in_force = written_by("ana", :terms(Terms { ..sample_terms(), jobs: [first, twin] }))
+  put(edit before, 1, closed_by("bruno", :confirmed, in_force))
+  put(edit before, 2, closed_by("bruno", :withdrawn, amendment()))
+
+  rule = "no job is listed twice"
+  cases: List<(List<Job>, Text)> = [
+    ([first, twin, planting], ""),
+    ([Job { ..twin, points: 1 }, first], ""),
+    ([first, twin, Job { ..first, id: 10 }], rule),
+    ([first, Job { ..twin, id: 10 }], rule),
+    ([first, Job { ..twin, title: first.title }], rule),
+    ([Job { ..first, year: 2028 }, Job { ..twin, year: 2028 }], rule),
+    ([first, first], rule),
+  ]
+  for (jobs, broken) in cases {
+    expect broken_by_adding(before, :terms(Terms { ..sample_terms(), jobs })) == broken
+  }
+}
+
+test "with look-alikes and a blank name awarded by an earlier build, the terms can be amended" {
+  titles: List<JobTitle> = ["First weeding", "First  weeding", "\u{ad}"]
+  jobs = List.filled_by(3, id => Job { id, title: titles[id], year: 2027, points: 15 })
+  in_force = Terms { ..sample_terms(), jobs }
+  var db = sample_state()
+  put(edit db, 1, closed_by("bruno", :confirmed, written_by("ana", :terms(in_force))))
+  put(edit db, 2, closed_by("bruno", :withdrawn, amendment()))
+  for job in jobs {
+    put(edit db, 3 + job.id, closed_by("ana", :confirmed, written_by("bruno", work_on(job))))
+  }
+
+  amended = with_job(in_force, "Firebreaks")
+  var tx = saved_state.fake_tx("bruno", Moment.epoch())
+  _ = agreement.propose(edit db, edit tx, "p", Edit.of(some(in_force), some(amended)))
+  tx = saved_state.fake_tx("ana", Moment.epoch())
+  answers.confirm(edit db, edit tx, "p", 6)
+  book = db.logbook(private_rows.read_as("p"))
+  expect book.agreed_terms() == amended and book.standing_on(today())?.mill_work == 45
 }
 
 test "terms are agreed before any cutting" {

@@ -1,7 +1,7 @@
 // What the two sides agree on: the points for the land and for each job, and the grower's minimum.
-import unicode
 import ../share/calendar { earliest_year }
 import ../share/standing { Percent, Points }
+import ./names
 
 pub type JobTitle = Text
   where not it.is_blank() and it.char_count() <= 80, "Name the job, in up to 80 characters."
@@ -15,24 +15,46 @@ pub data Job { key id: Int, title: JobTitle, year: Year, points: Points }
 pub data Terms { land_points: Points, minimum_share: Percent, jobs: List<Job> }
   where 1 <= jobs.size <= 200, "List from 1 to 200 jobs."
 
-// A job that was listed twice could be awarded twice.
-pub fn Terms.repeats_a_job(self) -> Bool {
-  claim result == @lists_a_job_twice()
+// A job that was listed twice could be awarded twice. Names were once compared less strictly, so
+// two that are both `in_force` may stay as they are.
+pub fn Terms.repeats_a_job(self, in_force: [Job]) -> Bool {
+  claim result == @lists_a_job_twice(in_force)
 
-  ids = Set.of(@jobs.map(job => job.id))
-  names = Set.of(@jobs.map(job => (job.year, unicode.name_key(job.title))))
-  ids.size < @jobs.size or names.size < @jobs.size
+  keys = @jobs.map(job => (job.year, names.key(job.title)))
+  are_kept = @jobs.map(job => job.is_named_so_in(in_force))
+  for later, job in @jobs {
+    for earlier in 0..later {
+      if @jobs[earlier].id == job.id { return true }
+      if keys[earlier] == keys[later] and not (are_kept[earlier] and are_kept[later]) {
+        return true
+      }
+    }
+  }
+
+  false
 }
 
-pub spec fn Terms.lists_a_job_twice(self) -> Bool {
+pub fn Job.is_named_so_in(self, jobs: [Job]) -> Bool {
+  jobs.any(it => it.id == @id and it.year == @year and it.title == @title)
+}
+
+pub spec fn Terms.lists_a_job_twice(self, in_force: [Job]) -> Bool {
   opaque
   any later in 0..@jobs.size {
-    any earlier in 0..later { is_same_job(@jobs[earlier], @jobs[later]) }
+    any earlier in 0..later { is_repeat(@jobs[earlier], @jobs[later], in_force) }
   }
 }
 
-spec fn is_same_job(a: Job, b: Job) -> Bool {
-  a.id == b.id or (a.year == b.year and unicode.name_key(a.title) == unicode.name_key(b.title))
+spec fn is_repeat(a: Job, b: Job, in_force: [Job]) -> Bool {
+  a.id == b.id
+    or (a.year == b.year
+      and names.key(a.title) == names.key(b.title)
+      and not (is_kept(a, in_force) and is_kept(b, in_force)))
+}
+
+// Whether it's in force already, if only at other points.
+spec fn is_kept(job: Job, in_force: [Job]) -> Bool {
+  any agreed in in_force { Job { ..agreed, points: job.points } == job }
 }
 
 pub fn Terms.has_same_basis(self, other: Terms) -> Bool {

@@ -79,9 +79,7 @@ view Proposal(id: Text, proposal: ShownEntry, agreed: Terms?, proposal_read: las
         {translate("This is a new proposal, which arrived while you were reading.")}
       </p>
       <div>
-        <button on.click={proposal_read.catch_up()}>
-          {translate("I've read the new one")}
-        </button>
+        <button on.click={proposal_read.catch_up()}>{translate("I've read the new one")}</button>
       </div>
     } else {
       <EntryButtons key={proposal.number} id={id} entry={proposal}/>

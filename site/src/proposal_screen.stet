@@ -32,7 +32,8 @@ view ProposalScreen(id: Text) at "/partnerships/{id}/agreement/propose" in Partn
 
   // What's stored may be from an earlier visit or another tab, so it has a revision of its own.
   live stored = storage.slot<Unsent?>("proposal/{id}", none, area: :unsent)
-  live unsent = @stored.value else Unsent { revision_read: @revision_read.version, begun_in: @this_year }
+  live unsent = @stored.value
+    else Unsent { revision_read: @revision_read.version, begun_in: @this_year }
   var is_restored = @unsent.has_changes()
 
   // The form takes on someone else's proposal as it arrives, and sending it signs all of that.
@@ -61,7 +62,11 @@ view ProposalScreen(id: Text) at "/partnerships/{id}/agreement/propose" in Partn
   fn clear_warning() {
     @revision_read.catch_up()
     @stored.set(
-      if @unsent.has_changes() { Unsent { ..@unsent, revision_read: @revision_read.version } } else { none }
+      if @unsent.has_changes() {
+        Unsent { ..@unsent, revision_read: @revision_read.version }
+      } else {
+        none
+      }
     )
   }
 
