@@ -3,8 +3,8 @@ import calls { Edit }
 import test_tabs { BrowserTab, css }
 import server/scenarios { kill, move_clock, start }
 import ./agreement { planting, proposing, usual_terms }
-import ./answers
-import ./corrections { agree, correcting }
+import ./answers { confirming_day }
+import ./corrections { agree, correcting, latest }
 import ./cuttings { measuring }
 import ./jobs { award }
 import ./main { play }
@@ -76,6 +76,98 @@ test "a confirmed statement keeps the names that it was signed under, and says t
         expect names_on(tab, "/partnerships/{id}{path}", both) == names_in(outra_fazenda())
         expect not tab.is_visible(changed_line)
       }
+    }
+  })
+}
+
+// Each detail has two values, so it's often changed back.
+type Detail = name | place | hectares | grower | mill
+
+fn other_details() -> Profile {
+  Profile { ..outra_fazenda(), hectares: 7, grower: "Espólio Lima" }
+}
+
+fn with_other(profile: Profile, detail: Detail) -> Profile {
+  (one, other) = (boa_vista(), other_details())
+  match detail {
+    :name => Profile {
+      ..profile,
+      name: if profile.name == one.name { other.name } else { one.name },
+    }
+    :place => Profile {
+      ..profile,
+      place: if profile.place == one.place { other.place } else { one.place },
+    }
+    :hectares => Profile {
+      ..profile,
+      hectares: if profile.hectares == one.hectares { other.hectares } else { one.hectares },
+    }
+    :grower => Profile {
+      ..profile,
+      grower: if profile.grower == one.grower { other.grower } else { one.grower },
+    }
+    :mill => Profile {
+      ..profile,
+      mill: if profile.mill == one.mill { other.mill } else { one.mill },
+    }
+  }
+}
+
+// Bruno records a cutting, or a settlement if one is due, and Ana answers it.
+type Outcome = confirmed | confirmed_by_the_day | disputed | left_waiting
+type Details = List<Detail> where it.size <= 2
+
+data Round {
+  settles: Bool,
+  before_the_answer: Details,
+  outcome: Outcome,
+  sets_clock_back: Bool,
+  after_the_answer: Detail,
+}
+
+type Rounds = List<Round> where 3 <= it.size <= 5
+
+fn correct_details(farm: Farm, edit profile: Profile, detail: Detail) {
+  corrected = with_other(profile, detail)
+  call = Server.partnerships.describe(farm.id, Edit.of(profile, corrected))
+  profile = if detail is :grower { farm.ana.send(call) } else { farm.bruno.send(call) }
+}
+
+test "however the details change, a statement has those of its confirmation, or else today's" (
+  rounds: Rounds,
+) {
+  set_time_limit(120s)
+  play(() => {
+    farm = settled_farm()
+    Farm { id, ana, bruno } = farm
+    var today = boa_vista()
+    var signed_under: List<(Text, Profile?)> = [("cuttings/3", today), ("settlements/4", today)]
+    for at, round in rounds {
+      is_settlement =
+        round.settles and bruno.post_call(settling(farm, "2027-03-02", none)).status() == 200
+      if not is_settlement { bruno.send(measuring(id, "2027-03-02", 54, "Load {at}")) }
+      number = latest(farm)
+      for detail in round.before_the_answer { correct_details(farm, edit today, detail) }
+      match round.outcome {
+        :confirmed_by_the_day if not is_settlement =>
+          ana.send(confirming_day(id, "2027-03-02", [number]))
+        :confirmed | :confirmed_by_the_day => ana.send(Server.answers.confirm(id, number))
+        :disputed => ana.send(Server.answers.dispute(id, number, "No"))
+        :left_waiting => {}
+      }
+
+      path = if is_settlement { "settlements/{number}" } else { "cuttings/{number}" }
+      is_confirmed = round.outcome is :confirmed | :confirmed_by_the_day
+      signed_under.push((path, if is_confirmed { some(today) } else { none }))
+      if round.sets_clock_back { move_clock(-1h) }
+      correct_details(farm, edit today, round.after_the_answer)
+    }
+
+    tab = ana.open_tab("/")
+    for (path, signed) in signed_under {
+      expected = names_in(signed else today)
+      expect names_on(tab, "/partnerships/{id}/{path}", [boa_vista(), other_details()]) == expected
+      expect tab.is_visible(changed_line) == (expected != names_in(today))
     }
   })
 }
