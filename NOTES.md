@@ -33,6 +33,7 @@ A partnership has two sides, the grower and the mill, and each has one or more p
 21. Confirming by the day gives the same divisions and totals as confirming load by load.
 22. Nobody sends or confirms terms that changed while they were reading or writing them, until they say that they've read them again.
 23. A job can't be listed again in its year by changing only capitals, spaces or invisible characters.
+24. Correcting the details never changes whom or what a confirmed statement names.
 
 ## Other rules
 - An invitation lapses when its sender is removed. One to the other side also lapses as soon as anyone joins that side.
@@ -61,8 +62,9 @@ A partnership has two sides, the grower and the mill, and each has one or more p
 - A volume or a price is typed with a comma or a point before its decimals, and with no mark between thousands.
 - An invitee gets a mail, and so do the other side's people at a dispute or a new entry, unless one from the same day is still waiting. A mail names the person and gives a link, but no figures. Each person can send 50 invitations a day.
 - One partnership sends each person at most five mails about entries and disputes in a day, and the fifth says that no more will come that day. A mail counts toward the day of its entry or dispute, even if the relay holds it up until a later one.
-- Each person can add about 4 MB to partnerships and logbooks in a day, which is some 12,000 truckloads, or 250,000 lines of settlements. Past that they can still confirm and withdraw, but have to wait until tomorrow to write or dispute.
+- Each person can add about 4 MB to partnerships and logbooks in a day, which is some 12,000 truckloads, or 250,000 lines of settlements. Past that they can still confirm and withdraw, but have to wait until tomorrow to write, dispute or correct a name.
 - Either side can correct a partnership's details, but not the other side's name once that side has come. An invitee sees those details, and nothing else.
+- A confirmed cutting's or settlement's statement has the farm's name, its place and both sides' names from when it was confirmed, even after the cutting is corrected. One line says so while any of those four is different today. Other statements and screens have today's. One that was confirmed before the app kept names has those from when it began to.
 
 ### Confirming a day
 - Waiting cuttings are grouped by their date, whichever side recorded them, latest first, and a group's lines are in the order that they were recorded. Each leads to its statement, and can be answered or withdrawn alone.

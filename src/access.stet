@@ -7,7 +7,7 @@ import server/private_rows { Private, Reader }
 import ../share/side { Side }
 import ./entry { Entry, Status }
 import ./logbook { Logbook }
-import ./partnership { Invitation, Partnership, Profile, Seat }
+import ./partnership { Invitation, Names, Partnership, Profile, Seat }
 import ./state { State }
 
 // Someone who acts for one side of a partnership. Only this module can make one, and it takes one
@@ -16,6 +16,7 @@ pub check Partner {
   pub readonly partnership_id: Text,
   pub readonly user_id: Text,
   pub readonly side: Side,
+  pub readonly edition: Int,  // of the partnership's names
   reader: Reader,
 } where reader.owner == partnership_id
 
@@ -27,11 +28,14 @@ pub fn partner(db: State, user_id: Str, partnership_id: Str) -> Partner {
       and result.partnership_id == partnership_id
       and result.user_id == user_id
       and db.seats.row((partnership_id, user_id))?.side == result.side
+      and db.partnership_at(partnership_id)?.edition == result.edition
   }
 
   side = db.side_of(partnership_id, user_id)
     else fail calls.not_found("That partnership doesn't exist, or you aren't in it.")
-  Partner { partnership_id, user_id, side, reader: private_rows.read_as(partnership_id) }
+  reader = private_rows.read_as(partnership_id)
+  edition = db.edition(reader) else panic("a seat's partnership exists")
+  Partner { partnership_id, user_id, side, edition, reader }
 }
 
 pub fn partnership_ids(db: State, user_id: Str) -> List<Text> {
@@ -40,6 +44,10 @@ pub fn partnership_ids(db: State, user_id: Str) -> List<Text> {
 
 pub fn Partner.partnership(self, db: State) -> Partnership {
   @open(db.partnerships.get(@partnership_id) else panic("a seat's partnership exists"))
+}
+
+pub fn Partner.names_in(self, db: State, edition: Int) -> Names {
+  db.names_in(@reader, edition) else panic("every edition is kept")
 }
 
 // A party's name is on its statements, so once it has arrived, only it can change that.

@@ -31,8 +31,9 @@ fn bytes_added_by(before: State, after: State) -> Int {
   added = after.entries.total_change(before.entries, stored => entry_bytes(opened(stored)))
     + after.partnerships.total_change(
       before.partnerships,
-      stored => profile_bytes(opened(stored).profile),
+      stored => names_bytes(opened(stored).profile.names()),
     )
+    + after.earlier_names.total_change(before.earlier_names, stored => names_bytes(opened(stored)))
     + after.notices_sent.total_change(before.notices_sent, _ => row_bytes)
   Int(added)
 }
@@ -51,6 +52,6 @@ pub fn entry_bytes(saved: Entry) -> Int {
   }
 }
 
-pub fn profile_bytes(profile: Profile) -> Int {
-  row_bytes + profile.name.size + profile.place.size + profile.grower.size + profile.mill.size
+pub fn names_bytes(names: Names) -> Int {
+  row_bytes + names.farm.size + names.place.size + names.grower.size + names.mill.size
 }

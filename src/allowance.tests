@@ -1,4 +1,4 @@
-import calls { Seen }
+import calls { Edit, Seen }
 import server/scenarios { Reply, TestClient, move_clock }
 import ../share/standing { CubicMeters }
 import ./account { joined, joined_as }
@@ -53,6 +53,7 @@ test "someone who has just joined can't save proposals without end" {
 // Each way of saving text, with how many bytes of it one call can save.
 table Way     | bytes: Int {
   partnership | 1_280
+  details     | 948
   job         | 2_000
   cutting     | 2_000
   dispute     | 2_000
@@ -69,6 +70,17 @@ fn save_most(farm: Farm, way: Way, round: Int) -> Reply {
     :partnership => {
       profile = Profile { name, place: name, hectares: 1, grower: name, mill: name }
       bruno.post_call(Server.partnerships.start(:mill, profile))
+    }
+    :details => {
+      saved = bruno.send(Server.partnerships.one(id)).profile
+      profile = Profile {
+        ..saved,
+        name: "{long_text(76)}{round.zero_pad(4)}",
+        place: name,
+        mill: name,
+      }
+
+      bruno.post_call(Server.partnerships.describe(id, Edit.of(saved, profile)))
     }
     :job => withdrawn(
       farm,
@@ -96,7 +108,10 @@ test "nobody saves over 4 MB in a day by any means, and being stopped costs them
   play(() => {
     (farm, way) = (
       signed_farm(),
-      each(Way.partnership, Way.job, Way.cutting, Way.dispute, Way.correction, Way.settlement),
+      each(
+        Way.partnership, Way.details, Way.job, Way.cutting, Way.dispute, Way.correction,
+        Way.settlement,
+      ),
     )
     Farm { id, ana, bruno } = farm
     bruno.send(measuring(id, "2027-03-01", 999))

@@ -128,7 +128,8 @@ spec fn is_confirmed_by(
 ) -> Bool {
   saved = before.entry_at(id, number) else return false
   side = before.side_of(id, user_id) else return false
-  closed = Signature { user_id, side, at: now, day: calendar.day_of(now) }
+  edition = before.partnership_at(id)?.edition else return false
+  closed = Signature { user_id, side, at: now, day: calendar.day_of(now), edition }
   after.entry_at(id, number) == Entry { ..saved, status: :confirmed, closed, reason: "" }
 }
 

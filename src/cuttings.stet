@@ -8,7 +8,7 @@ import ./access
 import ./entry { Cutting, Entry }
 import ./logbook { Logbook }
 import ./names
-import ./shown { ShownEntry }
+import ./shown { ShownEntry, StatedNames }
 import ./signing { signature }
 import ./state { State, is_lawful_by, signing_is_lawful, was_stalled }
 
@@ -87,6 +87,7 @@ fn with_totals(
 // One cutting, with the work behind its division, and each correction that was recorded for it.
 pub data Statement {
   divided: DividedCutting,
+  stated: StatedNames,
   counted: List<ShownEntry>,
   left_out: List<ShownEntry>,
   corrections: List<ShownEntry>,
@@ -96,6 +97,8 @@ export query statement(user: User, db: State, now: Now, id: Text, number: Int) -
   claim if succeeds {
     result.divided.entry.number == number and is_as_saved(db, id, result.divided)
   }
+
+  claim if succeeds { shown.has_due_names(db, id, number, result.stated) }
 
   // By `stalled_work_stays_so`, no later change can then take it off the list.
   claim if succeeds {
@@ -108,11 +111,13 @@ export query statement(user: User, db: State, now: Now, id: Text, number: Int) -
 
   partner = access.partner(db, user.id, id)
   book = partner.logbook(db)
-  found = divided(book, shown.show(db, partner, number, partner.entry(db, number)), now)
+  recorded = partner.entry(db, number)
+  found = divided(book, shown.show(db, partner, number, recorded), now)
     else fail calls.not_found("There's no such cutting.")
   day = found.cutting.cut_on
   Statement {
     divided: found,
+    stated: shown.stated_names(db, partner, recorded),
     counted: shown.entries_where(db, partner, book, it => it.counts_on(day)),
     left_out: shown.entries_where(db, partner, book, it => is_left_out(it, day)),
     corrections: shown.entries_where(db, partner, book, it => it.corrects(number)),

@@ -54,7 +54,8 @@ pub type Subject =
 pub type Status = waiting | confirmed | disputed | withdrawn | superseded
 
 // The day is saved as well as the moment, so that a change of time zone could never move it.
-pub data Signature { user_id: Text, side: Side, at: Moment, day: Date }
+// `edition` is that of the partnership's names, so no clock has to say which were signed for.
+pub data Signature { user_id: Text, side: Side, at: Moment, day: Date, edition: Int = 0 }
 
 // `closed` says who ended its wait, and `reason` is why they disputed it.
 pub data Entry {

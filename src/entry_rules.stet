@@ -27,6 +27,7 @@ fn signs_honestly(before: State, after: State, user_id: Str, now: Moment) -> Boo
       and latest.side == before.side_of(id, user_id)
       and latest.at == now
       and latest.day == calendar.day_of(now)
+      and latest.edition == before.edition(private_rows.read_as(id))
   })
 }
 

@@ -119,6 +119,7 @@ pub spec fn State.signs_as(self, id: Str, user_id: Str, now: Moment, signed: Sig
     and is_seated(@seats.row((id, user_id)), signed.side)
     and signed.at == now
     and signed.day == calendar.day_of(now)
+    and signed.edition == @partnership_at(id)?.edition
 }
 
 // This isn't part of `is_lawful`, since `State.rules` can't require what rests on `unicode`'s code.

@@ -1,4 +1,5 @@
 // A partnership, and the people who act for its two sides.
+import json { Json }
 import time { Date }
 import ../share/side { Side }
 
@@ -9,11 +10,21 @@ pub type Name = Text
 pub type Area = Decimal(2)
 pub type Hectares = Area where 0 < it <= 1_000_000, "Enter the planted area in hectares."
 
-// One stand of trees, which a grower and a mill raise together.
-pub data Partnership { profile: Profile, started_at: Moment }
+// One stand of trees, which a grower and a mill raise together. `edition` counts the times that
+// its names have been corrected.
+pub data Partnership { profile: Profile, started_at: Moment, edition: Int = 0 }
 
 // How the partners describe their stand and themselves. None of this affects a share.
 pub data Profile { name: Name, place: Name, hectares: Hectares, grower: Name, mill: Name }
+
+// The part of a profile that's on a statement.
+pub data Names { farm: Name, place: Name, grower: Name, mill: Name }
+
+pub Names is Json
+
+pub fn Profile.names(self) -> Names {
+  Names { farm: @name, place: @place, grower: @grower, mill: @mill }
+}
 
 pub fn Profile.party(self, side: Side) -> Text {
   if side is :grower { @grower } else { @mill }

@@ -8,7 +8,7 @@ import ../share/standing { Standing }
 import ./access { Partner }
 import ./logbook { Logbook }
 import ./partnership { Partnership, Profile }
-import ./state { State, profile_bytes }
+import ./state { State, names_bytes }
 
 // `side` is the user's own. `standing` is today's, or none until terms have been agreed.
 pub data Summary {
@@ -63,7 +63,7 @@ fn count_to_answer(partner: Partner, book: Logbook) -> ToAnswer {
 // Returns the new partnership's id.
 export mutation start(edit db: State, edit tx: Tx, side: Side, profile: Profile) -> Text {
   id = tx.new_id()
-  db.count_added(tx, profile_bytes(profile))
+  db.count_added(tx, names_bytes(profile.names()))
   db.partnerships.insert(id, Private(id, Partnership { profile, started_at: tx.now }))
   db.seats.insert((id, tx.user_id), db.new_seat(id, side, tx.now))
   id
@@ -74,7 +74,13 @@ export mutation describe(edit db: State, edit tx: Tx, id: Text, change: Edit<Pro
   saved = partner.partnership(db)
   profile = change.over(saved.profile)
   partner.check_may_describe(db, saved.profile, profile)
-  db.count_added(tx, profile_bytes(profile) - profile_bytes(saved.profile))
-  db.partnerships.put(id, Private(id, Partnership { ..saved, profile }))
+  var edition = saved.edition
+  if profile.names() != saved.profile.names() {
+    db.count_added(tx, names_bytes(profile.names()))
+    db.earlier_names.insert((id, edition), Private(id, saved.profile.names()))
+    edition += 1
+  }
+
+  db.partnerships.put(id, Private(id, Partnership { ..saved, profile, edition }))
   profile
 }

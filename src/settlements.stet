@@ -8,7 +8,7 @@ import ../share/standing { CubicMeters }
 import ./access
 import ./entry { Note, Settlement, SettlementLine }
 import ./logbook { Balance, Logbook }
-import ./shown { ShownEntry }
+import ./shown { ShownEntry, StatedNames }
 import ./signing { signature }
 import ./state { State, is_lawful_by, signing_is_lawful }
 
@@ -47,10 +47,15 @@ fn listed(book: Logbook, entry: ShownEntry) -> ListedSettlement {
 // A line, with its cutting's number, date and note.
 pub data ShownLine { key cutting: Int, cut_on: Date, note: Text, volume: CubicMeters }
 
-pub data SettlementStatement { listed: ListedSettlement, lines: List<ShownLine> }
+pub data SettlementStatement {
+  listed: ListedSettlement,
+  stated: StatedNames,
+  lines: List<ShownLine>,
+}
 
 export query statement(user: User, db: State, id: Text, number: Int) -> SettlementStatement {
   claim if succeeds { is_as_saved(db, id, number, result) }
+  claim if succeeds { shown.has_due_names(db, id, number, result.stated) }
 
   partner = access.partner(db, user.id, id)
   saved = partner.entry(db, number)
@@ -58,6 +63,7 @@ export query statement(user: User, db: State, id: Text, number: Int) -> Settleme
   book = partner.logbook(db)
   SettlementStatement {
     listed: listed(book, shown.show(db, partner, number, saved)),
+    stated: shown.stated_names(db, partner, saved),
     lines: settlement.lines.map(line => show_line(book, line)),
   }
 }

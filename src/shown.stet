@@ -5,6 +5,7 @@ import ./access { Partner }
 import ./account
 import ./entry { Entry, Settlement, Signature, Status, Subject }
 import ./logbook { Logbook }
+import ./partnership { Names }
 import ./state { State }
 
 pub data Signer { user_id: Text, name: Text, side: Side, day: Date }
@@ -50,6 +51,28 @@ pub fn show(db: State, partner: Partner, number: Int, saved: Entry) -> ShownEntr
     may_answer: partner.entry_refusal(saved, :answer) is none,
     may_withdraw: partner.entry_refusal(saved, :withdraw) is none,
   }
+}
+
+// `have_changed` says whether today's are different.
+pub data StatedNames { names: Names, have_changed: Bool }
+
+// For an entry's statement. Once it's confirmed, they stay as they were then.
+pub fn stated_names(db: State, partner: Partner, saved: Entry) -> StatedNames {
+  today = partner.names_in(db, partner.edition)
+  names = if saved.status is :confirmed and saved.closed is some(answer) {
+    partner.names_in(db, answer.edition)
+  } else {
+    today
+  }
+
+  StatedNames { names, have_changed: names != today }
+}
+
+pub spec fn has_due_names(db: State, id: Str, number: Int, stated: StatedNames) -> Bool {
+  saved = db.entry_at(id, number) else return false
+  today = db.partnership_at(id) else return false
+  db.names_due(id, saved) == stated.names
+    and stated.have_changed == (stated.names != today.profile.names())
 }
 
 // A logbook can hold millions of lines, so only a settlement's own statement is sent them.

@@ -101,5 +101,11 @@ pub fn supersede(edit db: State, tx: Tx, partner: Partner, is_replaced: pure fn(
 }
 
 pub fn signature(partner: Partner, at: Moment) -> Signature {
-  Signature { user_id: partner.user_id, side: partner.side, at, day: calendar.day_of(at) }
+  Signature {
+    user_id: partner.user_id,
+    side: partner.side,
+    at,
+    day: calendar.day_of(at),
+    edition: partner.edition,
+  }
 }

@@ -1,6 +1,7 @@
 // What the server saves, and the rules that it follows. Rows are held in memory, and each change is
 // synced to a log on disk before the reply is sent.
 part allowance
+part editions
 part entry_rules
 part finality
 part lawful
@@ -16,7 +17,7 @@ import ../share/calendar
 import ../share/side { Side }
 import ./entry { Correction, Cutting, Entry, Settlement, Signature, Status, Subject }
 import ./logbook { Logbook, on_lines, settled_by, settled_in }
-import ./partnership { DailyCount, Invitation, Partnership, Profile, Seat, count_on }
+import ./partnership { DailyCount, Invitation, Names, Partnership, Profile, Seat, count_on }
 import ./roles { Role }
 import ./terms { Terms }
 
@@ -30,6 +31,9 @@ pub type State {
 
   // By id, which is also the owner of each of the partnership's private rows.
   pub partnerships: store.Table<Text, Private<Partnership>> = store.Table(),
+
+  // By partnership and edition. The latest edition is in the partnership's profile.
+  pub earlier_names: store.Table<(Text, Int), Private<Names>> = store.Table(),
 
   // By partnership and user id.
   pub seats: store.Table<(Text, Text), Seat, store.InMemory, SeatIndexes> = store.Table(),
@@ -241,6 +245,7 @@ pub State is saved_state.Stored {
     State {
       names,
       partnerships: _,
+      earlier_names: _,
       seats: _,
       invitations: _,
       invitations_sent: _,
@@ -304,6 +309,10 @@ pub State is saved_state.Stored {
       describes_own(before, after, user_id, address),
     )
     proved require kept_profiles
+
+    kept_editions =
+      tx.keeps_rule("the names that were signed for never change", keeps_editions(before, after))
+    proved require kept_editions
 
     kept_history = tx.keeps_rule("the logbook is never rewritten", keeps_history(before, after))
     proved require kept_history

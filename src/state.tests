@@ -109,11 +109,43 @@ test "nobody changes sides, or loses the seat that remembers theirs" {
   expect broken_by("bruno", db => db.seats.remove(("p", "carla"))) == rule
 }
 
+fn rename(edit db: State, name: Name) {
+  saved = opened(db.partnerships.get("p") else panic("it's in the sample"))
+  db.earlier_names.put(("p", saved.edition), Private("p", saved.profile.names()))
+  profile = Profile { ..saved.profile, name }
+  db.partnerships.put("p", Private("p", Partnership {
+    ..saved,
+    profile,
+    edition: saved.edition + 1,
+  }))
+}
+
+test "the names that were signed for never change" {
+  var before = sample_state()
+  rename(edit before, "Second")
+  expect broken_from(before, "ana", 0, db => rename(edit db, "Third")) == ""
+
+  rule = "the names that were signed for never change"
+  forged = Private("p", boa_vista().names())
+  expect broken_by("ana", db => db.partnerships.put("p", partnership_named("Second"))) == rule
+  expect broken_from(before, "ana", 0, db => db.earlier_names.put(("p", 0), forged)) == rule
+  expect broken_from(before, "ana", 0, db => db.earlier_names.remove(("p", 0))) == rule
+  expect broken_from(
+    before,
+    "ana",
+    0,
+    db => db.partnerships.put("p", partnership_named("Boa Vista")),
+  ) == rule
+  expect broken_from(before, "ana", 0, db => {
+    rename(edit db, "Third")
+    db.earlier_names.put(("p", 1), forged)
+  }) == rule
+}
+
 test "only its own people change a partnership" {
-  renamed = partnership_named("Mine now")
-  expect broken_by("ana", db => db.partnerships.put("p", renamed)) == ""
+  expect broken_by("ana", db => rename(edit db, "Mine now")) == ""
   rule = "only its own people change a partnership"
-  expect broken_by("zeca", db => db.partnerships.put("p", renamed)) == rule
+  expect broken_by("zeca", db => rename(edit db, "Mine now")) == rule
   expect broken_by("ana", db => db.partnerships.remove("p")) == rule
 
   var before = sample_state()
@@ -247,6 +279,7 @@ test "people sign in their own name, for their own side, on the day" {
     Signature { ..own, at: own.at + 1ms },
     Signature { ..own, day: own.day.with_day(1) },
     Signature { ..own, day: tomorrow() },
+    Signature { ..own, edition: 1 },
   )
   expect broken_by("bruno", db => put(edit db, 3, Entry { ..amendment(), recorded: forged }))
     == rule

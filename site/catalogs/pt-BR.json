@@ -501,5 +501,6 @@
   "text: Your changes couldn't be saved on this device.": "Não foi possível salvar suas alterações neste aparelho.",
   "text: Something that you sent earlier may not have been saved.": "Algo que você enviou antes pode não ter sido salvo.",
   "text: Something that you sent earlier wasn't saved.": "Algo que você enviou antes não foi salvo.",
-  "text: See it": "Ver"
+  "text: See it": "Ver",
+  "text: The partnership's details have changed since this was confirmed.": "Os dados da parceria mudaram depois desta confirmação."
 }

@@ -2,27 +2,46 @@
 import icons { Icon }
 import messages { translate }
 import router
+import ../../share/side { Side }
 import ../../src/account
 import ../../src/partnerships { Summary }
+import ../../src/shown { StatedNames }
 import ./layout { Frame, Layout }
 import ./words
 
-pub view PartnershipLayout(id: Text, children: view()) at "/partnerships/{id}" in Layout {
+// A statement goes straight in this, since it may name the farm differently from today.
+pub view PartnershipFrame(id: Text, children: view()) at "/partnerships/{id}" in Layout {
   live name = await Server.account.my_name()
   live summary = await Server.partnerships.one(id)
-  live role = match @summary.side {
+
+  <Frame user_name={@name}>
+    view menu() { <Sections summary={@summary}/> }
+    children()
+  </Frame>
+}
+
+pub view PartnershipLayout(id: Text, children: view()) at "/partnerships/{id}" in PartnershipFrame {
+  live summary = await Server.partnerships.one(id)
+
+  <Eyebrow farm={@summary.profile.name} side={@summary.side}/>
+  children()
+}
+
+pub view Eyebrow(farm: Str, side: Side) {
+  live role = match side {
     :grower => translate("You act for the grower")
     :mill => translate("You act for the mill")
   }
 
-  <Frame user_name={@name}>
-    view menu() { <Sections summary={@summary}/> }
-    <p class="eyebrow">
-      <strong>{@summary.profile.name}</strong>
-      <span class="side-tag {@summary.side.name}">{@role}</span>
+  <p class="eyebrow"><strong>{farm}</strong><span class="side-tag {side.name}">{@role}</span></p>
+}
+
+pub view ChangedDetails(stated: StatedNames) {
+  if stated.have_changed {
+    <p class="alert">
+      {translate("The partnership's details have changed since this was confirmed.")}
     </p>
-    children()
-  </Frame>
+  }
 }
 
 view Sections(summary: Summary) {

@@ -13,7 +13,9 @@ import ../../src/partnerships
 import ../../src/settlements { ListedSettlement }
 import ../../src/team
 import ./entry_views { StatusBadge }
-import ./partnership_layout { NoAgreement, PartnershipLayout }
+import ./partnership_layout {
+  ChangedDetails, Eyebrow, NoAgreement, PartnershipFrame, PartnershipLayout,
+}
 import ./settlement_dialog { SettlementDialog }
 import ./settlement_views { LineTable, SettlementSummary }
 import ./words
@@ -138,23 +140,25 @@ view SettlementTable(id: Text, rows: List<SettlementRow>) {
 view SettlementStatementScreen(
   id: Text,
   number: Int,
-) at "/partnerships/{id}/settlements/{number}" in PartnershipLayout {
+) at "/partnerships/{id}/settlements/{number}" in PartnershipFrame {
   live summary = await Server.partnerships.one(id)
   live statement = await Server.settlements.statement(id, number)
   live addresses = await Server.team.addresses(id)
   live title = words.entry_title(@statement.listed.entry.subject)
-  live profile = @summary.profile
+  live names = @statement.stated.names
 
   <title>{@title}</title>
+  <Eyebrow farm={@names.farm} side={@summary.side}/>
   <header>
     <hgroup>
       <h1>{@title}</h1>
-      <p>"{words.entry_number(number)} · {@profile.grower} · {@profile.mill} · {@profile.place}"</p>
+      <p>"{words.entry_number(number)} · {@names.grower} · {@names.mill} · {@names.place}"</p>
     </hgroup>
     <button class="no-print" on.click={window.print()}>
       <Icon name={icons.printer}/>{translate("Print")}
     </button>
   </header>
+  <ChangedDetails stated={@statement.stated}/>
   <div class="card stack settlement">
     <div class="row"><StatusBadge status={@statement.listed.entry.status}/></div>
     <SettlementSummary id={id} listed={@statement.listed} addresses={@addresses}/>

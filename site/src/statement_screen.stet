@@ -11,7 +11,7 @@ import ../../src/team
 import ./correction_views { CorrectionCard, CorrectionDialog }
 import ./division_views { DivisionCautions, DivisionFigures, Marks }
 import ./entry_views { Address, EntryButtons, Signatures, StatusBadge }
-import ./partnership_layout { PartnershipLayout }
+import ./partnership_layout { ChangedDetails, Eyebrow, PartnershipFrame }
 import ./words
 
 table Say                                      | text: Literal? {
@@ -24,11 +24,12 @@ Say is translated
 view StatementScreen(
   id: Text,
   number: Int,
-) at "/partnerships/{id}/cuttings/{number}" in PartnershipLayout {
+) at "/partnerships/{id}/cuttings/{number}" in PartnershipFrame {
   live summary = await Server.partnerships.one(id)
   live statement = await Server.cuttings.statement(id, number)
   live addresses = await Server.team.addresses(id)
   live divided = @statement.divided
+  live names = @statement.stated.names
   live is_struck_out = @divided.volume == 0
   live title =
     words.cutting_title(if @is_struck_out { @divided.cutting.volume } else { @divided.volume })
@@ -38,11 +39,12 @@ view StatementScreen(
   var is_correcting = false
 
   <title>{@title}</title>
+  <Eyebrow farm={@names.farm} side={@summary.side}/>
   <header>
     <hgroup>
       <h1>{@title}</h1>
       <p>
-        "{words.entry_number(number)} · {locale.date(@divided.cutting.cut_on, :long)} · {@summary.profile.place}"
+        "{words.entry_number(number)} · {locale.date(@divided.cutting.cut_on, :long)} · {@names.place}"
       </p>
     </hgroup>
     <div class="row no-print">
@@ -54,6 +56,7 @@ view StatementScreen(
       <button on.click={window.print()}><Icon name={icons.printer}/>{translate("Print")}</button>
     </div>
   </header>
+  <ChangedDetails stated={@statement.stated}/>
   <div class="card stack">
     <div class="row">
       <StatusBadge status={@divided.entry.status}/>
@@ -89,18 +92,8 @@ view StatementScreen(
       <p>{say(:basis(held.grower_points(), held.total_points(), held.minimum_share))}</p>
     </hgroup>
     <div class="halves">
-      <SideWork
-        side={:grower}
-        party={@summary.profile.grower}
-        statement={@statement}
-        addresses={@addresses}
-      />
-      <SideWork
-        side={:mill}
-        party={@summary.profile.mill}
-        statement={@statement}
-        addresses={@addresses}
-      />
+      <SideWork side={:grower} party={@names.grower} statement={@statement} addresses={@addresses}/>
+      <SideWork side={:mill} party={@names.mill} statement={@statement} addresses={@addresses}/>
     </div>
   </section>
   if not @statement.left_out.is_empty() {
