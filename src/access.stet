@@ -43,6 +43,8 @@ pub fn partnership_ids(db: State, user_id: Str) -> List<Text> {
 }
 
 pub fn Partner.partnership(self, db: State) -> Partnership {
+  claim db.partnership_at(@partnership_id) == result
+
   @open(db.partnerships.get(@partnership_id) else panic("a seat's partnership exists"))
 }
 

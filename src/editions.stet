@@ -41,19 +41,35 @@ pub spec fn State.names_due(self, id: Str, saved: Entry) -> Names? {
 }
 
 fn keeps_editions(before: State, after: State) -> Bool {
-  keeps_latest = after.partnerships.all_changes(before.partnerships, (id, old_row, _) => {
-    reader = private_rows.read_as(id)
-    stored = old_row else return true
-    previous = stored.read(reader) else return true
-    after.names_in(reader, previous.edition) == previous.profile.names()
+  claim if keeps_names(before, after) { result }
+
+  keeps_latest = after.partnerships.all_changes(before.partnerships, (id, _, _) => {
+    latest = before.edition(private_rows.read_as(id)) else return true
+    keeps_edition(before, after, id, latest)
   })
 
-  keeps_latest and after.earlier_names.all_old_rows(before.earlier_names, _ => false)
+  keeps_latest and after.earlier_names.all_changes(before.earlier_names, ((id, edition), _, _) => {
+    keeps_edition(before, after, id, edition)
+  })
 }
 
-// `State.rules` has the `require` proved of every change.
+fn keeps_edition(before: State, after: State, id: Str, edition: Int) -> Bool {
+  reader = private_rows.read_as(id)
+  names = before.names_in(reader, edition) else return true
+  after.names_in(reader, edition) == names
+}
+
+pub spec fn keeps_names(before: State, after: State) -> Bool {
+  every id: Text {
+    every edition: Int {
+      if before.names_at(id, edition) is some(names) { after.names_at(id, edition) == names }
+    }
+  }
+}
+
+// The end of `State.rules` has the `require` proved of every change.
 pub proof fn statements_keep_their_names(before: State, after: State, id: Str, number: Int) {
-  require is_lawful(before, after) and keeps_editions(before, after)
+  require is_lawful(before, after) and keeps_names(before, after)
   claim if before.entry_at(id, number) is some(saved)
       and saved.status is :confirmed
       and before.names_due(id, saved) is some(names) {

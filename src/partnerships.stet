@@ -8,7 +8,7 @@ import ../share/standing { Standing }
 import ./access { Partner }
 import ./logbook { Logbook }
 import ./partnership { Partnership, Profile }
-import ./state { State, names_bytes }
+import ./state { State, keeps_names, names_bytes }
 
 // `side` is the user's own. `standing` is today's, or none until terms have been agreed.
 pub data Summary {
@@ -70,6 +70,8 @@ export mutation start(edit db: State, edit tx: Tx, side: Side, profile: Profile)
 }
 
 export mutation describe(edit db: State, edit tx: Tx, id: Text, change: Edit<Profile>) -> Profile {
+  claim if succeeds { keeps_names(old db, db) }
+
   partner = access.partner(db, tx.user_id, id)
   saved = partner.partnership(db)
   profile = change.over(saved.profile)
@@ -82,5 +84,22 @@ export mutation describe(edit db: State, edit tx: Tx, id: Text, change: Edit<Pro
   }
 
   db.partnerships.put(id, Private(id, Partnership { ..saved, profile, edition }))
+  prove (old db).partnership_at(id) == saved
+  prove db.partnership_at(id) == Partnership { ..saved, profile, edition }
+  prove db.names_at(id, saved.edition) == saved.profile.names()
+  prove every earlier: Int {
+    if earlier < saved.edition { db.names_at(id, earlier) == (old db).names_at(id, earlier) }
+  }
+
+  prove every other: Text {
+    other == id or identical(db.partnership_at(other), (old db).partnership_at(other))
+  }
+
+  prove every other: Text {
+    every at: Int {
+      other == id or db.names_at(other, at) == (old db).names_at(other, at)
+    }
+  }
+
   profile
 }

@@ -365,9 +365,11 @@ pub State is saved_state.Stored {
       tx.keeps_rule("one settlement waits, for just what's due", lists_what_is_due(before, after))
     proved require kept_lines
 
-    // `divisions_are_final` rests on this. Only the tests that break rules on purpose skip it.
+    // `divisions_are_final` and `statements_keep_their_names` rest on these. Only the tests that
+    // break rules on purpose skip them.
     if not tx.skips_proof {
       proved require is_lawful(before, after) and is_signed_by(before, after, user_id, now)
+      proved require keeps_names(before, after)
     }
   }
 }
