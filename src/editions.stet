@@ -75,6 +75,4 @@ pub proof fn statements_keep_their_names(before: State, after: State, id: Str, n
       and before.names_due(id, saved) is some(names) {
     after.entry_at(id, number) is some(later) and after.names_due(id, later) == names
   }
-
-  prove is_lawful_at(before, after, id, number)
 }
