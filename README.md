@@ -15,6 +15,7 @@ To try it, create an account with the code that's printed, start a partnership, 
 - **There's no arbiter.** If both sides claim a job, it earns nothing until one confirms the other's claim, or both claims are ended and they amend the agreement to split it in two.
 - **A job that nobody has done earns nothing.** Shares go by the points earned so far, so the grower starts with the whole crop, by the land's points.
 - **Only a cutting can be corrected.** Confirmed jobs, terms and settlements can't be, even if both sides want to, so a settlement that's confirmed at a wrong price stays. The page asks before each confirmation, and says what's being signed.
+- **Names are compared by their characters, and not by how they look.** Capitals, spaces and characters that don't show make no difference to a job's name or a cutting's note. But a look-alike letter from another alphabet, such as a Cyrillic "а", a full-width letter, or text that's made to run backward, still makes another name. So check each job that an amendment marks "New".
 - **The app moves no money.** A confirmed settlement is the two sides' word that it was paid or handed over.
 - **Give each side two people.** Once both sides have come, a side's last person can't leave, and a disabled account doesn't count as another. If they're lost or disabled, nobody can let someone in for that side, not even an admin.
 - **Each side can write 2,000 entries,** of which 100 can be proposals. Corrections and settlements count, and so does whatever was disputed or withdrawn. With an entry for each truckload of 54 m³, that's about 100,000 m³. Once both sides have used theirs up, nothing more can be corrected or settled.
@@ -24,11 +25,11 @@ The proofs are about what the server saves and replies. Nothing on the page is p
 
 These hold for every change that's saved, including by code that's added later. `State.rules` in src/state.stet also checks them on every save.
 - An entry is confirmed or disputed only from another account, on the other side. Only the side that recorded a job, a cutting, a correction or a settlement can take it back.
-- A job's points are awarded only once, and no proposal lists a job twice.
+- A job's points are awarded only once, and no new proposal lists a job twice: under one id, or under the same name in one year. The exception is two names that are both in force already, and left as they are. Which spellings count as the same name is only tested.
 - Confirmed work is for a job in the terms that are in force, at its agreed points. An amendment can't change a job that's claimed or awarded, the land's points or the minimum.
 - The terms in force are the latest proposal that was confirmed, and only one proposal waits at a time.
 - No entry is edited or removed, so a settlement's lines and amount never change, and an answer is final.
-- Each entry and each answer is signed with the caller's own account and side, and dated by the server's clock, in Brasília.
+- Each entry and each answer is signed with the caller's own account and side, and dated by the server's clock, in Brasília. It says which edition of the farm's name, its place and the sides' names was then the latest, and no edition ever changes.
 - No job or cutting is dated after the day that it's recorded, and no cutting is dated before terms were agreed.
 - A correction is recorded only for a confirmed cutting that isn't struck out and has no other waiting, and it changes the volume.
 - Only one settlement waits at a time. Its last day is before the day that it's recorded, and it has at least one line.
@@ -50,6 +51,11 @@ These hold for each division in the list of cuttings, and on a statement:
 - More points never give a side less timber.
 - Each side's total is the sum of its parts of the confirmed cuttings that are listed.
 
+These hold for the names on a cutting's or a settlement's statement (src/editions.stet):
+- A confirmed one has those that it was confirmed under, whatever is saved later, and any other has today's.
+- It's marked as changed just when they differ from today's.
+- Those are about what the server sends. That each name is taken from the right detail, and that the page shows these and not today's, is only tested.
+
 These hold for what's owed (src/settled.stet and src/settlements.stet):
 - A confirmed cutting's volume changes only when a correction of it is confirmed, with a signature from each side.
 - What's outstanding changes only when some entry is confirmed, with a signature from each side.
@@ -67,11 +73,11 @@ These hold for anyone outside a partnership, including an admin, an invitee and 
 - The app's code opens a partnership's details and logbook only for its own people, with two exceptions. An invitee is shown its details, and `State.rules` reads them to check each save.
 
 ### Where the proofs stop
-- **They show who signed, and not what that person had seen.** The page's warnings that terms have changed are only tested, and REVIEWS.md has a case that they miss. If you come back to a half-written proposal, read all of it again before you send it.
+- **They show who signed, and not what that person had seen.** The page's warnings that terms have changed are only tested. If a change is made and undone before the page has heard of it, a proposal that's sent in that moment goes through, with just the terms that were on the screen.
 - **"Once" and "twice" are about entries, and not about the real work or timber.** A job that's listed under two names can earn twice. A load that's recorded again, with a slightly different note or volume, is divided and settled again if it's confirmed.
-- They trust Stet's store, its sign-in and `unicode.name_key`, and that the server's clock is right, apart from the cases above.
+- They trust Stet's store, its sign-in and its `unicode` library, and that the server's clock is right, apart from the cases above.
 - They're about changes, so rows from a backup or from another build aren't tested again at a start.
-- They say nothing of a call that panics, which saves nothing. Two things are checked on every call in that way: a logbook's entries have no gaps in their numbers, and there's at most one entry to supersede.
+- They say nothing of a call that panics, which saves nothing. Three things are checked on every call in that way: a logbook's entries have no gaps in their numbers, there's at most one entry to supersede, and a statement's edition of the names is there.
 - They don't cover how long a reply takes.
 
 ## What's only checked at run time
@@ -81,7 +87,8 @@ These hold for anyone outside a partnership, including an admin, an invitee and 
 ## What's only tested
 - That what should be allowed works, and that a refusal says why. Generated histories of proposals, jobs, cuttings, corrections, settlements and answers, singly and by the day, with two people on each side, are compared with the plain model in src/model.tests.
 - That the lists have each entry once, the history of shares has the right days and awards, and a statement lists just the right work and counts each job once.
-- That a cutting isn't recorded again with the same date, volume and note.
+- That a cutting isn't recorded again with the same date, volume and note, and that a job's name isn't blank. Notes and names are tried in generated spellings, in src/names.tests.
+- That terms which change under a reader or a writer have to be read again, and that a half-written proposal stays as it was left. Generated histories in src/rereading.tests leave, reload and keep open the form.
 - That a settlement is refused if its lines have changed since they were shown, and can't be confirmed after a correction that leaves the grower's part as it was.
 - The grower's total, the settled volume and the net reais beside what's outstanding, the marks in the list of cuttings, and the download.
 - The groups of waiting cuttings, with their totals, cautions and question, up to 207 loads on the page and 1,900 on the server. That their lines fit a phone, and that dialogs are centered.
@@ -89,7 +96,7 @@ These hold for anyone outside a partnership, including an admin, an invitee and 
 - That an invitation goes by the caller's own address, that an invitee sees only the details, and that one partnership's people and invitations don't show in another's replies.
 - That each signature is shown with its signer's address, and that no other reply tells an outsider which addresses are in a partnership.
 - That each check in `State.rules` refuses a change that breaks it.
-- Accounts and their roles, mail and its daily limit, the page's figures, lists and drawings, and its warnings when terms change as they're being read.
+- Accounts and their roles, mail and its daily limit, the page's figures, lists and drawings.
 - Races, stale screens, lost replies, crashes, and a logbook that's filled to its limits. That one has no saved settlement, since its script can't move the clock, so the largest in the tests has 208 lines. Only some orders of each race and some of the possible faults are tried.
 
 No native speaker has read the Portuguese.
@@ -97,7 +104,7 @@ No native speaker has read the Portuguese.
 ## Finding your way
 Start at share/standing.stet and share/money.stet for the arithmetic, src/entry.stet and src/logbook.stet for the data, src/timber.stet for corrected volumes and what's owed, src/access.stet for who may do what, and src/lawful.stet for all that a change may do to a logbook. The screens are in site/src/. After changing their words, run `stet build`, which lists what's missing from site/catalogs/pt-BR.json. After changing a saved type, run `stet accept`.
 
-The page uses Stet's look, data tables, dialogs, toasts, avatars and icons. It leaves out widgets/tabs, since each section has an address of its own, and the data table's grid, since a proposal's rows are one form that's sent as a whole. Each day of waiting cuttings is a data table of its own, and not a group in one, since it has a button and cautions above its lines. On a phone those lines are restyled, since the table's cards are too tall for a day of truckloads. A day's question is a dialog of its own, since `dialog.confirm` shows only text. Stet has no part for charts, so that's drawn here.
+The page uses Stet's look, data tables, dialogs, toasts, avatars and icons. It leaves out widgets/tabs, since each section has an address of its own, and the data table's grid, since a proposal's rows are one form that's sent as a whole. Each day of waiting cuttings is a data table of its own, and not a group in one, since it has a button and cautions above its lines. On a phone those lines are restyled, since the table's cards are too tall for a day of truckloads. A day's question is a dialog of its own, since `dialog.confirm` shows only text. The form for a proposal doesn't use `Draft` or `drafts.Autosave`, since those forget an edit once the terms come to match it, so site/src/unsent_proposal.stet keeps what's typed. Stet has no part for charts, so that's drawn here.
 
 The app needs no admin. If you add some, they can invite and disable accounts, and demote or disable each other.
 

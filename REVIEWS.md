@@ -1,4 +1,5 @@
 # Reviews
+The three bugs below have been fixed, and so have the second review's items 3 and 5 for the owner.
 
 ## 8 January 2027, of ee5e131
 I found one bug. I found no wrong division, total or amount, and nothing wrong with a day's confirmation.

@@ -141,7 +141,7 @@ spec fn repeats_a_job(before: State, id: Str, saved: Entry?) -> Bool {
 pub spec fn State.may_list(self, id: Str, terms: Terms) -> Bool {
   opaque
   any book: Logbook {
-    @has_logbook(id, book) and not terms.lists_a_job_twice(book.agreed_jobs())
+    @has_logbook(id, book) and not terms.lists_a_job_twice(book.agreed_terms()?.jobs else [])
   }
 }
 
