@@ -75,6 +75,10 @@ export mutation propose(edit db: State, edit tx: Tx, id: Text, change: Edit<Term
 
   signing.supersede(edit db, tx, partner, it => it.subject is :terms(_))
   signing.record(edit db, edit tx, partner, :terms(proposed))
+
+  // The new proposal may be written because none is left waiting.
+  prove state.ends_proposals(old db, db, id)
+  prove state.is_lawful_at(old db, db, id, (old db).next_number(id))
   proof signing_is_lawful(old db, db, id, (old db).next_number(id), signature(partner, tx.now))
   proposed
 }
