@@ -2,17 +2,17 @@ import calls { Seen }
 import server/access_test { Customer }
 import server/scenarios { Reply, TestClient, anonymous, move_clock }
 import server/two_worlds
-import ./account { joined, joined_as, signed_in }
-import ./agreement { proposing, sample_terms, signed_farm, weeding }
-import ./answers { confirming_day }
-import ./corrections { correcting }
-import ./cuttings { measuring }
-import ./jobs { claiming, day }
+import ./answers
+import ./cuttings
+import ./helpers/farms { Farm, brought_in, own_id, settling, signed_farm }
+import ./helpers/requests { as_seen, claiming, confirming_day, correcting, measuring, proposing }
+import ./helpers/samples { boa_vista, day, sample_terms, weeding }
+import ./helpers/users { email_of, invited, joined, joined_as, signed_in }
 import ./main { play }
-import ./partnerships { boa_vista }
-import ./people { invited }
-import ./settlements { as_seen, settling }
-import ./team { Farm, brought_in, email_of, own_id }
+import ./partnerships
+import ./people
+import ./settlements
+import ./team
 import ./terms { Job, Terms }
 
 // This fails if a user can see or change what's another's, or use what's only for staff. It finds

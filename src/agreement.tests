@@ -3,37 +3,14 @@ import test_tabs { BrowserTab, css, role }
 import server/scenarios { becomes_true, wait }
 import ./answers
 import ./entries
+import ./helpers/farms { Farm, brought_in, new_farm, signed_farm }
+import ./helpers/requests { proposing }
+import ./helpers/samples { felling, sample_terms, weeding, with_job }
+import ./helpers/screens { confirm_on }
 import ./main { play }
-import ./team { Farm, brought_in, new_farm }
 import ./terms { Job, JobTitle, Year }
 
 with scenarios
-
-pub const planting = Job { id: 1, title: "Planting", year: 2027, points: 40 }
-pub const weeding = Job { id: 2, title: "Weeding", year: 2027, points: 15 }
-pub const firebreaks = Job { id: 3, title: "Firebreaks", year: 2028, points: 5 }
-pub const felling = Job { id: 4, title: "Felling", year: 2033, points: 35 }
-
-pub fn sample_terms() -> Terms {
-  Terms { land_points: 20, minimum_share: 30, jobs: [planting, weeding, firebreaks, felling] }
-}
-
-// These have three jobs, which are all for 2027.
-pub fn usual_terms() -> Terms {
-  Terms { ..sample_terms(), jobs: [planting, weeding, Job { ..felling, year: 2027 }] }
-}
-
-// A farm whose entry 1 is the sample terms, which both sides have agreed to.
-pub fn signed_farm() -> Farm {
-  farm = new_farm()
-  _ = farm.ana.send(proposing(farm.id, none, sample_terms()))
-  farm.bruno.send(Server.answers.confirm(farm.id, 1))
-  farm
-}
-
-pub fn proposing(id: Str, began_from: Terms?, proposed: Terms) -> calls.ExportCall<Terms?> {
-  Server.agreement.propose(id, Edit.of(began_from, some(proposed)))
-}
 
 test "terms come into force only when the other side confirms them" {
   play(() => {
@@ -103,10 +80,6 @@ test "a job can't be listed twice" {
   })
 }
 
-pub fn with_job(terms: Terms, title: JobTitle, year: Year = 2027) -> Terms {
-  Terms { ..terms, jobs: terms.jobs + [Job { id: 100 + terms.jobs.size, title, year, points: 40 }] }
-}
-
 test "a job can't be listed again under a name that looks the same, or under none" {
   play(() => {
     Farm { id, bruno, .. } = signed_farm()
@@ -127,11 +100,6 @@ test "a job can't be listed again under a name that looks the same, or under non
 }
 
 // ## Through the page
-
-pub fn confirm_on(tab: BrowserTab, title: Str) {
-  tab.click("Confirm: {title}")
-  tab.click("Yes, confirm")
-}
 
 test "the two sides haggle over the typical terms, and agree" with test_tabs {
   play(() => {

@@ -1,20 +1,19 @@
 import calls { Edit, Seen }
 import server/scenarios { Reply, TestClient, move_clock }
 import ../share/standing { CubicMeters }
-import ./account { joined, joined_as }
-import ./agreement { proposing, sample_terms, signed_farm, weeding }
+import ./account
 import ./answers
-import ./corrections { agree, correcting }
-import ./cuttings { measuring }
+import ./entries
 import ./entry { Volume }
-import ./jobs { claiming, day }
+import ./helpers/farms { Farm, agree, settling, signed_farm }
+import ./helpers/requests { claiming, correcting, measuring, proposing }
+import ./helpers/samples { boa_vista, day, sample_terms, weeding }
+import ./helpers/users { joined, joined_as }
+import ./jobs
 import ./main { play }
 import ./partnership { Profile }
-import ./partnerships { boa_vista }
-import ./settlements { settling }
-import ./team { Farm }
+import ./partnerships
 import ./terms { Job, Terms }
-import ./entries
 
 with scenarios
 

@@ -2,23 +2,19 @@
 import tasks
 import test_tabs { BrowserTab, becomes_true, css, in_row }
 import server/scenarios { TestClient, kill, start, wait }
-import ../share/standing { CubicMeters }
-import ./account { joined }
-import ./corrections { agree, correcting, latest, weeded_farm }
-import ./cuttings { measuring }
 import ./entries
 import ./entry { Status, Volume }
-import ./jobs { award, claiming, day }
-import ./agreement { confirm_on, felling, planting, signed_farm }
+import ./helpers/farms {
+  Farm, agree, award, brought_in, latest, settling, signed_farm, totals, weeded_farm,
+}
+import ./helpers/requests { claiming, confirming_day, correcting, measuring }
+import ./helpers/samples { felling, planting }
+import ./helpers/screens { confirm_on }
+import ./helpers/users { joined }
 import ./main { play }
-import ./settlements { settling }
-import ./team { Farm, brought_in }
+import ./settlements
 
 with scenarios
-
-pub fn confirming_day(id: Str, cut_on: Str, numbers: [Int]) -> calls.ExportCall<()> {
-  Server.answers.confirm_day(id, day(cut_on), Set.of(numbers))
-}
 
 // Bruno records each load, with a note of its own. Returns their numbers.
 fn haul(farm: Farm, cut_on: Str, volumes: [Volume]) -> List<Int> {
@@ -47,11 +43,6 @@ fn statuses(farm: Farm) -> List<Status> {
 fn signers(farm: Farm) -> List<Text> {
   listed = farm.ana.send(Server.entries.list(farm.id))
   listed[3..].map(it => it.closed.map(signer => "{signer.name} {signer.day}") else "")
-}
-
-fn totals(farm: Farm) -> (CubicMeters, CubicMeters) {
-  harvest = farm.ana.send(Server.cuttings.harvest(farm.id))
-  (harvest.grower_total, harvest.mill_total)
 }
 
 test "a day's confirmation signs each cutting that it names, and no other" {

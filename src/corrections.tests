@@ -3,61 +3,17 @@ import tasks
 import test_tabs { css }
 import server/scenarios { move_clock }
 import ../share/standing { CubicMeters, Division }
-import ./agreement { confirm_on, planting, signed_farm, weeding }
 import ./answers
-import ./cuttings { measuring }
+import ./cuttings
 import ./entries
 import ./entry { Cutting, Reason, Volume }
-import ./jobs { award, claiming, day }
+import ./helpers/farms { Farm, agree, brought_in, harvested_farm, load_a, load_b, totals }
+import ./helpers/requests { correcting, measuring }
+import ./helpers/samples { day }
+import ./helpers/screens { confirm_on }
 import ./main { play }
-import ./team { Farm, brought_in }
 
 with scenarios
-
-// It's March 4. The mill's planting was confirmed on March 1, and the grower's weeding, which is
-// entry 3, waited from then until March 3. So the grower has a third of what was cut before that.
-pub fn weeded_farm() -> Farm {
-  farm = signed_farm()
-  award(farm, :mill, planting)
-  farm.ana.send(claiming(farm.id, weeding, "2027-03-01"))
-  move_clock(48h)
-  farm.bruno.send(Server.answers.confirm(farm.id, 3))
-  move_clock(24h)
-  farm
-}
-
-pub const load_a = 4
-pub const load_b = 5
-
-// Load A is 150 m³ on March 1, and load B is 540 m³ on March 2.
-pub fn harvested_farm() -> Farm {
-  farm = weeded_farm()
-  agree(farm, measuring(farm.id, "2027-03-01", 150))
-  agree(farm, measuring(farm.id, "2027-03-02", 540))
-  farm
-}
-
-// Bruno records an entry, and Ana confirms it.
-pub fn agree(farm: Farm, recording: calls.ExportCall<()>) {
-  farm.bruno.send(recording)
-  farm.ana.send(Server.answers.confirm(farm.id, latest(farm)))
-}
-
-pub fn latest(farm: Farm) -> Int { farm.ana.send(Server.entries.list(farm.id)).size }
-
-pub fn correcting(
-  id: Str,
-  cutting: Int,
-  volume: Volume?,
-  reason: Reason = "Mistyped",
-) -> calls.ExportCall<()> {
-  Server.corrections.record(id, Correction { cutting, volume, reason })
-}
-
-fn totals(farm: Farm) -> (CubicMeters, CubicMeters) {
-  harvest = farm.ana.send(Server.cuttings.harvest(farm.id))
-  (harvest.grower_total, harvest.mill_total)
-}
 
 test "a correction counts once it's confirmed, by the work that counted on the cutting's date" {
   play(() => {

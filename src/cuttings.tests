@@ -2,24 +2,16 @@ import tasks
 import test_tabs { css }
 import server/scenarios { move_clock, wait }
 import ../share/side { Side }
-import ./agreement { confirm_on, felling, firebreaks, planting, signed_farm, weeding }
 import ./answers
 import ./entry { Status, Volume }
-import ./jobs { award, claiming, day }
+import ./helpers/farms { Farm, award, growers_parts, grown_farm, signed_farm }
+import ./helpers/requests { claiming, measuring }
+import ./helpers/samples { boa_vista, felling, firebreaks, planting, weeding }
+import ./helpers/screens { confirm_on }
 import ./main { play }
-import ./partnerships { boa_vista }
-import ./team { Farm }
+import ./partnerships
 
 with scenarios
-
-pub fn measuring(id: Str, cut_on: Str, volume: Volume, note: Str = "") -> calls.ExportCall<()> {
-  Server.cuttings.record(id, Cutting { cut_on: day(cut_on), volume, note })
-}
-
-// The earliest cutting's is first.
-pub fn growers_parts(farm: Farm) -> List<CubicMeters> {
-  farm.ana.send(Server.cuttings.harvest(farm.id)).cuttings.map(it => it.division.grower).reversed()
-}
 
 test "a cutting counts work that's confirmed until midnight in Brasília, and none after" {
   play(() => {
@@ -225,17 +217,6 @@ test "both sides' claims to a job stay listed when one is confirmed late" {
 }
 
 // ## Through the page
-
-// The grower has 20 points of 95 on March 1, and 35 of 110 from March 3. The firebreaks are
-// waiting.
-pub fn grown_farm() -> Farm {
-  farm = signed_farm()
-  for job in [planting, felling] { award(farm, :mill, job) }
-  farm.ana.send(claiming(farm.id, firebreaks))
-  move_clock(48h)
-  award(farm, :grower, weeding)
-  farm
-}
 
 test "the form shows the division for the day that's chosen, and explains mistakes" with test_tabs {
   play(() => {

@@ -2,16 +2,13 @@
 import calls { Edit }
 import test_tabs { BrowserTab, css }
 import server/scenarios { kill, move_clock, start }
-import ./agreement { planting, proposing, usual_terms }
-import ./answers { confirming_day }
-import ./corrections { agree, correcting, latest }
-import ./cuttings { measuring }
-import ./jobs { award }
+import ./answers
+import ./helpers/farms { Farm, agree, award, latest, new_farm, settling }
+import ./helpers/requests { confirming_day, correcting, measuring, proposing }
+import ./helpers/samples { boa_vista, planting, usual_terms }
 import ./main { play }
 import ./partnership { Profile }
-import ./partnerships { boa_vista }
-import ./settlements { settling }
-import ./team { Farm, new_farm }
+import ./partnerships
 
 with scenarios, test_tabs
 

@@ -2,17 +2,21 @@ import calls { Seen }
 import test_tabs { css }
 import server/scenarios { move_clock }
 import ../share/side { Side }
-import ./account { joined, joined_as }
-import ./agreement { planting, proposing, sample_terms, signed_farm, weeding }
+import ./agreement
 import ./answers
-import ./corrections { agree, correcting, harvested_farm, load_a, load_b }
-import ./cuttings { grown_farm, measuring }
+import ./corrections
+import ./cuttings
 import ./entry { Correction, Cutting, Payment, Settlement, Subject, Work }
-import ./jobs { day }
+import ./helpers/farms {
+  Farm, agree, grown_farm, harvested_farm, load_a, load_b, new_farm, own_id, settling, signed_farm,
+}
+import ./helpers/requests { correcting, measuring, proposing }
+import ./helpers/samples { boa_vista, day, planting, sample_terms, weeding }
+import ./helpers/users { email_of, joined, joined_as }
+import ./jobs
 import ./main { play }
-import ./partnerships { boa_vista }
-import ./settlements { settling }
-import ./team { Farm, email_of, new_farm, own_id }
+import ./partnerships
+import ./team
 import ./terms { Terms }
 
 with scenarios, test_tabs

@@ -1,34 +1,20 @@
 import tasks
 import test_tabs { css }
 import server/scenarios { becomes_true, kill, move_clock, start, wait }
-import ./account { signed_in }
-import ./agreement {
-  confirm_on, felling, firebreaks, planting, proposing, sample_terms, signed_farm, weeding,
-}
 import ./answers
+import ./helpers/farms { Farm, award, brought_in, new_farm, signed_farm }
+import ./helpers/requests { claiming, proposing }
+import ./helpers/samples { felling, firebreaks, planting, sample_terms, weeding }
+import ./helpers/screens { confirm_on }
+import ./helpers/users { signed_in }
 import ./main { play }
-import ./team { Farm, brought_in, new_farm }
 import ./terms { Terms }
 
 with scenarios
 
-pub fn day(text: Str) -> Date { Date.parse(text) else panic("that's a date") }
-
-pub fn claiming(id: Str, job: Job, done_on: Str = "2027-02-20") -> calls.ExportCall<()> {
-  Server.jobs.record(id, Seen.of(job), day(done_on), "")
-}
-
 fn listed(farm: Farm, job: Job) -> ListedJob {
   all_jobs = farm.ana.send(Server.jobs.list(farm.id))
   all_jobs.first_where(it => it.job.id == job.id) else panic("it's in the agreement")
-}
-
-// One side records the job, and the other confirms it.
-pub fn award(farm: Farm, side: Side, job: Job) {
-  (worker, witness) = if side is :grower { (farm.ana, farm.bruno) } else { (farm.bruno, farm.ana) }
-  worker.send(claiming(farm.id, job))
-  number = listed(farm, job).claims.last()?.number else panic("it has just been claimed")
-  witness.send(Server.answers.confirm(farm.id, number))
 }
 
 test "neither the worker nor a colleague can confirm work, and a stranger can't find it" {

@@ -5,12 +5,14 @@ import test_tabs { css }
 import server/scenarios { Reply, TestClient, move_clock }
 import ../share/money { Price }
 import ../share/standing { CubicMeters, Division, Percent, Points }
-import ./agreement { proposing }
+import ./agreement
 import ./answers
 import ./corrections
 import ./cuttings
 import ./entries
 import ./entry { Correction, Cutting, Settlement, Volume, Work }
+import ./helpers/farms { Farm, brought_in, new_farm, own_id }
+import ./helpers/requests { proposing }
 import ./jobs { Progress }
 import ./main { play }
 import ./model { Model, Verdict, date_of }
@@ -18,7 +20,7 @@ import ./overview { Award }
 import ./partnerships { ToAnswer }
 import ./settlements
 import ./shown { Signer }
-import ./team { Farm, brought_in, new_farm, own_id }
+import ./team
 
 with scenarios
 

@@ -6,7 +6,7 @@ import ../share/money { Price, Reais }
 import ../share/side { Side }
 import ../share/standing { CubicMeters, Division, Standing }
 import ./entry { Correction, Cutting, Payment, Settlement, SettlementLine, Status, Subject }
-import ./jobs { day }
+import ./helpers/samples { day }
 import ./overview { Award }
 import ./terms { Job, Terms }
 

@@ -1,7 +1,7 @@
 import server/scenarios
-import ./agreement { planting, proposing, sample_terms, signed_farm, with_job }
-import ./cuttings { measuring }
-import ./jobs { award }
+import ./helpers/farms { award, signed_farm }
+import ./helpers/requests { measuring, proposing }
+import ./helpers/samples { planting, sample_terms, with_job }
 import ./main { play }
 import ./terms { JobTitle }
 

@@ -2,16 +2,18 @@ import calls { Seen }
 import tasks
 import server/scenarios { Checkpoint, checkpoint, last_as_reply, move_clock, set_peer, wait }
 import ../share/side { Side }
-import ./agreement { proposing, sample_terms, signed_farm }
 import ./answers
-import ./corrections { correcting, harvested_farm, load_b }
-import ./cuttings { measuring }
+import ./entries
+import ./helpers/farms {
+  Farm, brought_in, harvested_farm, load_b, new_farm, own_id, settling, signed_farm,
+}
+import ./helpers/requests { correcting, measuring, proposing }
+import ./helpers/samples { boa_vista, sample_terms }
+import ./helpers/users { email_of, set_disabled }
 import ./main { play }
 import ./model { Verdict }
-import ./partnerships { boa_vista }
-import ./settlements { settling }
-import ./team { Farm, brought_in, email_of, new_farm, own_id, set_disabled }
-import ./entries
+import ./partnerships
+import ./team
 
 with scenarios
 

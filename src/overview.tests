@@ -1,12 +1,11 @@
 import test_tabs { css }
 import server/scenarios { becomes_true, move_clock }
-import ./account { signed_in }
-import ./agreement { felling, planting, proposing, sample_terms, signed_farm }
 import ./answers
-import ./cuttings { growers_parts, grown_farm, measuring }
-import ./jobs { award }
+import ./helpers/farms { Farm, award, growers_parts, grown_farm, new_farm, signed_farm }
+import ./helpers/requests { measuring, proposing }
+import ./helpers/samples { felling, planting, sample_terms }
+import ./helpers/users { signed_in }
 import ./main { play }
-import ./team { Farm, new_farm }
 import ./terms { Job, Terms }
 
 with scenarios, test_tabs

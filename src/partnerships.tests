@@ -1,21 +1,12 @@
 import test_tabs { css, open_tab }
 import server/scenarios { anonymous }
-import ./account { join_by_form, joined }
-import ./agreement { proposing, sample_terms }
+import ./helpers/farms { Farm, brought_in, new_farm }
+import ./helpers/requests { proposing }
+import ./helpers/samples { boa_vista, sample_terms }
+import ./helpers/users { join_by_form, joined }
 import ./main { play }
-import ./team { Farm, brought_in, new_farm }
 
 with scenarios
-
-pub fn boa_vista() -> Profile {
-  Profile {
-    name: "Sítio Boa Vista",
-    place: "Itamarandiba, MG",
-    hectares: 42.5,
-    grower: "Ana Ribeiro",
-    mill: "Celulose Rio Claro",
-  }
-}
 
 test "a newcomer starts a partnership, which nobody else is shown" with test_tabs {
   play(() => {

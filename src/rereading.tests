@@ -4,11 +4,14 @@ import calls
 import test_tabs { BrowserTab, css, role }
 import server/scenarios { TestClient, wait }
 import ../share/standing { Percent, Points }
-import ./agreement { confirm_on, planting, proposing, usual_terms, weeding }
+import ./agreement
 import ./answers
 import ./entries
+import ./helpers/farms { Farm, brought_in, new_farm }
+import ./helpers/requests { proposing }
+import ./helpers/samples { planting, usual_terms, weeding }
+import ./helpers/screens { confirm_on }
 import ./main { play }
-import ./team { Farm, brought_in, new_farm }
 import ./terms { Job, Terms }
 
 with scenarios, test_tabs

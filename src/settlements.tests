@@ -2,26 +2,17 @@ import tasks
 import test_tabs { css }
 import server/scenarios { move_clock, wait }
 import ../share/money { Reais }
-import ./account { joined }
-import ./agreement { confirm_on, felling, planting, signed_farm }
 import ./answers
-import ./corrections { agree, correcting, harvested_farm, latest, load_a, load_b, weeded_farm }
-import ./cuttings { measuring }
-import ./jobs { award, day }
+import ./cuttings
+import ./helpers/farms {
+  Farm, agree, award, harvested_farm, latest, load_a, load_b, settling, signed_farm, weeded_farm,
+}
+import ./helpers/requests { correcting, measuring }
+import ./helpers/samples { felling, planting }
+import ./helpers/users { joined }
 import ./main { play }
-import ./team { Farm }
 
 with scenarios
-
-pub fn as_seen(lines: [ShownLine]) -> Seen<List<SettlementLine>> {
-  Seen.of(lines.map(it => SettlementLine { cutting: it.cutting, volume: it.volume }))
-}
-
-// It sends the lines that the form would show now.
-pub fn settling(farm: Farm, last_day: Str, price: Price?, note: Note = "") -> calls.ExportCall<()> {
-  lines = farm.bruno.send(Server.settlements.lines_due(farm.id, day(last_day)))
-  Server.settlements.record(farm.id, as_seen(lines), day(last_day), price, note)
-}
 
 // Each line's volume, the total and the amount.
 fn figures(farm: Farm, number: Int) -> (List<CubicMeters>, CubicMeters, Reais?) {

@@ -2,11 +2,11 @@
 // a rule were weakened or removed.
 import calls { Edit }
 import ../share/standing { CubicMeters }
-import ./agreement { felling, planting, sample_terms, with_job }
+import ./agreement
 import ./answers
 import ./entry { Cutting, Payment, SettlementLine, Volume, Work }
+import ./helpers/samples { boa_vista, felling, planting, sample_terms, with_job }
 import ./partnership { Name, Profile }
-import ./partnerships { boa_vista }
 import ./terms { Job, JobTitle }
 
 // Ana is the grower in the partnership "p", and Bruno and Carla are from the mill. They've agreed

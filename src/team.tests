@@ -1,38 +1,13 @@
 import tasks
 import test_tabs { css }
 import server/scenarios { TestClient, becomes_true, move_clock }
-import ./account { joined, signed_in }
+import ./helpers/farms { Farm, brought_in, new_farm, own_id }
+import ./helpers/samples { boa_vista }
+import ./helpers/users { email_of, joined, set_disabled }
 import ./main { play }
-import ./partnerships { boa_vista }
-import ./people
+import ./partnerships
 
 with scenarios
-
-// Ana is the grower, and Bruno is from the mill.
-pub data Farm { id: Text, ana: TestClient, bruno: TestClient }
-
-pub fn new_farm() -> Farm {
-  ana = joined("Ana")
-  id = ana.send(Server.partnerships.start(:grower, boa_vista()))
-  bruno = brought_in(ana, id, :mill, "Bruno")
-  Farm { id, ana, bruno }
-}
-
-pub fn brought_in(host: TestClient, id: Str, side: Side, name: Str) -> TestClient {
-  guest = joined(name)
-  host.send(Server.team.invite(id, side, email_of(name)))
-  guest.send(Server.team.accept(id, Seen.of(side)))
-  guest
-}
-
-pub fn email_of(name: Str) -> Email {
-  Email.read("{name}@example.com") else panic("that's an address")
-}
-
-pub fn own_id(person: TestClient, id: Str) -> Text {
-  team = person.send(Server.team.list(id))
-  team.people.first_where(it => it.is_you)?.id else panic("they're listed")
-}
 
 test "an invitation works once, for its own address and side" {
   play(() => {
@@ -149,10 +124,6 @@ test "a partnership can be abandoned before the other side comes, which ends its
 }
 
 // ## Disabled accounts
-
-pub fn set_disabled(user_id: Str, is_disabled: Bool) {
-  signed_in("admin").send(Server.people.set_disabled(user_id, is_disabled))
-}
 
 test "a disabled account's invitation isn't offered or accepted until it's enabled again" {
   play(() => {
