@@ -1,10 +1,9 @@
-import tasks
 import test_tabs { BrowserTab, css, role }
 import server/scenarios { becomes_true, wait }
 import ./answers
 import ./entries
-import ./helpers/farms { Farm, brought_in, new_farm, signed_farm }
-import ./helpers/requests { proposing }
+import ./helpers/farms { Farm, brought_in, entry_count, new_farm, signed_farm }
+import ./helpers/requests { proposing, race }
 import ./helpers/samples { felling, sample_terms, weeding, with_job }
 import ./helpers/screens { confirm_on }
 import ./main { play }
@@ -46,14 +45,11 @@ test "a proposal that has been replaced can't be confirmed, or overwritten unsee
 test "if both sides propose terms at once, only one proposal waits" {
   play(() => {
     Farm { id, ana, bruno } = new_farm()
-    people = [ana, bruno]
     offers = [sample_terms(), Terms { ..sample_terms(), minimum_share: 5 }]
-    replies = simulate(only: [], () => {
-      tasks.map_index(2, i => people[i].post_call(proposing(id, none, offers[i])))
-    })
-
-    expect replies.count(reply => reply.status() == 200) == 1
-    first = if replies[0].status() == 200 { 0 } else { 1 }
+    statuses =
+      race([(ana, proposing(id, none, offers[0])), (bruno, proposing(id, none, offers[1]))])
+    expect statuses.count(it => it == 200) == 1
+    first = if statuses[0] == 200 { 0 } else { 1 }
     expect ana.send(Server.entries.list(id)).map(it => (it.subject, it.status))
       == [(:terms(offers[first]), :waiting)]
   })
@@ -158,12 +154,12 @@ test "an amendment shows each job that it adds, changes or drops" with test_tabs
 
 test "a job whose whole name doesn't show is refused at its field" with test_tabs {
   play(() => {
-    Farm { id, ana, .. } = signed_farm()
-    tab = ana.open_tab("/partnerships/{id}/agreement/propose")
+    farm = signed_farm()
+    tab = farm.ana.open_tab("/partnerships/{farm.id}/agreement/propose")
     tab.type("Job 2", each("\u{200b}", "\u{ad} \u{3164}"))
     tab.click("Send the proposal")
     expect tab.texts(css(".job-fields .field-error")) == ["Name the job, in up to 80 characters."]
-    expect ana.send(Server.entries.list(id)).size == 1
+    expect entry_count(farm) == 1
   })
 }
 

@@ -3,9 +3,8 @@ import server/scenarios { Reply, TestClient, move_clock }
 import ../share/standing { CubicMeters }
 import ./account
 import ./answers
-import ./entries
 import ./entry { Volume }
-import ./helpers/farms { Farm, agree, settling, signed_farm }
+import ./helpers/farms { Farm, agree, entry_count, settling, signed_farm }
 import ./helpers/requests { claiming, correcting, measuring, proposing }
 import ./helpers/samples { boa_vista, day, sample_terms, weeding }
 import ./helpers/users { joined, joined_as }
@@ -63,7 +62,7 @@ table Way     | bytes: Int {
 // Bruno saves as much as one call can. `round` makes it differ from the calls before.
 fn save_most(farm: Farm, way: Way, round: Int) -> Reply {
   Farm { id, ana, bruno } = farm
-  (name, note, next) = (long_text(80), long_text(500), ana.send(Server.entries.list(id)).size + 1)
+  (name, note, next) = (long_text(80), long_text(500), entry_count(farm) + 1)
   volume = Volume.of(CubicMeters.units(round + 1)) else panic("that's a volume")
   match way {
     :partnership => {
@@ -127,7 +126,7 @@ test "nobody saves over 4 MB in a day by any means, and being stopped costs them
 
     // Others can still write, he can still confirm and withdraw, and tomorrow he starts afresh.
     ana.send(claiming(id, weeding))
-    bruno.send(Server.answers.confirm(id, ana.send(Server.entries.list(id)).size))
+    bruno.send(Server.answers.confirm(id, entry_count(farm)))
     bruno.send(Server.answers.withdraw(id, 2))
     move_clock(24h)
     expect propose_largest_terms(bruno, 2) == 2

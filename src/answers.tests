@@ -1,13 +1,12 @@
 // Confirming a day's cuttings together. Single answers are tested with each kind of entry.
-import tasks
 import test_tabs { BrowserTab, becomes_true, css, in_row }
 import server/scenarios { TestClient, kill, start, wait }
 import ./entries
 import ./entry { Status, Volume }
 import ./helpers/farms {
-  Farm, agree, award, brought_in, latest, settling, signed_farm, totals, weeded_farm,
+  Farm, agree, award, brought_in, entry_count, settling, signed_farm, totals, weeded_farm,
 }
-import ./helpers/requests { claiming, confirming_day, correcting, measuring }
+import ./helpers/requests { claiming, confirming_day, correcting, measuring, race }
 import ./helpers/samples { felling, planting }
 import ./helpers/screens { confirm_on }
 import ./helpers/users { joined }
@@ -18,7 +17,7 @@ with scenarios
 
 // Bruno records each load, with a note of its own. Returns their numbers.
 fn haul(farm: Farm, cut_on: Str, volumes: [Volume]) -> List<Int> {
-  first = latest(farm) + 1
+  first = entry_count(farm) + 1
   for index, volume in volumes {
     farm.bruno.send(measuring(farm.id, cut_on, volume, "Ticket {first + index}"))
   }
@@ -144,12 +143,11 @@ test "if two people confirm a day as a load is withdrawn, just one of the three 
   play(() => {
     farm = hauled_farm()
     Farm { id, ana, bruno } = farm
-    people = [ana, brought_in(ana, id, :grower, "Davi"), bruno]
+    davi = brought_in(ana, id, :grower, "Davi")
     whole_day = confirming_day(id, "2027-03-03", [4, 5, 6])
-    sent = [whole_day, whole_day, Server.answers.withdraw(id, 5)]
-    replies = simulate(only: [], () => tasks.map_index(3, i => people[i].post_call(sent[i])))
-    expect replies.map(reply => reply.status()).sorted() == [200, 400, 400]
-    expect signers(farm) == match replies.find_where(reply => reply.status() == 200) {
+    replies = race([(ana, whole_day), (davi, whole_day), (bruno, Server.answers.withdraw(id, 5))])
+    expect replies.sorted() == [200, 400, 400]
+    expect signers(farm) == match replies.find(200) {
       some(0) => List.filled(3, Text("Ana 2027-03-04"))
       some(1) => List.filled(3, Text("Davi 2027-03-04"))
       else => ["", "Bruno 2027-03-04", ""]

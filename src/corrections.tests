@@ -1,5 +1,4 @@
 import calls
-import tasks
 import test_tabs { css }
 import server/scenarios { move_clock }
 import ../share/standing { CubicMeters, Division }
@@ -8,7 +7,7 @@ import ./cuttings
 import ./entries
 import ./entry { Cutting, Reason, Volume }
 import ./helpers/farms { Farm, agree, brought_in, harvested_farm, load_a, load_b, totals }
-import ./helpers/requests { correcting, measuring }
+import ./helpers/requests { correcting, measuring, race }
 import ./helpers/samples { day }
 import ./helpers/screens { confirm_on }
 import ./main { play }
@@ -82,10 +81,13 @@ test "a correction that's disputed or withdrawn changes nothing, and may be reco
 test "of corrections to one cutting that are sent at once, only one waits" {
   play(() => {
     Farm { id, ana, bruno } = harvested_farm()
-    people = [ana, bruno, brought_in(bruno, id, :mill, "Carla")]
-    sent = [correcting(id, load_b, 54), correcting(id, load_b, 45), correcting(id, load_b, none)]
-    replies = simulate(only: [], () => tasks.map_index(3, i => people[i].post_call(sent[i])))
-    expect replies.map(reply => reply.status()).sorted() == [200, 400, 400]
+    carla = brought_in(bruno, id, :mill, "Carla")
+    statuses = race([
+      (ana, correcting(id, load_b, 54)),
+      (bruno, correcting(id, load_b, 45)),
+      (carla, correcting(id, load_b, none)),
+    ])
+    expect statuses.sorted() == [200, 400, 400]
   })
 }
 

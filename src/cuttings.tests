@@ -1,11 +1,10 @@
-import tasks
 import test_tabs { css }
 import server/scenarios { move_clock, wait }
 import ../share/side { Side }
 import ./answers
 import ./entry { Status, Volume }
 import ./helpers/farms { Farm, award, growers_parts, grown_farm, signed_farm }
-import ./helpers/requests { claiming, measuring }
+import ./helpers/requests { claiming, measuring, race }
 import ./helpers/samples { boa_vista, felling, firebreaks, planting, weeding }
 import ./helpers/screens { confirm_on }
 import ./main { play }
@@ -116,9 +115,8 @@ test "spaces and characters that don't show don't tell two cuttings apart" {
 test "if both sides record the same cutting at once, it's there only once" {
   play(() => {
     Farm { id, ana, bruno } = signed_farm()
-    (people, recording) = ([ana, bruno], measuring(id, "2027-03-01", 54))
-    replies = simulate(only: [], () => tasks.map_index(2, i => people[i].post_call(recording)))
-    expect replies.map(reply => reply.status()).sorted() == [200, 400]
+    recording = measuring(id, "2027-03-01", 54)
+    expect race([(ana, recording), (bruno, recording)]).sorted() == [200, 400]
     expect ana.send(Server.cuttings.harvest(id)).cuttings.size == 1
   })
 }

@@ -3,7 +3,7 @@ import calls { Edit }
 import test_tabs { BrowserTab, css }
 import server/scenarios { kill, move_clock, start }
 import ./answers
-import ./helpers/farms { Farm, agree, award, latest, new_farm, settling }
+import ./helpers/farms { Farm, agree, award, entry_count, new_farm, settling }
 import ./helpers/requests { confirming_day, correcting, measuring, proposing }
 import ./helpers/samples { boa_vista, planting, usual_terms }
 import ./main { play }
@@ -143,7 +143,7 @@ test "however the details change, a statement has those of its confirmation, or 
       is_settlement =
         round.settles and bruno.post_call(settling(farm, "2027-03-02", none)).status() == 200
       if not is_settlement { bruno.send(measuring(id, "2027-03-02", 54, "Load {at}")) }
-      number = latest(farm)
+      number = entry_count(farm)
       for detail in round.before_the_answer { correct_details(farm, edit today, detail) }
       match round.outcome {
         :confirmed_by_the_day if not is_settlement =>

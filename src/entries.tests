@@ -8,10 +8,12 @@ import ./corrections
 import ./cuttings
 import ./entry { Correction, Cutting, Payment, Settlement, Subject, Work }
 import ./helpers/farms {
-  Farm, agree, grown_farm, harvested_farm, load_a, load_b, new_farm, own_id, settling, signed_farm,
+  Farm, agree, entry_count, grown_farm, harvested_farm, load_a, load_b, new_farm, own_id, settling,
+  signed_farm,
 }
 import ./helpers/requests { correcting, measuring, proposing }
 import ./helpers/samples { boa_vista, day, planting, sample_terms, weeding }
+import ./helpers/screens { downloaded_rows }
 import ./helpers/users { email_of, joined, joined_as }
 import ./jobs
 import ./main { play }
@@ -47,9 +49,7 @@ test "the logbook can be downloaded as a spreadsheet" {
   play(() => {
     farm = farm_with_dispute()
     tab = farm.ana.open_tab("/partnerships/{farm.id}/logbook")
-    tab.click("Download a copy")
-    unquoted = tab.downloads()[0].body.utf8_lossy().replace(`"`, "")
-    lines = unquoted.lines()
+    lines = downloaded_rows(tab, :english).map(cells => cells.join(","))
     expect lines.size == 7 and lines[1].contains("Firebreaks (2028): 5. Felling (2033): 35.")
     expect lines[4]
       == "4,Firebreaks (2028),2027-02-20,5,,,Grower,Ana,ana@example.com,2027-03-01,Waiting,,,,,,,,,,,"
@@ -70,9 +70,7 @@ test "the download has corrections, settlements and each confirmed cutting's par
 
     tab = farm.ana.open_tab("/partnerships/{farm.id}/logbook")
     tab.click("Português")
-    tab.click("Baixar uma cópia")
-    sheet = tab.downloads()[0].body.utf8_lossy().replace(`"`, "")
-    rows = sheet.lines().map(row => row.split(';').list().map(cell => Text(cell)))
+    rows = downloaded_rows(tab, :portuguese)
     expect rows[4..].map(cells => (cells[2..6] + cells[15..]).join(";")) == [
       "2027-03-01;;150,00;;0,00;0,00;;;;;",
       "2027-03-02;;540,00;;18,00;36,00;;;;;",
@@ -93,11 +91,7 @@ test "in Portuguese, the words, figures, refusals and spreadsheet are all Brazil
     tab = farm.ana.open_tab("/partnerships/{farm.id}/logbook")
     tab.click("Português")
     expect tab.is_visible("Corte de 1.250,50 m³")
-    tab.click("Baixar uma cópia")
-    expect tab.downloads()[0].body
-      .utf8_lossy()
-      .replace(`"`, "")
-      .contains(";1250,50;Ticket 7;Fábrica;")
+    expect downloaded_rows(tab, :portuguese)[6][4..7] == ["1250,50", "Ticket 7", "Fábrica"]
 
     tab.visit("/partnerships/{farm.id}/agreement/propose")
     tab.click("Remover o serviço 1")
@@ -129,14 +123,8 @@ test "a farmer sees the address that signed in her name, even after it has left"
 
     tab.visit("/partnerships/{id}/logbook")
     expect tab.texts(css("tbody .address")) == ["bruno@example.com", "other@example.com"]
-    tab.click("Download a copy")
-    expect tab.downloads()[0].body
-      .utf8_lossy()
-      .replace(`"`, "")
-      .lines()[1]
-      .ends_with(
-        ",Mill,Bruno,bruno@example.com,2027-03-01,Confirmed,Ana,other@example.com,2027-03-01,,,,,,,,"
-      )
+    expect downloaded_rows(tab, :english)[1][6..].join(",")
+      == "Mill,Bruno,bruno@example.com,2027-03-01,Confirmed,Ana,other@example.com,2027-03-01,,,,,,,,"
 
     tab.click("Proposed terms")
     expect tab.texts(css(".signatures .address")) == ["bruno@example.com", "other@example.com"]
@@ -224,7 +212,7 @@ fn question_about(farm: Farm, section: Section, subject: Subject) -> Text {
   tab.click(css(`.card button[aria-label^="Confirm:"]`))
   question = tab.texts(css("dialog")).join("")
   tab.close()
-  bruno.send(Server.answers.withdraw(id, bruno.send(Server.entries.list(id)).size))
+  bruno.send(Server.answers.withdraw(id, entry_count(farm)))
   question
 }
 

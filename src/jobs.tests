@@ -1,9 +1,8 @@
-import tasks
 import test_tabs { css }
 import server/scenarios { becomes_true, kill, move_clock, start, wait }
 import ./answers
 import ./helpers/farms { Farm, award, brought_in, new_farm, signed_farm }
-import ./helpers/requests { claiming, proposing }
+import ./helpers/requests { claiming, proposing, race }
 import ./helpers/samples { felling, firebreaks, planting, sample_terms, weeding }
 import ./helpers/screens { confirm_on }
 import ./helpers/users { signed_in }
@@ -51,15 +50,12 @@ test "an award is final" {
 test "if both sides claim a job and confirm each other at once, only one is awarded it" {
   play(() => {
     farm = signed_farm()
-    people = [farm.ana, farm.bruno]
-    for person in people { person.send(claiming(farm.id, weeding)) }
+    Farm { id, ana, bruno } = farm
+    for person in [ana, bruno] { person.send(claiming(id, weeding)) }
     expect listed(farm, weeding).progress is :contested
 
-    replies = simulate(only: [], () => {
-      tasks.map_index(2, i => people[i].post_call(Server.answers.confirm(farm.id, 3 - i)))
-    })
-
-    expect replies.count(reply => reply.status() == 200) == 1
+    statuses = race([(ana, Server.answers.confirm(id, 3)), (bruno, Server.answers.confirm(id, 2))])
+    expect statuses.count(it => it == 200) == 1
     expect listed(farm, weeding).claims.map(it => it.status.name).sorted()
       == ["confirmed", "superseded"]
   })
@@ -129,12 +125,11 @@ test "a job is either claimed or dropped, if both are tried at once" {
   play(() => {
     Farm { id, ana, bruno } = signed_farm()
     _ = ana.send(proposing(id, sample_terms(), Terms { ..sample_terms(), jobs: [planting] }))
-    (people, requests) = ([ana, bruno], [claiming(id, weeding), Server.answers.confirm(id, 2)])
-    replies = simulate(only: [], () => tasks.map_index(2, i => people[i].post_call(requests[i])))
-    expect replies.map(reply => reply.status()).sorted() == [200, 400]
+    statuses = race([(ana, claiming(id, weeding)), (bruno, Server.answers.confirm(id, 2))])
+    expect statuses.sorted() == [200, 400]
     found = ana.send(Server.jobs.list(id)).first_where(it => it.job == weeding)
     expect found?.progress
-      == if replies[0].status() == 200 { some(Progress.claimed(:grower)) } else { none }
+      == if statuses[0] == 200 { some(Progress.claimed(:grower)) } else { none }
   })
 }
 

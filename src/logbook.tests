@@ -13,6 +13,7 @@ import ./entries
 import ./entry { Correction, Cutting, Settlement, Volume, Work }
 import ./helpers/farms { Farm, brought_in, new_farm, own_id }
 import ./helpers/requests { proposing }
+import ./helpers/screens { downloaded_rows }
 import ./jobs { Progress }
 import ./main { play }
 import ./model { Model, Verdict, date_of }
@@ -444,10 +445,7 @@ test "any signature in the logbook, its download or a statement has its signer's
     signed = listed.map(it => addresses_of([it.recorded, it.closed]))
     tab = ana.open_tab("/partnerships/{id}/logbook")
     expect tab.texts(css("tbody .address")) == signed.reversed().flat_map(it => it)
-    tab.click("Download a copy")
-    sheet = tab.downloads()[0].body.utf8_lossy().replace(`"`, "")
-    expect sheet.lines()[1..].map(row => row.split(',').list().filter(it => it.has('@')).join(" "))
-      == signed.map(it => it.join(" "))
+    expect downloaded_rows(tab, :english)[1..].map(row => row.filter(it => it.has('@'))) == signed
 
     // A statement doesn't say who replaced an entry.
     statement = ana.send(Server.cuttings.statement(id, 3))

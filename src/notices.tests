@@ -1,13 +1,11 @@
 import calls { Seen }
-import tasks
 import server/scenarios { Checkpoint, checkpoint, last_as_reply, move_clock, set_peer, wait }
 import ../share/side { Side }
 import ./answers
-import ./entries
 import ./helpers/farms {
-  Farm, brought_in, harvested_farm, load_b, new_farm, own_id, settling, signed_farm,
+  Farm, brought_in, entry_count, harvested_farm, load_b, new_farm, own_id, settling, signed_farm,
 }
-import ./helpers/requests { correcting, measuring, proposing }
+import ./helpers/requests { correcting, measuring, proposing, race }
 import ./helpers/samples { boa_vista, sample_terms }
 import ./helpers/users { email_of, set_disabled }
 import ./main { play }
@@ -151,7 +149,7 @@ type Loads = List<Load> where 10 <= it.size <= 16
 fn haul(farm: Farm, load: Load) {
   Farm { id, ana, bruno } = farm
   (writer, reader) = if load.side is :grower { (ana, bruno) } else { (bruno, ana) }
-  number = writer.send(Server.entries.list(id)).size + 1
+  number = entry_count(farm) + 1
   writer.send(measuring(id, "2027-03-01", 54, "Truck {number}"))
   match load.verdict {
     :confirm => reader.send(Server.answers.confirm(id, number))
@@ -201,14 +199,8 @@ test "colleagues who dispute at once bring five mails between them" {
     colleagues = [brought_in(bruno, id, :mill, "Carla"), bruno]
     for load in 1..=6 { ana.send(measuring(id, "2027-03-01", 54, "Truck {load}")) }
     since = checkpoint()
-    replies = simulate(
-      only: [],
-      () => tasks.map_index(
-        6,
-        i => colleagues[i % 2].post_call(Server.answers.dispute(id, i + 2, "No")),
-      ),
-    )
-    expect replies.all(reply => reply.status() == 200)
+    disputes = List.filled_by(6, i => (colleagues[i % 2], Server.answers.dispute(id, i + 2, "No")))
+    expect race(disputes).all(status => status == 200)
     expect last_warnings("ana", since).sorted() == [false, false, false, false, true]
   })
 }

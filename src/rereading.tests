@@ -7,7 +7,7 @@ import ../share/standing { Percent, Points }
 import ./agreement
 import ./answers
 import ./entries
-import ./helpers/farms { Farm, brought_in, new_farm }
+import ./helpers/farms { Farm, brought_in, entry_count, new_farm }
 import ./helpers/requests { proposing }
 import ./helpers/samples { planting, usual_terms, weeding }
 import ./helpers/screens { confirm_on }
@@ -77,31 +77,31 @@ fn terms_of(offer: Offer) -> Terms {
 }
 
 // Ana's colleague and the mill, and the side and number of the proposal that's waiting.
-data Others { id: Text, davi: TestClient, bruno: TestClient, waiting: (Party, Int)? = none }
+data Others { farm: Farm, davi: TestClient, waiting: (Party, Int)? = none }
 
 fn others_in(farm: Farm) -> Others {
-  Others { id: farm.id, davi: brought_in(farm.ana, farm.id, :grower, "Davi"), bruno: farm.bruno }
+  Others { farm, davi: brought_in(farm.ana, farm.id, :grower, "Davi") }
 }
 
 // Returns false if it isn't allowed.
 fn Others.make(edit self, move: Move) -> Bool {
   if move is :offer(party, offer) {
-    person = if party is :davi { copy @davi } else { copy @bruno }
-    began_from = person.send(Server.agreement.current(@id)).draft
-    if person.post_call(proposing(@id, began_from, terms_of(offer))).status() != 200 {
+    person = if party is :davi { copy @davi } else { copy @farm.bruno }
+    began_from = person.send(Server.agreement.current(@farm.id)).draft
+    if person.post_call(proposing(@farm.id, began_from, terms_of(offer))).status() != 200 {
       return false
     }
 
-    @waiting = (party, person.send(Server.entries.list(@id)).size)
+    @waiting = (party, entry_count(@farm))
     return true
   }
 
   (party, number) = @waiting else return false
-  person = if (party is :davi) == (move is :withdraw) { copy @davi } else { copy @bruno }
+  person = if (party is :davi) == (move is :withdraw) { copy @davi } else { copy @farm.bruno }
   person.send(match move {
-    :confirm => Server.answers.confirm(@id, number)
-    :dispute => Server.answers.dispute(@id, number, "No")
-    else => Server.answers.withdraw(@id, number)
+    :confirm => Server.answers.confirm(@farm.id, number)
+    :dispute => Server.answers.dispute(@farm.id, number, "No")
+    else => Server.answers.withdraw(@farm.id, number)
   })
 
   @waiting = none

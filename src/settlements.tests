@@ -1,13 +1,13 @@
-import tasks
 import test_tabs { css }
 import server/scenarios { move_clock, wait }
 import ../share/money { Reais }
 import ./answers
 import ./cuttings
 import ./helpers/farms {
-  Farm, agree, award, harvested_farm, latest, load_a, load_b, settling, signed_farm, weeded_farm,
+  Farm, agree, award, entry_count, harvested_farm, load_a, load_b, settling, signed_farm,
+  weeded_farm,
 }
-import ./helpers/requests { correcting, measuring }
+import ./helpers/requests { correcting, measuring, race }
 import ./helpers/samples { felling, planting }
 import ./helpers/users { joined }
 import ./main { play }
@@ -207,10 +207,9 @@ test "lines that have changed since they were seen are refused, and a stranger l
 test "if both sides record a settlement at once, only one waits" {
   play(() => {
     farm = harvested_farm()
-    (people, recording) = ([farm.ana, farm.bruno], settling(farm, "2027-03-02", 120.50))
-    replies = simulate(only: [], () => tasks.map_index(2, i => people[i].post_call(recording)))
-    expect replies.map(reply => reply.status()).sorted() == [200, 400]
-    expect latest(farm) == 6
+    recording = settling(farm, "2027-03-02", 120.50)
+    expect race([(farm.ana, recording), (farm.bruno, recording)]).sorted() == [200, 400]
+    expect entry_count(farm) == 6
   })
 }
 
@@ -220,12 +219,8 @@ test "a settlement that's confirmed at the same time as a correction is either p
     Farm { id, ana, bruno } = farm
     bruno.send(settling(farm, "2027-03-02", 120.50))
     ana.send(correcting(id, load_b, 54))
-    people = [ana, bruno]
-    replies = simulate(only: [], () => {
-      tasks.map_index(2, i => people[i].post_call(Server.answers.confirm(id, 6 + i)))
-    })
-
-    outcome = (replies.map(reply => reply.status()), balance(farm))
+    statuses = race([(ana, Server.answers.confirm(id, 6)), (bruno, Server.answers.confirm(id, 7))])
+    outcome = (statuses, balance(farm))
     expect outcome == ([200, 200], (230, -162, 27_715)) or outcome == ([400, 200], (0, 68, 0))
   })
 }
@@ -331,7 +326,7 @@ test "the form shows the lines and the amount for the day that's chosen, and exp
       office.type("Last day", last_day)
       office.type("Price (R$ per m³)", price)
       office.click("Record the settlement")
-      expect office.has_text(css("dialog"), refusal) and latest(farm) == 5
+      expect office.has_text(css("dialog"), refusal) and entry_count(farm) == 5
     }
 
     office.type("Last day", "2027-03-02")
@@ -369,7 +364,7 @@ test "a form whose lines have changed is refused, and shows the new ones" with t
     office.set_network(:ok)
     wait(10s)
     if is_heard { office.click("Record the settlement") }
-    expect office.has_text(css("dialog"), "has changed") and latest(farm) == 211
+    expect office.has_text(css("dialog"), "has changed") and entry_count(farm) == 211
     expect office.is_visible("208 cuttings · 3,744.00 m³")
     expect office.has_text(css("dialog"), "R$ 451,152.00")
 

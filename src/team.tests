@@ -1,7 +1,7 @@
-import tasks
 import test_tabs { css }
 import server/scenarios { TestClient, becomes_true, move_clock }
 import ./helpers/farms { Farm, brought_in, new_farm, own_id }
+import ./helpers/requests { race }
 import ./helpers/samples { boa_vista }
 import ./helpers/users { email_of, joined, set_disabled }
 import ./main { play }
@@ -47,8 +47,7 @@ test "of two people whom the grower invited to be the mill, only one gets in" {
     id = ana.send(Server.partnerships.start(:grower, boa_vista()))
     for name in ["bruno", "zeca"] { ana.send(Server.team.invite(id, :mill, email_of(name))) }
     accepting = Server.team.accept(id, Seen.of(Side.mill))
-    replies = simulate(only: [], () => tasks.map_index(2, i => guests[i].post_call(accepting)))
-    expect replies.count(reply => reply.status() == 200) == 1
+    expect race(guests.map(guest => (guest, accepting))).count(it => it == 200) == 1
     team = ana.send(Server.team.list(id))
     expect team.people.size == 2 and team.invitees.is_empty()
   })
@@ -80,8 +79,7 @@ test "two colleagues who leave at once don't leave their side empty" {
   play(() => {
     Farm { id, ana, bruno } = new_farm()
     colleagues = [brought_in(bruno, id, :mill, "Carla"), bruno]
-    leaving = colleagues.map(person => Server.team.remove(id, own_id(person, id)))
-    _ = simulate(only: [], () => tasks.map_index(2, i => colleagues[i].post_call(leaving[i])))
+    _ = race(colleagues.map(person => (person, Server.team.remove(id, own_id(person, id)))))
     expect ana.send(Server.team.list(id)).people.count(person => person.side is :mill) == 1
   })
 }
@@ -158,9 +156,8 @@ test "two colleagues who leave at once don't leave their side to a third who is 
     Farm { id, ana, bruno } = new_farm()
     set_disabled(own_id(brought_in(bruno, id, :mill, "Davi"), id), true)
     colleagues = [brought_in(bruno, id, :mill, "Carla"), bruno]
-    leaving = colleagues.map(person => Server.team.remove(id, own_id(person, id)))
-    replies = simulate(only: [], () => tasks.map_index(2, i => colleagues[i].post_call(leaving[i])))
-    expect replies.map(reply => reply.status()).sorted() == [200, 403]
+    statuses = race(colleagues.map(person => (person, Server.team.remove(id, own_id(person, id)))))
+    expect statuses.sorted() == [200, 403]
     mill = ana.send(Server.team.list(id)).people.filter(it => it.side is :mill)
     expect mill.map(it => it.is_disabled).sorted() == [false, true]
   })

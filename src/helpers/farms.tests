@@ -81,13 +81,13 @@ pub fn brought_in(host: TestClient, id: Str, side: Side, name: Str) -> TestClien
 pub fn award(farm: Farm, side: Side, job: Job) {
   (worker, witness) = if side is :grower { (farm.ana, farm.bruno) } else { (farm.bruno, farm.ana) }
   worker.send(claiming(farm.id, job))
-  witness.send(Server.answers.confirm(farm.id, latest(farm)))
+  witness.send(Server.answers.confirm(farm.id, entry_count(farm)))
 }
 
 // Bruno records an entry, and Ana confirms it.
 pub fn agree(farm: Farm, recording: calls.ExportCall<()>) {
   farm.bruno.send(recording)
-  farm.ana.send(Server.answers.confirm(farm.id, latest(farm)))
+  farm.ana.send(Server.answers.confirm(farm.id, entry_count(farm)))
 }
 
 // It sends the lines that the form would show now.
@@ -103,7 +103,8 @@ pub fn own_id(person: TestClient, id: Str) -> Text {
   team.people.first_where(it => it.is_you)?.id else panic("they're listed")
 }
 
-pub fn latest(farm: Farm) -> Int { farm.ana.send(Server.entries.list(farm.id)).size }
+// This is also the latest entry's number.
+pub fn entry_count(farm: Farm) -> Int { farm.ana.send(Server.entries.list(farm.id)).size }
 
 // The grower's and the mill's.
 pub fn totals(farm: Farm) -> (CubicMeters, CubicMeters) {

@@ -1,5 +1,7 @@
 // Calls as the page would make them, for any client to send.
 import calls { Edit, Seen }
+import tasks
+import server/scenarios { TestClient }
 import ../agreement
 import ../answers
 import ../corrections
@@ -37,4 +39,14 @@ pub fn correcting(
 
 pub fn as_seen(lines: [ShownLine]) -> Seen<List<SettlementLine>> {
   Seen.of(lines.map(it => SettlementLine { cutting: it.cutting, volume: it.volume }))
+}
+
+// Each person sends their call at the same moment, and the scene is played in many orders.
+// Returns each one's HTTP status.
+pub fn race<T: Owned>(runners: [(TestClient, calls.ExportCall<T>)]) -> List<Int> {
+  replies = simulate(only: [], () => {
+    tasks.map_index(runners.size, at => runners[at].0.post_call(runners[at].1))
+  })
+
+  replies.map(reply => reply.status())
 }
