@@ -6,7 +6,7 @@ import ./answers
 import ./cuttings
 import ./helpers/farms { Farm, brought_in, own_id, settling, signed_farm }
 import ./helpers/requests { as_seen, claiming, confirming_day, correcting, measuring, proposing }
-import ./helpers/samples { boa_vista, day, sample_terms, weeding }
+import ./helpers/samples { boa_vista, day, four_job_terms, weeding }
 import ./helpers/users { email_of, invited, joined, joined_as, signed_in }
 import ./main { play }
 import ./partnerships
@@ -42,7 +42,7 @@ test "only staff can tell what a member's email address is" with scenarios {
     id = bo.send(Server.partnerships.start(:grower, boa_vista()))
     for name in ["ann", "amy"] { bo.send(Server.team.invite(id, :grower, email_of(name))) }
     mill = brought_in(bo, id, :mill, "Cy")
-    _ = bo.send(proposing(id, none, sample_terms()))
+    _ = bo.send(proposing(id, none, four_job_terms()))
     mill.send(Server.answers.confirm(id, 1))
     bo.send(claiming(id, weeding))
     mill.send(claiming(id, weeding))
@@ -173,7 +173,7 @@ fn set_up_users(name: Str) -> Customer {
 fn set_up_logbook(grower: TestClient, mill: TestClient, id: Str, name: Str) {
   job = Job { ..weeding, title: "Weeding {name}" }
   land_points = 1_000 + name.size  // So that the two customers' standings differ.
-  _ = grower.send(proposing(id, none, Terms { ..sample_terms(), land_points, jobs: [job] }))
+  _ = grower.send(proposing(id, none, Terms { ..four_job_terms(), land_points, jobs: [job] }))
   mill.send(Server.answers.confirm(id, 1))
   grower.send(claiming(id, job))
   mill.send(Server.answers.confirm(id, 2))

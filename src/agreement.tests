@@ -4,7 +4,7 @@ import ./answers
 import ./entries
 import ./helpers/farms { Farm, brought_in, entry_count, new_farm, signed_farm }
 import ./helpers/requests { proposing, race }
-import ./helpers/samples { felling, sample_terms, weeding, with_job }
+import ./helpers/samples { felling, four_job_terms, weeding, with_job }
 import ./helpers/screens { confirm_on }
 import ./main { play }
 import ./terms { Job, JobTitle, Year }
@@ -15,7 +15,7 @@ test "terms come into force only when the other side confirms them" {
   play(() => {
     Farm { id, ana, bruno } = new_farm()
     carla = brought_in(bruno, id, :mill, "Carla")
-    _ = bruno.send(proposing(id, none, sample_terms()))
+    _ = bruno.send(proposing(id, none, four_job_terms()))
     for colleague in [bruno, carla] {
       expect colleague.send(Server.answers.confirm(id, 1)) fails e
         and e.message == "Your side recorded this, so only the other side can answer it."
@@ -31,12 +31,12 @@ test "terms come into force only when the other side confirms them" {
 test "a proposal that has been replaced can't be confirmed, or overwritten unseen" {
   play(() => {
     Farm { id, ana, bruno } = new_farm()
-    _ = bruno.send(proposing(id, none, sample_terms()))
-    _ = bruno.send(proposing(id, sample_terms(), Terms { ..sample_terms(), minimum_share: 5 }))
+    _ = bruno.send(proposing(id, none, four_job_terms()))
+    _ = bruno.send(proposing(id, four_job_terms(), Terms { ..four_job_terms(), minimum_share: 5 }))
     expect ana.send(Server.answers.confirm(id, 1)) fails e
       and e.message == "Another entry has taken that one's place."
-    expect ana.send(proposing(id, sample_terms(), Terms {
-      ..sample_terms(),
+    expect ana.send(proposing(id, four_job_terms(), Terms {
+      ..four_job_terms(),
       minimum_share: 40,
     })) fails e and e.code == "changed_elsewhere"
   })
@@ -45,7 +45,7 @@ test "a proposal that has been replaced can't be confirmed, or overwritten unsee
 test "if both sides propose terms at once, only one proposal waits" {
   play(() => {
     Farm { id, ana, bruno } = new_farm()
-    offers = [sample_terms(), Terms { ..sample_terms(), minimum_share: 5 }]
+    offers = [four_job_terms(), Terms { ..four_job_terms(), minimum_share: 5 }]
     statuses =
       race([(ana, proposing(id, none, offers[0])), (bruno, proposing(id, none, offers[1]))])
     expect statuses.count(it => it == 200) == 1
@@ -59,10 +59,10 @@ test "an amendment can't touch the land's points or the minimum" {
   play(() => {
     Farm { id, bruno, .. } = signed_farm()
     lowered = each(
-      Terms { ..sample_terms(), minimum_share: 29 },
-      Terms { ..sample_terms(), land_points: 19 },
+      Terms { ..four_job_terms(), minimum_share: 29 },
+      Terms { ..four_job_terms(), land_points: 19 },
     )
-    expect bruno.send(proposing(id, sample_terms(), lowered)) fails e
+    expect bruno.send(proposing(id, four_job_terms(), lowered)) fails e
       and e.message.contains("can't change once they're agreed")
   })
 }
@@ -71,8 +71,10 @@ test "a job can't be listed twice" {
   play(() => {
     Farm { id, ana, .. } = new_farm()
     again = each(Job { ..weeding, id: 9, title: "WEEDING " }, Job { ..weeding, year: 2028 })
-    expect ana.send(proposing(id, none, Terms { ..sample_terms(), jobs: [weeding, again] })) fails e
-      and e.kind is :invalid
+    expect ana.send(proposing(id, none, Terms {
+      ..four_job_terms(),
+      jobs: [weeding, again],
+    })) fails e and e.kind is :invalid
   })
 }
 
@@ -81,17 +83,17 @@ test "a job can't be listed again under a name that looks the same, or under non
     Farm { id, bruno, .. } = signed_farm()
     twice = "Two jobs in the same year have the same name."
     for (amended, why) in [
-      (with_job(sample_terms(), "Planting\u{200b}"), twice),
-      (with_job(sample_terms(), "Plan ting"), twice),
-      (with_job(sample_terms(), "Plan\u{ad}ting"), twice),
-      (with_job(with_job(sample_terms(), "First weeding"), "First  weeding"), twice),
-      (with_job(sample_terms(), "\u{ad}"), "Name the job, in up to 80 characters."),
+      (with_job(four_job_terms(), "Planting\u{200b}"), twice),
+      (with_job(four_job_terms(), "Plan ting"), twice),
+      (with_job(four_job_terms(), "Plan\u{ad}ting"), twice),
+      (with_job(with_job(four_job_terms(), "First weeding"), "First  weeding"), twice),
+      (with_job(four_job_terms(), "\u{ad}"), "Name the job, in up to 80 characters."),
     ] {
-      expect bruno.send(proposing(id, sample_terms(), amended)) fails e and e.message == why
+      expect bruno.send(proposing(id, four_job_terms(), amended)) fails e and e.message == why
     }
 
-    distinct = with_job(with_job(sample_terms(), "Planting 2"), "Planting", 2028)
-    _ = bruno.send(proposing(id, sample_terms(), distinct))
+    distinct = with_job(with_job(four_job_terms(), "Planting 2"), "Planting", 2028)
+    _ = bruno.send(proposing(id, four_job_terms(), distinct))
   })
 }
 
@@ -166,10 +168,10 @@ test "a job whose whole name doesn't show is refused at its field" with test_tab
 test "a proposal that's swapped while it's being read can't be confirmed unnoticed" with test_tabs {
   play(() => {
     Farm { id, ana, bruno } = new_farm()
-    _ = bruno.send(proposing(id, none, sample_terms()))
+    _ = bruno.send(proposing(id, none, four_job_terms()))
     tab = ana.open_tab("/partnerships/{id}/agreement")
     tab.click("Confirm: Proposed terms")
-    _ = bruno.send(proposing(id, sample_terms(), Terms { ..sample_terms(), minimum_share: 5 }))
+    _ = bruno.send(proposing(id, four_job_terms(), Terms { ..four_job_terms(), minimum_share: 5 }))
     expect becomes_true(15s, () => tab.is_visible("I've read the new one"))
     expect not tab.is_visible("Yes, confirm")
     expect not tab.is_visible(role(:button, "Confirm: Proposed terms"))
@@ -181,9 +183,9 @@ test "a proposal that's swapped while it's being read can't be confirmed unnotic
 test "a minimum that's swapped under an open form isn't sent as the grower's own" with test_tabs {
   play(() => {
     Farm { id, ana, bruno } = new_farm()
-    _ = bruno.send(proposing(id, none, sample_terms()))
+    _ = bruno.send(proposing(id, none, four_job_terms()))
     tab = ana.open_tab("/partnerships/{id}/agreement/propose")
-    _ = bruno.send(proposing(id, sample_terms(), Terms { ..sample_terms(), minimum_share: 3 }))
+    _ = bruno.send(proposing(id, four_job_terms(), Terms { ..four_job_terms(), minimum_share: 3 }))
     expect becomes_true(15s, () => tab.value("Grower's minimum share (%)") == "3")
     tab.type("Points for job 2", "18")
     tab.press_in("Points for job 2", "enter")
@@ -220,13 +222,13 @@ test "one press never signs terms that changed while the form was open" (
   set_time_limit(120s)
   play(() => {
     Farm { id, ana, bruno } = new_farm()
-    if opening is not :no_terms { _ = bruno.send(proposing(id, none, sample_terms())) }
+    if opening is not :no_terms { _ = bruno.send(proposing(id, none, four_job_terms())) }
     if opening is :terms_in_force { ana.send(Server.answers.confirm(id, 1)) }
     tab = ana.open_tab("/partnerships/{id}/agreement/propose")
     if typing is :before_the_swap { tab.type("Points for job 2", "18") }
 
     shown = ana.send(Server.agreement.current(id)).draft
-    reply = bruno.post_call(proposing(id, shown, swapped(sample_terms(), swap)))
+    reply = bruno.post_call(proposing(id, shown, swapped(four_job_terms(), swap)))
     if is_withdrawn and reply.status() == 200 {
       bruno.send(Server.answers.withdraw(id, if opening is :no_terms { 1 } else { 2 }))
     }
@@ -243,7 +245,7 @@ test "a form that's open when the terms are agreed can still be sent, as an amen
     with test_tabs {
   play(() => {
     Farm { id, ana, bruno } = new_farm()
-    _ = ana.send(proposing(id, none, sample_terms()))
+    _ = ana.send(proposing(id, none, four_job_terms()))
     tab = ana.open_tab("/partnerships/{id}/agreement/propose")
     (field, agreed) = each(("Grower's minimum share (%)", "30"), ("Points for the land", "20"))
     tab.type(field, each("35", ""))

@@ -6,7 +6,7 @@ import ./answers
 import ./entry { Volume }
 import ./helpers/farms { Farm, agree, entry_count, settling, signed_farm }
 import ./helpers/requests { claiming, correcting, measuring, proposing }
-import ./helpers/samples { boa_vista, day, sample_terms, weeding }
+import ./helpers/samples { boa_vista, day, four_job_terms, weeding }
 import ./helpers/users { joined, joined_as }
 import ./jobs
 import ./main { play }
@@ -22,7 +22,7 @@ fn long_text(characters: Size) -> Text { "🌲".repeat(characters) }
 // The titles take 64,000 bytes.
 fn largest_terms() -> Terms {
   jobs = List.filled_by(200, id => Job { id, title: long_text(80), year: 2000 + id, points: 1 })
-  Terms { ..sample_terms(), jobs }
+  Terms { ..four_job_terms(), jobs }
 }
 
 // Returns how many of them were saved before one was refused.
@@ -140,7 +140,7 @@ test "a mill's clerk can propose 200 jobs to each of 50 growers, three times, in
     bruno = joined("Bruno")
     title = "Manutenção de aceiros e combate a formigas, talhão"
     jobs = List.filled_by(200, id => Job { id, title: "{title} {id}", year: 2027, points: 1 })
-    terms = Terms { ..sample_terms(), jobs }
+    terms = Terms { ..four_job_terms(), jobs }
     for _ in 0..50 {
       id = bruno.send(Server.partnerships.start(:mill, boa_vista()))
       for began_from in [none, some(terms), some(terms)] {

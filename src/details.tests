@@ -5,7 +5,7 @@ import server/scenarios { kill, move_clock, start }
 import ./answers
 import ./helpers/farms { Farm, agree, award, entry_count, new_farm, settling }
 import ./helpers/requests { confirming_day, correcting, measuring, proposing }
-import ./helpers/samples { boa_vista, planting, usual_terms }
+import ./helpers/samples { boa_vista, planting, three_job_terms }
 import ./main { play }
 import ./partnership { Profile }
 import ./partnerships
@@ -21,7 +21,7 @@ fn outra_fazenda() -> Profile {
 // It's March 4. Entry 3 is a confirmed cutting of 54 m³, and entry 4 has settled it.
 fn settled_farm() -> Farm {
   farm = new_farm()
-  _ = farm.bruno.send(proposing(farm.id, none, usual_terms()))
+  _ = farm.bruno.send(proposing(farm.id, none, three_job_terms()))
   farm.ana.send(Server.answers.confirm(farm.id, 1))
   award(farm, :mill, planting)
   move_clock(72h)

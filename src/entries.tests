@@ -7,12 +7,9 @@ import ./answers
 import ./corrections
 import ./cuttings
 import ./entry { Correction, Cutting, Payment, Settlement, Subject, Work }
-import ./helpers/farms {
-  Farm, agree, entry_count, grown_farm, harvested_farm, load_a, load_b, new_farm, own_id, settling,
-  signed_farm,
-}
+import ./helpers/farms { Farm, agree, entry_count, grown_farm, harvested_farm, load_a, load_b, new_farm, own_id, settling, signed_farm }
 import ./helpers/requests { correcting, measuring, proposing }
-import ./helpers/samples { boa_vista, day, planting, sample_terms, weeding }
+import ./helpers/samples { boa_vista, day, four_job_terms, planting, weeding }
 import ./helpers/screens { downloaded_rows }
 import ./helpers/users { email_of, joined, joined_as }
 import ./jobs
@@ -107,7 +104,7 @@ fn farm_with_impostor() -> Farm {
   id = bruno.send(Server.partnerships.start(:mill, boa_vista()))
   bruno.send(Server.team.invite(id, :grower, email_of("other")))
   other.send(Server.team.accept(id, Seen.of(Side.grower)))
-  _ = bruno.send(proposing(id, none, sample_terms()))
+  _ = bruno.send(proposing(id, none, four_job_terms()))
   other.send(Server.answers.confirm(id, 1))
   other.send(Server.team.invite(id, :grower, email_of("ana")))
   ana.send(Server.team.accept(id, Seen.of(Side.grower)))
@@ -163,9 +160,9 @@ fn similar_entries(section: Section) -> List<Subject> {
 
   match section {
     :agreement => [
-      :terms(sample_terms()),
-      :terms(Terms { ..sample_terms(), land_points: 2 }),
-      :terms(Terms { ..sample_terms(), minimum_share: 3 }),
+      :terms(four_job_terms()),
+      :terms(Terms { ..four_job_terms(), land_points: 2 }),
+      :terms(Terms { ..four_job_terms(), minimum_share: 3 }),
     ]
     :jobs => [
       :work(work),

@@ -3,7 +3,7 @@ import server/scenarios { becomes_true, kill, move_clock, start, wait }
 import ./answers
 import ./helpers/farms { Farm, award, brought_in, new_farm, signed_farm }
 import ./helpers/requests { claiming, proposing, race }
-import ./helpers/samples { felling, firebreaks, planting, sample_terms, weeding }
+import ./helpers/samples { felling, firebreaks, four_job_terms, planting, weeding }
 import ./helpers/screens { confirm_on }
 import ./helpers/users { signed_in }
 import ./main { play }
@@ -87,7 +87,7 @@ test "work that's disputed can be recorded again" {
 test "only an agreed job can be claimed, and only for its agreed points" {
   play(() => {
     Farm { id, ana, bruno } = new_farm()
-    _ = ana.send(proposing(id, none, sample_terms()))
+    _ = ana.send(proposing(id, none, four_job_terms()))
     expect ana.send(claiming(id, weeding)) fails e
       and e.message == "That job isn't in the agreement."
     bruno.send(Server.answers.confirm(id, 1))
@@ -111,8 +111,8 @@ test "work can't be dated tomorrow, even when it's already tomorrow in UTC" {
 test "an amendment can't change a job that's been claimed, even after it was proposed" {
   play(() => {
     Farm { id, ana, bruno } = signed_farm()
-    cheaper = Terms { ..sample_terms(), jobs: [planting, Job { ..weeding, points: 1 }] }
-    _ = bruno.send(proposing(id, sample_terms(), cheaper))
+    cheaper = Terms { ..four_job_terms(), jobs: [planting, Job { ..weeding, points: 1 }] }
+    _ = bruno.send(proposing(id, four_job_terms(), cheaper))
     ana.send(claiming(id, weeding))
     refusal = "Work has been recorded for Weeding (2027), so that job can't be changed or dropped."
     expect ana.send(Server.answers.confirm(id, 2)) fails e and e.message == refusal
@@ -124,7 +124,7 @@ test "an amendment can't change a job that's been claimed, even after it was pro
 test "a job is either claimed or dropped, if both are tried at once" {
   play(() => {
     Farm { id, ana, bruno } = signed_farm()
-    _ = ana.send(proposing(id, sample_terms(), Terms { ..sample_terms(), jobs: [planting] }))
+    _ = ana.send(proposing(id, four_job_terms(), Terms { ..four_job_terms(), jobs: [planting] }))
     statuses = race([(ana, claiming(id, weeding)), (bruno, Server.answers.confirm(id, 2))])
     expect statuses.sorted() == [200, 400]
     found = ana.send(Server.jobs.list(id)).first_where(it => it.job == weeding)
@@ -143,8 +143,8 @@ test "a claim that came to nothing doesn't stop its job from being amended" {
       bruno.send(Server.answers.dispute(id, 2, "It wasn't done."))
     }
 
-    amended = Terms { ..sample_terms(), jobs: [planting, Job { ..weeding, points: 1 }] }
-    _ = bruno.send(proposing(id, sample_terms(), amended))
+    amended = Terms { ..four_job_terms(), jobs: [planting, Job { ..weeding, points: 1 }] }
+    _ = bruno.send(proposing(id, four_job_terms(), amended))
     ana.send(Server.answers.confirm(id, 3))
     expect ana.send(Server.jobs.list(id)).map(it => it.job) == amended.jobs
   })

@@ -1,7 +1,7 @@
 import server/scenarios
 import ./helpers/farms { award, signed_farm }
 import ./helpers/requests { measuring, proposing }
-import ./helpers/samples { planting, sample_terms, with_job }
+import ./helpers/samples { four_job_terms, planting, with_job }
 import ./main { play }
 import ./terms { JobTitle }
 
@@ -43,7 +43,7 @@ test "however it's spelled, each name is accepted once for a year's jobs, and a 
   play(() => {
     farm = signed_farm()
     award(farm, :mill, planting)
-    var terms = sample_terms(), taken: List<Name> = [:blank, :planted]
+    var terms = four_job_terms(), taken: List<Name> = [:blank, :planted]
     for spelling in spellings {
       title = JobTitle.of(spelling.text()) else continue
       amended = with_job(terms, title)

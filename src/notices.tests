@@ -2,11 +2,9 @@ import calls { Seen }
 import server/scenarios { Checkpoint, checkpoint, last_as_reply, move_clock, set_peer, wait }
 import ../share/side { Side }
 import ./answers
-import ./helpers/farms {
-  Farm, brought_in, entry_count, harvested_farm, load_b, new_farm, own_id, settling, signed_farm,
-}
+import ./helpers/farms { Farm, brought_in, entry_count, harvested_farm, load_b, new_farm, own_id, settling, signed_farm }
 import ./helpers/requests { correcting, measuring, proposing, race }
-import ./helpers/samples { boa_vista, sample_terms }
+import ./helpers/samples { boa_vista, four_job_terms }
 import ./helpers/users { email_of, set_disabled }
 import ./main { play }
 import ./model { Verdict }
@@ -137,7 +135,7 @@ fn another_farm(farm: Farm) -> Farm {
   id = farm.ana.send(Server.partnerships.start(:grower, boa_vista()))
   farm.ana.send(Server.team.invite(id, :mill, email_of("bruno")))
   farm.bruno.send(Server.team.accept(id, Seen.of(Side.mill)))
-  _ = farm.ana.send(proposing(id, none, sample_terms()))
+  _ = farm.ana.send(proposing(id, none, four_job_terms()))
   farm.bruno.send(Server.answers.confirm(id, 1))
   Farm { ..farm, id }
 }

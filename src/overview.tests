@@ -3,7 +3,7 @@ import server/scenarios { becomes_true, move_clock }
 import ./answers
 import ./helpers/farms { Farm, award, growers_parts, grown_farm, new_farm, signed_farm }
 import ./helpers/requests { measuring, proposing }
-import ./helpers/samples { felling, planting, sample_terms }
+import ./helpers/samples { felling, four_job_terms, planting }
 import ./helpers/users { signed_in }
 import ./main { play }
 import ./terms { Job, Terms }
@@ -63,7 +63,7 @@ test "each side is shown only what's waiting for its own answer" {
 test "until terms are agreed, it shows the first steps" {
   play(() => {
     Farm { id, ana, bruno } = new_farm()
-    _ = bruno.send(proposing(id, none, sample_terms()))
+    _ = bruno.send(proposing(id, none, four_job_terms()))
     tab = ana.open_tab("/partnerships/{id}")
     expect tab.is_visible("Both sides are here")
       and tab.is_visible("Proposed terms are waiting for your answer")
@@ -77,8 +77,8 @@ test "an amendment's job earns its points, and the history still starts at the f
     farm = signed_farm()
     move_clock(24h)
     replanting = Job { id: 9, title: "Replanting", year: 2027, points: 5 }
-    _ = farm.bruno.send(proposing(farm.id, sample_terms(), Terms {
-      ..sample_terms(),
+    _ = farm.bruno.send(proposing(farm.id, four_job_terms(), Terms {
+      ..four_job_terms(),
       jobs: [replanting],
     }))
 

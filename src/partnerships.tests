@@ -2,7 +2,7 @@ import test_tabs { css, open_tab }
 import server/scenarios { anonymous }
 import ./helpers/farms { Farm, brought_in, new_farm }
 import ./helpers/requests { proposing }
-import ./helpers/samples { boa_vista, sample_terms }
+import ./helpers/samples { boa_vista, four_job_terms }
 import ./helpers/users { join_by_form, joined }
 import ./main { play }
 
@@ -64,7 +64,7 @@ test "a partnership that's waiting for an answer is listed first" with test_tabs
     bruno = joined("Bruno")
     _ = bruno.send(Server.partnerships.start(:mill, Profile { ..boa_vista(), name: "Quiet" }))
     id = bruno.send(Server.partnerships.start(:mill, boa_vista()))
-    _ = brought_in(bruno, id, :grower, "Ana").send(proposing(id, none, sample_terms()))
+    _ = brought_in(bruno, id, :grower, "Ana").send(proposing(id, none, four_job_terms()))
     expect bruno.open_tab("/").texts(css(".cards h2")) == ["Sítio Boa Vista", "Quiet"]
   })
 }

@@ -9,7 +9,7 @@ import ./answers
 import ./entries
 import ./helpers/farms { Farm, brought_in, entry_count, new_farm }
 import ./helpers/requests { proposing }
-import ./helpers/samples { planting, usual_terms, weeding }
+import ./helpers/samples { planting, three_job_terms, weeding }
 import ./helpers/screens { confirm_on }
 import ./main { play }
 import ./terms { Job, Terms }
@@ -27,9 +27,12 @@ fn answer(person: TestClient, call: calls.ExportCall<()>) {
   wait(5s)
 }
 
-fn usual_terms_with(weeding_points: Points, felling_points: Points) -> Terms {
-  felling = Job { ..usual_terms().jobs[2], points: felling_points }
-  Terms { ..usual_terms(), jobs: [planting, Job { ..weeding, points: weeding_points }, felling] }
+fn terms_with(weeding_points: Points, felling_points: Points) -> Terms {
+  felling = Job { ..three_job_terms().jobs[2], points: felling_points }
+  Terms {
+    ..three_job_terms(),
+    jobs: [planting, Job { ..weeding, points: weeding_points }, felling],
+  }
 }
 
 // ## Reading a proposal
@@ -43,12 +46,12 @@ test "a proposal that arrives on an open screen has to be read first, whatever w
     Farm { id, ana, bruno } = new_farm()
     davi = brought_in(ana, id, :grower, "Davi")
     was_waiting = each(true, false)
-    propose(bruno, id, usual_terms())
+    propose(bruno, id, three_job_terms())
     if not was_waiting { answer(davi, Server.answers.confirm(id, 1)) }
     tab = ana.open_tab("/partnerships/{id}/agreement")
     if was_waiting { answer(davi, Server.answers.confirm(id, 1)) }
 
-    propose(bruno, id, usual_terms_with(5, 45))
+    propose(bruno, id, terms_with(5, 45))
     expect tab.is_visible("This is a new proposal, which arrived while you were reading.")
     expect not offers_confirm(tab)
     expect offers_confirm(ana.open_tab("/partnerships/{id}/agreement"))
@@ -65,12 +68,12 @@ type Offer = usual | low_minimum | more_felling | less_weeding | no_felling | ex
 type Move = offer(Party, Offer) | confirm | dispute | withdraw
 
 fn terms_of(offer: Offer) -> Terms {
-  usual = usual_terms()
+  usual = three_job_terms()
   match offer {
     :usual => usual
     :low_minimum => Terms { ..usual, minimum_share: 3 }
-    :more_felling => usual_terms_with(15, 350)
-    :less_weeding => usual_terms_with(5, 45)
+    :more_felling => terms_with(15, 350)
+    :less_weeding => terms_with(5, 45)
     :no_felling => Terms { ..usual, jobs: usual.jobs[..2] }
     :extra_job => Terms { ..usual, jobs: usual.jobs + [Job { ..weeding, id: 9, title: "Advice" }] }
   }
@@ -163,7 +166,7 @@ fn expect_held_back(farm: Farm, tab: BrowserTab) {
 test "a half-written proposal comes back with a warning if the terms changed meanwhile" {
   play(() => {
     (farm, is_amendment) = (new_farm(), each(false, true))
-    propose(farm.bruno, farm.id, usual_terms())
+    propose(farm.bruno, farm.id, three_job_terms())
     if is_amendment { answer(farm.ana, Server.answers.confirm(farm.id, 1)) }
     var tab = open_form(farm)
     tab.type("Points for job 2", "18")
@@ -188,14 +191,14 @@ test "a half-written proposal comes back with a warning if the terms changed mea
     tab.click("I've read them again")
     tab.type(field, if is_amendment { "35" } else { "30" })
     tab.click("Send the proposal")
-    expect sent_by_ana(farm) == [usual_terms_with(18, 35)]
+    expect sent_by_ana(farm) == [terms_with(18, 35)]
   })
 }
 
 test "a half-written proposal comes back with no warning if nothing changed" {
   play(() => {
     farm = new_farm()
-    propose(farm.bruno, farm.id, usual_terms())
+    propose(farm.bruno, farm.id, three_job_terms())
     tab = open_form(farm)
     tab.type("Points for job 2", "18")
     tab.click("Jobs")
@@ -203,14 +206,14 @@ test "a half-written proposal comes back with no warning if nothing changed" {
     expect tab.value("Points for job 2") == "18" and not tab.is_visible(warning)
     expect tab.is_visible("You typed this earlier, and it hasn't been saved.")
     tab.click("Send the proposal")
-    expect sent_by_ana(farm) == [usual_terms_with(18, 35)]
+    expect sent_by_ana(farm) == [terms_with(18, 35)]
   })
 }
 
 test "after Cancel, the next form starts from the latest terms with no warning" {
   play(() => {
     farm = new_farm()
-    propose(farm.bruno, farm.id, usual_terms())
+    propose(farm.bruno, farm.id, three_job_terms())
     tab = open_form(farm)
     tab.type("Points for job 2", "18")
     if each(false, true) { propose(farm.bruno, farm.id, terms_of(:more_felling)) }
@@ -225,11 +228,11 @@ test "after Cancel, the next form starts from the latest terms with no warning" 
 test "a typed minimum and the warning both stay when the terms change and change back" {
   play(() => {
     farm = new_farm()
-    low = Terms { ..usual_terms(), minimum_share: 10 }
+    low = Terms { ..three_job_terms(), minimum_share: 10 }
     propose(farm.bruno, farm.id, low)
     tab = open_form(farm)
     tab.type(minimum, "30")
-    for terms in [usual_terms(), low] { propose(farm.bruno, farm.id, terms) }
+    for terms in [three_job_terms(), low] { propose(farm.bruno, farm.id, terms) }
     for _ in 0..2 {
       expect tab.value(minimum) == "30"
       expect_held_back(farm, tab)
@@ -238,19 +241,19 @@ test "a typed minimum and the warning both stay when the terms change and change
 
     tab.click("I've read them again")
     tab.click("Send the proposal")
-    expect sent_by_ana(farm) == [usual_terms()]
+    expect sent_by_ana(farm) == [three_job_terms()]
   })
 }
 
 test "typed points and a removed job stay so when the mill proposes the same, and withdraws it" {
   play(() => {
     farm = new_farm()
-    propose(farm.bruno, farm.id, usual_terms())
+    propose(farm.bruno, farm.id, three_job_terms())
     answer(farm.ana, Server.answers.confirm(farm.id, 1))
     tab = open_form(farm)
     tab.type("Points for job 2", "25")
     tab.click("Remove job 3")
-    hers = Terms { ..usual_terms(), jobs: [planting, Job { ..weeding, points: 25 }] }
+    hers = Terms { ..three_job_terms(), jobs: [planting, Job { ..weeding, points: 25 }] }
     propose(farm.bruno, farm.id, hers)
     answer(farm.bruno, Server.answers.withdraw(farm.id, 2))
     expect tab.value("Points for job 2") == "25" and not tab.is_visible("Remove job 3")
@@ -265,7 +268,7 @@ test "typed points and a removed job stay so when the mill proposes the same, an
 test "a warning outlasts a reload even if nothing was typed, and so does clearing it" {
   play(() => {
     farm = new_farm()
-    propose(farm.bruno, farm.id, usual_terms())
+    propose(farm.bruno, farm.id, three_job_terms())
     tab = open_form(farm)
     propose(farm.bruno, farm.id, terms_of(:low_minimum))
     tab.reload()
@@ -273,7 +276,7 @@ test "a warning outlasts a reload even if nothing was typed, and so does clearin
 
     tab.click("I've read them again")
     tab.click("Jobs")
-    propose(farm.bruno, farm.id, usual_terms())
+    propose(farm.bruno, farm.id, three_job_terms())
     tab.visit("/partnerships/{farm.id}/agreement/propose")
     expect tab.value(minimum) == "30" and not tab.is_visible(warning)
   })
@@ -282,7 +285,7 @@ test "a warning outlasts a reload even if nothing was typed, and so does clearin
 test "an added job and one that the mill has dropped stay as they were left, valid or not" {
   play(() => {
     farm = new_farm()
-    propose(farm.bruno, farm.id, usual_terms())
+    propose(farm.bruno, farm.id, three_job_terms())
     tab = open_form(farm)
     tab.type("Job 3", "Hauling")
     tab.type("Year of job 3", "2028")
@@ -310,7 +313,7 @@ test "a job's name that isn't typed in is sent exactly as it was" {
   play(() => {
     farm = new_farm()
     odd = Job { ..planting, id: Int.min_value(), title: " Plan\nting " }
-    propose(farm.bruno, farm.id, Terms { ..usual_terms(), jobs: [odd, weeding] })
+    propose(farm.bruno, farm.id, Terms { ..three_job_terms(), jobs: [odd, weeding] })
     tab = open_form(farm)
     tab.type("Points for job 1", "41")
     tab.reload()
@@ -322,7 +325,7 @@ test "a job's name that isn't typed in is sent exactly as it was" {
 test "two tabs share what's typed, and each warns of a change until it's cleared there" {
   play(() => {
     farm = new_farm()
-    propose(farm.bruno, farm.id, usual_terms())
+    propose(farm.bruno, farm.id, three_job_terms())
     (first, second) = (open_form(farm), open_form(farm))
     first.type("Points for job 2", "18")
     propose(farm.bruno, farm.id, terms_of(:low_minimum))
@@ -412,7 +415,7 @@ test "whatever the others do, a form keeps what was typed, and is only sent once
     var others = others_in(farm)
     _ = others.make(:offer(:bruno, :usual))
     if is_agreed { _ = others.make(:confirm) }
-    var tab = open_form(farm), expected = ExpectedForm { terms: usual_terms(), is_agreed }
+    var tab = open_form(farm), expected = ExpectedForm { terms: three_job_terms(), is_agreed }
     tab.type("Points for job 1", "41")
     expected.points["Planting"] = 41
 
@@ -458,7 +461,7 @@ test "whatever the others do, a form keeps what was typed, and is only sent once
 test "terms that Back has shown for a while can't be swapped with no warning" {
   play(() => {
     farm = new_farm()
-    propose(farm.bruno, farm.id, usual_terms())
+    propose(farm.bruno, farm.id, three_job_terms())
     (screen, button) =
       each(("agreement", "I've read the new one"), ("agreement/propose", "I've read them again"))
     is_offline = each(true, false)

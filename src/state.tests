@@ -5,7 +5,7 @@ import ../share/standing { CubicMeters }
 import ./agreement
 import ./answers
 import ./entry { Cutting, Payment, SettlementLine, Volume, Work }
-import ./helpers/samples { boa_vista, felling, planting, sample_terms, with_job }
+import ./helpers/samples { boa_vista, felling, four_job_terms, planting, with_job }
 import ./partnership { Name, Profile }
 import ./terms { Job, JobTitle }
 
@@ -16,13 +16,13 @@ fn sample_state() -> State {
   sample.partnerships.insert("p", partnership_named("Boa Vista"))
   sample.seats.insert(("p", "ana"), seat_on(:grower))
   for id in ["bruno", "carla"] { sample.seats.insert(("p", id), seat_on(:mill)) }
-  put(edit sample, 1, closed_by("bruno", :confirmed, written_by("ana", :terms(sample_terms()))))
+  put(edit sample, 1, closed_by("bruno", :confirmed, written_by("ana", :terms(four_job_terms()))))
   put(edit sample, 2, amendment())
   sample
 }
 
 fn amendment() -> Entry {
-  written_by("bruno", :terms(Terms { ..sample_terms(), jobs: sample_terms().jobs[..2] }))
+  written_by("bruno", :terms(Terms { ..four_job_terms(), jobs: four_job_terms().jobs[..2] }))
 }
 
 fn signature_of(user_id: Str) -> Signature {
@@ -258,11 +258,11 @@ test "the logbook is never rewritten" {
   expect broken_by("bruno", db => put(edit db, 3, planted)) == ""
   expect broken_by("bruno", db => put(edit db, 4, planted)) == rule
   expect broken_by("bruno", db => db.entries.remove(("p", 2))) == rule
-  expect broken_by("bruno", db => put(edit db, 2, written_by("bruno", :terms(sample_terms()))))
+  expect broken_by("bruno", db => put(edit db, 2, written_by("bruno", :terms(four_job_terms()))))
     == rule
   expect broken_by("ana", db => put(edit db, 3, closed_by("ana", :confirmed, amendment()))) == rule
 
-  second_thoughts = closed_by("bruno", :disputed, written_by("ana", :terms(sample_terms())))
+  second_thoughts = closed_by("bruno", :disputed, written_by("ana", :terms(four_job_terms())))
   expect broken_by("bruno", db => put(edit db, 1, second_thoughts)) == rule
 
   taken_over = Entry { ..amendment(), recorded: signature_of("carla") }
@@ -321,7 +321,7 @@ test "nobody answers what they wrote for the other side" {
 
 test "an amendment can't lower the minimum, or the land's points" {
   lowered =
-    each(Terms { ..sample_terms(), minimum_share: 29 }, Terms { ..sample_terms(), land_points: 19 })
+    each(Terms { ..four_job_terms(), minimum_share: 29 }, Terms { ..four_job_terms(), land_points: 19 })
   expect broken_by_confirming(sample_state(), :terms(lowered))
     == "what's confirmed fits the agreement"
 }
@@ -384,7 +384,7 @@ fn broken_by_countering(proposed: Terms) -> Text {
 }
 
 test "only one proposal waits at a time" {
-  proposed = Terms { ..sample_terms(), jobs: [planting] }
+  proposed = Terms { ..four_job_terms(), jobs: [planting] }
   expect broken_by_countering(proposed) == ""
   expect broken_by_writing(:terms(proposed)) == "only one proposal waits at a time"
 }
@@ -392,18 +392,18 @@ test "only one proposal waits at a time" {
 test "no job is listed twice, though its name may come round in another year" {
   again =
     each(Job { ..planting, title: "Replanting" }, Job { ..planting, id: 9, title: " PLANTING" })
-  expect broken_by_countering(Terms { ..sample_terms(), jobs: [planting, felling, again] })
+  expect broken_by_countering(Terms { ..four_job_terms(), jobs: [planting, felling, again] })
     == "no job is listed twice"
 
   next_year = Job { ..planting, id: 9, year: 2028 }
-  expect broken_by_countering(Terms { ..sample_terms(), jobs: [planting, next_year] }) == ""
+  expect broken_by_countering(Terms { ..four_job_terms(), jobs: [planting, next_year] }) == ""
 }
 
 test "two look-alikes that are in force may stay as they're named, but get no third" {
   first = Job { ..planting, id: 8, title: "First weeding" }
   twin = Job { ..first, id: 9, title: "First  weeding" }
   var before = sample_state()
-  in_force = written_by("ana", :terms(Terms { ..sample_terms(), jobs: [first, twin] }))
+  in_force = written_by("ana", :terms(Terms { ..four_job_terms(), jobs: [first, twin] }))
   put(edit before, 1, closed_by("bruno", :confirmed, in_force))
   put(edit before, 2, closed_by("bruno", :withdrawn, amendment()))
 
@@ -418,14 +418,14 @@ test "two look-alikes that are in force may stay as they're named, but get no th
     ([first, first], rule),
   ]
   for (jobs, broken) in cases {
-    expect broken_by_adding(before, :terms(Terms { ..sample_terms(), jobs })) == broken
+    expect broken_by_adding(before, :terms(Terms { ..four_job_terms(), jobs })) == broken
   }
 }
 
 test "with look-alikes and a blank name awarded by an earlier build, the terms can be amended" {
   titles: List<JobTitle> = ["First weeding", "First  weeding", "\u{ad}"]
   jobs = List.filled_by(3, id => Job { id, title: titles[id], year: 2027, points: 15 })
-  in_force = Terms { ..sample_terms(), jobs }
+  in_force = Terms { ..four_job_terms(), jobs }
   var db = sample_state()
   put(edit db, 1, closed_by("bruno", :confirmed, written_by("ana", :terms(in_force))))
   put(edit db, 2, closed_by("bruno", :withdrawn, amendment()))
@@ -448,7 +448,7 @@ test "terms are agreed before any cutting" {
 
   // Neither confirmed work nor another partnership's terms will do.
   var before = sample_state()
-  proposal = written_by("ana", :terms(sample_terms()))
+  proposal = written_by("ana", :terms(four_job_terms()))
   put(edit before, 1, closed_by("bruno", :disputed, proposal))
   put(edit before, 3, closed_by("bruno", :confirmed, written_by("ana", work_on(felling))))
   before.entries.put(("q", 1), Private("q", closed_by("bruno", :confirmed, proposal)))

@@ -13,7 +13,7 @@ import ../settlements
 import ../team
 import ../terms { Job }
 import ./requests { as_seen, claiming, measuring, proposing }
-import ./samples { boa_vista, day, felling, firebreaks, planting, sample_terms, weeding }
+import ./samples { boa_vista, day, felling, firebreaks, four_job_terms, planting, weeding }
 import ./users { email_of, joined }
 
 // Ana is the grower, and Bruno is from the mill.
@@ -26,10 +26,10 @@ pub fn new_farm() -> Farm {
   Farm { id, ana, bruno }
 }
 
-// A farm whose entry 1 is the sample terms, which both sides have agreed to.
+// A farm whose entry 1 is `four_job_terms`, which both sides have agreed to.
 pub fn signed_farm() -> Farm {
   farm = new_farm()
-  _ = farm.ana.send(proposing(farm.id, none, sample_terms()))
+  _ = farm.ana.send(proposing(farm.id, none, four_job_terms()))
   farm.bruno.send(Server.answers.confirm(farm.id, 1))
   farm
 }

@@ -20,13 +20,14 @@ pub const weeding = Job { id: 2, title: "Weeding", year: 2027, points: 15 }
 pub const firebreaks = Job { id: 3, title: "Firebreaks", year: 2028, points: 5 }
 pub const felling = Job { id: 4, title: "Felling", year: 2033, points: 35 }
 
-pub fn sample_terms() -> Terms {
+// These run from 2027 to 2033.
+pub fn four_job_terms() -> Terms {
   Terms { land_points: 20, minimum_share: 30, jobs: [planting, weeding, firebreaks, felling] }
 }
 
-// These have three jobs, which are all for 2027.
-pub fn usual_terms() -> Terms {
-  Terms { ..sample_terms(), jobs: [planting, weeding, Job { ..felling, year: 2027 }] }
+// These have no firebreaks, and all their jobs are for 2027.
+pub fn three_job_terms() -> Terms {
+  Terms { ..four_job_terms(), jobs: [planting, weeding, Job { ..felling, year: 2027 }] }
 }
 
 pub fn with_job(terms: Terms, title: JobTitle, year: Year = 2027) -> Terms {
