@@ -51,38 +51,48 @@ fn partnership_named(name: Name) -> Private<Partnership> {
   Private("p", Partnership { profile: Profile { ..boa_vista(), name }, started_at: Moment.epoch() })
 }
 
-// Returns the name of the rule that this edit breaks, or "" if it's allowed.
-fn broken_by(user_id: Str, role: Int = 0, make_edit: fn(edit State)) -> Text {
-  broken_from(sample_state(), user_id, role, make_edit)
+// Returns the name of the rule that refuses this change, or "" if it's allowed.
+fn refusing_rule(take tx: saved_state.Tx, before: State, after: State) -> Text {
+  saved_state.run_rules(before, after, edit tx)
+  if tx.broken_rule is some(rule) { "{rule.text()}" } else { "" }
 }
 
-// The same, for Ana's confirming an entry of Bruno's.
+// The same, for someone's edit. It counts what that adds, as a mutation would.
+fn broken_by(user_id: Str, before: State = sample_state(), make_edit: fn(edit State)) -> Text {
+  var after = copy before
+  make_edit(edit after)
+  tx = saved_state.fake_tx(user_id, Moment.epoch())
+  after.count_added(tx, bytes_added_by(before, after))
+  refusing_rule(tx, before, after)
+}
+
+// The same, for Ana's writing a new entry.
+fn broken_by_adding(before: State, subject: Subject) -> Text {
+  number = before.entries.size() + 1
+  broken_by("ana", before, db => put(edit db, number, written_by("ana", subject)))
+}
+
+// The same, for Ana's confirming a new entry of Bruno's.
 fn broken_by_confirming(take before: State, subject: Subject) -> Text {
   (number, waiting) = (before.entries.size() + 1, written_by("bruno", subject))
   put(edit before, number, waiting)
-  broken_from(before, "ana", 0, db => {
+  broken_by("ana", before, db => {
     put(edit db, number, closed_by("ana", :confirmed, waiting))
     if subject is :work(work) { db.awards.put(("p", work.job.id), number) }
   })
 }
 
-fn broken_from(before: State, user_id: Str, role: Int, make_edit: fn(edit State)) -> Text {
-  broken_in(saved_state.fake_tx(user_id, Moment.epoch(), role), before, make_edit)
-}
-
-fn broken_in(take tx: saved_state.Tx, before: State, make_edit: fn(edit State)) -> Text {
-  var after = copy before
-  make_edit(edit after)
-  after.count_added(tx, bytes_added_by(before, after))
-  saved_state.run_rules(before, after, edit tx)
-  if tx.broken_rule is some(rule) { "{rule.text()}" } else { "" }
-}
+// ## Each person's account
 
 test "only staff can set someone else's name" {
   expect broken_by("ana", db => db.names.put("ana", "Ana")) == ""
-  expect broken_by("bruno", Role.staff.rank(), db => db.names.put("ana", "Ana")) == ""
   expect broken_by("bruno", db => db.names.put("ana", "Ana"))
     == "only staff can set someone else's name"
+
+  var renamed = sample_state()
+  renamed.names.put("ana", "Ana")
+  by_staff = saved_state.fake_tx("bruno", Moment.epoch(), Role.staff.rank())
+  expect refusing_rule(by_staff, sample_state(), renamed) == ""
 }
 
 test "what's added is counted exactly, and only so much is allowed" {
@@ -94,14 +104,16 @@ test "what's added is counted exactly, and only so much is allowed" {
     (3_999_652, 348, ""),
     (3_999_653, 348, "You've saved a lot today. Try again tomorrow."),
   )
-  var before = sample_state(), tx = saved_state.fake_tx("bruno", Moment.epoch())
+  tx = saved_state.fake_tx("bruno", Moment.epoch())
+  var before = sample_state()
   before.count_added(tx, earlier)
   var after = copy before
   put(edit after, 3, written_by("bruno", work_on(planting)))
   after.count_added(tx, counted)
-  saved_state.run_rules(before, after, edit tx)
-  expect (tx.broken_rule.map(rule => "{rule.text()}") else "") == broken
+  expect refusing_rule(tx, before, after) == broken
 }
+
+// ## A partnership and its people
 
 test "nobody changes sides, or loses the seat that remembers theirs" {
   rule = "nobody changes sides"
@@ -123,20 +135,16 @@ fn rename(edit db: State, name: Name) {
 test "the names that were signed for never change" {
   var before = sample_state()
   rename(edit before, "Second")
-  expect broken_from(before, "ana", 0, db => rename(edit db, "Third")) == ""
+  expect broken_by("ana", before, db => rename(edit db, "Third")) == ""
 
   rule = "the names that were signed for never change"
   forged = Private("p", boa_vista().names())
   expect broken_by("ana", db => db.partnerships.put("p", partnership_named("Second"))) == rule
-  expect broken_from(before, "ana", 0, db => db.earlier_names.put(("p", 0), forged)) == rule
-  expect broken_from(before, "ana", 0, db => db.earlier_names.remove(("p", 0))) == rule
-  expect broken_from(
-    before,
-    "ana",
-    0,
-    db => db.partnerships.put("p", partnership_named("Boa Vista")),
-  ) == rule
-  expect broken_from(before, "ana", 0, db => {
+  expect broken_by("ana", before, db => db.earlier_names.put(("p", 0), forged)) == rule
+  expect broken_by("ana", before, db => db.earlier_names.remove(("p", 0))) == rule
+  expect broken_by("ana", before, db => db.partnerships.put("p", partnership_named("Boa Vista")))
+    == rule
+  expect broken_by("ana", before, db => {
     rename(edit db, "Third")
     db.earlier_names.put(("p", 1), forged)
   }) == rule
@@ -151,8 +159,8 @@ test "only its own people change a partnership" {
   var before = sample_state()
   key = ("p", "davi@example.com")
   before.invitations.put(key, Invitation { side: :grower, invited_by: "ana" })
-  expect broken_from(before, "ana", 0, db => db.invitations.remove(key)) == ""
-  expect broken_from(before, "zeca", 0, db => db.invitations.remove(key)) == rule
+  expect broken_by("ana", before, db => db.invitations.remove(key)) == ""
+  expect broken_by("zeca", before, db => db.invitations.remove(key)) == rule
 }
 
 test "a side isn't emptied once the other has come" {
@@ -162,7 +170,7 @@ test "a side isn't emptied once the other has come" {
 
   var alone = sample_state()
   for id in ["bruno", "carla"] { alone.seats.remove(("p", id)) }
-  expect broken_from(alone, "ana", 0, db => db.seats.put(("p", "ana"), leaving)) == ""
+  expect broken_by("ana", alone, db => db.seats.put(("p", "ana"), leaving)) == ""
 }
 
 test "each side invites its own people" {
@@ -188,14 +196,12 @@ test "people join by invitation, and only their side removes them" {
   // An invitation is for one side, and lapses with its sender. A fake user's address is "".
   var invited = sample_state()
   invited.invitations.put(("p", ""), Invitation { side: :mill, invited_by: "carla" })
-  expect broken_from(invited, "zeca", 0, db => db.seats.put(("p", "zeca"), new_seat_on(:mill)))
-    == ""
-  expect broken_from(invited, "zeca", 0, db => db.seats.put(("p", "zeca"), seat_on(:grower)))
-    == rule
+  expect broken_by("zeca", invited, db => db.seats.put(("p", "zeca"), new_seat_on(:mill))) == ""
+  expect broken_by("zeca", invited, db => db.seats.put(("p", "zeca"), seat_on(:grower))) == rule
 
   removed = Seat { ..seat_on(:mill), is_active: false }
   invited.seats.put(("p", "carla"), removed)
-  expect broken_from(invited, "zeca", 0, db => db.seats.put(("p", "zeca"), seat_on(:mill))) == rule
+  expect broken_by("zeca", invited, db => db.seats.put(("p", "zeca"), seat_on(:mill))) == rule
 
   expect broken_by("bruno", db => db.seats.put(("p", "carla"), removed)) == ""
   expect broken_by("ana", db => db.seats.put(("p", "carla"), removed)) == rule
@@ -218,7 +224,9 @@ test "nobody gets in by a disabled account's invitation" {
   var before = sample_state(), tx = saved_state.fake_tx("zeca", Moment.epoch())
   invited_by = add_colleague(edit before, edit tx, is_shut_out)
   before.invitations.put(("p", ""), Invitation { side: :mill, invited_by })
-  expect broken_in(tx, before, db => db.seats.put(("p", "zeca"), new_seat_on(:mill))) == broken
+  var after = copy before
+  after.seats.put(("p", "zeca"), new_seat_on(:mill))
+  expect refusing_rule(tx, before, after) == broken
 }
 
 test "a side isn't left to disabled accounts" {
@@ -226,15 +234,16 @@ test "a side isn't left to disabled accounts" {
   var before = sample_state(), tx = saved_state.fake_tx("bruno", Moment.epoch())
   before.seats.remove(("p", "carla"))
   _ = add_colleague(edit before, edit tx, is_shut_out)
-  leaving = Seat { ..seat_on(:mill), is_active: false }
-  expect broken_in(tx, before, db => db.seats.put(("p", "bruno"), leaving)) == broken
+  var after = copy before
+  after.seats.put(("p", "bruno"), Seat { ..seat_on(:mill), is_active: false })
+  expect refusing_rule(tx, before, after) == broken
 }
 
 test "whoever joins comes after the rest" {
   var invited = sample_state()
   invited.invitations.put(("p", ""), Invitation { side: :grower, invited_by: "ana" })
   seat = Seat { side: :grower, joined_at: Moment.epoch() - each(0s, 1h) }
-  expect broken_from(invited, "davi", 0, db => db.seats.put(("p", "davi"), seat))
+  expect broken_by("davi", invited, db => db.seats.put(("p", "davi"), seat))
     == "whoever joins comes after the rest"
 }
 
@@ -247,10 +256,12 @@ test "on the grower's side, nobody removes someone who was there before them" {
     ("davi", "davi", ""),
     ("davi", "ana", "nobody removes someone who was on the grower's side before them"),
   )
-  expect broken_from(before, remover, 0, db => {
+  expect broken_by(remover, before, db => {
     _ = db.seats.update(("p", removed), seat => { seat.is_active = false })
   }) == broken
 }
+
+// ## The logbook
 
 test "the logbook is never rewritten" {
   rule = "the logbook is never rewritten"
@@ -292,12 +303,8 @@ test "a stranger signs nothing, and nor does someone who was removed" {
   var before = sample_state()
   before.seats.put(("p", "carla"), Seat { ..seat_on(:mill), is_active: false })
   outsider = each("zeca", "carla")
-  expect broken_from(
-    before,
-    outsider,
-    0,
-    db => put(edit db, 3, written_by(outsider, work_on(planting))),
-  ) == "people sign in their own name, on the day"
+  expect broken_by(outsider, before, db => put(edit db, 3, written_by(outsider, work_on(planting))))
+    == "people sign in their own name, on the day"
 }
 
 test "only the other side answers an entry, and only its own side withdraws it" {
@@ -315,13 +322,15 @@ test "nobody answers what they wrote for the other side" {
   own = Entry { ..amendment(), recorded: Signature { ..signature_of("ana"), side: :mill } }
   put(edit before, 2, own)
   answered = closed_by("ana", each(Status.confirmed, Status.disputed), own)
-  expect broken_from(before, "ana", 0, db => put(edit db, 2, answered))
+  expect broken_by("ana", before, db => put(edit db, 2, answered))
     == "only the other side answers an entry"
 }
 
 test "an amendment can't lower the minimum, or the land's points" {
-  lowered =
-    each(Terms { ..four_job_terms(), minimum_share: 29 }, Terms { ..four_job_terms(), land_points: 19 })
+  lowered = each(
+    Terms { ..four_job_terms(), minimum_share: 29 },
+    Terms { ..four_job_terms(), land_points: 19 },
+  )
   expect broken_by_confirming(sample_state(), :terms(lowered))
     == "what's confirmed fits the agreement"
 }
@@ -348,7 +357,7 @@ test "work can't be confirmed behind the back of the table of awards" {
   var before = state_with_award()
   rival = written_by("bruno", work_on(felling))
   put(edit before, 4, rival)
-  expect broken_from(before, "ana", 0, db => put(edit db, 4, closed_by("ana", :confirmed, rival)))
+  expect broken_by("ana", before, db => put(edit db, 4, closed_by("ana", :confirmed, rival)))
     == "a job's points are awarded only once"
 }
 
@@ -362,41 +371,37 @@ fn today() -> Date { signature_of("ana").day }
 fn tomorrow() -> Date { calendar.day_of(Moment.epoch() + 24h) }
 fn cutting_on(cut_on: Date) -> Subject { :cutting(Cutting { cut_on, volume: 10, note: "" }) }
 
-// The name of the rule that Ana breaks by writing this, or "".
-fn broken_by_writing(subject: Subject) -> Text {
-  broken_by("ana", db => put(edit db, 3, written_by("ana", subject)))
-}
-
 test "nothing is dated in the future" {
   rule = "nothing is dated in the future"
-  expect broken_by_writing(work_on(planting)) == ""
-  expect broken_by_writing(:work(Work { job: planting, done_on: tomorrow(), note: "" })) == rule
-  expect broken_by_writing(cutting_on(today())) == ""
-  expect broken_by_writing(cutting_on(tomorrow())) == rule
+  expect broken_by_adding(sample_state(), work_on(planting)) == ""
+  expect broken_by_adding(
+    sample_state(),
+    :work(Work { job: planting, done_on: tomorrow(), note: "" }),
+  ) == rule
+  expect broken_by_adding(sample_state(), cutting_on(today())) == ""
+  expect broken_by_adding(sample_state(), cutting_on(tomorrow())) == rule
 }
 
-// The same, for a proposal that takes the place of Bruno's.
-fn broken_by_countering(proposed: Terms) -> Text {
-  broken_by("ana", db => {
-    put(edit db, 2, closed_by("ana", :superseded, amendment()))
-    put(edit db, 3, written_by("ana", :terms(proposed)))
-  })
+// Ana's proposal takes the place of Bruno's.
+fn counter(edit db: State, jobs: [Job]) {
+  put(edit db, 2, closed_by("ana", :superseded, amendment()))
+  put(edit db, 3, written_by("ana", :terms(Terms { ..four_job_terms(), jobs })))
 }
 
 test "only one proposal waits at a time" {
+  expect broken_by("ana", db => counter(edit db, [planting])) == ""
   proposed = Terms { ..four_job_terms(), jobs: [planting] }
-  expect broken_by_countering(proposed) == ""
-  expect broken_by_writing(:terms(proposed)) == "only one proposal waits at a time"
+  expect broken_by_adding(sample_state(), :terms(proposed)) == "only one proposal waits at a time"
 }
 
 test "no job is listed twice, though its name may come round in another year" {
   again =
     each(Job { ..planting, title: "Replanting" }, Job { ..planting, id: 9, title: " PLANTING" })
-  expect broken_by_countering(Terms { ..four_job_terms(), jobs: [planting, felling, again] })
+  expect broken_by("ana", db => counter(edit db, [planting, felling, again]))
     == "no job is listed twice"
 
   next_year = Job { ..planting, id: 9, year: 2028 }
-  expect broken_by_countering(Terms { ..four_job_terms(), jobs: [planting, next_year] }) == ""
+  expect broken_by("ana", db => counter(edit db, [planting, next_year])) == ""
 }
 
 test "two look-alikes that are in force may stay as they're named, but get no third" {
@@ -444,7 +449,7 @@ test "with look-alikes and a blank name awarded by an earlier build, the terms c
 
 test "terms are agreed before any cutting" {
   rule = "terms are agreed before any cutting"
-  expect broken_by_writing(cutting_on(calendar.day_of(Moment.epoch() - 24h))) == rule
+  expect broken_by_adding(sample_state(), cutting_on(calendar.day_of(Moment.epoch() - 24h))) == rule
 
   // Neither confirmed work nor another partnership's terms will do.
   var before = sample_state()
@@ -453,19 +458,15 @@ test "terms are agreed before any cutting" {
   put(edit before, 3, closed_by("bruno", :confirmed, written_by("ana", work_on(felling))))
   before.entries.put(("q", 1), Private("q", closed_by("bruno", :confirmed, proposal)))
   cutting = written_by("ana", cutting_on(today()))
-  expect broken_from(before, "ana", 0, db => put(edit db, 4, cutting)) == rule
+  expect broken_by("ana", before, db => put(edit db, 4, cutting)) == rule
 }
 
 test "a side can't set aside the other's job or cutting without disputing it" {
   var before = sample_state()
   waiting = written_by("ana", each(work_on(planting), cutting_on(today())))
   put(edit before, 3, waiting)
-  expect broken_from(
-    before,
-    "bruno",
-    0,
-    db => put(edit db, 3, closed_by("bruno", :superseded, waiting)),
-  ) == "only the other side answers an entry"
+  expect broken_by("bruno", before, db => put(edit db, 3, closed_by("bruno", :superseded, waiting)))
+    == "only the other side answers an entry"
 }
 
 test "a division is final at midnight, even if the clock goes back" {
@@ -500,11 +501,6 @@ fn state_with_cutting(later: [(Subject, Status)] = []) -> State {
   }
 
   sample
-}
-
-fn broken_by_adding(before: State, subject: Subject) -> Text {
-  number = before.entries.size() + 1
-  broken_from(before, "ana", 0, db => put(edit db, number, written_by("ana", subject)))
 }
 
 fn correction_of(cutting: Int, volume: Volume?) -> Subject {
@@ -566,19 +562,14 @@ test "a settlement's lines and amount never change, not even as it's confirmed" 
   before = state_with_cutting([(:settlement(settlement_of([9])), :waiting)])
   changed = written_by("bruno", :settlement(settlement_of([10])))
   saved = each(changed, closed_by("ana", :confirmed, changed))
-  expect broken_from(before, "ana", 0, db => put(edit db, 4, saved))
-    == "the logbook is never rewritten"
+  expect broken_by("ana", before, db => put(edit db, 4, saved)) == "the logbook is never rewritten"
 }
 
 test "a side can't confirm its own correction or settlement" {
   subject = each(correction_of(3, 9), Subject.settlement(settlement_of([10])))
   own = closed_by("carla", :confirmed, written_by("bruno", subject))
-  expect broken_from(
-    state_with_cutting([(subject, :waiting)]),
-    "carla",
-    0,
-    db => put(edit db, 4, own),
-  ) == "only the other side answers an entry"
+  expect broken_by("carla", state_with_cutting([(subject, :waiting)]), db => put(edit db, 4, own))
+    == "only the other side answers an entry"
 }
 
 test "a settlement's note and each of its lines count toward the allowance" {
