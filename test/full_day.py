@@ -4,7 +4,7 @@ import sys
 import time
 
 sys.dont_write_bytecode = True
-from full_logbook import refusal_of, start_partnership, two_people_on_a_new_server
+from helpers.server import refusal_of, start_partnership, two_people_on_a_new_server
 
 LOADS, FIRST_LOAD = 1900, 4
 
