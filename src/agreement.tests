@@ -2,9 +2,9 @@ import test_tabs { BrowserTab, css, role }
 import server/scenarios { becomes_true, wait }
 import ./answers
 import ./entries
-import ./helpers/farms { Farm, brought_in, entry_count, new_farm, signed_farm }
+import ./helpers/farms { Farm, brought_in, entry_count, new_farm, signed_farm, weeded_farm }
 import ./helpers/requests { proposing, race }
-import ./helpers/samples { felling, four_job_terms, weeding, with_job }
+import ./helpers/samples { felling, four_job_terms, three_job_terms, weeding, with_job }
 import ./helpers/screens { confirm_on }
 import ./main { play }
 import ./terms { Job, JobTitle, Year }
@@ -151,6 +151,36 @@ test "an amendment shows each job that it adds, changes or drops" with test_tabs
     expect tab.texts(css(".in-force tbody tr > :last-child")) == ["40", "15", "5", "35"]
     tab.click("Withdraw: Proposed terms")
     expect tab.is_visible("Withdrawn by Ana on Mar 1, 2027")
+  })
+}
+
+test "a long amendment is totaled whole, and turns its pages apart from the terms in force"
+    with test_tabs {
+  play(() => {
+    jobs = List.filled_by(30, id => Job { id, title: "Job {id + 1}", year: 2027, points: 1 })
+    terms = Terms { land_points: 20, minimum_share: 30, jobs }
+    Farm { id, ana, bruno } = signed_farm(terms)
+    amended = Terms { ..terms, jobs: jobs[..29] + [Job { ..jobs[29], points: 5 }] }
+    _ = bruno.send(proposing(id, terms, amended))
+
+    tab = ana.open_tab("/partnerships/{id}/agreement")
+    first_page = jobs[..25].map(job => "{job.title}")
+    expect tab.texts(css(".proposal dd"))[..2] == ["20 points", "34 points"]
+    expect tab.texts(css(".proposal tbody tr > :first-child")) == first_page
+    tab.click(css(`.proposal [aria-label*="Next page"]`))
+    expect tab.texts(css(".proposal tbody tr > :first-child"))
+      == ["Job 26", "Job 27", "Job 28", "Job 29", "Job 30 Was Job 30 (2027), 1 point"]
+    expect tab.texts(css(".in-force tbody tr > :first-child")) == first_page
+  })
+}
+
+test "the terms in force can't be proposed again" with test_tabs {
+  play(() => {
+    farm = weeded_farm(three_job_terms())
+    tab = farm.ana.open_tab("/partnerships/{farm.id}/agreement")
+    tab.click("Propose changes")
+    tab.click("Send the proposal")
+    expect tab.is_visible("Those terms are already in force.") and entry_count(farm) == 3
   })
 }
 

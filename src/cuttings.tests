@@ -3,9 +3,9 @@ import server/scenarios { move_clock, wait }
 import ../share/side { Side }
 import ./answers
 import ./entry { Status, Volume }
-import ./helpers/farms { Farm, award, growers_parts, grown_farm, signed_farm }
+import ./helpers/farms { Farm, agree, award, growers_parts, grown_farm, signed_farm, weeded_farm }
 import ./helpers/requests { claiming, measuring, race }
-import ./helpers/samples { boa_vista, felling, firebreaks, planting, weeding }
+import ./helpers/samples { boa_vista, felling, firebreaks, planting, three_job_terms, weeding }
 import ./helpers/screens { confirm_on }
 import ./main { play }
 import ./partnerships
@@ -264,6 +264,35 @@ test "the totals add up only the confirmed cuttings" with test_tabs {
     expect tab.texts(css(".cuttings tbody tr:last-child > *"))
       == ["No. 7", "Mar 1, 2027", "Ticket 7", "100.00 m³", "30.00 m³", "70.00 m³", "Confirmed"]
     expect tab.has_text(css(".day"), "this division is final at midnight")
+  })
+}
+
+test "the list has 25 cuttings to a page, under the total of them all" with test_tabs {
+  play(() => {
+    farm = signed_farm()
+    for load in 1..=26 {
+      agree(farm, measuring(farm.id, "2027-03-01", 10, "Ticket {load}"))
+    }
+
+    tab = farm.ana.open_tab("/partnerships/{farm.id}/cuttings")
+    notes = css(".cuttings tbody tr > :nth-child(3)")
+    expect tab.texts(notes) == List.filled_by(25, at => "Ticket {26 - at}")
+    expect tab.texts(css(".totals dd"))[0] == "260.00 m³"
+    tab.click("Next page")
+    expect tab.texts(notes) == ["Ticket 1"]
+  })
+}
+
+test "a withdrawn cutting's statement has no division, and can only be printed" with test_tabs {
+  play(() => {
+    Farm { id, ana, bruno } = weeded_farm(three_job_terms())
+    bruno.send(measuring(id, "2027-03-03", 60))
+    bruno.send(Server.answers.withdraw(id, 4))
+    for person in [ana, bruno] {
+      tab = person.open_tab("/partnerships/{id}/cuttings/4")
+      expect tab.texts(css("main .badge")) == ["Withdrawn"] and tab.count(css(".division")) == 0
+      expect tab.texts(css("main button")) == ["Print"]
+    }
   })
 }
 

@@ -1,10 +1,10 @@
 // Correcting the details never changes whom or what a confirmed statement names.
 import calls { Edit }
 import test_tabs { BrowserTab, css }
-import server/scenarios { kill, move_clock, start }
+import server/scenarios { kill, move_clock, start, wait }
 import ./answers
-import ./helpers/farms { Farm, agree, award, entry_count, new_farm, settling }
-import ./helpers/requests { confirming_day, correcting, measuring, proposing }
+import ./helpers/farms { Farm, agree, award, entry_count, settling, signed_farm, weeded_farm }
+import ./helpers/requests { confirming_day, correcting, measuring }
 import ./helpers/samples { boa_vista, planting, three_job_terms }
 import ./main { play }
 import ./partnership { Profile }
@@ -20,9 +20,7 @@ fn outra_fazenda() -> Profile {
 
 // It's March 4. Entry 3 is a confirmed cutting of 54 m³, and entry 4 has settled it.
 fn settled_farm() -> Farm {
-  farm = new_farm()
-  _ = farm.bruno.send(proposing(farm.id, none, three_job_terms()))
-  farm.ana.send(Server.answers.confirm(farm.id, 1))
+  farm = signed_farm(three_job_terms())
   award(farm, :mill, planting)
   move_clock(72h)
   agree(farm, measuring(farm.id, "2027-03-02", 54))
@@ -74,6 +72,28 @@ test "a confirmed statement keeps the names that it was signed under, and says t
         expect not tab.is_visible(changed_line)
       }
     }
+  })
+}
+
+test "the line is in Portuguese too, and leaves an open statement once the names are changed back" {
+  play(() => {
+    farm = weeded_farm(three_job_terms())
+    Farm { id, ana, bruno } = farm
+    agree(farm, measuring(id, "2027-03-02", 54))
+    agree(farm, settling(farm, "2027-03-02", 120.50))
+    _ = bruno.send(Server.partnerships.describe(id, Edit.of(boa_vista(), outra_fazenda())))
+    (tab, both) = (ana.open_tab("/"), [boa_vista(), outra_fazenda()])
+    tab.click("Português")
+    line = "Os dados da parceria mudaram depois desta confirmação."
+    for path in ["settlements/5", "cuttings/4"] {
+      expect names_on(tab, "/partnerships/{id}/{path}", both) == names_in(boa_vista())
+      expect tab.is_visible(line)
+    }
+
+    larger = Profile { ..boa_vista(), hectares: 50 }
+    _ = bruno.send(Server.partnerships.describe(id, Edit.of(outra_fazenda(), larger)))
+    wait(5s)
+    expect tab.is_visible("Corte de 54,00 m³") and not tab.is_visible(line)
   })
 }
 

@@ -7,9 +7,9 @@ import ./answers
 import ./corrections
 import ./cuttings
 import ./entry { Correction, Cutting, Payment, Settlement, Subject, Work }
-import ./helpers/farms { Farm, agree, entry_count, grown_farm, harvested_farm, load_a, load_b, new_farm, own_id, settling, signed_farm }
+import ./helpers/farms { Farm, agree, entry_count, grown_farm, harvested_farm, load_a, load_b, new_farm, own_id, settling, signed_farm, weeded_farm }
 import ./helpers/requests { correcting, measuring, proposing }
-import ./helpers/samples { boa_vista, day, four_job_terms, planting, weeding }
+import ./helpers/samples { boa_vista, day, four_job_terms, planting, three_job_terms, weeding }
 import ./helpers/screens { downloaded_rows }
 import ./helpers/users { email_of, joined, joined_as }
 import ./jobs
@@ -79,6 +79,31 @@ test "the download has corrections, settlements and each confirmed cutting's par
       "2027-03-03;;90,00;;;;;;;;",
     ]
     expect rows[0].size == 22 and rows[8][1] == "Anulação do corte nº 4"
+  })
+}
+
+test "a note that looks like a formula is one cell of the download, which won't be run" {
+  play(() => {
+    farm = weeded_farm(three_job_terms())
+    agree(farm, measuring(farm.id, "2027-03-03", 54.50, `=1+1; "wet", top`))
+    rows = downloaded_rows(farm.ana.open_tab("/partnerships/{farm.id}/logbook"), :english)
+    expect rows[4].size == 22 and rows[4][5] == `'=1+1; "wet", top`
+    expect rows[4][15..17] == ["25.43", "29.07"]
+  })
+}
+
+test "the download has its headings, even with no entries" {
+  play(() => {
+    Farm { id, ana, .. } = new_farm()
+    expect downloaded_rows(ana.open_tab("/partnerships/{id}/logbook"), :english) == [
+      [
+        "No.", "Entry", "Date", "Points", "m³", "Note", "Side", "Recorded by",
+        "Recorded by (email)",
+        "Recorded on", "Status", "Closed by", "Closed by (email)", "Closed on", "Reason",
+        "Grower's part now (m³)", "Mill's part now (m³)", "Corrects no.", "Corrected to (m³)",
+        "Settlement (m³)", "Price (R$ per m³)", "Amount (R$)",
+      ],
+    ]
   })
 }
 

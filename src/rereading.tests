@@ -11,6 +11,7 @@ import ./helpers/farms { Farm, brought_in, entry_count, new_farm }
 import ./helpers/requests { proposing }
 import ./helpers/samples { planting, three_job_terms, weeding }
 import ./helpers/screens { confirm_on }
+import ./helpers/users { sign_in_by_form, signed_in }
 import ./main { play }
 import ./terms { Job, Terms }
 
@@ -332,6 +333,29 @@ test "two tabs share what's typed, and each warns of a change until it's cleared
     first.click("I've read them again")
     expect second.value("Points for job 2") == "18"
     expect_held_back(farm, second)
+  })
+}
+
+test "a half-written proposal waits for its writer, and isn't shown to the browser's next user" {
+  play(() => {
+    farm = new_farm()
+    _ = brought_in(farm.ana, farm.id, :grower, "Davi")
+    propose(farm.bruno, farm.id, three_job_terms())
+    tab = open_form(farm)
+    tab.type("Points for job 2", "18")
+    tab.click("Sign out")
+    propose(farm.bruno, farm.id, terms_of(:low_minimum))
+
+    sign_in_by_form(tab, "Davi", "a-password")
+    tab.visit("/partnerships/{farm.id}/agreement/propose")
+    expect (tab.value("Points for job 2"), tab.value(minimum)) == ("15", "3")
+    expect not tab.is_visible(warning)
+    tab.click("Sign out")
+
+    sign_in_by_form(tab, "Ana", "a-password")
+    tab.visit("/partnerships/{farm.id}/agreement/propose")
+    expect (tab.value("Points for job 2"), tab.value(minimum)) == ("18", "3")
+    expect_held_back(Farm { ..farm, ana: signed_in("Ana") }, tab)  // Her first session has ended.
   })
 }
 

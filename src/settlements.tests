@@ -5,7 +5,7 @@ import ./answers
 import ./cuttings
 import ./helpers/farms { Farm, agree, award, entry_count, harvested_farm, load_a, load_b, settling, signed_farm, weeded_farm }
 import ./helpers/requests { correcting, measuring, race }
-import ./helpers/samples { felling, planting }
+import ./helpers/samples { felling, planting, three_job_terms }
 import ./helpers/users { joined }
 import ./main { play }
 
@@ -339,6 +339,33 @@ test "the form shows the lines and the amount for the day that's chosen, and exp
     expect figures(farm, 6) == ([50], 50, if is_timber { none } else { some(6_025) })
     expect office.texts(css(".changes-hands")) == shown_first
     expect not office.is_visible("Record a settlement")
+  })
+}
+
+test "loads that a correction made alike are both due, and stay so if their settlement is disputed"
+    with test_tabs {
+  play(() => {
+    farm = weeded_farm(three_job_terms())
+    Farm { id, ana, bruno } = farm
+    agree(farm, measuring(id, "2027-03-03", 54, "Ticket 7"))
+    agree(farm, measuring(id, "2027-03-03", 45, "Ticket 7"))
+    agree(farm, correcting(id, 5, 54))
+    tab = ana.open_tab("/partnerships/{id}/cuttings")
+    expect tab.texts(css(".totals dd")) == ["108.00 m³", "50.40 m³", "57.60 m³"]
+
+    tab.click("Settlements")
+    tab.click("Record a settlement")
+    tab.type("Last day", "2027-03-03")
+    tab.type("Price (R$ per m³)", "120,5")
+    tab.click("Record the settlement")
+    expect figures(farm, 7) == ([25.20, 25.20], 50.40, some(6_073.20))
+
+    bruno.send(Server.answers.dispute(id, 7, "Not paid"))
+    wait(5s)
+    expect tab.texts(css("tbody .badge")) == ["Disputed"] and tab.is_visible("Record a settlement")
+    expect tab.texts(css(".balance dd")) == ["50.40 m³", "0.00 m³", "50.40 m³", "R$ 0.00"]
+    tab.click("Mar 3, 2027")
+    expect tab.is_visible("“Not paid”")
   })
 }
 

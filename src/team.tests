@@ -26,6 +26,26 @@ test "an invitation works once, for its own address and side" {
   })
 }
 
+test "an address isn't invited while it's in the partnership, or has an invitation from either side" {
+  play(() => {
+    (Farm { id, ana, bruno }, zeca) = (new_farm(), joined("Zeca"))
+    _ = brought_in(ana, id, :grower, "Davi")
+    in_capitals = Email.read("DAVI@EXAMPLE.COM") else panic("that's an address")
+    expect ana.send(Server.team.invite(id, :grower, in_capitals)) fails e
+      and e.message == "They're already in this partnership."
+
+    bruno.send(Server.team.invite(id, :mill, email_of("zeca")))
+    for (host, side) in [(bruno, Side.mill), (ana, Side.grower)] {
+      expect host.send(Server.team.invite(id, side, email_of("zeca"))) fails e
+        and e.message == "They've already been invited."
+    }
+
+    zeca.send(Server.team.decline(id))
+    ana.send(Server.team.invite(id, :grower, email_of("zeca")))
+    expect zeca.send(Server.team.my_invitations()).map(it => it.side) == [:grower]
+  })
+}
+
 test "once a side has someone, the other can't choose or remove its people" {
   play(() => {
     Farm { id, ana, bruno } = new_farm()
@@ -91,6 +111,20 @@ test "the mill can remove its first person, but a helper can't remove the farmer
     expect brought_in(ana, id, :grower, "Davi")
         .send(Server.team.remove(id, own_id(ana, id))) fails e
       and e.message == "You can't remove someone who was on the grower's side before you."
+  })
+}
+
+test "a farmer who leaves and comes back is behind the helper who stayed" {
+  play(() => {
+    Farm { id, ana, .. } = new_farm()
+    davi = brought_in(ana, id, :grower, "Davi")
+    ana.send(Server.team.remove(id, own_id(ana, id)))
+    davi.send(Server.team.invite(id, :grower, email_of("ana")))
+    ana.send(Server.team.accept(id, Seen.of(Side.grower)))
+    expect ana.send(Server.team.remove(id, own_id(davi, id))) fails e
+      and e.message == "You can't remove someone who was on the grower's side before you."
+    davi.send(Server.team.remove(id, own_id(ana, id)))
+    expect ana.send(Server.partnerships.mine()).is_empty()
   })
 }
 

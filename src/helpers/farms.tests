@@ -11,7 +11,7 @@ import ../entry { Note }
 import ../partnerships
 import ../settlements
 import ../team
-import ../terms { Job }
+import ../terms { Job, Terms }
 import ./requests { as_seen, claiming, measuring, proposing }
 import ./samples { boa_vista, day, felling, firebreaks, four_job_terms, planting, weeding }
 import ./users { email_of, joined }
@@ -26,10 +26,10 @@ pub fn new_farm() -> Farm {
   Farm { id, ana, bruno }
 }
 
-// A farm whose entry 1 is `four_job_terms`, which both sides have agreed to.
-pub fn signed_farm() -> Farm {
+// A farm whose entry 1 is these terms, which both sides have agreed to.
+pub fn signed_farm(terms: Terms = four_job_terms()) -> Farm {
   farm = new_farm()
-  _ = farm.ana.send(proposing(farm.id, none, four_job_terms()))
+  _ = farm.ana.send(proposing(farm.id, none, terms))
   farm.bruno.send(Server.answers.confirm(farm.id, 1))
   farm
 }
@@ -47,8 +47,8 @@ pub fn grown_farm() -> Farm {
 
 // It's March 4. The mill's planting was confirmed on March 1, and the grower's weeding, which is
 // entry 3, waited from then until March 3. So the grower has a third of what was cut before that.
-pub fn weeded_farm() -> Farm {
-  farm = signed_farm()
+pub fn weeded_farm(terms: Terms = four_job_terms()) -> Farm {
+  farm = signed_farm(terms)
   award(farm, :mill, planting)
   farm.ana.send(claiming(farm.id, weeding, "2027-03-01"))
   move_clock(48h)
