@@ -1,10 +1,10 @@
-import test_tabs { BrowserTab, css, role }
-import server/scenarios { becomes_true, wait }
+import test_tabs { css }
+import server/scenarios
 import ./answers
 import ./entries
 import ./helpers/farms { Farm, brought_in, entry_count, new_farm, signed_farm, weeded_farm }
 import ./helpers/requests { proposing, race }
-import ./helpers/samples { felling, four_job_terms, three_job_terms, weeding, with_job }
+import ./helpers/samples { four_job_terms, three_job_terms, weeding, with_job }
 import ./helpers/screens { confirm_on }
 import ./main { play }
 import ./terms { Job, JobTitle, Year }
@@ -192,115 +192,5 @@ test "a job whose whole name doesn't show is refused at its field" with test_tab
     tab.click("Send the proposal")
     expect tab.texts(css(".job-fields .field-error")) == ["Name the job, in up to 80 characters."]
     expect entry_count(farm) == 1
-  })
-}
-
-test "a proposal that's swapped while it's being read can't be confirmed unnoticed" with test_tabs {
-  play(() => {
-    Farm { id, ana, bruno } = new_farm()
-    _ = bruno.send(proposing(id, none, four_job_terms()))
-    tab = ana.open_tab("/partnerships/{id}/agreement")
-    tab.click("Confirm: Proposed terms")
-    _ = bruno.send(proposing(id, four_job_terms(), Terms { ..four_job_terms(), minimum_share: 5 }))
-    expect becomes_true(15s, () => tab.is_visible("I've read the new one"))
-    expect not tab.is_visible("Yes, confirm")
-    expect not tab.is_visible(role(:button, "Confirm: Proposed terms"))
-    tab.click("I've read the new one")
-    expect tab.is_visible("Confirm: Proposed terms")
-  })
-}
-
-test "a minimum that's swapped under an open form isn't sent as the grower's own" with test_tabs {
-  play(() => {
-    Farm { id, ana, bruno } = new_farm()
-    _ = bruno.send(proposing(id, none, four_job_terms()))
-    tab = ana.open_tab("/partnerships/{id}/agreement/propose")
-    _ = bruno.send(proposing(id, four_job_terms(), Terms { ..four_job_terms(), minimum_share: 3 }))
-    expect becomes_true(15s, () => tab.value("Grower's minimum share (%)") == "3")
-    tab.type("Points for job 2", "18")
-    tab.press_in("Points for job 2", "enter")
-    expect ana.send(Server.entries.list(id)).map(it => it.recorded.side) == [:mill, :mill]
-
-    tab.click("I've read them again")
-    tab.click("Send the proposal")
-    expect tab.texts(css(".proposal dd"))[..3] == ["20 points", "98 points", "3%"]
-      and tab.is_visible("Recorded by Ana on Mar 1, 2027")
-  })
-}
-
-// What the form starts from, and what the mill then does while the grower has it open.
-type Opening = no_terms | mills_proposal | terms_in_force
-type Swap = minimum | land | points | extra_job | dropped_job
-type Typing = before_the_swap | after_the_swap
-
-fn swapped(terms: Terms, swap: Swap) -> Terms {
-  match swap {
-    :minimum => Terms { ..terms, minimum_share: 3 }
-    :land => Terms { ..terms, land_points: 2 }
-    :points => Terms { ..terms, jobs: terms.jobs[..3] + [Job { ..felling, points: 900 }] }
-    :extra_job => Terms { ..terms, jobs: terms.jobs + [Job { ..felling, id: 9, title: "Advice" }] }
-    :dropped_job => Terms { ..terms, jobs: terms.jobs[..2] + [felling] }
-  }
-}
-
-test "one press never signs terms that changed while the form was open" (
-  opening: Opening,
-  swap: Swap,
-  is_withdrawn: Bool,
-  typing: Typing,
-) with test_tabs {
-  set_time_limit(120s)
-  play(() => {
-    Farm { id, ana, bruno } = new_farm()
-    if opening is not :no_terms { _ = bruno.send(proposing(id, none, four_job_terms())) }
-    if opening is :terms_in_force { ana.send(Server.answers.confirm(id, 1)) }
-    tab = ana.open_tab("/partnerships/{id}/agreement/propose")
-    if typing is :before_the_swap { tab.type("Points for job 2", "18") }
-
-    shown = ana.send(Server.agreement.current(id)).draft
-    reply = bruno.post_call(proposing(id, shown, swapped(four_job_terms(), swap)))
-    if is_withdrawn and reply.status() == 200 {
-      bruno.send(Server.answers.withdraw(id, if opening is :no_terms { 1 } else { 2 }))
-    }
-
-    wait(5s)
-    if typing is :after_the_swap { tab.type("Points for job 2", "18") }
-    was_refused = reply.status() != 200
-    tab.press_in("Points for job 2", "enter")
-    expect ana.send(Server.entries.list(id)).any(it => it.recorded.side is :grower) == was_refused
-  })
-}
-
-test "a form that's open when the terms are agreed can still be sent, as an amendment"
-    with test_tabs {
-  play(() => {
-    Farm { id, ana, bruno } = new_farm()
-    _ = ana.send(proposing(id, none, four_job_terms()))
-    tab = ana.open_tab("/partnerships/{id}/agreement/propose")
-    (field, agreed) = each(("Grower's minimum share (%)", "30"), ("Points for the land", "20"))
-    tab.type(field, each("35", ""))
-    tab.type("Points for job 2", "18")
-    bruno.send(Server.answers.confirm(id, 1))
-    wait(5s)
-    expect tab.value(field) == agreed
-
-    tab.click("I've read them again")
-    tab.click("Send the proposal")
-    expect tab.texts(css(".proposal dd"))[..3] == ["20 points", "98 points", "30%"]
-  })
-}
-
-test "an amendment that's half written is still there after a reload" with test_tabs {
-  play(() => {
-    Farm { id, ana, .. } = signed_farm()
-    tab = ana.open_tab("/partnerships/{id}/agreement/propose")
-    untouched = tab.screen()
-    tab.reload()
-    expect tab.screen() == untouched
-    tab.type("Points for job 2", "18")
-    tab.reload()
-    expect tab.value("Points for job 2") == "18"
-    tab.click("Send the proposal")
-    expect tab.is_visible("Was Weeding (2027), 15 points")
   })
 }

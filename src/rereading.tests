@@ -2,14 +2,14 @@
 // say that they've read them again.
 import calls
 import test_tabs { BrowserTab, css, role }
-import server/scenarios { TestClient, wait }
+import server/scenarios { TestClient, becomes_true, wait }
 import ../share/standing { Percent, Points }
 import ./agreement
 import ./answers
 import ./entries
-import ./helpers/farms { Farm, brought_in, entry_count, new_farm }
+import ./helpers/farms { Farm, brought_in, entry_count, new_farm, signed_farm }
 import ./helpers/requests { proposing }
-import ./helpers/samples { planting, three_job_terms, weeding }
+import ./helpers/samples { four_job_terms, planting, three_job_terms, weeding }
 import ./helpers/screens { confirm_on }
 import ./helpers/users { sign_in_by_form, signed_in }
 import ./main { play }
@@ -29,43 +29,15 @@ fn answer(person: TestClient, call: calls.ExportCall<()>) {
 }
 
 fn terms_with(weeding_points: Points, felling_points: Points) -> Terms {
-  felling = Job { ..three_job_terms().jobs[2], points: felling_points }
-  Terms {
-    ..three_job_terms(),
-    jobs: [planting, Job { ..weeding, points: weeding_points }, felling],
-  }
+  felled = Job { ..three_job_terms().jobs[2], points: felling_points }
+  Terms { ..three_job_terms(), jobs: [planting, Job { ..weeding, points: weeding_points }, felled] }
 }
 
-// ## Reading a proposal
-
-fn offers_confirm(tab: BrowserTab) -> Bool {
-  tab.is_visible(role(:button, "Confirm: Proposed terms"))
-}
-
-test "a proposal that arrives on an open screen has to be read first, whatever was there before" {
-  play(() => {
-    Farm { id, ana, bruno } = new_farm()
-    davi = brought_in(ana, id, :grower, "Davi")
-    was_waiting = each(true, false)
-    propose(bruno, id, three_job_terms())
-    if not was_waiting { answer(davi, Server.answers.confirm(id, 1)) }
-    tab = ana.open_tab("/partnerships/{id}/agreement")
-    if was_waiting { answer(davi, Server.answers.confirm(id, 1)) }
-
-    propose(bruno, id, terms_with(5, 45))
-    expect tab.is_visible("This is a new proposal, which arrived while you were reading.")
-    expect not offers_confirm(tab)
-    expect offers_confirm(ana.open_tab("/partnerships/{id}/agreement"))
-
-    tab.click("I've read the new one")
-    confirm_on(tab, "Proposed terms")
-    expect tab.texts(css(".in-force tbody tr > :last-child")) == ["40", "5", "45"]
-  })
-}
+// ## What the others may do meanwhile
 
 // Davi acts for the grower, and Bruno for the mill. There are few offers, so one often comes again.
 type Party = davi | bruno
-type Offer = usual | low_minimum | more_felling | less_weeding | no_felling | extra_job
+type Offer = usual | low_minimum | less_land | more_felling | less_weeding | no_felling | extra_job
 type Move = offer(Party, Offer) | confirm | dispute | withdraw
 
 fn terms_of(offer: Offer) -> Terms {
@@ -73,6 +45,7 @@ fn terms_of(offer: Offer) -> Terms {
   match offer {
     :usual => usual
     :low_minimum => Terms { ..usual, minimum_share: 3 }
+    :less_land => Terms { ..usual, land_points: 2 }
     :more_felling => terms_with(15, 350)
     :less_weeding => terms_with(5, 45)
     :no_felling => Terms { ..usual, jobs: usual.jobs[..2] }
@@ -110,6 +83,48 @@ fn Others.make(edit self, move: Move) -> Bool {
 
   @waiting = none
   true
+}
+
+// ## Reading a proposal
+
+fn offers_confirm(tab: BrowserTab) -> Bool {
+  tab.is_visible(role(:button, "Confirm: Proposed terms"))
+}
+
+test "a proposal that arrives on an open screen has to be read first, whatever was there before" {
+  play(() => {
+    Farm { id, ana, bruno } = new_farm()
+    davi = brought_in(ana, id, :grower, "Davi")
+    was_waiting = each(true, false)
+    propose(bruno, id, three_job_terms())
+    if not was_waiting { answer(davi, Server.answers.confirm(id, 1)) }
+    tab = ana.open_tab("/partnerships/{id}/agreement")
+    if was_waiting { answer(davi, Server.answers.confirm(id, 1)) }
+
+    propose(bruno, id, terms_with(5, 45))
+    expect tab.is_visible("This is a new proposal, which arrived while you were reading.")
+    expect not offers_confirm(tab)
+    expect offers_confirm(ana.open_tab("/partnerships/{id}/agreement"))
+
+    tab.click("I've read the new one")
+    confirm_on(tab, "Proposed terms")
+    expect tab.texts(css(".in-force tbody tr > :last-child")) == ["40", "5", "45"]
+  })
+}
+
+test "a proposal that's swapped while it's being read can't be confirmed unnoticed" {
+  play(() => {
+    Farm { id, ana, bruno } = new_farm()
+    _ = bruno.send(proposing(id, none, four_job_terms()))
+    tab = ana.open_tab("/partnerships/{id}/agreement")
+    tab.click("Confirm: Proposed terms")
+    _ = bruno.send(proposing(id, four_job_terms(), Terms { ..four_job_terms(), minimum_share: 5 }))
+    expect becomes_true(15s, () => tab.is_visible("I've read the new one"))
+    expect not tab.is_visible("Yes, confirm")
+    expect not tab.is_visible(role(:button, "Confirm: Proposed terms"))
+    tab.click("I've read the new one")
+    expect tab.is_visible("Confirm: Proposed terms")
+  })
 }
 
 type ReadingStep = others(Move) | mill_offers(Offer) | reread | open_again
@@ -162,6 +177,86 @@ fn expect_held_back(farm: Farm, tab: BrowserTab) {
   expect tab.is_visible(warning) and tab.is_disabled("Send the proposal")
   tab.press_in("Points for the land", "enter")
   expect sent_by_ana(farm).is_empty()
+}
+
+test "a minimum that's swapped under an open form isn't sent as the grower's own" {
+  play(() => {
+    Farm { id, ana, bruno } = new_farm()
+    _ = bruno.send(proposing(id, none, four_job_terms()))
+    tab = ana.open_tab("/partnerships/{id}/agreement/propose")
+    _ = bruno.send(proposing(id, four_job_terms(), Terms { ..four_job_terms(), minimum_share: 3 }))
+    expect becomes_true(15s, () => tab.value(minimum) == "3")
+    tab.type("Points for job 2", "18")
+    tab.press_in("Points for job 2", "enter")
+    expect ana.send(Server.entries.list(id)).map(it => it.recorded.side) == [:mill, :mill]
+
+    tab.click("I've read them again")
+    tab.click("Send the proposal")
+    expect tab.texts(css(".proposal dd"))[..3] == ["20 points", "98 points", "3%"]
+      and tab.is_visible("Recorded by Ana on Mar 1, 2027")
+  })
+}
+
+// What the form starts from, before the mill makes an offer.
+type Opening = no_terms | mills_proposal | terms_in_force
+type Typing = before_the_offer | after_the_offer
+
+test "one press never signs terms that changed while the form was open" (
+  opening: Opening,
+  offer: Offer,
+  is_withdrawn: Bool,
+  typing: Typing,
+) {
+  set_time_limit(120s)
+  play(() => {
+    farm = new_farm()
+    var others = others_in(farm)
+    if opening is not :no_terms { expect others.make(:offer(:bruno, :usual)) }
+    if opening is :terms_in_force { expect others.make(:confirm) }
+    tab = farm.ana.open_tab("/partnerships/{farm.id}/agreement/propose")
+    if typing is :before_the_offer { tab.type("Points for job 2", "18") }
+
+    was_made = others.make(:offer(:bruno, offer))
+    if was_made and is_withdrawn { expect others.make(:withdraw) }
+    wait(5s)
+    if typing is :after_the_offer { tab.type("Points for job 2", "18") }
+    tab.press_in("Points for job 2", "enter")
+    have_changed = was_made and (opening is :no_terms or offer is not :usual)
+    expect sent_by_ana(farm).is_empty() == have_changed
+  })
+}
+
+test "a form that's open when the terms are agreed can still be sent, as an amendment" {
+  play(() => {
+    Farm { id, ana, bruno } = new_farm()
+    _ = ana.send(proposing(id, none, four_job_terms()))
+    tab = ana.open_tab("/partnerships/{id}/agreement/propose")
+    (field, agreed) = each((minimum, "30"), ("Points for the land", "20"))
+    tab.type(field, each("35", ""))
+    tab.type("Points for job 2", "18")
+    bruno.send(Server.answers.confirm(id, 1))
+    wait(5s)
+    expect tab.value(field) == agreed
+
+    tab.click("I've read them again")
+    tab.click("Send the proposal")
+    expect tab.texts(css(".proposal dd"))[..3] == ["20 points", "98 points", "30%"]
+  })
+}
+
+test "an amendment that's half written is still there after a reload" {
+  play(() => {
+    Farm { id, ana, .. } = signed_farm()
+    tab = ana.open_tab("/partnerships/{id}/agreement/propose")
+    untouched = tab.screen()
+    tab.reload()
+    expect tab.screen() == untouched
+    tab.type("Points for job 2", "18")
+    tab.reload()
+    expect tab.value("Points for job 2") == "18"
+    tab.click("Send the proposal")
+    expect tab.is_visible("Was Weeding (2027), 15 points")
+  })
 }
 
 test "a half-written proposal comes back with a warning if the terms changed meanwhile" {
