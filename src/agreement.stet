@@ -17,40 +17,39 @@ export query current(user: User, db: State, id: Text) -> Agreement {
   partner = access.partner(db, user.id, id)
   book = partner.logbook(db)
   versions = shown.entries_where(db, partner, book, it => it.subject is :terms(_))
+  are_agreed = versions.any(it => it.status is :confirmed)
+  drafts = starting_points(book)
   Agreement {
     in_force: versions.last_where(it => it.status is :confirmed),
     proposal: if versions.last()?.status != :confirmed { versions.last() } else { none },
-    draft: starting_point(book),
-    revision: revision_of(book),
+    draft: drafts.last(),
+    revision: count_changes(drafts) + if are_agreed { 1 } else { 0 },
   }
 }
 
-// That's the proposal that's waiting, or else the terms in force, or else the last that fell
-// through.
-fn starting_point(book: Logbook) -> Terms? {
-  latest = try book.entries.last_where(it => it.subject is :terms(_))
-  if latest.status is :waiting { return latest.terms() }
-  book.agreed_terms() else latest.terms()
-}
-
-// Only one proposal waits at a time, so each was closed before the next was written. None has the
-// terms that were then in force, so going back to those is always a change.
-fn revision_of(book: Logbook) -> Int {
-  var revision = 0, draft: Terms? = none, agreed: Terms? = none
+// The terms that a new proposal would have started from, all through the logbook, so the last is
+// today's. That's the proposal that's waiting, or else the terms in force, or else the last that
+// fell through. Only one waits at a time, so each was closed before the next was written.
+fn starting_points(book: Logbook) -> List<read Terms> {
+  var points = List<read Terms>(), agreed: read Terms? = none
   for saved in book.entries {
-    terms = saved.terms() else continue
-    if draft != terms { revision += 1 }
-    draft = terms
-    if saved.status is :confirmed {
-      if agreed is none { revision += 1 }
-      agreed = terms
-    } else if saved.status is :disputed | :withdrawn and agreed is not none {
-      revision += 1
-      draft = agreed
-    }
+    :terms(proposed) = saved.subject else continue
+    points.push(proposed)
+    if saved.status is :confirmed { agreed = proposed }
+    if saved.status is :disputed | :withdrawn and agreed is some(in_force) { points.push(in_force) }
   }
 
-  revision
+  points
+}
+
+// The first one counts as a change too.
+fn count_changes(points: [read Terms]) -> Int {
+  var changes = 0
+  for at, terms in points {
+    if at == 0 or terms != points[at - 1] { changes += 1 }
+  }
+
+  changes
 }
 
 // Each proposal holds a whole list of jobs, so these are limited more tightly than other entries.
@@ -68,7 +67,7 @@ export mutation propose(edit db: State, edit tx: Tx, id: Text, change: Edit<Term
     fail calls.invalid("Your side can't make any more proposals.")
   }
 
-  proposed = change.over(starting_point(book)) else fail calls.invalid("Fill in the terms.")
+  proposed = change.over(starting_points(book).last()) else fail calls.invalid("Fill in the terms.")
   check_names(proposed, book.agreed_jobs())
   if book.agreed_terms() == proposed { fail calls.invalid("Those terms are already in force.") }
   check_amendment(book, proposed)

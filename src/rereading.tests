@@ -179,6 +179,35 @@ fn expect_held_back(farm: Farm, tab: BrowserTab) {
   expect sent_by_ana(farm).is_empty()
 }
 
+// A half-written proposal is stored with one of these numbers, so no build may count otherwise.
+test "the revision counts each change to what the form starts from, and the first agreement" {
+  play(() => {
+    farm = new_farm()
+    var others = others_in(farm)
+    expect farm.ana.send(Server.agreement.current(farm.id)).revision == 0
+    history: List<(Move, Offer, Int)> = [
+      (:offer(:bruno, :usual), :usual, 1),
+      (:offer(:davi, :usual), :usual, 1),
+      (:offer(:bruno, :low_minimum), :low_minimum, 2),
+      (:dispute, :low_minimum, 2),
+      (:offer(:bruno, :usual), :usual, 3),
+      (:confirm, :usual, 4),
+      (:offer(:bruno, :no_felling), :no_felling, 5),
+      (:withdraw, :usual, 6),
+      (:offer(:bruno, :extra_job), :extra_job, 7),
+      (:offer(:davi, :extra_job), :extra_job, 7),
+      (:dispute, :usual, 8),
+      (:offer(:davi, :more_felling), :more_felling, 9),
+      (:confirm, :more_felling, 9),
+    ]
+    for (move, starts_from, revision) in history {
+      expect others.make(move)
+      current = farm.ana.send(Server.agreement.current(farm.id))
+      expect current.draft == terms_of(starts_from) and current.revision == revision
+    }
+  })
+}
+
 test "a minimum that's swapped under an open form isn't sent as the grower's own" {
   play(() => {
     Farm { id, ana, bruno } = new_farm()
