@@ -3,7 +3,9 @@ import test_tabs { BrowserTab, becomes_true, css, in_row }
 import server/scenarios { TestClient, kill, start, wait }
 import ./entries
 import ./entry { Status, Volume }
-import ./helpers/farms { Farm, agree, award, brought_in, entry_count, settling, signed_farm, totals, weeded_farm }
+import ./helpers/farms {
+  Farm, agree, award, brought_in, entry_count, settling, signed_farm, totals, weeded_farm,
+}
 import ./helpers/requests { claiming, confirming_day, correcting, measuring, race }
 import ./helpers/samples { felling, planting }
 import ./helpers/screens { confirm_on }

@@ -7,7 +7,10 @@ import ./answers
 import ./corrections
 import ./cuttings
 import ./entry { Correction, Cutting, Payment, Settlement, Subject, Work }
-import ./helpers/farms { Farm, agree, entry_count, grown_farm, harvested_farm, load_a, load_b, new_farm, own_id, settling, signed_farm, weeded_farm }
+import ./helpers/farms {
+  Farm, agree, entry_count, grown_farm, harvested_farm, load_a, load_b, new_farm, own_id, settling,
+  signed_farm, weeded_farm,
+}
 import ./helpers/requests { correcting, measuring, proposing }
 import ./helpers/samples { boa_vista, day, four_job_terms, planting, three_job_terms, weeding }
 import ./helpers/screens { downloaded_rows }

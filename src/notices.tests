@@ -2,7 +2,9 @@ import calls { Seen }
 import server/scenarios { Checkpoint, checkpoint, last_as_reply, move_clock, set_peer, wait }
 import ../share/side { Side }
 import ./answers
-import ./helpers/farms { Farm, brought_in, entry_count, harvested_farm, load_b, new_farm, own_id, settling, signed_farm }
+import ./helpers/farms {
+  Farm, brought_in, entry_count, harvested_farm, load_b, new_farm, own_id, settling, signed_farm,
+}
 import ./helpers/requests { correcting, measuring, proposing, race }
 import ./helpers/samples { boa_vista, four_job_terms }
 import ./helpers/users { email_of, set_disabled }

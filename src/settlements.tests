@@ -3,7 +3,10 @@ import server/scenarios { move_clock, wait }
 import ../share/money { Reais }
 import ./answers
 import ./cuttings
-import ./helpers/farms { Farm, agree, award, entry_count, harvested_farm, load_a, load_b, settling, signed_farm, weeded_farm }
+import ./helpers/farms {
+  Farm, agree, award, entry_count, harvested_farm, load_a, load_b, settling, signed_farm,
+  weeded_farm,
+}
 import ./helpers/requests { correcting, measuring, race }
 import ./helpers/samples { felling, planting, three_job_terms }
 import ./helpers/users { joined }

@@ -8,8 +8,8 @@ import ../../src/agreement
 import ../../src/shown { ShownEntry }
 import ../../src/terms { Job, Terms }
 import ./entry_views { EntryButtons, Signatures, StatusBadge }
-import ./last_read { last_read }
 import ./partnership_layout { PartnershipLayout }
+import ./rereading { proposal_reading }
 import ./words
 
 table Say                      | text: Literal? {
@@ -21,7 +21,7 @@ Say is translated
 view AgreementScreen(id: Text) at "/partnerships/{id}/agreement" in PartnershipLayout {
   live current = await Server.agreement.current(id)
   live agreed = terms_in(@current.in_force)
-  live proposal_read = last_read(@current.proposal?.number else 0)
+  live reading = proposal_reading(@current.proposal?.number)
 
   <title>{translate("Agreement")}</title>
   <header>
@@ -54,7 +54,7 @@ view AgreementScreen(id: Text) at "/partnerships/{id}/agreement" in PartnershipL
   }
   <div class="halves">
     if @current.proposal is some(proposal) {
-      <Proposal id={id} proposal={proposal} agreed={@agreed} proposal_read={@proposal_read}/>
+      <Proposal id={id} proposal={proposal} agreed={@agreed} reading={@reading}/>
     }
     if @current.in_force is some(in_force) {
       <TermsCard heading={translate("Terms in force")} entry={in_force} class="in-force"/>
@@ -67,19 +67,19 @@ fn terms_in(entry: read ShownEntry?) -> Terms? {
 }
 
 // The screen follows changes, so the other side's proposal could arrive under the reader's finger.
-view Proposal(id: Text, proposal: ShownEntry, agreed: Terms?, proposal_read: last_read) {
+view Proposal(id: Text, proposal: ShownEntry, agreed: Terms?, reading: proposal_reading) {
   <TermsCard
     heading={translate("Latest proposal")}
     entry={proposal}
     earlier={agreed}
     class="proposal"
   >
-    if proposal.may_answer and proposal.number != proposal_read.version {
+    if proposal.may_answer and reading.is_unread {
       <p class="alert warning" role="alert">
         {translate("This is a new proposal, which arrived while you were reading.")}
       </p>
       <div>
-        <button on.click={proposal_read.catch_up()}>{translate("I've read the new one")}</button>
+        <button on.click={reading.mark_read()}>{translate("I've read the new one")}</button>
       </div>
     } else {
       <EntryButtons key={proposal.number} id={id} entry={proposal}/>

@@ -4,16 +4,15 @@ import drafts
 import icons { Icon }
 import messages { translate }
 import router
-import storage
 import ../../share/calendar
 import ../../src/agreement
 import ../../src/terms { Terms }
 import ./agreement_screen { TermsFigures }
-import ./last_read { last_read }
 import ./layout { Field }
 import ./partnership_layout { PartnershipLayout }
+import ./rereading { proposal_writing }
 import ./typical_terms { typical_terms }
-import ./unsent_proposal { JobField, JobTexts, Unsent }
+import ./unsent_proposal { JobField, JobTexts }
 
 table Say          | text: Literal? {
   title(row: Int)  | `Job {row}`
@@ -26,58 +25,27 @@ Say is translated
 
 view ProposalScreen(id: Text) at "/partnerships/{id}/agreement/propose" in PartnershipLayout {
   live current = await Server.agreement.current(id)
-  live is_signed = @current.in_force is not none
+  live are_agreed = @current.in_force is not none
   var this_year: Int = calendar.day_of(Clock.now()).year
-  live revision_read = last_read(@current.revision)
-
-  // What's stored may be from an earlier visit or another tab, so it has a revision of its own.
-  live stored = storage.slot<Unsent?>("proposal/{id}", none, area: :unsent)
-  live unsent = @stored.value
-    else Unsent { revision_read: @revision_read.version, begun_in: @this_year }
+  live writing = proposal_writing(id, @current.revision, @this_year)
+  live unsent = @writing.unsent
   var is_restored = @unsent.has_changes()
 
   // The form takes on someone else's proposal as it arrives, and sending it signs all of that.
-  live texts = @unsent.over(@current.draft else typical_terms(@unsent.begun_in), @is_signed)
-  live has_unread_changes =
-    @revision_read.version != @current.revision or @unsent.revision_read != @current.revision
-
-  // The warning outlasts this screen, even if nothing has been typed.
-  task keep_warning {
-    restart on @current.revision
-
-    if @has_unread_changes and @stored.value is none { @stored.set(@unsent) }
-  }
-
-  fn change(make_change: fn(edit Unsent)) {
-    var changed = @unsent
-    make_change(edit changed)
-    @stored.set(changed)
-  }
+  live texts = @unsent.over(@current.draft else typical_terms(@unsent.begun_in), @are_agreed)
 
   fn add_job() {
     (job_id, year) = (Random.below(1 << 50), @this_year)
-    change(it => it.add_job(job_id, year))
-  }
-
-  fn clear_warning() {
-    @revision_read.catch_up()
-    @stored.set(
-      if @unsent.has_changes() {
-        Unsent { ..@unsent, revision_read: @revision_read.version }
-      } else {
-        none
-      }
-    )
+    @writing.change(it => it.add_job(job_id, year))
   }
 
   fn finish() {
-    @revision_read.catch_up()
-    @stored.set(none)
+    @writing.discard()
     router.push("/partnerships/{id}/agreement")
   }
 
   fn send(take terms: Terms) {
-    if @has_unread_changes { return }
+    if @writing.is_unread { return }
     _ = await Server.agreement.propose(id, Edit.of(@current.draft, some(terms)))
     finish()
   }
@@ -96,8 +64,8 @@ view ProposalScreen(id: Text) at "/partnerships/{id}/agreement/propose" in Partn
         type="number"
         name="land_points"
         value={@texts.land_points}
-        on.input={change(it => it.land_points = value)}
-        readonly={@is_signed}
+        on.input={@writing.change(it => it.land_points = value)}
+        readonly={@are_agreed}
         required
       />
       <Field
@@ -105,8 +73,8 @@ view ProposalScreen(id: Text) at "/partnerships/{id}/agreement/propose" in Partn
         type="number"
         name="minimum_share"
         value={@texts.minimum_share}
-        on.input={change(it => it.minimum_share = value)}
-        readonly={@is_signed}
+        on.input={@writing.change(it => it.minimum_share = value)}
+        readonly={@are_agreed}
         required
       />
     </div>
@@ -127,8 +95,8 @@ view ProposalScreen(id: Text) at "/partnerships/{id}/agreement/propose" in Partn
         <JobFields
           job={job}
           index={index}
-          on.type={change(it => it.type_in(job, value.0, value.1))}
-          on.remove={change(it => it.removed_ids.push(job.id))}
+          on.type={@writing.change(it => it.type_in(job, value.0, value.1))}
+          on.remove={@writing.change(it => it.removed_ids.push(job.id))}
         />
       }
     </div>
@@ -145,21 +113,21 @@ view ProposalScreen(id: Text) at "/partnerships/{id}/agreement/propose" in Partn
         {translate("You typed this earlier, and it hasn't been saved.")}
       </p>
     }
-    if @has_unread_changes {
+    if @writing.is_unread {
       <p class="alert warning" role="alert">
         {translate(
           "These terms changed while you had them open. Read them again before you send them."
         )}
       </p>
       <div>
-        <button type="button" on.click={clear_warning()}>
+        <button type="button" on.click={@writing.mark_read()}>
           {translate("I've read them again")}
         </button>
       </div>
     }
     <footer>
       <button type="button" on.click={finish()}>{translate("Cancel")}</button>
-      <button class="primary" disabled={@has_unread_changes}>
+      <button class="primary" disabled={@writing.is_unread}>
         {translate("Send the proposal")}
       </button>
     </footer>

@@ -13,7 +13,8 @@ pub type JobField = title | year | points
 // A field is none until it's typed in. `shown` gives the rest if the terms don't have this job.
 pub data TypedJob { shown: JobTexts, title: Text? = none, year: Text? = none, points: Text? = none }
 
-// `revision_read` is that of the terms that were last read. `begun_in` is a year.
+// `revision_read` is that of the terms that its writer last read, which rereading.stet sees to.
+// `begun_in` is a year.
 pub data Unsent {
   revision_read: Int,
   begun_in: Int,
