@@ -5,6 +5,7 @@ import messages { translate }
 import site
 import ./account_screen
 import ./agreement_screen
+import ./cutting_statement_screen
 import ./cuttings_screen
 import ./home_screen
 import ./jobs_screen
@@ -15,9 +16,9 @@ import ./people_screen
 import ./profile_screen
 import ./proposal_screen
 import ./reset_screens
+import ./settlement_statement_screen
 import ./settlements_screen
 import ./start_screen
-import ./statement_screen
 import ./team_screen
 import ./welcome { Welcome }
 

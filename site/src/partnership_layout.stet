@@ -5,7 +5,6 @@ import router
 import ../../share/side { Side }
 import ../../src/account
 import ../../src/partnerships { Summary }
-import ../../src/shown { StatedNames }
 import ./layout { Frame, Layout }
 import ./words
 
@@ -34,14 +33,6 @@ pub view Eyebrow(farm: Str, side: Side) {
   }
 
   <p class="eyebrow"><strong>{farm}</strong><span class="side-tag {side.name}">{@role}</span></p>
-}
-
-pub view ChangedDetails(stated: StatedNames) {
-  if stated.have_changed {
-    <p class="alert">
-      {translate("The partnership's details have changed since this was confirmed.")}
-    </p>
-  }
 }
 
 view Sections(summary: Summary) {

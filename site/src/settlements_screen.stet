@@ -1,5 +1,4 @@
 // Each settlement, under what the grower has had and is still owed.
-import browser
 import fields
 import icons { Icon }
 import locale
@@ -11,13 +10,10 @@ import ../../src/entry { Status }
 import ../../src/logbook { Balance }
 import ../../src/partnerships
 import ../../src/settlements { ListedSettlement }
-import ../../src/team
 import ./entry_views { StatusBadge }
-import ./partnership_layout {
-  ChangedDetails, Eyebrow, NoAgreement, PartnershipFrame, PartnershipLayout,
-}
+import ./partnership_layout { NoAgreement, PartnershipLayout }
 import ./settlement_dialog { SettlementDialog }
-import ./settlement_views { LineTable, SettlementSummary }
+import ./settlement_views { SettlementSummary }
 import ./words
 
 view SettlementsScreen(id: Text) at "/partnerships/{id}/settlements" in PartnershipLayout {
@@ -134,44 +130,4 @@ view SettlementTable(id: Text, rows: List<SettlementRow>) {
     }
   </data_table.Table>
   if @table.page_count > 1 { <data_table.Footer table={@table}/> }
-}
-
-// For each side to print and keep.
-view SettlementStatementScreen(
-  id: Text,
-  number: Int,
-) at "/partnerships/{id}/settlements/{number}" in PartnershipFrame {
-  live summary = await Server.partnerships.one(id)
-  live statement = await Server.settlements.statement(id, number)
-  live addresses = await Server.team.addresses(id)
-  live title = words.entry_title(@statement.listed.entry.subject)
-  live names = @statement.stated.names
-
-  <title>{@title}</title>
-  <Eyebrow farm={@names.farm} side={@summary.side}/>
-  <header>
-    <hgroup>
-      <h1>{@title}</h1>
-      <p>"{words.entry_number(number)} · {@names.grower} · {@names.mill} · {@names.place}"</p>
-    </hgroup>
-    <button class="no-print" on.click={window.print()}>
-      <Icon name={icons.printer}/>{translate("Print")}
-    </button>
-  </header>
-  <ChangedDetails stated={@statement.stated}/>
-  <div class="card stack settlement">
-    <div class="row"><StatusBadge status={@statement.listed.entry.status}/></div>
-    <SettlementSummary id={id} listed={@statement.listed} addresses={@addresses}/>
-  </div>
-  <section>
-    <hgroup>
-      <h2>{words.cuttings(@statement.lines.size)}</h2>
-      <p>
-        {translate(
-          "Each line is the grower's part of a cutting, less what had already been settled."
-        )}
-      </p>
-    </hgroup>
-    <LineTable lines={@statement.lines}/>
-  </section>
 }

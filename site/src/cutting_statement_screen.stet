@@ -1,5 +1,4 @@
 // One cutting's division, worked through line by line, for each side to print and keep.
-import browser
 import icons { Icon }
 import locale
 import messages { translate }
@@ -11,7 +10,8 @@ import ../../src/team
 import ./correction_views { CorrectionCard, CorrectionDialog }
 import ./division_views { DivisionCautions, DivisionFigures, Marks }
 import ./entry_views { Address, EntryButtons, Signatures, StatusBadge }
-import ./partnership_layout { ChangedDetails, Eyebrow, PartnershipFrame }
+import ./partnership_layout { PartnershipFrame }
+import ./statement_heading { StatementHeading }
 import ./words
 
 table Say                                      | text: Literal? {
@@ -21,7 +21,7 @@ table Say                                      | text: Literal? {
 
 Say is translated
 
-view StatementScreen(
+view CuttingStatementScreen(
   id: Text,
   number: Int,
 ) at "/partnerships/{id}/cuttings/{number}" in PartnershipFrame {
@@ -38,25 +38,19 @@ view StatementScreen(
     and not @statement.corrections.any(it => it.status is :waiting)
   var is_correcting = false
 
-  <title>{@title}</title>
-  <Eyebrow farm={@names.farm} side={@summary.side}/>
-  <header>
-    <hgroup>
-      <h1>{@title}</h1>
-      <p>
-        "{words.entry_number(number)} · {locale.date(@divided.cutting.cut_on, :long)} · {@names.place}"
-      </p>
-    </hgroup>
-    <div class="row no-print">
-      if @may_correct {
-        <button on.click={@is_correcting = true}>
-          <Icon name={icons.pencil}/>{translate("Correct")}
-        </button>
-      }
-      <button on.click={window.print()}><Icon name={icons.printer}/>{translate("Print")}</button>
-    </div>
-  </header>
-  <ChangedDetails stated={@statement.stated}/>
+  <StatementHeading
+    title={@title}
+    number={number}
+    detail={locale.date(@divided.cutting.cut_on, :long)}
+    stated={@statement.stated}
+    side={@summary.side}
+  >
+    if @may_correct {
+      <button on.click={@is_correcting = true}>
+        <Icon name={icons.pencil}/>{translate("Correct")}
+      </button>
+    }
+  </StatementHeading>
   <div class="card stack">
     <div class="row">
       <StatusBadge status={@divided.entry.status}/>
