@@ -1,13 +1,12 @@
 // The form for correcting a cutting, and a correction as it waits or on the cutting's statement.
 import messages { translate }
-import widgets/dialog
-import widgets/toasts
 import ../../src/corrections
 import ../../src/cuttings { DividedCutting }
 import ../../src/entry { Correction, Reason, Volume }
 import ../../src/shown { ShownEntry }
 import ./division_views { DivisionFigures }
 import ./entry_views { EntryButtons, Signatures }
+import ./recording_dialog { RecordingDialog, show_recorded }
 import ./typed_figures { read_volume, unreadable_volume }
 import ./words
 
@@ -36,51 +35,47 @@ pub view CorrectionDialog(id: Text, divided: DividedCutting, on.close) {
       reason,
     })
 
-    toasts.show(translate("Recorded. Now the other side has to confirm it."), kind: :success)
+    show_recorded()
     on.close()
   }
 
-  <dialog.AlertDialog aria-labelledby="correction-title" on.close={on.close()}>
-    // allow(unchecked-edit): It replaces nothing until the other side has confirmed it.
-    <form on.submit={await record(form)}>
-      <hgroup>
-        <h2 id="correction-title">{say(:correct(divided.entry.number))}</h2>
-        <p>"{words.volume(divided.volume)} · {words.entry_detail(divided.entry.subject)}"</p>
-      </hgroup>
-      <label>
-        <input type="checkbox" checked={edit @is_striking}/>{translate("Strike it out")}
-      </label>
-      if @is_striking {
-        <p class="muted">
-          {translate(
-            "It will count for nothing. If its date was wrong, you can then record it again."
-          )}
-        </p>
-      } else {
-        <div>
-          <label>
-            {translate("Correct volume (m³)")}
-            <input
-              name="volume"
-              inputmode="decimal"
-              required
-              autocomplete="off"
-              autofocus
-              value={edit @typed}
-            />
-          </label>
-        </div>
-        if read_volume(@typed) is some(volume) {
-          <DivisionFigures standing={divided.standing} division={divided.standing.divide(volume)}/>
-        }
+  // allow(unchecked-edit): It replaces nothing until the other side has confirmed it.
+  <RecordingDialog
+    title={say(:correct(divided.entry.number))}
+    subtitle="{words.volume(divided.volume)} · {words.entry_detail(divided.entry.subject)}"
+    button={translate("Record the correction")}
+    on.submit={await record(form)}
+    on.close={on.close()}
+  >
+    <label>
+      <input type="checkbox" checked={edit @is_striking}/>{translate("Strike it out")}
+    </label>
+    if @is_striking {
+      <p class="muted">
+        {translate(
+          "It will count for nothing. If its date was wrong, you can then record it again."
+        )}
+      </p>
+    } else {
+      <div>
+        <label>
+          {translate("Correct volume (m³)")}
+          <input
+            name="volume"
+            inputmode="decimal"
+            required
+            autocomplete="off"
+            autofocus
+            value={edit @typed}
+          />
+        </label>
+      </div>
+      if read_volume(@typed) is some(volume) {
+        <DivisionFigures standing={divided.standing} division={divided.standing.divide(volume)}/>
       }
-      <label>{translate("Reason")}<textarea name="reason" rows="2" required></textarea></label>
-      <footer>
-        <button type="button" on.click={on.close()}>{translate("Cancel")}</button>
-        <button class="primary">{translate("Record the correction")}</button>
-      </footer>
-    </form>
-  </dialog.AlertDialog>
+    }
+    <label>{translate("Reason")}<textarea name="reason" rows="2" required></textarea></label>
+  </RecordingDialog>
 }
 
 // `divided` is the cutting that it's for.

@@ -5,8 +5,6 @@ import locale
 import messages { translate }
 import time { Date }
 import extra/data_table
-import widgets/dialog
-import widgets/toasts
 import ../../share/calendar
 import ../../share/side { Side }
 import ../../src/jobs { ListedJob, Progress }
@@ -16,6 +14,7 @@ import ../../src/terms { Job }
 import ./claim_card { ClaimCard }
 import ./layout { Field }
 import ./partnership_layout { NoAgreement, PartnershipLayout }
+import ./recording_dialog { RecordingDialog, show_recorded }
 import ./words
 
 table Say                | text: Literal? {
@@ -158,30 +157,25 @@ view RecordDialog(id: Text, job: Job, on.close) {
   live decision = calls.deciding_on(job)
   var today = calendar.day_of(Clock.now())
 
-  <dialog.AlertDialog aria-labelledby="record-title" on.close={on.close()}>
-    <form
-      on.submit={
-        await Server.jobs.record(id, @decision.seen, form)
-        toasts.show(translate("Recorded. Now the other side has to confirm it."), kind: :success)
-        on.close()
-      }
-    >
-      <hgroup>
-        <h2 id="record-title">{words.job_name(job)}</h2><p>{words.points(job.points)}</p>
-      </hgroup>
-      <Field label={translate("Finished on")} name="done_on" type="date" value={@today} required/>
-      <label>
-        {translate("Note (optional)")}
-        <textarea
-          name="note"
-          rows="3"
-          placeholder={translate("Which fields, how many people, what was used…")}
-        ></textarea>
-      </label>
-      <footer>
-        <button type="button" on.click={on.close()}>{translate("Cancel")}</button>
-        <button class="primary">{translate("Record the job")}</button>
-      </footer>
-    </form>
-  </dialog.AlertDialog>
+  <RecordingDialog
+    title={words.job_name(job)}
+    subtitle={words.points(job.points)}
+    button={translate("Record the job")}
+    on.submit={
+      await Server.jobs.record(id, @decision.seen, form)
+      show_recorded()
+      on.close()
+    }
+    on.close={on.close()}
+  >
+    <Field label={translate("Finished on")} name="done_on" type="date" value={@today} required/>
+    <label>
+      {translate("Note (optional)")}
+      <textarea
+        name="note"
+        rows="3"
+        placeholder={translate("Which fields, how many people, what was used…")}
+      ></textarea>
+    </label>
+  </RecordingDialog>
 }

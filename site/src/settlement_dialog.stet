@@ -1,13 +1,12 @@
 // The form for recording a settlement, which shows its lines and its amount beforehand.
 import calls
 import messages { translate }
-import widgets/dialog
-import widgets/toasts
 import ../../share/calendar
 import ../../share/money { Price }
 import ../../src/entry { Note, Payment, SettlementLine }
 import ../../src/settlements { ShownLine }
 import ./layout { Field }
+import ./recording_dialog { RecordingDialog, show_recorded }
 import ./settlement_views { LineTable }
 import ./typed_figures { read_price }
 import ./words
@@ -30,62 +29,60 @@ pub view SettlementDialog(id: Text, on.close) {
     }
 
     await Server.settlements.record(id, @decision.seen, @last_day, price, note)
-    toasts.show(translate("Recorded. Now the other side has to confirm it."), kind: :success)
+    show_recorded()
     on.close()
   }
 
-  <dialog.AlertDialog class="settling" aria-labelledby="settlement-title" on.close={on.close()}>
-    // allow(unchecked-edit): It only suggests a last day, and replaces nothing.
-    <form on.submit={await record(form)}>
-      <h2 id="settlement-title">{translate("New settlement")}</h2>
-      <div class="pair">
+  // allow(unchecked-edit): It only suggests a last day, and replaces nothing.
+  <RecordingDialog
+    title={translate("New settlement")}
+    button={translate("Record the settlement")}
+    is_ready={@due is not none}
+    dialog_class="settling"
+    on.submit={await record(form)}
+    on.close={on.close()}
+  >
+    <div class="pair">
+      <div>
+        <label>
+          {translate("Last day")}
+          <input name="last_day" type="date" required value={edit @last_day}/>
+        </label>
+      </div>
+      if not @is_timber {
         <div>
           <label>
-            {translate("Last day")}
-            <input name="last_day" type="date" required value={edit @last_day}/>
+            {translate("Price (R$ per m³)")}
+            <input
+              name="price"
+              inputmode="decimal"
+              required
+              autocomplete="off"
+              value={edit @typed}
+            />
           </label>
         </div>
-        if not @is_timber {
-          <div>
-            <label>
-              {translate("Price (R$ per m³)")}
-              <input
-                name="price"
-                inputmode="decimal"
-                required
-                autocomplete="off"
-                value={edit @typed}
-              />
-            </label>
-          </div>
-        }
-      </div>
-      <label>
-        <input type="checkbox" checked={edit @is_timber}/>
-        {translate("Taken as timber, with no money")}
-      </label>
-      <Field label={translate("Note (optional)")} name="note"/>
-      if @due is some(lines) {
-        <LineTable lines={lines}/>
-        if not lines.is_empty() {
-          total = lines.sum(line => line.volume)
-          <p class="lines-total">"{words.cuttings(lines.size)} · {words.volume(total)}"</p>
-          if @is_timber {
-            <p class="changes-hands">{words.what_changes_hands(total, none)}</p>
-          } else if read_price(@typed) is some(price) {
-            payment = Payment { price, amount: money.amount_for(total, price) }
-            <p class="changes-hands">{words.what_changes_hands(total, payment)}</p>
-          }
+      }
+    </div>
+    <label>
+      <input type="checkbox" checked={edit @is_timber}/>
+      {translate("Taken as timber, with no money")}
+    </label>
+    <Field label={translate("Note (optional)")} name="note"/>
+    if @due is some(lines) {
+      <LineTable lines={lines}/>
+      if not lines.is_empty() {
+        total = lines.sum(line => line.volume)
+        <p class="lines-total">"{words.cuttings(lines.size)} · {words.volume(total)}"</p>
+        if @is_timber {
+          <p class="changes-hands">{words.what_changes_hands(total, none)}</p>
+        } else if read_price(@typed) is some(price) {
+          payment = Payment { price, amount: money.amount_for(total, price) }
+          <p class="changes-hands">{words.what_changes_hands(total, payment)}</p>
         }
       }
-      <footer>
-        <button type="button" on.click={on.close()}>{translate("Cancel")}</button>
-        <button class="primary" disabled={@due is none}>
-          {translate("Record the settlement")}
-        </button>
-      </footer>
-    </form>
-  </dialog.AlertDialog>
+    }
+  </RecordingDialog>
 }
 
 fn as_saved(line: ShownLine) -> SettlementLine {
