@@ -6,12 +6,12 @@ import messages { translate }
 import time { Date }
 import extra/data_table
 import ../../share/standing { CubicMeters }
-import ../../src/cuttings { DividedCutting, Harvest }
+import ../../src/cuttings { DividedCutting }
 import ../../src/entry { Status }
 import ../../src/partnerships
 import ./correction_views { CorrectionCard }
 import ./cutting_dialog { CuttingDialog }
-import ./division_views { Marks }
+import ./division_views { HarvestTotals, Marks }
 import ./entry_views { StatusBadge }
 import ./partnership_layout { NoAgreement, PartnershipLayout }
 import ./waiting_days { WaitingDays }
@@ -54,23 +54,6 @@ view CuttingsScreen(id: Text) at "/partnerships/{id}/cuttings" in PartnershipLay
   if @is_recording {
     <CuttingDialog id={id} on.close={@is_recording = false}/>
   }
-}
-
-pub view HarvestTotals(harvest: Harvest) {
-  <dl class="stats totals">
-    <div>
-      <dt>{translate("Cut and confirmed")}</dt>
-      <dd>{words.volume(harvest.grower_total + harvest.mill_total)}</dd>
-    </div>
-    <div>
-      <dt class="side-tag grower">{translate("To the grower")}</dt>
-      <dd>{words.volume(harvest.grower_total)}</dd>
-    </div>
-    <div>
-      <dt class="side-tag mill">{translate("To the mill")}</dt>
-      <dd>{words.volume(harvest.mill_total)}</dd>
-    </div>
-  </dl>
 }
 
 data CuttingRow {

@@ -1,7 +1,7 @@
 // How a cutting, or a whole crop, is split between the two sides.
 import messages { translate }
 import ../../share/standing { Division, Standing }
-import ../../src/cuttings { DividedCutting }
+import ../../src/cuttings { DividedCutting, Harvest }
 import ./words
 
 table Say                            | text: Literal? {
@@ -37,6 +37,23 @@ pub view DivisionFigures(standing: Standing, division: Division) {
       </small>
     }
   </div>
+}
+
+pub view HarvestTotals(harvest: Harvest) {
+  <dl class="stats totals">
+    <div>
+      <dt>{translate("Cut and confirmed")}</dt>
+      <dd>{words.volume(harvest.grower_total + harvest.mill_total)}</dd>
+    </div>
+    <div>
+      <dt class="side-tag grower">{translate("To the grower")}</dt>
+      <dd>{words.volume(harvest.grower_total)}</dd>
+    </div>
+    <div>
+      <dt class="side-tag mill">{translate("To the mill")}</dt>
+      <dd>{words.volume(harvest.mill_total)}</dd>
+    </div>
+  </dl>
 }
 
 // What has become of a cutting since it was confirmed.

@@ -10,10 +10,10 @@ import ../../src/cuttings
 import ../../src/entries
 import ../../src/shown { ShownEntry }
 import ../../src/team
-import ./agreement_screen { TermsCard }
 import ./entry_views { Address, StatusBadge }
 import ./logbook_sheet { logbook_sheet }
 import ./partnership_layout { PartnershipLayout }
+import ./terms_views { TermsCard }
 import ./words
 
 view LogbookScreen(id: Text) at "/partnerships/{id}/logbook" in PartnershipLayout {

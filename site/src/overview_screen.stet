@@ -9,7 +9,7 @@ import ../../share/standing { Standing }
 import ../../src/cuttings
 import ../../src/overview { Shift }
 import ../../src/partnerships { Summary }
-import ./cuttings_screen { HarvestTotals }
+import ./division_views { HarvestTotals }
 import ./next_steps { FirstSteps, WaitingNotices }
 import ./partnership_layout { PartnershipLayout, PlaceLine }
 import ./share_chart { ShareChart }

@@ -4,7 +4,7 @@ import messages { translate }
 import router
 import ../../src/partnerships
 import ./partnership_layout { PartnershipLayout }
-import ./start_screen { ProfileFields }
+import ./profile_fields { ProfileFields }
 
 view ProfileScreen(id: Text) at "/partnerships/{id}/details" in PartnershipLayout {
   live summary = await Server.partnerships.one(id)

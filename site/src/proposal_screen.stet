@@ -7,10 +7,10 @@ import router
 import ../../share/calendar
 import ../../src/agreement
 import ../../src/terms { Terms }
-import ./agreement_screen { TermsFigures }
 import ./layout { Field }
 import ./partnership_layout { PartnershipLayout }
 import ./rereading { proposal_writing }
+import ./terms_views { TermsFigures }
 import ./typical_terms { typical_terms }
 import ./unsent_proposal { JobField, JobTexts }
 

@@ -5,7 +5,8 @@ import router
 import ../../share/side { Side }
 import ../../src/partnership { Profile }
 import ../../src/partnerships
-import ./layout { Field, Shell }
+import ./layout { Shell }
+import ./profile_fields { ProfileFields }
 import ./words
 
 view StartScreen() at "/start" in Shell {
@@ -43,22 +44,4 @@ view StartScreen() at "/start" in Shell {
       <button class="primary">{translate("Start")}</button>
     </footer>
   </form>
-}
-
-pub view ProfileFields(edit profile: Draft<Profile>) {
-  <Field label={translate("Farm or stand")} value={edit @profile.name} required/>
-  <div class="pair">
-    <Field label={translate("Town and state")} value={edit @profile.place} required/>
-    <Field
-      label={translate("Hectares")}
-      type="number"
-      step="0.01"
-      value={edit @profile.hectares}
-      required
-    />
-  </div>
-  <div class="pair">
-    <Field label={translate("Grower's name")} value={edit @profile.grower} required/>
-    <Field label={translate("Mill's name")} value={edit @profile.mill} required/>
-  </div>
 }
