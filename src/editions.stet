@@ -40,6 +40,12 @@ pub spec fn State.names_due(self, id: Str, saved: Entry) -> Names? {
   }
 }
 
+fn apply_edition_rule(before: State, after: State, edit tx: saved_state.Tx) {
+  kept_editions =
+    tx.keeps_rule("the names that were signed for never change", keeps_editions(before, after))
+  proved require kept_editions
+}
+
 fn keeps_editions(before: State, after: State) -> Bool {
   claim if keeps_names(before, after) { result }
 

@@ -1,6 +1,61 @@
 // The rules about a logbook. `State.rules` applies them to every change.
 part of state
 
+fn apply_entry_rules(before: State, after: State, edit tx: saved_state.Tx) {
+  (user_id, now) = (tx.user_id, tx.now)
+
+  kept_history = tx.keeps_rule("the logbook is never rewritten", keeps_history(before, after))
+  proved require kept_history
+
+  kept_signatures = tx.keeps_rule(
+    "people sign in their own name, on the day",
+    signs_honestly(before, after, user_id, now),
+  )
+  proved require kept_signatures
+
+  kept_answers =
+    tx.keeps_rule("only the other side answers an entry", answers_across(before, after))
+  proved require kept_answers
+
+  kept_awards = tx.keeps_rule("a job's points are awarded only once", awards_once(before, after))
+  proved require kept_awards
+
+  kept_dates = tx.keeps_rule("nothing is dated in the future", dates_nothing_ahead(before, after))
+  proved require kept_dates
+
+  kept_settled = tx.keeps_rule("no timber is settled twice", settles_once(before, after))
+  proved require kept_settled
+
+  kept_agreement =
+    tx.keeps_rule("what's confirmed fits the agreement", follows_agreement(before, after))
+  proved require kept_agreement
+
+  kept_one_proposal =
+    tx.keeps_rule("only one proposal waits at a time", leaves_one_proposal(before, after))
+  proved require kept_one_proposal
+
+  kept_jobs_distinct = tx.keeps_rule("no job is listed twice", lists_jobs_once(before, after))
+  proved require kept_jobs_distinct
+
+  kept_terms_first =
+    tx.keeps_rule("terms are agreed before any cutting", cuts_under_terms(before, after))
+  proved require kept_terms_first
+
+  kept_divisions =
+    tx.keeps_rule("a division is final at midnight", spares_final_divisions(before, after))
+  proved require kept_divisions
+
+  kept_corrections = tx.keeps_rule(
+    "a confirmed cutting has one correction at a time",
+    corrects_properly(before, after),
+  )
+  proved require kept_corrections
+
+  kept_lines =
+    tx.keeps_rule("one settlement waits, for just what's due", lists_what_is_due(before, after))
+  proved require kept_lines
+}
+
 // A new entry goes at the end and waits. All that can then happen to it is to be closed, once.
 fn keeps_history(before: State, after: State) -> Bool {
   claim if is_lawful(before, after) { result }

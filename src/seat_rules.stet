@@ -1,6 +1,50 @@
 // The rules about who is in a partnership. `State.rules` applies them to every change.
 part of state
 
+fn apply_seat_rules(before: State, after: State, edit tx: saved_state.Tx) {
+  (user_id, address) = (tx.user_id, address_of(tx.members, tx.user_id))
+
+  kept_sides = tx.keeps_rule("nobody changes sides", keeps_sides(before, after))
+  proved require kept_sides
+
+  kept_invitations =
+    tx.keeps_rule("each side invites its own people", invites_properly(before, after, user_id))
+  proved require kept_invitations
+
+  kept_seats = tx.keeps_rule(
+    "people join by invitation, and only their side removes them",
+    seats_properly(before, after, user_id, address),
+  )
+  proved require kept_seats
+
+  kept_order = tx.keeps_rule("whoever joins comes after the rest", joins_last(before, after))
+  proved require kept_order
+
+  kept_growers = tx.keeps_rule(
+    "nobody removes someone who was on the grower's side before them",
+    spares_earlier_growers(before, after, user_id),
+  )
+  proved require kept_growers
+
+  kept_both_sides =
+    tx.keeps_rule("a side isn't emptied once the other has come", keeps_both_sides(before, after))
+  proved require kept_both_sides
+
+  has_able_host = joins_by_able_host(before, after, tx.members, address)
+  kept_hosts = tx.keeps_rule("nobody gets in by a disabled account's invitation", has_able_host)
+  proved require kept_hosts
+
+  has_stand_ins = leaves_a_stand_in(before, after, tx.members)
+  kept_stand_ins = tx.keeps_rule("a side isn't left to disabled accounts", has_stand_ins)
+  proved require kept_stand_ins
+
+  kept_profiles = tx.keeps_rule(
+    "only its own people change a partnership",
+    describes_own(before, after, user_id, address),
+  )
+  proved require kept_profiles
+}
+
 fn keeps_sides(before: State, after: State) -> Bool {
   after.seats.all_changes(before.seats, (_, old_seat, new_seat) => {
     old_seat is none or old_seat?.side == new_seat?.side

@@ -147,7 +147,7 @@ pub State is saved_state.Stored {
       awards: _,
     } = after
 
-    (user_id, address, now) = (tx.user_id, address_of(tx.members, tx.user_id), tx.now)
+    (user_id, now) = (tx.user_id, tx.now)
 
     only_own_name = names.all_changes(before.names, (member_id, _, _) => member_id == user_id)
     tx.guard_rule(
@@ -162,100 +162,10 @@ pub State is saved_state.Stored {
       message: "You've saved a lot today. Try again tomorrow.",
     )
 
-    kept_sides = tx.keeps_rule("nobody changes sides", keeps_sides(before, after))
-    proved require kept_sides
-
-    kept_invitations =
-      tx.keeps_rule("each side invites its own people", invites_properly(before, after, user_id))
-    proved require kept_invitations
-
-    kept_seats = tx.keeps_rule(
-      "people join by invitation, and only their side removes them",
-      seats_properly(before, after, user_id, address),
-    )
-    proved require kept_seats
-
-    kept_order = tx.keeps_rule("whoever joins comes after the rest", joins_last(before, after))
-    proved require kept_order
-
-    kept_growers = tx.keeps_rule(
-      "nobody removes someone who was on the grower's side before them",
-      spares_earlier_growers(before, after, user_id),
-    )
-    proved require kept_growers
-
-    kept_both_sides =
-      tx.keeps_rule("a side isn't emptied once the other has come", keeps_both_sides(before, after))
-    proved require kept_both_sides
-
-    has_able_host = joins_by_able_host(before, after, tx.members, address)
-    kept_hosts = tx.keeps_rule("nobody gets in by a disabled account's invitation", has_able_host)
-    proved require kept_hosts
-
-    has_stand_ins = leaves_a_stand_in(before, after, tx.members)
-    kept_stand_ins = tx.keeps_rule("a side isn't left to disabled accounts", has_stand_ins)
-    proved require kept_stand_ins
-
-    kept_profiles = tx.keeps_rule(
-      "only its own people change a partnership",
-      describes_own(before, after, user_id, address),
-    )
-    proved require kept_profiles
-
-    kept_editions =
-      tx.keeps_rule("the names that were signed for never change", keeps_editions(before, after))
-    proved require kept_editions
-
-    kept_history = tx.keeps_rule("the logbook is never rewritten", keeps_history(before, after))
-    proved require kept_history
-
-    kept_signatures = tx.keeps_rule(
-      "people sign in their own name, on the day",
-      signs_honestly(before, after, user_id, now),
-    )
-    proved require kept_signatures
-
-    kept_answers =
-      tx.keeps_rule("only the other side answers an entry", answers_across(before, after))
-    proved require kept_answers
-
-    kept_awards = tx.keeps_rule("a job's points are awarded only once", awards_once(before, after))
-    proved require kept_awards
-
-    kept_dates = tx.keeps_rule("nothing is dated in the future", dates_nothing_ahead(before, after))
-    proved require kept_dates
-
-    kept_settled = tx.keeps_rule("no timber is settled twice", settles_once(before, after))
-    proved require kept_settled
-
-    kept_agreement =
-      tx.keeps_rule("what's confirmed fits the agreement", follows_agreement(before, after))
-    proved require kept_agreement
-
-    kept_one_proposal =
-      tx.keeps_rule("only one proposal waits at a time", leaves_one_proposal(before, after))
-    proved require kept_one_proposal
-
-    kept_jobs_distinct = tx.keeps_rule("no job is listed twice", lists_jobs_once(before, after))
-    proved require kept_jobs_distinct
-
-    kept_terms_first =
-      tx.keeps_rule("terms are agreed before any cutting", cuts_under_terms(before, after))
-    proved require kept_terms_first
-
-    kept_divisions =
-      tx.keeps_rule("a division is final at midnight", spares_final_divisions(before, after))
-    proved require kept_divisions
-
-    kept_corrections = tx.keeps_rule(
-      "a confirmed cutting has one correction at a time",
-      corrects_properly(before, after),
-    )
-    proved require kept_corrections
-
-    kept_lines =
-      tx.keeps_rule("one settlement waits, for just what's due", lists_what_is_due(before, after))
-    proved require kept_lines
+    // Each rule in these has its own `proved require`, so that a proof that fails says which broke.
+    apply_seat_rules(before, after, edit tx)
+    apply_edition_rule(before, after, edit tx)
+    apply_entry_rules(before, after, edit tx)
 
     // `divisions_are_final` and `statements_keep_their_names` rest on these. Only the tests that
     // break rules on purpose skip them.
