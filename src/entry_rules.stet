@@ -95,7 +95,8 @@ fn answers_across(before: State, after: State) -> Bool {
       :confirmed | :disputed =>
         closed.side != saved.recorded.side and closed.user_id != saved.recorded.user_id
       :withdrawn => closed.side == saved.recorded.side
-      // Either side can replace a proposal, but only a dispute rejects the other's job or cutting.
+      // Either side can replace a proposal, but only a dispute rejects any other entry of the
+      // other side's.
       :superseded => saved.subject is :terms(_) or closed.side == saved.recorded.side
       :waiting => true
     }
@@ -117,14 +118,11 @@ fn awards_once(before: State, after: State) -> Bool {
 fn dates_nothing_ahead(before: State, after: State) -> Bool {
   claim if is_lawful(before, after) { result }
 
-  all_signed(before, after, (_, _, saved) => {
-    if saved.status is not :waiting { return true }  // It was tested when it was written.
-    match saved.subject {
-      :terms(_) | :correction(_) => true
-      :work(work) => work.done_on <= saved.recorded.day
-      :cutting(cutting) => cutting.cut_on <= saved.recorded.day
-      :settlement(settlement) => settlement.last_day < saved.recorded.day
-    }
+  all_written(before, after, (_, saved) => match saved.subject {
+    :terms(_) | :correction(_) => true
+    :work(work) => work.done_on <= saved.recorded.day
+    :cutting(cutting) => cutting.cut_on <= saved.recorded.day
+    :settlement(settlement) => settlement.last_day < saved.recorded.day
   })
 }
 
@@ -132,9 +130,8 @@ fn dates_nothing_ahead(before: State, after: State) -> Bool {
 fn follows_agreement(before: State, after: State) -> Bool {
   claim if is_lawful(before, after) { result }
 
-  all_signed(before, after, (id, _, saved) => {
-    if saved.status is not :confirmed or saved.subject is :cutting(_) { return true }
-    before.logbook(private_rows.read_as(id)).admits(saved.subject)
+  all_confirmed(before, after, (id, saved) => {
+    saved.subject is :cutting(_) or before.logbook_of(id).admits(saved.subject)
   })
 }
 
@@ -142,10 +139,9 @@ fn follows_agreement(before: State, after: State) -> Bool {
 fn spares_final_divisions(before: State, after: State) -> Bool {
   claim if is_lawful(before, after) { result }
 
-  all_signed(before, after, (id, _, saved) => {
-    if saved.subject is not :work(_) or saved.status is not :confirmed { return true }
+  all_confirmed(before, after, (id, saved) => {
     answer = saved.closed else return true
-    not before.logbook(private_rows.read_as(id)).is_too_late_for(answer.day)
+    saved.subject is not :work(_) or not before.logbook_of(id).is_too_late_for(answer.day)
   })
 }
 
@@ -154,15 +150,15 @@ fn spares_final_divisions(before: State, after: State) -> Bool {
 fn leaves_one_proposal(before: State, after: State) -> Bool {
   claim if is_lawful(before, after) { result }
 
-  all_signed(before, after, (id, _, saved) => {
-    not is_open_proposal(saved) or closes_proposals(before, after, id)
+  all_written(before, after, (id, saved) => {
+    saved.subject is not :terms(_) or closes_proposals(before, after, id)
   })
 }
 
 fn closes_proposals(before: State, after: State, id: Str) -> Bool {
   claim if ends_proposals(before, after, id) { result }
 
-  for index, saved in before.logbook(private_rows.read_as(id)).entries {
+  for index, saved in before.logbook_of(id).entries {
     if is_open_proposal(saved) and after.status_of(id, index + 1) == :waiting { return false }
   }
 
@@ -180,10 +176,9 @@ fn is_open_proposal(saved: Entry) -> Bool {
 fn lists_jobs_once(before: State, after: State) -> Bool {
   claim if is_lawful(before, after) and proposes_no_job_twice(before, after) { result }
 
-  all_signed(before, after, (id, _, saved) => {
+  all_written(before, after, (id, saved) => {
     :terms(terms) = saved.subject else return true
-    if saved.status is not :waiting { return true }
-    not terms.repeats_a_job(before.logbook(private_rows.read_as(id)).agreed_jobs())
+    not terms.repeats_a_job(before.logbook_of(id).agreed_jobs())
   })
 }
 
@@ -191,10 +186,9 @@ fn lists_jobs_once(before: State, after: State) -> Bool {
 fn cuts_under_terms(before: State, after: State) -> Bool {
   claim if is_lawful(before, after) { result }
 
-  all_signed(before, after, (id, _, saved) => {
+  all_written(before, after, (id, saved) => {
     :cutting(cutting) = saved.subject else return true
-    if saved.status is not :waiting { return true }
-    before.logbook(private_rows.read_as(id)).agreed_on() is some(day) and day <= cutting.cut_on
+    before.logbook_of(id).agreed_on() is some(day) and day <= cutting.cut_on
   })
 }
 
@@ -202,20 +196,18 @@ fn cuts_under_terms(before: State, after: State) -> Bool {
 fn corrects_properly(before: State, after: State) -> Bool {
   claim if is_lawful(before, after) { result }
 
-  all_signed(before, after, (id, _, saved) => {
+  all_written(before, after, (id, saved) => {
     :correction(correction) = saved.subject else return true
-    if saved.status is not :waiting { return true }
-    before.logbook(private_rows.read_as(id)).correction_refusal(correction) is none
+    before.logbook_of(id).correction_refusal(correction) is none
   })
 }
 
 fn lists_what_is_due(before: State, after: State) -> Bool {
   claim if is_lawful(before, after) and settles_properly(before, after) { result }
 
-  all_signed(before, after, (id, _, saved) => {
+  all_written(before, after, (id, saved) => {
     :settlement(settlement) = saved.subject else return true
-    if saved.status is not :waiting { return true }
-    before.logbook(private_rows.read_as(id)).is_due(settlement, saved.recorded.day)
+    before.logbook_of(id).is_due(settlement, saved.recorded.day)
   })
 }
 
@@ -224,12 +216,13 @@ fn settles_once(before: State, after: State) -> Bool {
   claim if is_lawful(before, after) and settles_properly(before, after) { result }
 
   proof no_timber_is_settled_twice(before, after)
-  all_signed(before, after, (id, _, saved) => {
+  all_confirmed(before, after, (id, saved) => {
     :settlement(settlement) = saved.subject else return true
-    if saved.status is not :confirmed { return true }
-    after.logbook(private_rows.read_as(id)).is_square_on(settlement)
+    after.logbook_of(id).is_square_on(settlement)
   })
 }
+
+// ## For writing a rule
 
 // Tests each entry that a change has written or closed, with its partnership's id and its number.
 fn all_signed(before: State, after: State, rule: fn(Text, Int, Entry) -> Bool) -> Bool {
@@ -238,6 +231,18 @@ fn all_signed(before: State, after: State, rule: fn(Text, Int, Entry) -> Bool) -
     rule(id, number, opened(stored))
   })
 }
+
+// Tests each new entry. By `keeps_history`, those are the ones that a change leaves waiting.
+fn all_written(before: State, after: State, rule: fn(Text, Entry) -> Bool) -> Bool {
+  all_signed(before, after, (id, _, saved) => saved.status is not :waiting or rule(id, saved))
+}
+
+fn all_confirmed(before: State, after: State, rule: fn(Text, Entry) -> Bool) -> Bool {
+  all_signed(before, after, (id, _, saved) => saved.status is not :confirmed or rule(id, saved))
+}
+
+// This copies every entry, so a rule calls it only once it has found an entry of its kind.
+fn State.logbook_of(self, id: Str) -> Logbook { @logbook(private_rows.read_as(id)) }
 
 fn opened<T: Copy + Owned>(stored: Private<T>) -> T {
   stored.read(private_rows.read_as(stored.owner)) else panic("its owner can read it")
