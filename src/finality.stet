@@ -19,7 +19,7 @@ pub proof fn divisions_are_final(
   require is_over(day, earlier, now)
   claim if earlier.standing_on(day) is some(held) { later.standing_on(day) == held }
 
-  logbook_grows(before, after, user_id, now, id, earlier, later)
+  lawful_confirmations_fit(before, after, user_id, now, id, earlier, later)
   prove every side: Side { same_points(earlier.entries, later.entries, side, day) }
   sums_agree(earlier.entries, later.entries, :grower, day)
   sums_agree(earlier.entries, later.entries, :mill, day)
@@ -33,20 +33,16 @@ spec fn is_over(day: Date, book: Logbook, now: Moment) -> Bool {
       and any entry in book.entries { logbook.day_cut_by(entry) == day })
 }
 
-// What was confirmed stays as it was, and anything else that's confirmed was fit to be on `today`.
-spec fn grows_into(earlier: Logbook, later: Logbook, today: Date) -> Bool {
-  earlier.entries.size <= later.entries.size and every at, saved in later.entries {
-    if at < earlier.entries.size and earlier.entries[at].status is :confirmed {
-      saved == earlier.entries[at]
-    } else if saved.status is :confirmed {
-      saved.closed?.day == today
-        and earlier.admits(saved.subject)
-        and not (saved.subject is :work(_) and earlier.is_too_late_for(today))
-    }
-  }
+// Whatever is newly confirmed is dated `today`, and was fit to be confirmed then.
+spec fn confirms_only_what_fits(earlier: Logbook, later: Logbook, today: Date) -> Bool {
+  confirms_only(earlier.entries, later.entries, (_, saved) => {
+    saved.closed?.day == today
+      and earlier.admits(saved.subject)
+      and not (saved.subject is :work(_) and earlier.is_too_late_for(today))
+  })
 }
 
-proof fn logbook_grows(
+proof fn lawful_confirmations_fit(
   before: State,
   after: State,
   user_id: Str,
@@ -57,7 +53,7 @@ proof fn logbook_grows(
 ) {
   require is_lawful(before, after) and is_signed_by(before, after, user_id, now)
   require before.has_logbook(id, earlier) and after.has_logbook(id, later)
-  claim grows_into(earlier, later, calendar.day_of(now))
+  claim confirms_only_what_fits(earlier, later, calendar.day_of(now))
 
   prove every number: Int { is_lawful_at(before, after, id, number) }
   prove is_lawful_at(before, after, id, earlier.entries.size)
@@ -82,7 +78,7 @@ proof fn sums_agree(earlier: [Entry], later: [Entry], side: Side, day: Date) {
 }
 
 proof fn basis_is_kept(earlier: Logbook, later: Logbook, today: Date) {
-  require grows_into(earlier, later, today)
+  require confirms_only_what_fits(earlier, later, today)
   claim if earlier.agreed_terms() is some(agreed) {
     later.agreed_terms() is some(terms)
       and terms.land_points == agreed.land_points

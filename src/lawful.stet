@@ -145,7 +145,8 @@ pub spec fn State.may_list(self, id: Str, terms: Terms) -> Bool {
   }
 }
 
-// Nor is this, since it can't require what rests on sums that might overflow.
+// This isn't part of `is_lawful`, since `State.rules` can't require what rests on sums that might
+// overflow.
 spec fn settles_properly(before: State, after: State) -> Bool {
   every id: Text {
     every number: Int {
@@ -203,7 +204,7 @@ pub spec fn sets_aside(
       == Entry { ..saved, status: :superseded, closed: signed, reason: "" }
 }
 
-// A mutation signs one entry, and may supersede others in the same logbook.
+// For a mutation that signs one entry, and may supersede others in the same logbook.
 pub proof fn signing_is_lawful(
   before: State,
   after: State,
@@ -240,7 +241,7 @@ pub spec fn confirms_cutting(
       == Entry { ..saved, status: :confirmed, closed: signed, reason: "" }
 }
 
-// Or it confirms any number of cuttings in one logbook.
+// For a mutation that confirms any number of cuttings in one logbook, and does nothing else.
 pub proof fn confirming_cuttings_is_lawful(
   before: State,
   after: State,

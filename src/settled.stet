@@ -81,7 +81,7 @@ proof fn squares_from(
   prove earlier.entries[number - 1].status is :waiting
   prove later.entries[number - 1].status is :confirmed
     and later.entries[number - 1].subject == :settlement(settlement)
-  prove divide_alike(earlier, later)
+  prove confirms_only_settlements(earlier, later)
   prove every line in settlement.lines {
     later.growers_part(line.cutting) == earlier.growers_part(line.cutting)
       and settled_in(later.entries, line.cutting)
@@ -111,23 +111,13 @@ proof fn settled_grows(earlier: [Entry], later: [Entry], index: Int, cutting: In
   }
 }
 
-// The two have the same confirmed entries at the same numbers, apart from any settlements.
-spec fn divide_alike(earlier: Logbook, later: Logbook) -> Bool {
-  earlier.entries.size <= later.entries.size and every at, saved in later.entries {
-    if at < earlier.entries.size and bears_on_parts(earlier.entries[at]) {
-      identical(saved, earlier.entries[at])
-    } else {
-      not bears_on_parts(saved)
-    }
-  }
+spec fn confirms_only_settlements(earlier: Logbook, later: Logbook) -> Bool {
+  confirms_only(earlier.entries, later.entries, (_, saved) => saved.subject is :settlement(_))
 }
 
-spec fn bears_on_parts(saved: Entry) -> Bool {
-  saved.status is :confirmed and saved.subject is not :settlement(_)
-}
-
+// A settlement has no bearing on how a cutting is divided.
 proof fn parts_are_kept(earlier: Logbook, later: Logbook, number: Int) {
-  require divide_alike(earlier, later)
+  require confirms_only_settlements(earlier, later)
   claim later.growers_part(number) == earlier.growers_part(number)
 
   prove later.confirmed_cutting(number) == earlier.confirmed_cutting(number)
@@ -162,7 +152,7 @@ pub proof fn volumes_take_both_sides(
       is_agreed_anew(earlier, at, saved) and logbook.confirmed_correction(saved)?.cutting == number
     }
 
-  only_agreement_confirms(before, after, id, earlier, later)
+  lawful_confirmations_are_agreed(before, after, id, earlier, later)
 }
 
 pub proof fn outstanding_takes_both_sides(
@@ -177,7 +167,7 @@ pub proof fn outstanding_takes_both_sides(
   require every at, saved in later.entries { not is_agreed_anew(earlier, at, saved) }
   claim later.owed_up_to(later.entries.size) == earlier.owed_up_to(earlier.entries.size)
 
-  only_agreement_confirms(before, after, id, earlier, later)
+  lawful_confirmations_are_agreed(before, after, id, earlier, later)
   prove every number: Int {
     later.growers_part(number) == earlier.growers_part(number)
       and settled_in(later.entries, number) == settled_in(earlier.entries, number)
@@ -196,7 +186,7 @@ spec fn is_agreed_anew(earlier: Logbook, at: Int, saved: Entry) -> Bool {
     and saved.closed?.side == saved.recorded.side.other()
 }
 
-proof fn only_agreement_confirms(
+proof fn lawful_confirmations_are_agreed(
   before: State,
   after: State,
   id: Str,
@@ -205,28 +195,15 @@ proof fn only_agreement_confirms(
 ) {
   require is_lawful(before, after)
   require before.has_logbook(id, earlier) and after.has_logbook(id, later)
-  claim earlier.entries.size <= later.entries.size
-  claim every at, saved in later.entries {
-    if at < earlier.entries.size and earlier.entries[at].status is :confirmed {
-      identical(saved, earlier.entries[at])
-    } else {
-      saved.status is not :confirmed or is_agreed_anew(earlier, at, saved)
-    }
-  }
-}
-
-spec fn confirm_alike(earlier: [Entry], later: [Entry]) -> Bool {
-  earlier.size <= later.size and every at, saved in later {
-    if at < earlier.size and earlier[at].status is :confirmed {
-      identical(saved, earlier[at])
-    } else {
-      saved.status is not :confirmed
-    }
-  }
+  claim confirms_only(
+    earlier.entries,
+    later.entries,
+    (at, saved) => is_agreed_anew(earlier, at, saved),
+  )
 }
 
 proof fn settled_is_kept(earlier: [Entry], later: [Entry], cutting: Int) {
-  require confirm_alike(earlier, later)
+  require confirms_only(earlier, later, (_, _) => false)
   claim settled_in(later, cutting) == settled_in(earlier, cutting)
 
   if later.size > 0 {
@@ -235,7 +212,7 @@ proof fn settled_is_kept(earlier: [Entry], later: [Entry], cutting: Int) {
 }
 
 proof fn owed_is_kept(earlier: Logbook, later: Logbook, count: Int) {
-  require count >= 0 and confirm_alike(earlier.entries, later.entries)
+  require count >= 0 and confirms_only(earlier.entries, later.entries, (_, _) => false)
   require every number: Int { later.owed_units(number) == earlier.owed_units(number) }
   claim later.owed_up_to(count) == earlier.owed_up_to(min(count, earlier.entries.size))
 
