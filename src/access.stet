@@ -7,7 +7,7 @@ import server/private_rows { Private, Reader }
 import ../share/side { Side }
 import ./entry { Entry, Status }
 import ./logbook { Logbook }
-import ./partnership { Invitation, Names, Partnership, Profile, Seat }
+import ./partnership { Invitation, Partnership, Profile, Seat, StatementNames }
 import ./state { State }
 
 // Someone who acts for one side of a partnership. Only this module can make one, and it takes one
@@ -48,7 +48,7 @@ pub fn Partner.partnership(self, db: State) -> Partnership {
   @open(db.partnerships.get(@partnership_id) else panic("a seat's partnership exists"))
 }
 
-pub fn Partner.names_in(self, db: State, edition: Int) -> Names {
+pub fn Partner.names_in(self, db: State, edition: Int) -> StatementNames {
   db.names_in(@reader, edition) else panic("every edition is kept")
 }
 

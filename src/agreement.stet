@@ -3,9 +3,9 @@ import calls { Edit }
 import server/backend { Tx, User }
 import ./access
 import ./logbook { Logbook }
-import ./names
 import ./shown { ShownEntry }
 import ./signing { signature }
+import ./spelling
 import ./state { State, is_lawful_by, signing_is_lawful }
 import ./terms { Job, Terms }
 
@@ -85,7 +85,7 @@ export mutation propose(edit db: State, edit tx: Tx, id: Text, change: Edit<Term
 // `JobTitle` can't refuse every blank name, since one may have been saved already.
 fn check_names(proposed: Terms, in_force: [Job]) {
   for at, job in proposed.jobs {
-    if names.is_blank(job.title) and not job.is_named_so_in(in_force) {
+    if spelling.is_blank(job.title) and not job.is_named_so_in(in_force) {
       fail calls.invalid("Name the job, in up to 80 characters.", field: "jobs[{at}].title")
     }
   }

@@ -52,6 +52,6 @@ pub fn entry_bytes(saved: Entry) -> Int {
   }
 }
 
-pub fn names_bytes(names: Names) -> Int {
+pub fn names_bytes(names: StatementNames) -> Int {
   row_bytes + names.farm.size + names.place.size + names.grower.size + names.mill.size
 }

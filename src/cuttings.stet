@@ -7,9 +7,9 @@ import ../share/standing { CubicMeters, Division, Standing }
 import ./access
 import ./entry { Cutting, Entry }
 import ./logbook { Logbook }
-import ./names
-import ./shown { ShownEntry, StatedNames }
+import ./shown { ShownEntry, ShownNames }
 import ./signing { signature }
+import ./spelling
 import ./state { State, is_lawful_by, signing_is_lawful, was_stalled }
 
 // `cutting` is as it was recorded, and `volume` is what it counts as now, or 0 if it's struck out.
@@ -87,7 +87,7 @@ fn with_totals(
 // One cutting, with the work behind its division, and each correction that was recorded for it.
 pub data Statement {
   divided: DividedCutting,
-  stated: StatedNames,
+  stated: ShownNames,
   counted: List<ShownEntry>,
   left_out: List<ShownEntry>,
   corrections: List<ShownEntry>,
@@ -117,7 +117,7 @@ export query statement(user: User, db: State, now: Now, id: Text, number: Int) -
   day = found.cutting.cut_on
   Statement {
     divided: found,
-    stated: shown.stated_names(db, partner, recorded),
+    stated: shown.show_names(db, partner, recorded),
     counted: shown.entries_where(db, partner, book, it => it.counts_on(day)),
     left_out: shown.entries_where(db, partner, book, it => is_left_out(it, day)),
     corrections: shown.entries_where(db, partner, book, it => it.corrects(number)),
@@ -221,13 +221,13 @@ export mutation record(edit db: State, edit tx: Tx, id: Text, cutting: Cutting) 
 
 // Both sides are there when timber is measured, so both may well record it.
 fn is_repeat(book: Logbook, cutting: Cutting) -> Bool {
-  note = names.key(cutting.note)
+  note = spelling.key(cutting.note)
   for index, saved in book.entries {
     :cutting(earlier) = saved.subject else continue
     if saved.stands()
         and earlier.cut_on == cutting.cut_on
         and book.volume_of(index + 1, earlier) == cutting.volume
-        and (note.is_empty() or note == names.key(earlier.note)) {
+        and (note.is_empty() or note == spelling.key(earlier.note)) {
       return true
     }
   }

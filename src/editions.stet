@@ -7,7 +7,7 @@ pub fn State.edition(self, reader: Reader) -> Int? {
   stored.read(reader)?.edition
 }
 
-pub fn State.names_in(self, reader: Reader, edition: Int) -> Names? {
+pub fn State.names_in(self, reader: Reader, edition: Int) -> StatementNames? {
   claim result == @names_at(reader.owner, edition)
 
   latest = try @partnerships.get(reader.owner)
@@ -23,7 +23,7 @@ pub spec fn State.partnership_at(self, id: Str) -> Partnership? {
   stored.read(private_rows.read_as(id))
 }
 
-pub spec fn State.names_at(self, id: Str, edition: Int) -> Names? {
+pub spec fn State.names_at(self, id: Str, edition: Int) -> StatementNames? {
   current = try @partnership_at(id)
   if edition > current.edition { return none }
   if edition == current.edition { return current.profile.names() }
@@ -32,7 +32,7 @@ pub spec fn State.names_at(self, id: Str, edition: Int) -> Names? {
 }
 
 // What an entry's statement has to name.
-pub spec fn State.names_due(self, id: Str, saved: Entry) -> Names? {
+pub spec fn State.names_due(self, id: Str, saved: Entry) -> StatementNames? {
   if saved.status is :confirmed {
     @names_at(id, try saved.closed?.edition)
   } else {

@@ -18,12 +18,12 @@ pub data Partnership { profile: Profile, started_at: Moment, edition: Int = 0 }
 pub data Profile { name: Name, place: Name, hectares: Hectares, grower: Name, mill: Name }
 
 // The part of a profile that's on a statement.
-pub data Names { farm: Name, place: Name, grower: Name, mill: Name }
+pub data StatementNames { farm: Name, place: Name, grower: Name, mill: Name }
 
-pub Names is Json
+pub StatementNames is Json
 
-pub fn Profile.names(self) -> Names {
-  Names { farm: @name, place: @place, grower: @grower, mill: @mill }
+pub fn Profile.names(self) -> StatementNames {
+  StatementNames { farm: @name, place: @place, grower: @grower, mill: @mill }
 }
 
 pub fn Profile.party(self, side: Side) -> Text {

@@ -8,7 +8,7 @@ import ../share/standing { CubicMeters }
 import ./access
 import ./entry { Note, Settlement, SettlementLine }
 import ./logbook { Balance, Logbook }
-import ./shown { ShownEntry, StatedNames }
+import ./shown { ShownEntry, ShownNames }
 import ./signing { signature }
 import ./state { State, is_lawful_by, signing_is_lawful }
 
@@ -49,7 +49,7 @@ pub data ShownLine { key cutting: Int, cut_on: Date, note: Text, volume: CubicMe
 
 pub data SettlementStatement {
   listed: ListedSettlement,
-  stated: StatedNames,
+  stated: ShownNames,
   lines: List<ShownLine>,
 }
 
@@ -63,7 +63,7 @@ export query statement(user: User, db: State, id: Text, number: Int) -> Settleme
   book = partner.logbook(db)
   SettlementStatement {
     listed: listed(book, shown.show(db, partner, number, saved)),
-    stated: shown.stated_names(db, partner, saved),
+    stated: shown.show_names(db, partner, saved),
     lines: settlement.lines.map(line => show_line(book, line)),
   }
 }

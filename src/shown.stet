@@ -5,7 +5,7 @@ import ./access { Partner }
 import ./account
 import ./entry { Entry, Settlement, Signature, Status, Subject }
 import ./logbook { Logbook }
-import ./partnership { Names }
+import ./partnership { StatementNames }
 import ./state { State }
 
 pub data Signer { user_id: Text, name: Text, side: Side, day: Date }
@@ -54,10 +54,10 @@ pub fn show(db: State, partner: Partner, number: Int, saved: Entry) -> ShownEntr
 }
 
 // `have_changed` says whether today's are different.
-pub data StatedNames { names: Names, have_changed: Bool }
+pub data ShownNames { names: StatementNames, have_changed: Bool }
 
 // For an entry's statement. Once it's confirmed, they stay as they were then.
-pub fn stated_names(db: State, partner: Partner, saved: Entry) -> StatedNames {
+pub fn show_names(db: State, partner: Partner, saved: Entry) -> ShownNames {
   today = partner.names_in(db, partner.edition)
   names = if saved.status is :confirmed and saved.closed is some(answer) {
     partner.names_in(db, answer.edition)
@@ -65,10 +65,10 @@ pub fn stated_names(db: State, partner: Partner, saved: Entry) -> StatedNames {
     today
   }
 
-  StatedNames { names, have_changed: names != today }
+  ShownNames { names, have_changed: names != today }
 }
 
-pub spec fn has_due_names(db: State, id: Str, number: Int, stated: StatedNames) -> Bool {
+pub spec fn has_due_names(db: State, id: Str, number: Int, stated: ShownNames) -> Bool {
   saved = db.entry_at(id, number) else return false
   today = db.partnership_at(id) else return false
   db.names_due(id, saved) == stated.names

@@ -19,7 +19,9 @@ import ../share/calendar
 import ../share/side { Side }
 import ./entry { Correction, Cutting, Entry, Settlement, Signature, Status, Subject }
 import ./logbook { Logbook, on_lines, settled_by, settled_in }
-import ./partnership { DailyCount, Invitation, Names, Partnership, Profile, Seat, count_on }
+import ./partnership {
+  DailyCount, Invitation, Partnership, Profile, Seat, StatementNames, count_on,
+}
 import ./roles { Role }
 import ./terms { Terms }
 
@@ -29,13 +31,13 @@ pub type UserName = Text
 
 pub type State {
   // By user id. People choose these themselves. Only their partners see their email addresses.
-  pub names: store.Table<Text, UserName> = store.Table(),
+  pub user_names: store.Table<Text, UserName> = store.Table(),
 
   // By id, which is also the owner of each of the partnership's private rows.
   pub partnerships: store.Table<Text, Private<Partnership>> = store.Table(),
 
   // By partnership and edition. The latest edition is in the partnership's profile.
-  pub earlier_names: store.Table<(Text, Int), Private<Names>> = store.Table(),
+  pub earlier_names: store.Table<(Text, Int), Private<StatementNames>> = store.Table(),
 
   // By partnership and user id.
   pub seats: store.Table<(Text, Text), Seat, store.InMemory, SeatIndexes> = store.Table(),
@@ -61,7 +63,7 @@ pub type State {
   pub awards: store.Table<(Text, Int), Int> = store.Table(),
 }
 
-pub State is store.Tables
+pub State is store.Tables { user_names as "names" }
 
 pub data SeatIndexes { user: store.Index<Text>, side: store.Index<(Text, Text)> }
 
@@ -136,7 +138,7 @@ pub State is saved_state.Stored {
   fn rules(before: State, after: State, edit tx: saved_state.Tx) {
     // A new table won't compile until it's listed here, as a reminder to give it a rule.
     State {
-      names,
+      user_names,
       partnerships: _,
       earlier_names: _,
       seats: _,
@@ -150,7 +152,8 @@ pub State is saved_state.Stored {
 
     (user_id, now) = (tx.user_id, tx.now)
 
-    only_own_name = names.all_changes(before.names, (member_id, _, _) => member_id == user_id)
+    only_own_name =
+      user_names.all_changes(before.user_names, (member_id, _, _) => member_id == user_id)
     tx.guard_rule(
       "only staff can set someone else's name",
       only_own_name or tx.role >= Role.staff.rank(),

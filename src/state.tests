@@ -85,12 +85,12 @@ fn broken_by_confirming(take before: State, subject: Subject) -> Text {
 // ## Each person's account
 
 test "only staff can set someone else's name" {
-  expect broken_by("ana", db => db.names.put("ana", "Ana")) == ""
-  expect broken_by("bruno", db => db.names.put("ana", "Ana"))
+  expect broken_by("ana", db => db.user_names.put("ana", "Ana")) == ""
+  expect broken_by("bruno", db => db.user_names.put("ana", "Ana"))
     == "only staff can set someone else's name"
 
   var renamed = sample_state()
-  renamed.names.put("ana", "Ana")
+  renamed.user_names.put("ana", "Ana")
   by_staff = saved_state.fake_tx("bruno", Moment.epoch(), Role.staff.rank())
   expect refusing_rule(by_staff, sample_state(), renamed) == ""
 }

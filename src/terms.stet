@@ -1,7 +1,7 @@
 // What the two sides agree on: the points for the land and for each job, and the grower's minimum.
 import ../share/calendar { earliest_year }
 import ../share/standing { Percent, Points }
-import ./names
+import ./spelling
 
 pub type JobTitle = Text
   where not it.is_blank() and it.char_count() <= 80, "Name the job, in up to 80 characters."
@@ -20,7 +20,7 @@ pub data Terms { land_points: Points, minimum_share: Percent, jobs: List<Job> }
 pub fn Terms.repeats_a_job(self, in_force: [Job]) -> Bool {
   claim result == @lists_a_job_twice(in_force)
 
-  keys = @jobs.map(job => (job.year, names.key(job.title)))
+  keys = @jobs.map(job => (job.year, spelling.key(job.title)))
   are_kept = @jobs.map(job => job.is_named_so_in(in_force))
   for later, job in @jobs {
     for earlier in 0..later {
@@ -48,7 +48,7 @@ pub spec fn Terms.lists_a_job_twice(self, in_force: [Job]) -> Bool {
 spec fn is_repeat(a: Job, b: Job, in_force: [Job]) -> Bool {
   a.id == b.id
     or (a.year == b.year
-      and names.key(a.title) == names.key(b.title)
+      and spelling.key(a.title) == spelling.key(b.title)
       and not (is_kept(a, in_force) and is_kept(b, in_force)))
 }
 

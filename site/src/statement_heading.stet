@@ -3,7 +3,7 @@ import browser
 import icons { Icon }
 import messages { translate }
 import ../../share/side { Side }
-import ../../src/shown { StatedNames }
+import ../../src/shown { ShownNames }
 import ./partnership_layout { Eyebrow }
 import ./words
 
@@ -12,7 +12,7 @@ pub view StatementHeading(
   title: Str,
   number: Int,
   detail: Str,
-  stated: StatedNames,
+  stated: ShownNames,
   side: Side,
   children: view(),
 ) {
