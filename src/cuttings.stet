@@ -209,7 +209,7 @@ export mutation record(edit db: State, edit tx: Tx, id: Text, cutting: Cutting) 
     fail calls.invalid("That day hasn't come yet.", field: "cut_on")
   }
 
-  if is_repeat(book, cutting) {
+  if is_already_recorded(book, cutting) {
     fail calls.invalid(
       "A cutting with that date and volume is already recorded. If this is another, add a note that tells them apart."
     )
@@ -220,7 +220,7 @@ export mutation record(edit db: State, edit tx: Tx, id: Text, cutting: Cutting) 
 }
 
 // Both sides are there when timber is measured, so both may well record it.
-fn is_repeat(book: Logbook, cutting: Cutting) -> Bool {
+fn is_already_recorded(book: Logbook, cutting: Cutting) -> Bool {
   note = spelling.key(cutting.note)
   for index, saved in book.entries {
     :cutting(earlier) = saved.subject else continue

@@ -127,12 +127,12 @@ spec fn proposes_no_job_twice(before: State, after: State) -> Bool {
   every id: Text {
     every number: Int {
       is_untouched(before, after, id, number)
-        or not repeats_a_job(before, id, after.entry_at(id, number))
+        or not is_proposal_with_repeat(before, id, after.entry_at(id, number))
     }
   }
 }
 
-spec fn repeats_a_job(before: State, id: Str, saved: Entry?) -> Bool {
+spec fn is_proposal_with_repeat(before: State, id: Str, saved: Entry?) -> Bool {
   saved?.status == :waiting
     and saved?.subject is some(:terms(terms))
     and not before.may_list(id, terms)
@@ -215,7 +215,8 @@ pub proof fn signing_is_lawful(
   require before.signs_as(id, signed.user_id, signed.at, signed)
   require after.entry_at(id, number) is some(saved) and (saved.closed else saved.recorded) == signed
   require is_lawful_at(before, after, id, number) and settles_properly_at(before, after, id, number)
-  require keeps_awards(before, after) and not repeats_a_job(before, id, after.entry_at(id, number))
+  require keeps_awards(before, after)
+    and not is_proposal_with_repeat(before, id, after.entry_at(id, number))
   require every key: (Text, Int) {
     is_untouched(before, after, key.0, key.1)
       or (key.0 == id and (key.1 == number or sets_aside(before, after, id, key.1, signed)))

@@ -41,11 +41,11 @@ pub fn Job.is_named_so_in(self, jobs: [Job]) -> Bool {
 pub spec fn Terms.lists_a_job_twice(self, in_force: [Job]) -> Bool {
   opaque
   any later in 0..@jobs.size {
-    any earlier in 0..later { is_repeat(@jobs[earlier], @jobs[later], in_force) }
+    any earlier in 0..later { are_one_job(@jobs[earlier], @jobs[later], in_force) }
   }
 }
 
-spec fn is_repeat(a: Job, b: Job, in_force: [Job]) -> Bool {
+spec fn are_one_job(a: Job, b: Job, in_force: [Job]) -> Bool {
   a.id == b.id
     or (a.year == b.year
       and spelling.key(a.title) == spelling.key(b.title)

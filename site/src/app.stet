@@ -5,6 +5,7 @@ import messages { translate }
 import site
 import ./account_screen
 import ./agreement_screen
+import ./all_accounts_screen
 import ./cutting_statement_screen
 import ./cuttings_screen
 import ./home_screen
@@ -19,7 +20,6 @@ import ./reset_screens
 import ./settlement_statement_screen
 import ./settlements_screen
 import ./start_screen
-import ./team_screen
 import ./welcome { Welcome }
 
 // The page's settings, which an ordinary app leaves as they are.

@@ -1,95 +1,123 @@
-// The staff's list of accounts. For anyone else the query is refused, and they get the error page.
+// The people who act for each side of a partnership.
+import avatar { Avatar }
+import icons { Icon }
 import messages { translate }
-import ../../src/account
-import ../../src/people { Person }
-import ../../src/roles { Role }
-import ./layout { Field, Shell }
+import router
+import widgets/dialog
+import ../../share/side { Side }
+import ../../src/partnerships
+import ../../src/team { Invitee, Person, Team }
+import ./layout { Field }
+import ./partnership_layout { PartnershipLayout }
+import ./words
 
-table Say                               | text: Literal? {
-  give_role(role: Text)                 | `Make {role}`
-  give_role_to(email: Text, role: Text) | `Make {email} {role}`
+table Say               | text: Literal? {
+  remove(name: Text)    | `Remove {name}`
+  cancel(address: Text) | `Cancel the invitation to {address}`
 }
 
 Say is translated
 
-fn role_name(role: Role) -> Text {
-  match role {
-    :member => translate("member")
-    :staff => translate("staff")
-    :admin => translate("admin")
-  }
-}
-
-view PeopleScreen() at "/people" in Shell {
-  live everyone = await Server.people.list()
-  live is_admin = await Server.account.is_admin()
+view PeopleScreen(id: Text) at "/partnerships/{id}/people" in PartnershipLayout {
+  live summary = await Server.partnerships.one(id)
+  live everyone = await Server.team.list(id)
 
   <title>{translate("People")}</title>
-  <nav><a href="/account">{translate("Back")}</a></nav>
-  <h1>{translate("People")}</h1>
-  <ul class="list">
-    for person in @everyone { <PersonRow person={person} is_admin={@is_admin}/> }
-  </ul>
-  <h2>{translate("Invite someone")}</h2>
+  <hgroup>
+    <h1>{translate("People")}</h1>
+    <p>
+      {translate(
+        "Anyone here can sign for their side. Trees take years, so give each side a second person whom it trusts."
+      )}
+    </p>
+  </hgroup>
+  <div class="halves">
+    <SideCard id={id} side={:grower} party={@summary.profile.grower} everyone={@everyone}/>
+    <SideCard id={id} side={:mill} party={@summary.profile.mill} everyone={@everyone}/>
+  </div>
+}
+
+view SideCard(id: Text, side: Side, party: Str, everyone: Team) {
+  <div class="card stack side-card {side.name}">
+    <hgroup><h2>{party}</h2><p>{words.side_name(side)}</p></hgroup>
+    <ul class="list">
+      for person in everyone.people if person.side == side { <PersonRow id={id} person={person}/> }
+      for invitee in everyone.invitees if invitee.side == side {
+        <InviteeRow id={id} invitee={invitee}/>
+      }
+    </ul>
+    if everyone.may_invite_to.has(side) { <InviteForm id={id} side={side}/> }
+  </div>
+}
+
+view PersonRow(id: Text, person: Person) {
+  live verb = if person.is_you { translate("Leave") } else { translate("Remove") }
+  live label = if person.is_you {
+    translate("Leave this partnership")
+  } else {
+    say(:remove(person.name))
+  }
+
+  fn remove() {
+    detail =
+      translate("What has been signed stays in the logbook. Coming back takes a new invitation.")
+    if not await dialog.confirm("{@label}?", detail: detail, accept: @verb, is_destructive: true) {
+      return
+    }
+
+    await Server.team.remove(id, person.id)
+    if person.is_you { router.push("/") }
+  }
+
+  <li>
+    <Avatar name={person.name}/>
+    <div class="person">
+      {person.name}
+      if person.is_disabled { " " <span class="badge">{translate("Disabled")}</span> }
+      <div class="address">{person.address}</div>
+    </div>
+    if person.may_remove {
+      <button class="ghost small" aria-label={@label} on.click={await remove()}>{@verb}</button>
+    }
+  </li>
+}
+
+view InviteeRow(id: Text, invitee: Invitee) {
+  <li>
+    <Icon name={icons.mail}/>
+    <div class="person">{invitee.address}<small>{translate("Invited")}</small></div>
+    if invitee.may_cancel {
+      <button
+        class="ghost small"
+        aria-label={say(:cancel(invitee.address))}
+        on.click={await Server.team.cancel_invitation(id, invitee.address)}
+      >
+        {translate("Cancel")}
+      </button>
+    }
+  </li>
+}
+
+view InviteForm(id: Text, side: Side) {
+  live label = match side {
+    :grower => translate("Invite to the grower's side")
+    :mill => translate("Invite to the mill's side")
+  }
+
   <form
-    class="card medium"
     on.submit={
-      await Server.people.invite(form)
+      await Server.team.invite(id, side, form)
       form.reset()
     }
   >
-    <Field label={translate("Their name")} name="name" required autocomplete="off"/>
-    <Field label={translate("Their email")} name="email" type="email" required autocomplete="off"/>
-    <label>
-      {translate("Their role")}
-      <select name="role">
-        for role in Role.all.filter(it => @is_admin or it is :member) key role {
-          <option value={role}>{role_name(role)}</option>
-        }
-      </select>
-    </label>
-    if @is_admin {
-      <p class="muted">
-        {translate("An admin can demote or disable any other admin, including you.")}
-      </p>
-    }
-    <button class="primary">{translate("Invite")}</button>
+    <Field
+      label={@label}
+      name="email"
+      type="email"
+      placeholder={translate("Email")}
+      required
+      autocomplete="off"
+    />
+    <footer><button>{translate("Send invitation")}</button></footer>
   </form>
-}
-
-view PersonRow(person: Person, is_admin: Bool) {
-  <li tabindex="-1">
-    <div>
-      "{person.name} ({person.email})"
-      <small>
-        {role_name(person.role)}
-        if person.is_invited { " · {translate("Invited")}" }
-      </small>
-    </div>
-    if person.may_change {
-      for role in Role.all.filter(it => is_admin and it != person.role) key role {
-        <button
-          aria-label={say(:give_role_to(person.email, role_name(role)))}
-          on.click={await Server.people.set_role(person.id, role)}
-        >
-          {say(:give_role(role_name(role)))}
-        </button>
-      }
-      verb = if person.is_disabled { translate("Enable") } else { translate("Disable") }
-      <button
-        aria-label="{verb} {person.email}"
-        on.click={await Server.people.set_disabled(person.id, not person.is_disabled)}
-      >
-        {verb}
-      </button>
-      if person.is_invited {
-        <button
-          aria-label="{translate("Delete")} {person.email}"
-          on.click={await Server.people.withdraw(person.id)}
-        >
-          {translate("Delete")}
-        </button>
-      }
-    }
-  </li>
 }
