@@ -8,18 +8,20 @@ import ./corrections
 import ./cuttings
 import ./entry { Correction, Cutting, Payment, Settlement, Subject, Work }
 import ./helpers/farms {
-  Farm, agree, entry_count, grown_farm, harvested_farm, load_a, load_b, new_farm, own_id, settling,
-  signed_farm, weeded_farm,
+  Farm, agree, brought_in, entry_count, grown_farm, harvested_farm, load_a, load_b, new_farm,
+  own_id, settling, signed_farm, weeded_farm,
 }
 import ./helpers/requests { correcting, measuring, proposing }
-import ./helpers/samples { boa_vista, day, four_job_terms, planting, three_job_terms, weeding }
+import ./helpers/samples {
+  boa_vista, day, felling, four_job_terms, planting, three_job_terms, weeding,
+}
 import ./helpers/screens { downloaded_rows }
-import ./helpers/users { email_of, joined, joined_as }
+import ./helpers/users { email_of, joined, joined_as, signed_in }
 import ./jobs
 import ./main { play }
 import ./partnerships
 import ./team
-import ./terms { Terms }
+import ./terms { Job, Terms }
 
 with scenarios, test_tabs
 
@@ -122,6 +124,35 @@ test "in Portuguese, the words, figures, refusals and spreadsheet are all Brazil
     tab.click("Remover o serviço 1")
     tab.click("Enviar a proposta")
     expect tab.has_text(css("form"), "Já há trabalho registrado em Planting (2027)")
+  })
+}
+
+// The catalog has these under their file's name, so moving a view can lose them.
+test "a statement, an amendment and the lists of people have their own sentences in Portuguese" {
+  play(() => {
+    farm = harvested_farm()
+    Farm { id, ana, bruno } = farm
+    agree(farm, correcting(id, load_b, 54))
+    amended = Terms {
+      ..four_job_terms(),
+      jobs: four_job_terms().jobs[..3] + [Job { ..felling, points: 9 }],
+    }
+
+    _ = bruno.send(proposing(id, four_job_terms(), amended))
+    _ = brought_in(ana, id, :grower, "Davi")
+    ana.send(Server.team.invite(id, :grower, email_of("zeca")))
+
+    tab = ana.open_tab("/partnerships/{id}/cuttings/{load_b}?lang=pt-BR")
+    expect tab.is_visible("Registrado inicialmente com 540,00 m³.")
+    expect tab.has_text(css("main"), "O produtor tinha 20 dos 60 pontos")
+    tab.visit("/partnerships/{id}/agreement?lang=pt-BR")
+    expect tab.is_visible("Era Felling (2033), 35 pontos")
+    tab.visit("/partnerships/{id}/people?lang=pt-BR")
+    expect tab.is_visible("Remover Davi")
+      and tab.is_visible("Cancelar o convite de zeca@example.com")
+
+    office = signed_in("admin").open_tab("/people?lang=pt-BR")
+    expect office.has_text(css(`[aria-label^="Tornar Ana@example.com equipe"]`), "Tornar equipe")
   })
 }
 

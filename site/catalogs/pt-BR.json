@@ -31,7 +31,7 @@
   "deps/extra/data_table/pagination.Say.pagination_number: {page, number}": "{page, number}",
   "deps/extra/data_table/pagination.Say.pagination_previous: Previous page": "Página anterior",
   "deps/extra/data_table/pagination.Say.pagination_next: Next page": "Próxima página",
-  "site/src/agreement_screen.Say.was: Was {job}, {points}": "Era {job}, {points}",
+  "site/src/terms_views.Say.was: Was {job}, {points}": "Era {job}, {points}",
   "site/src/claim_card.Say.done_by_grower: Done by the grower on {day, date, medium}": "Feito pelo produtor em {day, date, medium}",
   "site/src/claim_card.Say.done_by_mill: Done by the mill on {day, date, medium}": "Feito pela fábrica em {day, date, medium}",
   "site/src/claim_card.Say.moves_share: If confirmed, the grower's share goes from {now} to {later}.": "Se confirmado, a parte do produtor vai de {now} para {later}.",
@@ -56,18 +56,18 @@
   "site/src/overview_screen.Say.mills_points: {work, plural, one {# point} other {# points}} for work": "{work, plural, =0 {0 pontos} one {# ponto} other {# pontos}} por serviços",
   "site/src/overview_screen.Say.guarantee: Whatever happens, the grower gets at least {share}% of each cutting.": "Aconteça o que acontecer, o produtor fica com pelo menos {share}% de cada corte.",
   "site/src/overview_screen.Say.held_up: Points alone would give the grower {earned}, so the {share}% minimum applies.": "Só pelos pontos, o produtor ficaria com {earned}. Por isso vale o mínimo de {share}%.",
-  "site/src/people_screen.Say.give_role: Make {role}": "Tornar {role}",
-  "site/src/people_screen.Say.give_role_to: Make {email} {role}": "Tornar {email} {role}",
+  "site/src/all_accounts_screen.Say.give_role: Make {role}": "Tornar {role}",
+  "site/src/all_accounts_screen.Say.give_role_to: Make {email} {role}": "Tornar {email} {role}",
   "site/src/proposal_screen.Say.title: Job {row}": "Serviço {row}",
   "site/src/proposal_screen.Say.year: Year of job {row}": "Ano do serviço {row}",
   "site/src/proposal_screen.Say.points: Points for job {row}": "Pontos do serviço {row}",
   "site/src/words.Say.points: {count, plural, one {# point} other {# points}}": "{count, plural, =0 {0 pontos} one {# ponto} other {# pontos}}",
   "site/src/proposal_screen.Say.remove: Remove job {row}": "Remover o serviço {row}",
-  "site/src/team_screen.Say.remove: Remove {name}": "Remover {name}",
+  "site/src/people_screen.Say.remove: Remove {name}": "Remover {name}",
   "site/src/share_chart.Say.minimum: Minimum {share}%": "Mínimo de {share}%",
-  "site/src/statement_screen.Say.basis: The grower held {grower, number} of the {total, number} points earned by this date, and is guaranteed at least {minimum}%.": "O produtor tinha {grower, number} dos {total, number} pontos ganhos até esta data, e tem garantia de pelo menos {minimum}%.",
+  "site/src/cutting_statement_screen.Say.basis: The grower held {grower, number} of the {total, number} points earned by this date, and is guaranteed at least {minimum}%.": "O produtor tinha {grower, number} dos {total, number} pontos ganhos até esta data, e tem garantia de pelo menos {minimum}%.",
   "site/src/words.Say.basis: {land} for the land, and a minimum of {minimum}%": "{land} pela terra e mínimo de {minimum}%",
-  "site/src/team_screen.Say.cancel: Cancel the invitation to {address}": "Cancelar o convite de {address}",
+  "site/src/people_screen.Say.cancel: Cancel the invitation to {address}": "Cancelar o convite de {address}",
   "site/src/words.Say.to_answer: {count, number} to answer": "{count, number} para responder",
   "site/src/words.Say.cutting: Cutting of {volume}": "Corte de {volume}",
   "document: The Grower's Share": "A Parte do Produtor",
@@ -439,7 +439,7 @@
   "text: A correction of that cutting is already waiting.": "Já há uma correção desse corte aguardando resposta.",
   "text: That's the volume that it has now.": "Esse já é o volume atual.",
   "site/src/words.Say.number: No. {entry}": "Nº {entry}",
-  "site/src/statement_screen.Say.first_volume: First recorded as {volume}.": "Registrado inicialmente com {volume}.",
+  "site/src/cutting_statement_screen.Say.first_volume: First recorded as {volume}.": "Registrado inicialmente com {volume}.",
   "site/src/next_steps.Say.corrections: {count, plural, one {# correction is} other {# corrections are}} waiting for your answer": "{count, plural, one {# correção aguarda} other {# correções aguardam}} sua resposta",
   "site/src/correction_views.Say.correct: Correct cutting no. {cutting}": "Corrigir o corte nº {cutting}",
   "site/src/correction_views.Say.moves: If confirmed, the cutting goes from {now} to {later}.": "Se confirmada, o corte vai de {now} para {later}.",
