@@ -273,6 +273,27 @@ test "a form that's open when the terms are agreed can still be sent, as an amen
   })
 }
 
+test "a field that was retyped just as it was still goes back to the terms', once they're agreed" {
+  play(() => {
+    farm = new_farm()
+    (offer, field, shown, agreed) = each(
+      (Offer.low_minimum, minimum, "3", "30"),
+      (Offer.less_land, "Points for the land", "2", "20"),
+    )
+    propose(farm.bruno, farm.id, terms_of(offer))
+    tab = open_form(farm)
+    tab.type(field, shown)
+    tab.type("Points for job 2", "18")
+    propose(farm.bruno, farm.id, three_job_terms())
+    answer(farm.ana, Server.answers.confirm(farm.id, 2))
+    expect tab.value(field) == agreed
+
+    tab.click("I've read them again")
+    tab.click("Send the proposal")
+    expect sent_by_ana(farm) == [terms_with(18, 35)]
+  })
+}
+
 test "an amendment that's half written is still there after a reload" {
   play(() => {
     Farm { id, ana, .. } = signed_farm()

@@ -58,7 +58,9 @@ view ProposalScreen(id: Text) at "/partnerships/{id}/agreement/propose" in Partn
 
   // allow(unchecked-edit): `send` makes the Edit, since a Draft can lose what was typed.
   <form class="card medium" key={id} data-never-store="" on.submit={await send(form)}>
-    <div class="pair">
+    // These start over once they're agreed, since a field that was retyped just as it was would
+    // otherwise stop following its `value`.
+    <div class="pair" key={@are_agreed}>
       <Field
         label={translate("Points for the land")}
         type="number"
